@@ -1,0 +1,12 @@
+// The club, and what its award scheme pays.
+
+pub const name = "Willowmere Aquarium Society"
+
+// Each species has a grade, by how hard it is to breed. A brood's breeder gets the points, and
+// whoever supplied its parents gets the bonus.
+pub table Grade | label: Str | points: Int | bonus: Int {
+  easy          | "Easy"     | 10          | 5
+  moderate      | "Moderate" | 20          | 10
+  tricky        | "Tricky"   | 30          | 15
+  expert        | "Expert"   | 50          | 25
+}

@@ -1,0 +1,46 @@
+// Every species on the club's list, grade by grade.
+import text_search
+import ../../share/club { Grade }
+import ../../src/catalog { ListedSpecies }
+import ./layout { Shell }
+
+view CatalogScreen(edit search: Text = "") at "/" in Shell {
+  live all_species = await Server.catalog.list()
+  live found = @all_species.filter(
+    it => text_search.contains("{it.species.name} {it.species.latin_name}", @search)
+  )
+
+  <title>"Species"</title>
+  <header>
+    <hgroup><h1>"Species"</h1><p>"The harder a fish is to breed, the more it's worth."</p></hgroup>
+    <input
+      type="search"
+      aria-label="Search species"
+      placeholder="Search species"
+      value={edit @search}
+    />
+  </header>
+  if @found.is_empty() {
+    <p class="empty">"No species matches that. The keeper can add one that's missing."</p>
+  }
+  for grade in Grade.all if @found.any(it => it.species.grade == grade) {
+    <section>
+      <hgroup>
+        <h2>{grade.label}</h2>
+        <p>"{grade.points} points for the breeder, and {grade.bonus} for the supplier"</p>
+      </hgroup>
+      <ul class="tiles">
+        for listed in @found if listed.species.grade == grade { <SpeciesTile listed={listed}/> }
+      </ul>
+    </section>
+  }
+}
+
+view SpeciesTile(listed: ListedSpecies) {
+  <li class="tile card">
+    <div>
+      <strong>{listed.species.name}</strong>
+      <i class="muted">{listed.species.latin_name}</i>
+    </div>
+  </li>
+}

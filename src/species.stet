@@ -1,0 +1,16 @@
+// A species on the club's list.
+import json { Json }
+import unicode
+import ../share/club { Grade }
+import ../share/looks { Look }
+
+pub type SpeciesName = Text
+  where not it.is_blank() and it.char_count() <= 60, "Enter a name of up to 60 characters."
+
+pub data Species { name: SpeciesName, latin_name: SpeciesName, grade: Grade, look: Look }
+
+// Every member may see all of a species, so it goes to the page as it is.
+pub Species is Json
+
+// Two entries are the same species if these are equal, whatever their capitals and spacing.
+pub fn Species.identity(self) -> Text { unicode.name_key(@latin_name) }
