@@ -64,5 +64,5 @@ pub fn Standard.species(self) -> Species {
 }
 
 pub fn add_all(edit db: State) {
-  for standard in Standard.all { db.species.put(standard.name, standard.species()) }
+  for standard in Standard.all { db.catalog.put(standard.name, standard.species()) }
 }

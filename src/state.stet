@@ -8,13 +8,15 @@ import ./species { Species }
 
 // A form shows the message that follows each `where`.
 pub type UserName = Text
-  where not it.is_blank() and it.char_count() <= 100, "Enter a name of up to 100 characters."
+  where not it.is_blank() and it.char_count() <= 40, "Enter a name of up to 40 characters."
+
+// `has_left` is true while their account is disabled.
+pub data Profile { name: UserName, has_left: Bool = false }
 
 // Every member may see all of these rows. Email addresses are kept with the accounts, and not here.
 pub type State {
-  // By user id. Show these to others, and not email addresses.
-  pub names: store.Table<Text, UserName> = store.Table(),
-  pub species: store.Table<Text, Species, store.InMemory, SpeciesIndexes> = store.Table(),
+  pub profiles: store.Table<Text, Profile> = store.Table(),  // by account id
+  pub catalog: store.Table<Text, Species, store.InMemory, SpeciesIndexes> = store.Table(),
 }
 
 pub State is store.Tables
@@ -33,33 +35,25 @@ pub const store_options: saved_state.Options = saved_state.Options {
   members: members.Options {
     token_transport: :cookie,
     names: :confirmed_emails,
-    // So that an admin who leaves can be removed by another. Any admin can then demote or disable
-    // the rest, so say that in your README.
-    top_role: Role.admin.rank(),
+    top_role: Role.keeper.rank(),  // This lets a new keeper demote the one who has stepped down.
   },
 }
 
 pub State is saved_state.Stored {
   keeps_members = true
   keeps_jobs = true
-  staff_role = Role.staff.rank()  // The lowest rank for an export that takes `Staff`.
+  staff_role = Role.keeper.rank()
 
   // This runs after every change, whichever mutation, job or sign-up made it. If a rule is broken,
-  // nothing is saved. To add a rule, copy one of these, and test it in state.tests.
+  // nothing is saved.
   fn rules(before: State, after: State, edit tx: saved_state.Tx) {
-    // A new table won't compile until it's listed here. Give it a rule, or write `name: _`.
-    State { names, species: _ } = after
+    State { profiles, catalog } = after
+    is_keeper = roles.is_keeper(tx.role)
 
-    only_own_name = names.all_changes(before.names, (member_id, _, _) => member_id == tx.user_id)
-    tx.guard_rule(
-      "only staff can set someone else's name",
-      only_own_name or tx.role >= Role.staff.rank(),
-    )
+    only_own_profile = profiles.all_changes(before.profiles, (id, _, _) => id == tx.user_id)
+    tx.guard_rule("only the keeper changes someone else's profile", only_own_profile or is_keeper)
 
-    same_species = after.species.all_changes(before.species, (_, _, _) => false)
-    tx.guard_rule(
-      "only staff can change the species list",
-      same_species or tx.role >= Role.staff.rank(),
-    )
+    same_species = catalog.all_changes(before.catalog, (_, _, _) => false)
+    tx.guard_rule("only the keeper changes the species list", same_species or is_keeper)
   }
 }

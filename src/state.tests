@@ -11,13 +11,15 @@ fn is_allowed(user_id: Str, role: Int = 0, make_edit: fn(edit State)) -> Bool {
   tx.broken_rule is none  // It's an Error, whose text() is the rule's message, or else its name.
 }
 
-test "only staff can set someone else's name" {
-  expect is_allowed("ann", current => current.names.put("ann", "Ann"))
-  expect not is_allowed("bo", current => current.names.put("ann", "Ann"))
-  expect is_allowed("bo", Role.staff.rank(), current => current.names.put("ann", "Ann"))
+test "only the keeper changes someone else's profile" {
+  expect is_allowed("ann", current => current.profiles.put("ann", Profile { name: "Ann" }))
+  expect not is_allowed("bo", current => current.profiles.put("ann", Profile { name: "Ann" }))
+  expect is_allowed("bo", Role.keeper.rank(), current => current.profiles.put("ann", Profile {
+    name: "Ann",
+  }))
 }
 
-test "only staff can change the species list" {
-  expect is_allowed("bo", Role.staff.rank(), current => standard_species.add_all(edit current))
+test "only the keeper changes the species list" {
+  expect is_allowed("bo", Role.keeper.rank(), current => standard_species.add_all(edit current))
   expect not is_allowed("bo", current => standard_species.add_all(edit current))
 }

@@ -2,6 +2,7 @@
 import avatar { Avatar }
 import icons { Icon }
 import widgets/menus
+import widgets/toasts
 import ../../src/account
 import ./sign_in { SignInAgain }
 
@@ -24,7 +25,7 @@ pub view Lobby(children: view()) in Layout {
 
 // Goes around the screens that are for members.
 pub view Shell(children: view()) in Layout {
-  live name = await Server.account.my_name()
+  live me = await Server.account.me()
 
   // Shows what the other members do as they do it.
   task live { await Server.follow_changes() }
@@ -34,13 +35,15 @@ pub view Shell(children: view()) in Layout {
       <a class="brand" href="/"><Icon name={icons.fish}/>"Small Fry"</a>
       <menus.Menu class="ghost end" aria-label="Your menu">
         view label() {
-          <Avatar name={@name}/><span class="wide-only">{@name}</span>
+          <Avatar name={@me.name}/><span class="wide-only">{@me.name}</span>
         }
         <menus.MenuLink href="/account">"Your account"</menus.MenuLink>
+        if @me.is_keeper { <menus.MenuLink href="/people">"People"</menus.MenuLink> }
         <menus.MenuItem on.click={Server.sign_out("/")}>"Sign out"</menus.MenuItem>
       </menus.Menu>
     </header>
     <main class="flow">children()</main>
+    <toasts.ToastList/>
   </div>
 }
 
