@@ -9,3 +9,22 @@
 .sign-in-again[open] { display: grid; gap: 1rem }
 .sign-in-again > .row { order: -1 }
 .sign-in-again::backdrop { background: var(--background) }
+
+/* Water is the backdrop for every fish. */
+:root {
+  --radius: 10px;
+  --shallows: light-dark(#e3f7fb, #14465a);
+  --depths: light-dark(#b4e3f2, #0d3044);
+  --sand: light-dark(#f0dfb8, #5b5240);
+}
+
+.water { background: linear-gradient(var(--shallows), var(--depths)); border-radius: var(--radius) }
+.water.preview { display: grid; place-items: center; padding: .5rem; --fish-width: 7rem }
+.fish { width: var(--fish-width, 4rem); height: auto; flex: none; overflow: visible }
+.field-pairs { display: grid; grid-template-columns: 1fr 1fr; gap: .75rem }
+
+/* A tile is a fish with a few words beside it. */
+.tiles { display: grid; grid-template-columns: repeat(auto-fill, minmax(min(100%, 19rem), 1fr)); gap: .75rem; padding: 0; list-style: none }
+.tile { position: relative; display: flex; align-items: center; gap: .875rem; margin: 0; padding: .625rem }
+.tile > .water { display: grid; place-items: center; align-self: stretch; padding: .75rem .5rem; --fish-width: 4.75rem }
+.tile > :last-child { display: grid; justify-items: start; gap: .125rem; min-width: 0; overflow-wrap: anywhere }

@@ -1,8 +1,8 @@
 // Signing in, and a member's own account. Nobody joins by themselves, since a breeder could then
 // open a second account and vouch for their own broods.
 import calls { Edit }
-import unicode
 import server/backend { Password, Session, User }
+import ./names
 import ./roles
 import ./state { database, Profile, State }
 
@@ -16,9 +16,9 @@ pub fn name_of(db: State, id: Str) -> UserName {
 
 // Breeders pick their supplier by name, so a namesake could be given someone else's bonus.
 pub fn check_name_is_free(db: State, id: Str, name: Str) {
-  wanted = unicode.name_key(name)
+  wanted = names.key_of(name)
   for row in db.profiles.all() {
-    if row.key() != id and unicode.name_key(row.value().name) == wanted {
+    if row.key() != id and names.key_of(row.value().name) == wanted {
       fail calls.invalid("Another member has that name. Add an initial.", field: "name")
     }
   }

@@ -1,5 +1,6 @@
 // The club's list of species.
-import server/backend { User }
+import calls
+import server/backend { Staff, Tx, User }
 import ./species { Species }
 import ./state { State }
 
@@ -9,4 +10,18 @@ pub data ListedSpecies { key id: Text, species: Species }
 export query list(_user: User, db: State) -> List<ListedSpecies> {
   listed = db.catalog.all().map(row => ListedSpecies { id: row.key(), species: row.value() })
   listed.sorted_by(it => it.species.name.lower_ascii())
+}
+
+// allow(mass-assignment): the keeper chooses every part of a species.
+export mutation add(_keeper: Staff, edit db: State, edit tx: Tx, added: Species) {
+  id = tx.new_id()
+  check_is_new(db, id, added)
+  db.catalog.insert(id, added)
+}
+
+fn check_is_new(db: State, id: Str, wanted: Species) {
+  (other_id, other) = db.catalog.find(it => it.identity, wanted.identity()) else return
+  if other_id != id {
+    fail calls.invalid("That species is already on the list, as {other.name}.")
+  }
 }

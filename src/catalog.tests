@@ -1,7 +1,8 @@
 import test_tabs { css }
 import server/scenarios { anonymous }
-import ./account { joined }
+import ./account { joined, signed_in }
 import ./main { play }
+import ./standard_species { Standard }
 
 with scenarios
 
@@ -25,5 +26,33 @@ test "a member finds species by either name, under their grades" with test_tabs 
 test "a visitor can't see the list" {
   play(() => {
     expect anonymous().send(Server.catalog.list()) fails e and e.kind is :signed_out
+  })
+}
+
+test "the keeper adds a species and its look, but not one that's listed" with test_tabs {
+  play(() => {
+    tab = signed_in("keeper").open_tab("/")
+    tab.click("Add a species")
+    tab.type("Common name", "Cherry barb")
+    tab.type("Latin name", " poecilia  RETICULATA")
+    tab.type("Grade", "Moderate, 20 points")
+    tab.type("Body", "Red")
+    tab.click("Add to the list")
+    expect tab.is_visible("That species is already on the list, as Guppy.")
+
+    tab.type("Latin name", "Puntius titteya")
+    tab.click("Add to the list")
+    tab.type("Search species", "barb")
+    expect tab.texts(css("section h2")) == ["Moderate"]
+    expect tab.attribute(css(".tile .body"), "fill") == "#f0483e"
+  })
+}
+
+test "a member can't add a species" with test_tabs {
+  play(() => {
+    ann = joined("ann")
+    expect not ann.open_tab("/").is_visible("Add a species")
+    barb = Species { ..Standard.platy.species(), latin_name: "Puntius titteya" }
+    expect ann.send(Server.catalog.add(barb)) fails e and e.kind is :forbidden
   })
 }

@@ -1,8 +1,8 @@
 // A species on the club's list.
 import json { Json }
-import unicode
 import ../share/club { Grade }
 import ../share/looks { Look }
+import ./names
 
 pub type SpeciesName = Text
   where not it.is_blank() and it.char_count() <= 60, "Enter a name of up to 60 characters."
@@ -13,4 +13,4 @@ pub data Species { name: SpeciesName, latin_name: SpeciesName, grade: Grade, loo
 pub Species is Json
 
 // Two entries are the same species if these are equal, whatever their capitals and spacing.
-pub fn Species.identity(self) -> Text { unicode.name_key(@latin_name) }
+pub fn Species.identity(self) -> Text { names.key_of(@latin_name) }

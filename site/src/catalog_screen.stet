@@ -1,14 +1,20 @@
 // Every species on the club's list, grade by grade.
+import icons { Icon }
 import text_search
 import ../../share/club { Grade }
+import ../../src/account
 import ../../src/catalog { ListedSpecies }
+import ./fish { Fish }
 import ./layout { Shell }
+import ./species_form { AddSpeciesDialog }
 
 view CatalogScreen(edit search: Text = "") at "/" in Shell {
+  live me = await Server.account.me()
   live all_species = await Server.catalog.list()
   live found = @all_species.filter(
     it => text_search.contains("{it.species.name} {it.species.latin_name}", @search)
   )
+  var is_adding = false
 
   <title>"Species"</title>
   <header>
@@ -19,7 +25,11 @@ view CatalogScreen(edit search: Text = "") at "/" in Shell {
       placeholder="Search species"
       value={edit @search}
     />
+    if @me.is_keeper {
+      <button on.click={@is_adding = true}><Icon name={icons.plus}/>"Add a species"</button>
+    }
   </header>
+  if @is_adding { <AddSpeciesDialog on.close={@is_adding = false}/> }
   if @found.is_empty() {
     <p class="empty">"No species matches that. The keeper can add one that's missing."</p>
   }
@@ -38,6 +48,7 @@ view CatalogScreen(edit search: Text = "") at "/" in Shell {
 
 view SpeciesTile(listed: ListedSpecies) {
   <li class="tile card">
+    <div class="water"><Fish look={listed.species.look}/></div>
     <div>
       <strong>{listed.species.name}</strong>
       <i class="muted">{listed.species.latin_name}</i>
