@@ -3,7 +3,9 @@
 import server/members
 import server/saved_state
 import server/store
+import ./brood { Brood }
 import ./roles { Role }
+import ./rules
 import ./species { Species }
 
 // A form shows the message that follows each `where`.
@@ -17,6 +19,7 @@ pub data Profile { name: UserName, has_left: Bool = false }
 pub type State {
   pub profiles: store.Table<Text, Profile> = store.Table(),  // by account id
   pub catalog: store.Table<Text, Species, store.InMemory, SpeciesIndexes> = store.Table(),
+  pub broods: store.Table<Text, Brood, store.InMemory, BroodIndexes> = store.Table(),
 }
 
 pub State is store.Tables
@@ -26,6 +29,20 @@ pub data SpeciesIndexes { identity: store.Index<Text> }
 
 pub SpeciesIndexes is store.Indexes<Text, Species> {
   fn add_keys(edit self, _id: Text, listed: Species) { @identity.add_unique(listed.identity()) }
+}
+
+pub data BroodIndexes {
+  breeder: store.Index<Text>,
+  species: store.Index<Text>,
+  score: store.Index<(Text, Text)>,
+}
+
+pub BroodIndexes is store.Indexes<Text, Brood> {
+  fn add_keys(edit self, _id: Text, saved: Brood) {
+    @breeder.add(saved.breeder_id)
+    @species.add(saved.spawning.species_id)
+    if saved.scores_for() is some(score) { @score.add(score) }
+  }
 }
 
 pub const database = saved_state.Database<State>.new()
@@ -47,7 +64,7 @@ pub State is saved_state.Stored {
   // This runs after every change, whichever mutation, job or sign-up made it. If a rule is broken,
   // nothing is saved.
   fn rules(before: State, after: State, edit tx: saved_state.Tx) {
-    State { profiles, catalog } = after
+    State { profiles, catalog, broods } = after
     is_keeper = roles.is_keeper(tx.role)
 
     only_own_profile = profiles.all_changes(before.profiles, (id, _, _) => id == tx.user_id)
@@ -55,5 +72,47 @@ pub State is saved_state.Stored {
 
     same_species = catalog.all_changes(before.catalog, (_, _, _) => false)
     tx.guard_rule("only the keeper changes the species list", same_species or is_keeper)
+
+    by_breeder = broods.all_changes(
+      before.broods,
+      (_, was, now) => rules.is_changed_by_its_breeder(was, now, tx),
+    )
+    kept_by_breeder = tx.keeps_rule("only its breeder changes an unconfirmed brood", by_breeder)
+    proved require kept_by_breeder
+
+    by_vouch = broods.all_changes(
+      before.broods,
+      (_, was, now) => rules.is_awarded_by_a_vouch(was, now, before, tx),
+    )
+    kept_by_vouch = tx.keeps_rule("points only come from a vouch for a counted brood", by_vouch)
+    proved require kept_by_vouch
+
+    by_strike =
+      broods.all_changes(before.broods, (_, was, now) => rules.is_kept_unless_struck(was, now, tx))
+    kept_by_strike =
+      tx.keeps_rule("a confirmed brood only changes when the keeper strikes it out", by_strike)
+    proved require kept_by_strike
+  }
+
+  // These hold for every saved row, and a release also tests them on the rows that it starts with.
+  fn invariants(before: State, after: State, edit checks: saved_state.Checks) {
+    State { broods, .. } = after
+
+    impartial = broods.all_new_values(before.broods, saved => saved, rules.is_vouched_impartially)
+    kept_impartial =
+      checks.keeps_rule("nobody vouches for a brood that earns them points", impartial)
+    proved require kept_impartial
+
+    old_enough = broods.all_new_values(before.broods, saved => saved, rules.was_old_enough)
+    kept_old_enough = checks.keeps_rule("fry that are too young don't score", old_enough)
+    proved require kept_old_enough
+
+    once = broods.all_new_values(
+      before.broods,
+      saved => saved.scores_for(),
+      score => { broods.count_by(it => it.score, score else return true) <= 1 },
+    )
+    kept_once = checks.keeps_rule("a member scores a species once", once)
+    proved require kept_once
   }
 }

@@ -1,25 +1,111 @@
-// These tests break each rule in `State.rules` on purpose. The mutations never do, so nothing else
-// would notice if a rule were weakened or removed.
-import ./standard_species
+// These tests break each rule on purpose. The mutations never do, so nothing else would notice if a
+// rule were weakened or removed.
+import time { Date }
+import ./brood { Award, Spawning, Stage, Strike }
+import ./standard_species { Standard }
 
-// Returns whether the rules let `user_id` make this edit, starting from an empty State.
-fn is_allowed(user_id: Str, role: Int = 0, make_edit: fn(edit State)) -> Bool {
-  var before = State {}
-  var after = copy before, tx = saved_state.fake_tx(user_id, Moment.epoch(), role)
+const march_1 = Date { year: 2027, month: 3, day: 1 }
+const by_cy = Award { voucher_id: "cy", day: march_1, fry: 12, points: 10, bonus: 5 }
+const by_keeper = Strike { keeper_id: "keeper", day: march_1, reason: "They're hybrids." }
+
+// Ann's brood from Bo's stock.
+fn anns(species_id: Str, stage: Stage, days_old: Int = 60) -> Brood {
+  hatched_on = march_1.plus_days(-days_old) else never
+  spawning = Spawning { species_id, supplier_id: "bo", hatched_on }
+  Brood { breeder_id: "ann", spawning, logged_on: hatched_on, stage }
+}
+
+fn board() -> State {
+  var db = State {}
+  standard_species.add_all(edit db)
+  db.broods.put("growing", anns("guppy", :growing))
+  db.broods.put("counted", anns("guppy", :counted(12)))
+  db.broods.put("young", anns("guppy", :counted(12), days_old: 59))
+  db.broods.put("confirmed", anns("platy", :confirmed(by_cy)))
+  db.broods.put("repeat", anns("platy", :counted(12)))
+  db.broods.put("struck", anns("guppy", :struck(by_cy, by_keeper)))
+  db
+}
+
+// Returns the name of the rule that stops `user_id` from making this edit, or "" if none does.
+fn broken_by(user_id: Str, before: State = board(), make_edit: fn(edit State)) -> Text {
+  role: Role = if user_id == "keeper" { :keeper } else { :member }
+  var after = copy before, tx = saved_state.fake_tx(user_id, march_1.start_of_day(), role.rank())
   make_edit(edit after)
   saved_state.run_rules(before, after, edit tx)
-  tx.broken_rule is none  // It's an Error, whose text() is the rule's message, or else its name.
+  if tx.broken_rule is some(rule) { "{rule.text()}" } else { "" }
+}
+
+fn broken_by_saving(user_id: Str, id: Str, saved: Brood) -> Text {
+  broken_by(user_id, db => db.broods.put(id, saved))
 }
 
 test "only the keeper changes someone else's profile" {
-  expect is_allowed("ann", current => current.profiles.put("ann", Profile { name: "Ann" }))
-  expect not is_allowed("bo", current => current.profiles.put("ann", Profile { name: "Ann" }))
-  expect is_allowed("bo", Role.keeper.rank(), current => current.profiles.put("ann", Profile {
-    name: "Ann",
-  }))
+  expect broken_by(each("ann", "keeper"), db => db.profiles.put("ann", Profile { name: "A" })) == ""
+  expect broken_by("bo", db => db.profiles.put("ann", Profile { name: "A" })).contains("profile")
 }
 
 test "only the keeper changes the species list" {
-  expect is_allowed("bo", Role.keeper.rank(), current => standard_species.add_all(edit current))
-  expect not is_allowed("bo", current => standard_species.add_all(edit current))
+  dearer = Species { ..Standard.guppy.species(), grade: :expert }
+  expect broken_by("keeper", db => db.catalog.put("guppy", dearer)) == ""
+  expect broken_by("ann", db => db.catalog.put("guppy", dearer)).contains("species list")
+}
+
+test "only its breeder logs, changes or deletes an unconfirmed brood" {
+  (id, other) = (each("new", "growing"), each("bo", "keeper"))
+  lost = anns("guppy", :lost)
+  expect broken_by_saving("ann", id, lost) == ""
+  expect broken_by_saving(other, id, lost).contains("only its breeder")
+  expect broken_by_saving("cy", "growing", Brood { ..lost, breeder_id: "cy" }).contains("only its")
+  expect broken_by(other, db => db.broods.remove("growing")).contains("only its breeder")
+}
+
+test "nobody vouches for a brood that earns them points" {
+  expect broken_by_saving("cy", "counted", anns("guppy", :confirmed(by_cy))) == ""
+  voucher_id = each("ann", "bo")
+  vouched = anns("guppy", :confirmed(Award { ..by_cy, voucher_id }))
+  expect broken_by_saving(voucher_id, "counted", vouched).contains("earns them points")
+}
+
+test "fry that are a day too young don't score" {
+  vouched = anns("guppy", :confirmed(by_cy), days_old: 59)
+  expect broken_by_saving("cy", "young", vouched).contains("too young")
+}
+
+test "a member scores a species once" {
+  expect broken_by_saving("cy", "repeat", anns("platy", :confirmed(by_cy))).contains("once")
+}
+
+test "a vouch can't be forged, postdated or inflated" {
+  award = each(
+    Award { ..by_cy, voucher_id: "di" },
+    Award { ..by_cy, day: march_1.with_day(2) },
+    Award { ..by_cy, fry: 13 },
+    Award { ..by_cy, points: 50 },
+    Award { ..by_cy, bonus: 25 },
+  )
+  expect broken_by_saving("cy", "counted", anns("guppy", :confirmed(award))).contains("a vouch")
+}
+
+test "a vouch is for a counted brood, as its breeder wrote it" {
+  vouched = anns("guppy", :confirmed(by_cy))
+  expect broken_by_saving("cy", each("new", "growing", "young"), vouched).contains("a vouch")
+}
+
+test "a confirmed brood only changes when the keeper strikes it out" {
+  struck = anns("platy", :struck(by_cy, by_keeper))
+  expect broken_by_saving("keeper", "confirmed", struck) == ""
+
+  struck_by_ann = anns("platy", :struck(by_cy, Strike { ..by_keeper, keeper_id: "ann" }))
+  user_id = each("ann", "keeper")
+  for broken in [
+    broken_by_saving(user_id, "confirmed", struck_by_ann),
+    broken_by_saving(user_id, "confirmed", Brood { ..struck, breeder_id: "di" }),
+    broken_by_saving(user_id, "confirmed", anns("platy", :growing)),
+    broken_by_saving(user_id, "struck", anns("guppy", :confirmed(by_cy))),
+    broken_by(user_id, db => db.broods.remove("confirmed")),
+    broken_by(user_id, db => db.broods.remove("struck")),
+  ] {
+    expect broken.contains("strikes it out")
+  }
 }

@@ -1,0 +1,35 @@
+// A brood as it's saved, from its spawning to its points.
+import time { Date }
+
+pub type Note = Text where it.char_count() <= 500, "Keep the note to 500 characters."
+pub type FryCount = Int where 1 <= it <= 99_999, "Enter a number of fry from 1 to 99,999."
+
+pub type Reason = Text
+  where not it.is_blank() and it.char_count() <= 300, "Give a reason of up to 300 characters."
+
+// What a breeder says about a brood. There's no supplier if the parents didn't come from another
+// member.
+pub data Spawning { species_id: Text, supplier_id: Text?, hatched_on: Date, note: Note = "" }
+
+// The points are saved with the brood, so that regrading a species doesn't rewrite the standings.
+pub data Award { voucher_id: Text, day: Date, fry: FryCount, points: Int, bonus: Int }
+
+pub data Strike { keeper_id: Text, day: Date, reason: Reason }
+
+pub type Stage = growing | lost | counted(FryCount) | confirmed(Award) | struck(Award, Strike)
+
+pub data Brood { breeder_id: Text, spawning: Spawning, logged_on: Date, stage: Stage = :growing }
+  where spawning.supplier_id != breeder_id
+
+// The award that the brood was given, even if that has since been struck out.
+pub fn Brood.award(self) -> Award? {
+  match @stage {
+    :confirmed(award) | :struck(award, _) => award
+    :growing | :lost | :counted(_) => none
+  }
+}
+
+// The member and the species that this brood scores for, or none while it doesn't score.
+pub fn Brood.scores_for(self) -> (Text, Text)? {
+  if @stage is :confirmed(_) { (@breeder_id, @spawning.species_id) } else { none }
+}

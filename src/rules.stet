@@ -1,0 +1,55 @@
+// The club's rules about broods, which state.stet applies to every change. They're written apart
+// from the checks in access.stet, so that a slip in one is caught by the other.
+import time
+import server/saved_state { Tx }
+import ../share/club
+import ./brood { Brood }
+import ./calendar
+import ./roles
+import ./state { State }
+
+// ## What's true of every brood
+
+pub fn is_vouched_impartially(brood: Brood) -> Bool {
+  :confirmed(award) = brood.stage else return true
+  award.voucher_id != brood.breeder_id and brood.spawning.supplier_id != award.voucher_id
+}
+
+pub fn was_old_enough(brood: Brood) -> Bool {
+  :confirmed(award) = brood.stage else return true
+  time.days_between(brood.spawning.hatched_on, award.day) >= club.qualifying_days
+}
+
+// ## How a brood may change
+// `was` is none for a brood that's being added, and `now` for one that's being removed.
+
+pub fn is_changed_by_its_breeder(was: Brood?, now: Brood?, tx: Tx) -> Bool {
+  if was?.award() is not none or now?.award() is not none { return true }
+  (was is none or was?.breeder_id == tx.user_id) and (now is none or now?.breeder_id == tx.user_id)
+}
+
+pub fn is_awarded_by_a_vouch(was: Brood?, now: Brood?, before: State, tx: Tx) -> Bool {
+  brood = now else return true
+  award = brood.award() else return true
+  previous = was else return false
+  if previous.award() is not none { return true }
+
+  listed = before.catalog.get(brood.spawning.species_id) else return false
+  previous.stage == :counted(award.fry)
+    and brood == Brood { ..previous, stage: :confirmed(award) }
+    and award.voucher_id == tx.user_id
+    and award.day == calendar.today(tx.now)
+    and award.points == listed.grade.points
+    and award.bonus == listed.grade.bonus
+}
+
+pub fn is_kept_unless_struck(was: Brood?, now: Brood?, tx: Tx) -> Bool {
+  previous = was else return true
+  award = previous.award() else return true
+  brood = now else return false
+  :struck(_, strike) = brood.stage else return false
+  previous.stage is :confirmed(_)
+    and brood == Brood { ..previous, stage: :struck(award, strike) }
+    and roles.is_keeper(tx.role)
+    and strike.keeper_id == tx.user_id
+}
