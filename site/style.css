@@ -28,3 +28,16 @@
 .tile { position: relative; display: flex; align-items: center; gap: .875rem; margin: 0; padding: .625rem }
 .tile > .water { display: grid; place-items: center; align-self: stretch; padding: .75rem .5rem; --fish-width: 4.75rem }
 .tile > :last-child { display: grid; justify-items: start; gap: .125rem; min-width: 0; overflow-wrap: anywhere }
+
+.fry { display: grid; width: 5rem; --fish-width: 3rem }
+.fry > :nth-child(2) { justify-self: end; margin-block: -.625rem }
+.faded { filter: grayscale(1); opacity: .55 }
+.growth { display: grid; gap: .25rem; width: 100%; margin-top: .375rem }
+.growth progress { width: 100% }
+.brood .badge, .brood button { margin-top: .25rem }
+
+/* The form for a spawning has what it could earn beside it. */
+.spawning { display: grid; grid-template-columns: repeat(auto-fit, minmax(min(100%, 20rem), 1fr)); gap: 1.25rem 2rem; max-width: 56rem }
+.spawning > footer { grid-column: 1 / -1; justify-content: start }
+.prospects { display: grid; place-content: center; justify-items: center; gap: .375rem; padding: 1.5rem; text-align: center; --fish-width: 10rem }
+.prospects strong { font-size: 1.5rem }

@@ -1,14 +1,18 @@
 // Signing in, and a member's own account. Nobody joins by themselves, since a breeder could then
 // open a second account and vouch for their own broods.
 import calls { Edit }
-import server/backend { Password, Session, User }
+import time { Date }
+import server/backend { Now, Password, Session, User }
+import ./access { Caller }
 import ./names
-import ./roles
 import ./state { database, Profile, State }
 
 pub type UserName = state.UserName
 
-pub data Me { id: Text, name: UserName, is_keeper: Bool }
+pub data Me { id: Text, name: UserName, is_keeper: Bool, today: Date }
+pub data Member { key id: Text, name: Text }
+
+pub fn member(db: State, id: Str) -> Member { Member { id, name: name_of(db, id) } }
 
 pub fn name_of(db: State, id: Str) -> UserName {
   db.profiles.get(id)?.name else panic("everyone whom the board mentions has a profile")
@@ -24,8 +28,15 @@ pub fn check_name_is_free(db: State, id: Str, name: Str) {
   }
 }
 
-export query me(user: User, db: State) -> Me {
-  Me { id: user.id, name: name_of(db, user.id), is_keeper: roles.is_keeper(user.role) }
+export query me(user: User, now: Now, db: State) -> Me {
+  Caller { id, is_keeper, today } = Caller.viewing(user, now)
+  Me { id, name: name_of(db, id), is_keeper, today }
+}
+
+// Everyone who could have supplied the user's fish, which includes those who have since left.
+export query others(user: User, db: State) -> List<Member> {
+  ids = db.profiles.all().keys().filter(id => id != user.id)
+  ids.map(id => member(db, id)).sorted_by(it => names.key_of(it.name))
 }
 
 export mutation rename(user: User, edit db: State, name: Edit<UserName>) -> UserName {

@@ -1,15 +1,20 @@
 // The club's list of species.
 import calls
 import server/backend { Staff, Tx, User }
+import ./names
 import ./species { Species }
 import ./state { State }
 
 pub data ListedSpecies { key id: Text, species: Species }
 
+pub fn listed(db: State, id: Str) -> ListedSpecies {
+  found = db.catalog.get(id) else panic("a species is never taken off the list")
+  ListedSpecies { id, species: found }
+}
+
 // Gives the species in the order of their names.
 export query list(_user: User, db: State) -> List<ListedSpecies> {
-  listed = db.catalog.all().map(row => ListedSpecies { id: row.key(), species: row.value() })
-  listed.sorted_by(it => it.species.name.lower_ascii())
+  db.catalog.all().keys().map(id => listed(db, id)).sorted_by(it => names.key_of(it.species.name))
 }
 
 // allow(mass-assignment): the keeper chooses every part of a species.

@@ -45,6 +45,10 @@ pub BroodIndexes is store.Indexes<Text, Brood> {
   }
 }
 
+pub fn State.has_scored(self, member_id: Text, species_id: Text) -> Bool {
+  @broods.count_by(it => it.score, (member_id, species_id)) > 0
+}
+
 pub const database = saved_state.Database<State>.new()
 
 // Users sign in with an email address that they've shown is theirs. Their session is in a cookie.

@@ -5,9 +5,11 @@ import site
 import ./layout { Lobby }
 import ./account_screen
 import ./catalog_screen
+import ./nursery_screen
 import ./people_screen
 import ./reset_screens
 import ./sign_in { SignInForm }
+import ./spawning_screens
 
 // The page's settings, which an ordinary app leaves as they are.
 const config = site.Config {}

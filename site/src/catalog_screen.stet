@@ -11,9 +11,7 @@ import ./species_form { AddSpeciesDialog }
 view CatalogScreen(edit search: Text = "") at "/" in Shell {
   live me = await Server.account.me()
   live all_species = await Server.catalog.list()
-  live found = @all_species.filter(
-    it => text_search.contains("{it.species.name} {it.species.latin_name}", @search)
-  )
+  live found = @all_species.filter(listed => matches(listed, @search))
   var is_adding = false
 
   <title>"Species"</title>
@@ -54,4 +52,8 @@ view SpeciesTile(listed: ListedSpecies) {
       <i class="muted">{listed.species.latin_name}</i>
     </div>
   </li>
+}
+
+pub fn matches(listed: ListedSpecies, search: Str) -> Bool {
+  text_search.contains("{listed.species.name} {listed.species.latin_name}", search)
 }

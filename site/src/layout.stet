@@ -1,6 +1,7 @@
 // What the screens share.
 import avatar { Avatar }
 import icons { Icon }
+import router
 import widgets/menus
 import widgets/toasts
 import ../../src/account
@@ -33,6 +34,12 @@ pub view Shell(children: view()) in Layout {
   <div class="shell">
     <header>
       <a class="brand" href="/"><Icon name={icons.fish}/>"Small Fry"</a>
+      <nav>
+        <a href="/" aria-current={current_if("")}><Icon name={icons.fish}/>"Species"</a>
+        <a href="/nursery" aria-current={current_if("nursery")}>
+          <Icon name={icons.egg}/>"My broods"
+        </a>
+      </nav>
       <menus.Menu class="ghost end" aria-label="Your menu">
         view label() {
           <Avatar name={@me.name}/><span class="wide-only">{@me.name}</span>
@@ -45,6 +52,11 @@ pub view Shell(children: view()) in Layout {
     <main class="flow">children()</main>
     <toasts.ToastList/>
   </div>
+}
+
+// Marks a link as current if the address is in its section.
+fn current_if(section: Str) -> Literal? {
+  if (router.segments().first() else "") == section { "page" } else { none }
 }
 
 // An input and its label. If what's typed is refused, Stet puts the reason after the label, inside

@@ -1,0 +1,43 @@
+// What a breeder does with their own broods.
+import calls
+import time { Date }
+import server/backend { Tx, User }
+import ./access { Caller }
+import ./brood { Brood, Note, Spawning }
+import ./state { State }
+
+// This catches a mistyped year, which would make new fry look old enough.
+const most_days_back = 365
+
+// A spawning as it's typed, when a species may not have been picked yet.
+pub data Entry { species_id: Text?, supplier_id: Text?, hatched_on: Date, note: Note = "" }
+
+// The ids of the species that the user can't score again.
+export query scored_species(user: User, db: State) -> List<Text> {
+  db.catalog.all().keys().filter(id => db.has_scored(user.id, id))
+}
+
+// Returns the new brood's id.
+export mutation log(edit db: State, edit tx: Tx, entry: Entry) -> Text {
+  caller = Caller.making(tx)
+  spawning = checked(db, caller, entry, caller.today)
+  id = tx.new_id()
+  db.broods.insert(id, Brood { breeder_id: caller.id, spawning, logged_on: caller.today })
+  id
+}
+
+fn checked(db: State, caller: Caller, entry: Entry, logged_on: Date) -> Spawning {
+  Entry { supplier_id, hatched_on, note, .. } = entry
+  species_id = entry.species_id else ""
+  if not db.catalog.has(species_id) { fail calls.invalid("Choose a species from the list.") }
+  access.check_supplier(db, caller, supplier_id)
+  if hatched_on > caller.today {
+    fail calls.invalid("That day hasn't come yet. Log the brood once the fry have hatched.")
+  }
+
+  if time.days_between(hatched_on, logged_on) > most_days_back {
+    fail calls.invalid("A brood has to be logged within a year of hatching. Check the date.")
+  }
+
+  Spawning { species_id, supplier_id, hatched_on, note }
+}
