@@ -41,3 +41,17 @@
 .spawning > footer { grid-column: 1 / -1; justify-content: start }
 .prospects { display: grid; place-content: center; justify-items: center; gap: .375rem; padding: 1.5rem; text-align: center; --fish-width: 10rem }
 .prospects strong { font-size: 1.5rem }
+
+.count { flex-wrap: nowrap; align-items: start; max-width: 16rem; margin-top: .25rem }
+.count button { margin: 0; flex: none }
+.count > div { min-width: 0 }
+.portrait { display: grid; place-items: center; padding: 2rem; align-self: start }
+.portrait .fry { width: 15rem; --fish-width: 9rem }
+.row:empty { display: none }
+
+/* A story is a list of events, strung along a line. */
+.story { padding: 0; list-style: none }
+.story li { position: relative; display: grid; gap: .125rem; margin: 0 0 0 .375rem; padding: 0 0 1rem 1.25rem; border-left: 2px solid var(--border); overflow-wrap: anywhere }
+.story li:last-child { border-color: transparent; padding-bottom: 0 }
+.story li::before { content: ""; position: absolute; top: .25rem; left: -7px; width: 12px; height: 12px; border-radius: 50%; background: var(--primary) }
+.story q { font-style: italic; white-space: pre-line }

@@ -2,6 +2,8 @@
 import calls
 import time { Date }
 import server/backend { Tx, User }
+import ../share/club
+import ./brood { Brood }
 import ./calendar
 import ./roles
 import ./state { State }
@@ -22,4 +24,38 @@ pub fn check_supplier(db: State, caller: Caller, supplier_id: Text?) {
   id = supplier_id else return
   if id == caller.id { fail calls.invalid("You can't be your own supplier.") }
   if not db.profiles.has(id) { fail calls.invalid("Choose a supplier from the list.") }
+}
+
+pub type BroodAction = correct | count | mark_lost | delete
+
+// Returns the brood if the caller may do `action` to it. Otherwise the page shows why they may not.
+pub fn brood_for(db: State, caller: Caller, id: Str, action: BroodAction) -> Brood {
+  saved = brood_to_read(db, id)
+  if refusal(caller, saved, action) is some(reason) { fail calls.forbidden(reason) }
+  saved
+}
+
+pub fn brood_to_read(db: State, id: Str) -> Brood {
+  db.broods.get(id) else fail calls.not_found("That brood isn't on the board any more.")
+}
+
+// Returns why the caller may not do `action` to this brood, or none if they may. Each brood's card
+// asks this too, so the page offers only what the server would allow.
+pub fn refusal(caller: Caller, saved: Brood, action: BroodAction) -> Str? {
+  breeder_refusal(caller, saved, action)
+}
+
+const too_young = "These fry are too young. They have to reach {club.qualifying_days} days."
+const was_lost = "This brood has been marked as lost."
+
+fn breeder_refusal(caller: Caller, saved: Brood, action: BroodAction) -> Str? {
+  if saved.breeder_id != caller.id { return "Only its breeder can change a brood." }
+  if saved.award() is not none {
+    return "A brood can't be changed once someone has vouched for it."
+  }
+
+  if action is :delete { return none }
+  if saved.stage is :lost { return was_lost }
+  if action is :count and not saved.is_old_enough(caller.today) { return too_young }
+  none
 }

@@ -2,6 +2,7 @@ import server/access_test { Customer }
 import server/scenarios { anonymous }
 import server/two_worlds
 import ./account { joined, signed_in }
+import ./cast { actor }
 import ./main { play }
 import ./people { invited }
 
@@ -13,6 +14,7 @@ test "each route keeps users apart" with scenarios {
     :shared("/_calls/reset/*"),
     :shared("/_calls/catalog/list"),
     :shared("/_calls/account/others"),
+    :shared("/_calls/brood_cards/one"),
   ])
 }
 
@@ -34,11 +36,12 @@ test "only the keeper can tell what a member's email address is" with scenarios 
 // This is called for each of two users, on one server. If the test can't make an export work, it
 // prints a line to add here, and a release waits for that.
 fn set_up_users(name: Str) -> Customer {
-  (user, signed_out, keeper) = (joined(name), joined("old-{name}"), signed_in("keeper"))
+  (member, signed_out, keeper) = (actor(name), joined("old-{name}"), signed_in("keeper"))
   expect signed_out.post("/_calls/sign_out", "").status() == 204
   (leaver, leaver_id) = invited("left-{name}", :keeper)
+  _ = member.raise("guppy")
   Customer {
-    people: [user],
+    people: [member.client],
     staff: [copy keeper],  // They may see every user's data.
     staff_only: ["/_calls/people/*", "/_calls/catalog/add"],
     refused: [(signed_out, "/_calls/account/me")],

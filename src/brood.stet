@@ -1,5 +1,6 @@
 // A brood as it's saved, from its spawning to its points.
 import time { Date }
+import ../share/club
 
 pub type Note = Text where it.char_count() <= 500, "Keep the note to 500 characters."
 pub type FryCount = Int where 1 <= it <= 99_999, "Enter a number of fry from 1 to 99,999."
@@ -33,3 +34,12 @@ pub fn Brood.award(self) -> Award? {
 pub fn Brood.scores_for(self) -> (Text, Text)? {
   if @stage is :confirmed(_) { (@breeder_id, @spawning.species_id) } else { none }
 }
+
+// How many fry the breeder counted, or none if they haven't.
+pub fn Brood.fry(self) -> FryCount? {
+  if @stage is :counted(fry) { fry } else { @award()?.fry }
+}
+
+pub fn Brood.days_old(self, today: Date) -> Int { time.days_between(@spawning.hatched_on, today) }
+
+pub fn Brood.is_old_enough(self, today: Date) -> Bool { @days_old(today) >= club.qualifying_days }

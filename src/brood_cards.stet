@@ -1,47 +1,56 @@
 // Broods as the page shows them.
+import calls { Seen }
 import time { Date }
 import server/backend { Now, User }
-import ../share/club
 import ../share/statuses { Status }
-import ./access { Caller }
+import ./access { BroodAction, Caller }
 import ./account { Member }
 import ./brood { Brood, Spawning }
 import ./catalog { ListedSpecies }
 import ./state { State }
 
+// What a decision about a brood rests on. The page passes this back as it was shown, and the
+// decision is refused if any of it has changed since.
+pub data Facts { id: Text, spawning: Spawning, fry: Int? }
+
+pub fn Facts.new(id: Str, saved: Brood) -> Facts {
+  Facts { id, spawning: saved.spawning, fry: saved.fry() }
+}
+
 pub data BroodCard {
   key id: Text,
-  spawning: Spawning,
+  facts: Facts,
   listed: ListedSpecies,
   breeder: Member,
   supplier: Member?,
   logged_on: Date,
   days_old: Int,
   status: Status,
+  allowed: List<BroodAction>,
 }
 
 pub fn card(db: State, caller: Caller, id: Str, saved: Brood) -> BroodCard {
-  days_old = time.days_between(saved.spawning.hatched_on, caller.today)
   BroodCard {
     id,
-    spawning: saved.spawning,
+    facts: Facts(id, saved),
     listed: catalog.listed(db, saved.spawning.species_id),
     breeder: account.member(db, saved.breeder_id),
     supplier: saved.spawning.supplier_id.map(supplier_id => account.member(db, supplier_id)),
     logged_on: saved.logged_on,
-    days_old,
-    status: status_of(db, saved, days_old),
+    days_old: saved.days_old(caller.today),
+    status: status_of(db, saved, caller.today),
+    allowed: BroodAction.all.filter(action => access.refusal(caller, saved, action) is none),
   }
 }
 
-fn status_of(db: State, saved: Brood, days_old: Int) -> Status {
+fn status_of(db: State, saved: Brood, today: Date) -> Status {
   match saved.stage {
     :lost => :lost
     :confirmed(_) => :confirmed
     :struck(_, _) => :struck
     _ if db.has_scored(saved.breeder_id, saved.spawning.species_id) => :repeat
     :counted(_) => :waiting
-    :growing => if days_old < club.qualifying_days { :growing } else { :ready }
+    :growing => if saved.is_old_enough(today) { :ready } else { :growing }
   }
 }
 
@@ -50,4 +59,16 @@ export query mine(user: User, now: Now, db: State) -> List<BroodCard> {
   caller = Caller.viewing(user, now)
   rows = db.broods.all_with_key(it => it.breeder, user.id)
   rows.map(row => card(db, caller, row.key(), row.value())).sorted_by(it => -it.days_old)
+}
+
+export query one(user: User, now: Now, db: State, id: Text) -> BroodCard {
+  card(db, Caller.viewing(user, now), id, access.brood_to_read(db, id))
+}
+
+// Returns the brood that the caller saw, if they may do `action` to it and it's still as they saw
+// it.
+pub fn as_seen(db: State, caller: Caller, seen: Seen<Facts>, action: BroodAction) -> Brood {
+  saved = access.brood_for(db, caller, seen.value.id, action)
+  seen.check_unchanged(Facts(seen.value.id, saved))
+  saved
 }

@@ -1,7 +1,9 @@
 // The members who appear in the scenes, and the steps that they take by calling the server.
+import calls { Seen }
 import time { Date }
 import server/scenarios { TestClient }
 import ./account
+import ./brood_cards { BroodCard, Facts }
 import ./nursery { Entry }
 import ./people { invited }
 import ./roles { Role }
@@ -21,4 +23,14 @@ pub fn Actor.days_ago(self, days: Int) -> Date {
 pub fn Actor.log(self, species_id: Str, from: Actor? = none, days_old: Int = 60) -> Text {
   entry = Entry { species_id, supplier_id: from?.id, hatched_on: @days_ago(days_old) }
   @client.send(Server.nursery.log(entry))
+}
+
+pub fn Actor.card(self, id: Str) -> BroodCard { @client.send(Server.brood_cards.one(id)) }
+pub fn Actor.sees(self, id: Str) -> Seen<Facts> { Seen.of(@card(id).facts) }
+
+// Logs a brood that's just old enough, and counts twelve fry in it.
+pub fn Actor.raise(self, species_id: Str, from: Actor? = none) -> Text {
+  id = @log(species_id, from)
+  @client.send(Server.nursery.count(@sees(id), 12))
+  id
 }

@@ -1,9 +1,10 @@
 // What a breeder does with their own broods.
-import calls
+import calls { Edit, Seen }
 import time { Date }
-import server/backend { Tx, User }
+import server/backend { Now, Tx, User }
 import ./access { Caller }
-import ./brood { Brood, Note, Spawning }
+import ./brood { Brood, FryCount, Note, Spawning }
+import ./brood_cards { Facts }
 import ./state { State }
 
 // This catches a mistyped year, which would make new fry look old enough.
@@ -11,6 +12,15 @@ const most_days_back = 365
 
 // A spawning as it's typed, when a species may not have been picked yet.
 pub data Entry { species_id: Text?, supplier_id: Text?, hatched_on: Date, note: Note = "" }
+
+fn Entry.new(spawning: Spawning) -> Entry {
+  Spawning { species_id, supplier_id, hatched_on, note } = spawning
+  Entry { species_id, supplier_id, hatched_on, note }
+}
+
+export query entry_to_correct(user: User, now: Now, db: State, id: Text) -> Entry {
+  Entry(access.brood_for(db, Caller.viewing(user, now), id, :correct).spawning)
+}
 
 // The ids of the species that the user can't score again.
 export query scored_species(user: User, db: State) -> List<Text> {
@@ -24,6 +34,33 @@ export mutation log(edit db: State, edit tx: Tx, entry: Entry) -> Text {
   id = tx.new_id()
   db.broods.insert(id, Brood { breeder_id: caller.id, spawning, logged_on: caller.today })
   id
+}
+
+export mutation correct(edit db: State, edit tx: Tx, id: Text, change: Edit<Entry>) -> Entry {
+  caller = Caller.making(tx)
+  var saved = access.brood_for(db, caller, id, :correct)
+  spawning = checked(db, caller, change.over(Entry(saved.spawning)), saved.logged_on)
+
+  // The fry may have been too young when they were counted.
+  if spawning.hatched_on != saved.spawning.hatched_on { saved.stage = :growing }
+  db.broods.put(id, Brood { ..saved, spawning })
+  Entry(spawning)
+}
+
+// Counting the fry is what asks the club for a vouch.
+export mutation count(edit db: State, edit tx: Tx, seen: Seen<Facts>, fry: FryCount) {
+  saved = brood_cards.as_seen(db, Caller.making(tx), seen, :count)
+  db.broods.put(seen.value.id, Brood { ..saved, stage: :counted(fry) })
+}
+
+export mutation mark_lost(edit db: State, edit tx: Tx, seen: Seen<Facts>) {
+  saved = brood_cards.as_seen(db, Caller.making(tx), seen, :mark_lost)
+  db.broods.put(seen.value.id, Brood { ..saved, stage: :lost })
+}
+
+export mutation delete(edit db: State, edit tx: Tx, seen: Seen<Facts>) {
+  _ = brood_cards.as_seen(db, Caller.making(tx), seen, :delete)
+  db.broods.remove(seen.value.id)
 }
 
 fn checked(db: State, caller: Caller, entry: Entry, logged_on: Date) -> Spawning {

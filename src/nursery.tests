@@ -65,3 +65,74 @@ test "a spawning is logged once, whatever the network does" with test_tabs {
     expect ann.client.send(Server.brood_cards.mine()).size == 1
   })
 }
+
+test "fry can be counted at 60 days, and not at 59" with test_tabs {
+  play(() => {
+    ann = actor("ann")
+    (young, _) = (ann.log("platy", days_old: 59), ann.log("guppy", days_old: 60))
+    expect ann.client.send(Server.nursery.count(ann.sees(young), 5)) fails e
+      and e.message == "These fry are too young. They have to reach 60 days."
+
+    tab = ann.client.open_tab("/nursery")
+    tab.type("Fry alive", "0")
+    tab.click("Save count")
+    expect tab.is_visible("Enter a number of fry from 1 to 99,999.")
+    tab.type("Fry alive", "14")
+    tab.click("Save count")
+    expect tab.texts(css("h2")) == ["Growing on", "Waiting for a vouch"]
+    tab.click("Guppy")
+    expect tab.texts(css(".story p"))
+      == ["Hatched from own or shop stock", "Logged by ann", "14 fry counted"]
+  })
+}
+
+test "a correction keeps the count, unless it moves the hatch date" with test_tabs {
+  play(() => {
+    (ann, _) = (actor("ann"), actor("bo"))
+    tab = ann.client.open_tab("/broods/{ann.raise("guppy")}")
+    tab.click("Correct")
+    tab.type("Whose stock were the parents?", "bo")
+    tab.click("Save")
+    expect tab.is_visible("Hatched from bo's stock") and tab.is_visible("12 fry counted")
+
+    tab.click("Correct")
+    tab.type("Day the fry hatched or were born", "2027-02-01")
+    tab.click("Save")
+    expect tab.is_visible("Day 28 of 60 · count on Apr 2, 2027")
+      and not tab.is_visible("12 fry counted")
+  })
+}
+
+test "a lost brood can't be counted, but can be deleted" with test_tabs {
+  play(() => {
+    ann = actor("ann")
+    id = ann.log("guppy")
+    tab = ann.client.open_tab("/broods/{id}")
+    tab.click("The fry didn't make it")
+    tab.click("Mark as lost")
+    expect tab.is_visible("Lost") and not tab.is_visible("Save count")
+    expect ann.client.send(Server.nursery.count(ann.sees(id), 5)) fails e
+      and e.message == "This brood has been marked as lost."
+    tab.click("Delete")
+    tab.click("Delete it")
+    expect tab.has_text(css(".empty"), "Nothing has hatched yet")
+  })
+}
+
+test "nobody else can change a brood, not even a keeper" {
+  play(() => {
+    (ann, bo) = (actor("ann"), actor("bo", each(:member, :keeper)))
+    id = ann.log("guppy")
+    (seen, entry) = (bo.sees(id), ann.client.send(Server.nursery.entry_to_correct(id)))
+    expect bo.card(id).allowed.is_empty()
+    expect bo.client.send(Server.nursery.correct(id, Edit.of(entry, entry))) fails e
+      and e.kind is :forbidden
+    for call in [
+      Server.nursery.count(seen, 5),
+      Server.nursery.mark_lost(seen),
+      Server.nursery.delete(seen),
+    ] {
+      expect bo.client.send(call) fails e and e.message == "Only its breeder can change a brood."
+    }
+  })
+}

@@ -4,6 +4,7 @@ import calls { CallError }
 import site
 import ./layout { Lobby }
 import ./account_screen
+import ./brood_screen
 import ./catalog_screen
 import ./nursery_screen
 import ./people_screen

@@ -13,9 +13,9 @@ pub view BroodTile(card: BroodCard, children: view()) {
   <li class="tile card brood">
     <div class="water"><Fry card={card}/></div>
     <div>
-      <strong>{card.listed.species.name}</strong>
+      <a href="/broods/{card.id}"><strong>{card.listed.species.name}</strong></a>
       <small class="muted">
-        "Hatched {locale.date(card.spawning.hatched_on)} · {stock_of(card)}"
+        "Hatched {locale.date(card.facts.spawning.hatched_on)} · {stock_of(card)}"
       </small>
       children()
     </div>
@@ -37,9 +37,13 @@ pub view Growth(card: BroodCard) {
   <div class="growth">
     <progress aria-label="Age" max={club.qualifying_days} value={card.days_old}></progress>
     <small>
-      "Day {card.days_old} of {club.qualifying_days} · count on {counting_day(card.spawning.hatched_on)}"
+      "Day {card.days_old} of {club.qualifying_days} · count on {counting_day(card.facts.spawning.hatched_on)}"
     </small>
   </div>
+}
+
+pub fn title_of(card: BroodCard) -> Text {
+  "{card.listed.species.name}, bred by {card.breeder.name}"
 }
 
 pub fn stock_of(card: BroodCard) -> Text {

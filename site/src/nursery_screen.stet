@@ -3,6 +3,7 @@ import icons { Icon }
 import ../../share/club
 import ../../share/statuses { Status }
 import ../../src/brood_cards { BroodCard }
+import ./brood_actions { CountForm }
 import ./brood_parts { BroodTile, Growth, StatusBadge }
 import ./layout { Shell }
 
@@ -40,6 +41,7 @@ view Shelf(title: Str, cards: [BroodCard], statuses: [Status]) {
           <BroodTile card={card}>
             match card.status {
               :growing => <Growth card={card}/>
+              :ready => <CountForm card={card}/>
               else => <StatusBadge status={card.status}/>
             }
           </BroodTile>

@@ -40,6 +40,31 @@ view LogScreen(species: Text? = none) at "/nursery/new" in Shell {
   </form>
 }
 
+view CorrectionScreen(id: Text) at "/nursery/{id}/correct" in Shell {
+  live entry = await Server.nursery.entry_to_correct(id)
+  live others = await Server.account.others()
+  live all_species = await Server.catalog.list()
+  var draft = Draft.of(@entry)
+
+  <title>"Correct a brood"</title>
+  <h1>"Correct a brood"</h1>
+  <form
+    class="spawning"
+    edits={edit @draft}
+    key={id}
+    on.submit={
+      await Server.nursery.correct(id, form)
+      router.push("/broods/{id}")
+    }
+  >
+    <SpawningFields draft={edit @draft} all_species={@all_species} others={@others}/>
+    <footer>
+      <button class="primary">"Save"</button>
+      <button type="button" on.click={router.push("/broods/{id}")}>"Cancel"</button>
+    </footer>
+  </form>
+}
+
 view SpawningFields(edit draft: Draft<Entry>, all_species: [ListedSpecies], others: [Member]) {
   live chosen = all_species.first_where(listed => listed.id == @draft.species_id.value())
   live supplier = others.first_where(member => member.id == @draft.supplier_id.value())

@@ -1,0 +1,76 @@
+// The buttons that act on a brood. The server says which ones this member is allowed.
+import calls
+import router
+import widgets/dialog
+import widgets/toasts
+import ../../src/brood_cards { BroodCard }
+import ../../src/nursery
+
+pub view BreederActions(card: BroodCard) {
+  live decision = calls.deciding_on(card.facts)
+
+  if card.allowed.has(:count) { <CountForm card={card}/> }
+  <div class="row">
+    if card.allowed.has(:correct) {
+      <a class="button" href="/nursery/{card.id}/correct">"Correct"</a>
+    }
+    if card.allowed.has(:mark_lost) {
+      <button
+        on.click={
+          if await dialog.confirm(
+            "Did none of the fry make it?",
+            detail: "The brood stays on record, but can't score.",
+            accept: "Mark as lost",
+          ) {
+            await Server.nursery.mark_lost(@decision.seen)
+          }
+        }
+      >
+        "The fry didn't make it"
+      </button>
+    }
+    if card.allowed.has(:delete) {
+      <button
+        class="ghost"
+        on.click={
+          if await dialog.confirm(
+            "Delete this brood?",
+            detail: "It will be as if you had never logged it.",
+            accept: "Delete it",
+            is_destructive: true,
+          ) {
+            await Server.nursery.delete(@decision.seen)
+            router.replace("/nursery")
+          }
+        }
+      >
+        "Delete"
+      </button>
+    }
+  </div>
+}
+
+pub view CountForm(card: BroodCard) {
+  live decision = calls.deciding_on(card.facts)
+
+  <form
+    class="row count"
+    on.submit={
+      await Server.nursery.count(@decision.seen, form)
+      toasts.show("Your count is saved.", kind: :success)
+    }
+  >
+    <div>
+      <input
+        name="fry"
+        inputmode="numeric"
+        aria-label="Fry alive"
+        placeholder="Fry alive"
+        required
+      />
+    </div>
+    <button class.primary={card.facts.fry is none}>
+      if card.facts.fry is none { "Save count" } else { "Recount" }
+    </button>
+  </form>
+}

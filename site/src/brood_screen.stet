@@ -1,0 +1,47 @@
+// One brood: its story so far, and whatever this member may do with it.
+import locale
+import time { Date }
+import ../../src/brood_cards { BroodCard }
+import ./brood_actions { BreederActions }
+import ./brood_parts { Fry, Growth, StatusBadge }
+import ./layout { Shell }
+
+view BroodScreen(id: Text) at "/broods/{id}" in Shell {
+  live card = await Server.brood_cards.one(id)
+
+  <title>{brood_parts.title_of(@card)}</title>
+  <header>
+    <hgroup>
+      <h1>{brood_parts.title_of(@card)}</h1>
+      <p><i>{@card.listed.species.latin_name}</i></p>
+    </hgroup>
+  </header>
+  <div class="columns">
+    <div class="water portrait"><Fry card={@card}/></div>
+    <div class="stack wide">
+      <div><StatusBadge status={@card.status}/></div>
+      <Story card={@card}/>
+      if @card.status is :growing { <Growth card={@card}/> }
+      <BreederActions card={@card}/>
+    </div>
+  </div>
+}
+
+view Story(card: BroodCard) {
+  <ol class="story">
+    <Chapter day={card.facts.spawning.hatched_on}>
+      <p>"Hatched from {brood_parts.stock_of(card)}"</p>
+    </Chapter>
+    <Chapter day={card.logged_on}>
+      <p>"Logged by {card.breeder.name}"</p>
+      if not card.facts.spawning.note.is_blank() { <q>{card.facts.spawning.note}</q> }
+    </Chapter>
+    if card.facts.fry is some(fry) {
+      <li><p>"{fry.with_commas()} fry counted"</p></li>
+    }
+  </ol>
+}
+
+view Chapter(day: Date, children: view()) {
+  <li>children() <small class="muted">{locale.date(day)}</small></li>
+}
