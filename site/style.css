@@ -55,3 +55,7 @@
 .story li:last-child { border-color: transparent; padding-bottom: 0 }
 .story li::before { content: ""; position: absolute; top: .25rem; left: -7px; width: 12px; height: 12px; border-radius: 50%; background: var(--primary) }
 .story q { font-style: italic; white-space: pre-line }
+.crossed-out { text-decoration: line-through; color: var(--muted-foreground) }
+
+.shell nav a { position: relative }
+.tally { min-width: 1.125rem; padding-inline: .3rem; border-radius: 1rem; background: #d1401f; color: white; font-size: .7rem; font-weight: 700; line-height: 1.125rem; text-align: center }

@@ -26,12 +26,12 @@ pub fn check_supplier(db: State, caller: Caller, supplier_id: Text?) {
   if not db.profiles.has(id) { fail calls.invalid("Choose a supplier from the list.") }
 }
 
-pub type BroodAction = correct | count | mark_lost | delete
+pub type BroodAction = correct | count | mark_lost | delete | vouch
 
 // Returns the brood if the caller may do `action` to it. Otherwise the page shows why they may not.
 pub fn brood_for(db: State, caller: Caller, id: Str, action: BroodAction) -> Brood {
   saved = brood_to_read(db, id)
-  if refusal(caller, saved, action) is some(reason) { fail calls.forbidden(reason) }
+  if refusal(db, caller, saved, action) is some(reason) { fail calls.forbidden(reason) }
   saved
 }
 
@@ -41,8 +41,12 @@ pub fn brood_to_read(db: State, id: Str) -> Brood {
 
 // Returns why the caller may not do `action` to this brood, or none if they may. Each brood's card
 // asks this too, so the page offers only what the server would allow.
-pub fn refusal(caller: Caller, saved: Brood, action: BroodAction) -> Str? {
-  breeder_refusal(caller, saved, action)
+pub fn refusal(db: State, caller: Caller, saved: Brood, action: BroodAction) -> Str? {
+  match action {
+    :correct | :count | :mark_lost | :delete => breeder_refusal(caller, saved, action)
+    :vouch =>
+      vouch_refusal(caller, saved, db.has_scored(saved.breeder_id, saved.spawning.species_id))
+  }
 }
 
 const too_young = "These fry are too young. They have to reach {club.qualifying_days} days."
@@ -58,4 +62,29 @@ fn breeder_refusal(caller: Caller, saved: Brood, action: BroodAction) -> Str? {
   if saved.stage is :lost { return was_lost }
   if action is :count and not saved.is_old_enough(caller.today) { return too_young }
   none
+}
+
+fn vouch_refusal(caller: Caller, saved: Brood, is_repeat: Bool) -> Str? {
+  // The club's rules would all hold if every vouch were refused, so this says when one is allowed.
+  claim (result is none)
+    == (saved.stage is :counted(_)
+      and caller.id != saved.breeder_id
+      and saved.spawning.supplier_id != caller.id
+      and time.days_between(saved.spawning.hatched_on, caller.today) >= club.qualifying_days
+      and not is_repeat)
+
+  if saved.breeder_id == caller.id { return "You can't vouch for your own brood." }
+  if saved.spawning.supplier_id == caller.id {
+    return "You supplied the parents and would earn a bonus, so someone else has to vouch."
+  }
+
+  if not saved.is_old_enough(caller.today) { return too_young }
+  match saved.stage {
+    :growing => "The breeder hasn't counted these fry yet."
+    :lost => was_lost
+    :confirmed(_) => "Someone has already vouched for this brood."
+    :struck(_, _) => "The keeper has struck this brood out."
+    :counted(_) if is_repeat => "The breeder has already scored this species, with another brood."
+    :counted(_) => none
+  }
 }

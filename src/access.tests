@@ -15,6 +15,9 @@ test "each route keeps users apart" with scenarios {
     :shared("/_calls/catalog/list"),
     :shared("/_calls/account/others"),
     :shared("/_calls/brood_cards/one"),
+    :shared("/_calls/brood_cards/waiting"),
+    :shared("/_calls/brood_cards/chores"),
+    :shared("/_calls/awards/vouch"),
   ])
 }
 

@@ -17,6 +17,8 @@ pub fn Facts.new(id: Str, saved: Brood) -> Facts {
   Facts { id, spawning: saved.spawning, fry: saved.fry() }
 }
 
+pub data Vouch { voucher: Member, day: Date, points: Int, bonus: Int }
+
 pub data BroodCard {
   key id: Text,
   facts: Facts,
@@ -26,6 +28,7 @@ pub data BroodCard {
   logged_on: Date,
   days_old: Int,
   status: Status,
+  vouch: Vouch?,
   allowed: List<BroodAction>,
 }
 
@@ -39,8 +42,24 @@ pub fn card(db: State, caller: Caller, id: Str, saved: Brood) -> BroodCard {
     logged_on: saved.logged_on,
     days_old: saved.days_old(caller.today),
     status: status_of(db, saved, caller.today),
-    allowed: BroodAction.all.filter(action => access.refusal(caller, saved, action) is none),
+    vouch: saved.award().map(award => Vouch {
+      voucher: account.member(db, award.voucher_id),
+      day: award.day,
+      points: award.points,
+      bonus: award.bonus,
+    }),
+    allowed: BroodAction.all.filter(action => access.refusal(db, caller, saved, action) is none),
   }
+}
+
+pub fn cards_where(db: State, caller: Caller, is_wanted: fn(Brood) -> Bool) -> List<BroodCard> {
+  var cards = List<BroodCard>()
+  for row in db.broods.all() {
+    saved = row.value()
+    if is_wanted(saved) { cards.push(card(db, caller, row.key(), saved)) }
+  }
+
+  cards
 }
 
 fn status_of(db: State, saved: Brood, today: Date) -> Status {
@@ -59,6 +78,22 @@ export query mine(user: User, now: Now, db: State) -> List<BroodCard> {
   caller = Caller.viewing(user, now)
   rows = db.broods.all_with_key(it => it.breeder, user.id)
   rows.map(row => card(db, caller, row.key(), row.value())).sorted_by(it => -it.days_old)
+}
+
+// Everyone's broods that need a vouch, oldest first.
+export query waiting(user: User, now: Now, db: State) -> List<BroodCard> {
+  counted = cards_where(db, Caller.viewing(user, now), saved => saved.stage is :counted(_))
+  counted.filter(it => it.status is :waiting).sorted_by(it => -it.days_old)
+}
+
+// How many broods are waiting for the user to do something.
+pub data Chores { to_count: Int, to_vouch_for: Int }
+
+export query chores(user: User, now: Now, db: State) -> Chores {
+  Chores {
+    to_count: mine(user, now, db).count(it => it.status is :ready),
+    to_vouch_for: waiting(user, now, db).count(it => it.allowed.has(:vouch)),
+  }
 }
 
 export query one(user: User, now: Now, db: State, id: Text) -> BroodCard {

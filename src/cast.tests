@@ -3,6 +3,7 @@ import calls { Seen }
 import time { Date }
 import server/scenarios { TestClient }
 import ./account
+import ./awards
 import ./brood_cards { BroodCard, Facts }
 import ./nursery { Entry }
 import ./people { invited }
@@ -34,3 +35,5 @@ pub fn Actor.raise(self, species_id: Str, from: Actor? = none) -> Text {
   @client.send(Server.nursery.count(@sees(id), 12))
   id
 }
+
+pub fn Actor.vouch(self, id: Str) { @client.send(Server.awards.vouch(@sees(id))) }

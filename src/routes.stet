@@ -3,6 +3,7 @@ import server/backend
 import server/http
 import ./account
 import ./account_mail
+import ./awards
 import ./brood_cards
 import ./catalog
 import ./nursery
@@ -20,6 +21,7 @@ pub fn config() -> http.Config {
 // A file's add_routes serves its queries and mutations.
 pub fn add(edit router: backend.Router) {
   account.add_routes(edit router)
+  awards.add_routes(edit router)
   brood_cards.add_routes(edit router)
   catalog.add_routes(edit router)
   nursery.add_routes(edit router)

@@ -1,10 +1,13 @@
 // The buttons that act on a brood. The server says which ones this member is allowed.
 import calls
+import icons { Icon }
 import router
 import widgets/dialog
 import widgets/toasts
+import ../../src/awards
 import ../../src/brood_cards { BroodCard }
 import ../../src/nursery
+import ./brood_parts
 
 pub view BreederActions(card: BroodCard) {
   live decision = calls.deciding_on(card.facts)
@@ -73,4 +76,27 @@ pub view CountForm(card: BroodCard) {
       if card.facts.fry is none { "Save count" } else { "Recount" }
     </button>
   </form>
+}
+
+pub view VouchButton(card: BroodCard) {
+  live decision = calls.deciding_on(card.facts)
+  live title = brood_parts.title_of(card)
+
+  <button
+    class="primary"
+    aria-label="Vouch for {@title}"
+    on.click={
+      detail = "{@title}. Your name goes on its record, and only the keeper can undo that."
+      if await dialog.confirm(
+        "Have you seen these fry?",
+        detail: detail,
+        accept: "I've seen them",
+      ) {
+        await Server.awards.vouch(@decision.seen)
+        toasts.show("Thank you. {card.breeder.name}'s points are on the board.", kind: :success)
+      }
+    }
+  >
+    <Icon name={icons.badge_check}/>"Vouch"
+  </button>
 }

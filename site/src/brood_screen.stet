@@ -2,7 +2,7 @@
 import locale
 import time { Date }
 import ../../src/brood_cards { BroodCard }
-import ./brood_actions { BreederActions }
+import ./brood_actions { BreederActions, VouchButton }
 import ./brood_parts { Fry, Growth, StatusBadge }
 import ./layout { Shell }
 
@@ -22,6 +22,7 @@ view BroodScreen(id: Text) at "/broods/{id}" in Shell {
       <div><StatusBadge status={@card.status}/></div>
       <Story card={@card}/>
       if @card.status is :growing { <Growth card={@card}/> }
+      if @card.allowed.has(:vouch) { <div><VouchButton card={@card}/></div> }
       <BreederActions card={@card}/>
     </div>
   </div>
@@ -38,6 +39,15 @@ view Story(card: BroodCard) {
     </Chapter>
     if card.facts.fry is some(fry) {
       <li><p>"{fry.with_commas()} fry counted"</p></li>
+    }
+    if card.vouch is some(vouch) {
+      <Chapter day={vouch.day}>
+        <p>"Vouched for by {vouch.voucher.name}"</p>
+        <strong class.crossed-out={card.status is :struck}>
+          "{vouch.points} points to {card.breeder.name}"
+          if card.supplier is some(supplier) { ", and a bonus of {vouch.bonus} to {supplier.name}" }
+        </strong>
+      </Chapter>
     }
   </ol>
 }

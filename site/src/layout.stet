@@ -6,6 +6,7 @@ import widgets/dialog
 import widgets/menus
 import widgets/toasts
 import ../../src/account
+import ../../src/brood_cards
 import ./sign_in { SignInAgain }
 
 // Goes around every screen.
@@ -28,6 +29,7 @@ pub view Lobby(children: view()) in Layout {
 // Goes around the screens that are for members.
 pub view Shell(children: view()) in Layout {
   live me = await Server.account.me()
+  live chores = await Server.brood_cards.chores()
 
   // Shows what the other members do as they do it.
   task live { await Server.follow_changes() }
@@ -38,7 +40,10 @@ pub view Shell(children: view()) in Layout {
       <nav>
         <a href="/" aria-current={current_if("")}><Icon name={icons.fish}/>"Species"</a>
         <a href="/nursery" aria-current={current_if("nursery")}>
-          <Icon name={icons.egg}/>"My broods"
+          <Icon name={icons.egg}/>"My broods"<Tally count={@chores.to_count}/>
+        </a>
+        <a href="/vouch" aria-current={current_if("vouch")}>
+          <Icon name={icons.badge_check}/>"Vouch"<Tally count={@chores.to_vouch_for}/>
         </a>
       </nav>
       <menus.Menu class="ghost end" aria-label="Your menu">
@@ -54,6 +59,10 @@ pub view Shell(children: view()) in Layout {
     <dialog.ConfirmDialog/>
     <toasts.ToastList/>
   </div>
+}
+
+view Tally(count: Int) {
+  if count > 0 { <span class="tally">"{count}"</span> }
 }
 
 // Marks a link as current if the address is in its section.

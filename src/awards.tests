@@ -1,0 +1,123 @@
+import calls { Edit }
+import tasks
+import test_tabs { css }
+import server/scenarios { anonymous, becomes_true, wait }
+import ./cast { actor }
+import ./main { play }
+import ./nursery { Entry }
+import ./roles
+
+with scenarios
+
+test "a member vouches for a brood, and its breeder sees it score" with test_tabs {
+  play(() => {
+    (ann, bo, cy) = (actor("ann"), actor("bo"), actor("cy"))
+    anns = ann.client.open_tab("/broods/{ann.raise("ram", from: bo)}")
+    _ = ann.log("guppy")
+    tab = cy.client.open_tab("/vouch")
+    expect tab.texts(css(".brood p")) == ["ann has 12 fry, 60 days old"]
+    expect tab.texts(css("nav a:has(.tally)")) == ["Vouch 1"]
+    expect becomes_true(15s, () => anns.texts(css("nav a:has(.tally)")) == ["My broods 1"])
+
+    tab.click("Vouch for Blue ram, bred by ann")
+    tab.click("I've seen them")
+    expect tab.is_visible("No brood needs your word just now.") and tab.count(css(".tally")) == 0
+    expect becomes_true(15s, () => anns.is_visible("Vouched for by cy"))
+    expect anns.is_visible("30 points to ann, and a bonus of 15 to bo")
+  })
+}
+
+test "neither the breeder nor the supplier can vouch, even if they're a keeper" with test_tabs {
+  play(() => {
+    role = each(roles.Role.all)
+    (ann, bo) = (actor("ann", role), actor("bo", role))
+    id = ann.raise("guppy", from: bo)
+    expect ann.vouch(id) fails e and e.message == "You can't vouch for your own brood."
+    expect bo.vouch(id) fails e and e.message.contains("You supplied the parents")
+    expect anonymous().send(Server.awards.vouch(ann.sees(id))) fails e and e.kind is :signed_out
+    expect ann.client.open_tab("/vouch").texts(css(".brood .badge, .brood button"))
+      == ["Your own brood"]
+    expect bo.client.open_tab("/vouch").texts(css(".brood .badge, .brood button"))
+      == ["This would earn you a bonus"]
+  })
+}
+
+test "nobody can vouch for fry that are too young, uncounted or lost" {
+  play(() => {
+    (ann, cy) = (actor("ann"), actor("cy"))
+    expect cy.vouch(ann.log("guppy", days_old: 59)) fails e and e.message.contains("too young")
+    expect cy.vouch(ann.log("guppy")) fails e and e.message.contains("hasn't counted")
+    id = ann.raise("guppy")
+    ann.client.send(Server.nursery.mark_lost(ann.sees(id)))
+    expect cy.vouch(id) fails e and e.message.contains("lost")
+  })
+}
+
+test "a breeder can't change a confirmed brood, or score its species again" with test_tabs {
+  play(() => {
+    (ann, cy) = (actor("ann"), actor("cy"))
+    (first, second) = (ann.raise("guppy"), ann.raise("guppy"))
+    cy.vouch(first)
+    expect ann.card(first).allowed.is_empty() and ann.card(second).status is :repeat
+    expect ann.client.send(Server.nursery.delete(ann.sees(first))) fails e and e.kind is :forbidden
+    expect cy.vouch(second) fails e and e.message.contains("already scored this species")
+    expect cy.client.send(Server.brood_cards.waiting()).is_empty()
+    expect ann.client.open_tab("/nursery/new?species=guppy")
+      .has_text(css(".prospects"), "just for the record")
+    expect cy.client.open_tab("/nursery/new?species=guppy").is_visible("10 points for you")
+  })
+}
+
+test "four people vouch at once for two broods of one species, and it scores once" {
+  play(() => {
+    ann = actor("ann")
+    vouchers = ["bo", "cy", "di", "ed"].map(name => actor(name))
+    broods = [ann.sees(ann.raise("guppy")), ann.sees(ann.raise("guppy"))]
+    simulate(only: [], () => {
+      replies =
+        tasks.map_index(4, i => vouchers[i].client.post_call(Server.awards.vouch(broods[i % 2])))
+      expect replies.map(reply => reply.status()).sorted() == [200, 403, 403, 403]
+      expect ann.client.send(Server.brood_cards.mine()).count(card => card.status is :confirmed)
+        == 1
+    })
+  })
+}
+
+test "the slower of two vouchers is told that someone got there first" with test_tabs {
+  play(() => {
+    (ann, bo, cy) = (actor("ann"), actor("bo"), actor("cy"))
+    id = ann.raise("guppy")
+    tab = cy.client.open_tab("/vouch")
+    tab.click("Vouch for Guppy, bred by ann")
+    tab.set_network(:late_request(2s))
+    tab.click("I've seen them")
+    bo.vouch(id)
+    expect becomes_true(10s, () => tab.is_visible("Someone has already vouched for this brood."))
+  })
+}
+
+test "a vouch is refused if the brood has been corrected since it was seen" {
+  play(() => {
+    (ann, cy) = (actor("ann"), actor("cy"))
+    id = ann.raise("guppy")
+    (seen, entry) = (cy.sees(id), ann.client.send(Server.nursery.entry_to_correct(id)))
+    _ = ann.client.send(Server.nursery.correct(id, Edit.of(entry, Entry {
+      ..entry,
+      species_id: "discus",
+    })))
+
+    expect cy.client.send(Server.awards.vouch(seen)) fails e and e.code == "changed_elsewhere"
+  })
+}
+
+test "a vouch that's sent again after a crash or a disk failure is saved once" {
+  play(() => {
+    (ann, cy) = (actor("ann"), actor("cy"))
+    id = ann.raise("guppy")
+    (same_call, vouching) =
+      (cy.client.with_header("idempotency-key", "k"), Server.awards.vouch(cy.sees(id)))
+    _ = simulate(() => same_call.post_call(vouching))
+    same_call.send(vouching)
+    expect ann.card(id).vouch?.points == 10
+  })
+}
