@@ -59,3 +59,39 @@
 
 .shell nav a { position: relative }
 .tally { min-width: 1.125rem; padding-inline: .3rem; border-radius: 1rem; background: #d1401f; color: white; font-size: .7rem; font-weight: 700; line-height: 1.125rem; text-align: center }
+
+.with-sidebar { display: grid; grid-template-columns: minmax(0, 1fr) 19rem; gap: 1.5rem; align-items: start }
+.fish-list { display: grid; gap: .75rem; padding: 0; list-style: none; --fish-width: 2.75rem }
+.fish-list li { display: flex; align-items: center; gap: .75rem; margin: 0 }
+.fish-list li > div { display: grid; flex: 1; min-width: 0; overflow-wrap: anywhere }
+
+.figures { display: grid; grid-template-columns: repeat(auto-fit, minmax(8.5rem, 1fr)); gap: .5rem }
+.figures > div { padding: .75rem .875rem; border-radius: var(--radius); background: var(--tint-1); color: var(--ink-1) }
+.figures > :nth-child(2) { background: var(--tint-2); color: var(--ink-2) }
+.figures > :nth-child(3) { background: var(--tint-4); color: var(--ink-4) }
+.figures > :nth-child(4) { background: var(--tint-5); color: var(--ink-5) }
+.figures dt { color: inherit; font-size: .8125rem }
+.figures dd { margin: 0; font-size: 1.625rem; font-weight: 700; line-height: 1.2 }
+
+/* An aquarium has sand, weeds, and fish that drift about. */
+.aquarium { position: relative; display: grid; align-items: center; min-height: 4.75rem; padding: .625rem 3rem .625rem .875rem; border-bottom: .4rem solid var(--sand); overflow: hidden }
+.weeds { position: absolute; right: 0; bottom: 0; height: min(90%, var(--weed-height, 4rem)); width: auto }
+.shoal { position: relative; display: flex; flex-wrap: wrap; gap: .25rem .5rem; padding: 0; list-style: none }
+.shoal li { margin: 0; translate: 0 -8% }
+.shoal li:nth-child(even) { translate: 0 12% }
+.shoal .fish { display: block }
+
+@media (prefers-reduced-motion: no-preference) {
+  .shoal .fish { animation: drift 3.2s ease-in-out infinite alternate }
+  .shoal li:nth-child(2n) .fish { animation-duration: 4.1s; animation-delay: -2s }
+  .shoal li:nth-child(3n) .fish { animation-duration: 2.7s; animation-delay: -1s }
+}
+
+@keyframes drift {
+  from { transform: translate(-4%, 4%) rotate(2deg) }
+  to { transform: translate(4%, -4%) rotate(-3deg) }
+}
+
+@media (max-width: 60rem) {
+  .with-sidebar { grid-template-columns: minmax(0, 1fr) }
+}

@@ -17,6 +17,7 @@ test "each route keeps users apart" with scenarios {
     :shared("/_calls/brood_cards/one"),
     :shared("/_calls/brood_cards/waiting"),
     :shared("/_calls/brood_cards/chores"),
+    :shared("/_calls/standings/*"),
     :shared("/_calls/awards/vouch"),
   ])
 }

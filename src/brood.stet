@@ -43,3 +43,11 @@ pub fn Brood.fry(self) -> FryCount? {
 pub fn Brood.days_old(self, today: Date) -> Int { time.days_between(@spawning.hatched_on, today) }
 
 pub fn Brood.is_old_enough(self, today: Date) -> Bool { @days_old(today) >= club.qualifying_days }
+
+pub fn Brood.points_for(self, member_id: Str) -> Int {
+  if @stage is :confirmed(award) and @breeder_id == member_id { award.points } else { 0 }
+}
+
+pub fn Brood.bonus_for(self, member_id: Str) -> Int {
+  if @stage is :confirmed(award) and @spawning.supplier_id == member_id { award.bonus } else { 0 }
+}

@@ -8,7 +8,7 @@ with scenarios
 
 test "a member finds species by either name, under their grades" with test_tabs {
   play(() => {
-    tab = joined("ann").open_tab("/")
+    tab = joined("ann").open_tab("/species")
     expect tab.count(css(".tile")) == 22
     tab.type("Search species", "DANIO")
     expect tab.texts(css(".tile strong")) == ["Zebra danio", "Celestial pearl danio"]
@@ -31,7 +31,7 @@ test "a visitor can't see the list" {
 
 test "the keeper adds a species and its look, but not one that's listed" with test_tabs {
   play(() => {
-    tab = signed_in("keeper").open_tab("/")
+    tab = signed_in("keeper").open_tab("/species")
     tab.click("Add a species")
     tab.type("Common name", "Cherry barb")
     tab.type("Latin name", " poecilia  RETICULATA")
@@ -51,7 +51,7 @@ test "the keeper adds a species and its look, but not one that's listed" with te
 test "a member can't add a species" with test_tabs {
   play(() => {
     ann = joined("ann")
-    expect not ann.open_tab("/").is_visible("Add a species")
+    expect not ann.open_tab("/species").is_visible("Add a species")
     barb = Species { ..Standard.platy.species(), latin_name: "Puntius titteya" }
     expect ann.send(Server.catalog.add(barb)) fails e and e.kind is :forbidden
   })

@@ -45,6 +45,8 @@ pub BroodIndexes is store.Indexes<Text, Brood> {
   }
 }
 
+pub fn State.is_active(self, member_id: Str) -> Bool { @profiles.get(member_id)?.has_left == false }
+
 pub fn State.has_scored(self, member_id: Text, species_id: Text) -> Bool {
   @broods.count_by(it => it.score, (member_id, species_id)) > 0
 }

@@ -11,6 +11,7 @@ import ./people_screen
 import ./reset_screens
 import ./sign_in { SignInForm }
 import ./spawning_screens
+import ./standings_screen
 import ./vouch_screen
 
 // The page's settings, which an ordinary app leaves as they are.

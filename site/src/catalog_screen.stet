@@ -8,7 +8,7 @@ import ./fish { Fish }
 import ./layout { Shell }
 import ./species_form { AddSpeciesDialog }
 
-view CatalogScreen(edit search: Text = "") at "/" in Shell {
+view CatalogScreen(edit search: Text = "") at "/species" in Shell {
   live me = await Server.account.me()
   live all_species = await Server.catalog.list()
   live found = @all_species.filter(listed => matches(listed, @search))

@@ -5,6 +5,7 @@ import router
 import widgets/dialog
 import widgets/menus
 import widgets/toasts
+import widgets/tooltips
 import ../../src/account
 import ../../src/brood_cards
 import ./sign_in { SignInAgain }
@@ -38,12 +39,15 @@ pub view Shell(children: view()) in Layout {
     <header>
       <a class="brand" href="/"><Icon name={icons.fish}/>"Small Fry"</a>
       <nav>
-        <a href="/" aria-current={current_if("")}><Icon name={icons.fish}/>"Species"</a>
+        <a href="/" aria-current={current_if("")}><Icon name={icons.trophy}/>"Standings"</a>
         <a href="/nursery" aria-current={current_if("nursery")}>
           <Icon name={icons.egg}/>"My broods"<Tally count={@chores.to_count}/>
         </a>
         <a href="/vouch" aria-current={current_if("vouch")}>
           <Icon name={icons.badge_check}/>"Vouch"<Tally count={@chores.to_vouch_for}/>
+        </a>
+        <a href="/species" aria-current={current_if("species")}>
+          <Icon name={icons.fish}/>"Species"
         </a>
       </nav>
       <menus.Menu class="ghost end" aria-label="Your menu">
@@ -58,6 +62,7 @@ pub view Shell(children: view()) in Layout {
     <main class="flow">children()</main>
     <dialog.ConfirmDialog/>
     <toasts.ToastList/>
+    <tooltips.Tooltips/>
   </div>
 }
 

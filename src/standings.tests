@@ -1,0 +1,84 @@
+import test_tabs { BrowserTab, css }
+import server/scenarios { becomes_true, kill, start, wait }
+import ./account { signed_in }
+import ./cast { Actor, actor }
+import ./main { play }
+import ./people
+
+with scenarios
+
+// Each lane's place, name, total, and its points for breeding and for supplying.
+pub fn lanes(tab: BrowserTab) -> List<Text> {
+  parts = tab.texts(css(".lane .place, .lane .name, .lane .total, .lane .split-points span"))
+  parts.chunks(5).map(lane => lane.join(" | "))
+}
+
+test "the standings add up points and bonuses, and equal totals share a place" with test_tabs {
+  play(() => {
+    (ann, bo, cy, di) = (actor("ann"), actor("bo"), actor("cy"), actor("di"))
+    di.vouch(ann.raise("ram", from: bo))
+    di.vouch(ann.raise("guppy", from: bo))
+    di.vouch(cy.raise("betta", from: ann))
+    ann.vouch(di.raise("guppy"))
+    _ = di.raise("discus", from: cy)
+    kill()
+    start([])
+
+    tab = ann.client.open_tab("/")
+    expect lanes(tab) == [
+      "1 | ann | 50 | 40 bred | 10 bonus",
+      "2 | bo | 20 | 0 bred | 20 bonus",
+      "2 | cy | 20 | 20 bred | 0 bonus",
+      "4 | di | 10 | 10 bred | 0 bonus",
+    ]
+    expect tab.texts(css(".unscored")) == ["Still to score: Awards Keeper"]
+    expect tab.texts(css(".figures dd")) == ["4", "3", "48", "3"]
+    expect tab.texts(css(".latest .badge")) == ["+10", "+20", "+10", "+30"]
+    expect tab.attribute(css(".lane:first-child .bar .bred"), "style")?.contains("80%") == true
+    expect tab.attribute(css(".lane:nth-child(2) .bar .shared"), "style")?.contains("40%") == true
+    expect tab.count(css(".lane .fish")) == 4 and tab.count(css(".lane:first-child .fish")) == 2
+    expect tab.count(css(".lane:first-child [aria-label='Blue ram']")) == 1
+  })
+}
+
+test "an open board shows a vouch as it's made" with test_tabs {
+  play(() => {
+    (ann, bo) = (actor("ann"), actor("bo"))
+    tab = ann.client.open_tab("/")
+    expect tab.has_text(css(".empty"), "Nobody has scored yet")
+    bo.vouch(ann.raise("discus"))
+    expect becomes_true(15s, () => lanes(tab) == ["1 | ann | 50 | 50 bred | 0 bonus"])
+  })
+}
+
+test "points belong to the year of the vouch, and a new year frees no species" with test_tabs {
+  play(() => {
+    var ann = actor("ann"), bo = actor("bo")
+    bo.vouch(ann.raise("guppy"))
+    rams = ann.raise("ram")
+    kill()
+    wait(24h * 310)
+    start([])
+    (ann.client, bo.client) = (signed_in("ann"), signed_in("bo"))
+    bo.vouch(rams)
+    expect bo.vouch(ann.raise("guppy")) fails e and e.message.contains("already scored")
+
+    tab = ann.client.open_tab("/")
+    expect tab.texts(css("[role=tab]")) == ["All time", "2028", "2027"]
+    expect tab.texts(css(".total")) == ["40"]
+    tab.click("2027")
+    expect tab.texts(css(".total")) == ["10"] and tab.count(css(".lane .fish")) == 1
+    tab.click("2028")
+    expect tab.texts(css(".total")) == ["30"]
+  })
+}
+
+test "someone who has left stays on the board only if they have points" {
+  play(() => {
+    (ann, bo, keeper) = (actor("ann"), actor("bo"), signed_in("keeper"))
+    bo.vouch(ann.raise("guppy"))
+    for leaver in [ann, bo] { keeper.send(Server.people.set_disabled(leaver.id, true)) }
+    listed = keeper.send(Server.standings.board(none)).standings
+    expect listed.map(it => Text(it.member.name)) == ["ann", "Awards Keeper"]
+  })
+}
