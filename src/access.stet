@@ -26,7 +26,7 @@ pub fn check_supplier(db: State, caller: Caller, supplier_id: Text?) {
   if not db.profiles.has(id) { fail calls.invalid("Choose a supplier from the list.") }
 }
 
-pub type BroodAction = correct | count | mark_lost | delete | vouch
+pub type BroodAction = correct | count | mark_lost | delete | vouch | strike
 
 // Returns the brood if the caller may do `action` to it. Otherwise the page shows why they may not.
 pub fn brood_for(db: State, caller: Caller, id: Str, action: BroodAction) -> Brood {
@@ -44,6 +44,7 @@ pub fn brood_to_read(db: State, id: Str) -> Brood {
 pub fn refusal(db: State, caller: Caller, saved: Brood, action: BroodAction) -> Str? {
   match action {
     :correct | :count | :mark_lost | :delete => breeder_refusal(caller, saved, action)
+    :strike => strike_refusal(caller, saved)
     :vouch =>
       vouch_refusal(caller, saved, db.has_scored(saved.breeder_id, saved.spawning.species_id))
   }
@@ -86,5 +87,14 @@ fn vouch_refusal(caller: Caller, saved: Brood, is_repeat: Bool) -> Str? {
     :struck(_, _) => "The keeper has struck this brood out."
     :counted(_) if is_repeat => "The breeder has already scored this species, with another brood."
     :counted(_) => none
+  }
+}
+
+fn strike_refusal(caller: Caller, saved: Brood) -> Str? {
+  if not caller.is_keeper { return "Only the keeper can strike out a brood." }
+  match saved.stage {
+    :confirmed(_) => none
+    :struck(_, _) => "This brood has already been struck out."
+    else => "Only a confirmed brood can be struck out."
   }
 }

@@ -14,6 +14,7 @@ test "each route keeps users apart" with scenarios {
     :shared("/_calls/reset/*"),
     :shared("/_calls/catalog/list"),
     :shared("/_calls/account/others"),
+    :shared("/_calls/brood_cards/all"),
     :shared("/_calls/brood_cards/one"),
     :shared("/_calls/brood_cards/waiting"),
     :shared("/_calls/brood_cards/chores"),

@@ -1,8 +1,8 @@
-// Giving a brood its points.
+// Giving a brood its points, and taking them away.
 import calls { Seen }
 import server/backend { Tx }
 import ./access { Caller }
-import ./brood { Award, Brood }
+import ./brood { Award, Brood, Reason, Strike }
 import ./brood_cards { Facts }
 import ./catalog
 import ./state { State }
@@ -22,4 +22,25 @@ export mutation vouch(edit db: State, edit tx: Tx, seen: Seen<Facts>) {
   }
 
   db.broods.put(seen.value.id, Brood { ..saved, stage: :confirmed(award) })
+}
+
+export mutation strike(edit db: State, edit tx: Tx, seen: Seen<Facts>, reason: Reason) {
+  spec id = seen.value.id
+
+  // Nothing changes but this one brood.
+  claim identical(db, State { ..old db, broods: db.broods })
+  claim db.broods.differs_only_at(old db.broods, id)
+
+  // The brood is still on record, and earns nothing for anyone.
+  claim if succeeds {
+    db.broods.row(id) is some(struck) and every member_id: Text {
+      struck.points_for(member_id) == 0 and struck.bonus_for(member_id) == 0
+    }
+  }
+
+  caller = Caller.making(tx)
+  saved = brood_cards.as_seen(db, caller, seen, :strike)
+  :confirmed(award) = saved.stage else panic("only a confirmed brood may be struck out")
+  ruling = Strike { keeper_id: caller.id, day: caller.today, reason }
+  db.broods.put(seen.value.id, Brood { ..saved, stage: :struck(award, ruling) })
 }

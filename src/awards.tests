@@ -6,6 +6,7 @@ import ./cast { actor }
 import ./main { play }
 import ./nursery { Entry }
 import ./roles
+import ./standings { lanes }
 
 with scenarios
 
@@ -119,5 +120,64 @@ test "a vouch that's sent again after a crash or a disk failure is saved once" {
     _ = simulate(() => same_call.post_call(vouching))
     same_call.send(vouching)
     expect ann.card(id).vouch?.points == 10
+  })
+}
+
+// ## Strikes
+
+test "a strike takes one brood's points and bonus, and spares its descendants'" with test_tabs {
+  play(() => {
+    (ann, bo, cy, kim) = (actor("ann"), actor("bo"), actor("cy"), actor("kim", :keeper))
+    rams = ann.raise("ram", from: bo)
+    for id in [copy rams, ann.raise("guppy", from: bo), cy.raise("ram", from: ann)] {
+      kim.vouch(id)
+    }
+
+    tab = kim.client.open_tab("/broods/{rams}")
+    tab.click("Strike out")
+    expect tab.has_text(css("dialog"), "It gave 30 points to ann, and a bonus of 15 to bo.")
+    tab.type("Reason, which every member can read", "They're hybrids.")
+    tab.click("Strike it out")
+    expect tab.is_visible("Struck out by kim") and tab.is_visible("They're hybrids.")
+    tab.click("Standings")
+    expect lanes(tab) == [
+      "1 | cy | 30 | 30 bred | 0 bonus",
+      "2 | ann | 25 | 10 bred | 15 bonus",
+      "3 | bo | 5 | 0 bred | 5 bonus",
+    ]
+    expect tab.count(css(".lane .fish")) == 2
+  })
+}
+
+test "only the keeper can strike, only a confirmed brood, and only once" with test_tabs {
+  play(() => {
+    (ann, bo, kim) = (actor("ann"), actor("bo"), actor("kim", :keeper))
+    id = ann.raise("guppy")
+    expect kim.strike(id) fails e and e.message == "Only a confirmed brood can be struck out."
+    bo.vouch(id)
+    for member in [ann, copy bo] {
+      expect not member.client.open_tab("/broods/{id}").is_visible("Strike out")
+      expect member.strike(id) fails e and e.message == "Only the keeper can strike out a brood."
+    }
+
+    kim.strike(id)
+    expect kim.strike(id) fails e and e.message == "This brood has already been struck out."
+    expect bo.vouch(id) fails e and e.message == "The keeper has struck this brood out."
+  })
+}
+
+test "after a strike another brood can score, and the record book shows both" with test_tabs {
+  play(() => {
+    (ann, bo, kim) = (actor("ann"), actor("bo"), actor("kim", :keeper))
+    (first, second, _) =
+      (ann.raise("ram"), ann.raise("ram", from: bo), bo.log("guppy", days_old: 3))
+    bo.vouch(first)
+    kim.strike(first)
+    kim.vouch(second)
+    expect ann.client.open_tab("/broods").texts(css("tbody tr")) == [
+      "Guppy bo Feb 26, 2027 Growing",
+      "Blue ram ann Dec 31, 2026 Struck out bo",
+      "Blue ram ann bo Dec 31, 2026 Confirmed kim 30",
+    ]
   })
 }

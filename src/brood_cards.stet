@@ -5,7 +5,7 @@ import server/backend { Now, User }
 import ../share/statuses { Status }
 import ./access { BroodAction, Caller }
 import ./account { Member }
-import ./brood { Brood, Spawning }
+import ./brood { Award, Brood, Spawning }
 import ./catalog { ListedSpecies }
 import ./state { State }
 
@@ -18,6 +18,7 @@ pub fn Facts.new(id: Str, saved: Brood) -> Facts {
 }
 
 pub data Vouch { voucher: Member, day: Date, points: Int, bonus: Int }
+pub data Ruling { keeper: Member, day: Date, reason: Text }
 
 pub data BroodCard {
   key id: Text,
@@ -29,6 +30,7 @@ pub data BroodCard {
   days_old: Int,
   status: Status,
   vouch: Vouch?,
+  strike: Ruling?,
   allowed: List<BroodAction>,
 }
 
@@ -42,12 +44,8 @@ pub fn card(db: State, caller: Caller, id: Str, saved: Brood) -> BroodCard {
     logged_on: saved.logged_on,
     days_old: saved.days_old(caller.today),
     status: status_of(db, saved, caller.today),
-    vouch: saved.award().map(award => Vouch {
-      voucher: account.member(db, award.voucher_id),
-      day: award.day,
-      points: award.points,
-      bonus: award.bonus,
-    }),
+    vouch: vouch_of(db, saved),
+    strike: ruling_of(db, saved),
     allowed: BroodAction.all.filter(action => access.refusal(db, caller, saved, action) is none),
   }
 }
@@ -62,6 +60,16 @@ pub fn cards_where(db: State, caller: Caller, is_wanted: fn(Brood) -> Bool) -> L
   cards
 }
 
+fn vouch_of(db: State, saved: Brood) -> Vouch? {
+  Award { voucher_id, day, points, bonus, .. } = try saved.award()
+  Vouch { voucher: account.member(db, voucher_id), day, points, bonus }
+}
+
+fn ruling_of(db: State, saved: Brood) -> Ruling? {
+  :struck(_, strike) = saved.stage else return none
+  Ruling { keeper: account.member(db, strike.keeper_id), day: strike.day, reason: strike.reason }
+}
+
 fn status_of(db: State, saved: Brood, today: Date) -> Status {
   match saved.stage {
     :lost => :lost
@@ -71,6 +79,10 @@ fn status_of(db: State, saved: Brood, today: Date) -> Status {
     :counted(_) => :waiting
     :growing => if saved.is_old_enough(today) { :ready } else { :growing }
   }
+}
+
+export query all(user: User, now: Now, db: State) -> List<BroodCard> {
+  cards_where(db, Caller.viewing(user, now), _ => true)
 }
 
 // The caller's own broods, oldest first.

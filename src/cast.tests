@@ -37,3 +37,7 @@ pub fn Actor.raise(self, species_id: Str, from: Actor? = none) -> Text {
 }
 
 pub fn Actor.vouch(self, id: Str) { @client.send(Server.awards.vouch(@sees(id))) }
+
+pub fn Actor.strike(self, id: Str) {
+  @client.send(Server.awards.strike(@sees(id), "They're hybrids."))
+}

@@ -8,6 +8,7 @@ import ./brood_screen
 import ./catalog_screen
 import ./nursery_screen
 import ./people_screen
+import ./records_screen
 import ./reset_screens
 import ./sign_in { SignInForm }
 import ./spawning_screens

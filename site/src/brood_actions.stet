@@ -8,6 +8,7 @@ import ../../src/awards
 import ../../src/brood_cards { BroodCard }
 import ../../src/nursery
 import ./brood_parts
+import ./layout { Field }
 
 pub view BreederActions(card: BroodCard) {
   live decision = calls.deciding_on(card.facts)
@@ -99,4 +100,26 @@ pub view VouchButton(card: BroodCard) {
   >
     <Icon name={icons.badge_check}/>"Vouch"
   </button>
+}
+
+pub view StrikeButton(card: BroodCard) {
+  live decision = calls.deciding_on(card.facts)
+  var is_asking = false
+
+  <button on.click={@is_asking = true}><Icon name={icons.strikethrough}/>"Strike out"</button>
+  if @is_asking {
+    <dialog.AlertDialog aria-label="Strike out this brood?" on.close={@is_asking = false}>
+      <form on.submit={await Server.awards.strike(@decision.seen, form)}>
+        <h2>"Strike out this brood?"</h2>
+        <p>
+          "It gave {brood_parts.earnings_of(card)}. A strike takes that back, and can't be undone."
+        </p>
+        <Field label="Reason, which every member can read" name="reason" required autofocus/>
+        <footer>
+          <button type="button" on.click={@is_asking = false}>"Cancel"</button>
+          <button class="danger">"Strike it out"</button>
+        </footer>
+      </form>
+    </dialog.AlertDialog>
+  }
 }

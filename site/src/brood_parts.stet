@@ -50,6 +50,13 @@ pub fn stock_of(card: BroodCard) -> Text {
   if card.supplier is some(supplier) { "{supplier.name}'s stock" } else { "own or shop stock" }
 }
 
+pub fn earnings_of(card: BroodCard) -> Text {
+  vouch = card.vouch else return "no points"
+  points = "{vouch.points} points to {card.breeder.name}"
+  supplier = card.supplier else return points
+  "{points}, and a bonus of {vouch.bonus} to {supplier.name}"
+}
+
 // The day when fry become old enough to score.
 pub fn counting_day(hatched_on: Date) -> Text {
   locale.date(hatched_on.plus_days(club.qualifying_days) else return "")

@@ -2,7 +2,7 @@
 import locale
 import time { Date }
 import ../../src/brood_cards { BroodCard }
-import ./brood_actions { BreederActions, VouchButton }
+import ./brood_actions { BreederActions, StrikeButton, VouchButton }
 import ./brood_parts { Fry, Growth, StatusBadge }
 import ./layout { Shell }
 
@@ -23,6 +23,7 @@ view BroodScreen(id: Text) at "/broods/{id}" in Shell {
       <Story card={@card}/>
       if @card.status is :growing { <Growth card={@card}/> }
       if @card.allowed.has(:vouch) { <div><VouchButton card={@card}/></div> }
+      if @card.allowed.has(:strike) { <div><StrikeButton card={@card}/></div> }
       <BreederActions card={@card}/>
     </div>
   </div>
@@ -43,10 +44,12 @@ view Story(card: BroodCard) {
     if card.vouch is some(vouch) {
       <Chapter day={vouch.day}>
         <p>"Vouched for by {vouch.voucher.name}"</p>
-        <strong class.crossed-out={card.status is :struck}>
-          "{vouch.points} points to {card.breeder.name}"
-          if card.supplier is some(supplier) { ", and a bonus of {vouch.bonus} to {supplier.name}" }
-        </strong>
+        <strong class.crossed-out={card.status is :struck}>{brood_parts.earnings_of(card)}</strong>
+      </Chapter>
+    }
+    if card.strike is some(strike) {
+      <Chapter day={strike.day}>
+        <p>"Struck out by {strike.keeper.name}"</p><q>{strike.reason}</q>
       </Chapter>
     }
   </ol>

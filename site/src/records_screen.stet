@@ -1,0 +1,68 @@
+// The record book, which has every brood that's been logged.
+import fields
+import locale
+import time { Date }
+import extra/data_table { FilterOption }
+import ../../share/statuses { Status }
+import ../../src/brood_cards { BroodCard }
+import ./brood_parts { StatusBadge }
+import ./layout { Shell }
+
+data Record {
+  id: Text,
+  species: Text,
+  breeder: Text,
+  supplier: Text,
+  hatched: Date,
+  status: Status,
+  voucher: Text,
+  points: Int?,
+}
+
+Record is fields.Fields
+
+fn Record.new(card: BroodCard) -> Record {
+  Record {
+    id: card.id,
+    species: card.listed.species.name,
+    breeder: card.breeder.name,
+    supplier: card.supplier?.name else "",
+    hatched: card.facts.spawning.hatched_on,
+    status: card.status,
+    voucher: card.vouch?.voucher.name else "",
+    points: if card.status is :confirmed { card.vouch?.points } else { none },
+  }
+}
+
+view RecordsScreen() at "/broods" in Shell {
+  live cards = await Server.brood_cards.all()
+  live statuses = Status.all.map(status => FilterOption { value: status.name, label: status.label })
+  live columns = [
+    data_table.column("species", "Species"),
+    data_table.column("breeder", "Breeder", filter: true),
+    data_table.column("supplier", "Supplier"),
+    data_table.column("hatched", "Hatched"),
+    data_table.column("status", "Status", options: @statuses),
+    data_table.column("voucher", "Vouched for by"),
+    data_table.column("points", "Points"),
+  ]
+  live records = @cards.map(card => Record(card))
+  live table = data_table.table(@records, record => record.id, @columns, default_sort: "-hatched")
+
+  <title>"Record book"</title>
+  <header>
+    <hgroup>
+      <h1>"Record book"</h1><p>"Every brood in the club. Open one for its whole story."</p>
+    </hgroup>
+  </header>
+  <data_table.DataTable table={@table} label="Broods" empty="No broods have been logged yet.">
+    view cell(record, field) {
+      match field {
+        "species" => <a class="row-link" href="/broods/{record.id}">{record.species}</a>
+        "hatched" => "{locale.date(record.hatched)}"
+        "status" => <StatusBadge status={record.status}/>
+        else => "{@table.cell_text(record, field)}"
+      }
+    }
+  </data_table.DataTable>
+}
