@@ -1,0 +1,52 @@
+fn move(from_id: Text?, to_id: Str, day: u8) -> Move {
+  Move { from_id, to_id, day: Date.from_day_number(day) }
+}
+
+// Writes each stop as its member, followed by the position of its parent.
+fn sketch(moves: [Move]) -> Text {
+  trace_line(moves)
+    .map(stop => if stop.parent is some(at) { "{stop.member_id}<{at}" } else { stop.member_id })
+    .join(" ")
+}
+
+expect sketch([]) == ""
+
+test "a line branches in the order of its dates, however it was recorded" {
+  expect sketch([
+    move("bo", "di", 4), move("ann", "cy", 3), move("ann", "bo", 2), move(none, "ann", 9),
+  ]) == "ann bo<0 di<1 cy<0"
+}
+
+test "a supplier who has recorded nothing starts a line" {
+  expect sketch([move("ann", "bo", 1), move(none, "cy", 2)]) == "ann bo<0 cy"
+}
+
+test "later generations in the same tank add nothing" {
+  expect sketch([move(none, "bo", 1), move("ann", "bo", 1), move("ann", "bo", 2)]) == "ann bo<0"
+}
+
+test "a line that comes back to its first tank isn't a loop" {
+  expect sketch([move(none, "ann", 1), move("ann", "bo", 2), move("bo", "ann", 3)])
+    == "ann bo<0 ann<1"
+  expect sketch([move("ann", "bo", 2), move("bo", "ann", 3)]) == "ann bo<0 ann<1"
+}
+
+type Someone = ann | bo | cy | di | ed
+
+test "every hand-over is drawn once, and none is made up" (steps: List<(Someone?, Someone, u8)>) {
+  moves = steps.map(((from, to, day)) => move(from.map(it => Text(it.name)), to.name, day))
+  stops = trace_line(moves)
+  var drawn = List<(Text, Text)>(), recorded = Set<(Text, Text)>()
+  for position, stop in stops {
+    parent = stop.parent else continue
+    expect parent < position
+    drawn.push((stops[parent].member_id, stop.member_id))
+  }
+
+  for it in moves {
+    expect stops.any(stop => stop.member_id == it.to_id)
+    if it.from_id is some(from_id) { _ = recorded.add((from_id, it.to_id)) }
+  }
+
+  expect drawn.sorted() == recorded.into_list().sorted()
+}
