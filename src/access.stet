@@ -6,6 +6,7 @@ import ../share/club
 import ./brood { Brood }
 import ./calendar
 import ./roles
+import ./species { Species }
 import ./state { State }
 
 // Who is asking, and on which of the club's days.
@@ -24,6 +25,10 @@ pub fn check_supplier(db: State, caller: Caller, supplier_id: Text?) {
   id = supplier_id else return
   if id == caller.id { fail calls.invalid("You can't be your own supplier.") }
   if not db.profiles.has(id) { fail calls.invalid("Choose a supplier from the list.") }
+}
+
+pub fn species_to_read(db: State, id: Str) -> Species {
+  db.catalog.get(id) else fail calls.not_found("That species isn't on the club's list.")
 }
 
 pub type BroodAction = correct | count | mark_lost | delete | vouch | strike

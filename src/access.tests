@@ -2,9 +2,10 @@ import server/access_test { Customer }
 import server/scenarios { anonymous }
 import server/two_worlds
 import ./account { joined, signed_in }
-import ./cast { actor }
+import ./cast { Actor, actor }
 import ./main { play }
 import ./people { invited }
+import ./nursery
 
 // This finds each export by itself, and fails if a member can see or change what's another's, or
 // use what's only for the keeper. The board is meant to be shared, so its parts are listed here.
@@ -19,7 +20,12 @@ test "each route keeps users apart" with scenarios {
     :shared("/_calls/brood_cards/waiting"),
     :shared("/_calls/brood_cards/chores"),
     :shared("/_calls/standings/*"),
+    :shared("/_calls/lines/*"),
     :shared("/_calls/awards/vouch"),
+
+    // Any member can be named as a supplier.
+    :shared_input("/_calls/nursery/*", "supplier_id"),
+    :shared_input("/_calls/tanks/*", "supplier_id"),
   ])
 }
 
@@ -28,13 +34,14 @@ test "each route keeps users apart" with scenarios {
 test "only the keeper can tell what a member's email address is" with scenarios {
   set_time_limit(5m)
   two_worlds.run(play, worlds => {
-    (keeper, (bo, _)) = (signed_in("keeper"), invited("bo"))
+    (keeper, bo) = (signed_in("keeper"), actor("bo"))
     _ = worlds.secretly_either(
       owner: keeper,
-      outsiders: [bo, anonymous()],
+      outsiders: [bo.client, anonymous()],
       () => keeper.post_call(Server.people.invite("Ann", "ann@example.com", :member)),
       () => keeper.post_call(Server.people.invite("Ann", "amy@example.com", :member)),
     )
+    _ = bo.log("guppy")
   })
 }
 
@@ -44,12 +51,22 @@ fn set_up_users(name: Str) -> Customer {
   (member, signed_out, keeper) = (actor(name), joined("old-{name}"), signed_in("keeper"))
   expect signed_out.post("/_calls/sign_out", "").status() == 204
   (leaver, leaver_id) = invited("left-{name}", :keeper)
-  _ = member.raise("guppy")
+  use_the_board(member, Actor { client: leaver, id: leaver_id })
   Customer {
     people: [member.client],
     staff: [copy keeper],  // They may see every user's data.
-    staff_only: ["/_calls/people/*", "/_calls/catalog/add"],
+    staff_only: ["/_calls/people/*", "/_calls/catalog/add", "/_calls/awards/strike"],
     refused: [(signed_out, "/_calls/account/me")],
     leavers: [(leaver, keeper.new_call(Server.people.set_disabled(leaver_id, true)))],
   }
+}
+
+// Shows the test the calls that it can't make up by itself.
+fn use_the_board(member: Actor, keeper: Actor) {
+  (scored, struck) = (member.raise("guppy"), member.raise("platy"))
+  keeper.vouch(scored)
+  keeper.vouch(struck)
+  keeper.strike(struck)
+  _ = member.raise("ram", from: keeper)
+  member.client.send(Server.nursery.delete(member.sees(member.log("betta"))))
 }

@@ -6,6 +6,7 @@ import ./access { Caller }
 import ./brood { Brood, FryCount, Note, Spawning }
 import ./brood_cards { Facts }
 import ./state { State }
+import ./tanks
 
 // This catches a mistyped year, which would make new fry look old enough.
 const most_days_back = 365
@@ -33,6 +34,7 @@ export mutation log(edit db: State, edit tx: Tx, entry: Entry) -> Text {
   spawning = checked(db, caller, entry, caller.today)
   id = tx.new_id()
   db.broods.insert(id, Brood { breeder_id: caller.id, spawning, logged_on: caller.today })
+  tanks.resume(edit db, caller.id, spawning.species_id)
   id
 }
 
@@ -43,6 +45,10 @@ export mutation correct(edit db: State, edit tx: Tx, id: Text, change: Edit<Entr
 
   // The fry may have been too young when they were counted.
   if spawning.hatched_on != saved.spawning.hatched_on { saved.stage = :growing }
+  if spawning.species_id != saved.spawning.species_id {
+    tanks.resume(edit db, caller.id, spawning.species_id)
+  }
+
   db.broods.put(id, Brood { ..saved, spawning })
   Entry(spawning)
 }

@@ -3,6 +3,7 @@
 //
 // Nothing here sets a password or an address, since whoever can do that can sign in as anyone, and
 // read what's private to them. People choose their own passwords, by a link that's mailed to them.
+import calls
 import fields
 import server/backend { After, Staff, Tx }
 import server/members
@@ -76,7 +77,16 @@ Invitation is backend.Change {
 // Removes someone who hasn't accepted, which ends their link and frees their address.
 export mutation withdraw(staff: Staff, edit db: State, edit tx: Tx, id: Text) {
   members.withdraw_invitation(edit tx, id, members.as_staff(staff), database)
+  if is_a_supplier(db, id) {
+    fail calls.invalid("Someone has named them as a supplier. Disable their account instead.")
+  }
+
   db.profiles.remove(id)
+}
+
+fn is_a_supplier(db: State, id: Str) -> Bool {
+  db.broods.all().values().any(saved => saved.spawning.supplier_id == id)
+    or db.tanks.all().values().any(tank => tank.arrivals.any(arrival => arrival.supplier_id == id))
 }
 
 export mutation set_role(staff: Staff, edit _db: State, edit tx: Tx, id: Text, role: Role) {

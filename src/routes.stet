@@ -6,11 +6,13 @@ import ./account_mail
 import ./awards
 import ./brood_cards
 import ./catalog
+import ./lines
 import ./nursery
 import ./people
 import ./reset
 import ./standings
 import ./state { database }
+import ./tanks
 
 // To keep one user from filling the server, add `calls_per_tenant` (`stet doc OVERLOAD`).
 pub fn config() -> http.Config {
@@ -25,10 +27,12 @@ pub fn add(edit router: backend.Router) {
   awards.add_routes(edit router)
   brood_cards.add_routes(edit router)
   catalog.add_routes(edit router)
+  lines.add_routes(edit router)
   nursery.add_routes(edit router)
   people.add_routes(edit router)
   reset.add_routes(edit router)
   standings.add_routes(edit router)
+  tanks.add_routes(edit router)
   backend.add_sign_out(edit router, database)
   router.background(() => account_mail.send_links(database))
 }

@@ -1,5 +1,6 @@
 // What the server saves, and the rules that it follows. Rows are held in memory, and each change is
 // synced to a log on disk before the reply is sent.
+import time { Date }
 import server/members
 import server/saved_state
 import server/store
@@ -15,11 +16,17 @@ pub type UserName = Text
 // `has_left` is true while their account is disabled.
 pub data Profile { name: UserName, has_left: Bool = false }
 
+pub data Arrival { supplier_id: Text?, day: Date }
+
+// What a member has said about keeping one species.
+pub data Tank { arrivals: List<Arrival> = [], has_stopped: Bool = false }
+
 // Every member may see all of these rows. Email addresses are kept with the accounts, and not here.
 pub type State {
   pub profiles: store.Table<Text, Profile> = store.Table(),  // by account id
   pub catalog: store.Table<Text, Species, store.InMemory, SpeciesIndexes> = store.Table(),
   pub broods: store.Table<Text, Brood, store.InMemory, BroodIndexes> = store.Table(),
+  pub tanks: store.Table<(Text, Text), Tank> = store.Table(),  // by species and then member
 }
 
 pub State is store.Tables
@@ -70,7 +77,7 @@ pub State is saved_state.Stored {
   // This runs after every change, whichever mutation, job or sign-up made it. If a rule is broken,
   // nothing is saved.
   fn rules(before: State, after: State, edit tx: saved_state.Tx) {
-    State { profiles, catalog, broods } = after
+    State { profiles, catalog, broods, tanks } = after
     is_keeper = roles.is_keeper(tx.role)
 
     only_own_profile = profiles.all_changes(before.profiles, (id, _, _) => id == tx.user_id)
@@ -78,6 +85,9 @@ pub State is saved_state.Stored {
 
     same_species = catalog.all_changes(before.catalog, (_, _, _) => false)
     tx.guard_rule("only the keeper changes the species list", same_species or is_keeper)
+
+    only_own_tanks = tanks.all_changes(before.tanks, (key, _, _) => key.1 == tx.user_id)
+    tx.guard_rule("only you say what's in your tanks", only_own_tanks)
 
     by_breeder = broods.all_changes(
       before.broods,

@@ -51,6 +51,12 @@ test "only the keeper changes the species list" {
   expect broken_by("ann", db => db.catalog.put("guppy", dearer)).contains("species list")
 }
 
+test "only you say what's in your tanks" {
+  stopped = Tank { has_stopped: true }
+  expect broken_by("ann", db => db.tanks.put(("guppy", "ann"), stopped)) == ""
+  expect broken_by("keeper", db => db.tanks.put(("guppy", "ann"), stopped)).contains("your tanks")
+}
+
 test "only its breeder logs, changes or deletes an unconfirmed brood" {
   (id, other) = (each("new", "growing"), each("bo", "keeper"))
   lost = anns("guppy", :lost)

@@ -1,0 +1,72 @@
+import server/scenarios
+import ./account { signed_in }
+import ./cast { Actor, actor }
+import ./main { play }
+import ./nursery
+import ./people
+import ./tanks
+
+with scenarios
+
+fn who_keeps(asker: Actor, species_id: Str) -> List<Text> {
+  asker.client.send(Server.lines.one(species_id)).kept_by.map(member => Text(member.name))
+}
+
+test "a member keeps what they've bred or been given, until they stop or leave" {
+  play(() => {
+    (ann, bo, cy) = (actor("ann"), actor("bo"), actor("cy"))
+    _ = ann.log("guppy", from: cy)
+    bo.client.send(Server.tanks.add_arrival("guppy", ann.id, bo.days_ago(0)))
+    expect who_keeps(cy, "guppy") == ["ann", "bo"] and who_keeps(cy, "platy").is_empty()
+
+    ann.client.send(Server.tanks.set_stopped("guppy", true))
+    expect who_keeps(cy, "guppy") == ["bo"]
+    _ = ann.log("guppy")
+    signed_in("keeper").send(Server.people.set_disabled(bo.id, true))
+    expect who_keeps(cy, "guppy") == ["ann"]
+  })
+}
+
+test "a deleted brood leaves the line, but a lost or a struck one stays on it" {
+  play(() => {
+    (ann, bo, kim) = (actor("ann"), actor("bo"), actor("kim", :keeper))
+    (struck, lost, deleted) = (ann.raise("ram"), bo.log("ram", from: ann), kim.log("ram", from: bo))
+    kim.vouch(struck)
+    kim.strike(struck)
+    bo.client.send(Server.nursery.mark_lost(bo.sees(lost)))
+    kim.client.send(Server.nursery.delete(kim.sees(deleted)))
+    expect who_keeps(kim, "ram") == ["ann", "bo"]
+    expect kim.client.send(Server.lines.one("ram")).tanks.map(tank => tank.parent)
+      == [none, some(0)]
+  })
+}
+
+test "fish can't arrive tomorrow, from their own owner, or as an unlisted species" {
+  play(() => {
+    ann = actor("ann")
+    (today, tomorrow) = (ann.days_ago(0), ann.days_ago(-1))
+    expect ann.client.send(Server.tanks.add_arrival("guppy", none, tomorrow)) fails e
+      and e.message == "That day hasn't come yet."
+    expect ann.client.send(Server.tanks.add_arrival("guppy", ann.id, today)) fails e
+      and e.message == "You can't be your own supplier."
+    expect ann.client.send(Server.tanks.add_arrival("shark", none, today)) fails e
+      and e.kind is :not_found
+  })
+}
+
+test "an invitation can't be withdrawn while its invitee is named as a supplier" {
+  play(() => {
+    (ann, keeper) = (actor("ann"), signed_in("keeper"))
+    keeper.send(Server.people.invite("zoe", "zoe@example.com", :member))
+    zoe = Actor { ..ann, id: ann.client.send(Server.account.others())[1].id }
+    withdrawing = Server.people.withdraw(zoe.id)
+
+    id = ann.log("guppy", from: zoe)
+    expect keeper.send(withdrawing) fails e and e.message.contains("Disable their account")
+    ann.client.send(Server.nursery.delete(ann.sees(id)))
+    ann.client.send(Server.tanks.add_arrival("guppy", zoe.id, ann.days_ago(0)))
+    expect keeper.send(withdrawing) fails e and e.message.contains("Disable their account")
+    ann.client.send(Server.tanks.remove_arrival("guppy", zoe.id))
+    keeper.send(withdrawing)
+  })
+}

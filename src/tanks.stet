@@ -1,0 +1,50 @@
+// What members say about their own tanks, apart from logging broods.
+import calls
+import time { Date }
+import server/backend { Tx }
+import ./access { Caller }
+import ./state { Arrival, State, Tank }
+
+// Records that the caller keeps a species, and where it came from. It replaces any earlier entry
+// for the same supplier.
+export mutation add_arrival(
+  edit db: State,
+  edit tx: Tx,
+  species_id: Text,
+  supplier_id: Text?,
+  day: Date,
+) {
+  caller = Caller.making(tx)
+  var tank = own_tank(db, caller.id, species_id)
+  access.check_supplier(db, caller, supplier_id)
+  if day > caller.today {
+    fail calls.invalid("That day hasn't come yet.", field: "day")
+  }
+
+  tank.arrivals.retain(arrival => arrival.supplier_id != supplier_id)
+  tank.arrivals.push(Arrival { supplier_id, day })
+  tank.has_stopped = false
+  db.tanks.put((species_id, caller.id), tank)
+}
+
+// For an entry that was made by mistake.
+export mutation remove_arrival(edit db: State, edit tx: Tx, species_id: Text, supplier_id: Text?) {
+  var tank = own_tank(db, tx.user_id, species_id)
+  tank.arrivals.retain(arrival => arrival.supplier_id != supplier_id)
+  db.tanks.put((species_id, tx.user_id), tank)
+}
+
+export mutation set_stopped(edit db: State, edit tx: Tx, species_id: Text, has_stopped: Bool) {
+  tank = own_tank(db, tx.user_id, species_id)
+  db.tanks.put((species_id, tx.user_id), Tank { ..tank, has_stopped })
+}
+
+// A new brood shows that its breeder has the species, even if they had once stopped keeping it.
+pub fn resume(edit db: State, member_id: Text, species_id: Text) {
+  _ = db.tanks.update((species_id, member_id), tank => { tank.has_stopped = false })
+}
+
+fn own_tank(db: State, member_id: Text, species_id: Text) -> Tank {
+  _ = access.species_to_read(db, species_id)
+  db.tanks.get((species_id, member_id)) else Tank {}
+}
