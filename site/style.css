@@ -95,3 +95,8 @@
 @media (max-width: 60rem) {
   .with-sidebar { grid-template-columns: minmax(0, 1fr) }
 }
+
+.banner { padding: 1.25rem 1.5rem; align-items: center; gap: .75rem 1.25rem; border-bottom: .5rem solid var(--sand); --fish-width: 8.5rem }
+.banner p { color: inherit }
+.covers::after { content: ""; position: absolute; inset: 0 }
+.tile:has(.covers):hover { border-color: var(--ring) }

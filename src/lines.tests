@@ -1,3 +1,4 @@
+import test_tabs { css }
 import server/scenarios
 import ./account { signed_in }
 import ./cast { Actor, actor }
@@ -68,5 +69,40 @@ test "an invitation can't be withdrawn while its invitee is named as a supplier"
     expect keeper.send(withdrawing) fails e and e.message.contains("Disable their account")
     ann.client.send(Server.tanks.remove_arrival("guppy", zoe.id))
     keeper.send(withdrawing)
+  })
+}
+
+test "opening a species shows each tank that it has reached, and from whom" with test_tabs {
+  play(() => {
+    (ann, bo, cy, di) = (actor("ann"), actor("bo"), actor("cy"), actor("di"))
+    di.vouch(bo.raise("ram", from: ann))
+    _ = cy.log("ram", from: bo, days_old: 1)
+    di.client.send(Server.tanks.add_arrival("ram", bo.id, di.days_ago(5)))
+    di.client.send(Server.tanks.set_stopped("ram", true))
+
+    tab = ann.client.open_tab("/species")
+    tab.click("Blue ram")
+    expect tab.texts(css(".owner")) == ["ann", "bo", "di", "cy"]
+    expect tab.texts(css(".caption"))
+      == ["hasn't said", "keeps it", "no longer keeps it", "keeps it"]
+    expect tab.texts(css(".tank:has(.star) .owner")) == ["bo"] and tab.count(css(".arrow")) == 3
+    expect tab.texts(css(".dry .owner")) == ["ann", "di"]
+    expect tab.texts(css(".story li"))
+      == ["ann → bo By Dec 31, 2026", "bo → di By Feb 24, 2027", "bo → cy By Feb 28, 2027"]
+    expect tab.texts(css(".alert")) == ["2 members keep this species: bo and cy."]
+  })
+}
+
+test "a species warns when one member keeps it, and when nobody does any more" with test_tabs {
+  play(() => {
+    ann = actor("ann")
+    tab = ann.client.open_tab("/species/ram")
+    expect tab.count(css(".alert")) == 0 and tab.has_text(css(".empty"), "start its line")
+    _ = (ann.log("ram"), ann.log("ram"))
+    tab.reload()
+    expect tab.has_text(css(".alert.warning"), "Only ann still keeps this species.")
+    ann.client.send(Server.tanks.set_stopped("ram", true))
+    tab.reload()
+    expect tab.texts(css(".alert")) == ["Nobody in the club keeps this species any more."]
   })
 }

@@ -12,6 +12,7 @@ import ./records_screen
 import ./reset_screens
 import ./sign_in { SignInForm }
 import ./spawning_screens
+import ./species_screen
 import ./standings_screen
 import ./vouch_screen
 

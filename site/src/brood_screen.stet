@@ -13,7 +13,7 @@ view BroodScreen(id: Text) at "/broods/{id}" in Shell {
   <header>
     <hgroup>
       <h1>{brood_parts.title_of(@card)}</h1>
-      <p><i>{@card.listed.species.latin_name}</i></p>
+      <p><a href="/species/{@card.listed.id}"><i>{@card.listed.species.latin_name}</i></a></p>
     </hgroup>
   </header>
   <div class="columns">

@@ -48,7 +48,7 @@ view SpeciesTile(listed: ListedSpecies) {
   <li class="tile card">
     <div class="water"><Fish look={listed.species.look}/></div>
     <div>
-      <strong>{listed.species.name}</strong>
+      <a class="covers" href="/species/{listed.id}"><strong>{listed.species.name}</strong></a>
       <i class="muted">{listed.species.latin_name}</i>
     </div>
   </li>

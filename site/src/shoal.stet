@@ -7,8 +7,14 @@ pub view Shoal(shoal: [ListedSpecies], ...div) {
     <Weeds/>
     <ul class="shoal">
       for listed in shoal {
-        <li data-tip={listed.species.name} aria-label={listed.species.name}>
-          <Fish look={listed.species.look}/>
+        <li>
+          <a
+            href="/species/{listed.id}"
+            data-tip={listed.species.name}
+            aria-label={listed.species.name}
+          >
+            <Fish look={listed.species.look}/>
+          </a>
         </li>
       }
     </ul>

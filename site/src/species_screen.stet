@@ -1,0 +1,81 @@
+// One species: how its line has traveled between members' tanks, and who still keeps it.
+import icons { Icon }
+import locale
+import ../../src/account { Member }
+import ../../src/lines { TankOnLine }
+import ./fish { Fish }
+import ./layout { Shell }
+import ./line_map { LineMap }
+
+view SpeciesScreen(id: Text) at "/species/{id}" in Shell {
+  live line = await Server.lines.one(id)
+  live species = @line.listed.species
+
+  <title>{@species.name}</title>
+  <header class="water banner">
+    <Fish look={@species.look}/>
+    <hgroup>
+      <h1>{@species.name}</h1>
+      <p><i>{@species.latin_name}</i></p>
+      <p>
+        "{@species.grade.label} · {@species.grade.points} points, and {@species.grade.bonus} for the supplier"
+      </p>
+    </hgroup>
+    <a class="button primary" href="/nursery/new?species={id}">
+      <Icon name={icons.plus}/>"Log a spawning"
+    </a>
+  </header>
+  if not @line.tanks.is_empty() { <Warning kept_by={@line.kept_by}/> }
+  <div class="with-sidebar">
+    <div class="card stack">
+      <h2>"How this line has traveled"</h2>
+      if @line.tanks.is_empty() {
+        <p class="empty">
+          "Nobody in the club has had this species yet. You could start its line."
+        </p>
+      } else {
+        <LineMap tanks={@line.tanks} look={@species.look}/>
+        <small class="muted">
+          "Arrows follow the fish. A star marks a member who has scored them."
+        </small>
+      }
+    </div>
+    <aside class="stack">
+      if not @line.tanks.is_empty() { <Journey tanks={@line.tanks}/> }
+    </aside>
+  </div>
+}
+
+view Warning(kept_by: [Member]) {
+  match kept_by {
+    [] => <p class="alert danger">"Nobody in the club keeps this species any more."</p>
+    [last] => <p class="alert warning">
+      "Only {last.name} still keeps this species. One failed heater and the club loses it, so it needs a second home."
+    </p>
+    else => <p class="alert success">
+      "{kept_by.size} members keep this species: {locale.list(kept_by.map(member => member.name))}."
+    </p>
+  }
+}
+
+// The same line in words, by date.
+view Journey(tanks: [TankOnLine]) {
+  <div class="card stack">
+    <h2>"Its journey"</h2>
+    <ol class="story">
+      for i, tank in tanks.sorted_by(it => it.day?.day_number() else 0) key i {
+        day = tank.day else continue
+        <li>
+          <p>
+            if tank.parent is some(parent) {
+              "{tanks[parent].member.name} → {tank.member.name}"
+            } else {
+              "{tank.member.name} brought it in"
+            }
+          </p>
+          <small class="muted">"By {locale.date(day)}"</small>
+        </li>
+      }
+    </ol>
+  </div>
+}
