@@ -100,3 +100,4 @@
 .banner p { color: inherit }
 .covers::after { content: ""; position: absolute; inset: 0 }
 .tile:has(.covers):hover { border-color: var(--ring) }
+.badges { display: flex; flex-wrap: wrap; gap: .25rem }

@@ -106,3 +106,41 @@ test "a species warns when one member keeps it, and when nobody does any more" w
     expect tab.texts(css(".alert")) == ["Nobody in the club keeps this species any more."]
   })
 }
+
+test "a second home takes a species off every warning" with test_tabs {
+  play(() => {
+    (ann, bo) = (actor("ann"), actor("bo"))
+    bo.vouch(ann.raise("ram"))
+    anns = ann.client.open_tab("/species")
+    expect anns.texts(css(".tile .badge")) == ["In one tank", "In your shoal"]
+    tab = bo.client.open_tab("/")
+    expect tab.texts(css(".at-risk li")) == ["Blue ram Only ann"]
+
+    tab.click(css(".at-risk a"))
+    tab.click("I keep this species")
+    tab.type("Supplier", "ann")
+    tab.click("Add me to the line")
+    expect tab.texts(css(".story li"))
+      == ["ann brought it in By Dec 31, 2026", "ann → bo By Mar 1, 2027"]
+    tab.click("Standings")
+    expect tab.count(css(".at-risk")) == 0
+    tab.click("Species")
+    expect tab.texts(css(".tile .badge")) == ["In 2 tanks"]
+  })
+}
+
+test "a member says that they've stopped, and takes back a mistaken entry" with test_tabs {
+  play(() => {
+    tab = actor("ann").client.open_tab("/species/ram")
+    tab.click("I keep this species")
+    tab.click("Add me to the line")
+    tab.click("I no longer keep it")
+    tab.click("Species")
+    expect tab.texts(css(".tile .badge")) == ["Lost to the club"]
+    tab.click("Blue ram")
+    tab.click("I still keep it")
+    expect tab.texts(css(".caption")) == ["keeps it"]
+    tab.click("Remove the stock from outside the club")
+    expect tab.count(css(".tank")) == 0
+  })
+}

@@ -4,14 +4,17 @@ import text_search
 import ../../share/club { Grade }
 import ../../src/account
 import ../../src/catalog { ListedSpecies }
+import ../../src/lines { Holding }
+import ../../src/nursery
 import ./fish { Fish }
 import ./layout { Shell }
 import ./species_form { AddSpeciesDialog }
 
 view CatalogScreen(edit search: Text = "") at "/species" in Shell {
   live me = await Server.account.me()
-  live all_species = await Server.catalog.list()
-  live found = @all_species.filter(listed => matches(listed, @search))
+  live holdings = await Server.lines.holdings()
+  live scored = await Server.nursery.scored_species()
+  live found = @holdings.filter(holding => matches(holding.listed, @search))
   var is_adding = false
 
   <title>"Species"</title>
@@ -31,25 +34,37 @@ view CatalogScreen(edit search: Text = "") at "/species" in Shell {
   if @found.is_empty() {
     <p class="empty">"No species matches that. The keeper can add one that's missing."</p>
   }
-  for grade in Grade.all if @found.any(it => it.species.grade == grade) {
+  for grade in Grade.all if @found.any(it => it.listed.species.grade == grade) {
     <section>
       <hgroup>
         <h2>{grade.label}</h2>
         <p>"{grade.points} points for the breeder, and {grade.bonus} for the supplier"</p>
       </hgroup>
       <ul class="tiles">
-        for listed in @found if listed.species.grade == grade { <SpeciesTile listed={listed}/> }
+        for holding in @found if holding.listed.species.grade == grade key holding.listed.id {
+          <SpeciesTile holding={holding} is_scored={@scored.has(holding.listed.id)}/>
+        }
       </ul>
     </section>
   }
 }
 
-view SpeciesTile(listed: ListedSpecies) {
+view SpeciesTile(holding: Holding, is_scored: Bool) {
+  live listed = holding.listed
+
   <li class="tile card">
-    <div class="water"><Fish look={listed.species.look}/></div>
+    <div class="water"><Fish look={@listed.species.look}/></div>
     <div>
-      <a class="covers" href="/species/{listed.id}"><strong>{listed.species.name}</strong></a>
-      <i class="muted">{listed.species.latin_name}</i>
+      <a class="covers" href="/species/{@listed.id}"><strong>{@listed.species.name}</strong></a>
+      <i class="muted">{@listed.species.latin_name}</i>
+      <span class="badges">
+        match holding.kept_by.size {
+          0 => if holding.was_ever_kept { <span class="badge danger">"Lost to the club"</span> }
+          1 => <span class="badge warning">"In one tank"</span>
+          else => <span class="badge">"In {holding.kept_by.size} tanks"</span>
+        }
+        if is_scored { <span class="badge success">"In your shoal"</span> }
+      </span>
     </div>
   </li>
 }

@@ -6,8 +6,11 @@ import ../../src/lines { TankOnLine }
 import ./fish { Fish }
 import ./layout { Shell }
 import ./line_map { LineMap }
+import ./tank_panel { TankPanel }
 
 view SpeciesScreen(id: Text) at "/species/{id}" in Shell {
+  live me = await Server.account.me()
+  live others = await Server.account.others()
   live line = await Server.lines.one(id)
   live species = @line.listed.species
 
@@ -41,6 +44,7 @@ view SpeciesScreen(id: Text) at "/species/{id}" in Shell {
       }
     </div>
     <aside class="stack">
+      <TankPanel line={@line} others={@others} today={@me.today}/>
       if not @line.tanks.is_empty() { <Journey tanks={@line.tanks}/> }
     </aside>
   </div>

@@ -21,3 +21,5 @@
   .lane { grid-template-columns: 2.25rem minmax(0, 1fr); padding: .75rem; --fish-width: 3.25rem }
   .lane > :global(.aquarium) { grid-column: 1 / -1 }
 }
+
+.at-risk { background: var(--warning-soft); border-color: transparent }

@@ -4,6 +4,7 @@ import locale
 import widgets/tabs
 import ../../share/club
 import ../../src/brood_cards { BroodCard }
+import ../../src/lines { Holding }
 import ../../src/standings { ClubTotals, Standing }
 import ./fish { Fish }
 import ./layout { Shell }
@@ -12,6 +13,8 @@ import ./shoal { Shoal }
 view StandingsScreen(edit year: Int? = none) at "/" in Shell {
   live board = await Server.standings.board(@year)
   live latest = await Server.standings.latest()
+  live holdings = await Server.lines.holdings()
+  live at_risk = @holdings.filter(holding => holding.kept_by.size == 1)
   live periods: List<Int?> = [none] + @board.years.map(it => some(it))
 
   <title>"Standings"</title>
@@ -37,6 +40,7 @@ view StandingsScreen(edit year: Int? = none) at "/" in Shell {
     <aside class="stack">
       <Totals totals={@board.totals}/>
       if not @latest.is_empty() { <Latest cards={@latest}/> }
+      if not @at_risk.is_empty() { <AtRisk holdings={@at_risk}/> }
     </aside>
   </div>
 }
@@ -117,5 +121,27 @@ view Latest(cards: [BroodCard]) {
         </li>
       }
     </ul>
+  </div>
+}
+
+const most_at_risk = 6
+
+view AtRisk(holdings: [Holding]) {
+  <div class="card stack at-risk">
+    <h2>"Down to one tank"</h2>
+    <ul class="fish-list">
+      for i, holding in holdings if i < most_at_risk key holding.listed.id {
+        <li>
+          <Fish look={holding.listed.species.look}/>
+          <div>
+            <a href="/species/{holding.listed.id}">{holding.listed.species.name}</a>
+            for member in holding.kept_by { <small class="muted">"Only {member.name}"</small> }
+          </div>
+        </li>
+      }
+    </ul>
+    if holdings.size > most_at_risk {
+      <a href="/species">"And {holdings.size - most_at_risk} more"</a>
+    }
   </div>
 }

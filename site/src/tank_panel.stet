@@ -1,0 +1,74 @@
+// Where a member says whether they keep a species, and where theirs came from.
+import icons { Icon }
+import locale
+import time { Date }
+import widgets/dialog
+import ../../src/account { Member }
+import ../../src/lines { Line }
+import ../../src/tanks
+import ./layout { Field }
+
+pub view TankPanel(line: Line, others: [Member], today: Date) {
+  live id = line.listed.id
+  var is_adding = false
+
+  <div class="card stack">
+    <h2>"Your tanks"</h2>
+    match line.my_keeping {
+      :keeps => {
+        <p>"You keep this species."</p>
+        <button on.click={await Server.tanks.set_stopped(@id, true)}>"I no longer keep it"</button>
+      }
+      :stopped => {
+        <p>"You used to keep this species."</p>
+        <button on.click={await Server.tanks.set_stopped(@id, false)}>"I still keep it"</button>
+      }
+      :unknown | :left_club => <p>"Do you have some? Say so, even if they haven't bred yet."</p>
+    }
+    <button on.click={@is_adding = true}>
+      if line.my_keeping is :unknown { "I keep this species" } else { "I've got new stock" }
+    </button>
+    for arrival in line.my_arrivals key (arrival.supplier_id else "") {
+      source = others.first_where(it => it.id == arrival.supplier_id)?.name else "outside the club"
+      <div class="row arrival">
+        <small>"From {source}, {locale.date(arrival.day)}"</small>
+        <button
+          class="ghost icon small end"
+          aria-label="Remove the stock from {source}"
+          data-tip="Entered by mistake"
+          on.click={await Server.tanks.remove_arrival(@id, arrival.supplier_id)}
+        >
+          <Icon name={icons.x}/>
+        </button>
+      </div>
+    }
+  </div>
+  if @is_adding {
+    <ArrivalDialog species_id={@id} others={others} today={today} on.close={@is_adding = false}/>
+  }
+}
+
+view ArrivalDialog(species_id: Str, others: [Member], today: Date, on.close) {
+  <dialog.Dialog aria-label="Your stock" on.close={on.close()}>
+    <form
+      on.submit={
+        await Server.tanks.add_arrival(species_id, form)
+        on.close()
+      }
+    >
+      <h2>"Where did yours come from?"</h2>
+      <label>
+        "Supplier"
+        <select name="supplier_id">
+          <option value="">"Outside the club"</option>
+          for member in others { <option value={member.id}>{member.name}</option> }
+        </select>
+      </label>
+      <Field label="Day you got them" name="day" type="date" value={today} required/>
+      <footer>
+        <button type="button" on.click={on.close()}>"Cancel"</button>
+        <button class="primary">"Add me to the line"</button>
+      </footer>
+    </form>
+  </dialog.Dialog>
+}
