@@ -1,6 +1,7 @@
 // The club's list of species.
-import calls
+import calls { Edit }
 import server/backend { Staff, Tx, User }
+import ./access
 import ./names
 import ./species { Species }
 import ./state { State }
@@ -22,6 +23,15 @@ export mutation add(_keeper: Staff, edit db: State, edit tx: Tx, added: Species)
   id = tx.new_id()
   check_is_new(db, id, added)
   db.catalog.insert(id, added)
+}
+
+// A new grade only applies to broods that are confirmed from now on.
+// allow(mass-assignment): the keeper chooses every part of a species.
+export mutation update(_keeper: Staff, edit db: State, id: Text, change: Edit<Species>) -> Species {
+  changed = change.over(access.species_to_read(db, id))
+  check_is_new(db, id, changed)
+  db.catalog.put(id, changed)
+  changed
 }
 
 fn check_is_new(db: State, id: Str, wanted: Species) {

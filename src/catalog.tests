@@ -1,6 +1,7 @@
 import test_tabs { css }
 import server/scenarios { anonymous }
 import ./account { joined, signed_in }
+import ./cast { actor }
 import ./main { play }
 import ./standard_species { Standard }
 
@@ -48,11 +49,30 @@ test "the keeper adds a species and its look, but not one that's listed" with te
   })
 }
 
-test "a member can't add a species" with test_tabs {
+test "a member can't add or edit a species" with test_tabs {
   play(() => {
     ann = joined("ann")
     expect not ann.open_tab("/species").is_visible("Add a species")
     barb = Species { ..Standard.platy.species(), latin_name: "Puntius titteya" }
     expect ann.send(Server.catalog.add(barb)) fails e and e.kind is :forbidden
+    expect not ann.open_tab("/species/platy").is_visible("Edit")
+    expect ann.send(Server.catalog.update("platy", Edit.of(Standard.platy.species(), barb))) fails e
+      and e.kind is :forbidden
+  })
+}
+
+test "regrading a species changes what later broods earn, and not earlier ones" with test_tabs {
+  play(() => {
+    (ann, bo) = (actor("ann"), actor("bo"))
+    (earlier, later) = (ann.raise("guppy"), bo.raise("guppy"))
+    bo.vouch(earlier)
+    tab = signed_in("keeper").open_tab("/species/guppy")
+    tab.click("Edit")
+    tab.type("Grade", "Tricky, 30 points")
+    tab.click("Save")
+    expect tab.is_visible("Tricky · 30 points, and 15 for the supplier")
+    ann.vouch(later)
+    tab.click("Standings")
+    expect tab.texts(css(".name, .total")) == ["bo", "30", "ann", "10"]
   })
 }

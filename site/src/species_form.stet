@@ -3,7 +3,7 @@ import editing { Draft }
 import widgets/dialog
 import ../../share/club { Grade }
 import ../../share/looks { Color, Look, Marking, Shape }
-import ../../src/catalog
+import ../../src/catalog { ListedSpecies }
 import ../../src/species { Species }
 import ./fish { Fish }
 import ./layout { Field }
@@ -30,6 +30,29 @@ pub view AddSpeciesDialog(on.close) {
       <footer>
         <button type="button" on.click={on.close()}>"Cancel"</button>
         <button class="primary">"Add to the list"</button>
+      </footer>
+    </form>
+  </dialog.Dialog>
+}
+
+pub view EditSpeciesDialog(listed: ListedSpecies, on.close) {
+  var draft = Draft.of(listed.species)
+
+  <dialog.Dialog aria-label="Edit this species" on.close={on.close()}>
+    <form
+      edits={edit @draft}
+      key={listed.id}
+      on.submit={
+        await Server.catalog.update(listed.id, form)
+        on.close()
+      }
+    >
+      <h2>"Edit this species"</h2>
+      <SpeciesFields draft={edit @draft}/>
+      <p class="muted">"Broods that are already confirmed keep the points that they were given."</p>
+      <footer>
+        <button type="button" on.click={on.close()}>"Cancel"</button>
+        <button class="primary">"Save"</button>
       </footer>
     </form>
   </dialog.Dialog>

@@ -6,6 +6,7 @@ import ../../src/lines { TankOnLine }
 import ./fish { Fish }
 import ./layout { Shell }
 import ./line_map { LineMap }
+import ./species_form { EditSpeciesDialog }
 import ./tank_panel { TankPanel }
 
 view SpeciesScreen(id: Text) at "/species/{id}" in Shell {
@@ -13,6 +14,7 @@ view SpeciesScreen(id: Text) at "/species/{id}" in Shell {
   live others = await Server.account.others()
   live line = await Server.lines.one(id)
   live species = @line.listed.species
+  var is_editing = false
 
   <title>{@species.name}</title>
   <header class="water banner">
@@ -24,10 +26,16 @@ view SpeciesScreen(id: Text) at "/species/{id}" in Shell {
         "{@species.grade.label} · {@species.grade.points} points, and {@species.grade.bonus} for the supplier"
       </p>
     </hgroup>
+    if @me.is_keeper {
+      <button on.click={@is_editing = true}><Icon name={icons.pencil}/>"Edit"</button>
+    }
     <a class="button primary" href="/nursery/new?species={id}">
       <Icon name={icons.plus}/>"Log a spawning"
     </a>
   </header>
+  if @is_editing {
+    <EditSpeciesDialog listed={@line.listed} on.close={@is_editing = false}/>
+  }
   if not @line.tanks.is_empty() { <Warning kept_by={@line.kept_by}/> }
   <div class="with-sidebar">
     <div class="card stack">
