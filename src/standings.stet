@@ -1,5 +1,6 @@
 // The standings. They're worked out from the confirmed broods each time, so no total is saved that
 // could drift from them.
+import calls
 import server/backend { Now, User }
 import ./access { Caller }
 import ./account { Member }
@@ -35,10 +36,23 @@ export query board(_user: User, db: State, year: Int?) -> Board {
   }
 }
 
+// A member's standing for all time, and the broods that it adds up.
+pub data ScoreSheet { standing: Standing, bred: List<BroodCard>, supplied: List<BroodCard> }
+
+export query score_sheet(user: User, now: Now, db: State, member_id: Text) -> ScoreSheet {
+  if not db.profiles.has(member_id) { fail calls.not_found("There's no such member.") }
+  cards = confirmed_cards(db, Caller.viewing(user, now))
+  ranked = rank(db, confirmed(db)).first_where(it => it.member.id == member_id)
+  ScoreSheet {
+    standing: ranked else standing_of(db, [], member_id),
+    bred: cards.filter(card => card.breeder.id == member_id),
+    supplied: cards.filter(card => card.supplier?.id == member_id),
+  }
+}
+
 // The five broods that were confirmed most recently.
 export query latest(user: User, now: Now, db: State) -> List<BroodCard> {
-  var cards =
-    brood_cards.cards_where(db, Caller.viewing(user, now), it => it.stage is :confirmed(_))
+  var cards = confirmed_cards(db, Caller.viewing(user, now))
   cards.sort_by(card => card.vouch?.day.day_number() else 0)
   cards.reverse()
   cards.truncate(5)
@@ -47,6 +61,10 @@ export query latest(user: User, now: Now, db: State) -> List<BroodCard> {
 
 fn confirmed(db: State) -> List<Brood> {
   db.broods.all().values().filter(saved => saved.stage is :confirmed(_))
+}
+
+fn confirmed_cards(db: State, caller: Caller) -> List<BroodCard> {
+  brood_cards.cards_where(db, caller, saved => saved.stage is :confirmed(_))
 }
 
 fn year_of(saved: Brood) -> Int? { Int((try saved.award()).day.year) }

@@ -82,3 +82,22 @@ test "someone who has left stays on the board only if they have points" {
     expect listed.map(it => Text(it.member.name)) == ["ann", "Awards Keeper"]
   })
 }
+
+test "a member's page accounts for each of their points" with test_tabs {
+  play(() => {
+    (ann, bo, cy) = (actor("ann"), actor("bo"), actor("cy"))
+    cy.vouch(ann.raise("guppy"))
+    cy.vouch(bo.raise("discus", from: ann))
+    _ = (ann.log("ram"), bo.raise("ram", from: ann))
+
+    tab = cy.client.open_tab("/")
+    tab.click("ann")
+    expect tab.texts(css(".figures dd")) == ["2", "35", "10", "25"]
+    expect tab.texts(css(".earnings li"))
+      == ["Guppy Mar 1, 2027 +10", "Discus bo · Mar 1, 2027 +25"]
+    expect tab.texts(css(".kept li")) == ["Blue ram", "Guppy Only here"]
+    tab.click("Your menu")
+    tab.click("Your shoal")
+    expect tab.texts(css(".figures dd")) == ["–", "0", "0", "0"]
+  })
+}

@@ -6,6 +6,7 @@ import ./layout { Lobby }
 import ./account_screen
 import ./brood_screen
 import ./catalog_screen
+import ./member_screen
 import ./nursery_screen
 import ./people_screen
 import ./records_screen

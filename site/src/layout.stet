@@ -49,11 +49,15 @@ pub view Shell(children: view()) in Layout {
         <a href="/species" aria-current={current_if("species")}>
           <Icon name={icons.fish}/>"Species"
         </a>
+        <a href="/broods" aria-current={current_if("broods")}>
+          <Icon name={icons.book_open}/>"Records"
+        </a>
       </nav>
       <menus.Menu class="ghost end" aria-label="Your menu">
         view label() {
           <Avatar name={@me.name}/><span class="wide-only">{@me.name}</span>
         }
+        <menus.MenuLink href="/members/{@me.id}">"Your shoal"</menus.MenuLink>
         <menus.MenuLink href="/account">"Your account"</menus.MenuLink>
         if @me.is_keeper { <menus.MenuLink href="/people">"People"</menus.MenuLink> }
         <menus.MenuItem on.click={Server.sign_out("/")}>"Sign out"</menus.MenuItem>

@@ -62,7 +62,9 @@ view Lanes(standings: [Standing]) {
   if not @unscored.is_empty() {
     <p class="row unscored">
       <span class="muted">"Still to score:"</span>
-      for standing in @unscored key standing.member.id { <span>{standing.member.name}</span> }
+      for standing in @unscored key standing.member.id {
+        <a href="/members/{standing.member.id}">{standing.member.name}</a>
+      }
     </p>
   }
 }
@@ -79,7 +81,7 @@ view Lane(standing: Standing, best: Int) {
       "{standing.place}"
     </span>
     <div class="score">
-      <span class="name">{standing.member.name}</span>
+      <a class="name" href="/members/{standing.member.id}">{standing.member.name}</a>
       <strong class="total">"{standing.total}"</strong>
       <div class="bar" aria-hidden="true">
         <span class="bred" style.width="{standing.points * 100 / best}%"></span>
