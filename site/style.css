@@ -101,3 +101,5 @@
 .covers::after { content: ""; position: absolute; inset: 0 }
 .tile:has(.covers):hover { border-color: var(--ring) }
 .badges { display: flex; flex-wrap: wrap; gap: .25rem }
+
+.practice { padding: .5rem .875rem; border-radius: var(--radius); background: var(--selected) }

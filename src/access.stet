@@ -36,8 +36,12 @@ pub type BroodAction = correct | count | mark_lost | delete | vouch | strike
 // Returns the brood if the caller may do `action` to it. Otherwise the page shows why they may not.
 pub fn brood_for(db: State, caller: Caller, id: Str, action: BroodAction) -> Brood {
   saved = brood_to_read(db, id)
-  if refusal(db, caller, saved, action) is some(reason) { fail calls.forbidden(reason) }
+  permit(db, caller, saved, action)
   saved
+}
+
+pub fn permit(db: State, caller: Caller, saved: Brood, action: BroodAction) {
+  if refusal(db, caller, saved, action) is some(reason) { fail calls.forbidden(reason) }
 }
 
 pub fn brood_to_read(db: State, id: Str) -> Brood {

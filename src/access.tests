@@ -56,7 +56,8 @@ fn set_up_users(name: Str) -> Customer {
     people: [member.client],
     staff: [copy keeper],  // They may see every user's data.
     staff_only: [
-      "/_calls/people/*", "/_calls/catalog/add", "/_calls/catalog/update", "/_calls/awards/strike",
+      "/_calls/people/*", "/_calls/practice/start", "/_calls/practice/end", "/_calls/catalog/add",
+      "/_calls/catalog/update", "/_calls/awards/strike",
     ],
     refused: [(signed_out, "/_calls/account/me")],
     leavers: [(leaver, keeper.new_call(Server.people.set_disabled(leaver_id, true)))],

@@ -11,17 +11,20 @@ import ./state { State }
 export mutation vouch(edit db: State, edit tx: Tx, seen: Seen<Facts>) {
   caller = Caller.making(tx)
   saved = brood_cards.as_seen(db, caller, seen, :vouch)
+  award = award_for(db, caller, saved)
+  db.broods.put(seen.value.id, Brood { ..saved, stage: :confirmed(award) })
+}
+
+pub fn award_for(db: State, voucher: Caller, saved: Brood) -> Award {
   :counted(fry) = saved.stage else panic("only a counted brood may be vouched for")
   grade = catalog.listed(db, saved.spawning.species_id).species.grade
-  award = Award {
-    voucher_id: caller.id,
-    day: caller.today,
+  Award {
+    voucher_id: voucher.id,
+    day: voucher.today,
     fry,
     points: grade.points,
     bonus: grade.bonus,
   }
-
-  db.broods.put(seen.value.id, Brood { ..saved, stage: :confirmed(award) })
 }
 
 export mutation strike(edit db: State, edit tx: Tx, seen: Seen<Facts>, reason: Reason) {

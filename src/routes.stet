@@ -9,6 +9,7 @@ import ./catalog
 import ./lines
 import ./nursery
 import ./people
+import ./practice
 import ./reset
 import ./standings
 import ./state { database }
@@ -30,6 +31,7 @@ pub fn add(edit router: backend.Router) {
   lines.add_routes(edit router)
   nursery.add_routes(edit router)
   people.add_routes(edit router)
+  practice.add_routes(edit router)
   reset.add_routes(edit router)
   standings.add_routes(edit router)
   tanks.add_routes(edit router)

@@ -42,9 +42,10 @@ pub data ScoreSheet { standing: Standing, bred: List<BroodCard>, supplied: List<
 export query score_sheet(user: User, now: Now, db: State, member_id: Text) -> ScoreSheet {
   if not db.profiles.has(member_id) { fail calls.not_found("There's no such member.") }
   cards = confirmed_cards(db, Caller.viewing(user, now))
-  ranked = rank(db, confirmed(db)).first_where(it => it.member.id == member_id)
+  ranked = rank(db, confirmed(db))
   ScoreSheet {
-    standing: ranked else standing_of(db, [], member_id),
+    standing: ranked.first_where(it => it.member.id == member_id)
+      else standing_of(db, [], member_id),
     bred: cards.filter(card => card.breeder.id == member_id),
     supplied: cards.filter(card => card.supplier?.id == member_id),
   }

@@ -27,6 +27,7 @@ pub type State {
   pub catalog: store.Table<Text, Species, store.InMemory, SpeciesIndexes> = store.Table(),
   pub broods: store.Table<Text, Brood, store.InMemory, BroodIndexes> = store.Table(),
   pub tanks: store.Table<(Text, Text), Tank> = store.Table(),  // by species and then member
+  pub is_practice: Bool = false,
 }
 
 pub State is store.Tables
@@ -51,6 +52,8 @@ pub BroodIndexes is store.Indexes<Text, Brood> {
     if saved.scores_for() is some(score) { @score.add(score) }
   }
 }
+
+pub fn State.is_blank(self) -> Bool { @broods.size() == 0 and @tanks.size() == 0 }
 
 pub fn State.is_active(self, member_id: Str) -> Bool { @profiles.get(member_id)?.has_left == false }
 
@@ -77,7 +80,7 @@ pub State is saved_state.Stored {
   // This runs after every change, whichever mutation, job or sign-up made it. If a rule is broken,
   // nothing is saved.
   fn rules(before: State, after: State, edit tx: saved_state.Tx) {
-    State { profiles, catalog, broods, tanks } = after
+    State { profiles, catalog, broods, tanks, is_practice } = after
     is_keeper = roles.is_keeper(tx.role)
 
     only_own_profile = profiles.all_changes(before.profiles, (id, _, _) => id == tx.user_id)
@@ -85,6 +88,16 @@ pub State is saved_state.Stored {
 
     same_species = catalog.all_changes(before.catalog, (_, _, _) => false)
     tx.guard_rule("only the keeper changes the species list", same_species or is_keeper)
+
+    // The real board is blank when a practice season starts, and again when it ends. So these two
+    // changes only add or remove practice rows, and the rules below needn't judge them.
+    if is_practice != before.is_practice {
+      is_blank = if is_practice { before.is_blank() } else { after.is_blank() }
+      kept_apart =
+        tx.keeps_rule("the keeper keeps practice apart from real broods", is_keeper and is_blank)
+      proved require kept_apart
+      return
+    }
 
     only_own_tanks = tanks.all_changes(before.tanks, (key, _, _) => key.1 == tx.user_id)
     tx.guard_rule("only you say what's in your tanks", only_own_tanks)

@@ -115,3 +115,16 @@ test "a confirmed brood only changes when the keeper strikes it out" {
     expect broken.contains("strikes it out")
   }
 }
+
+test "the keeper keeps practice apart from real broods" {
+  practice = State { ..board(), is_practice: true }
+  expect broken_by("keeper", State {}, db => { db = copy practice }) == ""
+  expect broken_by("keeper", practice, db => { db = State {} }) == ""
+  for broken in [
+    broken_by("ann", State {}, db => { db.is_practice = true }),
+    broken_by("keeper", db => { db.is_practice = true }),
+    broken_by("keeper", practice, db => { db.is_practice = false }),
+  ] {
+    expect broken.contains("practice")
+  }
+}

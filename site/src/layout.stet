@@ -8,6 +8,8 @@ import widgets/toasts
 import widgets/tooltips
 import ../../src/account
 import ../../src/brood_cards
+import ../../src/practice
+import ./practice_banner { PracticeBanner }
 import ./sign_in { SignInAgain }
 
 // Goes around every screen.
@@ -30,6 +32,7 @@ pub view Lobby(children: view()) in Layout {
 // Goes around the screens that are for members.
 pub view Shell(children: view()) in Layout {
   live me = await Server.account.me()
+  live season = await Server.practice.season()
   live chores = await Server.brood_cards.chores()
 
   // Shows what the other members do as they do it.
@@ -63,7 +66,10 @@ pub view Shell(children: view()) in Layout {
         <menus.MenuItem on.click={Server.sign_out("/")}>"Sign out"</menus.MenuItem>
       </menus.Menu>
     </header>
-    <main class="flow">children()</main>
+    <main class="flow">
+      <PracticeBanner season={@season} is_keeper={@me.is_keeper}/>
+      children()
+    </main>
     <dialog.ConfirmDialog/>
     <toasts.ToastList/>
     <tooltips.Tooltips/>

@@ -52,6 +52,7 @@ view ArrivalDialog(species_id: Str, others: [Member], today: Date, on.close) {
   <dialog.Dialog aria-label="Your stock" on.close={on.close()}>
     <form
       on.submit={
+        // allow(unchecked-edit): the date starts as today, and not as a saved value.
         await Server.tanks.add_arrival(species_id, form)
         on.close()
       }

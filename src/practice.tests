@@ -1,0 +1,54 @@
+import test_tabs { css }
+import server/scenarios
+import ./account { signed_in }
+import ./brood_cards
+import ./cast { actor }
+import ./main { play }
+import ./standings { lanes }
+
+with scenarios
+
+test "the keeper loads the made-up club, and later clears all of it" with test_tabs {
+  play(() => {
+    (ann, tab) = (actor("ann"), signed_in("keeper").open_tab("/"))
+    tab.click("Start a practice season")
+    expect lanes(tab) == [
+      "1 | Marisol Vega | 150 | 130 bred | 20 bonus",
+      "2 | Desmond Okafor | 100 | 90 bred | 10 bonus",
+      "2 | Priya Raman | 100 | 80 bred | 20 bonus",
+      "4 | Walter Finch | 80 | 50 bred | 30 bonus",
+      "5 | Yuki Tanabe | 70 | 70 bred | 0 bonus",
+      "6 | Bea Lindqvist | 30 | 30 bred | 0 bonus",
+    ]
+    expect tab.texts(css(".latest a"))
+      == ["Kribensis", "Blue ram", "Panda cory", "Betta", "Celestial pearl danio"]
+
+    ann.vouch(ann.client.send(Server.brood_cards.waiting())[0].id)
+    _ = ann.log("guppy", from: cast.Actor { ..ann, id: Breeder.walter.id() })
+    tab.click("End practice")
+    tab.click("Clear the board")
+    expect tab.texts(css(".unscored a")) == ["ann", "Awards Keeper"]
+    expect ann.client.send(Server.brood_cards.all()).is_empty()
+  })
+}
+
+test "a member is told about a practice season, but can't start or end one" with test_tabs {
+  play(() => {
+    ann = actor("ann")
+    expect ann.client.open_tab("/").count(css(".practice")) == 0
+    expect ann.client.send(Server.practice.start()) fails e and e.kind is :forbidden
+    signed_in("keeper").send(Server.practice.start())
+    tab = ann.client.open_tab("/nursery/new")
+    expect tab.has_text(css(".practice"), "every brood is cleared")
+      and not tab.is_visible("End practice")
+    expect ann.client.send(Server.practice.end()) fails e and e.kind is :forbidden
+  })
+}
+
+test "a practice season can't be used to clear real broods" {
+  play(() => {
+    (_, keeper) = (actor("ann").log("guppy"), signed_in("keeper"))
+    expect keeper.send(Server.practice.start()) fails e and e.message.contains("already in use")
+    expect keeper.send(Server.practice.end()) fails e and e.message.contains("already ended")
+  })
+}
