@@ -3,7 +3,11 @@
 /* The build works out the page's colors from this one. `stet doc PAGE-PARTS.look` has the other settings, and the classes. */
 @palette { color: #0b7a99 }
 
-.sign-in { width: 100%; max-width: 24rem; margin-inline: auto }
+main > header > input[type=search] { width: 16rem }
+.flow > section { border-top-color: var(--border); border-top-width: 1px }
+
+.welcome { max-width: 58rem }
+.welcome h1 { font-size: 2.5rem }
 .signed-out { visibility: hidden }
 .sign-in-again { width: 26rem; border: 0; background: none; box-shadow: none }
 .sign-in-again[open] { display: grid; gap: 1rem }
@@ -80,6 +84,9 @@
 .shoal li { margin: 0; translate: 0 -8% }
 .shoal li:nth-child(even) { translate: 0 12% }
 .shoal .fish { display: block }
+
+.show-tank { min-height: 11rem; padding: 1.25rem; border-bottom-width: .875rem; --fish-width: clamp(4.5rem, 9vw, 7rem); --weed-height: 9rem }
+.show-tank .shoal { justify-content: center; gap: .75rem 1rem }
 
 @media (prefers-reduced-motion: no-preference) {
   .shoal .fish { animation: drift 3.2s ease-in-out infinite alternate }

@@ -40,3 +40,11 @@ test "signing in takes the right password, which its owner can change" with scen
     expect tab.is_visible("Your password has been changed.")
   })
 }
+
+test "a visitor is told how to score, and sees nothing of the board" with scenarios, test_tabs {
+  play(() => {
+    tab = open_tab(each("/", "/species/guppy", "/broods"))
+    expect tab.is_visible("How to score") and tab.is_visible("Sign in")
+    expect not tab.is_visible("Standings")
+  })
+}

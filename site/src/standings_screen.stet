@@ -9,6 +9,7 @@ import ../../src/standings { ClubTotals, Standing }
 import ./fish { Fish }
 import ./layout { Shell }
 import ./shoal { Shoal }
+import ./welcome { HowItWorks }
 
 view StandingsScreen(edit year: Int? = none) at "/" in Shell {
   live board = await Server.standings.board(@year)
@@ -39,7 +40,7 @@ view StandingsScreen(edit year: Int? = none) at "/" in Shell {
     </div>
     <aside class="stack">
       <Totals totals={@board.totals}/>
-      if not @latest.is_empty() { <Latest cards={@latest}/> }
+      if @latest.is_empty() { <HowItWorks/> } else { <Latest cards={@latest}/> }
       if not @at_risk.is_empty() { <AtRisk holdings={@at_risk}/> }
     </aside>
   </div>
