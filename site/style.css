@@ -3,7 +3,15 @@
 /* The build works out the page's colors from this one. `stet doc PAGE-PARTS.look` has the other settings, and the classes. */
 @palette { color: #0b7a99 }
 
-main > header > input[type=search] { width: 16rem }
+.flow > .alert { max-width: none; margin-block: 1rem }
+.filters input[type=search] { width: 18rem; flex: 0 1 auto }
+.columns > form { align-self: start }
+.story p, .tile p, .prospects p { margin: 0 }
+
+/* These lists are nearly all links, which would be a thicket of underlines. */
+:is(.tile, .fish-list, .lane) a { color: inherit; font-weight: 600 }
+:is(.tile, .fish-list, .lane) a:not(:hover) { text-decoration: none }
+
 .flow > section { border-top-color: var(--border); border-top-width: 1px }
 
 .welcome { max-width: 58rem }
@@ -31,8 +39,10 @@ main > header > input[type=search] { width: 16rem }
 .tiles { display: grid; grid-template-columns: repeat(auto-fill, minmax(min(100%, 19rem), 1fr)); gap: .75rem; padding: 0; list-style: none }
 .tile { position: relative; display: flex; align-items: center; gap: .875rem; margin: 0; padding: .625rem }
 .tile > .water { display: grid; place-items: center; align-self: stretch; padding: .75rem .5rem; --fish-width: 4.75rem }
-.tile > :last-child { display: grid; justify-items: start; gap: .125rem; min-width: 0; overflow-wrap: anywhere }
+.tile > :last-child { flex: 1; display: grid; justify-items: start; gap: .125rem; min-width: 0; overflow-wrap: anywhere }
 
+.shelves { gap: 1.75rem }
+.shelves > section { gap: .625rem }
 .fry { display: grid; width: 5rem; --fish-width: 3rem }
 .fry > :nth-child(2) { justify-self: end; margin-block: -.625rem }
 .faded { filter: grayscale(1); opacity: .55 }
@@ -42,6 +52,7 @@ main > header > input[type=search] { width: 16rem }
 
 /* The form for a spawning has what it could earn beside it. */
 .spawning { display: grid; grid-template-columns: repeat(auto-fit, minmax(min(100%, 20rem), 1fr)); gap: 1.25rem 2rem; max-width: 56rem }
+.spawning [role=combobox], .spawning :has(> [role=combobox]) { width: 100% }
 .spawning > footer { grid-column: 1 / -1; justify-content: start }
 .prospects { display: grid; place-content: center; justify-items: center; gap: .375rem; padding: 1.5rem; text-align: center; --fish-width: 10rem }
 .prospects strong { font-size: 1.5rem }
@@ -49,8 +60,8 @@ main > header > input[type=search] { width: 16rem }
 .count { flex-wrap: nowrap; align-items: start; max-width: 16rem; margin-top: .25rem }
 .count button { margin: 0; flex: none }
 .count > div { min-width: 0 }
-.portrait { display: grid; place-items: center; padding: 2rem; align-self: start }
-.portrait .fry { width: 15rem; --fish-width: 9rem }
+.portrait { display: grid; place-items: center; padding: 1.25rem; align-self: start }
+.portrait .fry { width: calc(var(--fish-width) * 1.7); --fish-width: clamp(5rem, 12vw, 9rem) }
 .row:empty { display: none }
 
 /* A story is a list of events, strung along a line. */
@@ -70,6 +81,7 @@ main > header > input[type=search] { width: 16rem }
 .fish-list li > div { display: grid; flex: 1; min-width: 0; overflow-wrap: anywhere }
 
 .figures { display: grid; grid-template-columns: repeat(auto-fit, minmax(8.5rem, 1fr)); gap: .5rem }
+.flow > .figures { margin-block: 1rem }
 .figures > div { padding: .75rem .875rem; border-radius: var(--radius); background: var(--tint-1); color: var(--ink-1) }
 .figures > :nth-child(2) { background: var(--tint-2); color: var(--ink-2) }
 .figures > :nth-child(3) { background: var(--tint-4); color: var(--ink-4) }
@@ -109,4 +121,15 @@ main > header > input[type=search] { width: 16rem }
 .tile:has(.covers):hover { border-color: var(--ring) }
 .badges { display: flex; flex-wrap: wrap; gap: .25rem }
 
-.practice { padding: .5rem .875rem; border-radius: var(--radius); background: var(--selected) }
+@media (max-width: 68rem) {
+  .my-name { display: none }
+}
+
+/* The nav is along the bottom here, with each word under its icon. */
+@media (max-width: 48rem) {
+  .tally { position: absolute; top: .125rem; left: calc(50% + .375rem) }
+}
+
+.practice { margin-bottom: 1.5rem; padding: .5rem .875rem; border-radius: var(--radius); background: var(--tint-4); color: var(--ink-4) }
+.practice button, .banner button { background: var(--card) }
+.practice + * { margin-top: 0 }

@@ -113,6 +113,8 @@ test "a second home takes a species off every warning" with test_tabs {
     bo.vouch(ann.raise("ram"))
     anns = ann.client.open_tab("/species")
     expect anns.texts(css(".tile .badge")) == ["In one tank", "In your shoal"]
+    anns.click("Down to one tank")
+    expect anns.texts(css(".tile strong")) == ["Blue ram"]
     tab = bo.client.open_tab("/")
     expect tab.texts(css(".at-risk li")) == ["Blue ram Only ann"]
 

@@ -1,8 +1,6 @@
 // Scenes run the real main on a simulated network, disk and clock.
 import server/scenarios
-// These are here so that `stet eval src/main.stet` has them.
-import ./account { joined, signed_in }
-import ./cast
+import ./account { joined }  // so that stet eval has it
 
 // Starts the server and runs a scene.
 pub fn play(scene: fn()) {

@@ -20,12 +20,12 @@ test "a member logs a spawning, and watches it come of age" with test_tabs {
       == ["20 points for you", "and a bonus of 10 for bo", "Old enough to count on Mar 2, 2027"]
     tab.click("Log it")
     expect tab.texts(css(".brood small"))
-      == ["Hatched Jan 1, 2027 · bo's stock", "Day 59 of 60 · count on Mar 2, 2027"]
-    expect tab.texts(css("h2")) == ["Growing on"]
+      == ["Hatched Jan 1, 2027", "From bo's stock", "Day 59 of 60 · count on Mar 2, 2027"]
+    expect tab.texts(css(".shelves h2")) == ["Growing on"]
 
     tab.close()
     wait(15h)
-    expect ann.client.open_tab("/nursery").texts(css("h2")) == ["Old enough to count"]
+    expect ann.client.open_tab("/nursery").texts(css(".shelves h2")) == ["Old enough to count"]
   })
 }
 
@@ -41,7 +41,7 @@ test "a mistaken date is explained, and what was typed stays" with test_tabs {
     expect tab.has_text(css("form"), "within a year") and tab.value("Notes") == "Rainwater did it"
     tab.type("Day the fry hatched or were born", "2026-03-01")
     tab.click("Log it")
-    expect tab.texts(css(".brood small")) == ["Hatched Mar 1, 2026 · own or shop stock"]
+    expect tab.texts(css(".brood small")) == ["Hatched Mar 1, 2026", "From own or shop stock"]
   })
 }
 
@@ -79,7 +79,7 @@ test "fry can be counted at 60 days, and not at 59" with test_tabs {
     expect tab.is_visible("Enter a number of fry from 1 to 99,999.")
     tab.type("Fry alive", "14")
     tab.click("Save count")
-    expect tab.texts(css("h2")) == ["Growing on", "Waiting for a vouch"]
+    expect tab.texts(css(".shelves h2")) == ["Growing on", "Waiting for a vouch"]
     tab.click("Guppy")
     expect tab.texts(css(".story p"))
       == ["Hatched from own or shop stock", "Logged by ann", "14 fry counted"]

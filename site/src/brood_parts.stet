@@ -14,9 +14,8 @@ pub view BroodTile(card: BroodCard, children: view()) {
     <div class="water"><Fry card={card}/></div>
     <div>
       <a href="/broods/{card.id}"><strong>{card.listed.species.name}</strong></a>
-      <small class="muted">
-        "Hatched {locale.date(card.facts.spawning.hatched_on)} · {stock_of(card)}"
-      </small>
+      <small class="muted">"Hatched {locale.date(card.facts.spawning.hatched_on)}"</small>
+      <small class="muted">"From {stock_of(card)}"</small>
       children()
     </div>
   </li>

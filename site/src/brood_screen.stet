@@ -21,7 +21,16 @@ view BroodScreen(id: Text) at "/broods/{id}" in Shell {
     <div class="stack wide">
       <div><StatusBadge status={@card.status}/></div>
       <Story card={@card}/>
-      if @card.status is :growing { <Growth card={@card}/> }
+      match @card.status {
+        :growing => <Growth card={@card}/>
+        :waiting => <p class="muted">
+          "Any member but the breeder and the supplier can vouch for it."
+        </p>
+        :repeat => <p class="muted">
+          "Its breeder has already scored this species, so it's just for the record."
+        </p>
+        else => {}
+      }
       if @card.allowed.has(:vouch) { <div><VouchButton card={@card}/></div> }
       if @card.allowed.has(:strike) { <div><StrikeButton card={@card}/></div> }
       <BreederActions card={@card}/>

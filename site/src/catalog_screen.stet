@@ -10,27 +10,33 @@ import ./fish { Fish }
 import ./layout { Shell }
 import ./species_form { AddSpeciesDialog }
 
-view CatalogScreen(edit search: Text = "") at "/species" in Shell {
+view CatalogScreen(edit search: Text = "", edit at_risk: Bool = false) at "/species" in Shell {
   live me = await Server.account.me()
   live holdings = await Server.lines.holdings()
   live scored = await Server.nursery.scored_species()
-  live found = @holdings.filter(holding => matches(holding.listed, @search))
+  live found = @holdings.filter(holding => {
+    matches(holding.listed, @search) and (not @at_risk or holding.kept_by.size == 1)
+  })
+
   var is_adding = false
 
   <title>"Species"</title>
   <header>
     <hgroup><h1>"Species"</h1><p>"The harder a fish is to breed, the more it's worth."</p></hgroup>
+    if @me.is_keeper {
+      <button on.click={@is_adding = true}><Icon name={icons.plus}/>"Add a species"</button>
+    }
+  </header>
+  if @is_adding { <AddSpeciesDialog on.close={@is_adding = false}/> }
+  <div class="row filters">
     <input
       type="search"
       aria-label="Search species"
       placeholder="Search species"
       value={edit @search}
     />
-    if @me.is_keeper {
-      <button on.click={@is_adding = true}><Icon name={icons.plus}/>"Add a species"</button>
-    }
-  </header>
-  if @is_adding { <AddSpeciesDialog on.close={@is_adding = false}/> }
+    <label><input type="checkbox" role="switch" checked={edit @at_risk}/>"Down to one tank"</label>
+  </div>
   if @found.is_empty() {
     <p class="empty">"No species matches that. The keeper can add one that's missing."</p>
   }

@@ -58,7 +58,7 @@ pub view Shell(children: view()) in Layout {
       </nav>
       <menus.Menu class="ghost end" aria-label="Your menu">
         view label() {
-          <Avatar name={@me.name}/><span class="wide-only">{@me.name}</span>
+          <Avatar name={@me.name}/><span class="my-name">{@me.name}</span>
         }
         <menus.MenuLink href="/members/{@me.id}">"Your shoal"</menus.MenuLink>
         <menus.MenuLink href="/account">"Your account"</menus.MenuLink>

@@ -1,4 +1,6 @@
-.line-map { display: block; width: 100% }
+/* The padding keeps the zoom buttons off the last row. */
+.sheet { padding-bottom: 2.5rem }
+.line-map { display: block; max-width: 100%; height: auto; margin-inline: auto }
 .arrow { fill: none; stroke: #fb8b24; stroke-width: 2; stroke-linecap: round; stroke-linejoin: round }
 .glass { fill: var(--depths); stroke: var(--primary-text); stroke-width: 1.5 }
 .sand { fill: var(--sand) }

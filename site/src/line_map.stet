@@ -6,7 +6,6 @@ import ./fish { FishShapes }
 
 const column_width = 140
 const row_height = 140
-const least_width = 560
 
 // The middle of a tank's top edge.
 data Spot { x: Int, y: Int }
@@ -35,17 +34,18 @@ expect lay_out([none, 0, 1, 1, 0, none]).map(spot => (spot.x, spot.y))
 
 pub view LineMap(tanks: [TankOnLine], look: Look) {
   live spots = lay_out(tanks.map(tank => tank.parent))
-  live used_width = (@spots.map(spot => spot.x).max() else 0) + column_width / 2
-  live width = max(@used_width, least_width)
+  live width = (@spots.map(spot => spot.x).max() else 0) + column_width / 2
   live height = (@spots.map(spot => spot.y).max() else 0) + 104
 
   <Zoomable label="Map of the line">
-    <svg class="line-map" viewBox="{(@used_width - @width) / 2} 0 {@width} {@height}">
-      for i, tank in tanks key i {
-        if tank.parent is some(parent) { <Arrow from={@spots[parent]} to={@spots[i]}/> }
-        <Tank tank={tank} look={look} spot={@spots[i]}/>
-      }
-    </svg>
+    <div class="sheet">
+      <svg class="line-map" viewBox="0 0 {@width} {@height}" width={@width * 5 / 4}>
+        for i, tank in tanks key i {
+          if tank.parent is some(parent) { <Arrow from={@spots[parent]} to={@spots[i]}/> }
+          <Tank tank={tank} look={look} spot={@spots[i]}/>
+        }
+      </svg>
+    </div>
   </Zoomable>
 }
 

@@ -62,7 +62,11 @@ view Warning(kept_by: [Member]) {
   match kept_by {
     [] => <p class="alert danger">"Nobody in the club keeps this species any more."</p>
     [last] => <p class="alert warning">
-      "Only {last.name} still keeps this species. One failed heater and the club loses it, so it needs a second home."
+      <Icon name={icons.triangle_alert}/>
+      <span>
+        <strong>"Only {last.name} still keeps this species. "</strong>
+        "One failed heater and the club loses it, so it needs a second home."
+      </span>
     </p>
     else => <p class="alert success">
       "{kept_by.size} members keep this species: {locale.list(kept_by.map(member => member.name))}."

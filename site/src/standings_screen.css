@@ -23,3 +23,5 @@
 }
 
 .at-risk { background: var(--warning-soft); border-color: transparent }
+.empty { position: relative; color: var(--foreground) }
+.unscored { gap: .25rem 1rem }

@@ -8,7 +8,7 @@ import ../../src/lines { Holding }
 import ../../src/standings { ClubTotals, Standing }
 import ./fish { Fish }
 import ./layout { Shell }
-import ./shoal { Shoal }
+import ./shoal { Shoal, Weeds }
 import ./welcome { HowItWorks }
 
 view StandingsScreen(edit year: Int? = none) at "/" in Shell {
@@ -56,9 +56,12 @@ view Lanes(standings: [Standing]) {
       }
     </ol>
   } else {
-    <p class="empty">
-      "Nobody has scored yet. Raise a brood to {club.qualifying_days} days, and start the first shoal."
-    </p>
+    <div class="water aquarium show-tank">
+      <Weeds/>
+      <p class="empty">
+        "Nobody has scored yet. Raise a brood to {club.qualifying_days} days, and start the first shoal."
+      </p>
+    </div>
   }
   if not @unscored.is_empty() {
     <p class="row unscored">
@@ -144,7 +147,7 @@ view AtRisk(holdings: [Holding]) {
       }
     </ul>
     if holdings.size > most_at_risk {
-      <a href="/species">"And {holdings.size - most_at_risk} more"</a>
+      <a href="/species?at_risk=true">"And {holdings.size - most_at_risk} more"</a>
     }
   </div>
 }
