@@ -5,7 +5,6 @@ import ./account { joined, signed_in }
 import ./cast { Actor, actor }
 import ./main { play }
 import ./people { invited }
-import ./nursery
 
 // This finds each export by itself, and fails if a member can see or change what's another's, or
 // use what's only for the keeper. The board is meant to be shared, so its parts are listed here.
@@ -26,6 +25,11 @@ test "each route keeps users apart" with scenarios {
     // Any member can be named as a supplier.
     :shared_input("/_calls/nursery/*", "supplier_id"),
     :shared_input("/_calls/tanks/*", "supplier_id"),
+
+    // Every brood is on show, so this test can't tell which ones are a member's own to lose or
+    // delete. nursery.tests tries both on someone else's.
+    :untested("/_calls/nursery/delete"),
+    :untested("/_calls/nursery/mark_lost"),
   ])
 }
 
@@ -71,5 +75,4 @@ fn use_the_board(member: Actor, keeper: Actor) {
   keeper.vouch(struck)
   keeper.strike(struck)
   _ = member.raise("ram", from: keeper)
-  member.client.send(Server.nursery.delete(member.sees(member.log("betta"))))
 }

@@ -111,6 +111,19 @@ test "a vouch is refused if the brood has been corrected since it was seen" {
   })
 }
 
+test "a voucher is stopped if the count changes while they're being asked" with test_tabs {
+  play(() => {
+    (ann, cy) = (actor("ann"), actor("cy"))
+    id = ann.raise("guppy")
+    tab = cy.client.open_tab("/broods/{id}")
+    tab.click("Vouch for Guppy, bred by ann")
+    ann.client.send(Server.nursery.count(ann.sees(id), 900))
+    wait(15s)
+    tab.click("I've seen them")
+    expect tab.has_text(css("body"), "has changed since") and ann.card(id).status is :waiting
+  })
+}
+
 test "a vouch that's sent again after a crash or a disk failure is saved once" {
   play(() => {
     (ann, cy) = (actor("ann"), actor("cy"))

@@ -24,6 +24,13 @@ pub data Brood { breeder_id: Text, spawning: Spawning, logged_on: Date, stage: S
 
 // The award that the brood was given, even if that has since been struck out.
 pub fn Brood.award(self) -> Award? {
+  // The rules and the mutations both call this, so only this claim would notice a slip in it.
+  claim if @stage is :confirmed(given) | :struck(given, _) {
+    result == given
+  } else {
+    result is none
+  }
+
   match @stage {
     :confirmed(award) | :struck(award, _) => award
     :growing | :lost | :counted(_) => none
@@ -32,6 +39,13 @@ pub fn Brood.award(self) -> Award? {
 
 // The member and the species that this brood scores for, or none while it doesn't score.
 pub fn Brood.scores_for(self) -> (Text, Text)? {
+  // No brood earns anything without using up its breeder's one score for the species.
+  claim every id: Text {
+    if @points_for(id) != 0 or @bonus_for(id) != 0 {
+      result == some((@breeder_id, @spawning.species_id))
+    }
+  }
+
   if @stage is :confirmed(_) { (@breeder_id, @spawning.species_id) } else { none }
 }
 

@@ -54,6 +54,8 @@ fn Tracer.add_origin(edit self, member_id: Str) {
 fn Tracer.add_arrival(edit self, move: Move, parent: Int?) {
   @stops.push(Stop { member_id: move.to_id, parent, day: move.day })
   is_first = @moves.first_where(other => other.to_id == move.to_id) == move
+
+  // allow(may-not-terminate): each member is followed at most once.
   if is_first and not @followed.has(move.to_id) { @follow(move.to_id) }
 }
 

@@ -11,6 +11,11 @@ import ./state { State }
 // ## What's true of every brood
 
 pub fn is_vouched_impartially(brood: Brood) -> Bool {
+  // However points are shared out, none of them go to whoever vouched.
+  claim if result and brood.award() is some(given) {
+    brood.points_for(given.voucher_id) == 0 and brood.bonus_for(given.voucher_id) == 0
+  }
+
   :confirmed(award) = brood.stage else return true
   award.voucher_id != brood.breeder_id and brood.spawning.supplier_id != award.voucher_id
 }

@@ -60,7 +60,7 @@ export query latest(user: User, now: Now, db: State) -> List<BroodCard> {
   cards
 }
 
-fn confirmed(db: State) -> List<Brood> {
+pub fn confirmed(db: State) -> List<Brood> {
   db.broods.all().values().filter(saved => saved.stage is :confirmed(_))
 }
 
@@ -71,7 +71,7 @@ fn confirmed_cards(db: State, caller: Caller) -> List<BroodCard> {
 fn year_of(saved: Brood) -> Int? { Int((try saved.award()).day.year) }
 
 // Someone who has left the club is only listed if they have points.
-fn rank(db: State, broods: [Brood]) -> List<Standing> {
+pub fn rank(db: State, broods: [Brood]) -> List<Standing> {
   var standings = db.profiles.all().keys().map(id => standing_of(db, broods, id))
   standings.retain(it => it.total > 0 or db.is_active(it.member.id))
   standings.sort_by(it => (-it.total, names.key_of(it.member.name)))
