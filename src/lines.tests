@@ -86,6 +86,12 @@ test "opening a species shows each tank that it has reached, and from whom" with
     expect tab.texts(css(".caption"))
       == ["hasn't said", "keeps it", "no longer keeps it", "keeps it"]
     expect tab.texts(css(".tank:has(.star) .owner")) == ["bo"] and tab.count(css(".arrow")) == 3
+
+    // The last arrow runs from below Bo's tank to the top of Cy's.
+    expect tab.attribute(css(".tank:last-of-type"), "transform") == "translate(210 296)"
+    expect tab.attribute(css(".arrow:last-of-type"), "d")
+        ?.starts_with("M140 248C140 278 210 254 210 286")
+      == true
     expect tab.texts(css(".dry .owner")) == ["ann", "di"]
     expect tab.texts(css(".story li"))
       == ["ann → bo By Dec 31, 2026", "bo → di By Feb 24, 2027", "bo → cy By Feb 28, 2027"]

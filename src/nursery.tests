@@ -22,6 +22,7 @@ test "a member logs a spawning, and watches it come of age" with test_tabs {
     expect tab.texts(css(".brood small"))
       == ["Hatched Jan 1, 2027", "From bo's stock", "Day 59 of 60 · count on Mar 2, 2027"]
     expect tab.texts(css(".shelves h2")) == ["Growing on"]
+    expect tab.attribute(css("progress"), "value") == "59"
 
     tab.close()
     wait(15h)
@@ -134,5 +135,21 @@ test "nobody else can change a brood, not even a keeper" {
     ] {
       expect bo.client.send(call) fails e and e.message == "Only its breeder can change a brood."
     }
+  })
+}
+
+test "every one of a member's broods is on a shelf, and nobody else's is" with test_tabs {
+  play(() => {
+    (ann, kim) = (actor("ann"), actor("kim", :keeper))
+    (struck, lost, _) = (ann.raise("ram"), ann.log("betta"), kim.log("platy"))
+    kim.vouch(ann.raise("guppy"))
+    kim.vouch(struck)
+    kim.strike(struck)
+    ann.client.send(Server.nursery.mark_lost(ann.sees(lost)))
+    _ = ann.log("guppy", days_old: 1)
+    expect ann.client.open_tab("/nursery")
+        .texts(css(".shelves h2, .brood strong, .brood .badge"))
+        .join(", ")
+      == "Scored, Guppy, Confirmed, For the record, Blue ram, Struck out, Betta, Lost, Guppy, Repeat"
   })
 }

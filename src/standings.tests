@@ -95,6 +95,7 @@ test "a member's page accounts for each of their points" with test_tabs {
     expect tab.texts(css(".figures dd")) == ["2", "35", "10", "25"]
     expect tab.texts(css(".earnings li"))
       == ["Guppy Mar 1, 2027 +10", "Discus bo · Mar 1, 2027 +25"]
+    expect tab.attribute(css(".shoal a"), "href") == "/species/guppy"
     expect tab.texts(css(".kept li")) == ["Blue ram", "Guppy Only here"]
     tab.click("Your menu")
     tab.click("Your shoal")

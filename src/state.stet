@@ -136,10 +136,11 @@ pub State is saved_state.Stored {
     kept_old_enough = checks.keeps_rule("fry that are too young don't score", old_enough)
     proved require kept_old_enough
 
+    // The count includes the brood itself, so an index that missed it would break this too.
     once = broods.all_new_values(
       before.broods,
       saved => saved.scores_for(),
-      score => { broods.count_by(it => it.score, score else return true) <= 1 },
+      score => { broods.count_by(it => it.score, score else return true) == 1 },
     )
     kept_once = checks.keeps_rule("a member scores a species once", once)
     proved require kept_once
