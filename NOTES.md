@@ -38,6 +38,9 @@ The rules:
 - A strike needs a reason, which every member can read, and it can't be undone.
 - Points belong to the year in which the brood was confirmed. Members with equal points share a place.
 - Logging a brood marks its breeder as keeping that species, until they say that they've stopped.
-- A species' line is drawn from every brood, even a lost or a struck one, and from what members say about their own tanks.
+- A species' line is drawn from every brood, even a lost or a struck one, and from what members say about their own tanks. Being named as a supplier puts someone on the line, but doesn't count them as keeping it.
 - Someone whose account is disabled keeps their points and their place in each line, but no longer counts as keeping anything.
-- No two members have the same name, since suppliers are chosen by name.
+- Nobody can take a name that another member has, since suppliers are chosen by name.
+- An invitation can't be withdrawn while someone names its invitee as a supplier.
+- A brood that's marked as lost can only be deleted.
+- Ending a practice season clears every brood and tank, including real members'. Accounts and the species list stay.

@@ -3,6 +3,7 @@
 /* The build works out the page's colors from this one. `stet doc PAGE-PARTS.look` has the other settings, and the classes. */
 @palette { color: #0b7a99 }
 
+.flow > section { border-top-color: var(--border); border-top-width: 1px }
 .flow > .alert { max-width: none; margin-block: 1rem }
 .filters input[type=search] { width: 18rem; flex: 0 1 auto }
 .columns > form { align-self: start }
@@ -12,8 +13,7 @@
 :is(.tile, .fish-list, .lane) a { color: inherit; font-weight: 600 }
 :is(.tile, .fish-list, .lane) a:not(:hover) { text-decoration: none }
 
-.flow > section { border-top-color: var(--border); border-top-width: 1px }
-
+/* These are for visitors, and for a session that has ended. */
 .welcome { max-width: 58rem }
 .welcome h1 { font-size: 2.5rem }
 .signed-out { visibility: hidden }
@@ -41,6 +41,7 @@
 .tile > .water { display: grid; place-items: center; align-self: stretch; padding: .75rem .5rem; --fish-width: 4.75rem }
 .tile > :last-child { flex: 1; display: grid; justify-items: start; gap: .125rem; min-width: 0; overflow-wrap: anywhere }
 
+/* These show broods and their fry. */
 .shelves { gap: 1.75rem }
 .shelves > section { gap: .625rem }
 .fry { display: grid; width: 5rem; --fish-width: 3rem }
@@ -72,6 +73,7 @@
 .story q { font-style: italic; white-space: pre-line }
 .crossed-out { text-decoration: line-through; color: var(--muted-foreground) }
 
+/* A tally in the nav counts the broods that are waiting for this member. */
 .shell nav a { position: relative }
 .tally { min-width: 1.125rem; padding-inline: .3rem; border-radius: 1rem; background: #d1401f; color: white; font-size: .7rem; font-weight: 700; line-height: 1.125rem; text-align: center }
 
@@ -117,6 +119,8 @@
 
 .banner { padding: 1.25rem 1.5rem; align-items: center; gap: .75rem 1.25rem; border-bottom: .5rem solid var(--sand); --fish-width: 8.5rem }
 .banner p { color: inherit }
+
+/* This link makes its whole tile clickable. */
 .covers::after { content: ""; position: absolute; inset: 0 }
 .tile:has(.covers):hover { border-color: var(--ring) }
 .badges { display: flex; flex-wrap: wrap; gap: .25rem }
