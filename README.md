@@ -19,7 +19,7 @@ Open http://127.0.0.1:8081 and sign in with those, as the keeper. Press **Start 
 
 - Nobody has vouched for a brood that earns them points or a bonus.
 - No brood scores unless it was vouched for at least 60 days after the hatch date that its breeder gave.
-- A member has at most one scoring brood of each species.
+- A member has at most one scoring brood of each species. When a practice season is loaded, this holds only because the loader checks its own rows on every call.
 - Only a keeper starts or ends a practice season. The board has no broods when one starts, or after it ends.
 
 It shows these for every change except loading and clearing a practice season:

@@ -7,6 +7,7 @@ import ../share/club
 import ./access { Caller }
 import ./awards
 import ./brood { Award, Brood, FryCount, Spawning, Stage, Strike }
+import ./rules
 import ./sample_club { Breeder, Sample }
 import ./state { Profile, State, Tank }
 
@@ -27,6 +28,7 @@ export mutation start(_keeper: Staff, edit db: State, edit tx: Tx) {
     db.profiles.put(breeder.id(), Profile { name: breeder.full_name })
   }
 
+  blank = copy db
   for sample in sample_club.broods {
     made = made_up(db, keeper, sample)
     db.broods.insert(tx.new_id(), made)
@@ -35,6 +37,9 @@ export mutation start(_keeper: Staff, edit db: State, edit tx: Tx) {
   for (breeder, species) in sample_club.given_up {
     db.tanks.put((species.name, breeder.id()), Tank { has_stopped: true })
   }
+
+  // The prover can't reliably follow this rule through the loop above, so it's tested here.
+  if not rules.is_each_scored_once(blank, db) { panic("the samples score a species twice") }
 }
 
 export mutation end(_keeper: Staff, edit db: State) {

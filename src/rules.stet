@@ -25,6 +25,16 @@ pub fn was_old_enough(brood: Brood) -> Bool {
   time.days_between(brood.spawning.hatched_on, award.day) >= club.qualifying_days
 }
 
+pub fn is_each_scored_once(before: State, after: State) -> Bool {
+  after.broods.all_new_values(
+    before.broods,
+    brood => brood.scores_for(),
+    score => {
+      after.broods.count_by(it => it.score, score else return true) <= 1
+    },
+  )
+}
+
 // ## How a brood may change
 // `was` is none for a brood that's being added, and `now` for one that's being removed.
 

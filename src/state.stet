@@ -47,6 +47,9 @@ pub data BroodIndexes {
 
 pub BroodIndexes is store.Indexes<Text, Brood> {
   fn add_keys(edit self, _id: Text, saved: Brood) {
+    // "A member scores a species once" goes by this index, so it mustn't miss a brood.
+    claim if saved.scores_for() is some(scored) { @score.has(scored) }
+
     @breeder.add(saved.breeder_id)
     @species.add(saved.spawning.species_id)
     if saved.scores_for() is some(score) { @score.add(score) }
@@ -136,12 +139,7 @@ pub State is saved_state.Stored {
     kept_old_enough = checks.keeps_rule("fry that are too young don't score", old_enough)
     proved require kept_old_enough
 
-    // The count includes the brood itself, so an index that missed it would break this too.
-    once = broods.all_new_values(
-      before.broods,
-      saved => saved.scores_for(),
-      score => { broods.count_by(it => it.score, score else return true) == 1 },
-    )
+    once = rules.is_each_scored_once(before, after)
     kept_once = checks.keeps_rule("a member scores a species once", once)
     proved require kept_once
   }
