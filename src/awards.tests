@@ -2,9 +2,11 @@ import calls { Edit }
 import tasks
 import test_tabs { css }
 import server/scenarios { anonymous, becomes_true, wait }
+import ./account { signed_in }
 import ./cast { actor }
 import ./main { play }
 import ./nursery { Entry }
+import ./people
 import ./roles
 import ./standings { lanes }
 
@@ -192,5 +194,19 @@ test "after a strike another brood can score, and the record book shows both" wi
       "Blue ram ann Dec 31, 2026 Struck out bo",
       "Blue ram ann bo Dec 31, 2026 Confirmed kim 30",
     ]
+  })
+}
+
+test "a keeper who has been demoted or disabled can no longer strike" {
+  play(() => {
+    (ann, kim, keeper) = (actor("ann"), actor("kim", :keeper), signed_in("keeper"))
+    id = ann.raise("guppy")
+    kim.vouch(id)
+    striking = Server.awards.strike(kim.sees(id), "They're hybrids.")
+    keeper.send(Server.people.set_role(kim.id, :member))
+    expect kim.client.send(striking) fails e and e.kind is :forbidden
+    keeper.send(Server.people.set_role(kim.id, :keeper))
+    keeper.send(Server.people.set_disabled(kim.id, true))
+    expect kim.client.send(striking) fails e and e.kind is :signed_out
   })
 }
