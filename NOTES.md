@@ -1,7 +1,7 @@
 # Notes
 
 ## Open questions
-The brief is silent on these, so each has a working answer that the owner may want to change.
+None. The brief was silent on these four, and the owner has settled them:
 
 - **Can a species be scored again after a strike?** Yes, with another brood. A struck brood no longer counts as the one time.
 - **Is "once" for a year, or for good?** For good. The standings can be narrowed to a year, but a new year frees no species.
