@@ -8,6 +8,7 @@ import ./brood_cards { BroodCard, Facts }
 import ./nursery { Entry }
 import ./people { invited }
 import ./roles { Role }
+import ./tanks
 
 pub data Actor { client: TestClient, id: Text }
 
@@ -40,4 +41,12 @@ pub fn Actor.vouch(self, id: Str) { @client.send(Server.awards.vouch(@sees(id)))
 
 pub fn Actor.strike(self, id: Str) {
   @client.send(Server.awards.strike(@sees(id), "They're hybrids."))
+}
+
+// Takes a day such as "2025-01-10".
+pub fn date(day: Str) -> Date { Date.parse(day) else panic("that isn't a date") }
+
+// With no `from`, the stock is from outside the club.
+pub fn Actor.enter_stock(self, species_id: Str, day: Str, from: Actor? = none) {
+  @client.send(Server.tanks.add_arrival(species_id, from?.id, date(day)))
 }
