@@ -1,12 +1,12 @@
-// The club's rules about broods, which state.stet applies to every change. They're written apart
-// from the checks in access.stet, so that a slip in one is caught by the other.
+// The club's rules about broods and stock, which state.stet applies to every change. They're
+// written apart from the checks in access.stet, so that a slip in one is caught by the other.
 import time
 import server/saved_state { Tx }
 import ../share/club
 import ./brood { Brood }
 import ./calendar
 import ./roles
-import ./state { State }
+import ./state { State, Tank }
 
 // ## What's true of every brood
 
@@ -67,4 +67,14 @@ pub fn is_kept_unless_struck(was: Brood?, now: Brood?, tx: Tx) -> Bool {
     and brood == Brood { ..previous, stage: :struck(award, strike) }
     and roles.is_keeper(tx.role)
     and strike.keeper_id == tx.user_id
+}
+
+// ## How a member's stock may change
+
+// A change that loses an entry loses no other, and puts nothing in its place.
+pub fn is_stock_kept_unless_removed(was: Tank?, now: Tank?) -> Bool {
+  earlier = was?.arrivals else []
+  later = now?.arrivals else []
+  lost = earlier.first_where(entry => not later.has(entry)) else return true
+  earlier.all(entry => entry == lost or later.has(entry)) and later.all(entry => earlier.has(entry))
 }

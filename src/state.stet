@@ -105,6 +105,11 @@ pub State is saved_state.Stored {
     only_own_tanks = tanks.all_changes(before.tanks, (key, _, _) => key.1 == tx.user_id)
     tx.guard_rule("only you say what's in your tanks", only_own_tanks)
 
+    by_removal =
+      tanks.all_changes(before.tanks, (_, was, now) => rules.is_stock_kept_unless_removed(was, now))
+    kept_by_removal = tx.keeps_rule("an entry of stock stays until it alone is removed", by_removal)
+    proved require kept_by_removal
+
     by_breeder = broods.all_changes(
       before.broods,
       (_, was, now) => rules.is_changed_by_its_breeder(was, now, tx),

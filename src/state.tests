@@ -57,6 +57,26 @@ test "only you say what's in your tanks" {
   expect broken_by("keeper", db => db.tanks.put(("guppy", "ann"), stopped)).contains("your tanks")
 }
 
+test "an entry of stock stays until it alone is removed" {
+  [first, second, third] =
+    [1, 2, 3].map(day => Arrival { supplier_id: "bo", day: march_1.with_day(day) }) else never
+  var stocked = board()
+  stocked.tanks.put(("guppy", "ann"), Tank { arrivals: [first, second] })
+  expect broken_by_listing(stocked, [first, second, third]) == ""
+  expect broken_by_listing(stocked, [second]) == ""
+  for broken in [
+    broken_by_listing(stocked, [second, third]),
+    broken_by_listing(stocked, []),
+    broken_by("ann", stocked, db => db.tanks.remove(("guppy", "ann"))),
+  ] {
+    expect broken.contains("entry of stock")
+  }
+}
+
+fn broken_by_listing(before: State, arrivals: [Arrival]) -> Text {
+  broken_by("ann", before, db => db.tanks.put(("guppy", "ann"), Tank { arrivals }))
+}
+
 test "only its breeder logs, changes or deletes an unconfirmed brood" {
   (id, other) = (each("new", "growing"), each("bo", "keeper"))
   lost = anns("guppy", :lost)

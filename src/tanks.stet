@@ -5,6 +5,10 @@ import server/backend { Tx }
 import ./access { Caller }
 import ./state { Arrival, State, Tank }
 
+spec fn has_entry(db: State, species_id: Text, member_id: Text, entry: Arrival) -> Bool {
+  db.tanks.row((species_id, member_id)) is some(tank) and tank.arrivals.has(entry)
+}
+
 // Records that the caller keeps a species, and where it came from. It replaces any earlier entry
 // for the same supplier.
 export mutation add_arrival(
@@ -14,6 +18,14 @@ export mutation add_arrival(
   supplier_id: Text?,
   day: Date,
 ) {
+  // Every earlier entry stays, and the only new one is as it was typed.
+  claim db.tanks.differs_only_at(old db.tanks, (species_id, tx.user_id))
+  claim every entry: Arrival {
+    has_entry(db, species_id, tx.user_id, entry)
+      == (has_entry(old db, species_id, tx.user_id, entry)
+        or (succeeds and entry == Arrival { supplier_id, day }))
+  }
+
   caller = Caller.making(tx)
   var tank = own_tank(db, caller.id, species_id)
   access.check_supplier(db, caller, supplier_id)
