@@ -67,7 +67,11 @@ test "an invitation can't be withdrawn while its invitee is named as a supplier"
     ann.client.send(Server.nursery.delete(ann.sees(id)))
     ann.client.send(Server.tanks.add_arrival("guppy", zoe.id, ann.days_ago(0)))
     expect keeper.send(withdrawing) fails e and e.message.contains("Disable their account")
-    ann.client.send(Server.tanks.remove_arrival("guppy", zoe.id))
+    ann.client.send(Server.tanks.remove_arrival("guppy", Arrival {
+      supplier_id: zoe.id,
+      day: ann.days_ago(0),
+    }))
+
     keeper.send(withdrawing)
   })
 }
@@ -148,7 +152,7 @@ test "a member says that they've stopped, and takes back a mistaken entry" with 
     tab.click("Blue ram")
     tab.click("I still keep it")
     expect tab.texts(css(".caption")) == ["keeps it"]
-    tab.click("Remove the stock from outside the club")
+    tab.click("Remove the stock from outside the club, Mar 1, 2027")
     expect tab.count(css(".tank")) == 0
   })
 }

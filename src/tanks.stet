@@ -9,8 +9,8 @@ spec fn has_entry(db: State, species_id: Text, member_id: Text, entry: Arrival) 
   db.tanks.row((species_id, member_id)) is some(tank) and tank.arrivals.has(entry)
 }
 
-// Records that the caller keeps a species, and where it came from. It replaces any earlier entry
-// for the same supplier.
+// Records that the caller keeps a species, and where it came from. An entry is known by its source
+// and its day, so giving both again adds nothing.
 export mutation add_arrival(
   edit db: State,
   edit tx: Tx,
@@ -33,16 +33,23 @@ export mutation add_arrival(
     fail calls.invalid("That day hasn't come yet.", field: "day")
   }
 
-  tank.arrivals.retain(arrival => arrival.supplier_id != supplier_id)
-  tank.arrivals.push(Arrival { supplier_id, day })
+  arrival = Arrival { supplier_id, day }
+  if not tank.arrivals.has(arrival) { tank.arrivals.push(arrival) }
   tank.has_stopped = false
   db.tanks.put((species_id, caller.id), tank)
 }
 
 // For an entry that was made by mistake.
-export mutation remove_arrival(edit db: State, edit tx: Tx, species_id: Text, supplier_id: Text?) {
+export mutation remove_arrival(edit db: State, edit tx: Tx, species_id: Text, mistake: Arrival) {
+  // That entry goes, and no other.
+  claim db.tanks.differs_only_at(old db.tanks, (species_id, tx.user_id))
+  claim every entry: Arrival {
+    has_entry(db, species_id, tx.user_id, entry)
+      == (has_entry(old db, species_id, tx.user_id, entry) and (fails or entry != mistake))
+  }
+
   var tank = own_tank(db, tx.user_id, species_id)
-  tank.arrivals.retain(arrival => arrival.supplier_id != supplier_id)
+  tank.arrivals.retain(arrival => arrival != mistake)
   db.tanks.put((species_id, tx.user_id), tank)
 }
 

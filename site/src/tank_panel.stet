@@ -28,15 +28,15 @@ pub view TankPanel(line: Line, others: [Member], today: Date) {
     <button on.click={@is_adding = true}>
       if line.my_keeping is :unknown { "I keep this species" } else { "I've got new stock" }
     </button>
-    for arrival in line.my_arrivals key (arrival.supplier_id else "") {
+    for arrival in line.my_arrivals key (arrival.supplier_id else "", arrival.day.day_number()) {
       source = others.first_where(it => it.id == arrival.supplier_id)?.name else "outside the club"
       <div class="row arrival">
         <small>"From {source}, {locale.date(arrival.day)}"</small>
         <button
           class="ghost icon small end"
-          aria-label="Remove the stock from {source}"
+          aria-label="Remove the stock from {source}, {locale.date(arrival.day)}"
           data-tip="Entered by mistake"
-          on.click={await Server.tanks.remove_arrival(@id, arrival.supplier_id)}
+          on.click={await Server.tanks.remove_arrival(@id, arrival)}
         >
           <Icon name={icons.x}/>
         </button>
