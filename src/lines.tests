@@ -156,3 +156,42 @@ test "a member says that they've stopped, and takes back a mistaken entry" with 
     expect tab.count(css(".tank")) == 0
   })
 }
+
+// ## Restocking
+
+test "new fish from outside the club are on the line, after the old ones were lost" with test_tabs {
+  play(() => {
+    (ann, bo, cy) = (actor("ann"), actor("bo"), actor("cy"))
+    ann.enter_stock("ram", "2025-01-10", from: bo)
+    ann.client.send(Server.tanks.set_stopped("ram", true))
+    ann.enter_stock("ram", "2026-01-10")
+    cy.enter_stock("ram", "2026-06-10", from: ann)
+
+    tab = ann.client.open_tab("/species/ram")
+    expect tab.texts(css(".story li")) == [
+      "bo → ann By Jan 10, 2025",
+      "ann brought it in By Jan 10, 2026",
+      "ann → cy By Jun 10, 2026",
+    ]
+    expect tab.texts(css(".alert")) == ["2 members keep this species: ann and cy."]
+  })
+}
+
+test "broods of stock that's on the line add no step, but more of that stock does" with test_tabs {
+  play(() => {
+    (ann, bo) = (actor("ann"), actor("bo"))
+    ann.enter_stock("platy", "2026-01-10", from: bo)
+    for (day, from) in [("2026-09-01", some(bo)), ("2026-10-01", some(bo)), ("2026-11-01", none)] {
+      _ = ann.log("platy", from, days_old: time.days_between(cast.date(day), ann.days_ago(0)))
+    }
+
+    tab = ann.client.open_tab("/species/platy")
+    expect tab.texts(css(".story li")) == ["bo → ann By Jan 10, 2026"]
+    expect tab.has_text(css(".alert.warning"), "Only ann still keeps this species.")
+
+    ann.enter_stock("platy", "2026-12-01", from: bo)
+    tab.reload()
+    expect tab.texts(css(".story li")) == ["bo → ann By Jan 10, 2026", "bo → ann By Dec 1, 2026"]
+    expect tab.has_text(css(".alert.warning"), "Only ann still keeps this species.")
+  })
+}
