@@ -1,10 +1,13 @@
 import test_tabs { css }
+import server/saved_state
 import server/scenarios
 import ./account { signed_in }
 import ./cast { Actor, actor }
 import ./main { play }
 import ./nursery
 import ./people
+import ./standard_species
+import ./state { Profile }
 import ./tanks
 
 with scenarios
@@ -194,4 +197,61 @@ test "broods of stock that's on the line add no step, but more of that stock doe
     expect tab.texts(css(".story li")) == ["bo → ann By Jan 10, 2026", "bo → ann By Dec 1, 2026"]
     expect tab.has_text(css(".alert.warning"), "Only ann still keeps this species.")
   })
+}
+
+// ## Any history
+
+// With few people and few days, repeats, ties and fish that come back are all common.
+type Person = ann | bo | cy
+type Day = Int where 0 <= it <= 4
+
+data Step { from: Person?, to: Person, day: Day } where from != to
+type Report = entry(Step) | brood(Step)
+
+// Makes each report through its real mutation, and traces the line that results.
+fn line_after(reports: [Report]) -> List<lineage.Stop> {
+  var db = State {}
+  standard_species.add_all(edit db)
+  for person in Person.all { db.profiles.put(person.name, Profile { name: "Someone" }) }
+  for number, report in reports {
+    :entry(step) | :brood(step) = report
+    (supplier_id, day) = (step.from.map(it => Text(it.name)), Date.from_day_number(step.day))
+    var tx = saved_state.fake_tx(step.to.name, Moment.epoch() + 240h + 1s * number)
+    if report is :entry(_) {
+      tanks.add_arrival(edit db, edit tx, "guppy", supplier_id, day)
+    } else {
+      spawning = nursery.Entry { species_id: "guppy", supplier_id, hatched_on: day }
+      _ = nursery.log(edit db, edit tx, spawning)
+    }
+  }
+
+  lineage.trace_line(moves_of(db, "guppy"))
+}
+
+// Whether `other` already shows that a brood's breeder had its parents.
+fn accounts_for(other: Report, bred: Step) -> Bool {
+  :entry(had) | :brood(had) = other
+  other != :brood(bred)
+    and had.to == bred.to
+    and had.day <= bred.day
+    and (bred.from is none or had.from == bred.from)
+}
+
+test "every entry is drawn once, and a brood only if it's news" (reports: List<Report>) {
+  var steps = Set<Step>()
+  for report in reports {
+    match report {
+      :entry(step) => _ = steps.add(step)
+      :brood(step) => if not reports.any(it => accounts_for(it, step)) { _ = steps.add(step) }
+    }
+  }
+
+  stops = line_after(reports)
+  drawn = stops.filter_map(stop => {
+    source = stop.parent.map(parent => copy stops[parent].member_id) else "outside"
+    "{source} to {stop.member_id} on {(try stop.day).day_number()}"
+  })
+
+  wanted = steps.into_list().map(it => "{it.from?.name else "outside"} to {it.to.name} on {it.day}")
+  expect drawn.sorted() == wanted.sorted()
 }
