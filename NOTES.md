@@ -28,6 +28,7 @@ The rules:
 9. Only the keeper changes the species list, and no species is on it twice.
 10. A practice season starts only on an empty board, so clearing it never takes a real brood away. Loading and clearing its made-up records are the only changes that rules 2, 5, 6, 8 and 11 let through.
 11. Entering stock never removes or changes an earlier entry. Removing a mistaken entry removes that one alone.
+12. Every entry of stock appears exactly once on the map and in the journey, with its own source and day.
 
 ## Other rules that a user would notice
 - Fry are aged in whole days from when they hatched or were born, by the club's calendar, which is London's.
@@ -40,7 +41,8 @@ The rules:
 - Points belong to the year in which the brood was confirmed. Members with equal points share a place.
 - Logging a brood marks its breeder as keeping that species, until they say that they've stopped.
 - Entering stock with the same source and day again adds no entry.
-- A species' line is drawn from every brood, even a lost or a struck one, and from what members say about their own tanks. Being named as a supplier puts someone on the line, but doesn't count them as keeping it.
+- A step is a line in a species' journey and a tank on its map. Every entry of stock is one. So is a brood, even a lost or a struck one, unless its breeder had a step from that supplier by its hatch date, or had any step by then and names no supplier.
+- Being named as a supplier puts someone on the line, but doesn't count them as keeping it.
 - Someone whose account is disabled keeps their points and their place in each line, but no longer counts as keeping anything.
 - Nobody can take a name that another member has, since suppliers are chosen by name.
 - An invitation can't be withdrawn while someone names its invitee as a supplier.

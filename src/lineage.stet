@@ -1,8 +1,12 @@
 // Turns the moves of one species between tanks into family trees.
 import time { Date }
 
+// How the board heard of a move: by an entry of stock, or by a brood that names its parents'
+// source.
+pub type Evidence = entry | brood
+
 // The fish had reached `to_id` by this day. There's no `from_id` if no member supplied them.
-pub data Move { from_id: Text?, to_id: Text, day: Date }
+pub data Move { from_id: Text?, to_id: Text, day: Date, evidence: Evidence }
 
 // One tank on the line. `parent` is the position of the stop that supplied it. There's no `day` for
 // a supplier who hasn't said where their own fish came from.
@@ -28,12 +32,12 @@ pub fn trace_line(recorded: [Move]) -> List<Stop> {
   tracer.stops
 }
 
-// Gives the moves in order. Another brood from the same source isn't a new move, and nor is one
-// from the stock that a member already had.
+// Gives the moves in order. Every entry is a new move. Another brood from the same source isn't,
+// and nor is one from the stock that a member already had.
 fn without_repeats(recorded: [Move]) -> List<Move> {
   var moves = List<Move>()
-  for move in recorded.sorted_by(it => (it.day.day_number(), it.from_id is none)) {
-    is_repeat = moves.any(earlier => {
+  for move in recorded.sorted_by(order_of) {
+    is_repeat = move.evidence is :brood and moves.any(earlier => {
       earlier.to_id == move.to_id and (move.from_id is none or earlier.from_id == move.from_id)
     })
 
@@ -41,6 +45,13 @@ fn without_repeats(recorded: [Move]) -> List<Move> {
   }
 
   moves
+}
+
+// Within a day, a brood comes after whatever it might repeat. The source settles other ties, so
+// that it doesn't matter which of a member's moves was typed first.
+fn order_of(move: Move) -> (Int, Int, Text) {
+  rank = if move.evidence is :entry { 0 } else if move.from_id is not none { 1 } else { 2 }
+  (move.day.day_number(), rank, move.from_id else "")
 }
 
 type Tracer { moves: List<Move>, stops: List<Stop> = [], followed: Set<Text> = Set() }

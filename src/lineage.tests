@@ -1,5 +1,5 @@
 fn move(from_id: Text?, to_id: Str, day: u8) -> Move {
-  Move { from_id, to_id, day: Date.from_day_number(day) }
+  Move { from_id, to_id, day: Date.from_day_number(day), evidence: :brood }
 }
 
 // Writes each stop as its member, followed by the position of its parent.

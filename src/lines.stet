@@ -56,12 +56,18 @@ fn moves_of(db: State, species_id: Text) -> List<Move> {
     from_id: saved.spawning.supplier_id,
     to_id: saved.breeder_id,
     day: saved.spawning.hatched_on,
+    evidence: :brood,
   })
 
   for row in db.tanks.all().under(species_id) {
     (_, member_id) = row.key()
     for arrival in row.value().arrivals {
-      moves.push(Move { from_id: arrival.supplier_id, to_id: member_id, day: arrival.day })
+      moves.push(Move {
+        from_id: arrival.supplier_id,
+        to_id: member_id,
+        day: arrival.day,
+        evidence: :entry,
+      })
     }
   }
 
