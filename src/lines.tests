@@ -162,6 +162,48 @@ test "a member says that they've stopped, and takes back a mistaken entry" with 
 
 // ## Restocking
 
+// Each tank on the map, written after those that it hangs from.
+fn map_of(asker: Actor, species_id: Str) -> List<Text> {
+  var paths = List<Text>()
+  for tank in asker.client.send(Server.lines.one(species_id)).tanks {
+    above = tank.parent.map(parent => "{paths[parent]} > ") else ""
+    dated = tank.day.map(day => " {day.year}") else ""
+    paths.push("{above}{tank.member.name}{dated}")
+  }
+
+  paths
+}
+
+test "new stock doesn't rewrite where passed-on fish came from" with test_tabs {
+  play(() => {
+    (ann, bo, cy, di) = (actor("ann"), actor("bo"), actor("cy"), actor("di"))
+    ann.enter_stock("guppy", "2025-01-10", from: bo)
+    ann.enter_stock("guppy", "2026-01-10", from: di)
+    ann.enter_stock("guppy", "2027-01-05", from: bo)
+    cy.enter_stock("guppy", "2025-06-10", from: ann)
+
+    entries: List<Text> = ["From bo, Jan 10, 2025", "From di, Jan 10, 2026", "From bo, Jan 5, 2027"]
+    journey: List<Text> = [
+      "bo → ann By Jan 10, 2025",
+      "ann → cy By Jun 10, 2025",
+      "di → ann By Jan 10, 2026",
+      "bo → ann By Jan 5, 2027",
+    ]
+
+    tab = ann.client.open_tab("/species/guppy")
+    expect tab.texts(css(".arrival small")) == entries and tab.texts(css(".story li")) == journey
+    expect tab.texts(css(".owner")) == ["bo", "ann", "cy", "ann", "di", "ann"]
+    expect map_of(cy, "guppy")
+      == ["bo", "bo > ann 2025", "bo > ann 2025 > cy 2025", "bo > ann 2027", "di", "di > ann 2026"]
+
+    tab.click("Remove the stock from bo, Jan 5, 2027")
+    ann.enter_stock("guppy", "2026-01-10", from: di)
+    tab.reload()
+    expect tab.texts(css(".arrival small")) == entries[..2]
+    expect tab.texts(css(".story li")) == journey[..3]
+  })
+}
+
 test "new fish from outside the club are on the line, after the old ones were lost" with test_tabs {
   play(() => {
     (ann, bo, cy) = (actor("ann"), actor("bo"), actor("cy"))
@@ -177,6 +219,7 @@ test "new fish from outside the club are on the line, after the old ones were lo
       "ann → cy By Jun 10, 2026",
     ]
     expect tab.texts(css(".alert")) == ["2 members keep this species: ann and cy."]
+    expect map_of(cy, "ram") == ["bo", "bo > ann 2025", "ann 2026", "ann 2026 > cy 2026"]
   })
 }
 
@@ -196,6 +239,50 @@ test "broods of stock that's on the line add no step, but more of that stock doe
     tab.reload()
     expect tab.texts(css(".story li")) == ["bo → ann By Jan 10, 2026", "bo → ann By Dec 1, 2026"]
     expect tab.has_text(css(".alert.warning"), "Only ann still keeps this species.")
+  })
+}
+
+test "fish that come back and move on make one chain, in whatever order that's typed" {
+  play(() => {
+    (ann, bo, cy) = (actor("ann"), actor("bo"), actor("cy"))
+    var untyped: List<(Actor, Str, Actor?)> = [
+      (ann, "2025-01-10", none),
+      (bo, "2025-06-10", ann),
+      (ann, "2026-01-10", bo),
+      (cy, "2026-06-10", ann),
+    ]
+
+    while not untyped.is_empty() {
+      (member, day, from) = untyped.remove(each(0..untyped.size))
+      member.enter_stock("betta", day, from)
+    }
+
+    expect map_of(cy, "betta") == [
+      "ann 2025",
+      "ann 2025 > bo 2025",
+      "ann 2025 > bo 2025 > ann 2026",
+      "ann 2025 > bo 2025 > ann 2026 > cy 2026",
+    ]
+  })
+}
+
+test "fish that were passed on before their supplier's first step hang from that step" {
+  play(() => {
+    (ann, bo) = (actor("ann"), actor("bo"))
+    _ = ann.log("discus", days_old: time.days_between(cast.date("2026-10-01"), ann.days_ago(0)))
+    bo.enter_stock("discus", "2026-03-01", from: ann)
+    expect map_of(bo, "discus") == ["ann 2026", "ann 2026 > bo 2026"]
+  })
+}
+
+test "a swap on one day is drawn once each way, and isn't a loop" with test_tabs {
+  play(() => {
+    (ann, bo) = (actor("ann"), actor("bo"))
+    ann.enter_stock("swordtail", "2026-06-10", from: bo)
+    bo.enter_stock("swordtail", "2026-06-10", from: ann)
+    expect map_of(bo, "swordtail") == ["ann", "ann > bo 2026", "ann > bo 2026 > ann 2026"]
+    expect ann.client.open_tab("/species/swordtail").texts(css(".story li"))
+      == ["ann → bo By Jun 10, 2026", "bo → ann By Jun 10, 2026"]
   })
 }
 
