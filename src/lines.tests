@@ -3,6 +3,7 @@ import server/saved_state
 import server/scenarios
 import ./account { signed_in }
 import ./cast { Actor, actor }
+import ./lineage { Stop }
 import ./main { play }
 import ./nursery
 import ./people
@@ -296,7 +297,7 @@ data Step { from: Person?, to: Person, day: Day } where from != to
 type Report = entry(Step) | brood(Step)
 
 // Makes each report through its real mutation, and traces the line that results.
-fn line_after(reports: [Report]) -> List<lineage.Stop> {
+fn line_after(reports: [Report]) -> List<Stop> {
   var db = State {}
   standard_species.add_all(edit db)
   for person in Person.all { db.profiles.put(person.name, Profile { name: "Someone" }) }
@@ -341,4 +342,52 @@ test "every entry is drawn once, and a brood only if it's news" (reports: List<R
 
   wanted = steps.into_list().map(it => "{it.from?.name else "outside"} to {it.to.name} on {it.day}")
   expect drawn.sorted() == wanted.sorted()
+}
+
+// Whether the stop at `position` is the one at `top`, or hangs somewhere below it.
+fn is_under(stops: [Stop], position: Int, top: Int) -> Bool {
+  var at = position
+  while at > top { at = stops[at].parent else return false }
+  at == top
+}
+
+test "a map never loops, and lists each tank straight before those below it" (
+  reports: List<Report>,
+) {
+  stops = line_after(reports)
+  for position, stop in stops {
+    parent = stop.parent else continue
+    expect parent < position and is_under(stops, position - 1, parent)
+  }
+}
+
+test "fish hang from their supplier's latest earlier step, or else the first" (
+  reports: List<Report>,
+) {
+  stops = line_after(reports)
+  for position, stop in stops {
+    day = stop.day else {
+      expect stop.parent is none and stops.any(it => it.parent == position)
+      expect stops.count(it => it == stop) == 1
+      continue
+    }
+
+    source = stops[stop.parent else continue]
+    days = stops.filter(it => it.member_id == source.member_id).filter_map(it => it.day)
+    if days.filter(it => it < day).max() is some(latest) {
+      expect source.day == latest
+    } else if source.day != days.min() {
+      // The first step is only passed over if it came from this one, which would make a loop.
+      expect source.day is none and any at in 0..stops.size {
+        stops[at].member_id == source.member_id
+          and stops[at].day == days.min()
+          and is_under(stops, at, position)
+      }
+    }
+  }
+}
+
+test "the order in which entries are typed doesn't change the map" (steps: List<Step>) {
+  entries = steps.map(step => Report.entry(step))
+  expect line_after(entries) == line_after(entries.reversed())
 }
