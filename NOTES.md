@@ -28,7 +28,7 @@ The rules:
 9. Only the keeper changes the species list, and no species is on it twice.
 10. A practice season starts only on an empty board, so clearing it never takes a real brood away. Loading and clearing its made-up records are the only changes that rules 2, 5, 6, 8 and 11 let through.
 11. Entering stock never removes or changes an earlier entry. Removing a mistaken entry removes that one alone.
-12. Every entry of stock appears exactly once on the map and in the journey, with its own source and day.
+12. Every entry of stock appears exactly once on the map and in the journey, with its own source and day. A map never loops.
 
 ## Other rules that a user would notice
 - Fry are aged in whole days from when they hatched or were born, by the club's calendar, which is London's.
@@ -42,6 +42,7 @@ The rules:
 - Logging a brood marks its breeder as keeping that species, until they say that they've stopped.
 - Entering stock with the same source and day again adds no entry.
 - A step is a line in a species' journey and a tank on its map. Every entry of stock is one. So is a brood, even a lost or a struck one, unless its breeder had a step from that supplier by its hatch date, or had any step by then and names no supplier.
+- If members name each other as their source, so that README.md's rule for passed-on fish would make a loop, the loop's earliest step hangs from an undated tank of its supplier's.
 - Being named as a supplier puts someone on the line, but doesn't count them as keeping it.
 - Someone whose account is disabled keeps their points and their place in each line, but no longer counts as keeping anything.
 - Nobody can take a name that another member has, since suppliers are chosen by name.

@@ -7,6 +7,8 @@ The breeders' scoreboard of the Willowmere Aquarium Society. A member logs a spa
 | Breeder's points | 10 | 20 | 30 | 50 |
 | Supplier's bonus | 5 | 10 | 15 | 25 |
 
+Every entry of stock is a line in the species' journey and a tank on its map. The board can't know which stock someone passed on, so **the map can be wrong about a supplier who has had more than one.** Passed-on fish hang from the supplier's latest step dated before theirs, or from the supplier's first step if there's none before.
+
 ## Starting it
 It's written in Stet, and needs Node 22.15 or later to develop.
 

@@ -31,6 +31,16 @@ test "a line that comes back to its first tank isn't a loop" {
   expect sketch([move("ann", "bo", 2), move("bo", "ann", 3)]) == "ann bo<0 ann<1"
 }
 
+test "only a loop's earliest move hangs from an undated stop" {
+  expect sketch([move("ann", "cy", 1), move("ann", "bo", 2), move("bo", "ann", 3)])
+    == "ann bo<0 ann<1 cy<2"
+}
+
+test "stock that a supplier got on the same day isn't what they passed on, if they had older" {
+  expect sketch([move(none, "ann", 1), move("bo", "ann", 2), move("ann", "cy", 2)])
+    == "ann cy<0 bo ann<2"
+}
+
 type Someone = ann | bo | cy | di | ed
 
 test "every hand-over is drawn once, and none is made up" (steps: List<(Someone?, Someone, u8)>) {
