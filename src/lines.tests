@@ -194,6 +194,8 @@ test "new stock doesn't rewrite where passed-on fish came from" with test_tabs {
     tab = ann.client.open_tab("/species/guppy")
     expect tab.texts(css(".arrival small")) == entries and tab.texts(css(".story li")) == journey
     expect tab.texts(css(".owner")) == ["bo", "ann", "cy", "ann", "di", "ann"]
+    expect tab.texts(css(".tank .day"))
+      == ["Jan 10, 2025", "Jun 10, 2025", "Jan 5, 2027", "Jan 10, 2026"]
     expect map_of(cy, "guppy")
       == ["bo", "bo > ann 2025", "bo > ann 2025 > cy 2025", "bo > ann 2027", "di", "di > ann 2026"]
 

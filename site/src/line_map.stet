@@ -1,4 +1,5 @@
 // Draws a species' line as a tree of little tanks, each below the one that supplied it.
+import locale
 import extra/zoomable { Zoomable }
 import ../../share/looks { Look }
 import ../../src/lines { Keeping, TankOnLine }
@@ -61,6 +62,10 @@ view Tank(tank: TankOnLine, look: Look, spot: Spot) {
     <rect class="glass" x="-44" width="88" height="54" rx="7"/>
     <path class="sand" d="M-43 46H43q0 7 -7 7H-36q-7 0 -7 -7Z"/>
     <g class="resident" transform="translate(-30 5) scale(0.6)"><FishShapes look={look}/></g>
+    if tank.day is some(day) {
+      <rect class="tag" x="-37" y="44" width="74" height="14" rx="4"/>
+      <text class="day" y="54.5">{locale.date(day)}</text>
+    }
     if tank.has_scored {
       <path
         class="star"

@@ -47,7 +47,7 @@ view SpeciesScreen(id: Text) at "/species/{id}" in Shell {
       } else {
         <LineMap tanks={@line.tanks} look={@species.look}/>
         <small class="muted">
-          "Arrows follow the fish. A star marks a member who has scored them."
+          "Arrows follow the fish, which had reached each tank by its date. A star marks a member who has scored them."
         </small>
       }
     </div>
