@@ -29,14 +29,17 @@ It shows these for every change except loading and clearing a practice season:
 - Only its breeder logs, changes or deletes a brood that nobody has vouched for.
 - A vouch is in the caller's own name, is for a counted brood as its breeder wrote it, and awards what the species is worth.
 - A confirmed brood changes only when a keeper strikes it out, and a struck one never changes.
+- A change that takes an entry out of a member's stock of a species takes out no other, and puts nothing in its place.
 
 It also shows that a strike changes no other saved row and leaves the brood earning nothing, and that the check on a vouch passes any impartial member when the fry are counted, old enough and not a repeat.
 
+Entering stock is proved to save the source and day that it's given, and to leave every other entry as it was. Removing an entry removes that one alone. The map that the server traces has no loop.
+
 ## What's only tested
-`stet test` covers the rest: adding up the standings, which is compared with a paper model on random seasons; working out the club's date; tracing lines and warning about them; keeping visitors out and email addresses private; races, lost replies, crashes and restarts; and what the screens show. The rules about names, tanks and who edits the species list are tested, and not proved. No table is private, since every member may see the whole board.
+`stet test` covers the rest: adding up the standings, which is compared with a paper model on random seasons; working out the club's date; that a repeated entry is saved once; which steps a line has, that each is drawn once, and which tank it hangs from, all on random histories; warning about lines; keeping visitors out and email addresses private; races, lost replies, crashes and restarts; and what the screens show. The rules about names, who says what's in a tank and who edits the species list are tested, and not proved. No table is private, since every member may see the whole board.
 
 ## Finding your way
-Start at src/brood.stet, src/state.stet and src/rules.stet for the data and its rules, and src/access.stet for who may do what. The screens are in site/src/. The club's name, age and points are in share/club.stet, and its time zone is in src/calendar.stet. NOTES.md has the rules in plain words, and the open questions.
+Start at src/brood.stet, src/state.stet and src/rules.stet for the data and its rules, and src/access.stet for who may do what. src/lineage.stet traces a species' line. The screens are in site/src/. The club's name, age and points are in share/club.stet, and its time zone is in src/calendar.stet. NOTES.md has the rules in plain words, and the open questions.
 
 The page uses Stet's look, data_table, zoomable, combobox, dialog, menus, tabs, toasts, tooltips and icons. The standings aren't a data_table, since they're a list of aquariums in one fixed order. A line isn't a tree_view, since it's a picture to take in whole, with nothing to open or select.
 
