@@ -44,6 +44,7 @@ The rules:
 - A step is a line in a species' journey and a tank on its map. Every entry of stock is one. So is a brood, even a lost or a struck one, unless its breeder had a step from that supplier by its hatch date, or had any step by then and names no supplier.
 - If members name each other as their source, so that README.md's rule for passed-on fish would make a loop, the loop's earliest step hangs from an undated tank of its supplier's.
 - Being named as a supplier puts someone on the line, but doesn't count them as keeping it.
+- Keeping goes by member and species, so all of a member's tanks on a map say the same, even one whose stock was lost.
 - Someone whose account is disabled keeps their points and their place in each line, but no longer counts as keeping anything.
 - Nobody can take a name that another member has, since suppliers are chosen by name.
 - An invitation can't be withdrawn while someone names its invitee as a supplier.
