@@ -87,10 +87,14 @@ pub State is saved_state.Stored {
     is_keeper = roles.is_keeper(tx.role)
 
     only_own_profile = profiles.all_changes(before.profiles, (id, _, _) => id == tx.user_id)
-    tx.guard_rule("only the keeper changes someone else's profile", only_own_profile or is_keeper)
+    kept_profiles =
+      tx.keeps_rule("only the keeper changes someone else's profile", only_own_profile or is_keeper)
+    proved require kept_profiles
 
     same_species = catalog.all_changes(before.catalog, (_, _, _) => false)
-    tx.guard_rule("only the keeper changes the species list", same_species or is_keeper)
+    kept_species =
+      tx.keeps_rule("only the keeper changes the species list", same_species or is_keeper)
+    proved require kept_species
 
     // The real board is blank when a practice season starts, and again when it ends. So these two
     // changes only add or remove practice rows, and the rules below needn't judge them.
@@ -103,7 +107,8 @@ pub State is saved_state.Stored {
     }
 
     only_own_tanks = tanks.all_changes(before.tanks, (key, _, _) => key.1 == tx.user_id)
-    tx.guard_rule("only you say what's in your tanks", only_own_tanks)
+    kept_own_tanks = tx.keeps_rule("only you say what's in your tanks", only_own_tanks)
+    proved require kept_own_tanks
 
     by_removal =
       tanks.all_changes(before.tanks, (_, was, now) => rules.is_stock_kept_unless_removed(was, now))
