@@ -29,6 +29,7 @@ The rules:
 10. A practice season starts only on an empty board, so clearing it never takes a real brood away. Loading and clearing its made-up records are the only changes that rules 2, 5, 6, 8 and 11 let through.
 11. Entering stock never removes or changes an earlier entry. Removing a mistaken entry removes that one alone.
 12. Every entry of stock appears exactly once on the map and in the journey, with its own source and day. A map never loops.
+13. Nobody takes a name that another member has, since suppliers are chosen by name. Namesakes whom an earlier release saved stay until one of them changes their name.
 
 ## Other rules that a user would notice
 - Fry are aged in whole days from when they hatched or were born, by the club's calendar, which is London's.
@@ -46,7 +47,7 @@ The rules:
 - Being named as a supplier puts someone on the line, but doesn't count them as keeping it.
 - Keeping goes by member and species, so all of a member's tanks on a map say the same, even one whose stock was lost.
 - Someone whose account is disabled keeps their points and their place in each line, but no longer counts as keeping anything.
-- Nobody can take a name that another member has, since suppliers are chosen by name.
+- A keeper from ADMIN_EMAIL, or a made-up member, gets a number if their name is taken, as in "Awards Keeper 2".
 - An invitation can't be withdrawn while someone names its invitee as a supplier.
 - A brood that's marked as lost can only be deleted.
 - Ending a practice season clears every brood and tank, including real members'. Accounts and the species list stay.

@@ -21,11 +21,25 @@ pub fn name_of(db: State, id: Str) -> UserName {
 // Breeders pick their supplier by name, so a namesake could be given someone else's bonus.
 pub fn check_name_is_free(db: State, id: Str, name: Str) {
   wanted = names.key_of(name)
-  for row in db.profiles.all() {
-    if row.key() != id and names.key_of(row.value().name) == wanted {
-      fail calls.invalid("Another member has that name. Add an initial.", field: "name")
-    }
+  is_own = db.profiles.get(id) is some(own) and names.key_of(own.name) == wanted
+  if db.count_named(wanted) > if is_own { 1 } else { 0 } {
+    fail calls.invalid("Another member has that name. Add an initial.", field: "name")
   }
+}
+
+// Adds someone whom the board names by itself. Their name gets a number if it's taken.
+pub fn add_profile(edit db: State, id: Text, wanted: UserName) {
+  claim identical(db, State { ..old db, profiles: db.profiles })
+  claim db.profiles.differs_only_at(old db.profiles, id) and db.profiles.row(id) is not none
+  claim db.has_no_new_namesakes(old db)
+
+  var name = copy wanted, number = 1
+  while db.count_named(names.key_of(name)) > 0 {
+    number += 1
+    name = "{wanted} {number}"
+  }
+
+  db.profiles.insert(id, Profile { name })
 }
 
 export query me(user: User, now: Now, db: State) -> Me {

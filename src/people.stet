@@ -28,7 +28,7 @@ pub fn add_first_keeper() {
       // The library promises this, but a proof can't see that.
       if not roles.is_keeper(draft.tx.role) { panic("this change is the new keeper's own") }
 
-      draft.state.profiles.insert(keeper.id, Profile { name: "Awards Keeper" })
+      account.add_profile(edit draft.state, keeper.id, "Awards Keeper")
       if draft.state.catalog.size() == 0 { standard_species.add_all(edit draft.state) }
     },
   )

@@ -1,5 +1,5 @@
 import test_tabs { css, open_tab }
-import server/scenarios { TestClient, anonymous, checkpoint }
+import server/scenarios { TestClient, anonymous, checkpoint, start }
 import ./account { mailed_code, signed_in }
 import ./main { play }
 import ./people
@@ -78,5 +78,14 @@ test "a member changes their name, but not to someone else's" with scenarios, te
     expect signed_in("keeper")
         .send(Server.people.invite("ann lee", "lee@example.com", :member)) fails e
       and e.message.contains("Another member has that name")
+  })
+}
+
+test "a keeper from a new ADMIN_EMAIL doesn't share an earlier one's name" with scenarios {
+  play(() => {
+    start(["ADMIN_EMAIL=second@example.com"])
+    start(["ADMIN_EMAIL=third@example.com"])
+    expect signed_in("third").send(Server.people.list()).map(it => Text(it.name)).sorted()
+      == ["Awards Keeper", "Awards Keeper 2", "Awards Keeper 3"]
   })
 }

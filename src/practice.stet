@@ -5,6 +5,7 @@ import time { Date }
 import server/backend { Staff, Tx, User }
 import ../share/club
 import ./access { Caller }
+import ./account
 import ./awards
 import ./brood { Award, Brood, FryCount, Spawning, Stage, Strike }
 import ./rules
@@ -25,7 +26,9 @@ export mutation start(_keeper: Staff, edit db: State, edit tx: Tx) {
   db.is_practice = true
   keeper = Caller.making(tx)
   for breeder in Breeder.all {
-    db.profiles.put(breeder.id(), Profile { name: breeder.full_name })
+    invariant db.has_no_new_namesakes(old db)
+
+    account.add_profile(edit db, breeder.id(), breeder.full_name)
   }
 
   blank = copy db

@@ -4,6 +4,7 @@ import ./account { signed_in }
 import ./brood_cards
 import ./cast { actor }
 import ./main { play }
+import ./people
 import ./standings { lanes }
 
 with scenarios
@@ -50,5 +51,18 @@ test "a practice season can't be used to clear real broods" {
     (_, keeper) = (actor("ann").log("guppy"), signed_in("keeper"))
     expect keeper.send(Server.practice.start()) fails e and e.message.contains("already in use")
     expect keeper.send(Server.practice.end()) fails e and e.message.contains("already ended")
+  })
+}
+
+test "a made-up member doesn't take a real member's name" {
+  play(() => {
+    keeper = signed_in("keeper")
+    keeper.send(Server.people.invite("walter finch", "walter@example.com", :member))
+    keeper.send(Server.practice.start())
+    listed = keeper.send(Server.account.others()).map(it => Text(it.name))
+    expect listed.filter(name => name.contains("alter")) == ["walter finch", "Walter Finch 2"]
+
+    keeper.send(Server.practice.end())
+    expect keeper.send(Server.account.others()).map(it => Text(it.name)) == ["walter finch"]
   })
 }

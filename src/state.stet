@@ -5,6 +5,7 @@ import server/members
 import server/saved_state
 import server/store
 import ./brood { Brood }
+import ./names
 import ./roles { Role }
 import ./rules
 import ./species { Species }
@@ -13,7 +14,7 @@ import ./species { Species }
 pub type UserName = Text
   where not it.is_blank() and it.char_count() <= 40, "Enter a name of up to 40 characters."
 
-// `has_left` is true while their account is disabled.
+// This is saved under its account's id. `has_left` is true while that account is disabled.
 pub data Profile { name: UserName, has_left: Bool = false }
 
 pub data Arrival { supplier_id: Text?, day: Date }
@@ -23,7 +24,7 @@ pub data Tank { arrivals: List<Arrival> = [], has_stopped: Bool = false }
 
 // Every member may see all of these rows. Email addresses are kept with the accounts, and not here.
 pub type State {
-  pub profiles: store.Table<Text, Profile> = store.Table(),  // by account id
+  pub profiles: store.Table<Text, Profile, store.InMemory, ProfileIndexes> = store.Table(),
   pub catalog: store.Table<Text, Species, store.InMemory, SpeciesIndexes> = store.Table(),
   pub broods: store.Table<Text, Brood, store.InMemory, BroodIndexes> = store.Table(),
   pub tanks: store.Table<(Text, Text), Tank> = store.Table(),  // by species and then member
@@ -31,6 +32,14 @@ pub type State {
 }
 
 pub State is store.Tables
+
+// This isn't a unique index, since earlier releases could save namesakes, and a board that has some
+// must still start. `State.rules` stops any new one.
+pub data ProfileIndexes { name: store.Index<Text> }
+
+pub ProfileIndexes is store.Indexes<Text, Profile> {
+  fn add_keys(edit self, _id: Text, profile: Profile) { @name.add(names.key_of(profile.name)) }
+}
 
 // A species that was listed twice could be scored twice.
 pub data SpeciesIndexes { identity: store.Index<Text> }
@@ -59,6 +68,17 @@ pub BroodIndexes is store.Indexes<Text, Brood> {
 pub fn State.is_blank(self) -> Bool { @broods.size() == 0 and @tanks.size() == 0 }
 
 pub fn State.is_active(self, member_id: Str) -> Bool { @profiles.get(member_id)?.has_left == false }
+
+pub fn State.count_named(self, name_key: Text) -> Int {
+  @profiles.count_by(it => it.name, name_key)
+}
+
+pub spec fn State.has_no_new_namesakes(self, before: State) -> Bool {
+  every name_key: Text {
+    @profiles.rows_with(it => it.name, name_key).size()
+      <= max(1, before.profiles.rows_with(it => it.name, name_key).size())
+  }
+}
 
 pub fn State.has_scored(self, member_id: Text, species_id: Text) -> Bool {
   @broods.count_by(it => it.score, (member_id, species_id)) > 0
@@ -90,6 +110,14 @@ pub State is saved_state.Stored {
     kept_profiles =
       tx.keeps_rule("only the keeper changes someone else's profile", only_own_profile or is_keeper)
     proved require kept_profiles
+
+    own_names = profiles.all_new_values(
+      before.profiles,
+      profile => names.key_of(profile.name),
+      name => after.count_named(name) <= max(1, before.count_named(name)),
+    )
+    kept_own_names = tx.keeps_rule("nobody takes a name that another member has", own_names)
+    proved require kept_own_names
 
     same_species = catalog.all_changes(before.catalog, (_, _, _) => false)
     kept_species =

@@ -45,6 +45,23 @@ test "only the keeper changes someone else's profile" {
   expect broken_by("bo", db => db.profiles.put("ann", Profile { name: "A" })).contains("profile")
 }
 
+test "nobody takes a name that another member has" {
+  var named = State {}
+  named.profiles.put("ann", Profile { name: "Ann Lee" })
+  named.profiles.put("bo", Profile { name: "Bo" })
+  namesake = Profile { name: "ANN  lee" }
+  expect broken_by("ann", named, db => db.profiles.put("ann", namesake)) == ""
+  id = each("bo", "new")
+  expect broken_by("keeper", named, db => db.profiles.put(id, namesake)).contains("takes a name")
+}
+
+test "namesakes whom an earlier release saved can still be disabled or renamed" {
+  var named = State {}
+  for id in ["keeper", "second"] { named.profiles.put(id, Profile { name: "Awards Keeper" }) }
+  changed = each(Profile { name: "Awards Keeper", has_left: true }, Profile { name: "Kim" })
+  expect broken_by("keeper", named, db => db.profiles.put("second", changed)) == ""
+}
+
 test "only the keeper changes the species list" {
   dearer = Species { ..Standard.guppy.species(), grade: :expert }
   expect broken_by("keeper", db => db.catalog.put("guppy", dearer)) == ""
