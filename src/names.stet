@@ -1,7 +1,26 @@
 import unicode
 
 // Two names are the same if their keys are, whatever their capitals and spacing.
-pub fn key_of(name: Str) -> Text { unicode.name_key(name).replace(" ", "") }
+pub fn key_of(name: Str) -> Text {
+  var visible = ""
+  for char in name.chars {
+    if not is_unseen(char) { visible.push_char(char) }
+  }
+
+  unicode.name_key(visible)
+}
+
+// Pasted text often has a tab, a no-break space or a soft hyphen, which a reader can't make out.
+fn is_unseen(char: Char) -> Bool {
+  unicode.is_default_ignorable(char)
+    or unicode.category(char) is :space_separator | :line_separator | :paragraph_separator
+      | :control
+}
 
 expect key_of(" Poecilia  WINGEI") == key_of("poecilia wingei")
 expect key_of("Ann") != key_of("Ann B")
+
+test "a space or a mark that can't be seen doesn't make a new name" {
+  unseen = each("\t", "\n", "\u{a0}", "\u{2009}", "\u{2028}", " \u{200b}", "\u{ad} ")
+  expect key_of("Ann{unseen}Lee") == key_of("Ann Lee")
+}
