@@ -26,10 +26,11 @@ The rules:
 7. A strike removes that brood's points and its supplier's bonus, and nothing else.
 8. Only its breeder can log, correct, count or delete a brood, and only you can say what's in your tanks.
 9. Only the keeper changes the species list, and no species is on it twice.
-10. A practice season starts only on an empty board, so clearing it never takes a real brood away. Loading and clearing its made-up records are the only changes that rules 2, 5, 6, 8 and 11 let through.
+10. A practice season starts only on an empty board, so clearing it never takes a real brood away. Loading and clearing its made-up records are the only changes that rules 2, 6, 8 and 11 let through. Neither changes a real profile or the species list, and no made-up record has a real member as its breeder, supplier, voucher or tank's owner.
 11. Entering stock never removes or changes an earlier entry. Removing a mistaken entry removes that one alone.
 12. Every entry of stock appears exactly once on the map and in the journey, with its own source and day. A map never loops.
 13. Nobody takes a name that another member has, since suppliers are chosen by name. Namesakes whom an earlier release saved stay until one of them changes their name.
+14. Each member and species that a brood or a tank names exists. A species is never taken off the list.
 
 ## Other rules that a user would notice
 - Fry are aged in whole days from when they hatched or were born, by the club's calendar, which is London's.

@@ -16,7 +16,10 @@ pub fn Caller.viewing(user: User, now: Moment) -> Caller {
   Caller { id: user.id, is_keeper: roles.is_keeper(user.role), today: calendar.today(now) }
 }
 
-pub fn Caller.making(tx: Tx) -> Caller {
+pub fn Caller.making(db: State, tx: Tx) -> Caller {
+  // The change may save their id, which the screens will look up.
+  if not db.profiles.has(tx.user_id) { panic("every account has a profile") }
+
   Caller { id: tx.user_id, is_keeper: roles.is_keeper(tx.role), today: calendar.today(tx.now) }
 }
 

@@ -9,7 +9,7 @@ import ./state { State }
 
 // Changes are saved one at a time, so of two vouches at once, the second sees what the first did.
 export mutation vouch(edit db: State, edit tx: Tx, seen: Seen<Facts>) {
-  caller = Caller.making(tx)
+  caller = Caller.making(db, tx)
   saved = brood_cards.as_seen(db, caller, seen, :vouch)
   award = award_for(db, caller, saved)
   db.broods.put(seen.value.id, Brood { ..saved, stage: :confirmed(award) })
@@ -41,7 +41,7 @@ export mutation strike(edit db: State, edit tx: Tx, seen: Seen<Facts>, reason: R
     }
   }
 
-  caller = Caller.making(tx)
+  caller = Caller.making(db, tx)
   saved = brood_cards.as_seen(db, caller, seen, :strike)
   :confirmed(award) = saved.stage else panic("only a confirmed brood may be struck out")
   ruling = Strike { keeper_id: caller.id, day: caller.today, reason }

@@ -30,7 +30,7 @@ export query scored_species(user: User, db: State) -> List<Text> {
 
 // Returns the new brood's id.
 export mutation log(edit db: State, edit tx: Tx, entry: Entry) -> Text {
-  caller = Caller.making(tx)
+  caller = Caller.making(db, tx)
   spawning = checked(db, caller, entry, caller.today)
   id = tx.new_id()
   db.broods.insert(id, Brood { breeder_id: caller.id, spawning, logged_on: caller.today })
@@ -39,7 +39,7 @@ export mutation log(edit db: State, edit tx: Tx, entry: Entry) -> Text {
 }
 
 export mutation correct(edit db: State, edit tx: Tx, id: Text, change: Edit<Entry>) -> Entry {
-  caller = Caller.making(tx)
+  caller = Caller.making(db, tx)
   var saved = access.brood_for(db, caller, id, :correct)
   spawning = checked(db, caller, change.over(Entry(saved.spawning)), saved.logged_on)
 
@@ -55,17 +55,17 @@ export mutation correct(edit db: State, edit tx: Tx, id: Text, change: Edit<Entr
 
 // Counting the fry is what asks the club for a vouch.
 export mutation count(edit db: State, edit tx: Tx, seen: Seen<Facts>, fry: FryCount) {
-  saved = brood_cards.as_seen(db, Caller.making(tx), seen, :count)
+  saved = brood_cards.as_seen(db, Caller.making(db, tx), seen, :count)
   db.broods.put(seen.value.id, Brood { ..saved, stage: :counted(fry) })
 }
 
 export mutation mark_lost(edit db: State, edit tx: Tx, seen: Seen<Facts>) {
-  saved = brood_cards.as_seen(db, Caller.making(tx), seen, :mark_lost)
+  saved = brood_cards.as_seen(db, Caller.making(db, tx), seen, :mark_lost)
   db.broods.put(seen.value.id, Brood { ..saved, stage: :lost })
 }
 
 export mutation delete(edit db: State, edit tx: Tx, seen: Seen<Facts>) {
-  _ = brood_cards.as_seen(db, Caller.making(tx), seen, :delete)
+  _ = brood_cards.as_seen(db, Caller.making(db, tx), seen, :delete)
   db.broods.remove(seen.value.id)
 }
 

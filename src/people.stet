@@ -11,6 +11,7 @@ import server/password_reset
 import ./account
 import ./account { UserName }
 import ./account_mail
+import ./references
 import ./roles
 import ./roles { Role }
 import ./standard_species
@@ -80,16 +81,13 @@ Invitation is backend.Change {
 // Removes someone who hasn't accepted, which ends their link and frees their address.
 export mutation withdraw(staff: Staff, edit db: State, edit tx: Tx, id: Text) {
   members.withdraw_invitation(edit tx, id, members.as_staff(staff), database)
-  if is_a_supplier(db, id) {
+
+  // They've never signed in, so a row can only name them as a supplier.
+  if references.is_named(db, id) {
     fail calls.invalid("Someone has named them as a supplier. Disable their account instead.")
   }
 
   db.profiles.remove(id)
-}
-
-fn is_a_supplier(db: State, id: Str) -> Bool {
-  db.broods.all().values().any(saved => saved.spawning.supplier_id == id)
-    or db.tanks.all().values().any(tank => tank.arrivals.any(arrival => arrival.supplier_id == id))
 }
 
 export mutation set_role(staff: Staff, edit _db: State, edit tx: Tx, id: Text, role: Role) {

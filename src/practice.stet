@@ -8,6 +8,7 @@ import ./access { Caller }
 import ./account
 import ./awards
 import ./brood { Award, Brood, FryCount, Spawning, Stage, Strike }
+import ./references
 import ./rules
 import ./sample_club { Breeder, Sample }
 import ./state { Profile, State, Tank }
@@ -24,25 +25,12 @@ export mutation start(_keeper: Staff, edit db: State, edit tx: Tx) {
   }
 
   db.is_practice = true
-  keeper = Caller.making(tx)
-  for breeder in Breeder.all {
-    invariant db.has_no_new_namesakes(old db)
-
-    account.add_profile(edit db, breeder.id(), breeder.full_name)
-  }
-
-  blank = copy db
-  for sample in sample_club.broods {
-    made = made_up(db, keeper, sample)
-    db.broods.insert(tx.new_id(), made)
-  }
-
+  add_members(edit db)
+  add_broods(edit db, edit tx, sample_club.broods)
   for (breeder, species) in sample_club.given_up {
+    _ = access.species_to_read(db, species.name)
     db.tanks.put((species.name, breeder.id()), Tank { has_stopped: true })
   }
-
-  // The prover can't reliably follow this rule through the loop above, so it's tested here.
-  if not rules.is_each_scored_once(blank, db) { panic("the samples score a species twice") }
 }
 
 export mutation end(_keeper: Staff, edit db: State) {
@@ -53,7 +41,64 @@ export mutation end(_keeper: Staff, edit db: State) {
   for breeder in Breeder.all { db.profiles.remove(breeder.id()) }
 }
 
+spec fn has_made_up_members(db: State) -> Bool {
+  every breeder: Breeder { db.profiles.has(breeder.id()) }
+}
+
+fn add_members(edit db: State) {
+  claim identical(db, State { ..old db, profiles: db.profiles })
+  claim has_made_up_members(db) and db.has_no_new_namesakes(old db)
+  claim every id: Text {
+    db.profiles.row(id) == (old db).profiles.row(id)
+      or (rules.is_made_up(id) and db.profiles.has(id))
+  }
+
+  for breeder in Breeder.all {
+    invariant db.has_no_new_namesakes(old db)
+
+    account.add_profile(edit db, breeder.id(), breeder.full_name)
+  }
+}
+
+spec fn is_each_scored_once(db: State) -> Bool {
+  every score: (Text, Text) { db.broods.rows_with(it => it.score, score).size() <= 1 }
+}
+
+spec fn is_sound(made: Brood, db: State) -> Bool {
+  rules.is_a_fair_sample(made, db)
+    and references.is_brood_whole(db, made)
+    and rules.is_vouched_impartially(made)
+    and rules.was_old_enough(made)
+}
+
+fn add_broods(edit db: State, edit tx: Tx, samples: [Sample]) {
+  proved require db.broods.size() == 0 and has_made_up_members(db)
+  claim identical(db, State { ..old db, broods: db.broods })
+  claim is_each_scored_once(db)
+  claim every id: Text {
+    if db.broods.row(id) is some(made) { is_sound(made, old db) }
+  }
+
+  keeper = Caller.making(db, tx)
+  for sample in samples {
+    invariant is_each_scored_once(db)
+    invariant every id: Text {
+      if db.broods.row(id) is some(made) { is_sound(made, old db) }
+    }
+
+    made = made_up(db, keeper, sample)
+    db.broods.insert(tx.new_id(), made)
+  }
+}
+
 fn made_up(db: State, keeper: Caller, sample: Sample) -> Brood {
+  proved require has_made_up_members(db) and db.profiles.has(keeper.id)
+  claim if succeeds { is_sound(result, db) }
+  claim if succeeds and result.scores_for() is some((breeder_id, species_id)) {
+    not db.has_scored(breeder_id, species_id)
+  }
+
+  _ = access.species_to_read(db, sample.species.name)
   hatched_on = days_after(keeper.today, -sample.days_old)
   spawning = Spawning {
     species_id: sample.species.name,

@@ -78,3 +78,18 @@ pub fn is_stock_kept_unless_removed(was: Tank?, now: Tank?) -> Bool {
   lost = earlier.first_where(entry => not later.has(entry)) else return true
   earlier.all(entry => entry == lost or later.has(entry)) and later.all(entry => earlier.has(entry))
 }
+
+// ## What a practice season may load
+
+// No account's id begins like this.
+pub fn is_made_up(member_id: Str) -> Bool { member_id.starts_with("sample-") }
+
+pub fn is_a_fair_sample(brood: Brood, before: State) -> Bool {
+  if not is_made_up(brood.breeder_id) { return false }
+  if brood.spawning.supplier_id is some(id) and not is_made_up(id) { return false }
+  award = brood.award() else return true
+  listed = before.catalog.get(brood.spawning.species_id) else return false
+  is_made_up(award.voucher_id)
+    and award.points == listed.grade.points
+    and award.bonus == listed.grade.bonus
+}

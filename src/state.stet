@@ -6,6 +6,7 @@ import server/saved_state
 import server/store
 import ./brood { Brood }
 import ./names
+import ./references
 import ./roles { Role }
 import ./rules
 import ./species { Species }
@@ -125,12 +126,32 @@ pub State is saved_state.Stored {
     proved require kept_species
 
     // The real board is blank when a practice season starts, and again when it ends. So these two
-    // changes only add or remove practice rows, and the rules below needn't judge them.
+    // changes only add or remove practice rows, and have their own rules in place of those below.
     if is_practice != before.is_practice {
       is_blank = if is_practice { before.is_blank() } else { after.is_blank() }
       kept_apart =
         tx.keeps_rule("the keeper keeps practice apart from real broods", is_keeper and is_blank)
       proved require kept_apart
+
+      same_members = profiles.all_changes(before.profiles, (id, _, _) => rules.is_made_up(id))
+      kept_club = tx.keeps_rule(
+        "practice leaves real profiles and the species list alone",
+        same_members and same_species,
+      )
+      proved require kept_club
+
+      made_up = tanks.all_changes(
+        before.tanks,
+        (key, _, now) => now is none or rules.is_made_up(key.1),
+      )
+        and broods.all_new_values(
+          before.broods,
+          saved => saved,
+          saved => rules.is_a_fair_sample(saved, before),
+        )
+      kept_made_up =
+        tx.keeps_rule("made-up records name no real member, and earn the usual points", made_up)
+      proved require kept_made_up
       return
     }
 
@@ -166,7 +187,7 @@ pub State is saved_state.Stored {
 
   // These hold for every saved row, and a release also tests them on the rows that it starts with.
   fn invariants(before: State, after: State, edit checks: saved_state.Checks) {
-    State { broods, .. } = after
+    State { profiles, catalog, broods, .. } = after
 
     impartial = broods.all_new_values(before.broods, saved => saved, rules.is_vouched_impartially)
     kept_impartial =
@@ -180,5 +201,27 @@ pub State is saved_state.Stored {
     once = rules.is_each_scored_once(before, after)
     kept_once = checks.keeps_rule("a member scores a species once", once)
     proved require kept_once
+
+    all_exist = references.are_new_ones_whole(before, after)
+    kept_all_exist =
+      checks.keeps_rule("each member and species that a brood or a tank names exists", all_exist)
+    proved require kept_all_exist
+
+    members_stay = profiles.all_changes(
+      before.profiles,
+      (id, _, now) => now is not none or not references.is_named(after, id),
+    )
+    kept_members =
+      checks.keeps_rule("a member whom a brood or a tank names isn't removed", members_stay)
+    proved require kept_members
+
+    species_stay = catalog.all_changes(before.catalog, (_, _, now) => now is not none)
+    kept_species = checks.keeps_rule("a species is never taken off the list", species_stay)
+    proved require kept_species
+
+    // Those three only read the rows that changed, and this shows that they cover all the rest.
+    proved require if references.are_whole(before) and checks.have_passed() {
+      references.are_whole(after)
+    }
   }
 }

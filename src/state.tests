@@ -15,9 +15,15 @@ fn anns(species_id: Str, stage: Stage, days_old: Int = 60) -> Brood {
   Brood { breeder_id: "ann", spawning, logged_on: hatched_on, stage }
 }
 
-fn board() -> State {
+fn blank_board() -> State {
   var db = State {}
   standard_species.add_all(edit db)
+  for id in ["ann", "bo", "cy", "di", "keeper"] { db.profiles.put(id, Profile { name: id }) }
+  db
+}
+
+fn board() -> State {
+  var db = blank_board()
   db.broods.put("growing", anns("guppy", :growing))
   db.broods.put("counted", anns("guppy", :counted(12)))
   db.broods.put("young", anns("guppy", :counted(12), days_old: 59))
@@ -155,13 +161,98 @@ test "a confirmed brood only changes when the keeper strikes it out" {
 
 test "the keeper keeps practice apart from real broods" {
   practice = State { ..board(), is_practice: true }
-  expect broken_by("keeper", State {}, db => { db = copy practice }) == ""
-  expect broken_by("keeper", practice, db => { db = State {} }) == ""
+  expect broken_by("keeper", blank_board(), db => { db.is_practice = true }) == ""
+  expect broken_by("keeper", practice, db => { db = blank_board() }) == ""
+
+  var stocked = blank_board()
+  stocked.tanks.put(("guppy", "ann"), Tank {})
   for broken in [
     broken_by("ann", State {}, db => { db.is_practice = true }),
     broken_by("keeper", db => { db.is_practice = true }),
+    broken_by("keeper", stocked, db => { db.is_practice = true }),
     broken_by("keeper", practice, db => { db.is_practice = false }),
   ] {
     expect broken.contains("practice")
   }
+}
+
+test "starting or ending practice leaves real profiles and the species list alone" {
+  before = State { ..blank_board(), is_practice: each(false, true) }
+  var after = State { ..copy before, is_practice: not before.is_practice }
+  match each(0..3) {
+    0 => after.profiles.remove("ann")
+    1 => after.profiles.put("ann", Profile { name: "Anna" })
+    else => after.catalog.put("guppy", Species { ..Standard.guppy.species(), grade: :expert })
+  }
+
+  expect broken_by("keeper", before, db => { db = copy after }).contains("leaves real profiles")
+}
+
+fn broken_by_loading(sample: Brood, tank_owner_id: Str = "sample-a") -> Text {
+  broken_by("keeper", blank_board(), db => {
+    db.is_practice = true
+    for id in ["sample-a", "sample-b"] { db.profiles.put(id, Profile { name: id }) }
+    db.broods.put("sample", sample)
+    db.tanks.put(("guppy", tank_owner_id), Tank { has_stopped: true })
+  })
+}
+
+test "made-up records name no real member, and earn the usual points" {
+  award = Award { ..by_cy, voucher_id: "sample-b" }
+  from_bo = Brood { ..anns("guppy", :confirmed(award)), breeder_id: "sample-a" }
+  fair = Brood { ..from_bo, spawning: Spawning { ..from_bo.spawning, supplier_id: none } }
+  expect broken_by_loading(fair) == ""
+  for broken in [
+    broken_by_loading(fair, tank_owner_id: "ann"),
+    broken_by_loading(from_bo),
+    broken_by_loading(Brood { ..fair, breeder_id: "ann" }),
+    broken_by_loading(Brood { ..fair, stage: :confirmed(by_cy) }),
+    broken_by_loading(Brood { ..fair, stage: :confirmed(Award { ..award, points: 50 }) }),
+    broken_by_loading(Brood { ..fair, stage: :confirmed(Award { ..award, bonus: 25 }) }),
+  ] {
+    expect broken.contains("made-up records")
+  }
+}
+
+test "each member and species that a brood or a tank names exists" {
+  growing = anns("guppy", :growing)
+  from_nobody = Brood {
+    ..copy growing,
+    spawning: Spawning { ..copy growing.spawning, supplier_id: "nobody" },
+  }
+
+  by_nobody = anns("guppy", :confirmed(Award { ..by_cy, voucher_id: "nobody" }))
+  var no_keeper = board()
+  no_keeper.profiles.remove("keeper")
+  for broken in [
+    broken_by_saving("ann", "new", anns("shark", :growing)),
+    broken_by_saving("ann", "new", from_nobody),
+    broken_by_saving("nobody", "new", Brood { ..growing, breeder_id: "nobody" }),
+    broken_by_saving("nobody", "counted", by_nobody),
+    broken_by(
+      "keeper",
+      no_keeper,
+      db => db.broods.put("confirmed", anns("platy", :struck(by_cy, by_keeper))),
+    ),
+    broken_by("ann", db => db.tanks.put(("shark", "ann"), Tank {})),
+    broken_by("nobody", db => db.tanks.put(("guppy", "nobody"), Tank {})),
+    broken_by_listing(board(), [Arrival { supplier_id: "nobody", day: march_1 }]),
+  ] {
+    expect broken.contains("names exists")
+  }
+}
+
+test "a member whom a brood or a tank names isn't removed" {
+  var before = board()
+  for id in ["ed", "flo"] { before.profiles.put(id, Profile { name: id }) }
+  before.tanks.put(("ram", "di"), Tank { arrivals: [Arrival { supplier_id: "ed", day: march_1 }] })
+  expect broken_by("keeper", before, db => db.profiles.remove("flo")) == ""
+
+  // Each of these is named in just one way.
+  named = each("ann", "bo", "cy", "keeper", "di", "ed")
+  expect broken_by("keeper", before, db => db.profiles.remove(named)).contains("isn't removed")
+}
+
+test "a species is never taken off the list" {
+  expect broken_by("keeper", db => db.catalog.remove("ram")).contains("never taken off")
 }

@@ -26,7 +26,7 @@ export mutation add_arrival(
         or (succeeds and entry == Arrival { supplier_id, day }))
   }
 
-  caller = Caller.making(tx)
+  caller = Caller.making(db, tx)
   var tank = own_tank(db, caller.id, species_id)
   access.check_supplier(db, caller, supplier_id)
   if day > caller.today {
@@ -48,14 +48,16 @@ export mutation remove_arrival(edit db: State, edit tx: Tx, species_id: Text, mi
       == (has_entry(old db, species_id, tx.user_id, entry) and (fails or entry != mistake))
   }
 
-  var tank = own_tank(db, tx.user_id, species_id)
+  caller = Caller.making(db, tx)
+  var tank = own_tank(db, caller.id, species_id)
   tank.arrivals.retain(arrival => arrival != mistake)
-  db.tanks.put((species_id, tx.user_id), tank)
+  db.tanks.put((species_id, caller.id), tank)
 }
 
 export mutation set_stopped(edit db: State, edit tx: Tx, species_id: Text, has_stopped: Bool) {
-  tank = own_tank(db, tx.user_id, species_id)
-  db.tanks.put((species_id, tx.user_id), Tank { ..tank, has_stopped })
+  caller = Caller.making(db, tx)
+  tank = own_tank(db, caller.id, species_id)
+  db.tanks.put((species_id, caller.id), Tank { ..tank, has_stopped })
 }
 
 // A new brood shows that its breeder has the species, even if they had once stopped keeping it.

@@ -1,0 +1,71 @@
+// Each member and species that a brood or a tank names has to exist, since the screens look them
+// up.
+import ./brood { Brood }
+import ./state { State, Tank }
+
+pub spec fn are_whole(db: State) -> Bool {
+  (every id: Text {
+    if db.broods.row(id) is some(saved) { is_brood_whole(db, saved) }
+  })
+    and every key: (Text, Text) {
+      if db.tanks.row(key) is some(tank) { is_tank_whole(db, key, tank) }
+    }
+}
+
+pub proof fn begin_whole() { claim are_whole(State {}) }
+
+pub spec fn is_brood_whole(db: State, saved: Brood) -> Bool {
+  db.catalog.has(saved.spawning.species_id)
+    and db.profiles.has(saved.breeder_id)
+    and is_none_or_member(db, saved.spawning.supplier_id)
+    and (if saved.stage is :confirmed(award) | :struck(award, _) {
+      db.profiles.has(award.voucher_id)
+    })
+    and (if saved.stage is :struck(_, strike) { db.profiles.has(strike.keeper_id) })
+}
+
+spec fn is_tank_whole(db: State, key: (Text, Text), tank: Tank) -> Bool {
+  db.catalog.has(key.0)
+    and db.profiles.has(key.1)
+    and every arrival in tank.arrivals { is_none_or_member(db, arrival.supplier_id) }
+}
+
+// Tests just the references that a change adds.
+pub fn are_new_ones_whole(before: State, after: State) -> Bool {
+  State { profiles, catalog, broods, tanks, .. } = after
+  broods.all_new_values(before.broods, it => it.spawning.species_id, id => catalog.has(id))
+    and broods.all_new_values(before.broods, it => it.breeder_id, id => profiles.has(id))
+    and broods.all_new_values(before.broods, supplier_of, id => is_none_or_member(after, id))
+    and broods.all_new_values(before.broods, voucher_of, id => is_none_or_member(after, id))
+    and broods.all_new_values(before.broods, striker_of, id => is_none_or_member(after, id))
+    and tanks.all_changes(before.tanks, (key, was, now) => {
+      tank = now else return true
+      earlier = was?.arrivals else []
+      (was is not none or (catalog.has(key.0) and profiles.has(key.1)))
+        and tank.arrivals.all(it => earlier.has(it) or is_none_or_member(after, it.supplier_id))
+    })
+}
+
+fn is_none_or_member(db: State, id: Text?) -> Bool { db.profiles.has(id else return true) }
+
+// This reads every row, so it's only for when a member is being removed.
+pub fn is_named(db: State, id: Str) -> Bool {
+  db.broods.all().values().any(saved => brood_names(saved, id))
+    or db.tanks.all()
+      .to_list()
+      .any(((key, tank)) => key.1 == id or tank.arrivals.any(arrival => arrival.supplier_id == id))
+}
+
+fn brood_names(saved: Brood, id: Str) -> Bool {
+  saved.breeder_id == id
+    or supplier_of(saved) == id
+    or voucher_of(saved) == id
+    or striker_of(saved) == id
+}
+
+fn supplier_of(saved: Brood) -> Text? { saved.spawning.supplier_id }
+fn voucher_of(saved: Brood) -> Text? { saved.award()?.voucher_id }
+
+fn striker_of(saved: Brood) -> Text? {
+  if saved.stage is :struck(_, strike) { strike.keeper_id } else { none }
+}
