@@ -103,6 +103,8 @@ fn vouch_refusal(caller: Caller, saved: Brood, is_repeat: Bool) -> Str? {
 }
 
 fn strike_refusal(caller: Caller, saved: Brood) -> Str? {
+  claim (result is none) == (caller.is_keeper and saved.stage is :confirmed(_))
+
   if not caller.is_keeper { return "Only the keeper can strike out a brood." }
   match saved.stage {
     :confirmed(_) => none

@@ -1,10 +1,11 @@
 // Giving a brood its points, and taking them away.
 import calls { Seen }
-import server/backend { Tx }
+import server/backend { Tx, User }
 import ./access { Caller }
 import ./brood { Award, Brood, Reason, Strike }
 import ./brood_cards { Facts }
 import ./catalog
+import ./standings { all_bonus_due, all_points_due, bonus_due, points_due }
 import ./state { State }
 
 // Changes are saved one at a time, so of two vouches at once, the second sees what the first did.
@@ -41,9 +42,49 @@ export mutation strike(edit db: State, edit tx: Tx, seen: Seen<Facts>, reason: R
     }
   }
 
+  // Each member loses what that brood was worth to them, and no more.
+  claim if succeeds {
+    (old db).broods.row(id) is some(was) and every member_id: Text {
+      every year: Int? {
+        all_points_due(db, member_id, year)
+            == all_points_due(old db, member_id, year) - points_due(was, member_id, year)
+          and all_bonus_due(db, member_id, year)
+            == all_bonus_due(old db, member_id, year) - bonus_due(was, member_id, year)
+      }
+    }
+  }
+
   caller = Caller.making(db, tx)
   saved = brood_cards.as_seen(db, caller, seen, :strike)
   :confirmed(award) = saved.stage else panic("only a confirmed brood may be struck out")
   ruling = Strike { keeper_id: caller.id, day: caller.today, reason }
   db.broods.put(seen.value.id, Brood { ..saved, stage: :struck(award, ruling) })
+}
+
+// Nothing calls this. It proves the rule about strikes of the standings that members read, for any
+// year or for all time.
+pub fn strike_takes_only_its_own_points(
+  edit db: State,
+  edit tx: Tx,
+  seen: Seen<Facts>,
+  reason: Reason,
+  reader: User,
+  year: Int?,
+) -> ProofOnly<Bool> {
+  claim succeeds and result
+
+  was = db.broods.get(seen.value.id) else return proof_only(true)
+  before = standings.board(reader, db, year).standings
+  strike(edit db, edit tx, seen, reason) catch _ { return proof_only(true) }
+  after = standings.board(reader, db, year).standings
+  proof_only(
+    every earlier in before {
+      every later in after {
+        if later.member.id == earlier.member.id {
+          later.points == earlier.points - points_due(was, later.member.id, year)
+            and later.bonus == earlier.bonus - bonus_due(was, later.member.id, year)
+        }
+      }
+    }
+  )
 }

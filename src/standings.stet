@@ -4,7 +4,7 @@ import calls
 import server/backend { Now, User }
 import ./access { Caller }
 import ./account { Member }
-import ./brood { Brood }
+import ./brood { Award, Brood }
 import ./brood_cards { BroodCard }
 import ./catalog { ListedSpecies }
 import ./names
@@ -25,10 +25,77 @@ pub data ClubTotals { broods: Int, species: Int, fry: Int, from_club_stock: Int 
 // `years` has each year in which a brood scored, latest first.
 pub data Board { standings: List<Standing>, totals: ClubTotals, years: List<Int> }
 
+// What one brood is worth to a member, in a year or for all time. These don't call the code's own
+// helpers, so that they'd notice a slip in one.
+pub spec fn points_due(saved: Brood, member_id: Text, year: Int?) -> Int {
+  :confirmed(award) = saved.stage else return 0
+  if saved.breeder_id == member_id and is_in_year(award, year) { award.points } else { 0 }
+}
+
+pub spec fn bonus_due(saved: Brood, member_id: Text, year: Int?) -> Int {
+  :confirmed(award) = saved.stage else return 0
+  if saved.spawning.supplier_id == member_id and is_in_year(award, year) { award.bonus } else { 0 }
+}
+
+spec fn is_in_year(award: Award, year: Int?) -> Bool {
+  if year is some(wanted) { award.day.year == wanted }
+}
+
+pub spec fn all_points_due(db: State, member_id: Text, year: Int?) -> Int {
+  db.broods.entries().sum(row => points_due(row.1, member_id, year))
+}
+
+pub spec fn all_bonus_due(db: State, member_id: Text, year: Int?) -> Int {
+  db.broods.entries().sum(row => bonus_due(row.1, member_id, year))
+}
+
+spec fn adds_up(standing: Standing, db: State, year: Int?) -> Bool {
+  standing.points == all_points_due(db, standing.member.id, year)
+    and standing.bonus == all_bonus_due(db, standing.member.id, year)
+    and standing.total == standing.points + standing.bonus
+}
+
+// The highest total comes first, and equal totals share a place.
+spec fn is_ranked(standings: [Standing]) -> Bool {
+  (every at in 1..standings.size { standings[at - 1].total >= standings[at].total })
+    and every it in standings {
+      it.place == 1 + standings.count(other => other.total > it.total)
+    }
+}
+
 // Gives the board for one year, or for all time.
 export query board(_user: User, db: State, year: Int?) -> Board {
+  claim succeeds and every standing in result.standings { adds_up(standing, db, year) }
+  claim succeeds and is_ranked(result.standings)
+
+  // It lists each member who is still in the club or has points, and nobody else.
+  claim succeeds and every id: Text {
+    (any it in result.standings { it.member.id == id })
+      == (db.profiles.row(id) is some(profile)
+        and (not profile.has_left
+          or all_points_due(db, id, year) + all_bonus_due(db, id, year) > 0))
+  }
+
   all_time = confirmed(db)
   broods = all_time.filter(saved => year is none or year_of(saved) == year)
+  prove every id: Text {
+    points_in(broods, id) == all_points_due(db, id, year)
+      and bonus_in(broods, id) == all_bonus_due(db, id, year)
+  } by {
+    filter_sum(
+      all_time,
+      saved => year is none or year_of(saved) == year,
+      saved => points_due(saved, id, none),
+    )
+    filter_sum(
+      all_time,
+      saved => year is none or year_of(saved) == year,
+      saved => bonus_due(saved, id, none),
+    )
+    prove points_in(broods, id) == all_time.sum(saved => points_due(saved, id, year))
+    prove bonus_in(broods, id) == all_time.sum(saved => bonus_due(saved, id, year))
+  }
+
   Board {
     standings: rank(db, broods),
     totals: add_up(broods),
@@ -40,12 +107,17 @@ export query board(_user: User, db: State, year: Int?) -> Board {
 pub data ScoreSheet { standing: Standing, bred: List<BroodCard>, supplied: List<BroodCard> }
 
 export query score_sheet(user: User, now: Now, db: State, member_id: Text) -> ScoreSheet {
+  claim if succeeds {
+    result.standing.member.id == member_id and adds_up(result.standing, db, none)
+  }
+
   if not db.profiles.has(member_id) { fail calls.not_found("There's no such member.") }
   cards = confirmed_cards(db, Caller.viewing(user, now))
-  ranked = rank(db, confirmed(db))
+  broods = confirmed(db)
+  ranked = rank(db, broods)
   ScoreSheet {
     standing: ranked.first_where(it => it.member.id == member_id)
-      else standing_of(db, [], member_id),
+      else standing_of(db, broods, member_id),
     bred: cards.filter(card => card.breeder.id == member_id),
     supplied: cards.filter(card => card.supplier?.id == member_id),
   }
@@ -61,6 +133,18 @@ export query latest(user: User, now: Now, db: State) -> List<BroodCard> {
 }
 
 pub fn confirmed(db: State) -> List<Brood> {
+  claim every id: Text {
+    every year: Int? {
+      result.sum(saved => points_due(saved, id, year)) == all_points_due(db, id, year)
+    }
+  }
+
+  claim every id: Text {
+    every year: Int? {
+      result.sum(saved => bonus_due(saved, id, year)) == all_bonus_due(db, id, year)
+    }
+  }
+
   db.broods.all().values().filter(saved => saved.stage is :confirmed(_))
 }
 
@@ -70,10 +154,45 @@ fn confirmed_cards(db: State, caller: Caller) -> List<BroodCard> {
 
 fn year_of(saved: Brood) -> Int? { Int((try saved.award()).day.year) }
 
+spec fn points_in(broods: [Brood], id: Text) -> Int {
+  broods.sum(saved => points_due(saved, id, none))
+}
+
+spec fn bonus_in(broods: [Brood], id: Text) -> Int {
+  broods.sum(saved => bonus_due(saved, id, none))
+}
+
+spec fn is_tally_of(standing: Standing, broods: [Brood]) -> Bool {
+  standing.points == points_in(broods, standing.member.id)
+    and standing.bonus == bonus_in(broods, standing.member.id)
+    and standing.total == standing.points + standing.bonus
+}
+
 // Someone who has left the club is only listed if they have points.
 pub fn rank(db: State, broods: [Brood]) -> List<Standing> {
+  claim every standing in result { is_tally_of(standing, broods) }
+  claim is_ranked(result)
+  claim every id: Text {
+    (any it in result { it.member.id == id })
+      == (db.profiles.row(id) is some(profile)
+        and (not profile.has_left or points_in(broods, id) + bonus_in(broods, id) > 0))
+  }
+
   var standings = db.profiles.all().keys().map(id => standing_of(db, broods, id))
   standings.retain(it => it.total > 0 or db.is_active(it.member.id))
+  in_places(standings)
+}
+
+fn in_places(take standings: List<Standing>) -> List<Standing> {
+  claim is_ranked(result)
+  claim every it in result {
+    any given in old standings { it == Standing { ..given, place: it.place } }
+  }
+
+  claim every given in old standings {
+    any it in result { it.member.id == given.member.id }
+  }
+
   standings.sort_by(it => (-it.total, names.key_of(it.member.name)))
   totals = standings.map(it => it.total)
   for edit standing in standings {
@@ -84,6 +203,8 @@ pub fn rank(db: State, broods: [Brood]) -> List<Standing> {
 }
 
 fn standing_of(db: State, broods: [Brood], member_id: Str) -> Standing {
+  claim result.member.id == member_id and is_tally_of(result, broods)
+
   points = broods.sum(saved => saved.points_for(member_id))
   bonus = broods.sum(saved => saved.bonus_for(member_id))
   bred = broods.filter(saved => saved.breeder_id == member_id)
