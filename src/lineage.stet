@@ -44,7 +44,7 @@ spec fn is_supplier(stops: [Stop], parent: Int?, move: Move) -> Bool {
   0 <= position < stops.size and move.from_id == stops[position].member_id
 }
 
-spec fn is_drawn(stops: [Stop], move: Move) -> Bool {
+pub spec fn is_drawn(stops: [Stop], move: Move) -> Bool {
   any position in 0..stops.size { shows(stops, position, move) }
 }
 
@@ -54,7 +54,7 @@ spec fn has_only(stops: [Stop], moves: [Move]) -> Bool {
   }
 }
 
-spec fn has_no_step_twice(stops: [Stop]) -> Bool {
+pub spec fn has_no_step_twice(stops: [Stop]) -> Bool {
   every move: Move {
     every later in 0..stops.size {
       every earlier in 0..later {
@@ -72,7 +72,7 @@ pub spec fn has_no_entry_twice(moves: [Move]) -> Bool {
   }
 }
 
-spec fn has_no_loop(stops: [Stop]) -> Bool {
+pub spec fn has_no_loop(stops: [Stop]) -> Bool {
   every position, stop in stops { comes_before(stop.parent, position) }
 }
 

@@ -81,6 +81,18 @@ pub spec fn State.has_no_new_namesakes(self, before: State) -> Bool {
   }
 }
 
+pub spec fn State.has_no_entry_twice(self) -> Bool {
+  every key: (Text, Text) {
+    if @tanks.row(key) is some(tank) {
+      every later in 0..tank.arrivals.size {
+        every earlier in 0..later { tank.arrivals[earlier] != tank.arrivals[later] }
+      }
+    }
+  }
+}
+
+pub proof fn begins_with_no_entry_twice() { claim State {}.has_no_entry_twice() }
+
 pub fn State.has_scored(self, member_id: Text, species_id: Text) -> Bool {
   @broods.count_by(it => it.score, (member_id, species_id)) > 0
 }
@@ -124,6 +136,11 @@ pub State is saved_state.Stored {
     kept_species =
       tx.keeps_rule("only the keeper changes the species list", same_species or is_keeper)
     proved require kept_species
+
+    // The proof that a map has no step twice rests on this. Only tests skip proofs.
+    if not tx.skips_proof {
+      proved require if before.has_no_entry_twice() { after.has_no_entry_twice() }
+    }
 
     // The real board is blank when a practice season starts, and again when it ends. So these two
     // changes only add or remove practice rows, and have their own rules in place of those below.
