@@ -1,4 +1,5 @@
-import test_tabs { css }
+import calls { Edit }
+import test_tabs { BrowserTab, css }
 import server/saved_state
 import server/scenarios
 import ./account { signed_in }
@@ -327,7 +328,7 @@ fn accounts_for(other: Report, bred: Step) -> Bool {
     and (bred.from is none or had.from == bred.from)
 }
 
-test "every entry is drawn once, and a brood only if it's news" (reports: List<Report>) {
+fn steps_in(reports: [Report]) -> List<Step> {
   var steps = Set<Step>()
   for report in reports {
     match report {
@@ -336,13 +337,17 @@ test "every entry is drawn once, and a brood only if it's news" (reports: List<R
     }
   }
 
+  steps.into_list()
+}
+
+test "every entry is drawn once, and a brood only if it's news" (reports: List<Report>) {
   stops = line_after(reports)
   drawn = stops.filter_map(stop => {
     source = stop.parent.map(parent => copy stops[parent].member_id) else "outside"
     "{source} to {stop.member_id} on {(try stop.day).day_number()}"
   })
 
-  wanted = steps.into_list().map(it => "{it.from?.name else "outside"} to {it.to.name} on {it.day}")
+  wanted = steps_in(reports).map(it => "{it.from?.name else "outside"} to {it.to.name} on {it.day}")
   expect drawn.sorted() == wanted.sorted()
 }
 
@@ -392,4 +397,156 @@ test "fish hang from their supplier's latest earlier step, or else the first" (
 test "the order in which entries are typed doesn't change the map" (steps: List<Step>) {
   entries = steps.map(step => Report.entry(step))
   expect line_after(entries) == line_after(entries.reversed())
+}
+
+// ## Any history, as the screens tell it
+
+// A number picks one of the reports so far.
+type Event =
+  | report(Report)
+  | log_as_platy_then_correct(Step)
+  | take_back(u8)
+  | stop(Person)
+  | resume(Person)
+  | keep_platies(Person)
+
+// What members have said about guppies. An entry has no `brood_id`.
+data Told { report: Report, brood_id: Text = "" }
+type History { told: List<Told> = [], stopped: Set<Person> = Set(), leaver: Person? }
+
+test "the journey, the keepers and the warnings follow any history" (
+  events: [Event; 10],
+  leaver: Person?,
+) with test_tabs {
+  set_time_limit(5m)
+  play(() => {
+    (actors, keeper) = (Person.all.map(person => actor(person.name)), signed_in("keeper"))
+    var history = History { leaver: none }
+    for event in events {
+      history.act_out(actors, event)
+      expect who_keeps(actors[0], "guppy") == history.keepers()
+    }
+
+    if leaver is some(person) {
+      keeper.send(Server.people.set_disabled(actors[Int(person)].id, true))
+      history.leaver = person
+    }
+
+    tab = keeper.open_tab("/species/guppy")
+    history.check_journey(tab)
+    history.check_warnings(tab)
+  })
+}
+
+fn History.act_out(edit self, actors: [Actor], event: Event) {
+  match event {
+    :report(:entry(step)) => {
+      actors[Int(step.to)].client.send(
+        Server.tanks.add_arrival("guppy", step.supplier_id(actors), step.date())
+      )
+      @add(Told { report: :entry(step) })
+    }
+    :report(:brood(step)) => {
+      brood_id =
+        actors[Int(step.to)].client.send(Server.nursery.log(step.spawning(actors, "guppy")))
+      @add(Told { report: :brood(step), brood_id })
+    }
+    :log_as_platy_then_correct(step) => {
+      (mistaken, meant) = (step.spawning(actors, "platy"), step.spawning(actors, "guppy"))
+      breeder = actors[Int(step.to)].client
+      brood_id = breeder.send(Server.nursery.log(mistaken))
+      _ = breeder.send(Server.nursery.correct(brood_id, Edit.of(mistaken, meant)))
+      @add(Told { report: :brood(step), brood_id })
+    }
+    :take_back(pick) => if not @told.is_empty() { @take_back(actors, pick % @told.size) }
+    :stop(person) => {
+      actors[Int(person)].client.send(Server.tanks.set_stopped("guppy", true))
+      _ = @stopped.add(person)
+    }
+    :resume(person) => {
+      actors[Int(person)].client.send(Server.tanks.set_stopped("guppy", false))
+      _ = @stopped.swap_remove(person)
+    }
+    :keep_platies(person) => {
+      actors[Int(person)].enter_stock("platy", "2027-01-01")
+      _ = actors[Int(person)].log("platy")
+    }
+  }
+}
+
+fn History.add(edit self, told: Told) {
+  :entry(step) | :brood(step) = told.report
+  _ = @stopped.swap_remove(step.to)
+  if not @told.has(told) { @told.push(told) }
+}
+
+fn History.take_back(edit self, actors: [Actor], at: Int) {
+  Told { report, brood_id } = @told.remove(at)
+  :entry(step) | :brood(step) = report
+  owner = actors[Int(step.to)]
+  if report is :brood(_) {
+    owner.client.send(Server.nursery.delete(owner.sees(brood_id)))
+  } else {
+    mistake = Arrival { supplier_id: step.supplier_id(actors), day: step.date() }
+    owner.client.send(Server.tanks.remove_arrival("guppy", mistake))
+  }
+}
+
+fn Step.date(self) -> Date { cast.date("2027-02-0{@day + 1}") }
+fn Step.supplier_id(self, actors: [Actor]) -> Text? { actors[Int(try @from)].id }
+
+fn Step.spawning(self, actors: [Actor], species_id: Str) -> nursery.Entry {
+  nursery.Entry { species_id, supplier_id: @supplier_id(actors), hatched_on: @date() }
+}
+
+fn History.caption(self, person: Person) -> Text {
+  if @leaver == person { return "has left the club" }
+  if not @told.any(it => it.report is :entry(step) | :brood(step) and step.to == person) {
+    return "hasn't said"
+  }
+
+  if @stopped.has(person) { "no longer keeps it" } else { "keeps it" }
+}
+
+fn History.keepers(self) -> List<Text> {
+  Person.all.filter(person => @caption(person) == "keeps it").map(person => Text(person.name))
+}
+
+// The steps of one day may come in any order.
+fn History.check_journey(self, tab: BrowserTab) {
+  steps = steps_in(@told.map(it => it.report)).sorted_by(step => step.day)
+  wanted = steps.map(step => match step.from {
+    some(from) => "{from.name} → {step.to.name} By Feb {step.day + 1}, 2027"
+    none => "{step.to.name} brought it in By Feb {step.day + 1}, 2027"
+  })
+
+  days = steps.map(step => "Feb {step.day + 1}, 2027")
+  expect tab.texts(css(".story li")).sorted() == wanted.sorted()
+  expect tab.texts(css(".story small")) == days.map(day => "By {day}")
+  expect tab.texts(css(".tank .day")).sorted() == days
+  expect tab.count(css(".arrow")) == steps.count(step => step.from is not none)
+  expect tab.texts(css(".caption"))
+    == tab.texts(css(".owner")).map(name => @caption(Person.from_name(name) else never))
+}
+
+fn History.check_warnings(self, tab: BrowserTab) {
+  keepers = @keepers()
+  (alert, badge): (Text, Text) = match keepers {
+    [] if @told.is_empty() => ("", "")
+    [] => ("Nobody in the club keeps this species any more.", "Lost to the club")
+    [last] => ("Only {last} still keeps this species.", "In one tank")
+    else => ("{keepers.size} members keep this species: ", "In {keepers.size} tanks")
+  }
+
+  shown = tab.texts(css(".alert")).join("")
+  expect shown.starts_with(alert) and shown.is_empty() == alert.is_empty()
+  expect keepers.all(name => shown.contains(name))
+
+  tab.click("Species")
+  expect tab.texts(css(".tile:has([href='/species/guppy']) .badge")).join("") == badge
+  tab.click("Down to one tank")
+  expect tab.texts(css(".tile strong")).has("Guppy") == (keepers.size == 1)
+  tab.click("Standings")
+  at_risk = tab.texts(css(".at-risk li")).filter(item => item.starts_with("Guppy")).join("")
+  expect at_risk == if keepers is [last] { "Guppy Only {last}" } else { "" }
 }
