@@ -66,6 +66,15 @@ const too_young = "These fry are too young. They have to reach {club.qualifying_
 const was_lost = "This brood has been marked as lost."
 
 fn breeder_refusal(caller: Caller, saved: Brood, action: BroodAction) -> Str? {
+  spec is_theirs = saved.breeder_id == caller.id
+  claim if action is :delete {
+    (result is none) == (is_theirs and saved.stage is :growing | :counted(_) | :lost)
+  }
+
+  claim if action is :mark_lost {
+    (result is none) == (is_theirs and saved.stage is :growing | :counted(_))
+  }
+
   if saved.breeder_id != caller.id { return "Only its breeder can change a brood." }
   if saved.award() is not none {
     return "A brood can't be changed once someone has vouched for it."

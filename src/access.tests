@@ -5,6 +5,7 @@ import ./account { joined, signed_in }
 import ./cast { Actor, actor }
 import ./main { play }
 import ./people { invited }
+import ./practice
 
 // This finds each export by itself, and fails if a member can see or change what's another's, or
 // use what's only for the keeper. The board is meant to be shared, so its parts are listed here.
@@ -25,11 +26,6 @@ test "each route keeps users apart" with scenarios {
     // Any member can be named as a supplier.
     :shared_input("/_calls/nursery/*", "supplier_id"),
     :shared_input("/_calls/tanks/*", "supplier_id"),
-
-    // Every brood is on show, so this test can't tell which ones are a member's own to lose or
-    // delete. nursery.tests tries both on someone else's.
-    :untested("/_calls/nursery/delete"),
-    :untested("/_calls/nursery/mark_lost"),
   ])
 }
 
@@ -46,6 +42,10 @@ test "only the keeper can tell what a member's email address is" with scenarios 
       () => keeper.post_call(Server.people.invite("Ann", "amy@example.com", :member)),
     )
     _ = bo.log("guppy")
+    for outsider in [bo.client, anonymous()] {
+      _ = outsider.post_call(Server.practice.start())
+      _ = outsider.post_call(Server.practice.end())
+    }
   })
 }
 
@@ -73,6 +73,12 @@ fn use_the_board(member: Actor, keeper: Actor) {
   (scored, struck) = (member.raise("guppy"), member.raise("platy"))
   keeper.vouch(scored)
   keeper.vouch(struck)
-  keeper.strike(struck)
   _ = member.raise("ram", from: keeper)
+
+  // The test copies a brood to lose or delete out of a list, and most lists have everyone's. It
+  // finds each member's own if their oldest is counted and still unconfirmed.
+  _ = member.raise("betta", from: keeper, days_old: 90)
+
+  // This only works once, so it comes last, and the test has the others try it first.
+  keeper.strike(struck)
 }

@@ -30,9 +30,9 @@ pub fn Actor.log(self, species_id: Str, from: Actor? = none, days_old: Int = 60)
 pub fn Actor.card(self, id: Str) -> BroodCard { @client.send(Server.brood_cards.one(id)) }
 pub fn Actor.sees(self, id: Str) -> Seen<Facts> { Seen.of(@card(id).facts) }
 
-// Logs a brood that's just old enough, and counts twelve fry in it.
-pub fn Actor.raise(self, species_id: Str, from: Actor? = none) -> Text {
-  id = @log(species_id, from)
+// Logs a brood that's old enough, and counts twelve fry in it.
+pub fn Actor.raise(self, species_id: Str, from: Actor? = none, days_old: Int = 60) -> Text {
+  id = @log(species_id, from, days_old)
   @client.send(Server.nursery.count(@sees(id), 12))
   id
 }

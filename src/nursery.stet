@@ -60,11 +60,19 @@ export mutation count(edit db: State, edit tx: Tx, seen: Seen<Facts>, fry: FryCo
 }
 
 export mutation mark_lost(edit db: State, edit tx: Tx, seen: Seen<Facts>) {
+  claim identical(db, State { ..old db, broods: db.broods })
+  claim db.broods.differs_only_at(old db.broods, seen.value.id)
+  claim if succeeds { db.broods.row(seen.value.id)?.stage == :lost }
+
   saved = brood_cards.as_seen(db, Caller.making(db, tx), seen, :mark_lost)
   db.broods.put(seen.value.id, Brood { ..saved, stage: :lost })
 }
 
 export mutation delete(edit db: State, edit tx: Tx, seen: Seen<Facts>) {
+  claim identical(db, State { ..old db, broods: db.broods })
+  claim db.broods.differs_only_at(old db.broods, seen.value.id)
+  claim if succeeds { db.broods.row(seen.value.id) is none }
+
   _ = brood_cards.as_seen(db, Caller.making(db, tx), seen, :delete)
   db.broods.remove(seen.value.id)
 }
