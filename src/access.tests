@@ -1,4 +1,5 @@
 import server/access_test { Customer }
+import server/request_search
 import server/scenarios { anonymous }
 import server/two_worlds
 import ./account { joined, signed_in }
@@ -47,6 +48,13 @@ test "only the keeper can tell what a member's email address is" with scenarios 
       _ = outsider.post_call(Server.practice.end())
     }
   })
+}
+
+// A proof says nothing about a call that panics, so this looks for a request that does. It has just
+// four seeds, since each takes ten seconds.
+test "no request panics or breaks a rule" with scenarios {
+  set_time_limit(10m)
+  request_search.run(play, each(0, 1, 2, 3), set_up_users)
 }
 
 // This is called for each of two users, on one server. If the test can't make an export work, it
