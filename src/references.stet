@@ -42,7 +42,7 @@ pub fn are_new_ones_whole(before: State, after: State) -> Bool {
       tank = now else return true
       earlier = was?.arrivals else []
       (was is not none or (catalog.has(key.0) and profiles.has(key.1)))
-        and tank.arrivals.all(it => earlier.has(it) or is_none_or_member(after, it.supplier_id))
+        and tank.arrivals.all(it => is_none_or_member(after, it.supplier_id) or earlier.has(it))
     })
 }
 
