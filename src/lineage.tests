@@ -60,3 +60,20 @@ test "every hand-over is drawn once, and none is made up" (steps: List<(Someone?
 
   expect drawn.sorted() == recorded.into_list().sorted()
 }
+
+// The proof allows any cut that leaves no loop, and doesn't rule out the panic in `begins_loop`.
+test "of all the ways that five moves can supply each other, just each loop's earliest is cut" {
+  for way in 0..6.pow(5) {
+    digits = List.filled_by(5, at => way / 6.pow(at) % 6)
+    sources = digits.map(digit => if digit < 5 { some(digit) } else { none })
+    for start, kept in without_loops(sources) {
+      var above = List<Int>(), at = Int(start)
+      while sources[at] is some(source) and not above.has(source) {
+        above.push(source)
+        at = source
+      }
+
+      expect kept == if above.min() == start { none } else { sources[start] }
+    }
+  }
+}
