@@ -48,6 +48,7 @@ The rules:
 - Being named as a supplier puts someone on the line, but doesn't count them as keeping it.
 - Keeping goes by member and species, so all of a member's tanks on a map say the same, even one whose stock was lost.
 - Someone whose account is disabled keeps their points and their place in each line, but no longer counts as keeping anything.
+- Members' names, and species' Latin names, are compared without their capitals, spaces of any kind or invisible characters.
 - A keeper from ADMIN_EMAIL, or a made-up member, gets a number if their name is taken, as in "Awards Keeper 2".
 - An invitation can't be withdrawn while someone names its invitee as a supplier.
 - A brood that's marked as lost can only be deleted.
