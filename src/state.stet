@@ -39,7 +39,12 @@ pub State is store.Tables
 pub data ProfileIndexes { name: store.Index<Text> }
 
 pub ProfileIndexes is store.Indexes<Text, Profile> {
-  fn add_keys(edit self, _id: Text, profile: Profile) { @name.add(names.key_of(profile.name)) }
+  fn add_keys(edit self, _id: Text, profile: Profile) {
+    // The rule about names goes by this index, so it mustn't miss a profile.
+    claim @name.has(names.key_of(profile.name))
+
+    @name.add(names.key_of(profile.name))
+  }
 }
 
 // A species that was listed twice could be scored twice.
@@ -66,7 +71,12 @@ pub BroodIndexes is store.Indexes<Text, Brood> {
   }
 }
 
-pub fn State.is_blank(self) -> Bool { @broods.size() == 0 and @tanks.size() == 0 }
+pub fn State.is_blank(self) -> Bool {
+  // The rule about practice and its mutation both call this, so a slip here would fool them both.
+  claim result == (@broods.entries().is_empty() and @tanks.entries().is_empty())
+
+  @broods.size() == 0 and @tanks.size() == 0
+}
 
 pub fn State.is_active(self, member_id: Str) -> Bool { @profiles.get(member_id)?.has_left == false }
 
