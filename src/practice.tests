@@ -54,6 +54,19 @@ test "a practice season can't be used to clear real broods" {
   })
 }
 
+test "a practice season can start once the only entry of stock has been removed" with test_tabs {
+  play(() => {
+    tab = signed_in("keeper").open_tab("/species/guppy")
+    tab.click("I keep this species")
+    tab.click("Add me to the line")
+    expect not tab.is_visible("Start a practice season")
+    if each(false, true) { tab.click("I no longer keep it") }
+    tab.click("Remove the stock from outside the club, Mar 1, 2027")
+    tab.click("Start a practice season")
+    expect tab.is_visible("End practice")
+  })
+}
+
 test "a made-up member doesn't take a real member's name" {
   play(() => {
     keeper = signed_in("keeper")
