@@ -17,15 +17,9 @@ pub type Season = not_begun | practice | real
 
 export query season(_user: User, db: State) -> Season {
   // Only something that members can see, and take back, puts a board in use.
-  claim succeeds and (result is :not_begun) == (not db.is_practice and shows_nothing(db))
+  claim succeeds and (result is :not_begun) == (not db.is_practice and db.shows_nothing())
 
   if db.is_practice { :practice } else if db.is_blank() { :not_begun } else { :real }
-}
-
-spec fn shows_nothing(db: State) -> Bool {
-  (every id: Text { db.broods.row(id) is none }) and every key: (Text, Text) {
-    if db.tanks.row(key) is some(tank) { tank.arrivals.is_empty() }
-  }
 }
 
 export mutation start(_keeper: Staff, edit db: State, edit tx: Tx) {

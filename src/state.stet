@@ -71,11 +71,18 @@ pub BroodIndexes is store.Indexes<Text, Brood> {
   }
 }
 
+// A tank's row outlasts its last entry of stock, but then shows nowhere unless there's a brood.
 pub fn State.is_blank(self) -> Bool {
   // The rule about practice and its mutation both call this, so a slip here would fool them both.
-  claim result == (@broods.entries().is_empty() and @tanks.entries().is_empty())
+  claim result == @shows_nothing()
 
-  @broods.size() == 0 and @tanks.size() == 0
+  @broods.size() == 0 and @tanks.all().values().all(tank => tank.arrivals.is_empty())
+}
+
+pub spec fn State.shows_nothing(self) -> Bool {
+  (every id: Text { @broods.row(id) is none }) and every key: (Text, Text) {
+    if @tanks.row(key) is some(tank) { tank.arrivals.is_empty() }
+  }
 }
 
 pub fn State.is_active(self, member_id: Str) -> Bool { @profiles.get(member_id)?.has_left == false }
@@ -155,7 +162,7 @@ pub State is saved_state.Stored {
     // The real board is blank when a practice season starts, and again when it ends. So these two
     // changes only add or remove practice rows, and have their own rules in place of those below.
     if is_practice != before.is_practice {
-      is_blank = if is_practice { before.is_blank() } else { after.is_blank() }
+      is_blank = if is_practice { before.is_blank() } else { broods.size() + tanks.size() == 0 }
       kept_apart =
         tx.keeps_rule("the keeper keeps practice apart from real broods", is_keeper and is_blank)
       proved require kept_apart

@@ -165,7 +165,10 @@ test "the keeper keeps practice apart from real broods" {
   expect broken_by("keeper", practice, db => { db = blank_board() }) == ""
 
   var stocked = blank_board()
-  stocked.tanks.put(("guppy", "ann"), Tank {})
+  stocked.tanks.put(("guppy", "ann"), Tank {
+    arrivals: [Arrival { supplier_id: none, day: march_1 }],
+  })
+
   for broken in [
     broken_by("ann", State {}, db => { db.is_practice = true }),
     broken_by("keeper", db => { db.is_practice = true }),
