@@ -74,6 +74,20 @@ test "only the keeper changes the species list" {
   expect broken_by("ann", db => db.catalog.put("guppy", dearer)).contains("species list")
 }
 
+test "a species that an earlier release listed twice doesn't stop the board" {
+  twin = Species { ..Standard.guppy.species(), latin_name: "Poecilia\u{a0}reticulata" }
+  var listed = blank_board()
+
+  // The store won't open on rows that conflict.
+  expect not listed.catalog.has_conflict("twin", twin)
+  listed.catalog.put("twin", twin)
+  changed = each(
+    Species { ..twin, grade: :expert },
+    Species { ..twin, name: "Molly", latin_name: "Poecilia sphenops" },
+  )
+  expect broken_by("keeper", listed, db => db.catalog.put("twin", changed)) == ""
+}
+
 test "only you say what's in your tanks" {
   stopped = Tank { has_stopped: true }
   expect broken_by("ann", db => db.tanks.put(("guppy", "ann"), stopped)) == ""
