@@ -88,6 +88,23 @@ test "a species that an earlier release listed twice doesn't stop the board" {
   expect broken_by("keeper", listed, db => db.catalog.put("twin", changed)) == ""
 }
 
+// Which names count as the same can change between releases, so the store mustn't depend on it.
+test "the store opens on any species and profiles, however alike" (
+  listed: List<Species>,
+  profiles: List<Profile>,
+) {
+  var db = State {}
+  for number, row in listed + listed {
+    expect not db.catalog.has_conflict("{number}", row)
+    db.catalog.put("{number}", row)
+  }
+
+  for number, row in profiles + profiles {
+    expect not db.profiles.has_conflict("{number}", row)
+    db.profiles.put("{number}", row)
+  }
+}
+
 test "only you say what's in your tanks" {
   stopped = Tank { has_stopped: true }
   expect broken_by("ann", db => db.tanks.put(("guppy", "ann"), stopped)) == ""
