@@ -35,8 +35,6 @@ export mutation update(_keeper: Staff, edit db: State, id: Text, change: Edit<Sp
 }
 
 fn check_is_new(db: State, id: Str, wanted: Species) {
-  (other_id, other) = db.catalog.find(it => it.identity, wanted.identity()) else return
-  if other_id != id {
-    fail calls.invalid("That species is already on the list, as {other.name}.")
-  }
+  other = db.twin_of(id, wanted) else return
+  fail calls.invalid("That species is already on the list, as {other.name}.")
 }

@@ -1,5 +1,5 @@
-// The club's rules about broods and stock, which state.stet applies to every change. They're
-// written apart from the checks in access.stet, so that a slip in one is caught by the other.
+// The club's rules about broods, stock and species, which state.stet applies to every change.
+// They're written apart from the mutations' checks, so that a slip in one is caught by the other.
 import time
 import server/saved_state { Tx }
 import ../share/club
@@ -77,6 +77,16 @@ pub fn is_stock_kept_unless_removed(was: Tank?, now: Tank?) -> Bool {
   later = now?.arrivals else []
   lost = earlier.first_where(entry => not later.has(entry)) else return true
   earlier.all(entry => entry == lost or later.has(entry)) and later.all(entry => earlier.has(entry))
+}
+
+// ## How the species list may change
+
+pub fn is_each_listed_once(before: State, after: State) -> Bool {
+  after.catalog.all_new_values(
+    before.catalog,
+    listed => listed.identity(),
+    key => after.catalog.count_by(it => it.identity, key) <= max(1, before.catalog.count_by(it => it.identity, key)),
+  )
 }
 
 // ## What a practice season may load

@@ -64,5 +64,13 @@ pub fn Standard.species(self) -> Species {
 }
 
 pub fn add_all(edit db: State) {
-  for standard in Standard.all { db.catalog.put(standard.name, standard.species()) }
+  for standard in Standard.all {
+    invariant db.has_no_new_twins(old db)
+
+    if db.twin_of(standard.name, standard.species()) is not none {
+      panic("the standard list has each species once")
+    }
+
+    db.catalog.put(standard.name, standard.species())
+  }
 }

@@ -34,8 +34,8 @@ pub type State {
 
 pub State is store.Tables
 
-// This isn't a unique index, since earlier releases could save namesakes, and a board that has some
-// must still start. `State.rules` stops any new one.
+// No index of names is unique, since earlier releases could save namesakes, and a board that has
+// some must still start. `State.rules` stops any new one.
 pub data ProfileIndexes { name: store.Index<Text> }
 
 pub ProfileIndexes is store.Indexes<Text, Profile> {
@@ -51,7 +51,12 @@ pub ProfileIndexes is store.Indexes<Text, Profile> {
 pub data SpeciesIndexes { identity: store.Index<Text> }
 
 pub SpeciesIndexes is store.Indexes<Text, Species> {
-  fn add_keys(edit self, _id: Text, listed: Species) { @identity.add_unique(listed.identity()) }
+  fn add_keys(edit self, _id: Text, listed: Species) {
+    // The rule about that goes by this index, so it mustn't miss a species.
+    claim @identity.has(names.key_of(listed.latin_name))
+
+    @identity.add(listed.identity())
+  }
 }
 
 pub data BroodIndexes {
@@ -95,6 +100,20 @@ pub spec fn State.has_no_new_namesakes(self, before: State) -> Bool {
   every name_key: Text {
     @profiles.rows_with(it => it.name, name_key).size()
       <= max(1, before.profiles.rows_with(it => it.name, name_key).size())
+  }
+}
+
+// The species that `wanted` would repeat if it were saved under `id`. It may keep a name that it
+// already shares, as it can if an earlier release saved it.
+pub fn State.twin_of(self, id: Str, wanted: Species) -> Species? {
+  if @catalog.get(id)?.identity() == wanted.identity() { return none }
+  @catalog.all_with_key(it => it.identity, wanted.identity()).values().first()
+}
+
+pub spec fn State.has_no_new_twins(self, before: State) -> Bool {
+  every key: Text {
+    @catalog.rows_with(it => it.identity, key).size()
+      <= max(1, before.catalog.rows_with(it => it.identity, key).size())
   }
 }
 
@@ -153,6 +172,10 @@ pub State is saved_state.Stored {
     kept_species =
       tx.keeps_rule("only the keeper changes the species list", same_species or is_keeper)
     proved require kept_species
+
+    listed_once = rules.is_each_listed_once(before, after)
+    kept_listed_once = tx.keeps_rule("no change lists a species twice", listed_once)
+    proved require kept_listed_once
 
     // The proof that a map has no step twice rests on this. Only tests skip proofs.
     if not tx.skips_proof {

@@ -74,6 +74,12 @@ test "only the keeper changes the species list" {
   expect broken_by("ann", db => db.catalog.put("guppy", dearer)).contains("species list")
 }
 
+test "no change lists a species twice" {
+  twin = Species { ..Standard.guppy.species(), name: "Millionfish" }
+  id = each("new", "platy")
+  expect broken_by("keeper", db => db.catalog.put(id, twin)).contains("a species twice")
+}
+
 test "a species that an earlier release listed twice doesn't stop the board" {
   twin = Species { ..Standard.guppy.species(), latin_name: "Poecilia\u{a0}reticulata" }
   var listed = blank_board()
@@ -85,6 +91,7 @@ test "a species that an earlier release listed twice doesn't stop the board" {
     Species { ..twin, grade: :expert },
     Species { ..twin, name: "Molly", latin_name: "Poecilia sphenops" },
   )
+  expect listed.twin_of("twin", changed) is none
   expect broken_by("keeper", listed, db => db.catalog.put("twin", changed)) == ""
 }
 
