@@ -49,6 +49,14 @@ test "the keeper adds a species and its look, but not one that's listed" with te
   })
 }
 
+test "a species can't be added again under its older Latin name" {
+  play(() => {
+    twin = Species { ..Standard.panda_cory.species(), latin_name: "Corydoras panda" }
+    expect signed_in("keeper").send(Server.catalog.add(twin)) fails e
+      and e.message == "Another species is called Panda cory. It's listed as Hoplisoma panda."
+  })
+}
+
 test "a member can't add or edit a species" with test_tabs {
   play(() => {
     ann = joined("ann")
