@@ -57,6 +57,40 @@ test "a species can't be added again under its older Latin name" {
   })
 }
 
+// With so few names, most changes would repeat one. An id of none adds a species.
+type Fish = guppy | platy | barb | molly
+data Listing { id: Fish?, name: Fish, latin_name: Fish }
+
+table Fish.latin(self) -> species.SpeciesName {
+  :guppy => "poecilia reticulata"
+  :platy => "xiphophorus maculatus"
+  :barb  => "puntius titteya"
+  :molly => "poecilia sphenops"
+}
+
+test "the list takes a change just if no other species has either name" (changes: [Listing; 12]) {
+  set_time_limit(5m)
+  play(() => {
+    keeper = signed_in("keeper")
+    for change in changes {
+      (name, latin_name) = (change.name.name, change.latin_name.latin())
+      wanted = Species { ..Standard.guppy.species(), name, latin_name }
+      before = keeper.send(Server.catalog.list())
+      reply = match before.first_where(it => it.id == change.id?.name) {
+        some(edited) =>
+          keeper.post_call(Server.catalog.update(edited.id, Edit.of(edited.species, wanted)))
+        none => keeper.post_call(Server.catalog.add(wanted))
+      }
+
+      is_taken = before.filter(it => it.id != change.id?.name).any(it => {
+        it.species.name.lower_ascii() == name or it.species.latin_name.lower_ascii() == latin_name
+      })
+
+      expect reply.status() == if is_taken { 400 } else { 200 }
+    }
+  })
+}
+
 test "a member can't add or edit a species" with test_tabs {
   play(() => {
     ann = joined("ann")
