@@ -35,6 +35,12 @@ export mutation update(_keeper: Staff, edit db: State, id: Text, change: Edit<Sp
 }
 
 fn check_is_new(db: State, id: Str, wanted: Species) {
-  other = db.twin_of(id, wanted) else return
-  fail calls.invalid("That species is already on the list, as {other.name}.")
+  twin = db.twin_of(id, wanted) else return
+  match twin {
+    :by_latin_name(other) =>
+      fail calls.invalid("That species is already on the list, as {other.name}.")
+    :by_name(other) => fail calls.invalid(
+      "Another species is called {other.name}. It's listed as {other.latin_name}."
+    )
+  }
 }

@@ -5,6 +5,7 @@ import server/saved_state { Tx }
 import ../share/club
 import ./brood { Brood }
 import ./calendar
+import ./names
 import ./roles
 import ./state { State, Tank }
 
@@ -82,10 +83,18 @@ pub fn is_stock_kept_unless_removed(was: Tank?, now: Tank?) -> Bool {
 // ## How the species list may change
 
 pub fn is_each_listed_once(before: State, after: State) -> Bool {
-  after.catalog.all_new_values(
-    before.catalog,
-    listed => listed.identity(),
-    key => after.catalog.count_by(it => it.identity, key) <= max(1, before.catalog.count_by(it => it.identity, key)),
+  was = before.catalog
+  now = after.catalog
+  own_names = now.all_new_values(
+    was,
+    listed => names.key_of(listed.name),
+    key => now.count_by(it => it.name, key) <= max(1, was.count_by(it => it.name, key)),
+  )
+
+  own_names and now.all_new_values(
+    was,
+    listed => names.key_of(listed.latin_name),
+    key => now.count_by(it => it.latin_name, key) <= max(1, was.count_by(it => it.latin_name, key)),
   )
 }
 

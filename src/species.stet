@@ -2,7 +2,6 @@
 import json { Json }
 import ../share/club { Grade }
 import ../share/looks { Look }
-import ./names
 
 pub type SpeciesName = Text
   where not it.is_blank() and it.char_count() <= 60, "Enter a name of up to 60 characters."
@@ -11,6 +10,3 @@ pub data Species { name: SpeciesName, latin_name: SpeciesName, grade: Grade, loo
 
 // Every member may see all of a species, so it goes to the page as it is.
 pub Species is Json
-
-// Two entries are the same species if these are equal, whatever their capitals and spacing.
-pub fn Species.identity(self) -> Text { names.key_of(@latin_name) }

@@ -67,10 +67,14 @@ pub fn add_all(edit db: State) {
   for standard in Standard.all {
     invariant db.has_no_new_twins(old db)
 
-    if db.twin_of(standard.name, standard.species()) is not none {
-      panic("the standard list has each species once")
-    }
-
-    db.catalog.put(standard.name, standard.species())
+    add(edit db, standard.name, standard.species())
   }
+}
+
+fn add(edit db: State, id: Text, listed: Species) {
+  claim identical(db, State { ..old db, catalog: db.catalog }) and db.has_no_new_twins(old db)
+  claim db.catalog.differs_only_at(old db.catalog, id) and db.catalog.has(id)
+
+  if db.twin_of(id, listed) is not none { panic("the standard list has each species once") }
+  db.catalog.put(id, listed)
 }

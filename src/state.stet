@@ -48,14 +48,15 @@ pub ProfileIndexes is store.Indexes<Text, Profile> {
 }
 
 // A species that was listed twice could be scored twice.
-pub data SpeciesIndexes { identity: store.Index<Text> }
+pub data SpeciesIndexes { name: store.Index<Text>, latin_name: store.Index<Text> }
 
 pub SpeciesIndexes is store.Indexes<Text, Species> {
   fn add_keys(edit self, _id: Text, listed: Species) {
-    // The rule about that goes by this index, so it mustn't miss a species.
-    claim @identity.has(names.key_of(listed.latin_name))
+    // The rule about that goes by these indexes, so they mustn't miss a species.
+    claim @name.has(names.key_of(listed.name)) and @latin_name.has(names.key_of(listed.latin_name))
 
-    @identity.add(listed.identity())
+    @name.add(names.key_of(listed.name))
+    @latin_name.add(names.key_of(listed.latin_name))
   }
 }
 
@@ -103,17 +104,32 @@ pub spec fn State.has_no_new_namesakes(self, before: State) -> Bool {
   }
 }
 
+pub type Twin = by_name(Species) | by_latin_name(Species)
+
 // The species that `wanted` would repeat if it were saved under `id`. It may keep a name that it
 // already shares, as it can if an earlier release saved it.
-pub fn State.twin_of(self, id: Str, wanted: Species) -> Species? {
-  if @catalog.get(id)?.identity() == wanted.identity() { return none }
-  @catalog.all_with_key(it => it.identity, wanted.identity()).values().first()
+pub fn State.twin_of(self, id: Str, wanted: Species) -> Twin? {
+  (name, latin_name) = (names.key_of(wanted.name), names.key_of(wanted.latin_name))
+  saved = @catalog.get(id)
+  if saved.map(it => names.key_of(it.latin_name)) != latin_name
+      and @catalog.all_with_key(it => it.latin_name, latin_name).values() is [other, ..] {
+    return :by_latin_name(other)
+  }
+
+  if saved.map(it => names.key_of(it.name)) != name
+      and @catalog.all_with_key(it => it.name, name).values() is [other, ..] {
+    return :by_name(other)
+  }
+
+  none
 }
 
 pub spec fn State.has_no_new_twins(self, before: State) -> Bool {
   every key: Text {
-    @catalog.rows_with(it => it.identity, key).size()
-      <= max(1, before.catalog.rows_with(it => it.identity, key).size())
+    @catalog.rows_with(it => it.name, key).size()
+        <= max(1, before.catalog.rows_with(it => it.name, key).size())
+      and @catalog.rows_with(it => it.latin_name, key).size()
+        <= max(1, before.catalog.rows_with(it => it.latin_name, key).size())
   }
 }
 

@@ -75,7 +75,10 @@ test "only the keeper changes the species list" {
 }
 
 test "no change lists a species twice" {
-  twin = Species { ..Standard.guppy.species(), name: "Millionfish" }
+  twin = each(
+    Species { ..Standard.guppy.species(), name: "Millionfish" },
+    Species { ..Standard.guppy.species(), latin_name: "Lebistes reticulatus" },
+  )
   id = each("new", "platy")
   expect broken_by("keeper", db => db.catalog.put(id, twin)).contains("a species twice")
 }
