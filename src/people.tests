@@ -81,6 +81,15 @@ test "a member changes their name, but not to someone else's" with scenarios, te
   })
 }
 
+test "a phone's curly apostrophe doesn't make a new name" with scenarios {
+  play(() => {
+    keeper = signed_in("keeper")
+    keeper.send(Server.people.invite("Pat O'Brien", "pat@example.com", :member))
+    expect keeper.send(Server.people.invite("Pat O’Brien", "patrick@example.com", :member)) fails e
+      and e.message.contains("Another member has that name")
+  })
+}
+
 test "a keeper from a new ADMIN_EMAIL doesn't share an earlier one's name" with scenarios {
   play(() => {
     start(["ADMIN_EMAIL=second@example.com"])
