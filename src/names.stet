@@ -1,13 +1,13 @@
 import unicode
 
-// Two names are the same if their keys are, whatever their capitals and spacing.
+// Two names are the same if their keys are, which have only their letters, digits and accents.
 pub fn key_of(name: Str) -> Text {
-  var visible = ""
+  var kept = ""
   for char in name.chars {
-    if not is_unseen(char) { visible.push_char(char) }
+    if not is_unseen(char) and not unicode.is_punctuation_or_symbol(char) { kept.push_char(char) }
   }
 
-  unicode.name_key(visible)
+  unicode.name_key(unicode.nfkc(kept))
 }
 
 // Pasted text often has a tab, a no-break space or a soft hyphen, which a reader can't make out.
