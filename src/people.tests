@@ -90,6 +90,17 @@ test "a phone's curly apostrophe doesn't make a new name" with scenarios {
   })
 }
 
+test "an address can be invited again, but not as someone else" with scenarios {
+  play(() => {
+    keeper = signed_in("keeper")
+    keeper.send(Server.people.invite("pat", "home@example.com", :member))
+    expect keeper.send(Server.people.invite("Sam", "home@example.com", :member)) fails e
+      and e.message == "That address has already been invited, as pat."
+    keeper.send(Server.people.invite("Pat", "home@example.com", :member))
+    expect keeper.send(Server.account.others()).map(it => Text(it.name)) == ["Pat"]
+  })
+}
+
 test "a keeper from a new ADMIN_EMAIL doesn't share an earlier one's name" with scenarios {
   play(() => {
     start(["ADMIN_EMAIL=second@example.com"])
