@@ -1,4 +1,4 @@
-// The club's rules about broods, stock and species, which state.stet applies to every change.
+// The club's rules about broods, stock and names, which state.stet applies to every change.
 // They're written apart from the mutations' checks, so that a slip in one is caught by the other.
 import time
 import server/saved_state { Tx }
@@ -7,7 +7,7 @@ import ./brood { Brood }
 import ./calendar
 import ./names
 import ./roles
-import ./state { State, Tank }
+import ./state { Profile, State, Tank }
 
 // ## What's true of every brood
 
@@ -80,7 +80,13 @@ pub fn is_stock_kept_unless_removed(was: Tank?, now: Tank?) -> Bool {
   earlier.all(entry => entry == lost or later.has(entry)) and later.all(entry => earlier.has(entry))
 }
 
-// ## How the species list may change
+// ## How names may change
+
+pub fn keeps_its_name(was: Profile?, now: Profile?) -> Bool {
+  earlier = was else return true
+  later = now else return true
+  names.key_of(earlier.name) == names.key_of(later.name)
+}
 
 pub fn is_each_listed_once(before: State, after: State) -> Bool {
   was = before.catalog

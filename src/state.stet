@@ -176,6 +176,13 @@ pub State is saved_state.Stored {
       tx.keeps_rule("only the keeper changes someone else's profile", only_own_profile or is_keeper)
     proved require kept_profiles
 
+    same_people = profiles.all_changes(before.profiles, (id, was, now) => {
+      id == tx.user_id or rules.keeps_its_name(was, now)
+    })
+
+    kept_people = tx.keeps_rule("nobody renames another member", same_people)
+    proved require kept_people
+
     own_names = profiles.all_new_values(
       before.profiles,
       profile => names.key_of(profile.name),

@@ -47,8 +47,16 @@ fn broken_by_saving(user_id: Str, id: Str, saved: Brood) -> Text {
 }
 
 test "only the keeper changes someone else's profile" {
-  expect broken_by(each("ann", "keeper"), db => db.profiles.put("ann", Profile { name: "A" })) == ""
-  expect broken_by("bo", db => db.profiles.put("ann", Profile { name: "A" })).contains("profile")
+  leaver = Profile { name: "ann", has_left: true }
+  expect broken_by("keeper", db => db.profiles.put("ann", leaver)) == ""
+  changed = each(leaver, Profile { name: "A" })
+  expect broken_by("bo", db => db.profiles.put("ann", changed)).contains("profile")
+}
+
+test "nobody renames another member" {
+  renamed = Profile { name: "A" }
+  expect broken_by("ann", db => db.profiles.put("ann", renamed)) == ""
+  expect broken_by("keeper", db => db.profiles.put("ann", renamed)).contains("renames")
 }
 
 test "nobody takes a name that another member has" {
@@ -57,15 +65,16 @@ test "nobody takes a name that another member has" {
   named.profiles.put("bo", Profile { name: "Bo" })
   namesake = Profile { name: "ANN  lee" }
   expect broken_by("ann", named, db => db.profiles.put("ann", namesake)) == ""
-  id = each("bo", "new")
-  expect broken_by("keeper", named, db => db.profiles.put(id, namesake)).contains("takes a name")
+  (user_id, id) = each(("bo", "bo"), ("keeper", "new"))
+  expect broken_by(user_id, named, db => db.profiles.put(id, namesake)).contains("takes a name")
 }
 
 test "namesakes whom an earlier release saved can still be disabled or renamed" {
   var named = State {}
   for id in ["keeper", "second"] { named.profiles.put(id, Profile { name: "Awards Keeper" }) }
-  changed = each(Profile { name: "Awards Keeper", has_left: true }, Profile { name: "Kim" })
-  expect broken_by("keeper", named, db => db.profiles.put("second", changed)) == ""
+  (disabled, renamed) = (Profile { name: "Awards Keeper", has_left: true }, Profile { name: "Kim" })
+  expect broken_by("keeper", named, db => db.profiles.put("second", disabled)) == ""
+  expect broken_by("second", named, db => db.profiles.put("second", renamed)) == ""
 }
 
 test "only the keeper changes the species list" {
@@ -225,7 +234,7 @@ test "starting or ending practice leaves real profiles and the species list alon
   var after = State { ..copy before, is_practice: not before.is_practice }
   match each(0..3) {
     0 => after.profiles.remove("ann")
-    1 => after.profiles.put("ann", Profile { name: "Anna" })
+    1 => after.profiles.put("ann", Profile { name: "ann", has_left: true })
     else => after.catalog.put("guppy", Species { ..Standard.guppy.species(), grade: :expert })
   }
 
