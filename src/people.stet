@@ -11,6 +11,7 @@ import server/password_reset
 import ./account
 import ./account { UserName }
 import ./account_mail
+import ./names
 import ./references
 import ./roles
 import ./roles { Role }
@@ -73,6 +74,16 @@ Invitation is backend.Change {
   fn save(self, staff: Staff, edit db: State, edit tx: Tx) {
     member = password_reset.invite(edit tx, @email, members.as_staff(staff), database)
     members.set_role(edit tx, member.id, @role.rank(), members.as_staff(staff), database)
+
+    // An invitee may already have bonuses, which mustn't pass to someone who shares their address.
+    if db.profiles.get(member.id) is some(invitee)
+        and names.key_of(invitee.name) != names.key_of(@name) {
+      fail calls.invalid(
+        "That address has already been invited, as {invitee.name}.",
+        field: "email",
+      )
+    }
+
     account.check_name_is_free(db, member.id, @name)
     db.profiles.put(member.id, Profile { name: @name, has_left: member.disabled })
   }
