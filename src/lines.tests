@@ -162,6 +162,22 @@ test "a member says that they've stopped, and takes back a mistaken entry" with 
   })
 }
 
+test "deleting a mistaken brood brings back the warning that it hid" with test_tabs {
+  play(() => {
+    (ann, bo) = (actor("ann"), actor("bo"))
+    ann.enter_stock("ram", "2025-01-10")
+    bo.enter_stock("ram", "2026-01-10", from: ann)
+    ann.client.send(Server.tanks.set_stopped("ram", true))
+
+    tab = ann.client.open_tab("/broods/{ann.log("ram")}")
+    tab.click("Delete")
+    expect tab.is_visible("It will be as if you had never logged it.")
+    tab.click("Delete it")
+    tab.visit("/species/ram")
+    expect tab.has_text(css(".alert"), "Only bo still keeps this species.")
+  })
+}
+
 // ## Restocking
 
 // Each tank on the map, written after those that it hangs from.
