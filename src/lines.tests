@@ -428,7 +428,9 @@ type Event =
 
 // What members have said about guppies. An entry has no `brood_id`.
 data Told { report: Report, brood_id: Text = "" }
-type History { told: List<Told> = [], stopped: Set<Person> = Set(), leaver: Person? }
+
+// `stopped` has those who said that they'd stopped, with what they've reported since.
+type History { told: List<Told> = [], stopped: Map<Person, List<Told>> = Map(), leaver: Person? }
 
 test "the journey, the keepers and the warnings follow any history" (
   events: [Event; 10],
@@ -477,7 +479,7 @@ fn History.act_out(edit self, actors: [Actor], event: Event) {
     :take_back(pick) => if not @told.is_empty() { @take_back(actors, pick % @told.size) }
     :stop(person) => {
       actors[Int(person)].client.send(Server.tanks.set_stopped("guppy", true))
-      _ = @stopped.add(person)
+      @stopped[person] = []
     }
     :resume(person) => {
       actors[Int(person)].client.send(Server.tanks.set_stopped("guppy", false))
@@ -492,13 +494,14 @@ fn History.act_out(edit self, actors: [Actor], event: Event) {
 
 fn History.add(edit self, told: Told) {
   :entry(step) | :brood(step) = told.report
-  _ = @stopped.swap_remove(step.to)
+  if edit @stopped.get(step.to) is some(since) { since.push(told) }
   if not @told.has(told) { @told.push(told) }
 }
 
 fn History.take_back(edit self, actors: [Actor], at: Int) {
   Told { report, brood_id } = @told.remove(at)
   :entry(step) | :brood(step) = report
+  for _, edit since in @stopped { since.retain(it => it != Told { report, brood_id }) }
   owner = actors[Int(step.to)]
   if report is :brood(_) {
     owner.client.send(Server.nursery.delete(owner.sees(brood_id)))
@@ -521,7 +524,7 @@ fn History.caption(self, person: Person) -> Text {
     return "hasn't said"
   }
 
-  if @stopped.has(person) { "no longer keeps it" } else { "keeps it" }
+  if @stopped.get(person) is some([]) { "no longer keeps it" } else { "keeps it" }
 }
 
 fn History.keepers(self) -> List<Text> {

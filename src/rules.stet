@@ -97,11 +97,13 @@ pub fn is_each_listed_once(before: State, after: State) -> Bool {
     key => now.count_by(it => it.name, key) <= max(1, was.count_by(it => it.name, key)),
   )
 
-  own_names and now.all_new_values(
-    was,
-    listed => names.key_of(listed.latin_name),
-    key => now.count_by(it => it.latin_name, key) <= max(1, was.count_by(it => it.latin_name, key)),
-  )
+  own_names
+    and now.all_new_values(
+      was,
+      listed => names.key_of(listed.latin_name),
+      key => now.count_by(it => it.latin_name, key)
+        <= max(1, was.count_by(it => it.latin_name, key)),
+    )
 }
 
 // ## What a practice season may load

@@ -1,9 +1,15 @@
+import calls { Edit, Seen }
 import tasks
 import test_tabs { css }
+import server/saved_state
 import server/scenarios
+import ./brood_cards { Facts }
 import ./cast { actor }
-import ./lines
+import ./lines { Keeping }
 import ./main { play }
+import ./nursery
+import ./standard_species
+import ./state { Profile }
 
 with scenarios
 
@@ -47,4 +53,83 @@ test "entries that are sent at the same moment are each kept once" {
       expect saved.map(entry => "{entry.day}").sorted() == ["2025-01-10", "2026-01-10"]
     })
   })
+}
+
+// ## Taking things back
+
+type Kind = guppy | ram
+type Day = Int where 0 <= it <= 2
+
+// A number picks one of the lines in the diary.
+type Deed =
+  | log(Kind)
+  | enter(Kind, Day)
+  | say(Kind, has_stopped: Bool)
+  | take_back(u8)
+  | correct(u8)
+
+type Said = bred(id: Text) | got(Arrival) | stopped | still_keeps
+
+// What Ann has told the board. Whatever she takes back is rubbed out, as if she'd never said it.
+type Diary { db: State = State {}, said: List<(Kind, Said)> = [] }
+
+test "keeping goes by a member's last word that they haven't taken back" (deeds: [Deed; 30]) {
+  var diary = Diary {}
+  standard_species.add_all(edit diary.db)
+  diary.db.profiles.put("ann", Profile { name: "Ann" })
+  for number, deed in deeds {
+    var tx = saved_state.fake_tx("ann", Moment.epoch() + 240h + 1s * number)
+    diary.act_out(edit tx, deed)
+    for kind in Kind.all {
+      expect lines.one(backend.fake_user("ann"), diary.db, kind.name).my_keeping
+        == diary.keeping(kind)
+    }
+  }
+}
+
+fn Diary.keeping(self, kind: Kind) -> Keeping {
+  said = @said.filter(line => line.0 == kind).map(line => line.1)
+  if not said.any(it => it is :bred(_) | :got(_)) { return :unknown }
+  if said.last() == :stopped { :stopped } else { :keeps }
+}
+
+fn Diary.act_out(edit self, edit tx: Tx, deed: Deed) {
+  match deed {
+    :log(kind) => @said.push((kind, :bred(nursery.log(edit @db, edit tx, kind.spawning()))))
+    :enter(kind, day) => {
+      arrival = Arrival { supplier_id: none, day: Date.from_day_number(day) }
+      add_arrival(edit @db, edit tx, kind.name, none, arrival.day)
+      @said.push((kind, :got(arrival)))
+    }
+    :say(kind, has_stopped) => {
+      set_stopped(edit @db, edit tx, kind.name, has_stopped)
+      @said.push((kind, if has_stopped { :stopped } else { :still_keeps }))
+    }
+    :take_back(pick) => if not @said.is_empty() { @take_back(edit tx, pick % @said.size) }
+    :correct(pick) => if not @said.is_empty() { @correct(edit tx, pick % @said.size) }
+  }
+}
+
+fn Diary.take_back(edit self, edit tx: Tx, at: Int) {
+  (kind, said) = copy @said[at]
+  match said {
+    :bred(id) =>
+      nursery.delete(edit @db, edit tx, Seen.of(Facts(id, @db.broods.get(id) else never)))
+    :got(arrival) => remove_arrival(edit @db, edit tx, kind.name, arrival)
+    :stopped | :still_keeps => return
+  }
+
+  @said.retain(line => line != (kind, said))
+}
+
+fn Diary.correct(edit self, edit tx: Tx, at: Int) {
+  (kind, :bred(id)) = copy @said[at] else return
+  meant: Kind = if kind is :guppy { :ram } else { :guppy }
+  _ = nursery.correct(edit @db, edit tx, id, Edit.of(kind.spawning(), meant.spawning()))
+  _ = @said.remove(at)
+  @said.push((meant, :bred(id)))
+}
+
+fn Kind.spawning(self) -> nursery.Entry {
+  nursery.Entry { species_id: @name, supplier_id: none, hatched_on: Date.from_day_number(0) }
 }
