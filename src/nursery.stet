@@ -34,7 +34,7 @@ export mutation log(edit db: State, edit tx: Tx, entry: Entry) -> Text {
   spawning = checked(db, caller, entry, caller.today)
   id = tx.new_id()
   db.broods.insert(id, Brood { breeder_id: caller.id, spawning, logged_on: caller.today })
-  tanks.resume(edit db, caller.id, spawning.species_id)
+  tanks.add_brood(edit db, caller.id, spawning.species_id, id)
   id
 }
 
@@ -46,7 +46,8 @@ export mutation correct(edit db: State, edit tx: Tx, id: Text, change: Edit<Entr
   // The fry may have been too young when they were counted.
   if spawning.hatched_on != saved.spawning.hatched_on { saved.stage = :growing }
   if spawning.species_id != saved.spawning.species_id {
-    tanks.resume(edit db, caller.id, spawning.species_id)
+    tanks.take_back_brood(edit db, caller.id, saved.spawning.species_id, id)
+    tanks.add_brood(edit db, caller.id, spawning.species_id, id)
   }
 
   db.broods.put(id, Brood { ..saved, spawning })
@@ -69,12 +70,22 @@ export mutation mark_lost(edit db: State, edit tx: Tx, seen: Seen<Facts>) {
 }
 
 export mutation delete(edit db: State, edit tx: Tx, seen: Seen<Facts>) {
-  claim identical(db, State { ..old db, broods: db.broods })
+  claim identical(db, State { ..old db, broods: db.broods, tanks: db.tanks })
   claim db.broods.differs_only_at(old db.broods, seen.value.id)
   claim if succeeds { db.broods.row(seen.value.id) is none }
 
-  _ = brood_cards.as_seen(db, Caller.making(db, tx), seen, :delete)
+  // All that can change in the tanks is whether its breeder keeps its species.
+  claim if (old db).broods.row(seen.value.id) is some(was) and succeeds {
+    key = (was.spawning.species_id, was.breeder_id)
+    db.tanks.differs_only_at(old db.tanks, key)
+      and db.tanks.row(key)?.arrivals == (old db).tanks.row(key)?.arrivals
+  } else {
+    identical(db.tanks, old db.tanks)
+  }
+
+  saved = brood_cards.as_seen(db, Caller.making(db, tx), seen, :delete)
   db.broods.remove(seen.value.id)
+  tanks.take_back_brood(edit db, saved.breeder_id, saved.spawning.species_id, seen.value.id)
 }
 
 fn checked(db: State, caller: Caller, entry: Entry, logged_on: Date) -> Spawning {

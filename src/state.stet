@@ -20,8 +20,28 @@ pub data Profile { name: UserName, has_left: Bool = false }
 
 pub data Arrival { supplier_id: Text?, day: Date }
 
-// What a member has said about keeping one species.
-pub data Tank { arrivals: List<Arrival> = [], has_stopped: Bool = false }
+// Something that shows that a member has a species.
+pub type Report = entry(Arrival) | brood(id: Text)
+
+// What a member has said about keeping one species. If they said that they'd stopped, `resumed_by`
+// has what has overruled that since, so that taking it all back can stop them again.
+pub data Tank {
+  arrivals: List<Arrival> = [],
+  has_stopped: Bool = false,
+  resumed_by: List<Report> = [],
+}
+
+pub fn Tank.resume(edit self, report: Report) {
+  had_stopped = @has_stopped or not @resumed_by.is_empty()
+  if had_stopped and not @resumed_by.has(report) { @resumed_by.push(report) }
+  @has_stopped = false
+}
+
+pub fn Tank.take_back(edit self, mistake: Report) {
+  if not @resumed_by.has(mistake) { return }
+  @resumed_by.retain(report => report != mistake)
+  @has_stopped = @resumed_by.is_empty()
+}
 
 // Every member may see all of these rows. Email addresses are kept with the accounts, and not here.
 pub type State {

@@ -35,7 +35,7 @@ export mutation add_arrival(
 
   arrival = Arrival { supplier_id, day }
   if not tank.arrivals.has(arrival) { tank.arrivals.push(arrival) }
-  tank.has_stopped = false
+  tank.resume(:entry(arrival))
   db.tanks.put((species_id, caller.id), tank)
 }
 
@@ -51,18 +51,23 @@ export mutation remove_arrival(edit db: State, edit tx: Tx, species_id: Text, mi
   caller = Caller.making(db, tx)
   var tank = own_tank(db, caller.id, species_id)
   tank.arrivals.retain(arrival => arrival != mistake)
+  tank.take_back(:entry(mistake))
   db.tanks.put((species_id, caller.id), tank)
 }
 
 export mutation set_stopped(edit db: State, edit tx: Tx, species_id: Text, has_stopped: Bool) {
   caller = Caller.making(db, tx)
   tank = own_tank(db, caller.id, species_id)
-  db.tanks.put((species_id, caller.id), Tank { ..tank, has_stopped })
+  db.tanks.put((species_id, caller.id), Tank { ..tank, has_stopped, resumed_by: [] })
 }
 
 // A new brood shows that its breeder has the species, even if they had once stopped keeping it.
-pub fn resume(edit db: State, member_id: Text, species_id: Text) {
-  _ = db.tanks.update((species_id, member_id), tank => { tank.has_stopped = false })
+pub fn add_brood(edit db: State, member_id: Text, species_id: Text, id: Text) {
+  _ = db.tanks.update((species_id, member_id), tank => tank.resume(:brood(id)))
+}
+
+pub fn take_back_brood(edit db: State, member_id: Text, species_id: Text, id: Text) {
+  _ = db.tanks.update((species_id, member_id), tank => tank.take_back(:brood(id)))
 }
 
 fn own_tank(db: State, member_id: Text, species_id: Text) -> Tank {
