@@ -56,6 +56,19 @@ test "a brood needs a listed species, and a supplier who is another member" {
   })
 }
 
+test "a big fish room's year of broods can be logged in a day, but a flood can't" {
+  set_time_limit(5m)
+  play(() => {
+    (ann, bo) = (actor("ann"), actor("bo"))
+    for days_old in 0..200 { _ = ann.log("guppy", days_old: days_old) }
+    expect ann.log("platy") fails e and e.message.contains("200 broods today")
+
+    _ = bo.log("platy")
+    wait(15h)
+    _ = ann.log("platy")
+  })
+}
+
 test "a spawning is logged once, whatever the network does" with test_tabs {
   play(() => {
     ann = actor("ann")

@@ -43,6 +43,27 @@ test "removing an entry spares those that share its source or its day" with test
   })
 }
 
+test "forty years of monthly stock fit in a tank, but a flood doesn't" {
+  set_time_limit(5m)
+  play(() => {
+    (ann, bo) = (actor("ann"), actor("bo"))
+    first = cast.date("1985-01-01")
+    for month in 0..500 {
+      ann.enter_stock("guppy", "{first.plus_months(month) else never}")
+    }
+
+    expect ann.enter_stock("guppy", "2027-01-01") fails e and e.message.contains("500 entries")
+
+    // Only another entry in that one tank is refused.
+    ann.enter_stock("guppy", "{first}")
+    ann.enter_stock("platy", "2027-01-01")
+    bo.enter_stock("guppy", "2027-01-01", from: ann)
+    ann.client.send(Server.tanks.remove_arrival("guppy", Arrival { supplier_id: none, day: first }))
+    ann.enter_stock("guppy", "2027-01-01")
+    expect bo.client.send(Server.lines.one("guppy")).tanks.size == 501
+  })
+}
+
 test "entries that are sent at the same moment are each kept once" {
   play(() => {
     ann = actor("ann")
