@@ -5,7 +5,9 @@ import server/members
 import server/saved_state
 import server/store
 import ./brood { Brood }
+import ./calendar
 import ./names
+import ./quotas
 import ./references
 import ./roles { Role }
 import ./rules
@@ -84,15 +86,18 @@ pub data BroodIndexes {
   breeder: store.Index<Text>,
   species: store.Index<Text>,
   score: store.Index<(Text, Text)>,
+  logged: store.Index<(Text, Date)>,  // by breeder and day
 }
 
 pub BroodIndexes is store.Indexes<Text, Brood> {
   fn add_keys(edit self, _id: Text, saved: Brood) {
     // "A member scores a species once" goes by this index, so it mustn't miss a brood.
     claim if saved.scores_for() is some(scored) { @score.has(scored) }
+    claim @logged.has((saved.breeder_id, saved.logged_on))
 
     @breeder.add(saved.breeder_id)
     @species.add(saved.spawning.species_id)
+    @logged.add((saved.breeder_id, saved.logged_on))
     if saved.scores_for() is some(score) { @score.add(score) }
   }
 }
@@ -263,6 +268,19 @@ pub State is saved_state.Stored {
       tanks.all_changes(before.tanks, (_, was, now) => rules.is_stock_kept_unless_removed(was, now))
     kept_by_removal = tx.keeps_rule("an entry of stock stays until it alone is removed", by_removal)
     proved require kept_by_removal
+
+    few_entries = tanks.all_changes(before.tanks, (_, was, now) => {
+      (now?.arrivals.size else 0) <= max(quotas.entries_in_a_tank, was?.arrivals.size else 0)
+    })
+
+    few_broods = broods.all_new_values(
+      before.broods,
+      saved => (saved.breeder_id, saved.logged_on),
+      key => key.1 == calendar.today(tx.now)
+        and broods.count_by(it => it.logged, key) <= quotas.broods_a_day,
+    )
+    kept_quotas = tx.keeps_rule("no member floods the board", few_entries and few_broods)
+    proved require kept_quotas
 
     by_breeder = broods.all_changes(
       before.broods,

@@ -12,7 +12,7 @@ const by_keeper = Strike { keeper_id: "keeper", day: march_1, reason: "They're h
 fn anns(species_id: Str, stage: Stage, days_old: Int = 60) -> Brood {
   hatched_on = march_1.plus_days(-days_old) else never
   spawning = Spawning { species_id, supplier_id: "bo", hatched_on }
-  Brood { breeder_id: "ann", spawning, logged_on: hatched_on, stage }
+  Brood { breeder_id: "ann", spawning, logged_on: march_1, stage }
 }
 
 fn blank_board() -> State {
@@ -148,6 +148,28 @@ test "an entry of stock stays until it alone is removed" {
 
 fn broken_by_listing(before: State, arrivals: [Arrival]) -> Text {
   broken_by("ann", before, db => db.tanks.put(("guppy", "ann"), Tank { arrivals }))
+}
+
+test "a full tank can't grow, but one that's already overfull can shrink" {
+  arrivals =
+    List.filled_by(502, day => Arrival { supplier_id: none, day: Date.from_day_number(day) })
+  var overfull = board()
+  overfull.tanks.put(("guppy", "ann"), Tank { arrivals })
+  expect broken_by_listing(board(), arrivals[..500]) == ""
+  expect broken_by_listing(board(), arrivals[..501]).contains("floods")
+  expect broken_by_listing(overfull, arrivals[..501]) == ""
+}
+
+test "a day's broods are limited, and can't be put down to another day" {
+  growing = anns("guppy", :growing)
+  count = each(200, 201)
+  broken = broken_by("ann", blank_board(), db => {
+    for number in 0..count { db.broods.put("{number}", growing) }
+  })
+
+  expect broken == if count == 200 { "" } else { "no member floods the board" }
+  misdated = Brood { ..growing, logged_on: march_1.with_day(2) }
+  expect broken_by_saving("ann", "new", misdated).contains("floods")
 }
 
 test "only its breeder logs, changes or deletes an unconfirmed brood" {
