@@ -5,6 +5,7 @@ import server/backend { Now, Tx, User }
 import ./access { Caller }
 import ./brood { Brood, FryCount, Note, Spawning }
 import ./brood_cards { Facts }
+import ./quotas
 import ./state { State }
 import ./tanks
 
@@ -32,6 +33,10 @@ export query scored_species(user: User, db: State) -> List<Text> {
 export mutation log(edit db: State, edit tx: Tx, entry: Entry) -> Text {
   caller = Caller.making(db, tx)
   spawning = checked(db, caller, entry, caller.today)
+  if db.broods.count_by(it => it.logged, (caller.id, caller.today)) >= quotas.broods_a_day {
+    fail calls.invalid("You've logged {quotas.broods_a_day} broods today. Log the rest tomorrow.")
+  }
+
   id = tx.new_id()
   db.broods.insert(id, Brood { breeder_id: caller.id, spawning, logged_on: caller.today })
   tanks.add_brood(edit db, caller.id, spawning.species_id, id)

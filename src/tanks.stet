@@ -3,6 +3,7 @@ import calls
 import time { Date }
 import server/backend { Tx }
 import ./access { Caller }
+import ./quotas
 import ./state { Arrival, State, Tank }
 
 spec fn has_entry(db: State, species_id: Text, member_id: Text, entry: Arrival) -> Bool {
@@ -34,7 +35,16 @@ export mutation add_arrival(
   }
 
   arrival = Arrival { supplier_id, day }
-  if not tank.arrivals.has(arrival) { tank.arrivals.push(arrival) }
+  if not tank.arrivals.has(arrival) {
+    if tank.arrivals.size >= quotas.entries_in_a_tank {
+      fail calls.invalid(
+        "You can have {quotas.entries_in_a_tank} entries of a species. Remove an old one first."
+      )
+    }
+
+    tank.arrivals.push(arrival)
+  }
+
   tank.resume(:entry(arrival))
   db.tanks.put((species_id, caller.id), tank)
 }
