@@ -54,19 +54,22 @@ pub fn brood_to_read(db: State, id: Str) -> Brood {
 // Returns why the caller may not do `action` to this brood, or none if they may. Each brood's card
 // asks this too, so the page offers only what the server would allow.
 pub fn refusal(db: State, caller: Caller, saved: Brood, action: BroodAction) -> Str? {
-  match action {
-    :correct | :count | :mark_lost | :delete => breeder_refusal(caller, saved, action)
-    :strike => strike_refusal(caller, saved)
-    :vouch =>
-      vouch_refusal(caller, saved, db.has_scored(saved.breeder_id, saved.spawning.species_id))
-  }
-}
-
-const too_young = "These fry are too young. They have to reach {club.qualifying_days} days."
-const was_lost = "This brood has been marked as lost."
-
-fn breeder_refusal(caller: Caller, saved: Brood, action: BroodAction) -> Str? {
   spec is_theirs = saved.breeder_id == caller.id
+
+  // The club's rules would all hold if everything were refused, so these say when it's allowed.
+  claim if action is :vouch {
+    (result is none)
+      == (saved.stage is :counted(_)
+        and not is_theirs
+        and saved.spawning.supplier_id != caller.id
+        and time.days_between(saved.spawning.hatched_on, caller.today) >= 60
+        and not repeats_a_score(db, saved))
+  }
+
+  claim if action is :strike {
+    (result is none) == (caller.is_keeper and saved.stage is :confirmed(_))
+  }
+
   claim if action is :delete {
     (result is none) == (is_theirs and saved.stage is :growing | :counted(_) | :lost)
   }
@@ -75,6 +78,28 @@ fn breeder_refusal(caller: Caller, saved: Brood, action: BroodAction) -> Str? {
     (result is none) == (is_theirs and saved.stage is :growing | :counted(_))
   }
 
+  match action {
+    :correct | :count | :mark_lost | :delete => breeder_refusal(caller, saved, action)
+    :strike => strike_refusal(caller, saved)
+    :vouch =>
+      vouch_refusal(caller, saved, db.has_scored(saved.breeder_id, saved.spawning.species_id))
+  }
+}
+
+// This goes by the rows, so that it would notice a slip in the index of scores.
+spec fn repeats_a_score(db: State, saved: Brood) -> Bool {
+  any id: Text {
+    db.broods.row(id) is some(other)
+      and other.stage is :confirmed(_)
+      and other.breeder_id == saved.breeder_id
+      and other.spawning.species_id == saved.spawning.species_id
+  }
+}
+
+const too_young = "These fry are too young. They have to reach {club.qualifying_days} days."
+const was_lost = "This brood has been marked as lost."
+
+fn breeder_refusal(caller: Caller, saved: Brood, action: BroodAction) -> Str? {
   if saved.breeder_id != caller.id { return "Only its breeder can change a brood." }
   if saved.award() is not none {
     return "A brood can't be changed once someone has vouched for it."
@@ -87,14 +112,6 @@ fn breeder_refusal(caller: Caller, saved: Brood, action: BroodAction) -> Str? {
 }
 
 fn vouch_refusal(caller: Caller, saved: Brood, is_repeat: Bool) -> Str? {
-  // The club's rules would all hold if every vouch were refused, so this says when one is allowed.
-  claim (result is none)
-    == (saved.stage is :counted(_)
-      and caller.id != saved.breeder_id
-      and saved.spawning.supplier_id != caller.id
-      and time.days_between(saved.spawning.hatched_on, caller.today) >= club.qualifying_days
-      and not is_repeat)
-
   if saved.breeder_id == caller.id { return "You can't vouch for your own brood." }
   if saved.spawning.supplier_id == caller.id {
     return "You supplied the parents and would earn a bonus, so someone else has to vouch."
@@ -112,8 +129,6 @@ fn vouch_refusal(caller: Caller, saved: Brood, is_repeat: Bool) -> Str? {
 }
 
 fn strike_refusal(caller: Caller, saved: Brood) -> Str? {
-  claim (result is none) == (caller.is_keeper and saved.stage is :confirmed(_))
-
   if not caller.is_keeper { return "Only the keeper can strike out a brood." }
   match saved.stage {
     :confirmed(_) => none

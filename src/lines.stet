@@ -75,6 +75,13 @@ export query one(user: User, db: State, species_id: Text) -> Line {
 export query holdings(user: User, db: State) -> List<Holding> {
   claim succeeds and every it in result { lists_its_keepers(it.kept_by, db, it.listed.id) }
 
+  // A species that was left out would never get a warning.
+  claim succeeds and every id: Text {
+    if db.catalog.has(id) {
+      any it in result { it.listed.id == id }
+    }
+  }
+
   catalog.list(user, db).map(listed => {
     moves = moves_of(db, listed.id)
     Holding { listed, kept_by: kept_by(db, listed.id, moves), was_ever_kept: not moves.is_empty() }

@@ -68,7 +68,10 @@ export mutation count(edit db: State, edit tx: Tx, seen: Seen<Facts>, fry: FryCo
 export mutation mark_lost(edit db: State, edit tx: Tx, seen: Seen<Facts>) {
   claim identical(db, State { ..old db, broods: db.broods })
   claim db.broods.differs_only_at(old db.broods, seen.value.id)
-  claim if succeeds { db.broods.row(seen.value.id)?.stage == :lost }
+  claim if succeeds {
+    (old db).broods.row(seen.value.id) is some(was)
+      and db.broods.row(seen.value.id) == Brood { ..was, stage: :lost }
+  }
 
   saved = brood_cards.as_seen(db, Caller.making(db, tx), seen, :mark_lost)
   db.broods.put(seen.value.id, Brood { ..saved, stage: :lost })

@@ -3,6 +3,7 @@ import calls
 import time { Date }
 import server/backend { Tx }
 import ./access { Caller }
+import ./calendar
 import ./quotas
 import ./state { Arrival, State, Tank }
 
@@ -26,6 +27,16 @@ export mutation add_arrival(
       == (has_entry(old db, species_id, tx.user_id, entry)
         or (succeeds and entry == Arrival { supplier_id, day }))
   }
+
+  // That would hold if every entry were refused, so this says when one is taken.
+  claim succeeds
+    == ((old db).catalog.has(species_id)
+      and (if supplier_id is some(id) { id != tx.user_id and (old db).profiles.has(id) })
+      and day <= calendar.today(tx.now)
+      and (if (old db).tanks.row((species_id, tx.user_id)) is some(was) {
+        was.arrivals.size < quotas.entries_in_a_tank
+          or was.arrivals.has(Arrival { supplier_id, day })
+      }))
 
   caller = Caller.making(db, tx)
   var tank = own_tank(db, caller.id, species_id)
