@@ -49,9 +49,12 @@ pub data Person {
 pub Person is fields.Fields
 
 export query list(staff: Staff) -> List<Person> {
-  database.members().list().items.map(member => Person {
+  // An invitation that's withdrawn between these two reads has no profile, and is left out.
+  accounts = database.members().list().items
+  db = database.state()
+  accounts.filter_map(member => Person {
     id: member.id,
-    name: account.name_of(database.state(), member.id),
+    name: (try db.profiles.get(member.id)).name,
     email: member.name,
     role: roles.with_rank(member.role),
     is_invited: member.invited,
