@@ -1,12 +1,19 @@
+import calls { Edit, Seen }
 import server/access_test { Customer }
 import server/request_search
 import server/scenarios { anonymous }
 import server/two_worlds
 import ./account { joined, signed_in }
+import ./awards
+import ./brood_cards
 import ./cast { Actor, actor }
+import ./catalog
+import ./lines
 import ./main { play }
+import ./nursery
 import ./people { invited }
 import ./practice
+import ./standings
 
 // This finds each export by itself, and fails if a member can see or change what's another's, or
 // use what's only for the keeper. The board is meant to be shared, so its parts are listed here.
@@ -89,4 +96,50 @@ fn use_the_board(member: Actor, keeper: Actor) {
 
   // This only works once, so it comes last, and the test has the others try it first.
   keeper.strike(struck)
+}
+
+// ## The changes that the search can't make
+
+type Chore = raise | vouch | strike | lose | delete | regrade | invite | withdraw | start | end
+
+// Each number picks the brood, the member or the grade.
+test "any run of chores is saved or refused, and leaves the board readable" (
+  chores: [(Chore, u8); 40],
+) with scenarios {
+  set_time_limit(5m)
+  play(() => {
+    (ann, kim) = (actor("ann"), actor("kim", :keeper))
+    for (chore, pick) in chores {
+      do_chore(ann, kim, chore, pick) catch e { expect e.status is some(400..=409) }
+    }
+
+    _ = kim.client.send(Server.people.list())
+    _ = ann.client.send(Server.brood_cards.all())
+    _ = ann.client.send(Server.standings.board(none))
+    _ = ann.client.send(Server.lines.one("guppy"))
+    _ = ann.client.send(Server.lines.holdings())
+  })
+}
+
+fn do_chore(ann: Actor, kim: Actor, chore: Chore, pick: u8) {
+  others = ann.client.send(Server.account.others())
+  other = Actor { ..ann, id: others[pick % others.size].id }
+  cards = ann.client.send(Server.brood_cards.mine())
+  seen = cards.get(pick % max(1, cards.size)).map(card => Seen.of(card.facts))
+  match chore {
+    :raise => _ = ann.raise("guppy", from: other)
+    :vouch => kim.client.send(Server.awards.vouch(seen else return))
+    :strike => kim.client.send(Server.awards.strike(seen else return, "Hybrids"))
+    :lose => ann.client.send(Server.nursery.mark_lost(seen else return))
+    :delete => ann.client.send(Server.nursery.delete(seen else return))
+    :regrade => {
+      was = kim.client.send(Server.lines.one("guppy")).listed.species
+      now = Species { ..was, grade: club.Grade.all[pick % club.Grade.all.size] }
+      _ = kim.client.send(Server.catalog.update("guppy", Edit.of(was, now)))
+    }
+    :invite => kim.client.send(Server.people.invite("Guest {pick}", "{pick}@example.com", :member))
+    :withdraw => kim.client.send(Server.people.withdraw(other.id))
+    :start => kim.client.send(Server.practice.start())
+    :end => kim.client.send(Server.practice.end())
+  }
 }
