@@ -323,7 +323,9 @@ fn line_after(reports: [Report]) -> List<Stop> {
   for number, report in reports {
     :entry(step) | :brood(step) = report
     (supplier_id, day) = (step.from.map(it => Text(it.name)), Date.from_day_number(step.day))
-    var tx = saved_state.fake_tx(step.to.name, Moment.epoch() + 240h + 1s * number)
+
+    // At this pace, even a long history stays within each day's quota of broods.
+    var tx = saved_state.fake_tx(step.to.name, Moment.epoch() + 240h + 10m * number)
     if report is :entry(_) {
       tanks.add_arrival(edit db, edit tx, "guppy", supplier_id, day)
     } else {
