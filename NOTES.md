@@ -1,7 +1,14 @@
 # Notes
 
 ## Open questions
-None. The brief was silent on these four, and the owner has settled them:
+1. **Are keepers trusted not to cheat?** A keeper can invite a second address of their own, and vouch for their own broods from it. They can also edit a species into another, which relabels its confirmed broods, and then add the first again to be scored twice. The alternative is for a second keeper to approve invitations, and new names for a species that has scored.
+2. **Should a keeper be able to clear unconfirmed broods and stock?** Only their owner can, so whatever a disabled member left stays for good. Their counted broods stay on the Vouch list, and can still score.
+3. **Is a breeder's word enough for the hatch date?** A brood can be logged, counted and vouched for in one day, if it's dated 60 days back. The alternative is to count the 60 days from when it was logged.
+4. **Should a member's new name need a keeper's approval?** Someone can still look like another member on purpose, with a Cyrillic "о" or a right-to-left mark, and be picked as a supplier in their place.
+5. **What should happen to an invitation that went to the wrong address, once its invitee is named as a supplier?** It can only be disabled, and it keeps the name and the bonuses. The alternative is to let a keeper change its address.
+6. **Are 200 broods a day, and 500 entries of a species, enough for one member?** The brief has no limits. These are there to stop a flood.
+
+The brief was silent on these four too, and the owner has settled them:
 
 - **Can a species be scored again after a strike?** Yes, with another brood. A struck brood no longer counts as the one time.
 - **Is "once" for a year, or for good?** For good. The standings can be narrowed to a year, but a new year frees no species.
@@ -25,12 +32,13 @@ The rules:
 6. Only the keeper can strike out a confirmed brood. Nothing else about a confirmed brood ever changes.
 7. A strike removes that brood's points and its supplier's bonus, and nothing else.
 8. Only its breeder can log, correct, count or delete a brood, and only you can say what's in your tanks.
-9. Only the keeper changes the species list, and no species is on it twice.
-10. A practice season starts only on an empty board, so clearing it never takes a real brood away. Loading and clearing its made-up records are the only changes that rules 2, 6, 8 and 11 let through. Neither changes a real profile or the species list, and no made-up record has a real member as its breeder, supplier, voucher or tank's owner.
+9. Only the keeper changes the species list, and no change gives two species the same common name or the same Latin name. A pair that an earlier release saved stays, and can be scored separately, until the keeper edits one into another species.
+10. A practice season starts only on a board with no broods and no entries of stock, so clearing it takes away nothing from before it began. Loading and clearing its made-up records are the only changes that rules 2, 6, 8, 11 and 15 let through. Neither changes a real profile or the species list, and no made-up record has a real member as its breeder, supplier, voucher or tank's owner.
 11. Entering stock never removes or changes an earlier entry. Removing a mistaken entry removes that one alone.
 12. Every entry of stock appears exactly once on the map and in the journey, with its own source and day. A map never loops.
-13. Nobody takes a name that another member has, since suppliers are chosen by name. Namesakes whom an earlier release saved stay until one of them changes their name.
+13. Nobody takes a name that another member has, since suppliers are chosen by name, and nobody renames anyone else. Namesakes whom an earlier release saved stay until one of them changes their name.
 14. Each member and species that a brood or a tank names exists. A species is never taken off the list.
+15. A member can't log more than 200 broods in a day, or add to 500 entries of one species. Those that they've deleted don't count.
 
 ## Other rules that a user would notice
 - Fry are aged in whole days from when they hatched or were born, by the club's calendar, which is London's.
@@ -41,15 +49,18 @@ The rules:
 - A member may log several broods of a species. Once one scores, the rest stay on record as repeats.
 - A strike needs a reason, which every member can read, and it can't be undone.
 - Points belong to the year in which the brood was confirmed. Members with equal points share a place.
-- Logging a brood marks its breeder as keeping that species, until they say that they've stopped.
+- Logging a brood or entering stock marks a member as keeping that species, whatever its date, until they say that they've stopped. If they had stopped before, and take back all that they've added since, they count as stopped again.
+- Stock can be dated any day up to today.
+- "Latest broods" goes by the day of each vouch, and within a day by which was logged last.
 - Entering stock with the same source and day again adds no entry.
 - A step is a line in a species' journey and a tank on its map. Every entry of stock is one. So is a brood, even a lost or a struck one, unless its breeder had a step from that supplier by its hatch date, or had any step by then and names no supplier.
 - If members name each other as their source, so that README.md's rule for passed-on fish would make a loop, the loop's earliest step hangs from an undated tank of its supplier's.
 - Being named as a supplier puts someone on the line, but doesn't count them as keeping it.
 - Keeping goes by member and species, so all of a member's tanks on a map say the same, even one whose stock was lost.
 - Someone whose account is disabled keeps their points and their place in each line, but no longer counts as keeping anything.
-- Members' names, and species' Latin names, are compared without their capitals, spaces of any kind or invisible characters.
+- Names of members and of species are compared by their letters, digits and accents alone, whatever their capitals.
 - A keeper from ADMIN_EMAIL, or a made-up member, gets a number if their name is taken, as in "Awards Keeper 2".
 - An invitation can't be withdrawn while someone names its invitee as a supplier.
+- An address can be invited again until its invitation is accepted, but only under the same name.
 - A brood that's marked as lost can only be deleted.
 - Ending a practice season clears every brood and tank, including real members'. Accounts and the species list stay.

@@ -21,14 +21,14 @@ Open http://127.0.0.1:8081 and sign in with those, as the keeper. Press **Start 
 
 **For every change that the server can make:**
 
-- Nobody has vouched for a brood that earns them points or a bonus.
+- No account has vouched for a brood that earns it points or a bonus.
 - No brood scores unless it was vouched for at least 60 days after the hatch date that its breeder gave.
-- A member has at most one scoring brood of each species.
+- A member has at most one scoring brood of each species on the list.
 - Only a keeper changes the species list or someone else's profile.
-- No change adds to the number of members who share a name. Which spellings are the same name is only tested.
+- No change adds to the number of members who share a name, or of species that share a common or a Latin name. Nobody renames another member. Which spellings are the same name is only tested.
 - Each member and species that a brood or a tank names exists, and no species is taken off the list.
 - No entry of stock is saved twice, given that an earlier release saved none twice.
-- Only a keeper starts or ends a practice season. The board has no broods or tanks when one starts, or after it ends.
+- Only a keeper starts or ends a practice season. The board has no broods or entries of stock when one starts, or after it ends.
 - Starting or ending one changes no real profile and no species. The breeders, suppliers, vouchers and tanks that it loads are all made up, and its broods earn the usual points. That no account has a made-up member's id is only tested.
 
 **For every change except starting and ending a practice season:**
@@ -37,12 +37,13 @@ Open http://127.0.0.1:8081 and sign in with those, as the keeper. Press **Start 
 - A vouch is in the caller's own name, is for a counted brood as its breeder wrote it, and awards what the species is worth.
 - A confirmed brood changes only when a keeper strikes it out, and a struck one never changes.
 - Only you change your tanks. A change that takes an entry out of your stock of a species takes out no other, and puts nothing in its place.
+- No change takes a member past the limit on a day's broods, or on their entries of a species. That those are 200 and 500 is only tested.
 
 **For single actions:**
 
-- Striking out a brood, deleting it or marking it lost does just that, and changes no other brood, tank, profile or species.
+- Striking out a brood, deleting it or marking it lost does just that, and changes no other brood, tank, profile or species. The exception is that deleting one may change whether its breeder keeps that species.
 - The permission check passes any impartial voucher when the fry are counted, old enough and not a repeat. It passes a keeper who strikes a confirmed brood, and a breeder who deletes an unconfirmed one or marks a living one lost. That the whole request then succeeds is only tested.
-- Entering stock saves the source and day that it's given, and leaves every other entry as it was. Removing an entry removes that one alone.
+- Entering stock saves the source and day that it's given, and leaves every other entry as it was. It's refused only for an unlisted species, a supplier who isn't another member, a day in the future or a full tank. Removing an entry removes that one alone.
 
 **For what members are sent:**
 
@@ -50,21 +51,20 @@ Open http://127.0.0.1:8081 and sign in with those, as the keeper. Press **Start 
 - The standings list everyone who is still in the club or has points, and nobody else. The highest total comes first, and a member's place is one more than the number of lines with a higher total.
 - After a strike, each member who is still listed has lost just the points and the bonus that the brood gave them.
 - A species' map has each entry of stock exactly once, with its own source and day. Each dated tank on it is a saved entry or brood, and it has no loop.
-- The list of who keeps a species, which the warnings count, has each member who has a brood or an entry of it, and hasn't stopped or left. It has them once, and nobody else.
+- The list of who keeps a species, which the warnings count, has each member who has a brood or an entry of it, and hasn't stopped or left. It has them once, and nobody else, and every species has such a list. When someone counts as having stopped is only tested.
 
 ## What's checked at run time
-The store refuses a change that lists a species twice. That's tested, and not proved.
-
-The proofs need two facts about accounts, which are checked on every call that relies on them: that the caller has a profile, and that the change which adds an ADMIN_EMAIL is made as a keeper.
+The proofs need three facts, which are checked on every call that relies on them: that the caller has a profile, that the change which adds an ADMIN_EMAIL is made as a keeper, and that the standard species all have different names.
 
 ## What's only tested
 - **Random seasons, against a paper model.** Members log, correct, count, lose, delete, vouch, strike and leave, while species are regraded and days and years pass. That checks which requests are accepted, the shoals, the club's totals, the list of years, the order of ties, and that nobody is listed twice.
 - **Random histories of a species.** These check which broods are steps, which of its supplier's tanks a step hangs from, and the undated tanks. They also read the screens: the journey, the map's days and captions, and the warnings on the species' page, the species list and the standings.
-- **Every route.** The access test keeps visitors out, and members out of each other's broods and the keeper's work. Another test checks that no reply to a member or a visitor depends on someone's email address. A short search looks for a request that panics, though it gets only some routes to save. No table is private, since every member may see the whole board.
+- **Random runs of mistakes and corrections.** These check who counts as keeping a species, and which additions and edits the species list takes.
+- **Every route.** The access test keeps visitors out, and members out of each other's broods and the keeper's work. Another test checks that no reply to a member or a visitor depends on someone's email address. A short search looks for a request that panics, though it gets only some routes to save. Random runs of chores try the others, apart from choosing a password. No table is private, since every member may see the whole board.
 - **Examples** cover the rest: the club's date, races, lost replies, crashes, restarts and the other screens.
 
 ## Finding your way
-Start at src/brood.stet, src/state.stet, src/rules.stet and src/references.stet for the data and its rules, and src/access.stet for who may do what. src/lineage.stet traces a species' line. The screens are in site/src/. The club's name, age and points are in share/club.stet, and its time zone is in src/calendar.stet. NOTES.md has the rules in plain words, and the open questions.
+Start at src/brood.stet, src/state.stet, src/rules.stet and src/references.stet for the data and its rules, and src/access.stet for who may do what. src/lineage.stet traces a species' line. The screens are in site/src/. The club's name, age and points are in share/club.stet, and its time zone is in src/calendar.stet. Before you raise the age, move its rule from `State.invariants` to `State.rules`, or a board whose broods scored younger won't start. NOTES.md has the rules in plain words, and the open questions.
 
 The page uses Stet's look, data_table, zoomable, combobox, dialog, menus, tabs, toasts, tooltips and icons. The standings aren't a data_table, since they're a list of aquariums in one fixed order. A line isn't a tree_view, since it's a picture to take in whole, with nothing to open or select.
 

@@ -123,7 +123,8 @@ export query score_sheet(user: User, now: Now, db: State, member_id: Text) -> Sc
   }
 }
 
-// The five broods that were confirmed most recently.
+// The five broods that were confirmed most recently. A vouch has only a day, so ties go to the
+// brood that was logged last.
 export query latest(user: User, now: Now, db: State) -> List<BroodCard> {
   var cards = confirmed_cards(db, Caller.viewing(user, now))
   cards.sort_by(card => card.vouch?.day.day_number() else 0)
