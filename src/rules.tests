@@ -197,7 +197,8 @@ fn Season.raise(edit self, slip: Slip) {
     _ = nursery.log(edit db, edit tx, entry_for(slip, filed_on))
   })
 
-  expect is_saved == (slip.supplier != slip.breeder)
+  todays = @paper.pile.count(it => it.slip.breeder == slip.breeder and it.filed_on == filed_on)
+  expect is_saved == (slip.supplier != slip.breeder and todays < 200)
   if not is_saved { return }
 
   id = @db.broods.all().keys().last() else never
