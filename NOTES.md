@@ -1,26 +1,25 @@
 # Notes
 
 ## Open questions
-1. **Are keepers trusted not to cheat?** A keeper can invite a second address of their own, and vouch for their own broods from it. They can also edit a species into another, which relabels its confirmed broods, and then add the first again to be scored twice. The alternative is for a second keeper to approve invitations, and new names for a species that has scored.
-2. **Should a keeper be able to clear unconfirmed broods and stock?** Only their owner can, so whatever a disabled member left stays for good. Their counted broods stay on the Vouch list, and can still score.
-3. **Is a breeder's word enough for the hatch date?** A brood can be logged, counted and vouched for in one day, if it's dated 60 days back. The alternative is to count the 60 days from when it was logged.
-4. **Should a member's new name need a keeper's approval?** Someone can still look like another member on purpose, with a Cyrillic "о" or a right-to-left mark, and be picked as a supplier in their place.
-5. **What should happen to an invitation that went to the wrong address, once its invitee is named as a supplier?** It can only be disabled, and it keeps the name and the bonuses. The alternative is to let a keeper change its address.
-6. **Are 200 broods a day, and 500 entries of a species, enough for one member?** The brief has no limits. These are there to stop a flood.
-
-The brief was silent on these four too, and the owner has settled them:
+There are none. The brief was silent on these, and the owner has settled them:
 
 - **Can a species be scored again after a strike?** Yes, with another brood. A struck brood no longer counts as the one time.
 - **Is "once" for a year, or for good?** For good. The standings can be narrowed to a year, but a new year frees no species.
 - **Does a repeat brood earn its supplier a bonus?** No. A bonus only comes with a brood that scores.
 - **Who may join?** Only people whom the keeper invites. Otherwise a breeder could open a second account and vouch for themselves.
+- **Are keepers trusted not to cheat?** Yes. README.md says what one could do.
+- **Can a keeper clear someone else's unconfirmed broods or stock?** No. A disabled member's stay on record, but nobody can vouch for those broods.
+- **Is a breeder's word enough for the hatch date?** Yes, since the voucher sees the fry. So a brood that's dated 60 days back can score on the day that it's logged.
+- **Does a member's new name need approval?** No, though a Cyrillic "о" or a right-to-left mark can make it look like another's.
+- **What if an invitation went to the wrong address?** A keeper corrects the address, and the invitee keeps their name, role, bonuses and place on each line.
+- **Are 200 broods a day, and 500 entries of a species, enough for one member?** Yes.
 
 ## Rules that must always hold
 Who may see and do what:
 
 - A **visitor** sees only the sign-in page.
 - A **member** sees the whole board, but nobody else's email address. They log and look after their own broods, say which species they keep, and vouch for other people's broods.
-- A **keeper** is a member who also strikes out broods, looks after the species list, invites and disables people, names other keepers, and runs the practice season. Every rule below binds a keeper too.
+- A **keeper** is a member who also strikes out broods, looks after the species list, invites and disables people, corrects an invitation's address, names other keepers, and runs the practice season. Every rule below binds a keeper too.
 
 The rules:
 
@@ -39,6 +38,7 @@ The rules:
 13. Nobody takes a name that another member has, since suppliers are chosen by name, and nobody renames anyone else. Namesakes whom an earlier release saved stay until one of them changes their name.
 14. Each member and species that a brood or a tank names exists. A species is never taken off the list.
 15. A member can't log more than 200 broods in a day, or add to 500 entries of one species. Those that they've deleted don't count.
+16. Only a keeper can correct an invitation's address, and never once it has been accepted. Doing so changes nobody's points.
 
 ## Other rules that a user would notice
 - Fry are aged in whole days from when they hatched or were born, by the club's calendar, which is London's.
@@ -62,5 +62,7 @@ The rules:
 - A keeper from ADMIN_EMAIL, or a made-up member, gets a number if their name is taken, as in "Awards Keeper 2".
 - An invitation can't be withdrawn while someone names its invitee as a supplier.
 - An address can be invited again until its invitation is accepted, but only under the same name.
+- Correcting an invitation's address mails a new link there, ends every earlier link at once, and frees the old address. Giving the present address just sends a new link.
+- A correction is refused, and nothing is changed or mailed, if the address isn't valid or is someone else's, or while the invitee is disabled.
 - A brood that's marked as lost can only be deleted.
 - Ending a practice season clears every brood and tank, including real members'. Accounts and the species list stay.

@@ -16,6 +16,8 @@ It's written in Stet, and needs Node 22.15 or later to develop.
 
 Open http://127.0.0.1:8081 and sign in with those, as the keeper. Press **Start a practice season** to fill the board with a made-up club, which you can clear again. Invite members from **People**, in the menu under your name. `stet run` prints each invitation instead of mailing it. Keepers can name other keepers, and can demote or disable each other.
 
+**Keepers are trusted not to cheat.** One could invite a second address of their own and vouch from it, or edit a species into another and add the first again to be scored twice.
+
 ## What's proved
 `stet prove` takes Stet's store and its accounts on trust. Its proofs are about calls that don't panic, and they stop at what the server sends, so what the screens draw is only tested.
 
