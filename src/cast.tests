@@ -8,6 +8,7 @@ import ./brood_cards { BroodCard, Facts }
 import ./nursery { Entry }
 import ./people { invited }
 import ./roles { Role }
+import ./standings
 import ./tanks
 
 pub data Actor { client: TestClient, id: Text }
@@ -41,6 +42,11 @@ pub fn Actor.vouch(self, id: Str) { @client.send(Server.awards.vouch(@sees(id)))
 
 pub fn Actor.strike(self, id: Str) {
   @client.send(Server.awards.strike(@sees(id), "They're hybrids."))
+}
+
+// A member's points and bonus, as this actor is shown them.
+pub fn Actor.total_of(self, member_id: Str) -> Int {
+  @client.send(Server.standings.score_sheet(member_id)).standing.total
 }
 
 // Takes a day such as "2025-01-10".

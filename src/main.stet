@@ -10,10 +10,14 @@ import server/compression
 import server/config
 import server/earlier_pages
 import server/http
+import server/members
 import server/saved_state
 import ./people
 import ./routes
 import ./state { database }
+
+// Whoever changes an account's address can sign in to it, so only an invitee's is ever changed.
+claim never uses members.set_name except [people.move_invitation]
 
 fn main() {
   system.private_file_modes()  // so that this machine's other users can't read what it saves

@@ -1,8 +1,8 @@
 // What the keeper does to other people's accounts. Keepers can demote or disable each other, but
 // nobody can change their own account, so a keeper is always left.
 //
-// Nothing here sets a password or an address, since whoever can do that can sign in as anyone, and
-// read what's private to them. People choose their own passwords, by a link that's mailed to them.
+// Nothing here sets a password, or the address of someone who has accepted, since whoever can do
+// that can sign in as them. People choose their own passwords, by a link that's mailed to them.
 import calls
 import fields
 import server/backend { After, Staff, Tx }
@@ -90,6 +90,47 @@ Invitation is backend.Change {
     account.check_name_is_free(db, member.id, @name)
     db.profiles.put(member.id, Profile { name: @name, has_left: member.disabled })
   }
+}
+
+// Moves an invitation to another address, mails a link there, and ends every earlier link. The
+// invitee keeps their account's id, and so all that the board says of them.
+export mutation correct_address(_: Staff, id: Text, email: Text) -> After<Correction, ()> {
+  account_mail.check_can_send()
+  After(Correction { id, email })
+}
+
+data Correction { id: Text, email: Text }
+
+Correction is backend.Change {
+  fn save(self, staff: Staff, edit db: State, edit tx: Tx) {
+    claim identical(db, old db)  // so nobody's points change
+
+    move_invitation(edit tx, staff, @id, @email)
+  }
+}
+
+fn move_invitation(edit tx: Tx, staff: Staff, id: Text, email: Text) {
+  // No account that has been accepted is ever handed to another address.
+  claim before members.set_name(_, moved_id, _, _, _) {
+    (old tx).members.get(moved_id) is some(moved) and moved.invited and not moved.disabled
+  }
+
+  invitee = tx.members.get(id) else fail calls.not_found("That invitation has been withdrawn.")
+  if not invitee.invited {
+    fail calls.invalid("They've already accepted, so their address can't be changed.")
+  }
+
+  if invitee.disabled {
+    fail calls.invalid("Their account is disabled. Enable it first.")
+  }
+
+  // A keeper's permission covers another keeper only once they're demoted. This is all one change,
+  // so nobody sees them without their role.
+  permission = members.as_staff(staff)
+  members.set_role(edit tx, id, Role.member.rank(), permission, database)
+  members.set_name(edit tx, id, email, permission, database)
+  password_reset.queue_code(edit tx, id, database)
+  members.set_role(edit tx, id, invitee.role, permission, database)
 }
 
 // Removes someone who hasn't accepted, which ends their link and frees their address.

@@ -18,6 +18,7 @@ view PeopleScreen() at "/people" in Shell {
   ]
   live table = data_table.table(@everyone, person => person.id, @columns, default_sort: "name")
   var is_inviting = false
+  var correcting: Person? = none
 
   <title>"People"</title>
   <header>
@@ -30,12 +31,17 @@ view PeopleScreen() at "/people" in Shell {
     view cell(person, field) {
       match field {
         "role" => <RoleBadges person={person}/>
-        "actions" => if person.may_change { <PersonMenu person={person}/> }
+        "actions" => if person.may_change {
+          <PersonMenu person={person} on.correct={@correcting = person}/>
+        }
         else => "{@table.cell_text(person, field)}"
       }
     }
   </data_table.DataTable>
   if @is_inviting { <InviteDialog on.close={@is_inviting = false}/> }
+  if @correcting is some(invitee) {
+    <AddressDialog invitee={invitee} on.close={@correcting = none}/>
+  }
 }
 
 view RoleBadges(person: Person) {
@@ -46,7 +52,7 @@ view RoleBadges(person: Person) {
   </span>
 }
 
-view PersonMenu(person: Person) {
+view PersonMenu(person: Person, on.correct) {
   <menus.Menu class="ghost icon small" aria-label="Change {person.name}">
     view label() { <Icon name={icons.ellipsis}/> }
     for role in Role.all if role != person.role {
@@ -58,6 +64,7 @@ view PersonMenu(person: Person) {
       if person.is_disabled { "Enable" } else { "Disable" }
     </menus.MenuItem>
     if person.is_invited {
+      <menus.MenuItem on.click={on.correct()}>"Correct the address"</menus.MenuItem>
       <menus.MenuItem on.click={Server.people.withdraw(person.id)}>
         "Withdraw the invitation"
       </menus.MenuItem>
@@ -87,6 +94,30 @@ view InviteDialog(on.close) {
       <footer>
         <button type="button" on.click={on.close()}>"Cancel"</button>
         <button class="primary">"Invite"</button>
+      </footer>
+    </form>
+  </dialog.Dialog>
+}
+
+view AddressDialog(invitee: Person, on.close) {
+  <dialog.Dialog aria-label="Their address" on.close={on.close()}>
+    <form
+      key={invitee.id}
+      on.submit={
+        await Server.people.correct_address(invitee.id, form)
+        toasts.show("Their new link is on its way.", kind: :success)
+        on.close()
+      }
+    >
+      <h2>"Correct {invitee.name}'s address"</h2>
+      <p>"Their invitation went to {invitee.email}."</p>
+      <Field label="Their email" name="email" type="email" required autocomplete="off"/>
+      <p class="muted">
+        "Every earlier link stops working. They keep their name, role and bonuses."
+      </p>
+      <footer>
+        <button type="button" on.click={on.close()}>"Cancel"</button>
+        <button class="primary">"Send a new link"</button>
       </footer>
     </form>
   </dialog.Dialog>
