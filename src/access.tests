@@ -100,7 +100,18 @@ fn use_the_board(member: Actor, keeper: Actor) {
 
 // ## The changes that the search can't make
 
-type Chore = raise | vouch | strike | lose | delete | regrade | invite | withdraw | start | end
+type Chore =
+  | raise
+  | vouch
+  | strike
+  | lose
+  | delete
+  | regrade
+  | invite
+  | readdress
+  | withdraw
+  | start
+  | end
 
 // Each number picks the brood, the member or the grade.
 test "any run of chores is saved or refused, and leaves the board readable" (
@@ -138,6 +149,7 @@ fn do_chore(ann: Actor, kim: Actor, chore: Chore, pick: u8) {
       _ = kim.client.send(Server.catalog.update("guppy", Edit.of(was, now)))
     }
     :invite => kim.client.send(Server.people.invite("Guest {pick}", "{pick}@example.com", :member))
+    :readdress => kim.client.send(Server.people.correct_address(other.id, "{pick}@example.com"))
     :withdraw => kim.client.send(Server.people.withdraw(other.id))
     :start => kim.client.send(Server.practice.start())
     :end => kim.client.send(Server.practice.end())

@@ -1,4 +1,5 @@
 // Correcting the address of an invitation.
+import tasks
 import test_tabs { BrowserTab, css }
 import server/scenarios { TestClient, anonymous, checkpoint, set_peer, wait }
 import ./account { mailed_code, signed_in }
@@ -126,6 +127,23 @@ test "a correction is refused if the invitee accepts while it's being typed" wit
   })
 }
 
+test "of an acceptance and a correction at the same moment, just one is saved" {
+  play(() => {
+    keeper = signed_in("keeper")
+    (id, first_link) = misinvite(keeper)
+    racers = [
+      anonymous().new_call(Server.reset.set_password(first_link, "a-password")),
+      keeper.new_call(Server.people.correct_address(id, "pat@example.com")),
+    ]
+    simulate(only: [], () => {
+      saved = tasks.map_index(2, i => racers[i].send().status() == 200)
+      pat = keeper.send(Server.people.list()).first_where(it => it.id == id) else never
+      expect saved == [not pat.is_invited, pat.is_invited]
+      expect pat.email == if pat.is_invited { "pat@example.com" } else { "pta@example.com" }
+    })
+  })
+}
+
 test "a disabled invitee's address can be corrected once they're enabled" {
   play(() => {
     keeper = signed_in("keeper")
@@ -163,6 +181,18 @@ test "a link that's still waiting to be mailed never goes to the old address" {
     anonymous().send(Server.reset.send_link("pta@example.com"))
     wait(1m)
     expect since.outgoing_calls("MAIL pta").is_empty() and accept(mailed_code("pat", since))
+  })
+}
+
+test "a link that's on its way to the old address during the correction doesn't work" {
+  play(() => {
+    (keeper, since) = (signed_in("keeper"), checkpoint())
+    set_peer("smtp", :slow(5s))
+    keeper.send(Server.people.invite("Pat", "pta@example.com", :member))
+    wait(2s)
+    new_link = correct(keeper, id_of(keeper, "pta"), "pat")
+    wait(1m)
+    expect not accept(mailed_code("pta", since)) and accept(new_link)
   })
 }
 
