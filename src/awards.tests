@@ -9,6 +9,7 @@ import ./nursery { Entry }
 import ./people
 import ./roles
 import ./standings { lanes }
+import ./lines
 
 with scenarios
 
@@ -135,6 +136,76 @@ test "a vouch that's sent again after a crash or a disk failure is saved once" {
     _ = simulate(() => same_call.post_call(vouching))
     same_call.send(vouching)
     expect ann.card(id).vouch?.points == 10
+  })
+}
+
+// ## Members who have left
+
+test "nobody can vouch for a brood until its disabled breeder is enabled" with test_tabs {
+  play(() => {
+    (ann, bo, cy) = (actor("ann"), actor("bo"), actor("cy"))
+    id = cy.raise("discus", from: bo, days_old: 70)
+    tab = ann.client.open_tab("/vouch")
+    tab.click("Vouch for Discus, bred by cy")
+    tab.set_network(:late_request(2s))
+    tab.click("I've seen them")
+    cy.leave()
+    wait(3s)
+    expect ann.total_of(cy.id) == 0 and ann.total_of(bo.id) == 0
+    expect tab.is_visible("The breeder has left the club, so nobody can vouch for this brood.")
+    expect tab.count(css(".brood")) == 0 and tab.count(css(".tally")) == 0
+    tab.click("Records")
+    expect tab.texts(css("tbody tr")) == ["Discus cy bo Dec 21, 2026 Breeder has left"]
+
+    cy.rejoin()
+    tab.visit("/vouch")
+    expect tab.texts(css("nav a:has(.tally)")) == ["Vouch 1"]
+    tab.click("Vouch for Discus, bred by cy")
+    tab.click("I've seen them")
+    expect ann.total_of(cy.id) == 50 and ann.total_of(bo.id) == 25
+  })
+}
+
+test "a disabled supplier earns the bonus, and a confirmed brood outlasts its breeder" {
+  play(() => {
+    (ann, bo, cy) = (actor("ann"), actor("bo"), actor("cy"))
+    id = cy.raise("discus", from: bo, days_old: 70)
+    bo.leave()
+    ann.vouch(id)
+    expect ann.total_of(cy.id) == 50 and ann.total_of(bo.id) == 25
+    cy.leave()
+    expect ann.card(id).status.label == "Confirmed"
+    expect ann.total_of(cy.id) == 50 and ann.total_of(bo.id) == 25
+  })
+}
+
+test "a leaver's broods stay on record, and come back just as they were" {
+  play(() => {
+    (bo, cy, kim) = (actor("bo"), actor("cy"), actor("kim", :keeper))
+    unfinished = [cy.log("platy", days_old: 3), cy.log("betta"), cy.raise("discus", from: bo)]
+    (scored, _, struck, lost) =
+      (cy.raise("guppy"), cy.raise("guppy"), cy.raise("ram"), cy.log("ram"))
+    kim.vouch(scored)
+    kim.vouch(struck)
+    kim.strike(struck)
+    cy.client.send(Server.nursery.mark_lost(cy.sees(lost)))
+    records = kim.client.send(Server.brood_cards.all())
+
+    cy.leave()
+    left = "Breeder has left"
+    expect kim.client.send(Server.brood_cards.all()).map(it => Text(it.status.label)).join(", ")
+      == "{left}, {left}, {left}, Confirmed, Repeat, Struck out, Lost"
+    expect kim.client.send(Server.lines.one("discus")).tanks.map(it => Text(it.member.name))
+      == ["bo", "cy"]
+    expect bo.client.send(Server.brood_cards.waiting()).is_empty()
+    for id in unfinished {
+      expect kim.card(id).allowed.is_empty()
+      expect bo.vouch(id) fails e and e.message.contains("breeder has left")
+      expect kim.client.send(Server.nursery.delete(kim.sees(id))) fails e and e.kind is :forbidden
+    }
+
+    cy.rejoin()
+    expect kim.client.send(Server.brood_cards.all()) == records
   })
 }
 

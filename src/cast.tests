@@ -2,7 +2,7 @@
 import calls { Seen }
 import time { Date }
 import server/scenarios { TestClient }
-import ./account
+import ./account { signed_in }
 import ./awards
 import ./brood_cards { BroodCard, Facts }
 import ./nursery { Entry }
@@ -17,6 +17,10 @@ pub fn actor(name: Str, role: Role = :member) -> Actor {
   (client, id) = invited(name, role)
   Actor { client, id }
 }
+
+// The first keeper disables or enables their account.
+pub fn Actor.leave(self) { signed_in("keeper").send(Server.people.set_disabled(@id, true)) }
+pub fn Actor.rejoin(self) { signed_in("keeper").send(Server.people.set_disabled(@id, false)) }
 
 pub fn Actor.days_ago(self, days: Int) -> Date {
   @client.send(Server.account.me()).today.plus_days(-days) else never
