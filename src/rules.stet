@@ -59,6 +59,13 @@ pub fn is_awarded_by_a_vouch(was: Brood?, now: Brood?, before: State, tx: Tx) ->
     and award.bonus == listed.grade.bonus
 }
 
+pub fn is_confirmed_only_for_a_member(was: Brood?, now: Brood?, after: State) -> Bool {
+  brood = now else return true
+  brood.award() is none
+    or was?.award() is not none
+    or after.profiles.get(brood.breeder_id)?.has_left != true
+}
+
 pub fn is_kept_unless_struck(was: Brood?, now: Brood?, tx: Tx) -> Bool {
   previous = was else return true
   award = previous.award() else return true

@@ -77,7 +77,10 @@ fn play_season(steps: [Step]) {
   }
 
   for year in 2027..=season.paper.year() { season.compare_board(year) }
-  for person in Person.all { season.compare_score_sheet(person) }
+  for person in Person.all {
+    season.compare_score_sheet(person)
+    season.compare_vouch_list(person)
+  }
 }
 
 // ## The paper record
@@ -101,7 +104,7 @@ data Row {
 fn Paper.year(self) -> Int { Int(time.date(opening + 24h * @day).year) }
 
 fn Paper.allows(self, person: Person, deed: Deed, filed: Filed) -> Bool {
-  Slip { breeder, supplier, kind, age } = filed.slip
+  Slip { breeder, supplier, age, .. } = filed.slip
   is_theirs = person == breeder and filed.mark is :uncounted | :counted
   match deed {
     :correct(new_supplier, _, _) => is_theirs and new_supplier != breeder
@@ -109,11 +112,15 @@ fn Paper.allows(self, person: Person, deed: Deed, filed: Filed) -> Bool {
     :lose => is_theirs
     :delete => is_theirs or (person == breeder and filed.mark is :lost)
     :strike => person is :kim and filed.mark is :ticked(_, _)
-    :vouch => filed.mark is :counted
-      and person != breeder
-      and supplier != person
-      and not @ticked(none).any(it => it.slip.breeder == breeder and it.slip.kind == kind)
+    :vouch => @needs_a_vouch(filed) and person != breeder and supplier != person
   }
+}
+
+fn Paper.needs_a_vouch(self, filed: Filed) -> Bool {
+  Slip { breeder, kind, .. } = filed.slip
+  filed.mark is :counted
+    and not @leavers.has(breeder)
+    and not @ticked(none).any(it => it.slip.breeder == breeder and it.slip.kind == kind)
 }
 
 fn Paper.record(edit self, deed: Deed, at: Int) {
@@ -277,6 +284,15 @@ fn Season.compare_score_sheet(self, person: Person) {
 
   // Someone with no points is shown no place.
   expect tally.total == 0 or @paper.rows(none).has(row_of(sheet.standing))
+}
+
+fn Season.compare_vouch_list(self, person: Person) {
+  (user, waiting) =
+    (backend.fake_user(person.name), @paper.pile.filter(it => @paper.needs_a_vouch(it)))
+  expect brood_cards.waiting(user, @now(), @db).map(it => it.id).sorted()
+    == waiting.map(it => it.id)
+  expect brood_cards.chores(user, @now(), @db).to_vouch_for
+    == waiting.count(it => @paper.allows(person, :vouch, it))
 }
 
 fn row_of(standing: Standing) -> Row {

@@ -225,6 +225,14 @@ pub State is saved_state.Stored {
     kept_listed_once = tx.keeps_rule("no change lists a species twice", listed_once)
     proved require kept_listed_once
 
+    no_leavers = broods.all_changes(
+      before.broods,
+      (_, was, now) => rules.is_confirmed_only_for_a_member(was, now, after),
+    )
+    kept_no_leavers =
+      tx.keeps_rule("no brood is confirmed while its breeder is disabled", no_leavers)
+    proved require kept_no_leavers
+
     // The proof that a map has no step twice rests on this. Only tests skip proofs.
     if not tx.skips_proof {
       proved require if before.has_no_entry_twice() { after.has_no_entry_twice() }

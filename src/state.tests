@@ -197,6 +197,16 @@ test "a member scores a species once" {
   expect broken_by_saving("cy", "repeat", anns("platy", :confirmed(by_cy))).contains("once")
 }
 
+test "no brood is confirmed while its breeder is disabled" {
+  var before = board()
+  (vouched, struck) = (anns("guppy", :confirmed(by_cy)), anns("platy", :struck(by_cy, by_keeper)))
+  before.profiles.put("bo", Profile { name: "bo", has_left: true })
+  expect broken_by("cy", before, db => db.broods.put("counted", vouched)) == ""
+  before.profiles.put("ann", Profile { name: "ann", has_left: true })
+  expect broken_by("cy", before, db => db.broods.put("counted", vouched)).contains("is disabled")
+  expect broken_by("keeper", before, db => db.broods.put("confirmed", struck)) == ""
+}
+
 test "a vouch can't be forged, postdated or inflated" {
   award = each(
     Award { ..by_cy, voucher_id: "di" },
