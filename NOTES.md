@@ -39,6 +39,7 @@ The rules:
 14. Each member and species that a brood or a tank names exists. A species is never taken off the list.
 15. A member can't log more than 200 broods in a day, or add to 500 entries of one species. Those that they've deleted don't count.
 16. Only a keeper can correct an invitation's address, and never once it has been accepted. Doing so changes nobody's points.
+17. No brood is confirmed while its breeder is disabled. Disabling or enabling someone changes nobody's points.
 
 ## Other rules that a user would notice
 - Fry are aged in whole days from when they hatched or were born, by the club's calendar, which is London's.
@@ -57,7 +58,8 @@ The rules:
 - If members name each other as their source, so that README.md's rule for passed-on fish would make a loop, the loop's earliest step hangs from an undated tank of its supplier's.
 - Being named as a supplier puts someone on the line, but doesn't count them as keeping it.
 - Keeping goes by member and species, so all of a member's tanks on a map say the same, even one whose stock was lost.
-- Someone whose account is disabled keeps their points and their place in each line, but no longer counts as keeping anything.
+- Someone whose account is disabled keeps their points and their place in each line, but no longer counts as keeping anything. They still earn a supplier's bonus.
+- A disabled breeder's broods leave the Vouch list and its count until they're enabled, but stay in the record book and on the line. Any that would say "Growing", "Ready to count" or "Needs a vouch" says "Breeder has left".
 - Names of members and of species are compared by their letters, digits and accents alone, whatever their capitals.
 - A keeper from ADMIN_EMAIL, or a made-up member, gets a number if their name is taken, as in "Awards Keeper 2".
 - An invitation can't be withdrawn while someone names its invitee as a supplier.

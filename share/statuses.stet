@@ -3,6 +3,7 @@ pub table Status | label: Str       | tone: Literal {
   growing        | "Growing"        | "primary"
   ready          | "Ready to count" | "warning"
   waiting        | "Needs a vouch"  | "hue-2"
+  breeder_left | "Breeder has left" | ""
   confirmed      | "Confirmed"      | "success"
   repeat         | "Repeat"         | ""
   lost           | "Lost"           | ""

@@ -60,6 +60,7 @@ pub fn refusal(db: State, caller: Caller, saved: Brood, action: BroodAction) -> 
   claim if action is :vouch {
     (result is none)
       == (saved.stage is :counted(_)
+        and db.profiles.row(saved.breeder_id)?.has_left == false
         and not is_theirs
         and saved.spawning.supplier_id != caller.id
         and time.days_between(saved.spawning.hatched_on, caller.today) >= 60
@@ -81,8 +82,7 @@ pub fn refusal(db: State, caller: Caller, saved: Brood, action: BroodAction) -> 
   match action {
     :correct | :count | :mark_lost | :delete => breeder_refusal(caller, saved, action)
     :strike => strike_refusal(caller, saved)
-    :vouch =>
-      vouch_refusal(caller, saved, db.has_scored(saved.breeder_id, saved.spawning.species_id))
+    :vouch => vouch_refusal(db, caller, saved)
   }
 }
 
@@ -111,7 +111,11 @@ fn breeder_refusal(caller: Caller, saved: Brood, action: BroodAction) -> Str? {
   none
 }
 
-fn vouch_refusal(caller: Caller, saved: Brood, is_repeat: Bool) -> Str? {
+fn vouch_refusal(db: State, caller: Caller, saved: Brood) -> Str? {
+  if not db.is_active(saved.breeder_id) {
+    return "The breeder has left the club, so nobody can vouch for this brood."
+  }
+
   if saved.breeder_id == caller.id { return "You can't vouch for your own brood." }
   if saved.spawning.supplier_id == caller.id {
     return "You supplied the parents and would earn a bonus, so someone else has to vouch."
@@ -123,7 +127,7 @@ fn vouch_refusal(caller: Caller, saved: Brood, is_repeat: Bool) -> Str? {
     :lost => was_lost
     :confirmed(_) => "Someone has already vouched for this brood."
     :struck(_, _) => "The keeper has struck this brood out."
-    :counted(_) if is_repeat => "The breeder has already scored this species, with another brood."
+    :counted(_) if db.has_scored(saved.breeder_id, saved.spawning.species_id) => "The breeder has already scored this species, with another brood."
     :counted(_) => none
   }
 }

@@ -166,6 +166,22 @@ test "nobody can vouch for a brood until its disabled breeder is enabled" with t
   })
 }
 
+test "a vouch that races its breeder's leaving either scores or is refused" {
+  play(() => {
+    (ann, cy) = (actor("ann"), actor("cy"))
+    id = cy.raise("discus")
+    racers = [
+      ann.client.new_call(Server.awards.vouch(ann.sees(id))),
+      signed_in("keeper").new_call(Server.people.set_disabled(cy.id, true)),
+    ]
+    simulate(only: [], () => {
+      replies = tasks.map_index(2, i => racers[i].send().status())
+      outcome = "{replies[0]}, {ann.card(id).status.label}, {ann.total_of(cy.id)}"
+      expect replies[1] == 200 and outcome is "200, Confirmed, 50" | "403, Breeder has left, 0"
+    })
+  })
+}
+
 test "a disabled supplier earns the bonus, and a confirmed brood outlasts its breeder" {
   play(() => {
     (ann, bo, cy) = (actor("ann"), actor("bo"), actor("cy"))

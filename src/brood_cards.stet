@@ -76,6 +76,7 @@ fn status_of(db: State, saved: Brood, today: Date) -> Status {
     :confirmed(_) => :confirmed
     :struck(_, _) => :struck
     _ if db.has_scored(saved.breeder_id, saved.spawning.species_id) => :repeat
+    _ if not db.is_active(saved.breeder_id) => :breeder_left
     :counted(_) => :waiting
     :growing => if saved.is_old_enough(today) { :ready } else { :growing }
   }

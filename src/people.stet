@@ -157,6 +157,13 @@ export mutation set_disabled(
   id: Text,
   is_disabled: Bool,
 ) {
+  // Only this one flag changes, so nobody's points do, and enabling them undoes it all.
+  claim identical(db, State { ..old db, profiles: db.profiles })
+  claim db.profiles.differs_only_at(old db.profiles, id)
+  claim if succeeds and (old db).profiles.row(id) is some(was) {
+    db.profiles.row(id) == Profile { ..was, has_left: is_disabled }
+  }
+
   if is_disabled {
     members.disable(edit tx, id, members.as_staff(staff), database)
   } else {

@@ -72,6 +72,7 @@ spec fn is_sound(made: Brood, db: State) -> Bool {
     and references.is_brood_whole(db, made)
     and rules.is_vouched_impartially(made)
     and rules.was_old_enough(made)
+    and rules.is_confirmed_only_for_a_member(none, made, db)
 }
 
 fn add_broods(edit db: State, edit tx: Tx, samples: [Sample]) {
