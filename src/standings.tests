@@ -73,6 +73,27 @@ test "points belong to the year of the vouch, and a new year frees no species" w
   })
 }
 
+test "the latest broods are the last five to be vouched for, within a day too" with test_tabs {
+  play(() => {
+    (ann, bo, kim) = (actor("ann"), actor("bo"), actor("kim", :keeper))
+    species = ["guppy", "platy", "endler", "betta", "ram", "discus"]
+    broods = species.map(id => ann.raise(id, days_old: 70))
+    for id in broods.reversed() { bo.vouch(id) }
+    if each(false, true) {
+      kill()
+      start([])
+    }
+
+    expect latest_seen_by(ann) == "Guppy, Platy, Endler's livebearer, Betta, Blue ram"
+    kim.strike(broods[1])
+    expect latest_seen_by(ann) == "Guppy, Endler's livebearer, Betta, Blue ram, Discus"
+  })
+}
+
+fn latest_seen_by(reader: Actor) -> Text {
+  reader.client.open_tab("/").texts(css(".latest a")).join(", ")
+}
+
 test "someone who has left stays on the board only if they have points" {
   play(() => {
     (ann, bo, keeper) = (actor("ann"), actor("bo"), signed_in("keeper"))
