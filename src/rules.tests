@@ -74,6 +74,7 @@ fn play_season(steps: [Step]) {
   for step in steps {
     season.take_step(step)
     season.compare_board(none)
+    season.compare_latest()
   }
 
   for year in 2027..=season.paper.year() { season.compare_board(year) }
@@ -89,6 +90,7 @@ type Paper {
   pile: List<Filed> = [],
   prices: List<Price> = [:easy, :expert],  // by kind
   leavers: Set<Person> = Set(),
+  spike: List<Text> = [],  // The id of each slip that's ticked goes on top, which is first.
   day: Int = 0,
 }
 
@@ -124,7 +126,7 @@ fn Paper.needs_a_vouch(self, filed: Filed) -> Bool {
 }
 
 fn Paper.record(edit self, deed: Deed, at: Int) {
-  slip = copy @pile[at].slip
+  Filed { id, slip, .. } = copy @pile[at]
   match deed {
     :correct(supplier, kind, age) => {
       if age != slip.age { @pile[at].mark = :uncounted }
@@ -133,8 +135,14 @@ fn Paper.record(edit self, deed: Deed, at: Int) {
     :count => @pile[at].mark = :counted
     :lose => @pile[at].mark = :lost
     :delete => _ = @pile.remove(at)
-    :vouch => @pile[at].mark = :ticked(@prices[Int(slip.kind)], @year())
-    :strike => @pile[at].mark = :crossed_out
+    :vouch => {
+      @pile[at].mark = :ticked(@prices[Int(slip.kind)], @year())
+      @spike.insert(0, id)
+    }
+    :strike => {
+      @pile[at].mark = :crossed_out
+      @spike.retain(other => other != id)
+    }
   }
 }
 
@@ -272,6 +280,11 @@ fn Season.compare_board(self, year: Int?) {
   }
 
   expect board.years == years
+}
+
+fn Season.compare_latest(self) {
+  expect standings.latest(backend.fake_user("ann"), @now(), @db).map(it => it.id)
+    == @paper.spike[..min(5, @paper.spike.size)]
 }
 
 fn Season.compare_score_sheet(self, person: Person) {
