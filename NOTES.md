@@ -40,6 +40,7 @@ The rules:
 15. A member can't log more than 200 broods in a day, or add to 500 entries of one species. Those that they've deleted don't count.
 16. Only a keeper can correct an invitation's address, and never once it has been accepted. Doing so changes nobody's points.
 17. No brood is confirmed while its breeder is disabled. Disabling or enabling someone changes nobody's points.
+18. A board that the last release saved still opens, with the same standings and maps.
 
 ## Other rules that a user would notice
 - Fry are aged in whole days from when they hatched or were born, by the club's calendar, which is London's.
@@ -52,7 +53,7 @@ The rules:
 - Points belong to the year in which the brood was confirmed. Members with equal points share a place.
 - Logging a brood or entering stock marks a member as keeping that species, whatever its date, until they say that they've stopped. If they had stopped before, and take back all that they've added since, they count as stopped again.
 - Stock can be dated any day up to today.
-- "Latest broods" goes by the day of each vouch, and within a day by which was logged last.
+- "Latest broods" has the five confirmed broods that were vouched for most recently, latest first. Made-up vouches, and those that an earlier release saved without their order, count as earlier than the rest. They go by their day, and then by which brood was logged last.
 - Entering stock with the same source and day again adds no entry.
 - A step is a line in a species' journey and a tank on its map. Every entry of stock is one. So is a brood, even a lost or a struck one, unless its breeder had a step from that supplier by its hatch date, or had any step by then and names no supplier.
 - If members name each other as their source, so that README.md's rule for passed-on fish would make a loop, the loop's earliest step hangs from an undated tank of its supplier's.

@@ -12,7 +12,8 @@ import ./state { State }
 export mutation vouch(edit db: State, edit tx: Tx, seen: Seen<Facts>) {
   caller = Caller.making(db, tx)
   saved = brood_cards.as_seen(db, caller, seen, :vouch)
-  award = award_for(db, caller, saved)
+  db.last_vouch_number += 1
+  award = Award { ..award_for(db, caller, saved), number: db.last_vouch_number }
   db.broods.put(seen.value.id, Brood { ..saved, stage: :confirmed(award) })
 }
 

@@ -123,14 +123,20 @@ export query score_sheet(user: User, now: Now, db: State, member_id: Text) -> Sc
   }
 }
 
-// The five broods that were confirmed most recently. A vouch has only a day, so ties go to the
-// brood that was logged last.
+// The five confirmed broods that were vouched for most recently, latest first. Vouches that have no
+// number go by their day, and then by which brood was logged last.
 export query latest(user: User, now: Now, db: State) -> List<BroodCard> {
-  var cards = confirmed_cards(db, Caller.viewing(user, now))
-  cards.sort_by(card => card.vouch?.day.day_number() else 0)
-  cards.reverse()
-  cards.truncate(5)
-  cards
+  var rows = db.broods.all().to_list().filter(((_, saved)) => saved.stage is :confirmed(_))
+  rows.sort_by(((_, saved)) => vouch_order(saved))
+  rows.reverse()
+  rows.truncate(5)
+  caller = Caller.viewing(user, now)
+  rows.map(((id, saved)) => brood_cards.card(db, caller, id, saved))
+}
+
+fn vouch_order(saved: Brood) -> (Int, Int) {
+  award = saved.award() else panic("a confirmed brood has an award")
+  (award.number, award.day.day_number())
 }
 
 pub fn confirmed(db: State) -> List<Brood> {

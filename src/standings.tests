@@ -1,9 +1,16 @@
+import calls { Seen }
 import test_tabs { BrowserTab, css }
+import server/saved_state
 import server/scenarios { becomes_true, kill, start, wait }
 import ./account { signed_in }
-import ./cast { Actor, actor }
+import ./awards
+import ./brood { Spawning, Stage }
+import ./brood_cards { Facts }
+import ./cast { Actor, actor, date }
 import ./main { play }
 import ./people
+import ./standard_species
+import ./state { Profile }
 
 with scenarios
 
@@ -92,6 +99,33 @@ test "the latest broods are the last five to be vouched for, within a day too" w
 
 fn latest_seen_by(reader: Actor) -> Text {
   reader.client.open_tab("/").texts(css(".latest a")).join(", ")
+}
+
+test "vouches that were saved without a number keep their order, and come before any new one" {
+  var db = State {}
+  standard_species.add_all(edit db)
+  for id in ["ann", "bo"] { db.profiles.put(id, Profile { name: id }) }
+  db.broods.put("1", anns("discus", :counted(12)))
+  db.broods.put("2", anns("guppy", unnumbered("2027-03-02")))
+  db.broods.put("3", anns("platy", unnumbered("2027-03-01")))
+  db.broods.put("4", anns("betta", unnumbered("2027-03-02")))
+
+  // The server's clock may have been set back since.
+  now = date(each("2027-02-28", "2027-03-02")).start_of_day()
+  var tx = saved_state.fake_tx("bo", now)
+  awards.vouch(edit db, edit tx, Seen.of(Facts("1", anns("discus", :counted(12)))))
+  expect latest(backend.fake_user("ann"), now, db).map(it => it.listed.id)
+    == ["discus", "betta", "guppy", "platy"]
+}
+
+fn anns(species_id: Str, stage: Stage) -> Brood {
+  hatched_on = date("2026-12-01")
+  spawning = Spawning { species_id, supplier_id: none, hatched_on }
+  Brood { breeder_id: "ann", spawning, logged_on: hatched_on, stage }
+}
+
+fn unnumbered(day: Str) -> Stage {
+  :confirmed(Award { voucher_id: "bo", day: date(day), fry: 12, points: 10, bonus: 5 })
 }
 
 test "someone who has left stays on the board only if they have points" {

@@ -52,6 +52,7 @@ pub type State {
   pub broods: store.Table<Text, Brood, store.InMemory, BroodIndexes> = store.Table(),
   pub tanks: store.Table<(Text, Text), Tank> = store.Table(),  // by species and then member
   pub is_practice: Bool = false,
+  pub last_vouch_number: Int = 0,
 }
 
 pub State is store.Tables
@@ -193,7 +194,7 @@ pub State is saved_state.Stored {
   // This runs after every change, whichever mutation, job or sign-up made it. If a rule is broken,
   // nothing is saved.
   fn rules(before: State, after: State, edit tx: saved_state.Tx) {
-    State { profiles, catalog, broods, tanks, is_practice } = after
+    State { profiles, catalog, broods, tanks, is_practice, last_vouch_number: _ } = after
     is_keeper = roles.is_keeper(tx.role)
 
     only_own_profile = profiles.all_changes(before.profiles, (id, _, _) => id == tx.user_id)
