@@ -43,6 +43,27 @@ test "removing an entry spares those that share its source or its day" with test
   })
 }
 
+test "stock can be dated from 1950, and an earlier day is explained at its field" with test_tabs {
+  play(() => {
+    ann = actor("ann")
+    too_early = "That's before 1950. Check the year."
+
+    // The form has its own message for a year below 1000, which it doesn't send.
+    (day, shown) = each(("0026-03-01", "Enter the year in full."), ("1949-12-31", too_early))
+    expect ann.enter_stock("guppy", day) fails e and e.message == too_early and e.field == "day"
+    tab = ann.client.open_tab("/species/guppy")
+    tab.click("I keep this species")
+    tab.type("Day you got them", day)
+    tab.click("Add me to the line")
+    expect ann.client.send(Server.lines.one("guppy")).kept_by.is_empty()
+    expect tab.has_text(css("div:has(> label > [name=day])"), shown)
+
+    tab.type("Day you got them", "1950-01-01")
+    tab.click("Add me to the line")
+    expect tab.texts(css(".arrival small")) == ["From outside the club, Jan 1, 1950"]
+  })
+}
+
 test "forty years of monthly stock fit in a tank, but a flood doesn't" {
   set_time_limit(5m)
   play(() => {
