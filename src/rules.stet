@@ -87,6 +87,13 @@ pub fn is_stock_kept_unless_removed(was: Tank?, now: Tank?) -> Bool {
   earlier.all(entry => entry == lost or later.has(entry)) and later.all(entry => earlier.has(entry))
 }
 
+// An entry that's already saved may have any day.
+pub fn is_new_stock_since_1950(was: Tank?, now: Tank?) -> Bool {
+  earlier = was?.arrivals else []
+  later = now?.arrivals else []
+  later.all(entry => entry.day.year >= 1950 or earlier.has(entry))
+}
+
 // ## How names may change
 
 pub fn keeps_its_name(was: Profile?, now: Profile?) -> Bool {

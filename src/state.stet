@@ -278,6 +278,11 @@ pub State is saved_state.Stored {
     kept_by_removal = tx.keeps_rule("an entry of stock stays until it alone is removed", by_removal)
     proved require kept_by_removal
 
+    since_1950 =
+      tanks.all_changes(before.tanks, (_, was, now) => rules.is_new_stock_since_1950(was, now))
+    kept_since_1950 = tx.keeps_rule("no new stock is dated before 1950", since_1950)
+    proved require kept_since_1950
+
     few_entries = tanks.all_changes(before.tanks, (_, was, now) => {
       (now?.arrivals.size else 0) <= max(quotas.entries_in_a_tank, was?.arrivals.size else 0)
     })

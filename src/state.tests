@@ -150,6 +150,18 @@ fn broken_by_listing(before: State, arrivals: [Arrival]) -> Text {
   broken_by("ann", before, db => db.tanks.put(("guppy", "ann"), Tank { arrivals }))
 }
 
+test "no new stock is dated before 1950, though a saved entry may be" {
+  [ancient, too_early, earliest] = ["0026-03-01", "1949-12-31", "1950-01-01"].map(day => Arrival {
+    supplier_id: none,
+    day: Date.parse(day) else never,
+  }) else never
+
+  var stocked = board()
+  stocked.tanks.put(("guppy", "ann"), Tank { arrivals: [ancient] })
+  expect broken_by_listing(stocked, [ancient, earliest]) == ""
+  expect broken_by_listing(stocked, [ancient, too_early]).contains("before 1950")
+}
+
 test "a full tank can't grow, but one that's already overfull can shrink" {
   arrivals =
     List.filled_by(502, day => Arrival { supplier_id: none, day: Date.from_day_number(day) })
