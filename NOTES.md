@@ -52,7 +52,7 @@ The rules:
 - A strike needs a reason, which every member can read, and it can't be undone.
 - Points belong to the year in which the brood was confirmed. Members with equal points share a place.
 - Logging a brood or entering stock marks a member as keeping that species, whatever its date, until they say that they've stopped. If they had stopped before, and take back all that they've added since, they count as stopped again.
-- Stock can be dated any day up to today.
+- Stock can be dated any day from 1 January 1950 to today. An earlier entry that's already saved stays until its owner removes it.
 - "Latest broods" has the five confirmed broods that were vouched for most recently, latest first. Made-up vouches, and those that an earlier release saved without their order, count as earlier than the rest. They go by their day, and then by which brood was logged last.
 - Entering stock with the same source and day again adds no entry.
 - A step is a line in a species' journey and a tank on its map. Every entry of stock is one. So is a brood, even a lost or a struck one, unless its breeder had a step from that supplier by its hatch date, or had any step by then and names no supplier.

@@ -7,6 +7,9 @@ import ./calendar
 import ./quotas
 import ./state { Arrival, State, Tank }
 
+// This catches a mistyped year, which would put the stock at the start of its line.
+const earliest_year = 1950
+
 spec fn has_entry(db: State, species_id: Text, member_id: Text, entry: Arrival) -> Bool {
   db.tanks.row((species_id, member_id)) is some(tank) and tank.arrivals.has(entry)
 }
@@ -32,6 +35,7 @@ export mutation add_arrival(
   claim succeeds
     == ((old db).catalog.has(species_id)
       and (if supplier_id is some(id) { id != tx.user_id and (old db).profiles.has(id) })
+      and day.year >= 1950
       and day <= calendar.today(tx.now)
       and (if (old db).tanks.row((species_id, tx.user_id)) is some(was) {
         was.arrivals.size < quotas.entries_in_a_tank
@@ -43,6 +47,10 @@ export mutation add_arrival(
   access.check_supplier(db, caller, supplier_id)
   if day > caller.today {
     fail calls.invalid("That day hasn't come yet.", field: "day")
+  }
+
+  if day.year < earliest_year {
+    fail calls.invalid("That's before {earliest_year}. Check the year.", field: "day")
   }
 
   arrival = Arrival { supplier_id, day }

@@ -64,6 +64,20 @@ test "stock can be dated from 1950, and an earlier day is explained at its field
   })
 }
 
+test "an entry from before 1950 that's already saved stays until it's removed" {
+  ancient = Arrival { supplier_id: none, day: cast.date("0026-03-01") }
+  recent = Arrival { supplier_id: none, day: cast.date("2026-03-01") }
+  var db = State {}, tx = saved_state.fake_tx("ann", recent.day.start_of_day())
+  standard_species.add_all(edit db)
+  db.profiles.put("ann", Profile { name: "Ann" })
+  db.tanks.put(("guppy", "ann"), Tank { arrivals: [ancient] })
+
+  add_arrival(edit db, edit tx, "guppy", none, recent.day)
+  expect lines.one(backend.fake_user("ann"), db, "guppy").my_arrivals == [ancient, recent]
+  remove_arrival(edit db, edit tx, "guppy", ancient)
+  expect lines.one(backend.fake_user("ann"), db, "guppy").my_arrivals == [recent]
+}
+
 test "forty years of monthly stock fit in a tank, but a flood doesn't" {
   set_time_limit(5m)
   play(() => {
