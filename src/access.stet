@@ -127,7 +127,8 @@ fn vouch_refusal(db: State, caller: Caller, saved: Brood) -> Str? {
     :lost => was_lost
     :confirmed(_) => "Someone has already vouched for this brood."
     :struck(_, _) => "The keeper has struck this brood out."
-    :counted(_) if db.has_scored(saved.breeder_id, saved.spawning.species_id) => "The breeder has already scored this species, with another brood."
+    :counted(_) if db.has_scored(saved.breeder_id, saved.spawning.species_id) =>
+      "The breeder has already scored this species, with another brood."
     :counted(_) => none
   }
 }

@@ -15,7 +15,14 @@ pub data Spawning { species_id: Text, supplier_id: Text?, hatched_on: Date, note
 // The points are saved with the brood, so that regrading a species doesn't rewrite the standings.
 // Vouches are numbered from 1 as they're saved, since a clock can tie or be set back. `number` is 0
 // for a made-up one, and for those that were saved before they had numbers.
-pub data Award { voucher_id: Text, day: Date, fry: FryCount, points: Int, bonus: Int, number: Int = 0 }
+pub data Award {
+  voucher_id: Text,
+  day: Date,
+  fry: FryCount,
+  points: Int,
+  bonus: Int,
+  number: Int = 0,
+}
 
 pub data Strike { keeper_id: Text, day: Date, reason: Reason }
 

@@ -19,8 +19,13 @@ pub fn actor(name: Str, role: Role = :member) -> Actor {
 }
 
 // The first keeper disables or enables their account.
-pub fn Actor.leave(self) { signed_in("keeper").send(Server.people.set_disabled(@id, true)) }
-pub fn Actor.rejoin(self) { signed_in("keeper").send(Server.people.set_disabled(@id, false)) }
+pub fn Actor.leave(self) {
+  signed_in("keeper").send(Server.people.set_disabled(@id, true))
+}
+
+pub fn Actor.rejoin(self) {
+  signed_in("keeper").send(Server.people.set_disabled(@id, false))
+}
 
 pub fn Actor.days_ago(self, days: Int) -> Date {
   @client.send(Server.account.me()).today.plus_days(-days) else never
