@@ -35,6 +35,8 @@ pub data BroodCard {
 }
 
 pub fn card(db: State, caller: Caller, id: Str, saved: Brood) -> BroodCard {
+  claim result.id == id
+
   BroodCard {
     id,
     facts: Facts(id, saved),

@@ -30,10 +30,7 @@ export mutation start(_keeper: Staff, edit db: State, edit tx: Tx) {
   db.is_practice = true
   add_members(edit db)
   add_broods(edit db, edit tx, sample_club.broods)
-  for (breeder, species) in sample_club.given_up {
-    _ = access.species_to_read(db, species.name)
-    db.tanks.put((species.name, breeder.id()), Tank { has_stopped: true })
-  }
+  add_given_up(edit db)
 }
 
 export mutation end(_keeper: Staff, edit db: State) {
@@ -92,6 +89,23 @@ fn add_broods(edit db: State, edit tx: Tx, samples: [Sample]) {
 
     made = made_up(db, keeper, sample)
     db.broods.insert(tx.new_id(), made)
+  }
+}
+
+fn add_given_up(edit db: State) {
+  proved require has_made_up_members(db)
+  claim identical(db, State { ..old db, tanks: db.tanks })
+  claim every key: (Text, Text) {
+    db.tanks.row(key) == (old db).tanks.row(key)
+      or (db.tanks.row(key) == Tank { has_stopped: true }
+        and db.catalog.has(key.0)
+        and db.profiles.has(key.1)
+        and rules.is_made_up(key.1))
+  }
+
+  for (breeder, species) in sample_club.given_up {
+    _ = access.species_to_read(db, species.name)
+    db.tanks.put((species.name, breeder.id()), Tank { has_stopped: true })
   }
 }
 

@@ -66,6 +66,11 @@ pub fn is_confirmed_only_for_a_member(was: Brood?, now: Brood?, after: State) ->
     or after.profiles.get(brood.breeder_id)?.has_left != true
 }
 
+pub fn is_numbered_in_turn(was: Brood?, now: Brood?, before: State, after: State) -> Bool {
+  award = now?.award() else return true
+  was?.award() is not none or before.last_vouch_number < award.number <= after.last_vouch_number
+}
+
 pub fn is_kept_unless_struck(was: Brood?, now: Brood?, tx: Tx) -> Bool {
   previous = was else return true
   award = previous.award() else return true

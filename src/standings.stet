@@ -123,15 +123,64 @@ export query score_sheet(user: User, now: Now, db: State, member_id: Text) -> Sc
   }
 }
 
-// The five confirmed broods that were vouched for most recently, latest first. Vouches that have no
-// number go by their day, and then by which brood was logged last.
+// The five confirmed broods that were vouched for most recently, latest first.
 export query latest(user: User, now: Now, db: State) -> List<BroodCard> {
-  var rows = db.broods.all().to_list().filter(((_, saved)) => saved.stage is :confirmed(_))
-  rows.sort_by(((_, saved)) => vouch_order(saved))
-  rows.reverse()
-  rows.truncate(5)
-  caller = Caller.viewing(user, now)
-  rows.map(((id, saved)) => brood_cards.card(db, caller, id, saved))
+  claim succeeds
+    and result.size == min(5, db.broods.entries().count(row => row.1.stage is :confirmed(_)))
+  claim succeeds and every later in 0..result.size {
+    every earlier in 0..later { result[earlier].id != result[later].id }
+  }
+
+  // Each is confirmed, and every confirmed brood with a later vouch is listed above it.
+  claim succeeds and every at, card in result {
+    vouch_number(db, card.id) is some(own) and every id: Text {
+      if vouch_number(db, id) is some(other) and other > own {
+        any above in 0..at { result[above].id == id }
+      }
+    }
+  }
+
+  (caller, rows) = (Caller.viewing(user, now), latest_first(db))
+  rows[..min(5, rows.size)].map(((id, saved)) => brood_cards.card(db, caller, id, saved))
+}
+
+// Vouches that have no number go by their day, and then by which brood was logged last.
+fn latest_first(db: State) -> List<(Text, Brood)> {
+  claim result.size == db.broods.entries().count(row => row.1.stage is :confirmed(_))
+  claim every id: Text {
+    (any row in result { row.0 == id }) == (vouch_number(db, id) is not none)
+  }
+
+  claim every below in 0..result.size {
+    every above in 0..below {
+      result[above].0 != result[below].0
+        and (vouch_number(db, result[above].0) else 0) >= (vouch_number(db, result[below].0) else 0)
+    }
+  }
+
+  rows = db.broods.all().to_list().filter(row => row.1.stage is :confirmed(_))
+
+  in_order = rows.sorted_by(row => vouch_order(row.1))
+  prove every row in in_order { vouch_number(db, row.0) == vouch_order(row.1).0 }
+  prove every later in 0..in_order.size {
+    every earlier in 0..later { in_order[earlier].0 != in_order[later].0 }
+  }
+
+  prove every later in 0..in_order.size {
+    every earlier in 0..later {
+      vouch_order(in_order[earlier].1).0 <= vouch_order(in_order[later].1).0
+    }
+  }
+
+  in_order.reversed()
+}
+
+spec fn vouch_number(db: State, id: Text) -> Int? {
+  if db.broods.row(id) is some(saved) and saved.stage is :confirmed(award) {
+    award.number
+  } else {
+    none
+  }
 }
 
 fn vouch_order(saved: Brood) -> (Int, Int) {

@@ -194,7 +194,7 @@ pub State is saved_state.Stored {
   // This runs after every change, whichever mutation, job or sign-up made it. If a rule is broken,
   // nothing is saved.
   fn rules(before: State, after: State, edit tx: saved_state.Tx) {
-    State { profiles, catalog, broods, tanks, is_practice, last_vouch_number: _ } = after
+    State { profiles, catalog, broods, tanks, is_practice, last_vouch_number } = after
     is_keeper = roles.is_keeper(tx.role)
 
     only_own_profile = profiles.all_changes(before.profiles, (id, _, _) => id == tx.user_id)
@@ -315,6 +315,14 @@ pub State is saved_state.Stored {
     kept_by_strike =
       tx.keeps_rule("a confirmed brood only changes when the keeper strikes it out", by_strike)
     proved require kept_by_strike
+
+    in_turn = before.last_vouch_number <= last_vouch_number
+      and broods.all_changes(
+        before.broods,
+        (_, was, now) => rules.is_numbered_in_turn(was, now, before, after),
+      )
+    kept_in_turn = tx.keeps_rule("each new vouch has a higher number than the last", in_turn)
+    proved require kept_in_turn
   }
 
   // These hold for every saved row, and a release also tests them on the rows that it starts with.

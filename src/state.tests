@@ -5,7 +5,7 @@ import ./brood { Award, Spawning, Stage, Strike }
 import ./standard_species { Standard }
 
 const march_1 = Date { year: 2027, month: 3, day: 1 }
-const by_cy = Award { voucher_id: "cy", day: march_1, fry: 12, points: 10, bonus: 5 }
+const by_cy = Award { voucher_id: "cy", day: march_1, fry: 12, points: 10, bonus: 5, number: 1 }
 const by_keeper = Strike { keeper_id: "keeper", day: march_1, reason: "They're hybrids." }
 
 // Ann's brood from Bo's stock.
@@ -42,8 +42,11 @@ fn broken_by(user_id: Str, before: State = board(), make_edit: fn(edit State)) -
   if tx.broken_rule is some(rule) { "{rule.text()}" } else { "" }
 }
 
-fn broken_by_saving(user_id: Str, id: Str, saved: Brood) -> Text {
-  broken_by(user_id, db => db.broods.put(id, saved))
+fn broken_by_saving(user_id: Str, id: Str, saved: Brood, before: State = board()) -> Text {
+  broken_by(user_id, before, db => {
+    if saved.stage is :confirmed(_) { db.last_vouch_number += 1 }
+    db.broods.put(id, saved)
+  })
 }
 
 test "only the keeper changes someone else's profile" {
@@ -213,10 +216,10 @@ test "no brood is confirmed while its breeder is disabled" {
   var before = board()
   (vouched, struck) = (anns("guppy", :confirmed(by_cy)), anns("platy", :struck(by_cy, by_keeper)))
   before.profiles.put("bo", Profile { name: "bo", has_left: true })
-  expect broken_by("cy", before, db => db.broods.put("counted", vouched)) == ""
+  expect broken_by_saving("cy", "counted", vouched, before) == ""
   before.profiles.put("ann", Profile { name: "ann", has_left: true })
-  expect broken_by("cy", before, db => db.broods.put("counted", vouched)).contains("is disabled")
-  expect broken_by("keeper", before, db => db.broods.put("confirmed", struck)) == ""
+  expect broken_by_saving("cy", "counted", vouched, before).contains("is disabled")
+  expect broken_by_saving("keeper", "confirmed", struck, before) == ""
 }
 
 test "a vouch can't be forged, postdated or inflated" {
@@ -228,6 +231,15 @@ test "a vouch can't be forged, postdated or inflated" {
     Award { ..by_cy, bonus: 25 },
   )
   expect broken_by_saving("cy", "counted", anns("guppy", :confirmed(award))).contains("a vouch")
+}
+
+test "each new vouch has a higher number than the last" {
+  later = State { ..board(), last_vouch_number: 1 }
+  number = each(0..4)
+  vouched = anns("guppy", :confirmed(Award { ..by_cy, number }))
+  expect broken_by_saving("cy", "counted", vouched, later)
+    == if number == 2 { "" } else { "each new vouch has a higher number than the last" }
+  expect broken_by("cy", later, db => { db.last_vouch_number = 0 }).contains("higher number")
 }
 
 test "a vouch is for a counted brood, as its breeder wrote it" {
