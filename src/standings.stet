@@ -159,7 +159,6 @@ fn latest_first(db: State) -> List<(Text, Brood)> {
   }
 
   rows = db.broods.all().to_list().filter(row => row.1.stage is :confirmed(_))
-
   in_order = rows.sorted_by(row => vouch_order(row.1))
   prove every row in in_order { vouch_number(db, row.0) == vouch_order(row.1).0 }
   prove every later in 0..in_order.size {
