@@ -1,7 +1,13 @@
 # Notes
 
 ## Open questions
-There are none. The brief was silent on these, and the owner has settled them:
+The swap ticket was silent on these, so each has the answer that's closest to its words:
+
+- **What if a hand-over's asker has left for good?** It stays unanswered, since nobody may answer for them. Its bag stays taken and no practice season can start, until they're enabled and answer. The giver can withdraw the offer and make another.
+- **Should ending a practice season spare a notice from before it began?** It doesn't, since it clears "every offer and request". So a member who hadn't yet read why an older request ended never will.
+- **Can someone who was turned down ask again?** Yes, at the back, and they get a bag at once if one is free.
+
+The brief was silent on these, and the owner has settled them:
 
 - **Can a species be scored again after a strike?** Yes, with another brood. A struck brood no longer counts as the one time.
 - **Is "once" for a year, or for good?** For good. The standings can be narrowed to a year, but a new year frees no species.
@@ -18,7 +24,7 @@ There are none. The brief was silent on these, and the owner has settled them:
 Who may see and do what:
 
 - A **visitor** sees only the sign-in page.
-- A **member** sees the whole board, but nobody else's email address. They log and look after their own broods, say which species they keep, and vouch for other people's broods.
+- A **member** sees the whole board, but nobody else's email address. They log and look after their own broods, say which species they keep, vouch for other people's broods, and offer and ask for bags of fish.
 - A **keeper** is a member who also strikes out broods, looks after the species list, invites and disables people, corrects an invitation's address, names other keepers, and runs the practice season. Every rule below binds a keeper too.
 
 The rules:
@@ -32,15 +38,20 @@ The rules:
 7. A strike removes that brood's points and its supplier's bonus, and nothing else.
 8. Only its breeder can log, correct, count or delete a brood, and only you can say what's in your tanks.
 9. Only the keeper changes the species list, and no change gives two species the same common name or the same Latin name. A pair that an earlier release saved stays, and can be scored separately, until the keeper edits one into another species.
-10. A practice season starts only on a board with no broods and no entries of stock, so clearing it takes away nothing from before it began. Loading and clearing its made-up records are the only changes that rules 2, 6, 8, 11 and 15 let through. Neither changes a real profile or the species list, and no made-up record has a real member as its breeder, supplier, voucher or tank's owner.
+10. A practice season starts only on a board with no broods, no entries of stock and no unanswered hand-over, so clearing it takes away nothing from before it began but closed offers and their finished requests. Loading and clearing its made-up records are the only changes that rules 2, 6, 8, 11, 15, 22 and 23 let through. Neither changes a real profile or the species list, and no made-up record has a real member as its breeder, supplier, voucher, giver, asker or tank's owner.
 11. Entering stock never removes or changes an earlier entry. Removing a mistaken entry removes that one alone.
 12. Every entry of stock appears exactly once on the map and in the journey, with its own source and day. A map never loops.
 13. Nobody takes a name that another member has, since suppliers are chosen by name, and nobody renames anyone else. Namesakes whom an earlier release saved stay until one of them changes their name.
-14. Each member and species that a brood or a tank names exists. A species is never taken off the list.
+14. Each member and species that a brood, a tank or an offer names exists. A species is never taken off the list.
 15. A member can't log more than 200 broods in a day, or add to 500 entries of one species. Those that they've deleted don't count.
 16. Only a keeper can correct an invitation's address, and never once it has been accepted. Doing so changes nobody's points.
 17. No brood is confirmed while its breeder is disabled. Disabling or enabling someone changes nobody's points.
 18. A board that the last release saved still opens, with the same standings and maps.
+19. An offer's reserved, handed-over and received bags never exceed its number, even if people ask at the same moment. Nobody queues while a bag is free, or is overtaken by a later asker. Nobody gets two bags of one offer, or a bag of their own.
+20. A swap adds stock only once its giver has handed over and its asker has confirmed. No step of it changes anyone's points.
+21. Every open offer's giver keeps that species, and has no other open offer of it.
+22. Only its giver makes or withdraws an offer, hands a bag over or turns a request down. Only its asker makes, cancels, answers or dismisses a request.
+23. An offer that has closed stays closed, and has no reserved or queued requests. A hand-over stays until its asker answers, and a received bag is never freed.
 
 ## Other rules that a user would notice
 - Fry are aged in whole days from when they hatched or were born, by the club's calendar, which is London's.
@@ -68,4 +79,15 @@ The rules:
 - Correcting an invitation's address mails a new link there, ends every earlier link at once, and frees the old address. Giving the present address just sends a new link.
 - A correction is refused, and nothing is changed or mailed, if the address isn't valid or is someone else's, or while the invitee is disabled.
 - A brood that's marked as lost can only be deleted.
-- Ending a practice season clears every brood and tank, including real members'. Accounts and the species list stay.
+- Ending a practice season clears every brood, tank, offer and request, including real members'. Accounts and the species list stay.
+- An offer is of 1 to 50 bags, with a note of up to 300 characters, and can't be edited. Swap lists first the offers of species that only one member keeps, and within each group the newest first.
+- Asking reserves a free bag at once, or else joins the queue. A freed bag goes to whoever has waited longest. Asking again starts at the back, and is refused while the earlier request stands.
+- Until a bag is handed over, its asker can cancel and its giver can turn them down, whether they're queued or have it reserved.
+- "Got them" enters stock from the giver, dated the club's day of the hand-over, as if the asker had typed it. If that's refused, the hand-over stays unanswered. "Didn't get them" ends the request and frees the bag. A second answer is refused.
+- An offer closes when it's withdrawn, when every bag has been received, or when its giver stops counting as keeping the species. That includes removing their last entry, deleting or correcting their last brood, and being disabled.
+- Disabling a member ends their reserved and queued requests, and enabling them brings none back.
+- When a request ends without fish, and not by its asker's choice, Swap tells them why until they dismiss it, even if they've asked again. Nobody else is shown that, and it isn't in the count.
+- Swap's count is the reserved bags that you have to hand over, plus the hand-overs that you have to answer. Nothing about a swap is mailed.
+- The one-tank warning links to the last member's open offer. If there's none, it invites them to make one, and tells everyone else that there's none yet.
+- Made-up members never hand a bag over, so their offers can only be asked for and canceled.
+- In the log form, the supplier starts as the source of the breeder's latest entry of that species dated on or before the hatch date, or of the one entered last if several share that day. Otherwise it's "My own". It follows the species and the date until the breeder picks one. Correcting a brood suggests nothing.
