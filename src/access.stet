@@ -5,6 +5,7 @@ import server/backend { Tx, User }
 import ../share/club
 import ./brood { Brood }
 import ./calendar
+import ./offer { Offer }
 import ./roles
 import ./species { Species }
 import ./state { State }
@@ -139,5 +140,42 @@ fn strike_refusal(caller: Caller, saved: Brood) -> Str? {
     :confirmed(_) => none
     :struck(_, _) => "This brood has already been struck out."
     else => "Only a confirmed brood can be struck out."
+  }
+}
+
+// ## The swap table
+// A keeper has no more say here than any other member.
+
+pub fn permit_offering(db: State, member_id: Text, species_id: Text) {
+  _ = species_to_read(db, species_id)
+  if offering_refusal(db, member_id, species_id) is some(reason) { fail calls.forbidden(reason) }
+}
+
+pub fn offering_refusal(db: State, member_id: Text, species_id: Text) -> Str? {
+  if not db.keeps(species_id, member_id) { return "You can only offer a species that you keep." }
+  if db.has_open_offer((species_id, member_id)) {
+    return "You already have an open offer of this species."
+  }
+
+  none
+}
+
+pub type OfferAction = | withdraw
+
+pub fn offer_for(db: State, caller: Caller, id: Str, action: OfferAction) -> Offer {
+  saved = offer_to_read(db, id)
+  if offer_refusal(caller.id, saved, action) is some(reason) { fail calls.forbidden(reason) }
+  saved
+}
+
+fn offer_to_read(db: State, id: Str) -> Offer {
+  db.offers.get(id) else fail calls.not_found("That offer isn't on the table any more.")
+}
+
+pub fn offer_refusal(member_id: Str, saved: Offer, action: OfferAction) -> Str? {
+  if not saved.is_open { return "That offer has closed." }
+  match action {
+    :withdraw if saved.giver_id != member_id => "Only its giver can withdraw an offer."
+    else => none
   }
 }

@@ -29,6 +29,7 @@ test "each route keeps users apart" with scenarios {
     :shared("/_calls/brood_cards/chores"),
     :shared("/_calls/standings/*"),
     :shared("/_calls/lines/*"),
+    :shared("/_calls/offer_cards/all"),
     :shared("/_calls/awards/vouch"),
 
     // Any member can be named as a supplier.
@@ -93,6 +94,8 @@ fn use_the_board(member: Actor, keeper: Actor) {
   // The test copies a brood to lose or delete out of a list, and most lists have everyone's. It
   // finds each member's own if their oldest is counted and still unconfirmed.
   _ = member.raise("betta", from: keeper, days_old: 90)
+
+  _ = member.offer("guppy", 2)
 
   // This only works once, so it comes last, and the test has the others try it first.
   keeper.strike(struck)

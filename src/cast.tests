@@ -6,9 +6,12 @@ import ./account { signed_in }
 import ./awards
 import ./brood_cards { BroodCard, Facts }
 import ./nursery { Entry }
+import ./offer { BagCount }
+import ./offer_cards { SwapTable }
 import ./people { invited }
 import ./roles { Role }
 import ./standings
+import ./swap
 import ./tanks
 
 pub data Actor { client: TestClient, id: Text }
@@ -65,3 +68,10 @@ pub fn date(day: Str) -> Date { Date.parse(day) else panic("that isn't a date") 
 pub fn Actor.enter_stock(self, species_id: Str, day: Str, from: Actor? = none) {
   @client.send(Server.tanks.add_arrival(species_id, from?.id, date(day)))
 }
+
+// Returns the new offer's id.
+pub fn Actor.offer(self, species_id: Str, bags: BagCount) -> Text {
+  @client.send(Server.swap.make_offer(species_id, bags, ""))
+}
+
+pub fn Actor.swaps(self) -> SwapTable { @client.send(Server.offer_cards.all()) }

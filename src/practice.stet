@@ -38,6 +38,7 @@ export mutation end(_keeper: Staff, edit db: State) {
   db.is_practice = false
   db.broods.clear()
   db.tanks.clear()
+  db.offers.clear()
   for breeder in Breeder.all { db.profiles.remove(breeder.id()) }
 }
 

@@ -1,12 +1,16 @@
-// Each member and species that a brood or a tank names has to exist, since the screens look them
-// up.
+// Each member and species that a brood, a tank or an offer names has to exist, since the screens
+// look them up.
 import ./brood { Brood }
+import ./offer { Offer }
 import ./state { State, Tank }
 
 pub spec fn are_whole(db: State) -> Bool {
   (every id: Text {
     if db.broods.row(id) is some(saved) { is_brood_whole(db, saved) }
   })
+    and (every id: Text {
+      if db.offers.row(id) is some(saved) { is_offer_whole(db, saved) }
+    })
     and every key: (Text, Text) {
       if db.tanks.row(key) is some(tank) { is_tank_whole(db, key, tank) }
     }
@@ -30,14 +34,20 @@ spec fn is_tank_whole(db: State, key: (Text, Text), tank: Tank) -> Bool {
     and every arrival in tank.arrivals { is_none_or_member(db, arrival.supplier_id) }
 }
 
+pub spec fn is_offer_whole(db: State, saved: Offer) -> Bool {
+  db.catalog.has(saved.species_id) and db.profiles.has(saved.giver_id)
+}
+
 // Tests just the references that a change adds.
 pub fn are_new_ones_whole(before: State, after: State) -> Bool {
-  State { profiles, catalog, broods, tanks, .. } = after
+  State { profiles, catalog, broods, tanks, offers, .. } = after
   broods.all_new_values(before.broods, it => it.spawning.species_id, id => catalog.has(id))
     and broods.all_new_values(before.broods, it => it.breeder_id, id => profiles.has(id))
     and broods.all_new_values(before.broods, supplier_of, id => is_none_or_member(after, id))
     and broods.all_new_values(before.broods, voucher_of, id => is_none_or_member(after, id))
     and broods.all_new_values(before.broods, striker_of, id => is_none_or_member(after, id))
+    and offers.all_new_values(before.offers, it => it.species_id, id => catalog.has(id))
+    and offers.all_new_values(before.offers, it => it.giver_id, id => profiles.has(id))
     and tanks.all_changes(before.tanks, (key, was, now) => {
       tank = now else return true
       earlier = was?.arrivals else []
@@ -51,6 +61,7 @@ fn is_none_or_member(db: State, id: Text?) -> Bool { db.profiles.has(id else ret
 // This reads every row, so it's only for when a member is being removed.
 pub fn is_named(db: State, id: Str) -> Bool {
   db.broods.all().values().any(saved => brood_names(saved, id))
+    or db.offers.all().values().any(saved => saved.giver_id == id)
     or db.tanks.all()
       .to_list()
       .any(((key, tank)) => key.1 == id or tank.arrivals.any(arrival => arrival.supplier_id == id))

@@ -8,11 +8,13 @@ import ./brood_cards
 import ./catalog
 import ./lines
 import ./nursery
+import ./offer_cards
 import ./people
 import ./practice
 import ./reset
 import ./standings
 import ./state { database }
+import ./swap
 import ./tanks
 
 // To keep one user from filling the server, add `calls_per_tenant` (`stet doc OVERLOAD`).
@@ -30,10 +32,12 @@ pub fn add(edit router: backend.Router) {
   catalog.add_routes(edit router)
   lines.add_routes(edit router)
   nursery.add_routes(edit router)
+  offer_cards.add_routes(edit router)
   people.add_routes(edit router)
   practice.add_routes(edit router)
   reset.add_routes(edit router)
   standings.add_routes(edit router)
+  swap.add_routes(edit router)
   tanks.add_routes(edit router)
   backend.add_sign_out(edit router, database)
   router.background(() => account_mail.send_links(database))

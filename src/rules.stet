@@ -6,6 +6,7 @@ import ../share/club
 import ./brood { Brood }
 import ./calendar
 import ./names
+import ./offer { Offer }
 import ./roles
 import ./state { Profile, State, Tank }
 
@@ -139,3 +140,5 @@ pub fn is_a_fair_sample(brood: Brood, before: State) -> Bool {
     and award.points == listed.grade.points
     and award.bonus == listed.grade.bonus
 }
+
+pub fn is_a_made_up_offer(saved: Offer) -> Bool { is_made_up(saved.giver_id) }

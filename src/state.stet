@@ -7,11 +7,13 @@ import server/store
 import ./brood { Brood }
 import ./calendar
 import ./names
+import ./offer { Offer }
 import ./quotas
 import ./references
 import ./roles { Role }
 import ./rules
 import ./species { Species }
+import ./swap_rules
 
 // A form shows the message that follows each `where`.
 pub type UserName = Text
@@ -51,6 +53,7 @@ pub type State {
   pub catalog: store.Table<Text, Species, store.InMemory, SpeciesIndexes> = store.Table(),
   pub broods: store.Table<Text, Brood, store.InMemory, BroodIndexes> = store.Table(),
   pub tanks: store.Table<(Text, Text), Tank> = store.Table(),  // by species and then member
+  pub offers: store.Table<Text, Offer, store.InMemory, OfferIndexes> = store.Table(),
   pub is_practice: Bool = false,
   pub last_vouch_number: Int = 0,
 }
@@ -88,6 +91,7 @@ pub data BroodIndexes {
   species: store.Index<Text>,
   score: store.Index<(Text, Text)>,
   logged: store.Index<(Text, Date)>,  // by breeder and day
+  tank: store.Index<(Text, Text)>,    // by species and breeder
 }
 
 pub BroodIndexes is store.Indexes<Text, Brood> {
@@ -99,7 +103,19 @@ pub BroodIndexes is store.Indexes<Text, Brood> {
     @breeder.add(saved.breeder_id)
     @species.add(saved.spawning.species_id)
     @logged.add((saved.breeder_id, saved.logged_on))
+    @tank.add((saved.spawning.species_id, saved.breeder_id))
     if saved.scores_for() is some(score) { @score.add(score) }
+  }
+}
+
+pub data OfferIndexes { open: store.Index<(Text, Text)> }  // by species and giver
+
+pub OfferIndexes is store.Indexes<Text, Offer> {
+  fn add_keys(edit self, _id: Text, saved: Offer) {
+    // The rules about open offers go by this index, so it mustn't miss one.
+    claim if saved.is_open { @open.has((saved.species_id, saved.giver_id)) }
+
+    if saved.open_tank() is some(tank) { @open.add(tank) }
   }
 }
 
@@ -118,6 +134,22 @@ pub spec fn State.shows_nothing(self) -> Bool {
 }
 
 pub fn State.is_active(self, member_id: Str) -> Bool { @profiles.get(member_id)?.has_left == false }
+
+// Whether a member counts as keeping a species, as they do on its page.
+pub fn State.keeps(self, species_id: Text, member_id: Text) -> Bool {
+  @is_active(member_id) and @has_fish_in((species_id, member_id))
+}
+
+// A tank has fish if its owner has entered or bred some, and hasn't said that they've stopped.
+pub fn State.has_fish_in(self, key: (Text, Text)) -> Bool {
+  tank = @tanks.get(key) else Tank {}
+  not tank.has_stopped
+    and (not tank.arrivals.is_empty() or @broods.count_by(it => it.tank, key) > 0)
+}
+
+pub fn State.has_open_offer(self, tank: (Text, Text)) -> Bool {
+  @offers.count_by(it => it.open, tank) > 0
+}
 
 pub fn State.count_named(self, name_key: Text) -> Int {
   @profiles.count_by(it => it.name, name_key)
@@ -194,7 +226,7 @@ pub State is saved_state.Stored {
   // This runs after every change, whichever mutation, job or sign-up made it. If a rule is broken,
   // nothing is saved.
   fn rules(before: State, after: State, edit tx: saved_state.Tx) {
-    State { profiles, catalog, broods, tanks, is_practice, last_vouch_number } = after
+    State { profiles, catalog, broods, tanks, offers, is_practice, last_vouch_number } = after
     is_keeper = roles.is_keeper(tx.role)
 
     only_own_profile = profiles.all_changes(before.profiles, (id, _, _) => id == tx.user_id)
@@ -242,7 +274,8 @@ pub State is saved_state.Stored {
     // The real board is blank when a practice season starts, and again when it ends. So these two
     // changes only add or remove practice rows, and have their own rules in place of those below.
     if is_practice != before.is_practice {
-      is_blank = if is_practice { before.is_blank() } else { broods.size() + tanks.size() == 0 }
+      rows = broods.size() + tanks.size() + offers.size()
+      is_blank = if is_practice { before.is_blank() } else { rows == 0 }
       kept_apart =
         tx.keeps_rule("the keeper keeps practice apart from real broods", is_keeper and is_blank)
       proved require kept_apart
@@ -263,6 +296,7 @@ pub State is saved_state.Stored {
           saved => saved,
           saved => rules.is_a_fair_sample(saved, before),
         )
+        and offers.all_new_values(before.offers, saved => saved, rules.is_a_made_up_offer)
       kept_made_up =
         tx.keeps_rule("made-up records name no real member, and earn the usual points", made_up)
       proved require kept_made_up
@@ -323,6 +357,13 @@ pub State is saved_state.Stored {
       )
     kept_in_turn = tx.keeps_rule("each new vouch has a higher number than the last", in_turn)
     proved require kept_in_turn
+
+    by_giver = offers.all_changes(
+      before.offers,
+      (_, was, now) => swap_rules.is_made_and_closed_fairly(was, now, tx),
+    )
+    kept_by_giver = tx.keeps_rule("an offer is its giver's own, and closes for good", by_giver)
+    proved require kept_by_giver
   }
 
   // These hold for every saved row, and a release also tests them on the rows that it starts with.
@@ -342,17 +383,19 @@ pub State is saved_state.Stored {
     kept_once = checks.keeps_rule("a member scores a species once", once)
     proved require kept_once
 
+    offered_once = swap_rules.is_each_offered_once(before, after)
+    kept_offered_once = checks.keeps_rule("a member has one open offer of a species", offered_once)
+    proved require kept_offered_once
+
     all_exist = references.are_new_ones_whole(before, after)
-    kept_all_exist =
-      checks.keeps_rule("each member and species that a brood or a tank names exists", all_exist)
+    kept_all_exist = checks.keeps_rule("each member and species that a row names exists", all_exist)
     proved require kept_all_exist
 
     members_stay = profiles.all_changes(
       before.profiles,
       (id, _, now) => now is not none or not references.is_named(after, id),
     )
-    kept_members =
-      checks.keeps_rule("a member whom a brood or a tank names isn't removed", members_stay)
+    kept_members = checks.keeps_rule("a member whom a row names isn't removed", members_stay)
     proved require kept_members
 
     species_stay = catalog.all_changes(before.catalog, (_, _, now) => now is not none)

@@ -4,7 +4,7 @@ import time { Date }
 import ./brood { Award, Spawning, Stage, Strike }
 import ./standard_species { Standard }
 
-const march_1 = Date { year: 2027, month: 3, day: 1 }
+pub const march_1 = Date { year: 2027, month: 3, day: 1 }
 const by_cy = Award { voucher_id: "cy", day: march_1, fry: 12, points: 10, bonus: 5, number: 1 }
 const by_keeper = Strike { keeper_id: "keeper", day: march_1, reason: "They're hybrids." }
 
@@ -15,7 +15,7 @@ fn anns(species_id: Str, stage: Stage, days_old: Int = 60) -> Brood {
   Brood { breeder_id: "ann", spawning, logged_on: march_1, stage }
 }
 
-fn blank_board() -> State {
+pub fn blank_board() -> State {
   var db = State {}
   standard_species.add_all(edit db)
   for id in ["ann", "bo", "cy", "di", "keeper"] { db.profiles.put(id, Profile { name: id }) }
@@ -34,7 +34,7 @@ fn board() -> State {
 }
 
 // Returns the name of the rule that stops `user_id` from making this edit, or "" if none does.
-fn broken_by(user_id: Str, before: State = board(), make_edit: fn(edit State)) -> Text {
+pub fn broken_by(user_id: Str, before: State = board(), make_edit: fn(edit State)) -> Text {
   role: Role = if user_id == "keeper" { :keeper } else { :member }
   var after = copy before, tx = saved_state.fake_tx(user_id, march_1.start_of_day(), role.rank())
   make_edit(edit after)

@@ -14,6 +14,7 @@ import ./reset_screens
 import ./spawning_screens
 import ./species_screen
 import ./standings_screen
+import ./swap_screen
 import ./vouch_screen
 import ./welcome { Welcome }
 

@@ -49,6 +49,9 @@ pub view Shell(children: view()) in Layout {
         <a href="/vouch" aria-current={current_if("vouch")}>
           <Icon name={icons.badge_check}/>"Vouch"<Tally count={@chores.to_vouch_for}/>
         </a>
+        <a href="/swap" aria-current={current_if("swap")}>
+          <Icon name={icons.arrow_left_right}/>"Swap"
+        </a>
         <a href="/species" aria-current={current_if("species")}>
           <Icon name={icons.fish}/>"Species"
         </a>

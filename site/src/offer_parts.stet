@@ -1,0 +1,63 @@
+// The pieces that show offers, wherever they're listed.
+import icons { Icon }
+import widgets/dialog
+import ../../share/looks { Look }
+import ../../src/offer_cards { OfferCard }
+import ../../src/swap
+import ./fish { FishShapes }
+
+pub view OfferList(cards: [OfferCard]) {
+  <ul class="tiles offers">
+    for card in cards { <OfferTile card={card}/> }
+  </ul>
+}
+
+view OfferTile(card: OfferCard) {
+  live title = "{card.listed.species.name} from {card.giver.name}"
+
+  <li class="card offer" class.last-tank={card.is_last_tank}>
+    <div class="water">
+      <Bag look={card.listed.species.look}/>
+      <div>
+        <a href="/species/{card.listed.id}"><strong>{card.listed.species.name}</strong></a>
+        <small>"From {card.giver.name}"</small>
+        <span class="badges">
+          <span class="badge success">{card.bags.with_noun("bag", "bags")}</span>
+          if card.is_last_tank {
+            <span class="badge warning"><Icon name={icons.triangle_alert}/>"Down to one tank"</span>
+          }
+        </span>
+      </div>
+    </div>
+    if not card.note.is_blank() { <q>{card.note}</q> }
+    if card.allowed.has(:withdraw) {
+      <button aria-label="Withdraw the offer of {@title}" on.click={await withdraw(card.id)}>
+        "Withdraw the offer"
+      </button>
+    }
+  </li>
+}
+
+fn withdraw(offer_id: Text) {
+  if await dialog.confirm(
+    "Withdraw this offer?",
+    detail: "It closes for good.",
+    accept: "Withdraw it",
+    is_destructive: true,
+  ) {
+    await Server.swap.withdraw(offer_id)
+  }
+}
+
+// A fish in a knotted bag of water.
+pub view Bag(look: Look) {
+  <svg class="bag" viewBox="0 0 80 88" aria-hidden="true">
+    <path
+      class="film"
+      d="M36 18L28 4Q40 8 52 4L44 18Q76 34 76 66Q76 85 40 85Q4 85 4 66Q4 34 36 18Z"
+    />
+    <path class="fill" d="M13 40Q26 35 40 40T67 40Q74 52 74 66Q74 83 40 83Q6 83 6 66Q6 52 13 40Z"/>
+    <rect x="33" y="15" width="14" height="5" rx="2.5" fill={look.fins.paint}/>
+    <g transform="translate(11 43) scale(0.58)"><FishShapes look={look}/></g>
+  </svg>
+}
