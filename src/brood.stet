@@ -58,6 +58,9 @@ pub fn Brood.scores_for(self) -> (Text, Text)? {
   if @stage is :confirmed(_) { (@breeder_id, @spawning.species_id) } else { none }
 }
 
+// The species and the member whose tank the brood is in.
+pub fn Brood.tank(self) -> (Text, Text) { (@spawning.species_id, @breeder_id) }
+
 // How many fry the breeder counted, or none if they haven't.
 pub fn Brood.fry(self) -> FryCount? {
   if @stage is :counted(fry) { fry } else { @award()?.fry }

@@ -7,6 +7,7 @@ import ./brood { Brood, FryCount, Note, Spawning }
 import ./brood_cards { Facts }
 import ./quotas
 import ./state { State }
+import ./swap
 import ./tanks
 
 // This catches a mistyped year, which would make new fry look old enough.
@@ -56,6 +57,7 @@ export mutation correct(edit db: State, edit tx: Tx, id: Text, change: Edit<Entr
   }
 
   db.broods.put(id, Brood { ..saved, spawning })
+  swap.close_unless_kept(edit db, saved.spawning.species_id, caller.id)
   Entry(spawning)
 }
 
@@ -78,7 +80,7 @@ export mutation mark_lost(edit db: State, edit tx: Tx, seen: Seen<Facts>) {
 }
 
 export mutation delete(edit db: State, edit tx: Tx, seen: Seen<Facts>) {
-  claim identical(db, State { ..old db, broods: db.broods, tanks: db.tanks })
+  claim identical(db, State { ..old db, broods: db.broods, tanks: db.tanks, offers: db.offers })
   claim db.broods.differs_only_at(old db.broods, seen.value.id)
   claim if succeeds { db.broods.row(seen.value.id) is none }
 
@@ -91,9 +93,18 @@ export mutation delete(edit db: State, edit tx: Tx, seen: Seen<Facts>) {
     identical(db.tanks, old db.tanks)
   }
 
+  // The only offer that can change is the breeder's, if they no longer keep that species.
+  claim every id: Text {
+    db.offers.row(id) == (old db).offers.row(id)
+      or ((old db).broods.row(seen.value.id) is some(was)
+        and (old db).offers.row(id)?.open_tank() == (was.spawning.species_id, was.breeder_id)
+        and not db.keeps(was.spawning.species_id, was.breeder_id))
+  }
+
   saved = brood_cards.as_seen(db, Caller.making(db, tx), seen, :delete)
   db.broods.remove(seen.value.id)
   tanks.take_back_brood(edit db, saved.breeder_id, saved.spawning.species_id, seen.value.id)
+  swap.close_unless_kept(edit db, saved.spawning.species_id, saved.breeder_id)
 }
 
 fn checked(db: State, caller: Caller, entry: Entry, logged_on: Date) -> Spawning {

@@ -17,6 +17,7 @@ import ./roles
 import ./roles { Role }
 import ./standard_species
 import ./state { database, Profile, State }
+import ./swap
 
 // If the role went to whoever joined first, a stranger could take over a new server. If no keeper
 // can sign in, a new ADMIN_EMAIL adds another, who can then disable the old ones.
@@ -89,6 +90,7 @@ Invitation is backend.Change {
 
     account.check_name_is_free(db, member.id, @name)
     db.profiles.put(member.id, Profile { name: @name, has_left: member.disabled })
+    if member.disabled { swap.send_away(edit db, member.id) }  // as whenever that mark is set
   }
 }
 
@@ -157,8 +159,9 @@ export mutation set_disabled(
   id: Text,
   is_disabled: Bool,
 ) {
-  // Only this one flag changes, so nobody's points do, and enabling them undoes it all.
-  claim identical(db, State { ..old db, profiles: db.profiles })
+  // Away from the swap table only this one flag changes, so nobody's points do.
+  claim identical(db, State { ..old db, profiles: db.profiles, offers: db.offers })
+  claim is_disabled or identical(db.offers, old db.offers)
   claim db.profiles.differs_only_at(old db.profiles, id)
   claim if succeeds and (old db).profiles.row(id) is some(was) {
     db.profiles.row(id) == Profile { ..was, has_left: is_disabled }
@@ -171,4 +174,5 @@ export mutation set_disabled(
   }
 
   _ = db.profiles.update(id, profile => { profile.has_left = is_disabled })
+  if is_disabled { swap.send_away(edit db, id) }
 }

@@ -103,19 +103,28 @@ pub BroodIndexes is store.Indexes<Text, Brood> {
     @breeder.add(saved.breeder_id)
     @species.add(saved.spawning.species_id)
     @logged.add((saved.breeder_id, saved.logged_on))
-    @tank.add((saved.spawning.species_id, saved.breeder_id))
+    @tank.add(saved.tank())
     if saved.scores_for() is some(score) { @score.add(score) }
   }
 }
 
-pub data OfferIndexes { open: store.Index<(Text, Text)> }  // by species and giver
+// These have only the open offers.
+pub data OfferIndexes {
+  open: store.Index<(Text, Text)>,  // by species and giver
+  giver: store.Index<Text>,
+}
 
 pub OfferIndexes is store.Indexes<Text, Offer> {
   fn add_keys(edit self, _id: Text, saved: Offer) {
-    // The rules about open offers go by this index, so it mustn't miss one.
-    claim if saved.is_open { @open.has((saved.species_id, saved.giver_id)) }
+    // The rules about open offers go by these indexes, so they mustn't miss one.
+    claim if saved.is_open {
+      @open.has((saved.species_id, saved.giver_id)) and @giver.has(saved.giver_id)
+    }
 
-    if saved.open_tank() is some(tank) { @open.add(tank) }
+    if saved.is_open {
+      @open.add((saved.species_id, saved.giver_id))
+      @giver.add(saved.giver_id)
+    }
   }
 }
 
@@ -360,7 +369,7 @@ pub State is saved_state.Stored {
 
     by_giver = offers.all_changes(
       before.offers,
-      (_, was, now) => swap_rules.is_made_and_closed_fairly(was, now, tx),
+      (_, was, now) => swap_rules.is_made_and_closed_fairly(was, now, after, tx),
     )
     kept_by_giver = tx.keeps_rule("an offer is its giver's own, and closes for good", by_giver)
     proved require kept_by_giver
@@ -386,6 +395,10 @@ pub State is saved_state.Stored {
     offered_once = swap_rules.is_each_offered_once(before, after)
     kept_offered_once = checks.keeps_rule("a member has one open offer of a species", offered_once)
     proved require kept_offered_once
+
+    in_stock = swap_rules.is_each_giver_keeping(before, after)
+    kept_in_stock = checks.keeps_rule("every open offer's giver keeps that species", in_stock)
+    proved require kept_in_stock
 
     all_exist = references.are_new_ones_whole(before, after)
     kept_all_exist = checks.keeps_rule("each member and species that a row names exists", all_exist)

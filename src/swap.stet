@@ -24,3 +24,20 @@ export mutation withdraw(edit db: State, edit tx: Tx, offer_id: Text) {
   saved.close()
   db.offers.put(offer_id, saved)
 }
+
+// ## What other changes do to the table
+
+// Each change that can leave a member without a species calls this afterward.
+pub fn close_unless_kept(edit db: State, species_id: Text, member_id: Text) {
+  if db.keeps(species_id, member_id) { return }
+  for id in db.offers.all_with_key(it => it.open, (species_id, member_id)).keys() {
+    _ = db.offers.update(id, saved => saved.close())
+  }
+}
+
+// For a member who has been disabled.
+pub fn send_away(edit db: State, member_id: Text) {
+  for (id, saved) in db.offers.all_by(it => it.open).to_list() {
+    if saved.giver_id == member_id { _ = db.offers.update(id, row => row.close()) }
+  }
+}

@@ -1,8 +1,12 @@
+import calls { Edit }
 import test_tabs { BrowserTab, css }
 import server/scenarios
 import ./account { signed_in }
 import ./cast { Actor, actor }
 import ./main { play }
+import ./state { Arrival }
+import ./tanks
+import ./nursery
 
 with scenarios
 
@@ -90,5 +94,66 @@ test "a species that's down to one tank comes first, and then the newest offer" 
     tab.reload()
     expect headings(tab)
       == ["Guppy From cy 3 bags", "Guppy From ann 2 bags", "Discus From bo 1 bag"]
+  })
+}
+
+// ## Closing
+
+type Parting = says_so | removes_the_entry | is_disabled
+
+fn Parting.befall(self, bo: Actor) {
+  entry = Arrival { supplier_id: none, day: cast.date("2025-01-10") }
+  match self {
+    :says_so => bo.client.send(Server.tanks.set_stopped("discus", true))
+    :removes_the_entry => bo.client.send(Server.tanks.remove_arrival("discus", entry))
+    :is_disabled => bo.leave()
+  }
+}
+
+fn Parting.undo(self, bo: Actor) {
+  match self {
+    :says_so => bo.client.send(Server.tanks.set_stopped("discus", false))
+    :removes_the_entry => bo.enter_stock("discus", "2025-01-10")
+    :is_disabled => bo.rejoin()
+  }
+}
+
+test "an offer closes for good when its giver no longer keeps the species" {
+  play(() => {
+    (ann, bo, cy, _) = club()
+    cy.enter_stock("discus", "2026-01-10")
+    (cys, _) = (cy.offer("discus", 1), bo.offer("discus", 2))
+    parting = each(Parting.says_so, Parting.removes_the_entry, Parting.is_disabled)
+    parting.befall(bo)
+    expect ann.swaps().offers.map(it => Text(it.id)) == [copy cys]
+    parting.undo(bo)
+    expect ann.swaps().offers.map(it => Text(it.id)) == [cys]
+  })
+}
+
+test "deleting or correcting a brood closes an offer only if it was the last word for it" {
+  play(() => {
+    ann = actor("ann")
+    had_stopped = each(false, true)
+    if had_stopped {
+      ann.enter_stock("guppy", "2025-01-10")
+      ann.client.send(Server.tanks.set_stopped("guppy", true))
+    }
+
+    broods = [ann.log("guppy"), ann.log("guppy")]
+    _ = ann.offer("guppy", 1)
+    is_deleted = each(false, true)
+    for id in broods {
+      expect ann.swaps().offers.size == 1
+      if is_deleted {
+        ann.client.send(Server.nursery.delete(ann.sees(id)))
+      } else {
+        was = ann.client.send(Server.nursery.entry_to_correct(id))
+        change = Edit.of(was, nursery.Entry { ..was, species_id: "platy" })
+        _ = ann.client.send(Server.nursery.correct(id, change))
+      }
+    }
+
+    expect ann.swaps().offers.is_empty()
   })
 }

@@ -16,10 +16,36 @@ pub fn is_each_offered_once(before: State, after: State) -> Bool {
   )
 }
 
+// This can be broken by a change to an offer, a tank, a brood or a profile.
+pub fn is_each_giver_keeping(before: State, after: State) -> Bool {
+  State { profiles, broods, tanks, offers, .. } = after
+  offers.all_new_values(
+    before.offers,
+    saved => saved.open_tank(),
+    tank => if tank is some((species_id, giver_id)) {
+      after.keeps(species_id, giver_id)
+    } else {
+      true
+    },
+  )
+    and tanks.all_changes(before.tanks, (key, _, _) => offers_only_what_it_has(after, key))
+    and broods.all_changes(before.broods, (_, was, now) => {
+      tank = was?.tank() else return true
+      now?.tank() == tank or offers_only_what_it_has(after, tank)
+    })
+    and profiles.all_changes(before.profiles, (id, was, _) => {
+      was?.has_left != false or after.is_active(id) or offers.count_by(it => it.giver, id) == 0
+    })
+}
+
+fn offers_only_what_it_has(db: State, tank: (Text, Text)) -> Bool {
+  db.has_fish_in(tank) or not db.has_open_offer(tank)
+}
+
 // ## How an offer may change
 // `was` is none for an offer that's being added, and `now` for one that's being removed.
 
-pub fn is_made_and_closed_fairly(was: Offer?, now: Offer?, tx: Tx) -> Bool {
+pub fn is_made_and_closed_fairly(was: Offer?, now: Offer?, after: State, tx: Tx) -> Bool {
   later = now else return false
   earlier = was else return later.giver_id == tx.user_id
   has_same_terms = later.giver_id == earlier.giver_id
@@ -27,6 +53,6 @@ pub fn is_made_and_closed_fairly(was: Offer?, now: Offer?, tx: Tx) -> Bool {
     and later.bags == earlier.bags
     and later.note == earlier.note
 
-  may_close = later.giver_id == tx.user_id
+  may_close = later.giver_id == tx.user_id or not after.is_active(later.giver_id)
   has_same_terms and (later.is_open == earlier.is_open or (earlier.is_open and may_close))
 }

@@ -1,5 +1,6 @@
 // Like state.tests, these break each rule on purpose.
-import ./state { Arrival, Tank, blank_board, broken_by, march_1 }
+import ./brood { Brood, Spawning }
+import ./state { Arrival, Profile, Tank, blank_board, broken_by, march_1 }
 
 const bos = Offer { giver_id: "bo", species_id: "discus", bags: 2 }
 
@@ -36,6 +37,26 @@ test "a member has one open offer of a species" {
   is_open = each(false, true)
   broken = broken_by("bo", board(Offer { ..bos, is_open }), db => db.offers.put("second", bos))
   expect broken == if is_open { "a member has one open offer of a species" } else { "" }
+}
+
+test "every open offer's giver keeps that species" {
+  spawning = Spawning { species_id: "discus", supplier_id: none, hatched_on: march_1 }
+  discus = Brood { breeder_id: "bo", spawning, logged_on: march_1 }
+  rams = Brood { ..discus, spawning: Spawning { ..spawning, species_id: "ram" } }
+  var bred = board(bos)
+  bred.tanks.clear()
+  bred.broods.put("brood", discus)
+  stopped = Tank { has_stopped: true }
+  for broken in [
+    broken_by_saving("bo", none, Offer { ..bos, species_id: "ram" }),
+    broken_by("bo", board(bos), db => db.tanks.put(("discus", "bo"), Tank {})),
+    broken_by("bo", bred, db => db.tanks.put(("discus", "bo"), stopped)),
+    broken_by("bo", bred, db => db.broods.remove("brood")),
+    broken_by("bo", bred, db => db.broods.put("brood", rams)),
+    broken_by("keeper", bred, db => db.profiles.put("bo", Profile { name: "bo", has_left: true })),
+  ] {
+    expect broken.contains("giver keeps")
+  }
 }
 
 test "each member and species that an offer names exists, and stays" {

@@ -6,6 +6,7 @@ import ./access { Caller }
 import ./calendar
 import ./quotas
 import ./state { Arrival, State, Tank }
+import ./swap
 
 // This catches a mistyped year, which would put the stock at the start of its line.
 const earliest_year = 1950
@@ -82,12 +83,14 @@ export mutation remove_arrival(edit db: State, edit tx: Tx, species_id: Text, mi
   tank.arrivals.retain(arrival => arrival != mistake)
   tank.take_back(:entry(mistake))
   db.tanks.put((species_id, caller.id), tank)
+  swap.close_unless_kept(edit db, species_id, caller.id)
 }
 
 export mutation set_stopped(edit db: State, edit tx: Tx, species_id: Text, has_stopped: Bool) {
   caller = Caller.making(db, tx)
   tank = own_tank(db, caller.id, species_id)
   db.tanks.put((species_id, caller.id), Tank { ..tank, has_stopped, resumed_by: [] })
+  swap.close_unless_kept(edit db, species_id, caller.id)
 }
 
 // A new brood shows that its breeder has the species, even if they had once stopped keeping it.

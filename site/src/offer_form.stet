@@ -32,6 +32,7 @@ pub view OfferDialog(choices: [ListedSpecies], on.close) {
           ></textarea>
         </label>
       </div>
+      <p class="muted">"The offer closes for good if you stop keeping the species."</p>
       <footer>
         <button type="button" on.click={on.close()}>"Cancel"</button>
         <button class="primary">"Offer them"</button>
