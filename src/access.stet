@@ -5,7 +5,7 @@ import server/backend { Tx, User }
 import ../share/club
 import ./brood { Brood }
 import ./calendar
-import ./offer { Offer }
+import ./offer { Notice, Offer }
 import ./roles
 import ./species { Species }
 import ./state { State }
@@ -160,22 +160,54 @@ pub fn offering_refusal(db: State, member_id: Text, species_id: Text) -> Str? {
   none
 }
 
-pub type OfferAction = | withdraw
+pub type OfferAction = ask | withdraw
 
 pub fn offer_for(db: State, caller: Caller, id: Str, action: OfferAction) -> Offer {
   saved = offer_to_read(db, id)
-  if offer_refusal(caller.id, saved, action) is some(reason) { fail calls.forbidden(reason) }
+  if offer_refusal(db, caller.id, saved, action) is some(reason) { fail calls.forbidden(reason) }
   saved
 }
 
-fn offer_to_read(db: State, id: Str) -> Offer {
+pub fn offer_to_read(db: State, id: Str) -> Offer {
   db.offers.get(id) else fail calls.not_found("That offer isn't on the table any more.")
 }
 
-pub fn offer_refusal(member_id: Str, saved: Offer, action: OfferAction) -> Str? {
+pub fn offer_refusal(db: State, member_id: Str, saved: Offer, action: OfferAction) -> Str? {
   if not saved.is_open { return "That offer has closed." }
   match action {
     :withdraw if saved.giver_id != member_id => "Only its giver can withdraw an offer."
+    :ask if saved.giver_id == member_id => "You can't ask for your own fish."
+    :ask if saved.position_of(member_id) is not none => "You've already asked for a bag of these."
+
+    // Their call may have been on its way when they were disabled.
+    :ask if not db.is_active(member_id) => "Your account is disabled."
     else => none
   }
+}
+
+pub type RequestAction = cancel | turn_down
+
+// Returns the request's position in the line, if the caller may do `action` to it.
+pub fn request_for(caller: Caller, saved: Offer, number: Int, action: RequestAction) -> Int {
+  position = saved.requests.find_where(it => it.number == number)
+    else fail calls.not_found("That request has ended.")
+  if request_refusal(caller.id, saved, position, action) is some(reason) {
+    fail calls.forbidden(reason)
+  }
+
+  position
+}
+
+pub fn request_refusal(member_id: Str, saved: Offer, position: Int, action: RequestAction) -> Str? {
+  request = saved.requests[position]
+  match action {
+    :cancel if request.asker_id != member_id => "Only whoever asked can cancel a request."
+    :turn_down if saved.giver_id != member_id => "Only the giver can turn a request down."
+    else => none
+  }
+}
+
+pub fn notice_for(caller: Caller, saved: Offer, number: Int) -> Notice {
+  saved.notices.first_where(it => it.number == number and it.asker_id == caller.id)
+    else fail calls.not_found("That notice has already been dismissed.")
 }

@@ -75,3 +75,18 @@ pub fn Actor.offer(self, species_id: Str, bags: BagCount) -> Text {
 }
 
 pub fn Actor.swaps(self) -> SwapTable { @client.send(Server.offer_cards.all()) }
+
+// A member's request for a bag.
+pub data Slip { offer_id: Text, number: Int }
+
+pub fn Actor.ask(self, offer_id: Str) -> Slip {
+  Slip { offer_id, number: @client.send(Server.swap.ask(offer_id)) }
+}
+
+pub fn Actor.cancel(self, slip: Slip) {
+  @client.send(Server.swap.cancel(slip.offer_id, slip.number))
+}
+
+pub fn Actor.turn_down(self, slip: Slip) {
+  @client.send(Server.swap.turn_down(slip.offer_id, slip.number))
+}

@@ -1,14 +1,44 @@
-// An offer of fish as it's saved.
+// An offer of fish as it's saved, with everyone who has asked for a bag of it.
+import server/store
 
 pub type BagCount = Int where 1 <= it <= 50, "Offer from 1 to 50 bags."
 pub type OfferNote = Text where it.char_count() <= 300, "Keep the note to 300 characters."
 
-pub data Offer {
-  giver_id: Text,
-  species_id: Text,
-  bags: BagCount,
-  note: OfferNote = "",
-  is_open: Bool = true,
+// An offer numbers its requests as they come, so that a late click can't act on a newer one.
+pub data Request { number: Int, asker_id: Text }
+
+// Why a request ended without fish, when that wasn't its asker's choice.
+pub type Ending = turned_down | withdrawn | no_longer_kept | giver_left | asker_left
+
+pub data Notice { number: Int, asker_id: Text, ending: Ending }
+
+// `requests` is one line, in the order of asking. The first `bags` of them have a bag each, and the
+// rest are the queue. So when one leaves the line, its bag passes to whoever has waited longest.
+pub type Offer {
+  pub readonly giver_id: Text,
+  pub readonly species_id: Text,
+  pub readonly bags: BagCount,
+  pub readonly note: OfferNote,
+  pub readonly is_open: Bool = true,
+  pub readonly requests: List<Request> = [],
+  pub readonly notices: List<Notice> = [],  // until they're dismissed
+  pub readonly last_number: Int = 0,
+}
+  // Nobody is ahead of an earlier asker, or in the line twice.
+  // allow(slow-guard): the line has at most one request for each member of the club.
+  claim every later in 0..@requests.size {
+    every earlier in 0..later {
+      @requests[earlier].number < @requests[later].number
+        and @requests[earlier].asker_id != @requests[later].asker_id
+    }
+  }
+  claim every it in @requests { it.number <= @last_number and it.asker_id != @giver_id }
+  claim @is_open or @requests.is_empty()
+
+pub Offer is store.Row
+
+pub fn Offer.new(giver_id: Text, species_id: Text, bags: BagCount, note: OfferNote = "") -> Offer {
+  Offer { giver_id, species_id, bags, note }
 }
 
 // The species and the member whose fish are on offer, or none once it has closed.
@@ -16,4 +46,36 @@ pub fn Offer.open_tank(self) -> (Text, Text)? {
   if @is_open { (@species_id, @giver_id) } else { none }
 }
 
-pub fn Offer.close(edit self) { @is_open = false }
+pub fn Offer.has_bag_at(self, position: Int) -> Bool { position < @bags }
+
+pub fn Offer.position_of(self, asker_id: Str) -> Int? {
+  @requests.find_where(it => it.asker_id == asker_id)
+}
+
+// Returns the new request's number.
+pub fn Offer.join(edit self, asker_id: Text) -> Int {
+  proved require @is_open and asker_id != @giver_id and @position_of(asker_id) is none
+
+  @last_number += 1
+  @requests.push(Request { number: @last_number, asker_id })
+  @last_number
+}
+
+// For a request that ends by its asker's own choice.
+pub fn Offer.leave(edit self, position: Int) { _ = @requests.remove(position) }
+
+pub fn Offer.end(edit self, position: Int, ending: Ending) {
+  Request { number, asker_id } = @requests.remove(position)
+  @notices.push(Notice { number, asker_id, ending })
+}
+
+pub fn Offer.close(edit self, ending: Ending) {
+  @notices.append(@requests.map(it => Notice { number: it.number, asker_id: it.asker_id, ending }))
+  @requests.clear()
+  @is_open = false
+}
+
+pub fn Offer.dismiss(edit self, seen: Notice) { @notices.retain(it => it != seen) }
+
+// Whether any asker has something to read here.
+pub fn Offer.awaits_an_asker(self) -> Bool { not @notices.is_empty() }

@@ -35,7 +35,9 @@ spec fn is_tank_whole(db: State, key: (Text, Text), tank: Tank) -> Bool {
 }
 
 pub spec fn is_offer_whole(db: State, saved: Offer) -> Bool {
-  db.catalog.has(saved.species_id) and db.profiles.has(saved.giver_id)
+  db.catalog.has(saved.species_id)
+    and db.profiles.has(saved.giver_id)
+    and every request in saved.requests { db.profiles.has(request.asker_id) }
 }
 
 // Tests just the references that a change adds.
@@ -48,6 +50,11 @@ pub fn are_new_ones_whole(before: State, after: State) -> Bool {
     and broods.all_new_values(before.broods, striker_of, id => is_none_or_member(after, id))
     and offers.all_new_values(before.offers, it => it.species_id, id => catalog.has(id))
     and offers.all_new_values(before.offers, it => it.giver_id, id => profiles.has(id))
+    and offers.all_changes(before.offers, (_, was, now) => {
+      saved = now else return true
+      earlier = was?.requests else []
+      saved.requests.all(it => profiles.has(it.asker_id) or earlier.has(it))
+    })
     and tanks.all_changes(before.tanks, (key, was, now) => {
       tank = now else return true
       earlier = was?.arrivals else []
@@ -61,7 +68,7 @@ fn is_none_or_member(db: State, id: Text?) -> Bool { db.profiles.has(id else ret
 // This reads every row, so it's only for when a member is being removed.
 pub fn is_named(db: State, id: Str) -> Bool {
   db.broods.all().values().any(saved => brood_names(saved, id))
-    or db.offers.all().values().any(saved => saved.giver_id == id)
+    or db.offers.all().values().any(saved => offer_names(saved, id))
     or db.tanks.all()
       .to_list()
       .any(((key, tank)) => key.1 == id or tank.arrivals.any(arrival => arrival.supplier_id == id))
@@ -72,6 +79,10 @@ fn brood_names(saved: Brood, id: Str) -> Bool {
     or supplier_of(saved) == id
     or voucher_of(saved) == id
     or striker_of(saved) == id
+}
+
+fn offer_names(saved: Offer, id: Str) -> Bool {
+  saved.giver_id == id or saved.requests.any(request => request.asker_id == id)
 }
 
 fn supplier_of(saved: Brood) -> Text? { saved.spawning.supplier_id }

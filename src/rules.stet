@@ -141,4 +141,6 @@ pub fn is_a_fair_sample(brood: Brood, before: State) -> Bool {
     and award.bonus == listed.grade.bonus
 }
 
-pub fn is_a_made_up_offer(saved: Offer) -> Bool { is_made_up(saved.giver_id) }
+pub fn is_a_made_up_offer(saved: Offer) -> Bool {
+  is_made_up(saved.giver_id) and saved.requests.is_empty()
+}

@@ -108,14 +108,15 @@ pub BroodIndexes is store.Indexes<Text, Brood> {
   }
 }
 
-// These have only the open offers.
+// An offer that's over and done with is in none of these, so no screen has to read it.
 pub data OfferIndexes {
   open: store.Index<(Text, Text)>,  // by species and giver
-  giver: store.Index<Text>,
+  giver: store.Index<Text>,         // of each open offer
+  awaiting: store.Index<Text>,      // by id, if it awaits an asker
 }
 
 pub OfferIndexes is store.Indexes<Text, Offer> {
-  fn add_keys(edit self, _id: Text, saved: Offer) {
+  fn add_keys(edit self, id: Text, saved: Offer) {
     // The rules about open offers go by these indexes, so they mustn't miss one.
     claim if saved.is_open {
       @open.has((saved.species_id, saved.giver_id)) and @giver.has(saved.giver_id)
@@ -125,6 +126,8 @@ pub OfferIndexes is store.Indexes<Text, Offer> {
       @open.add((saved.species_id, saved.giver_id))
       @giver.add(saved.giver_id)
     }
+
+    if saved.awaits_an_asker() { @awaiting.add(id) }
   }
 }
 
@@ -373,6 +376,20 @@ pub State is saved_state.Stored {
     )
     kept_by_giver = tx.keeps_rule("an offer is its giver's own, and closes for good", by_giver)
     proved require kept_by_giver
+
+    in_person = offers.all_changes(
+      before.offers,
+      (_, was, now) => swap_rules.is_each_step_taken_in_person(was, now, after, tx),
+    )
+    kept_in_person = tx.keeps_rule("nobody takes a step of a swap for someone else", in_person)
+    proved require kept_in_person
+
+    told_why = offers.all_changes(
+      before.offers,
+      (_, was, now) => swap_rules.is_each_asker_told_why(was, now, tx),
+    )
+    kept_told_why = tx.keeps_rule("an asker is told why their request ended", told_why)
+    proved require kept_told_why
   }
 
   // These hold for every saved row, and a release also tests them on the rows that it starts with.

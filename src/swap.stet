@@ -15,13 +15,42 @@ export mutation make_offer(
   caller = Caller.making(db, tx)
   access.permit_offering(db, caller.id, species_id)
   id = tx.new_id()
-  db.offers.insert(id, Offer { giver_id: caller.id, species_id, bags, note })
+  db.offers.insert(id, Offer(caller.id, species_id, bags, note))
   id
 }
 
 export mutation withdraw(edit db: State, edit tx: Tx, offer_id: Text) {
   var saved = access.offer_for(db, Caller.making(db, tx), offer_id, :withdraw)
-  saved.close()
+  saved.close(:withdrawn)
+  db.offers.put(offer_id, saved)
+}
+
+// Returns the new request's number. Changes are saved one at a time, so of two who ask at once, the
+// second is behind the first.
+export mutation ask(edit db: State, edit tx: Tx, offer_id: Text) -> Int {
+  caller = Caller.making(db, tx)
+  var saved = access.offer_for(db, caller, offer_id, :ask)
+  number = saved.join(caller.id)
+  db.offers.put(offer_id, saved)
+  number
+}
+
+export mutation cancel(edit db: State, edit tx: Tx, offer_id: Text, number: Int) {
+  var saved = access.offer_to_read(db, offer_id)
+  saved.leave(access.request_for(Caller.making(db, tx), saved, number, :cancel))
+  db.offers.put(offer_id, saved)
+}
+
+export mutation turn_down(edit db: State, edit tx: Tx, offer_id: Text, number: Int) {
+  var saved = access.offer_to_read(db, offer_id)
+  saved.end(access.request_for(Caller.making(db, tx), saved, number, :turn_down), :turned_down)
+  db.offers.put(offer_id, saved)
+}
+
+// Clears the caller's notice of why a request ended.
+export mutation dismiss(edit db: State, edit tx: Tx, offer_id: Text, number: Int) {
+  var saved = access.offer_to_read(db, offer_id)
+  saved.dismiss(access.notice_for(Caller.making(db, tx), saved, number))
   db.offers.put(offer_id, saved)
 }
 
@@ -31,13 +60,17 @@ export mutation withdraw(edit db: State, edit tx: Tx, offer_id: Text) {
 pub fn close_unless_kept(edit db: State, species_id: Text, member_id: Text) {
   if db.keeps(species_id, member_id) { return }
   for id in db.offers.all_with_key(it => it.open, (species_id, member_id)).keys() {
-    _ = db.offers.update(id, saved => saved.close())
+    _ = db.offers.update(id, saved => saved.close(:no_longer_kept))
   }
 }
 
-// For a member who has been disabled.
+// Closes a disabled member's offers, and ends their requests.
 pub fn send_away(edit db: State, member_id: Text) {
   for (id, saved) in db.offers.all_by(it => it.open).to_list() {
-    if saved.giver_id == member_id { _ = db.offers.update(id, row => row.close()) }
+    if saved.giver_id == member_id {
+      _ = db.offers.update(id, row => row.close(:giver_left))
+    } else if saved.position_of(member_id) is some(position) {
+      _ = db.offers.update(id, row => row.end(position, :asker_left))
+    }
   }
 }

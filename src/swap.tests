@@ -1,6 +1,7 @@
 import calls { Edit }
+import tasks
 import test_tabs { BrowserTab, css }
-import server/scenarios
+import server/scenarios { kill, start }
 import ./account { signed_in }
 import ./cast { Actor, actor }
 import ./main { play }
@@ -18,6 +19,18 @@ fn club() -> (Actor, Actor, Actor, Actor) {
 }
 
 fn headings(tab: BrowserTab) -> List<Text> { tab.texts(css(".offer > .water")) }
+
+// Who has asked, as a newly opened Swap screen lists them.
+fn askers(reader: Actor) -> Text { shown(reader, ".asker") }
+
+fn notices(reader: Actor) -> Text { shown(reader, ".notice p") }
+
+fn shown(reader: Actor, selector: Str, address: Str = "/swap") -> Text {
+  tab = reader.client.open_tab(address)
+  texts = tab.texts(css(selector)).join(", ")
+  tab.close()
+  texts
+}
 
 // ## Offering
 
@@ -47,7 +60,7 @@ test "a member offers what they keep, and withdraws it" with test_tabs {
     expect not tab.is_visible("Offer some fish")
 
     anns.reload()
-    expect headings(anns) == ["Discus From bo 50 bags Down to one tank"]
+    expect headings(anns) == ["Discus From bo 50 of 50 bags free Down to one tank"]
     expect anns.texts(css(".offer q")) == ["é".repeat(300)]
     expect not anns.is_visible("Withdraw the offer of Discus from bo")
     tab.click("Withdraw the offer of Discus from bo")
@@ -86,14 +99,97 @@ test "a species that's down to one tank comes first, and then the newest offer" 
     ann.enter_stock("guppy", "2026-01-10")
     _ = cy.log("guppy")
     _ = (bo.offer("discus", 1), ann.offer("guppy", 2), cy.offer("guppy", 3))
+    bos = "Discus From bo 1 of 1 bag free"
+    (anns, cys) = ("Guppy From ann 2 of 2 bags free", "Guppy From cy 3 of 3 bags free")
     tab = di.client.open_tab("/swap")
-    expect headings(tab)
-      == ["Discus From bo 1 bag Down to one tank", "Guppy From cy 3 bags", "Guppy From ann 2 bags"]
+    expect headings(tab) == ["{bos} Down to one tank", cys, anns]
 
     di.enter_stock("discus", "2026-01-10")
     tab.reload()
-    expect headings(tab)
-      == ["Guppy From cy 3 bags", "Guppy From ann 2 bags", "Discus From bo 1 bag"]
+    expect headings(tab) == [cys, anns, bos]
+  })
+}
+
+// ## Asking
+
+test "a freed bag goes to whoever has waited longest" with test_tabs {
+  play(() => {
+    (ann, bo, cy, di) = club()
+    id = bo.offer("discus", 2)
+    anns = ann.client.open_tab("/swap")
+    anns.click("Ask for a bag of Discus from bo")
+    expect headings(anns) == ["Discus From bo 1 of 2 bags free Down to one tank"]
+    _ = (cy.ask(id), di.ask(id))
+    expect askers(di) == "ann Reserved, cy Reserved, di No. 1 in the queue"
+
+    anns.click("Cancel your request for Discus from bo")
+    anns.click("Join the queue for Discus from bo")
+    expect askers(ann) == "cy Reserved, di Reserved, ann No. 1 in the queue"
+
+    bos = bo.client.open_tab("/swap")
+    bos.click("Turn down cy for Discus from bo")
+    bos.click("Turn them down")
+    for _ in 0..2 {
+      expect askers(cy) == "di Reserved, ann Reserved"
+      expect notices(cy) == "Your request for Discus from bo has ended. bo turned it down."
+      expect notices(ann).is_empty() and notices(bo).is_empty()
+      kill()
+      start([])
+    }
+  })
+}
+
+test "a notice stays until it's dismissed, and an old request isn't its asker's new one"
+    with test_tabs {
+  play(() => {
+    (ann, bo, _, _) = club()
+    id = bo.offer("discus", 1)
+    first = ann.ask(id)
+    bo.turn_down(first)
+    _ = ann.ask(id)
+    expect bo.turn_down(first) fails e and e.message == "That request has ended."
+    expect ann.cancel(first) fails e and e.kind is :not_found and askers(ann) == "ann Reserved"
+    expect bo.client.send(Server.swap.dismiss(id, first.number)) fails e and e.kind is :not_found
+
+    bo.client.send(Server.swap.withdraw(id))
+    expect ann.ask(id) fails e and e.message == "That offer has closed."
+    tab = ann.client.open_tab("/swap")
+    ended = "Your request for Discus from bo has ended."
+    expect tab.texts(css(".notice p"))
+      == ["{ended} bo turned it down.", "{ended} bo withdrew the offer."]
+    tab.click(css(".notice:has(+ .notice) button"))
+    expect notices(ann) == "{ended} bo withdrew the offer."
+  })
+}
+
+test "of two who ask for the last bag at the same moment, one queues" {
+  play(() => {
+    (ann, bo, cy, _) = club()
+    id = bo.offer("discus", 1)
+    racers = [ann, cy].map(it => it.client.new_call(Server.swap.ask(id)))
+    simulate(only: [], () => {
+      expect tasks.map_index(2, i => racers[i].send().status()) == [200, 200]
+      requests = copy bo.swaps().offers[0].requests
+      expect requests.map(it => it.turn) == [:reserved, :queued(1)]
+      expect requests.map(it => Text(it.asker.name)).sorted() == ["ann", "cy"]
+    })
+  })
+}
+
+test "disabling a member ends their request, and enabling them doesn't bring it back"
+    with test_tabs {
+  play(() => {
+    (ann, bo, cy, _) = club()
+    id = bo.offer("discus", 1)
+    _ = (ann.ask(id), cy.ask(id))
+    ann.leave()
+    expect askers(cy) == "cy Reserved"
+    ann.rejoin()
+    back = Actor { ..ann, client: signed_in("ann") }
+    expect askers(back) == "cy Reserved"
+    _ = back.ask(id)
+    expect askers(back) == "cy Reserved, ann No. 1 in the queue"
+    expect notices(back) == "Your request for Discus from bo has ended. Your account was disabled."
   })
 }
 

@@ -1,7 +1,7 @@
 // The rules of the swap table, which state.stet applies to every change. Like those in rules.stet,
 // they're written apart from the mutations' checks.
 import server/saved_state { Tx }
-import ./offer { Offer }
+import ./offer { Offer, Request }
 import ./state { State }
 
 // ## What's true of every offer
@@ -55,4 +55,38 @@ pub fn is_made_and_closed_fairly(was: Offer?, now: Offer?, after: State, tx: Tx)
 
   may_close = later.giver_id == tx.user_id or not after.is_active(later.giver_id)
   has_same_terms and (later.is_open == earlier.is_open or (earlier.is_open and may_close))
+}
+
+pub fn is_each_step_taken_in_person(was: Offer?, now: Offer?, after: State, tx: Tx) -> Bool {
+  later = now else return true
+  earlier = was else return later.requests.is_empty()
+
+  // The line is in the order of its numbers, so a higher one than any yet is at the back.
+  are_new_ones_own = later.requests.all(request => {
+    earlier.requests.has(request)
+      or (request.asker_id == tx.user_id and request.number > earlier.last_number)
+  })
+
+  are_new_ones_own and earlier.requests.all(request => {
+    later.requests.has(request) or may_end(request, later, after, tx)
+  })
+}
+
+fn may_end(request: Request, later: Offer, after: State, tx: Tx) -> Bool {
+  request.asker_id == tx.user_id
+    or later.giver_id == tx.user_id
+    or not later.is_open
+    or not after.is_active(request.asker_id)
+}
+
+// A request that someone else ends leaves a notice, which only its asker can clear.
+pub fn is_each_asker_told_why(was: Offer?, now: Offer?, tx: Tx) -> Bool {
+  earlier = was else return true
+  later = now else return true
+  earlier.notices.all(notice => notice.asker_id == tx.user_id or later.notices.has(notice))
+    and earlier.requests.all(request => {
+      request.asker_id == tx.user_id
+        or later.requests.any(it => it.number == request.number)
+        or later.notices.any(it => it.number == request.number and it.asker_id == request.asker_id)
+    })
 }

@@ -2,7 +2,7 @@
 import ./brood { Brood, Spawning }
 import ./state { Arrival, Profile, Tank, blank_board, broken_by, march_1 }
 
-const bos = Offer { giver_id: "bo", species_id: "discus", bags: 2 }
+const bos = Offer("bo", "discus", 2)
 
 // Bo keeps discus, and may have an offer of them.
 fn board(saved: Offer? = none) -> State {
@@ -12,30 +12,69 @@ fn board(saved: Offer? = none) -> State {
   db
 }
 
+fn after(take saved: Offer, step: fn(edit Offer)) -> Offer {
+  step(edit saved)
+  saved
+}
+
+fn closed(saved: Offer) -> Offer { after(saved, it => it.close(:withdrawn)) }
+
 fn broken_by_saving(user_id: Str, was: Offer?, now: Offer) -> Text {
   broken_by(user_id, board(was), db => db.offers.put("offer", now))
 }
 
 test "only its giver makes or withdraws an offer, which never reopens or changes its terms" {
-  closed = Offer { ..bos, is_open: false }
-  expect broken_by_saving("bo", none, bos) == "" and broken_by_saving("bo", bos, closed) == ""
+  shut = closed(bos)
+  expect broken_by_saving("bo", none, bos) == "" and broken_by_saving("bo", bos, shut) == ""
   for broken in [
     broken_by_saving("keeper", none, bos),
-    broken_by_saving("keeper", bos, closed),
-    broken_by_saving("bo", closed, bos),
-    broken_by_saving("bo", bos, Offer { ..bos, bags: 3 }),
-    broken_by_saving("bo", bos, Offer { ..bos, note: "New" }),
-    broken_by_saving("bo", closed, Offer { ..closed, giver_id: "cy" }),
-    broken_by_saving("bo", closed, Offer { ..closed, species_id: "ram" }),
-    broken_by("bo", board(closed), db => db.offers.remove("offer")),
+    broken_by_saving("keeper", bos, shut),
+    broken_by_saving("bo", shut, bos),
+    broken_by_saving("bo", bos, Offer("bo", "discus", 3)),
+    broken_by_saving("bo", bos, Offer("bo", "discus", 2, "New")),
+    broken_by_saving("bo", shut, closed(Offer("cy", "discus", 2))),
+    broken_by_saving("bo", shut, closed(Offer("bo", "ram", 2))),
+    broken_by("bo", board(shut), db => db.offers.remove("offer")),
   ] {
     expect broken.contains("closes for good")
   }
 }
 
+// Ann and Cy have the bags, and Di queues.
+fn asked() -> Offer {
+  after(bos, it => { _ = (it.join("ann"), it.join("cy"), it.join("di")) })
+}
+
+// Those who can change Bo's offer in this way without breaking a rule.
+fn who_may(was: Offer, step: fn(edit Offer)) -> Text {
+  now = after(was, step)
+  ["ann", "bo", "cy", "di", "keeper"].filter(id => broken_by_saving(id, was, now) == "").join(" ")
+}
+
+test "nobody asks, cancels or turns down for someone else" {
+  expect who_may(bos, it => { _ = it.join("ann") }) == "ann"
+  expect who_may(asked(), it => it.end(0, :turned_down)) == "ann bo"
+  expect broken_by_saving("bo", none, asked()).contains("for someone else")
+}
+
+test "nobody takes an earlier place in the line" {
+  was = after(asked(), it => it.leave(0))
+  ahead = after(bos, it => { _ = (it.join("keeper"), it.join("cy"), it.join("di")) })
+  expect broken_by_saving("keeper", was, ahead).contains("for someone else")
+}
+
+test "an asker is told why their request ended, until they dismiss it" {
+  expect who_may(asked(), it => it.leave(2)) == "di"
+  expect who_may(closed(asked()), it => it.dismiss(copy it.notices[1])) == "cy"
+}
+
 test "a member has one open offer of a species" {
   is_open = each(false, true)
-  broken = broken_by("bo", board(Offer { ..bos, is_open }), db => db.offers.put("second", bos))
+  broken = broken_by(
+    "bo",
+    board(if is_open { bos } else { closed(bos) }),
+    db => db.offers.put("second", bos),
+  )
   expect broken == if is_open { "a member has one open offer of a species" } else { "" }
 }
 
@@ -48,7 +87,7 @@ test "every open offer's giver keeps that species" {
   bred.broods.put("brood", discus)
   stopped = Tank { has_stopped: true }
   for broken in [
-    broken_by_saving("bo", none, Offer { ..bos, species_id: "ram" }),
+    broken_by_saving("bo", none, Offer("bo", "ram", 2)),
     broken_by("bo", board(bos), db => db.tanks.put(("discus", "bo"), Tank {})),
     broken_by("bo", bred, db => db.tanks.put(("discus", "bo"), stopped)),
     broken_by("bo", bred, db => db.broods.remove("brood")),
@@ -60,21 +99,23 @@ test "every open offer's giver keeps that species" {
 }
 
 test "each member and species that an offer names exists, and stays" {
-  closed = Offer { ..bos, giver_id: "di", is_open: false }
-  expect broken_by_saving("di", none, Offer { ..closed, species_id: "shark" }).contains("exists")
-  expect broken_by_saving("ed", none, Offer { ..closed, giver_id: "ed" }).contains("exists")
-  expect broken_by("keeper", board(closed), db => db.profiles.remove("di"))
+  shut = closed(Offer("di", "discus", 2))
+  expect broken_by_saving("di", none, closed(Offer("di", "shark", 2))).contains("exists")
+  expect broken_by_saving("ed", none, closed(Offer("ed", "discus", 2))).contains("exists")
+  expect broken_by_saving("ed", bos, after(bos, it => { _ = it.join("ed") })).contains("exists")
+  expect broken_by("keeper", board(asked()), db => db.profiles.remove("ann"))
     .contains("isn't removed")
+  expect broken_by("keeper", board(shut), db => db.profiles.remove("di")).contains("isn't removed")
 }
 
 test "a practice season loads no real member's offer, and leaves no offer behind" {
-  closed = Offer { ..bos, is_open: false }
+  shut = closed(bos)
   started = broken_by("keeper", blank_board(), db => {
     db.is_practice = true
-    db.offers.put("offer", closed)
+    db.offers.put("offer", shut)
   })
 
-  ended = broken_by("keeper", State { ..board(closed), is_practice: true }, db => {
+  ended = broken_by("keeper", State { ..board(shut), is_practice: true }, db => {
     db.is_practice = false
     db.tanks.clear()
   })

@@ -1,8 +1,9 @@
 // The pieces that show offers, wherever they're listed.
+import avatar { Avatar }
 import icons { Icon }
 import widgets/dialog
 import ../../share/looks { Look }
-import ../../src/offer_cards { OfferCard }
+import ../../src/offer_cards { OfferCard, RequestCard }
 import ../../src/swap
 import ./fish { FishShapes }
 
@@ -22,7 +23,9 @@ view OfferTile(card: OfferCard) {
         <a href="/species/{card.listed.id}"><strong>{card.listed.species.name}</strong></a>
         <small>"From {card.giver.name}"</small>
         <span class="badges">
-          <span class="badge success">{card.bags.with_noun("bag", "bags")}</span>
+          <span class="badge" class.success={card.free_bags > 0}>
+            "{card.free_bags} of {card.bags.with_noun("bag", "bags")} free"
+          </span>
           if card.is_last_tank {
             <span class="badge warning"><Icon name={icons.triangle_alert}/>"Down to one tank"</span>
           }
@@ -30,6 +33,24 @@ view OfferTile(card: OfferCard) {
       </div>
     </div>
     if not card.note.is_blank() { <q>{card.note}</q> }
+    if card.requests.is_empty() {
+      <small class="muted">"Nobody has asked yet."</small>
+    } else {
+      <ol class="askers">
+        for request in card.requests {
+          <Asker offer_id={card.id} title={@title} request={request}/>
+        }
+      </ol>
+    }
+    if card.allowed.has(:ask) {
+      <button
+        class.primary={card.free_bags > 0}
+        aria-label="{if card.free_bags > 0 { "Ask for a bag of" } else { "Join the queue for" }} {@title}"
+        on.click={_ = await Server.swap.ask(card.id)}
+      >
+        if card.free_bags > 0 { "Ask for a bag" } else { "Join the queue" }
+      </button>
+    }
     if card.allowed.has(:withdraw) {
       <button aria-label="Withdraw the offer of {@title}" on.click={await withdraw(card.id)}>
         "Withdraw the offer"
@@ -38,10 +59,53 @@ view OfferTile(card: OfferCard) {
   </li>
 }
 
+view Asker(offer_id: Str, title: Str, request: RequestCard) {
+  <li>
+    <Avatar name={request.asker.name}/>
+    <div class="asker">
+      <span>{request.asker.name}</span>
+      match request.turn {
+        :queued(place) => <span class="badge">"No. {place} in the queue"</span>
+        :reserved => <span class="badge primary">"Reserved"</span>
+      }
+    </div>
+    <div class="row end">
+      if request.allowed.has(:cancel) {
+        <button
+          class="small"
+          aria-label="Cancel your request for {title}"
+          on.click={await Server.swap.cancel(offer_id, request.number)}
+        >
+          "Cancel"
+        </button>
+      }
+      if request.allowed.has(:turn_down) {
+        <button
+          class="small"
+          aria-label="Turn down {request.asker.name} for {title}"
+          on.click={await turn_down(offer_id, request)}
+        >
+          "Turn down"
+        </button>
+      }
+    </div>
+  </li>
+}
+
+fn turn_down(offer_id: Text, request: RequestCard) {
+  if await dialog.confirm(
+    "Turn {request.asker.name} down?",
+    detail: "They lose their place, and will see that you turned them down.",
+    accept: "Turn them down",
+  ) {
+    await Server.swap.turn_down(offer_id, request.number)
+  }
+}
+
 fn withdraw(offer_id: Text) {
   if await dialog.confirm(
     "Withdraw this offer?",
-    detail: "It closes for good.",
+    detail: "It closes for good, and the reserved and queued requests end.",
     accept: "Withdraw it",
     is_destructive: true,
   ) {

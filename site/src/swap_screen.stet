@@ -1,6 +1,7 @@
 // The swap table, which has every open offer.
 import icons { Icon }
-import ../../src/offer_cards
+import ../../src/offer_cards { NoticeCard }
+import ../../src/swap
 import ./layout { Shell }
 import ./offer_form { OfferDialog }
 import ./offer_parts { OfferList }
@@ -24,9 +25,35 @@ view SwapScreen() at "/swap" in Shell {
   if @is_offering {
     <OfferDialog choices={@swaps.to_offer} on.close={@is_offering = false}/>
   }
+  for notice in @swaps.notices key (notice.offer_id, notice.number) { <Notice notice={notice}/> }
   if @swaps.offers.is_empty() {
     <p class="empty">"Nothing is on offer just now. You can offer any species that you keep."</p>
   } else {
     <OfferList cards={@swaps.offers}/>
+  }
+}
+
+view Notice(notice: NoticeCard) {
+  live title = "{notice.listed.species.name} from {notice.giver.name}"
+
+  <div class="alert notice">
+    <p><strong>"Your request for {@title} has ended. "</strong>{reason_for(notice)}</p>
+    <button
+      class="small end"
+      aria-label="Dismiss the notice about {@title}"
+      on.click={await Server.swap.dismiss(notice.offer_id, notice.number)}
+    >
+      "Dismiss"
+    </button>
+  </div>
+}
+
+fn reason_for(notice: NoticeCard) -> Text {
+  match notice.ending {
+    :turned_down => "{notice.giver.name} turned it down."
+    :withdrawn => "{notice.giver.name} withdrew the offer."
+    :no_longer_kept => "The offer closed when {notice.giver.name} stopped keeping the species."
+    :giver_left => "The offer closed when {notice.giver.name} left the club."
+    :asker_left => "Your account was disabled."
   }
 }
