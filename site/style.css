@@ -73,7 +73,7 @@
 .story q { font-style: italic; white-space: pre-line }
 .crossed-out { text-decoration: line-through; color: var(--muted-foreground) }
 
-/* A tally in the nav counts the broods that are waiting for this member. */
+/* A tally in the nav counts the things that are waiting for this member. */
 .shell nav a { position: relative }
 .tally { min-width: 1.125rem; padding-inline: .3rem; border-radius: 1rem; background: #d1401f; color: white; font-size: .7rem; font-weight: 700; line-height: 1.125rem; text-align: center }
 

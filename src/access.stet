@@ -185,7 +185,7 @@ pub fn offer_refusal(db: State, member_id: Str, saved: Offer, action: OfferActio
   }
 }
 
-pub type RequestAction = cancel | turn_down
+pub type RequestAction = cancel | turn_down | hand_over | answer
 
 // Returns the request's position in the line, if the caller may do `action` to it.
 pub fn request_for(caller: Caller, saved: Offer, number: Int, action: RequestAction) -> Int {
@@ -203,7 +203,16 @@ pub fn request_refusal(member_id: Str, saved: Offer, position: Int, action: Requ
   match action {
     :cancel if request.asker_id != member_id => "Only whoever asked can cancel a request."
     :turn_down if saved.giver_id != member_id => "Only the giver can turn a request down."
-    else => none
+    :hand_over if saved.giver_id != member_id => "Only the giver can hand a bag over."
+    :answer if request.asker_id != member_id => "Only whoever asked can say if they got the fish."
+    else => match request.progress {
+      :received => "Those fish have already been received."
+      :handed_over(_) if action is not :answer => "That bag has already been handed over."
+      :waiting if action is :answer => "That bag hasn't been handed over yet."
+      :waiting if action is :hand_over and not saved.has_bag_at(position) =>
+        "They're in the queue, and have no bag reserved."
+      else => none
+    }
   }
 }
 

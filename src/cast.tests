@@ -5,12 +5,14 @@ import server/scenarios { TestClient }
 import ./account { signed_in }
 import ./awards
 import ./brood_cards { BroodCard, Facts }
+import ./lines
 import ./nursery { Entry }
 import ./offer { BagCount }
 import ./offer_cards { SwapTable }
 import ./people { invited }
 import ./roles { Role }
 import ./standings
+import ./state { Arrival }
 import ./swap
 import ./tanks
 
@@ -89,4 +91,24 @@ pub fn Actor.cancel(self, slip: Slip) {
 
 pub fn Actor.turn_down(self, slip: Slip) {
   @client.send(Server.swap.turn_down(slip.offer_id, slip.number))
+}
+
+pub fn Actor.hand_over(self, slip: Slip) {
+  @client.send(Server.swap.hand_over(slip.offer_id, slip.number))
+}
+
+pub fn Actor.confirm(self, slip: Slip) {
+  @client.send(Server.swap.confirm(slip.offer_id, slip.number))
+}
+
+pub fn Actor.deny(self, slip: Slip) { @client.send(Server.swap.deny(slip.offer_id, slip.number)) }
+
+pub fn Actor.stock_of(self, species_id: Str) -> List<Arrival> {
+  @client.send(Server.lines.one(species_id)).my_arrivals
+}
+
+// The first keeper.
+pub fn first_keeper() -> Actor {
+  client = signed_in("keeper")
+  Actor { id: client.send(Server.account.me()).id, client }
 }

@@ -1,14 +1,18 @@
 // An offer of fish as it's saved, with everyone who has asked for a bag of it.
+import time { Date }
 import server/store
 
 pub type BagCount = Int where 1 <= it <= 50, "Offer from 1 to 50 bags."
 pub type OfferNote = Text where it.char_count() <= 300, "Keep the note to 300 characters."
 
+// A waiting request is reserved or queued, according to its position in the line.
+pub type Progress = waiting | handed_over(Date) | received
+
 // An offer numbers its requests as they come, so that a late click can't act on a newer one.
-pub data Request { number: Int, asker_id: Text }
+pub data Request { number: Int, asker_id: Text, progress: Progress = :waiting }
 
 // Why a request ended without fish, when that wasn't its asker's choice.
-pub type Ending = turned_down | withdrawn | no_longer_kept | giver_left | asker_left
+pub type Ending = turned_down | withdrawn | all_gone | no_longer_kept | giver_left | asker_left
 
 pub data Notice { number: Int, asker_id: Text, ending: Ending }
 
@@ -33,7 +37,10 @@ pub type Offer {
     }
   }
   claim every it in @requests { it.number <= @last_number and it.asker_id != @giver_id }
-  claim @is_open or @requests.is_empty()
+  // Nobody in the queue has been handed fish, and a closed offer has nobody waiting.
+  claim every position, it in @requests {
+    if it.progress is :waiting { @is_open } else { position < @bags }
+  }
 
 pub Offer is store.Row
 
@@ -65,17 +72,34 @@ pub fn Offer.join(edit self, asker_id: Text) -> Int {
 pub fn Offer.leave(edit self, position: Int) { _ = @requests.remove(position) }
 
 pub fn Offer.end(edit self, position: Int, ending: Ending) {
-  Request { number, asker_id } = @requests.remove(position)
+  Request { number, asker_id, .. } = @requests.remove(position)
   @notices.push(Notice { number, asker_id, ending })
 }
 
+pub fn Offer.hand_over(edit self, position: Int, today: Date) {
+  proved require position < @bags
+
+  @requests[position].progress = :handed_over(today)
+}
+
+pub fn Offer.receive(edit self, position: Int) {
+  proved require position < @bags
+
+  @requests[position].progress = :received
+  if @requests.count(it => it.progress is :received) == @bags { @close(:all_gone) }
+}
+
+// Only the waiting requests end, since the others' fish have left the giver's hands.
 pub fn Offer.close(edit self, ending: Ending) {
-  @notices.append(@requests.map(it => Notice { number: it.number, asker_id: it.asker_id, ending }))
-  @requests.clear()
+  waiting = @requests.filter(it => it.progress is :waiting)
+  @notices.append(waiting.map(it => Notice { number: it.number, asker_id: it.asker_id, ending }))
+  @requests.retain(it => it.progress is not :waiting)
   @is_open = false
 }
 
 pub fn Offer.dismiss(edit self, seen: Notice) { @notices.retain(it => it != seen) }
 
-// Whether any asker has something to read here.
-pub fn Offer.awaits_an_asker(self) -> Bool { not @notices.is_empty() }
+pub fn Offer.awaits_an_answer(self) -> Bool { @requests.any(it => it.progress is :handed_over(_)) }
+
+// Whether any asker has something to answer or to read here.
+pub fn Offer.awaits_an_asker(self) -> Bool { @awaits_an_answer() or not @notices.is_empty() }

@@ -1,4 +1,5 @@
 // Offers as the page shows them.
+import time { Date }
 import server/backend { User }
 import ./access { OfferAction, RequestAction }
 import ./account { Member }
@@ -8,7 +9,7 @@ import ./offer { Ending, Offer }
 import ./state { State }
 
 // The first place in the queue is 1.
-pub type Turn = queued(place: Int) | reserved
+pub type Turn = queued(place: Int) | reserved | handed_over(Date) | received
 
 pub data RequestCard { key number: Int, asker: Member, turn: Turn, allowed: List<RequestAction> }
 
@@ -24,6 +25,9 @@ pub data OfferCard {
   allowed: List<OfferAction>,
 }
 
+// A bag that the user has to hand over, or a hand-over that they have to answer.
+pub data Errand { offer_id: Text, listed: ListedSpecies, giver: Member, request: RequestCard }
+
 // Tells the user why one of their requests ended.
 pub data NoticeCard {
   offer_id: Text,
@@ -36,6 +40,7 @@ pub data NoticeCard {
 // `to_offer` has the species of which the user may make an offer.
 pub data SwapTable {
   offers: List<OfferCard>,
+  errands: List<Errand>,
   notices: List<NoticeCard>,
   to_offer: List<ListedSpecies>,
 }
@@ -49,11 +54,15 @@ export query all(user: User, db: State) -> SwapTable {
   SwapTable {
     // A later offer's id sorts after an earlier one's, even if the clock has been set back.
     offers: cards.sorted_by(it => (it.is_last_tank, it.id[..])).reversed(),
+    errands: errands_for(db, user.id),
     notices: notices_for(db, user.id),
     to_offer: catalog.list(user, db)
       .filter(it => { access.offering_refusal(db, user.id, it.id) is none }),
   }
 }
+
+// Swap's count in the navigation.
+export query errand_count(user: User, db: State) -> Int { errands_for(db, user.id).size }
 
 fn card(db: State, reader_id: Str, id: Str, saved: Offer, is_last_tank: Bool) -> OfferCard {
   OfferCard {
@@ -76,11 +85,47 @@ fn request_card(db: State, reader_id: Str, saved: Offer, position: Int) -> Reque
   RequestCard {
     number: request.number,
     asker: account.member(db, request.asker_id),
-    turn: if saved.has_bag_at(position) { :reserved } else { :queued(position - saved.bags + 1) },
+    turn: match request.progress {
+      :waiting if saved.has_bag_at(position) => :reserved
+      :waiting => :queued(position - saved.bags + 1)
+      :handed_over(day) => :handed_over(day)
+      :received => :received
+    },
     allowed: RequestAction.all.filter(action => {
       access.request_refusal(reader_id, saved, position, action) is none
     }),
   }
+}
+
+fn errands_for(db: State, member_id: Str) -> List<Errand> {
+  errands_in(db, member_id, db.offers.all_by(it => it.awaiting).to_list(), :answer) + errands_in(
+    db,
+    member_id,
+    db.offers.all_with_key(it => it.giver, member_id).to_list(),
+    :hand_over,
+  )
+}
+
+fn errands_in(
+  db: State,
+  member_id: Str,
+  rows: [(Text, Offer)],
+  action: RequestAction,
+) -> List<Errand> {
+  var errands = List<Errand>()
+  for (offer_id, saved) in rows {
+    for position in 0..saved.requests.size {
+      if access.request_refusal(member_id, saved, position, action) is not none { continue }
+      errands.push(Errand {
+        offer_id,
+        listed: catalog.listed(db, saved.species_id),
+        giver: account.member(db, saved.giver_id),
+        request: request_card(db, member_id, saved, position),
+      })
+    }
+  }
+
+  errands
 }
 
 fn notices_for(db: State, asker_id: Str) -> List<NoticeCard> {

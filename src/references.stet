@@ -53,7 +53,9 @@ pub fn are_new_ones_whole(before: State, after: State) -> Bool {
     and offers.all_changes(before.offers, (_, was, now) => {
       saved = now else return true
       earlier = was?.requests else []
-      saved.requests.all(it => profiles.has(it.asker_id) or earlier.has(it))
+      saved.requests.all(
+        it => profiles.has(it.asker_id) or earlier.any(other => other.asker_id == it.asker_id)
+      )
     })
     and tanks.all_changes(before.tanks, (key, was, now) => {
       tank = now else return true

@@ -3,6 +3,7 @@ import server/backend { Tx }
 import ./access { Caller }
 import ./offer { BagCount, Offer, OfferNote }
 import ./state { State }
+import ./tanks
 
 // Returns the new offer's id.
 export mutation make_offer(
@@ -47,6 +48,31 @@ export mutation turn_down(edit db: State, edit tx: Tx, offer_id: Text, number: I
   db.offers.put(offer_id, saved)
 }
 
+export mutation hand_over(edit db: State, edit tx: Tx, offer_id: Text, number: Int) {
+  caller = Caller.making(db, tx)
+  var saved = access.offer_to_read(db, offer_id)
+  saved.hand_over(access.request_for(caller, saved, number, :hand_over), caller.today)
+  db.offers.put(offer_id, saved)
+}
+
+// "Got them". If the stock is refused then so is this, and the hand-over stays unanswered.
+export mutation confirm(edit db: State, edit tx: Tx, offer_id: Text, number: Int) {
+  var saved = access.offer_to_read(db, offer_id)
+  position = access.request_for(Caller.making(db, tx), saved, number, :answer)
+  :handed_over(day) =
+    saved.requests[position].progress else panic("only a hand-over may be answered")
+  tanks.add_arrival(edit db, edit tx, saved.species_id, saved.giver_id, day)
+  saved.receive(position)
+  db.offers.put(offer_id, saved)
+}
+
+// "Didn't get them".
+export mutation deny(edit db: State, edit tx: Tx, offer_id: Text, number: Int) {
+  var saved = access.offer_to_read(db, offer_id)
+  saved.leave(access.request_for(Caller.making(db, tx), saved, number, :answer))
+  db.offers.put(offer_id, saved)
+}
+
 // Clears the caller's notice of why a request ended.
 export mutation dismiss(edit db: State, edit tx: Tx, offer_id: Text, number: Int) {
   var saved = access.offer_to_read(db, offer_id)
@@ -64,12 +90,13 @@ pub fn close_unless_kept(edit db: State, species_id: Text, member_id: Text) {
   }
 }
 
-// Closes a disabled member's offers, and ends their requests.
+// Closes a disabled member's offers, and ends their reserved and queued requests.
 pub fn send_away(edit db: State, member_id: Text) {
   for (id, saved) in db.offers.all_by(it => it.open).to_list() {
     if saved.giver_id == member_id {
       _ = db.offers.update(id, row => row.close(:giver_left))
-    } else if saved.position_of(member_id) is some(position) {
+    } else if saved.position_of(member_id) is some(position)
+        and saved.requests[position].progress is :waiting {
       _ = db.offers.update(id, row => row.end(position, :asker_left))
     }
   }

@@ -1,13 +1,15 @@
 import calls { Edit }
 import tasks
 import test_tabs { BrowserTab, css }
-import server/scenarios { kill, start }
+import server/scenarios { kill, start, wait }
 import ./account { signed_in }
 import ./cast { Actor, actor }
 import ./main { play }
 import ./state { Arrival }
 import ./tanks
 import ./nursery
+import ./lines
+import ./standings
 
 with scenarios
 
@@ -24,6 +26,10 @@ fn headings(tab: BrowserTab) -> List<Text> { tab.texts(css(".offer > .water")) }
 fn askers(reader: Actor) -> Text { shown(reader, ".asker") }
 
 fn notices(reader: Actor) -> Text { shown(reader, ".notice p") }
+
+fn count(reader: Actor) -> Text { shown(reader, "[href='/swap'] .tally") }
+
+fn warning(reader: Actor) -> Text { shown(reader, ".alert.warning strong", "/species/discus") }
 
 fn shown(reader: Actor, selector: Str, address: Str = "/swap") -> Text {
   tab = reader.client.open_tab(address)
@@ -121,18 +127,20 @@ test "a freed bag goes to whoever has waited longest" with test_tabs {
     expect headings(anns) == ["Discus From bo 1 of 2 bags free Down to one tank"]
     _ = (cy.ask(id), di.ask(id))
     expect askers(di) == "ann Reserved, cy Reserved, di No. 1 in the queue"
+    expect count(bo) == "2" and count(ann) == ""
 
     anns.click("Cancel your request for Discus from bo")
     anns.click("Join the queue for Discus from bo")
     expect askers(ann) == "cy Reserved, di Reserved, ann No. 1 in the queue"
 
     bos = bo.client.open_tab("/swap")
-    bos.click("Turn down cy for Discus from bo")
+    bos.click(css(".offer [aria-label^='Turn down cy']"))
     bos.click("Turn them down")
     for _ in 0..2 {
       expect askers(cy) == "di Reserved, ann Reserved"
       expect notices(cy) == "Your request for Discus from bo has ended. bo turned it down."
       expect notices(ann).is_empty() and notices(bo).is_empty()
+      expect count(bo) == "2" and count(cy) == ""
       kill()
       start([])
     }
@@ -172,6 +180,14 @@ test "of two who ask for the last bag at the same moment, one queues" {
       requests = copy bo.swaps().offers[0].requests
       expect requests.map(it => it.turn) == [:reserved, :queued(1)]
       expect requests.map(it => Text(it.asker.name)).sorted() == ["ann", "cy"]
+
+      (first, second) = if requests[0].asker.id == ann.id { (ann, cy) } else { (cy, ann) }
+      slip = cast.Slip { offer_id: id, number: requests[0].number }
+      bo.hand_over(slip)
+      first.deny(slip)
+      expect first.stock_of("discus").is_empty()
+      expect bo.swaps().offers[0].requests.map(it => (Text(it.asker.id), it.turn))
+        == [(second.id, :reserved)]
     })
   })
 }
@@ -190,6 +206,126 @@ test "disabling a member ends their request, and enabling them doesn't bring it 
     _ = back.ask(id)
     expect askers(back) == "cy Reserved, ann No. 1 in the queue"
     expect notices(back) == "Your request for Discus from bo has ended. Your account was disabled."
+  })
+}
+
+// ## Handing over
+
+test "fish that are received enter the asker's tanks, dated the day of the hand-over"
+    with test_tabs {
+  play(() => {
+    (ann, bo, cy, di) = club()
+    id = bo.offer("discus", 1)
+    (slip, _) = (ann.ask(id), cy.ask(id))
+    bos = bo.client.open_tab("/swap")
+    expect bos.texts(css(".errand p")) == ["A bag is reserved for ann."]
+    bos.click(css(".errand button", text: "Handed over"))
+    bos.close()
+    expect count(bo) == "" and count(ann) == "1"
+    expect askers(di) == "ann Handed over, cy No. 1 in the queue"
+    expect warning(di) == "Only bo still keeps this species." and ann.stock_of("discus").is_empty()
+
+    wait(48h)
+    tab = ann.client.open_tab("/swap")
+    expect tab.texts(css(".errand p")) == ["bo handed you a bag on Mar 1, 2027."]
+    tab.set_network(:lost_reply(1))
+    tab.click(css(".errand button", text: "Got them"))
+    expect test_tabs.becomes_true(30s, () => tab.count(css(".errand, .tally, .offer")) == 0)
+    tab.close()
+    expect ann.confirm(slip) fails e and e.message.contains("already been received")
+    expect shown(ann, ".arrival small", "/species/discus") == "From bo, Mar 1, 2027"
+    expect di.client.send(Server.lines.one("discus")).tanks
+        .map(it => (Text(it.member.name), it.parent))
+      == [("bo", none), ("ann", 0)]
+    expect warning(di) == ""
+    expect notices(cy) == "Your request for Discus from bo has ended. All the bags have gone."
+    expect di.client.send(Server.standings.board(none)).standings.all(it => it.total == 0)
+  })
+}
+
+test "nobody takes a step out of turn, or for someone else" {
+  play(() => {
+    (ann, bo, cy, _) = club()
+    (keeper, id) = (cast.first_keeper(), bo.offer("discus", 1))
+    (anns, cys) = (ann.ask(id), cy.ask(id))
+    var before = [ann, bo, cy].map(it => it.swaps())
+    expect bo.offer("discus", 1) fails e and e.kind is :forbidden
+    expect bo.ask(id) fails e and e.message == "You can't ask for your own fish."
+    expect bo.hand_over(cys) fails e and e.message.contains("in the queue")
+    expect ann.confirm(anns) fails e and e.message.contains("hasn't been handed over")
+    expect ann.deny(anns) fails e and e.message.contains("hasn't been handed over")
+    expect ann.ask(id) fails e and e.message.contains("already asked")
+    expect keeper.hand_over(anns) fails e and e.kind is :forbidden
+    expect keeper.turn_down(anns) fails e and e.kind is :forbidden
+    expect keeper.cancel(anns) fails e and e.kind is :forbidden
+    expect keeper.client.send(Server.swap.withdraw(id)) fails e and e.kind is :forbidden
+    expect [ann, bo, cy].map(it => it.swaps()) == before
+
+    bo.hand_over(anns)
+    before = [ann, bo, cy].map(it => it.swaps())
+    expect ann.cancel(anns) fails e and e.message.contains("already been handed over")
+    expect bo.turn_down(anns) fails e and e.message.contains("already been handed over")
+    for other in [bo, keeper] {
+      expect other.confirm(anns) fails e and e.message.contains("Only whoever asked")
+      expect other.deny(anns) fails e and e.message.contains("Only whoever asked")
+      expect other.stock_of("discus").all(entry => entry.supplier_id is none)
+    }
+
+    expect [ann, bo, cy].map(it => it.swaps()) == before and ann.stock_of("discus").is_empty()
+  })
+}
+
+test "a bag that never arrived is freed, and one whose entry is removed isn't" with test_tabs {
+  play(() => {
+    (ann, bo, cy, di) = club()
+    id = bo.offer("discus", 2)
+    (anns, cys, _) = (ann.ask(id), cy.ask(id), di.ask(id))
+    bo.hand_over(anns)
+    bo.hand_over(cys)
+    ann.confirm(anns)
+    ann.client.send(Server.tanks.remove_arrival("discus", ann.stock_of("discus")[0]))
+    expect ann.ask(id) fails e and e.message.contains("already asked")
+    expect ann.confirm(anns) fails e and e.message.contains("already been received")
+    expect askers(bo) == "ann Received, cy Handed over, di No. 1 in the queue"
+
+    tab = cy.client.open_tab("/swap")
+    tab.click(css(".errand button", text: "Didn't get them"))
+    tab.click("End my request")
+    expect askers(bo) == "ann Received, di Reserved" and notices(cy) == ""
+  })
+}
+
+test "a hand-over stays unanswered while the asker's tank is full" {
+  set_time_limit(5m)
+  play(() => {
+    (ann, bo, _, _) = club()
+    slip = ann.ask(bo.offer("discus", 1))
+    bo.hand_over(slip)
+    for days in 1..=500 {
+      ann.enter_stock("discus", "{cast.date("2000-01-01").plus_days(days) else never}")
+    }
+
+    expect ann.confirm(slip) fails e and e.message.contains("500 entries")
+    expect ann.swaps().errands.size == 1 and ann.swaps().offers.size == 1
+    ann.client.send(Server.tanks.remove_arrival("discus", ann.stock_of("discus")[0]))
+    ann.confirm(slip)
+    expect ann.stock_of("discus").last() == Arrival { supplier_id: bo.id, day: ann.days_ago(0) }
+  })
+}
+
+test "a cancel that races a hand-over either ends the request or is refused" {
+  play(() => {
+    (ann, bo, _, _) = club()
+    cast.Slip { offer_id, number } = ann.ask(bo.offer("discus", 1))
+    racers = [
+      ann.client.new_call(Server.swap.cancel(offer_id, number)),
+      bo.client.new_call(Server.swap.hand_over(offer_id, number)),
+    ]
+    simulate(only: [], () => {
+      replies = tasks.map_index(2, i => racers[i].send().status())
+      outcome = "{replies[0]}, {replies[1]}, {ann.swaps().errands.size}"
+      expect outcome is "200, 404, 0" | "403, 200, 1"
+    })
   })
 }
 
@@ -224,6 +360,29 @@ test "an offer closes for good when its giver no longer keeps the species" {
     expect ann.swaps().offers.map(it => Text(it.id)) == [copy cys]
     parting.undo(bo)
     expect ann.swaps().offers.map(it => Text(it.id)) == [cys]
+  })
+}
+
+test "a hand-over outlasts its offer, and the other askers are told why it closed" with test_tabs {
+  play(() => {
+    (ann, bo, cy, di) = club()
+    id = bo.offer("discus", 2)
+    (slip, _, _) = (ann.ask(id), cy.ask(id), di.ask(id))
+    bo.hand_over(slip)
+    parting = each(Parting.says_so, Parting.removes_the_entry, Parting.is_disabled)
+    parting.befall(bo)
+    why = if parting is :is_disabled { "left the club" } else { "stopped keeping the species" }
+    for asker in [cy, di] {
+      expect notices(asker)
+        == "Your request for Discus from bo has ended. The offer closed when bo {why}."
+    }
+
+    expect notices(ann) == "" and count(ann) == "1"
+    tab = ann.client.open_tab("/swap")
+    tab.click("Got them: Discus from bo")
+    expect warning(cy) == "Only ann still keeps this species."
+    parting.undo(bo)
+    expect cy.swaps().offers.is_empty()
   })
 }
 

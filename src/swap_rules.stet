@@ -1,8 +1,9 @@
 // The rules of the swap table, which state.stet applies to every change. Like those in rules.stet,
 // they're written apart from the mutations' checks.
 import server/saved_state { Tx }
+import ./calendar
 import ./offer { Offer, Request }
-import ./state { State }
+import ./state { Arrival, State }
 
 // ## What's true of every offer
 
@@ -53,7 +54,9 @@ pub fn is_made_and_closed_fairly(was: Offer?, now: Offer?, after: State, tx: Tx)
     and later.bags == earlier.bags
     and later.note == earlier.note
 
-  may_close = later.giver_id == tx.user_id or not after.is_active(later.giver_id)
+  may_close = later.giver_id == tx.user_id
+    or not after.is_active(later.giver_id)
+    or later.requests.count(it => it.progress is :received) == later.bags
   has_same_terms and (later.is_open == earlier.is_open or (earlier.is_open and may_close))
 }
 
@@ -61,22 +64,41 @@ pub fn is_each_step_taken_in_person(was: Offer?, now: Offer?, after: State, tx: 
   later = now else return true
   earlier = was else return later.requests.is_empty()
 
-  // The line is in the order of its numbers, so a higher one than any yet is at the back.
-  are_new_ones_own = later.requests.all(request => {
-    earlier.requests.has(request)
-      or (request.asker_id == tx.user_id and request.number > earlier.last_number)
-  })
+  later.requests.all(request => {
+    match earlier.requests.first_where(it => it.number == request.number) {
+      some(previous) => request == previous or may_advance(previous, request, later, after, tx)
 
-  are_new_ones_own and earlier.requests.all(request => {
-    later.requests.has(request) or may_end(request, later, after, tx)
+      // The line is in the order of its numbers, so a higher one than any yet is at the back.
+      none => request.asker_id == tx.user_id
+        and request.number > earlier.last_number
+        and request.progress is :waiting
+    }
   })
+    and earlier.requests.all(request => {
+      later.requests.any(it => it.number == request.number) or may_end(request, later, after, tx)
+    })
+}
+
+fn may_advance(was: Request, now: Request, later: Offer, after: State, tx: Tx) -> Bool {
+  if now.asker_id != was.asker_id { return false }
+  match (was.progress, now.progress) {
+    (:waiting, :handed_over(day)) => later.giver_id == tx.user_id and day == calendar.today(tx.now)
+    (:handed_over(day), :received) => now.asker_id == tx.user_id
+      and after.tanks.get((later.species_id, now.asker_id)) is some(tank)
+      and tank.arrivals.has(Arrival { supplier_id: later.giver_id, day })
+    else => false
+  }
 }
 
 fn may_end(request: Request, later: Offer, after: State, tx: Tx) -> Bool {
-  request.asker_id == tx.user_id
-    or later.giver_id == tx.user_id
-    or not later.is_open
-    or not after.is_active(request.asker_id)
+  match request.progress {
+    :received => false
+    :handed_over(_) => request.asker_id == tx.user_id
+    :waiting => request.asker_id == tx.user_id
+      or later.giver_id == tx.user_id
+      or not later.is_open
+      or not after.is_active(request.asker_id)
+  }
 }
 
 // A request that someone else ends leaves a notice, which only its asker can clear.

@@ -63,6 +63,27 @@ test "nobody takes an earlier place in the line" {
   expect broken_by_saving("keeper", was, ahead).contains("for someone else")
 }
 
+// Ann has been handed her bag.
+fn handed() -> Offer { after(asked(), it => it.hand_over(0, march_1)) }
+
+test "only the giver hands over, today, and only the asker ends a hand-over" {
+  expect who_may(asked(), it => it.hand_over(0, march_1)) == "bo"
+  expect who_may(asked(), it => it.hand_over(0, march_1.with_day(2))) == ""
+  expect who_may(handed(), it => it.end(0, :turned_down)) == "ann"
+  expect who_may(after(handed(), it => it.receive(0)), it => it.leave(0)) == ""
+}
+
+test "a bag is only received by its asker, once it's handed over, and with its stock" {
+  (user_id, was, day) = (each("ann", "bo"), each(asked(), handed()), march_1.with_day(each(1, 2)))
+  before = board(was)
+  var stocked = copy before
+  stocked.tanks.put(("discus", "ann"), Tank { arrivals: [Arrival { supplier_id: "bo", day }] })
+  received = after(was, it => it.receive(0))
+  is_fair = user_id == "ann" and was == handed() and day == march_1
+  expect (broken_by(user_id, stocked, db => db.offers.put("offer", received)) == "") == is_fair
+  expect broken_by(user_id, before, db => db.offers.put("offer", received)).contains("a swap")
+}
+
 test "an asker is told why their request ended, until they dismiss it" {
   expect who_may(asked(), it => it.leave(2)) == "di"
   expect who_may(closed(asked()), it => it.dismiss(copy it.notices[1])) == "cy"

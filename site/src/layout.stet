@@ -8,6 +8,7 @@ import widgets/toasts
 import widgets/tooltips
 import ../../src/account
 import ../../src/brood_cards
+import ../../src/offer_cards
 import ../../src/practice
 import ./practice_banner { PracticeBanner }
 import ./sign_in { SignInAgain }
@@ -34,6 +35,7 @@ pub view Shell(children: view()) in Layout {
   live me = await Server.account.me()
   live season = await Server.practice.season()
   live chores = await Server.brood_cards.chores()
+  live errand_count = await Server.offer_cards.errand_count()
 
   // Shows what the other members do as they do it.
   task live { await Server.follow_changes() }
@@ -50,7 +52,7 @@ pub view Shell(children: view()) in Layout {
           <Icon name={icons.badge_check}/>"Vouch"<Tally count={@chores.to_vouch_for}/>
         </a>
         <a href="/swap" aria-current={current_if("swap")}>
-          <Icon name={icons.arrow_left_right}/>"Swap"
+          <Icon name={icons.arrow_left_right}/>"Swap"<Tally count={@errand_count}/>
         </a>
         <a href="/species" aria-current={current_if("species")}>
           <Icon name={icons.fish}/>"Species"

@@ -2,6 +2,7 @@
 import avatar { Avatar }
 import icons { Icon }
 import widgets/dialog
+import widgets/toasts
 import ../../share/looks { Look }
 import ../../src/offer_cards { OfferCard, RequestCard }
 import ../../src/swap
@@ -67,29 +68,76 @@ view Asker(offer_id: Str, title: Str, request: RequestCard) {
       match request.turn {
         :queued(place) => <span class="badge">"No. {place} in the queue"</span>
         :reserved => <span class="badge primary">"Reserved"</span>
+        :handed_over(_) => <span class="badge hue-2">"Handed over"</span>
+        :received => <span class="badge success">"Received"</span>
       }
     </div>
-    <div class="row end">
-      if request.allowed.has(:cancel) {
-        <button
-          class="small"
-          aria-label="Cancel your request for {title}"
-          on.click={await Server.swap.cancel(offer_id, request.number)}
-        >
-          "Cancel"
-        </button>
-      }
-      if request.allowed.has(:turn_down) {
-        <button
-          class="small"
-          aria-label="Turn down {request.asker.name} for {title}"
-          on.click={await turn_down(offer_id, request)}
-        >
-          "Turn down"
-        </button>
-      }
-    </div>
+    <RequestButtons offer_id={offer_id} title={title} request={request}/>
   </li>
+}
+
+// `title` names the fish and their giver.
+pub view RequestButtons(offer_id: Str, title: Str, request: RequestCard) {
+  <div class="row steps">
+    if request.allowed.has(:hand_over) {
+      <button
+        class="small primary"
+        aria-label="Handed over to {request.asker.name}: {title}"
+        on.click={await Server.swap.hand_over(offer_id, request.number)}
+      >
+        "Handed over"
+      </button>
+    }
+    if request.allowed.has(:answer) {
+      <button
+        class="small primary"
+        aria-label="Got them: {title}"
+        on.click={await confirm(offer_id, request)}
+      >
+        "Got them"
+      </button>
+      <button
+        class="small"
+        aria-label="Didn't get them: {title}"
+        on.click={await deny(offer_id, request)}
+      >
+        "Didn't get them"
+      </button>
+    }
+    if request.allowed.has(:cancel) {
+      <button
+        class="small"
+        aria-label="Cancel your request for {title}"
+        on.click={await Server.swap.cancel(offer_id, request.number)}
+      >
+        "Cancel"
+      </button>
+    }
+    if request.allowed.has(:turn_down) {
+      <button
+        class="small"
+        aria-label="Turn down {request.asker.name} for {title}"
+        on.click={await turn_down(offer_id, request)}
+      >
+        "Turn down"
+      </button>
+    }
+  </div>
+}
+
+fn confirm(offer_id: Text, request: RequestCard) {
+  await Server.swap.confirm(offer_id, request.number)
+  toasts.show("They're in your tanks now.", kind: :success)
+}
+
+fn deny(offer_id: Text, request: RequestCard) {
+  if await dialog.confirm(
+    "Did the fish never reach you?",
+    detail: "Your request ends, and the bag can go to someone else.",
+    accept: "End my request",
+  ) {
+    await Server.swap.deny(offer_id, request.number)
+  }
 }
 
 fn turn_down(offer_id: Text, request: RequestCard) {
@@ -105,7 +153,7 @@ fn turn_down(offer_id: Text, request: RequestCard) {
 fn withdraw(offer_id: Text) {
   if await dialog.confirm(
     "Withdraw this offer?",
-    detail: "It closes for good, and the reserved and queued requests end.",
+    detail: "It closes for good, and the reserved and queued requests end. Hand-overs can still be answered.",
     accept: "Withdraw it",
     is_destructive: true,
   ) {
