@@ -30,6 +30,7 @@ test "each route keeps users apart" with scenarios {
     :shared("/_calls/standings/*"),
     :shared("/_calls/lines/*"),
     :shared("/_calls/offer_cards/all"),
+    :shared("/_calls/offer_cards/of_species"),
     :shared("/_calls/swap/ask"),
     :shared("/_calls/awards/vouch"),
 

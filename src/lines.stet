@@ -88,6 +88,10 @@ export query holdings(user: User, db: State) -> List<Holding> {
   })
 }
 
+pub fn is_down_to_one_tank(db: State, species_id: Text) -> Bool {
+  kept_by(db, species_id, moves_of(db, species_id)).size == 1
+}
+
 // ## What those claims mean
 
 spec fn stops_of(tanks: [TankOnLine]) -> List<Stop> {

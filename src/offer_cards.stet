@@ -45,15 +45,9 @@ pub data SwapTable {
   to_offer: List<ListedSpecies>,
 }
 
-// The open offers of species that are down to one tank come first, and otherwise the newest does.
 export query all(user: User, db: State) -> SwapTable {
-  holdings = lines.holdings(user, db)
-  at_risk = Set.of(holdings.filter(it => it.kept_by.size == 1).map(it => copy it.listed.id))
-  rows = db.offers.all_by(it => it.open).to_list()
-  cards = rows.map(((id, saved)) => card(db, user.id, id, saved, at_risk.has(saved.species_id)))
   SwapTable {
-    // A later offer's id sorts after an earlier one's, even if the clock has been set back.
-    offers: cards.sorted_by(it => (it.is_last_tank, it.id[..])).reversed(),
+    offers: cards_of(db, user.id, db.offers.all_by(it => it.open).to_list()),
     errands: errands_for(db, user.id),
     notices: notices_for(db, user.id),
     to_offer: catalog.list(user, db)
@@ -61,8 +55,26 @@ export query all(user: User, db: State) -> SwapTable {
   }
 }
 
+pub data SpeciesOffers { offers: List<OfferCard>, may_offer: Bool }
+
+export query of_species(user: User, db: State, species_id: Text) -> SpeciesOffers {
+  SpeciesOffers {
+    offers: cards_of(db, user.id, db.offers.all_by(it => it.open).under(species_id).to_list()),
+    may_offer: access.offering_refusal(db, user.id, species_id) is none,
+  }
+}
+
 // Swap's count in the navigation.
 export query errand_count(user: User, db: State) -> Int { errands_for(db, user.id).size }
+
+// The offers of species that are down to one tank come first, and otherwise the newest does. A
+// later offer's id sorts after an earlier one's, even if the clock has been set back.
+fn cards_of(db: State, reader_id: Str, rows: [(Text, Offer)]) -> List<OfferCard> {
+  offered = Set.of(rows.map(row => copy row.1.species_id)).into_list()
+  at_risk = offered.filter(species_id => lines.is_down_to_one_tank(db, species_id))
+  cards = rows.map(((id, saved)) => card(db, reader_id, id, saved, at_risk.has(saved.species_id)))
+  cards.sorted_by(it => (it.is_last_tank, it.id[..])).reversed()
+}
 
 fn card(db: State, reader_id: Str, id: Str, saved: Offer, is_last_tank: Bool) -> OfferCard {
   OfferCard {

@@ -412,3 +412,42 @@ test "deleting or correcting a brood closes an offer only if it was the last wor
     expect ann.swaps().offers.is_empty()
   })
 }
+
+// ## Finding it
+
+test "the one-tank warning invites its last member to offer, and then leads to that"
+    with test_tabs {
+  play(() => {
+    (_, bo, _, di) = club()
+    dis = di.client.open_tab("/species/discus")
+    expect dis.has_text(css(".alert"), "bo hasn't any on offer yet.")
+    expect not dis.is_visible("Make an offer") and not dis.is_visible("Offer some fish")
+
+    bos = bo.client.open_tab("/species/discus")
+    bos.click("Make an offer")
+    bos.type("How many bags?", "3")
+    bos.click("Offer them")
+    expect headings(bos) == ["Discus From bo 3 of 3 bags free Down to one tank"]
+    expect not bos.is_visible("Make an offer") and not bos.is_visible("Offer some fish")
+
+    dis.reload()
+    dis.click("See bo's offer")
+    expect dis.title() == "Swap" and dis.texts(css(".sought > .water")) == headings(bos)
+  })
+}
+
+test "a species' page has its own open offers, and lets those who keep it make one" with test_tabs {
+  play(() => {
+    (ann, bo, cy, _) = club()
+    for keeper in [ann, cy] { keeper.enter_stock("guppy", "2026-01-10") }
+    _ = bo.offer("discus", 1)
+    cy.client.send(Server.swap.withdraw(cy.offer("guppy", 9)))
+    _ = cy.offer("guppy", 2)
+    tab = ann.client.open_tab("/species/guppy")
+    tab.click("Offer some fish")
+    tab.type("How many bags?", "4")
+    tab.click("Offer them")
+    tab.click("Ask for a bag of Guppy from cy")
+    expect headings(tab) == ["Guppy From ann 4 of 4 bags free", "Guppy From cy 1 of 2 bags free"]
+  })
+}

@@ -7,6 +7,7 @@
 .offer q { padding-inline: .25rem; font-style: italic; white-space: pre-line }
 .offer > small { padding-inline: .25rem }
 .last-tank { border-color: #fb8b24 }
+.sought { outline: 3px solid var(--ring); scroll-margin-top: 5rem }
 
 .askers { display: grid; gap: .5rem; margin: 0; padding: 0 .25rem; list-style: none }
 .askers li { display: flex; flex-wrap: wrap; align-items: center; gap: .25rem .5rem; margin: 0 }

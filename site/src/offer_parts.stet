@@ -1,6 +1,7 @@
 // The pieces that show offers, wherever they're listed.
 import avatar { Avatar }
 import icons { Icon }
+import router
 import widgets/dialog
 import widgets/toasts
 import ../../share/looks { Look }
@@ -17,7 +18,12 @@ pub view OfferList(cards: [OfferCard]) {
 view OfferTile(card: OfferCard) {
   live title = "{card.listed.species.name} from {card.giver.name}"
 
-  <li class="card offer" class.last-tank={card.is_last_tank}>
+  <li
+    id="offer-{card.id}"
+    class="card offer"
+    class.last-tank={card.is_last_tank}
+    class.sought={router.fragment() == "offer-{card.id}"}
+  >
     <div class="water">
       <Bag look={card.listed.species.look}/>
       <div>

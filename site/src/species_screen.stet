@@ -3,9 +3,12 @@ import icons { Icon }
 import locale
 import ../../src/account { Member }
 import ../../src/lines { TankOnLine }
+import ../../src/offer_cards { SpeciesOffers }
 import ./fish { Fish }
 import ./layout { Shell }
 import ./line_map { LineMap }
+import ./offer_form { OfferDialog }
+import ./offer_parts { OfferList }
 import ./species_form { EditSpeciesDialog }
 import ./tank_panel { TankPanel }
 
@@ -13,8 +16,10 @@ view SpeciesScreen(id: Text) at "/species/{id}" in Shell {
   live me = await Server.account.me()
   live others = await Server.account.others()
   live line = await Server.lines.one(id)
+  live swaps = await Server.offer_cards.of_species(id)
   live species = @line.listed.species
   var is_editing = false
+  var is_offering = false
 
   <title>{@species.name}</title>
   <header class="water banner">
@@ -36,7 +41,12 @@ view SpeciesScreen(id: Text) at "/species/{id}" in Shell {
   if @is_editing {
     <EditSpeciesDialog listed={@line.listed} on.close={@is_editing = false}/>
   }
-  if not @line.tanks.is_empty() { <Warning kept_by={@line.kept_by}/> }
+  if @is_offering {
+    <OfferDialog choices={[@line.listed]} on.close={@is_offering = false}/>
+  }
+  if not @line.tanks.is_empty() {
+    <Warning kept_by={@line.kept_by} swaps={@swaps} on.offer={@is_offering = true}/>
+  }
   <div class="with-sidebar">
     <div class="card stack">
       <h2>"How this line has traveled"</h2>
@@ -53,24 +63,45 @@ view SpeciesScreen(id: Text) at "/species/{id}" in Shell {
     </div>
     <aside class="stack">
       <TankPanel line={@line} others={@others} today={@me.today}/>
+      <Offers swaps={@swaps} on.offer={@is_offering = true}/>
       if not @line.tanks.is_empty() { <Journey tanks={@line.tanks}/> }
     </aside>
   </div>
 }
 
-view Warning(kept_by: [Member]) {
+view Warning(kept_by: [Member], swaps: SpeciesOffers, on.offer) {
   match kept_by {
     [] => <p class="alert danger">"Nobody in the club keeps this species any more."</p>
     [last] => <p class="alert warning">
       <Icon name={icons.triangle_alert}/>
       <span>
         <strong>"Only {last.name} still keeps this species. "</strong>
-        "One failed heater and the club loses it, so it needs a second home."
+        "One failed heater and the club loses it, so it needs a second home. "
+        if swaps.offers is [open, ..] {
+          <a href="/swap#offer-{open.id}">"See {open.giver.name}'s offer"</a>
+        } else if swaps.may_offer {
+          "Could you spare some? "
+          <button class="link" on.click={on.offer()}>"Make an offer"</button>
+        } else {
+          "{last.name} hasn't any on offer yet."
+        }
       </span>
     </p>
     else => <p class="alert success">
       "{kept_by.size} members keep this species: {locale.list(kept_by.map(member => member.name))}."
     </p>
+  }
+}
+
+view Offers(swaps: SpeciesOffers, on.offer) {
+  if swaps.may_offer or not swaps.offers.is_empty() {
+    <div class="stack">
+      <h2>"On offer"</h2>
+      if not swaps.offers.is_empty() { <OfferList cards={swaps.offers}/> }
+      if swaps.may_offer {
+        <button on.click={on.offer()}><Icon name={icons.plus}/>"Offer some fish"</button>
+      }
+    </div>
   }
 }
 
