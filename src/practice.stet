@@ -8,6 +8,7 @@ import ./access { Caller }
 import ./account
 import ./awards
 import ./brood { Award, Brood, FryCount, Spawning, Stage, Strike }
+import ./offer { Offer }
 import ./references
 import ./rules
 import ./sample_club { Breeder, Sample }
@@ -16,10 +17,13 @@ import ./state { Profile, State, Tank }
 pub type Season = not_begun | practice | real
 
 export query season(_user: User, db: State) -> Season {
-  // Only something that members can see, and take back, puts a board in use.
-  claim succeeds and (result is :not_begun) == (not db.is_practice and db.shows_nothing())
+  // Only something that members can see, and take back or answer, puts a board in use.
+  claim succeeds
+    and (result is :not_begun)
+      == (not db.is_practice and db.shows_nothing() and not db.awaits_an_answer())
 
-  if db.is_practice { :practice } else if db.is_blank() { :not_begun } else { :real }
+  if db.is_practice { return :practice }
+  if db.is_blank() and not db.awaits_an_answer() { :not_begun } else { :real }
 }
 
 export mutation start(_keeper: Staff, edit db: State, edit tx: Tx) {
@@ -27,10 +31,15 @@ export mutation start(_keeper: Staff, edit db: State, edit tx: Tx) {
     fail calls.invalid("The board is already in use, so a practice season can't start.")
   }
 
+  if db.awaits_an_answer() {
+    fail calls.invalid("A hand-over hasn't been answered yet, so a practice season can't start.")
+  }
+
   db.is_practice = true
   add_members(edit db)
   add_broods(edit db, edit tx, sample_club.broods)
   add_given_up(edit db)
+  add_offers(edit db, edit tx)
 }
 
 export mutation end(_keeper: Staff, edit db: State) {
@@ -107,6 +116,14 @@ fn add_given_up(edit db: State) {
   for (breeder, species) in sample_club.given_up {
     _ = access.species_to_read(db, species.name)
     db.tanks.put((species.name, breeder.id()), Tank { has_stopped: true })
+  }
+}
+
+// A made-up offer has to pass the same checks as a real one.
+fn add_offers(edit db: State, edit tx: Tx) {
+  for (giver, species, bags, note) in sample_club.offers {
+    access.permit_offering(db, giver.id(), species.name)
+    db.offers.insert(tx.new_id(), Offer(giver.id(), species.name, bags, note))
   }
 }
 

@@ -6,6 +6,7 @@ import ./cast { actor }
 import ./main { play }
 import ./people
 import ./standings { lanes }
+import ./tanks
 
 with scenarios
 
@@ -85,5 +86,58 @@ test "no account is taken for a made-up member" {
   play(() => {
     expect not rules.is_made_up(actor("ann").id)
     expect not rules.is_made_up(signed_in("keeper").send(Server.account.me()).id)
+  })
+}
+
+test "a practice season has made-up offers, and ending it clears every offer and request"
+    with test_tabs {
+  play(() => {
+    (ann, bo, keeper) = (actor("ann"), actor("bo"), signed_in("keeper"))
+    keeper.send(Server.practice.start())
+    tab = ann.client.open_tab("/swap")
+    tab.click("Ask for a bag of Discus from Marisol Vega")
+    expect tab.texts(css(".offer > .water")) == [
+      "Discus From Marisol Vega 0 of 1 bag free Down to one tank",
+      "Tequila splitfin From Priya Raman 2 of 2 bags free Down to one tank",
+      "Endler's livebearer From Bea Lindqvist 12 of 12 bags free",
+      "Bristlenose pleco From Walter Finch 6 of 6 bags free",
+    ]
+
+    bo.enter_stock("guppy", "2025-01-10")
+    id = bo.offer("guppy", 1)
+    bo.turn_down(ann.ask(id))
+    bo.hand_over(ann.ask(id))
+    keeper.send(Server.practice.end())
+    tab.reload()
+    expect tab.count(css(".offer, .errand, .notice, .tally")) == 0
+
+    // The table is then as good as new.
+    (cy, di) = (actor("cy"), actor("di"))
+    bo.enter_stock("discus", "2025-01-10")
+    for member in [ann, cy] { member.enter_stock("guppy", "2026-01-10") }
+    _ = (bo.offer("discus", 1), ann.offer("guppy", 1), cy.offer("guppy", 1))
+    dis = di.client.open_tab("/species/discus")
+    dis.click("See bo's offer")
+    expect dis.texts(css(".offer :is(.water small, .warning)"))
+      == ["From bo", "Down to one tank", "From cy", "From ann"]
+    expect dis.texts(css(".sought .water small")) == ["From bo"]
+  })
+}
+
+test "a practice season can't start while a hand-over is unanswered" with test_tabs {
+  play(() => {
+    (ann, bo, keeper) = (actor("ann"), actor("bo"), signed_in("keeper"))
+    bo.enter_stock("discus", "2025-01-10")
+    slip = ann.ask(bo.offer("discus", 1))
+    bo.hand_over(slip)
+    bo.client.send(Server.tanks.remove_arrival("discus", bo.stock_of("discus")[0]))
+    expect keeper.send(Server.practice.start()) fails e and e.message.contains("A hand-over")
+    tab = keeper.open_tab("/")
+    expect not tab.is_visible("Start a practice season")
+
+    ann.deny(slip)
+    tab.reload()
+    tab.click("Start a practice season")
+    expect tab.is_visible("End practice")
   })
 }

@@ -1,5 +1,6 @@
-// The made-up members and broods that a practice season begins with.
+// The made-up members, broods and offers that a practice season begins with.
 import ./brood { FryCount, Note, Reason }
+import ./offer { BagCount, OfferNote }
 import ./standard_species { Standard }
 import ./state { UserName }
 
@@ -77,4 +78,11 @@ pub const broods: List<Sample> = [
 // The species that their breeders have since given up.
 pub const given_up: List<(Breeder, Standard)> = [
   (:walter, :tequila_splitfin), (:marisol, :endler), (:tom, :swordtail),
+]
+
+pub const offers: List<(Breeder, Standard, BagCount, OfferNote)> = [
+  (:priya, :tequila_splitfin, 2, "Mine are the club's last. A young trio to each bag."),
+  (:walter, :bristlenose, 6, "Bring a bucket to the next meeting."),
+  (:marisol, :discus, 1, "Only to a warm, settled tank, please."),
+  (:bea, :endler, 12, ""),
 ]

@@ -145,6 +145,15 @@ pub spec fn State.shows_nothing(self) -> Bool {
   }
 }
 
+pub fn State.awaits_an_answer(self) -> Bool {
+  // The rule about practice and its mutation both call this too.
+  claim result == any id: Text {
+    @offers.row(id) is some(saved) and any it in saved.requests { it.progress is :handed_over(_) }
+  }
+
+  @offers.all().values().any(saved => saved.awaits_an_answer())
+}
+
 pub fn State.is_active(self, member_id: Str) -> Bool { @profiles.get(member_id)?.has_left == false }
 
 // Whether a member counts as keeping a species, as they do on its page.
@@ -287,7 +296,12 @@ pub State is saved_state.Stored {
     // changes only add or remove practice rows, and have their own rules in place of those below.
     if is_practice != before.is_practice {
       rows = broods.size() + tanks.size() + offers.size()
-      is_blank = if is_practice { before.is_blank() } else { rows == 0 }
+      is_blank = if is_practice {
+        before.is_blank() and not before.awaits_an_answer()
+      } else {
+        rows == 0
+      }
+
       kept_apart =
         tx.keeps_rule("the keeper keeps practice apart from real broods", is_keeper and is_blank)
       proved require kept_apart

@@ -143,3 +143,11 @@ test "a practice season loads no real member's offer, and leaves no offer behind
 
   expect started.contains("made-up records") and ended.contains("practice apart")
 }
+
+test "a practice season doesn't start while a hand-over is unanswered" {
+  is_answered = each(false, true)
+  var before = board(closed(if is_answered { asked() } else { handed() }))
+  before.tanks.clear()
+  expect broken_by("keeper", before, db => { db.is_practice = true })
+    == if is_answered { "" } else { "the keeper keeps practice apart from real broods" }
+}

@@ -24,7 +24,7 @@ pub view PracticeBanner(season: Season, is_keeper: Bool) {
 }
 
 fn end_practice() {
-  detail = "This clears every brood and tank, including those that real members have added. Accounts and the species list stay."
+  detail = "This clears every brood, tank, offer and request, including those that real members have added. Accounts and the species list stay."
   if await dialog.confirm(
     "End the practice season?",
     detail: detail,
