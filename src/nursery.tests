@@ -1,7 +1,8 @@
-import test_tabs { css }
+import test_tabs { BrowserTab, css }
 import server/scenarios { wait }
+import ./account { signed_in }
 import ./brood_cards
-import ./cast { actor }
+import ./cast { Actor, actor }
 import ./main { play }
 
 with scenarios
@@ -164,5 +165,123 @@ test "every one of a member's broods is on a shelf, and nobody else's is" with t
         .texts(css(".shelves h2, .brood strong, .brood .badge"))
         .join(", ")
       == "Scored, Guppy, Confirmed, For the record, Blue ram, Struck out, Betta, Lost, Guppy, Repeat"
+  })
+}
+
+// ## Crediting the giver
+
+const hatch_field = "Day the fry hatched or were born"
+const supplier_field = "Whose stock were the parents?"
+const my_own = "My own, or from outside the club"
+
+// The supplier that the form shows, and what it says that it went by.
+fn suggested(tab: BrowserTab) -> (Text, Text) {
+  option = css("option[value='{tab.value(supplier_field)}']")
+  (tab.texts(option).join(""), Text(tab.texts(css("#guess")).join("").cut('.').0))
+}
+
+fn with_three_entries() -> Actor {
+  (ann, bo, cy, _) = (actor("ann"), actor("bo"), actor("cy"), actor("di"))
+  ann.enter_stock("discus", "2026-12-01", from: cy)
+  ann.enter_stock("discus", "2027-02-01")
+  ann.enter_stock("discus", "2026-06-01", from: bo)
+  ann
+}
+
+fn suppliers_of(breeder: Actor) -> List<Text> {
+  breeder.client.send(Server.brood_cards.mine()).map(card => card.supplier?.name else "")
+}
+
+test "the supplier follows the hatch date until the breeder picks one" with test_tabs {
+  play(() => {
+    ann = with_three_entries()
+    tab = ann.client.open_tab("/nursery/new?species=discus")
+    for (day, supplier, why) in [
+      ("2026-05-31", my_own, "You've entered no stock of this species by that day"),
+      ("2026-11-30", "bo", "Going by your stock from bo, Jun 1, 2026"),
+      ("2026-12-01", "cy", "Going by your stock from cy, Dec 1, 2026"),
+      ("2027-02-15", my_own, "Going by your stock from outside the club, Feb 1, 2027"),
+    ] {
+      tab.type(hatch_field, day)
+      expect suggested(tab) == (supplier, why)
+    }
+
+    tab.type(supplier_field, "di")
+    tab.type(hatch_field, "2026-11-30")
+    expect suggested(tab) == ("di", "")
+    tab.click("Log it")
+    expect suppliers_of(ann) == ["di"]
+
+    tab.visit("/nursery/new?species=discus")
+    tab.type(hatch_field, "2026-11-30")
+    expect tab.has_text(css(".prospects"), "a bonus of 25 for bo")
+    tab.type(supplier_field, my_own)
+    tab.click("Log it")
+    expect suppliers_of(ann) == ["di", ""]
+    tab.visit("/nursery/{ann.client.send(Server.brood_cards.mine())[1].id}/correct")
+    expect suggested(tab) == (my_own, "")
+    tab.type(hatch_field, "2026-12-01")
+    tab.click("Save")
+    expect suppliers_of(ann) == ["di", ""]
+  })
+}
+
+test "picking the supplier who's already showing is a pick too, even across a reload"
+    with test_tabs {
+  play(() => {
+    ann = with_three_entries()
+    tab = ann.client.open_tab("/nursery/new?species=discus")
+    (day, shown, saved) = each(("2027-02-15", my_own, ""), ("2026-12-01", "cy", "cy"))
+    tab.type(hatch_field, day)
+    tab.type(supplier_field, shown)
+    tab.type(hatch_field, "2026-11-30")
+    if each(false, true) { tab.reload() }
+    expect suggested(tab) == (shown, "") and tab.value(hatch_field) == "2026-11-30"
+    tab.click("Log it")
+    expect suppliers_of(ann) == [saved]
+  })
+}
+
+test "the supplier follows the species, and a tie goes to the entry made last" with test_tabs {
+  play(() => {
+    (ann, bo, cy) = (actor("ann"), actor("bo"), actor("cy"))
+    for giver in [bo, cy] { ann.enter_stock("guppy", "2026-06-01", from: giver) }
+    for giver in [cy, bo] { ann.enter_stock("platy", "2026-06-01", from: giver) }
+    bo.enter_stock("betta", "2026-06-01", from: cy)
+    tab = ann.client.open_tab("/nursery/new")
+    expect suggested(tab) == (my_own, "")
+    for (species, supplier) in [("Guppy", "cy"), ("Betta", my_own), ("Platy", "bo")] {
+      tab.type(css("[role=combobox]"), species)
+      tab.click(species)
+      expect suggested(tab).0 == supplier
+    }
+
+    tab.click("Log it")
+    expect suppliers_of(ann) == ["bo"]
+  })
+}
+
+test "the giver of swapped fish earns the bonus when they breed, and can't vouch" with test_tabs {
+  play(() => {
+    var ann = actor("ann"), bo = actor("bo"), cy = actor("cy")
+    bo.enter_stock("discus", "2025-01-10")
+    slip = ann.ask(bo.offer("discus", 1))
+    bo.hand_over(slip)
+    ann.confirm(slip)
+    scenarios.kill()
+    wait(24h * 184)
+    scenarios.start([])
+    (ann.client, bo.client, cy.client) = (signed_in("ann"), signed_in("bo"), signed_in("cy"))
+
+    tab = ann.client.open_tab("/nursery/new?species=discus")
+    expect tab.value(hatch_field) == "2027-09-01"
+    tab.type(hatch_field, "2027-06-01")
+    tab.click("Log it")
+    tab.type("Fry alive", "30")
+    tab.click("Save count")
+    id = copy ann.client.send(Server.brood_cards.mine())[0].id
+    expect bo.vouch(id) fails e and e.message.contains("You supplied the parents")
+    cy.vouch(id)
+    expect cy.total_of(ann.id) == 50 and cy.total_of(bo.id) == 25
   })
 }

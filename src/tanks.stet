@@ -1,7 +1,8 @@
 // What members say about their own tanks, apart from logging broods.
 import calls
 import time { Date }
-import server/backend { Tx }
+import server/backend { Tx, User }
+import ../share/parents { Stock }
 import ./access { Caller }
 import ./calendar
 import ./quotas
@@ -13,6 +14,14 @@ const earliest_year = 1950
 
 spec fn has_entry(db: State, species_id: Text, member_id: Text, entry: Arrival) -> Bool {
   db.tanks.row((species_id, member_id)) is some(tank) and tank.arrivals.has(entry)
+}
+
+// All of the user's entries of stock, with each species' in the order that they were made.
+export query mine(user: User, db: State) -> List<Stock> {
+  db.catalog.all().keys().flat_map(species_id => {
+    arrivals = db.tanks.get((species_id, user.id))?.arrivals else []
+    arrivals.map(it => Stock { species_id, supplier_id: it.supplier_id, day: it.day })
+  })
 }
 
 // Records that the caller keeps a species, and where it came from. An entry is known by its source

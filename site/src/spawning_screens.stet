@@ -1,43 +1,59 @@
 // The forms that log a spawning and correct one.
 import calls
 import editing { Draft }
+import locale
 import router
 import time { Date }
 import widgets/combobox { Option }
+import ../../share/parents { Stock }
 import ../../src/account { Me, Member }
 import ../../src/catalog { ListedSpecies }
 import ../../src/nursery { Entry }
+import ../../src/tanks
 import ./brood_parts
 import ./catalog_screen
 import ./fish { Fish }
 import ./layout { Field, Shell }
 
+// A new brood's draft has this in place of a supplier's id, until the breeder picks one.
+const unpicked = "unpicked"
+
+// The supplier whom the breeder has picked, or else the source of the entry that was guessed.
+fn supplier_in(draft: Draft<Entry>, guess: Stock?) -> Text? {
+  if draft.supplier_id.text() == unpicked { guess?.supplier_id } else { draft.supplier_id.value() }
+}
+
 view LogScreen(species: Text? = none) at "/nursery/new" in Shell {
   live me = await Server.account.me()
   live others = await Server.account.others()
   live all_species = await Server.catalog.list()
+  live stock = await Server.tanks.mine()
   var draft = Draft<Entry>.blank().preset((edit new) => {
     new.species_id.set(species)
+    new.supplier_id.set(unpicked)
     new.hatched_on.set(@me.today)
   })
 
+  live guess = guess_for(@draft, @stock)
+
+  fn log(entry: Entry) {
+    _ = await Server.nursery.log(Entry { ..entry, supplier_id: supplier_in(@draft, @guess) })
+    router.push("/nursery")
+  }
+
   <title>"Log a spawning"</title>
   <h1>"Log a spawning"</h1>
-  <form
-    class="spawning"
-    edits={edit @draft}
-    key={species else ""}
-    on.submit={
-      _ = await Server.nursery.log(form)
-      router.push("/nursery")
-    }
-  >
-    <SpawningFields draft={edit @draft} all_species={@all_species} others={@others}/>
+  <form class="spawning" edits={edit @draft} key={species else ""} on.submit={await log(form)}>
+    <SpawningFields draft={edit @draft} all_species={@all_species} others={@others} guess={@guess}/>
     <footer>
       <button class="primary">"Log it"</button>
       <button type="button" on.click={router.push("/nursery")}>"Cancel"</button>
     </footer>
   </form>
+}
+
+fn guess_for(draft: Draft<Entry>, stock: [Stock]) -> Stock? {
+  parents.likeliest(stock, try draft.species_id.value(), try draft.hatched_on.value())
 }
 
 view CorrectionScreen(id: Text) at "/nursery/{id}/correct" in Shell {
@@ -65,9 +81,17 @@ view CorrectionScreen(id: Text) at "/nursery/{id}/correct" in Shell {
   </form>
 }
 
-view SpawningFields(edit draft: Draft<Entry>, all_species: [ListedSpecies], others: [Member]) {
+const own_stock = "My own, or from outside the club"
+
+view SpawningFields(
+  edit draft: Draft<Entry>,
+  all_species: [ListedSpecies],
+  others: [Member],
+  guess: Stock? = none,
+) {
   live chosen = all_species.first_where(listed => listed.id == @draft.species_id.value())
-  live supplier = others.first_where(member => member.id == @draft.supplier_id.value())
+  live supplier = others.first_where(member => member.id == supplier_in(@draft, guess))
+  live is_guessing = @draft.supplier_id.text() == unpicked
 
   <div class="stack">
     <SpeciesField id={edit @draft.species_id} all_species={all_species}/>
@@ -77,13 +101,26 @@ view SpawningFields(edit draft: Draft<Entry>, all_species: [ListedSpecies], othe
       value={edit @draft.hatched_on}
       required
     />
-    <label>
-      "Whose stock were the parents?"
-      <select value={edit @draft.supplier_id}>
-        <option value="">"My own, or from outside the club"</option>
-        for member in others { <option value={member.id}>{member.name}</option> }
-      </select>
-    </label>
+    <div>
+      <label>
+        "Whose stock were the parents?"
+        <select value={edit @draft.supplier_id} aria-describedby="guess">
+          // The guess is an option of its own, since picking the one that's showing sends no event.
+          if @is_guessing {
+            <option value={unpicked} hidden>{@supplier?.name else own_stock}</option>
+          }
+          <option value="">{own_stock}</option>
+          for member in others { <option value={member.id}>{member.name}</option> }
+        </select>
+      </label>
+      <small id="guess" class="muted" aria-live="polite">
+        if @is_guessing and guess is some(entry) {
+          "Going by your stock from {@supplier?.name else "outside the club"}, {locale.date(entry.day)}. Change it if the parents were other fish."
+        } else if @is_guessing and @chosen is not none {
+          "You've entered no stock of this species by that day."
+        }
+      </small>
+    </div>
     <div>
       <label>
         "Notes"
