@@ -129,6 +129,15 @@
   .my-name { display: none }
 }
 
+/* The bar is too narrow here for six links and their icons. */
+@media (48rem < width <= 60rem) {
+  .shell nav svg { display: none }
+}
+
+@media (max-width: 22rem) {
+  .shell nav a { font-size: .625rem }
+}
+
 /* The nav is along the bottom here, with each word under its icon. */
 @media (max-width: 48rem) {
   .tally { position: absolute; top: .125rem; left: calc(50% + .375rem) }

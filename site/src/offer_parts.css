@@ -12,6 +12,7 @@
 .askers { display: grid; gap: .5rem; margin: 0; padding: 0 .25rem; list-style: none }
 .askers li { display: flex; flex-wrap: wrap; align-items: center; gap: .25rem .5rem; margin: 0 }
 .steps { gap: .375rem }
+.askers .steps { margin-inline-start: auto }
 .asker { display: grid; justify-items: start; flex: 1 1 6rem; min-width: 0 }
 
 .bag { width: var(--bag-width, 5rem); height: auto; flex: none }

@@ -15,7 +15,7 @@ view SwapScreen() at "/swap" in Shell {
   <header>
     <hgroup>
       <h1>"Swap table"</h1>
-      <p>"Find your fry a second home. If they breed there, you earn a bonus."</p>
+      <p>"Find your fry a second home. If they score there, you earn a bonus."</p>
     </hgroup>
     if not @swaps.to_offer.is_empty() {
       <button class="primary" on.click={@is_offering = true}>
