@@ -14,6 +14,7 @@ import ./nursery
 import ./people { invited }
 import ./practice
 import ./standings
+import ./swap
 
 // This finds each export by itself, and fails if a member can see or change what's another's, or
 // use what's only for the keeper. The board is meant to be shared, so its parts are listed here.
@@ -61,7 +62,7 @@ test "only the keeper can tell what a member's email address is" with scenarios 
 }
 
 // A proof says nothing about a call that panics, so this looks for a request that does. It has just
-// four seeds, since each takes ten seconds.
+// four seeds, since each takes half a minute.
 test "no request panics or breaks a rule" with scenarios {
   set_time_limit(10m)
   request_search.run(play, each(0, 1, 2, 3), set_up_users)
@@ -97,10 +98,29 @@ fn use_the_board(member: Actor, keeper: Actor) {
   // finds each member's own if their oldest is counted and still unconfirmed.
   _ = member.raise("betta", from: keeper, days_old: 90)
 
-  _ = member.offer("guppy", 2)
+  use_the_swap_table(member, keeper)
 
   // This only works once, so it comes last, and the test has the others try it first.
   keeper.strike(struck)
+}
+
+// The member takes each step of a swap once, which the test has the others try first.
+fn use_the_swap_table(member: Actor, other: Actor) {
+  guppies = member.offer("guppy", 2)
+  member.turn_down(other.ask(guppies))
+  member.hand_over(other.ask(guppies))
+
+  other.enter_stock("discus", "2025-01-10")
+  discus = other.offer("discus", 2)
+  member.cancel(member.ask(discus))
+  refused = member.ask(discus)
+  other.turn_down(refused)
+  member.client.send(Server.swap.dismiss(discus, refused.number))
+  for has_arrived in [false, true] {
+    slip = member.ask(discus)
+    other.hand_over(slip)
+    if has_arrived { member.confirm(slip) } else { member.deny(slip) }
+  }
 }
 
 // ## The changes that the search can't make
@@ -117,6 +137,9 @@ type Chore =
   | withdraw
   | start
   | end
+  | offer
+  | ask
+  | swap_step
 
 // Each number picks the brood, the member or the grade.
 test "any run of chores is saved or refused, and leaves the board readable" (
@@ -134,6 +157,7 @@ test "any run of chores is saved or refused, and leaves the board readable" (
     _ = ann.client.send(Server.standings.board(none))
     _ = ann.client.send(Server.lines.one("guppy"))
     _ = ann.client.send(Server.lines.holdings())
+    _ = (ann.swaps(), kim.swaps())
   })
 }
 
@@ -158,5 +182,19 @@ fn do_chore(ann: Actor, kim: Actor, chore: Chore, pick: u8) {
     :withdraw => kim.client.send(Server.people.withdraw(other.id))
     :start => kim.client.send(Server.practice.start())
     :end => kim.client.send(Server.practice.end())
+    :offer => _ = ann.offer("guppy", 1)
+    :ask => for card in kim.swaps().offers { _ = kim.ask(card.id) }
+    :swap_step => for member in [ann, kim] {
+      errand = member.swaps().errands.first().map(it => copy it) else continue
+      slip = cast.Slip { offer_id: errand.offer_id, number: errand.request.number }
+      match (errand.request.turn, pick % 2) {
+        (:reserved, 0) => member.hand_over(slip)
+        (:reserved, _) => member.turn_down(slip)
+        (_, 0) => member.confirm(slip)
+        else => member.deny(slip)
+      }
+
+      return
+    }
   }
 }
