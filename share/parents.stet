@@ -20,7 +20,8 @@ pub fn likeliest(entries: [Stock], species_id: Str, hatched_on: Date) -> Stock? 
   }
 
   earlier = entries.filter(it => it.species_id == species_id and it.day <= hatched_on)
-  earlier.sorted_by(it => it.day).last()
+  latest = (try earlier.max_by(it => it.day)).day
+  entries.last_where(it => it.species_id == species_id and it.day == latest)
 }
 
 spec fn fits(entry: Stock, species_id: Str, hatched_on: Date) -> Bool {

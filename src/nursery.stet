@@ -51,14 +51,22 @@ export mutation correct(edit db: State, edit tx: Tx, id: Text, change: Edit<Entr
 
   // The fry may have been too young when they were counted.
   if spawning.hatched_on != saved.spawning.hatched_on { saved.stage = :growing }
-  if spawning.species_id != saved.spawning.species_id {
-    tanks.take_back_brood(edit db, caller.id, saved.spawning.species_id, id)
-    tanks.add_brood(edit db, caller.id, spawning.species_id, id)
+  refile(edit db, id, saved, spawning)
+  Entry(spawning)
+}
+
+// A brood that turns out to be of another species moves to that tank.
+fn refile(edit db: State, id: Text, saved: Brood, spawning: Spawning) {
+  (was_of, now_of) = (saved.spawning.species_id, spawning.species_id)
+  if now_of != was_of {
+    tanks.take_back_brood(edit db, saved.breeder_id, was_of, id)
+    tanks.add_brood(edit db, saved.breeder_id, now_of, id)
   }
 
   db.broods.put(id, Brood { ..saved, spawning })
-  swap.close_unless_kept(edit db, saved.spawning.species_id, caller.id)
-  Entry(spawning)
+  swap.close_unless_kept(edit db, was_of, saved.breeder_id)
+  prove db.has_fish_in(saved.tank()) or not db.has_open_offer(saved.tank())
+  prove now_of == was_of or db.shows_fish_in((now_of, saved.breeder_id))
 }
 
 // Counting the fry is what asks the club for a vouch.
@@ -93,12 +101,12 @@ export mutation delete(edit db: State, edit tx: Tx, seen: Seen<Facts>) {
     identical(db.tanks, old db.tanks)
   }
 
-  // The only offer that can change is the breeder's, if they no longer keep that species.
-  claim every id: Text {
-    db.offers.row(id) == (old db).offers.row(id)
-      or ((old db).broods.row(seen.value.id) is some(was)
-        and (old db).offers.row(id)?.open_tank() == (was.spawning.species_id, was.breeder_id)
-        and not db.keeps(was.spawning.species_id, was.breeder_id))
+  // The only offer that can change is the breeder's, which closes if they no longer keep it.
+  claim if (old db).broods.row(seen.value.id) is some(was) and succeeds {
+    swap.is_closed_unless_kept(old db, db, was.tank())
+      and (db.has_fish_in(was.tank()) or not db.has_open_offer(was.tank()))
+  } else {
+    identical(db.offers, old db.offers)
   }
 
   saved = brood_cards.as_seen(db, Caller.making(db, tx), seen, :delete)

@@ -72,6 +72,10 @@ pub fn Offer.join(edit self, asker_id: Text) -> Int {
 pub fn Offer.leave(edit self, position: Int) { _ = @requests.remove(position) }
 
 pub fn Offer.end(edit self, position: Int, ending: Ending) {
+  proved require 0 <= position < @requests.size and @requests[position].progress is :waiting
+  claim @has_ended(old self, (old @requests)[position].asker_id, ending)
+    and @is_open == old @is_open
+
   Request { number, asker_id, .. } = @requests.remove(position)
   @notices.push(Notice { number, asker_id, ending })
 }
@@ -91,10 +95,53 @@ pub fn Offer.receive(edit self, position: Int) {
 
 // Only the waiting requests end, since the others' fish have left the giver's hands.
 pub fn Offer.close(edit self, ending: Ending) {
+  claim @has_ended(old self, none, ending) and not @is_open
+  claim @requests.count(it => it.progress is :received)
+    == (old @requests).count(it => it.progress is :received)
+
   waiting = @requests.filter(it => it.progress is :waiting)
   @notices.append(waiting.map(it => Notice { number: it.number, asker_id: it.asker_id, ending }))
   @requests.retain(it => it.progress is not :waiting)
   @is_open = false
+}
+
+// For a member who has been disabled. Returns whether that changed anything.
+pub fn Offer.part_with(edit self, member_id: Text) -> Bool {
+  claim @has_parted_with(old self, member_id) and (result or identical(self, old self))
+
+  if @is_open and @giver_id == member_id {
+    @close(:giver_left)
+    return true
+  }
+
+  position = @position_of(member_id) else return false
+  if @requests[position].progress is not :waiting { return false }
+  @end(position, :asker_left)
+  true
+}
+
+pub spec fn Offer.has_parted_with(self, was: Offer, member_id: Text) -> Bool {
+  if was.is_open and was.giver_id == member_id {
+    not @is_open and @has_ended(was, none, :giver_left)
+  } else {
+    @is_open == was.is_open and @has_ended(was, member_id, :asker_left)
+  }
+}
+
+// Whether this is `was`, but that the waiting requests of one asker, or else of all, have ended,
+// each with a notice.
+pub spec fn Offer.has_ended(self, was: Offer, asker_id: Text?, ending: Ending) -> Bool {
+  (@giver_id, @species_id, @bags, @note) == (was.giver_id, was.species_id, was.bags, was.note)
+    and (every it in @requests { was.requests.has(it) })
+    and (every it in was.notices { @notices.has(it) })
+    and every it in was.requests {
+      if it.progress is :waiting and (asker_id is none or asker_id == it.asker_id) {
+        not @requests.has(it)
+          and @notices.has(Notice { number: it.number, asker_id: it.asker_id, ending })
+      } else {
+        @requests.has(it)
+      }
+    }
 }
 
 pub fn Offer.dismiss(edit self, seen: Notice) { @notices.retain(it => it != seen) }

@@ -161,10 +161,17 @@ export mutation set_disabled(
 ) {
   // Away from the swap table only this one flag changes, so nobody's points do.
   claim identical(db, State { ..old db, profiles: db.profiles, offers: db.offers })
-  claim is_disabled or identical(db.offers, old db.offers)
   claim db.profiles.differs_only_at(old db.profiles, id)
   claim if succeeds and (old db).profiles.row(id) is some(was) {
     db.profiles.row(id) == Profile { ..was, has_left: is_disabled }
+  }
+
+  claim if is_disabled and succeeds {
+    every offer_id: Text {
+      swap.is_sent_away((old db).offers.row(offer_id), db.offers.row(offer_id), id)
+    }
+  } else {
+    identical(db.offers, old db.offers)
   }
 
   if is_disabled {

@@ -11,7 +11,7 @@ import ./brood { Award, Brood, FryCount, Spawning, Stage, Strike }
 import ./offer { Offer }
 import ./references
 import ./rules
-import ./sample_club { Breeder, Sample }
+import ./sample_club { Breeder, Sample, SampleOffer }
 import ./state { Profile, State, Tank }
 
 pub type Season = not_begun | practice | real
@@ -39,7 +39,8 @@ export mutation start(_keeper: Staff, edit db: State, edit tx: Tx) {
   add_members(edit db)
   add_broods(edit db, edit tx, sample_club.broods)
   add_given_up(edit db)
-  add_offers(edit db, edit tx)
+  add_offers(edit db, edit tx, sample_club.offers)
+  prove has_only_fair_new_offers(db, old db)
 }
 
 export mutation end(_keeper: Staff, edit db: State) {
@@ -119,9 +120,28 @@ fn add_given_up(edit db: State) {
   }
 }
 
+spec fn has_only_fair_new_offers(db: State, before: State) -> Bool {
+  opaque
+
+  every id: Text {
+    identical(db.offers.row(id), before.offers.row(id))
+      or (before.offers.row(id) is none
+        and db.offers.row(id) is some(made)
+        and rules.is_a_made_up_offer(made)
+        and references.is_offer_whole(db, made)
+        and db.shows_keeping((made.species_id, made.giver_id))
+        and db.offers.rows_with(it => it.open, (made.species_id, made.giver_id)).size() <= 1)
+  }
+}
+
 // A made-up offer has to pass the same checks as a real one.
-fn add_offers(edit db: State, edit tx: Tx) {
-  for (giver, species, bags, note) in sample_club.offers {
+fn add_offers(edit db: State, edit tx: Tx, samples: [SampleOffer]) {
+  claim identical(db, State { ..old db, offers: db.offers })
+  claim has_only_fair_new_offers(db, old db)
+
+  for (giver, species, bags, note) in samples {
+    invariant has_only_fair_new_offers(db, old db)
+
     access.permit_offering(db, giver.id(), species.name)
     db.offers.insert(tx.new_id(), Offer(giver.id(), species.name, bags, note))
   }

@@ -8,15 +8,18 @@ pub spec fn are_whole(db: State) -> Bool {
   (every id: Text {
     if db.broods.row(id) is some(saved) { is_brood_whole(db, saved) }
   })
-    and (every id: Text {
-      if db.offers.row(id) is some(saved) { is_offer_whole(db, saved) }
-    })
     and every key: (Text, Text) {
       if db.tanks.row(key) is some(tank) { is_tank_whole(db, key, tank) }
     }
 }
 
-pub proof fn begin_whole() { claim are_whole(State {}) }
+pub spec fn are_offers_whole(db: State) -> Bool {
+  every id: Text {
+    if db.offers.row(id) is some(saved) { is_offer_whole(db, saved) }
+  }
+}
+
+pub proof fn begin_whole() { claim are_whole(State {}) and are_offers_whole(State {}) }
 
 pub spec fn is_brood_whole(db: State, saved: Brood) -> Bool {
   db.catalog.has(saved.spawning.species_id)
@@ -42,27 +45,31 @@ pub spec fn is_offer_whole(db: State, saved: Offer) -> Bool {
 
 // Tests just the references that a change adds.
 pub fn are_new_ones_whole(before: State, after: State) -> Bool {
-  State { profiles, catalog, broods, tanks, offers, .. } = after
+  State { profiles, catalog, broods, tanks, .. } = after
   broods.all_new_values(before.broods, it => it.spawning.species_id, id => catalog.has(id))
     and broods.all_new_values(before.broods, it => it.breeder_id, id => profiles.has(id))
     and broods.all_new_values(before.broods, supplier_of, id => is_none_or_member(after, id))
     and broods.all_new_values(before.broods, voucher_of, id => is_none_or_member(after, id))
     and broods.all_new_values(before.broods, striker_of, id => is_none_or_member(after, id))
-    and offers.all_new_values(before.offers, it => it.species_id, id => catalog.has(id))
-    and offers.all_new_values(before.offers, it => it.giver_id, id => profiles.has(id))
-    and offers.all_changes(before.offers, (_, was, now) => {
-      saved = now else return true
-      earlier = was?.requests else []
-      saved.requests.all(
-        it => profiles.has(it.asker_id) or earlier.any(other => other.asker_id == it.asker_id)
-      )
-    })
     and tanks.all_changes(before.tanks, (key, was, now) => {
       tank = now else return true
       earlier = was?.arrivals else []
       (was is not none or (catalog.has(key.0) and profiles.has(key.1)))
         and tank.arrivals.all(it => is_none_or_member(after, it.supplier_id) or earlier.has(it))
     })
+}
+
+pub fn are_new_offers_whole(before: State, after: State) -> Bool {
+  State { profiles, catalog, offers, .. } = after
+  offers.all_changes(before.offers, (_, was, now) => {
+    saved = now else return true
+    earlier = was?.requests else []
+    (was?.species_id == saved.species_id or catalog.has(saved.species_id))
+      and (was?.giver_id == saved.giver_id or profiles.has(saved.giver_id))
+      and saved.requests.all(it => {
+        profiles.has(it.asker_id) or earlier.any(other => other.asker_id == it.asker_id)
+      })
+  })
 }
 
 fn is_none_or_member(db: State, id: Text?) -> Bool { db.profiles.has(id else return true) }

@@ -80,7 +80,9 @@ pub const given_up: List<(Breeder, Standard)> = [
   (:walter, :tequila_splitfin), (:marisol, :endler), (:tom, :swordtail),
 ]
 
-pub const offers: List<(Breeder, Standard, BagCount, OfferNote)> = [
+pub type SampleOffer = (Breeder, Standard, BagCount, OfferNote)
+
+pub const offers: List<SampleOffer> = [
   (:priya, :tequila_splitfin, 2, "Mine are the club's last. A young trio to each bag."),
   (:walter, :bristlenose, 6, "Bring a bucket to the next meeting."),
   (:marisol, :discus, 1, "Only to a warm, settled tank, please."),

@@ -98,7 +98,7 @@ pub BroodIndexes is store.Indexes<Text, Brood> {
   fn add_keys(edit self, _id: Text, saved: Brood) {
     // "A member scores a species once" goes by this index, so it mustn't miss a brood.
     claim if saved.scores_for() is some(scored) { @score.has(scored) }
-    claim @logged.has((saved.breeder_id, saved.logged_on))
+    claim @logged.has((saved.breeder_id, saved.logged_on)) and @tank.has(saved.tank())
 
     @breeder.add(saved.breeder_id)
     @species.add(saved.spawning.species_id)
@@ -136,39 +136,73 @@ pub fn State.is_blank(self) -> Bool {
   // The rule about practice and its mutation both call this, so a slip here would fool them both.
   claim result == @shows_nothing()
 
-  @broods.size() == 0 and @tanks.all().values().all(tank => tank.arrivals.is_empty())
+  @broods.size() == 0
+    and @tanks.all().values().all(tank => tank.arrivals.is_empty())
+    and not @offers.all().values().any(saved => saved.is_open)
 }
 
 pub spec fn State.shows_nothing(self) -> Bool {
-  (every id: Text { @broods.row(id) is none }) and every key: (Text, Text) {
-    if @tanks.row(key) is some(tank) { tank.arrivals.is_empty() }
-  }
+  (every id: Text { @broods.row(id) is none and @offers.row(id)?.is_open != true })
+    and every key: (Text, Text) {
+      if @tanks.row(key) is some(tank) { tank.arrivals.is_empty() }
+    }
 }
 
 pub fn State.awaits_an_answer(self) -> Bool {
   // The rule about practice and its mutation both call this too.
-  claim result == any id: Text {
-    @offers.row(id) is some(saved) and any it in saved.requests { it.progress is :handed_over(_) }
-  }
+  claim result == @shows_a_hand_over()
 
   @offers.all().values().any(saved => saved.awaits_an_answer())
+}
+
+pub spec fn State.shows_a_hand_over(self) -> Bool {
+  opaque
+
+  any id: Text {
+    @offers.row(id) is some(saved) and any it in saved.requests { it.progress is :handed_over(_) }
+  }
 }
 
 pub fn State.is_active(self, member_id: Str) -> Bool { @profiles.get(member_id)?.has_left == false }
 
 // Whether a member counts as keeping a species, as they do on its page.
 pub fn State.keeps(self, species_id: Text, member_id: Text) -> Bool {
+  claim result == @shows_keeping((species_id, member_id))
+
   @is_active(member_id) and @has_fish_in((species_id, member_id))
+}
+
+pub spec fn State.shows_keeping(self, tank: (Text, Text)) -> Bool {
+  opaque
+
+  @profiles.row(tank.1)?.has_left == false and @shows_fish_in(tank)
 }
 
 // A tank has fish if its owner has entered or bred some, and hasn't said that they've stopped.
 pub fn State.has_fish_in(self, key: (Text, Text)) -> Bool {
-  tank = @tanks.get(key) else Tank {}
-  not tank.has_stopped
-    and (not tank.arrivals.is_empty() or @broods.count_by(it => it.tank, key) > 0)
+  claim result == @shows_fish_in(key)
+
+  if @tanks.get(key) is some(tank) {
+    if tank.has_stopped { return false }
+    if not tank.arrivals.is_empty() { return true }
+  }
+
+  @broods.count_by(it => it.tank, key) > 0
+}
+
+// This goes by the rows, so that it would notice a slip in the index.
+pub spec fn State.shows_fish_in(self, key: (Text, Text)) -> Bool {
+  @tanks.row(key)?.has_stopped != true
+    and ((@tanks.row(key) is some(tank) and tank.arrivals.size > 0) or any id: Text {
+      @broods.row(id) is some(saved) and (saved.spawning.species_id, saved.breeder_id) == key
+    })
 }
 
 pub fn State.has_open_offer(self, tank: (Text, Text)) -> Bool {
+  claim result == any id: Text {
+    @offers.row(id) is some(saved) and saved.is_open and (saved.species_id, saved.giver_id) == tank
+  }
+
   @offers.count_by(it => it.open, tank) > 0
 }
 
@@ -432,8 +466,14 @@ pub State is saved_state.Stored {
     proved require kept_in_stock
 
     all_exist = references.are_new_ones_whole(before, after)
-    kept_all_exist = checks.keeps_rule("each member and species that a row names exists", all_exist)
+    kept_all_exist =
+      checks.keeps_rule("each member and species that a brood or a tank names exists", all_exist)
     proved require kept_all_exist
+
+    offers_whole = references.are_new_offers_whole(before, after)
+    kept_offers_whole =
+      checks.keeps_rule("each member and species that an offer names exists", offers_whole)
+    proved require kept_offers_whole
 
     members_stay = profiles.all_changes(
       before.profiles,
@@ -446,9 +486,13 @@ pub State is saved_state.Stored {
     kept_species = checks.keeps_rule("a species is never taken off the list", species_stay)
     proved require kept_species
 
-    // Those three only read the rows that changed, and this shows that they cover all the rest.
+    // Those four only read the rows that changed, and this shows that they cover all the rest.
     proved require if references.are_whole(before) and checks.have_passed() {
       references.are_whole(after)
+    }
+
+    proved require if references.are_offers_whole(before) and checks.have_passed() {
+      references.are_offers_whole(after)
     }
   }
 }

@@ -1,7 +1,7 @@
 // What members do at the swap table.
 import server/backend { Tx }
 import ./access { Caller }
-import ./offer { BagCount, Offer, OfferNote }
+import ./offer { BagCount, Ending, Offer, OfferNote }
 import ./state { State }
 import ./tanks
 
@@ -84,20 +84,68 @@ export mutation dismiss(edit db: State, edit tx: Tx, offer_id: Text, number: Int
 
 // Each change that can leave a member without a species calls this afterward.
 pub fn close_unless_kept(edit db: State, species_id: Text, member_id: Text) {
+  claim identical(db, State { ..old db, offers: db.offers })
+  claim is_closed_unless_kept(old db, db, (species_id, member_id))
+  claim db.keeps(species_id, member_id) or not db.has_open_offer((species_id, member_id))
+
   if db.keeps(species_id, member_id) { return }
-  for id in db.offers.all_with_key(it => it.open, (species_id, member_id)).keys() {
+  ids = db.offers.all_with_key(it => it.open, (species_id, member_id)).keys()
+  for done, id in ids {
+    invariant every other: Text {
+      if ids[..done].has(other) {
+        (old db).offers.row(other) is some(was)
+          and is_closed(was, db.offers.row(other), :no_longer_kept)
+      } else {
+        db.offers.row(other) == (old db).offers.row(other)
+      }
+    }
+
     _ = db.offers.update(id, saved => saved.close(:no_longer_kept))
   }
 }
 
 // Closes a disabled member's offers, and ends their reserved and queued requests.
 pub fn send_away(edit db: State, member_id: Text) {
-  for (id, saved) in db.offers.all_by(it => it.open).to_list() {
-    if saved.giver_id == member_id {
-      _ = db.offers.update(id, row => row.close(:giver_left))
-    } else if saved.position_of(member_id) is some(position)
-        and saved.requests[position].progress is :waiting {
-      _ = db.offers.update(id, row => row.end(position, :asker_left))
+  claim identical(db, State { ..old db, offers: db.offers })
+  claim every id: Text {
+    is_sent_away((old db).offers.row(id), db.offers.row(id), member_id)
+  }
+
+  ids = db.offers.all().keys()
+  for done, id in ids {
+    invariant every other: Text {
+      if ids[..done].has(other) {
+        is_sent_away((old db).offers.row(other), db.offers.row(other), member_id)
+      } else {
+        db.offers.row(other) == (old db).offers.row(other)
+      }
+    }
+
+    var saved = db.offers.get(id) else panic("this loop removes no offer")
+    if saved.part_with(member_id) { db.offers.put(id, saved) }
+  }
+}
+
+// ## What those claims mean
+
+// If the tank's owner doesn't keep its species, its open offer has closed. No other has changed.
+pub spec fn is_closed_unless_kept(before: State, after: State, tank: (Text, Text)) -> Bool {
+  every id: Text {
+    if before.offers.row(id) is some(was)
+        and was.open_tank() == tank
+        and not after.shows_keeping(tank) {
+      is_closed(was, after.offers.row(id), :no_longer_kept)
+    } else {
+      after.offers.row(id) == before.offers.row(id)
     }
   }
+}
+
+spec fn is_closed(was: Offer, now: Offer?, ending: Ending) -> Bool {
+  now is some(later) and not later.is_open and later.has_ended(was, none, ending)
+}
+
+pub spec fn is_sent_away(was: Offer?, now: Offer?, member_id: Text) -> Bool {
+  earlier = was else return now is none
+  now is some(later) and later.has_parted_with(earlier, member_id)
 }

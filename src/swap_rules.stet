@@ -65,22 +65,24 @@ pub fn is_each_step_taken_in_person(was: Offer?, now: Offer?, after: State, tx: 
   earlier = was else return later.requests.is_empty()
 
   later.requests.all(request => {
-    match earlier.requests.first_where(it => it.number == request.number) {
-      some(previous) => request == previous or may_advance(previous, request, later, after, tx)
-
-      // The line is in the order of its numbers, so a higher one than any yet is at the back.
-      none => request.asker_id == tx.user_id
-        and request.number > earlier.last_number
-        and request.progress is :waiting
-    }
+    earlier.requests.has(request)
+      or is_new_and_own(request, earlier, tx)
+      or earlier.requests.any(previous => may_advance(previous, request, later, after, tx))
   })
     and earlier.requests.all(request => {
       later.requests.any(it => it.number == request.number) or may_end(request, later, after, tx)
     })
 }
 
+// The line is in the order of its numbers, so a higher one than any yet is at the back.
+fn is_new_and_own(request: Request, earlier: Offer, tx: Tx) -> Bool {
+  request.number > earlier.last_number
+    and request.asker_id == tx.user_id
+    and request.progress is :waiting
+}
+
 fn may_advance(was: Request, now: Request, later: Offer, after: State, tx: Tx) -> Bool {
-  if now.asker_id != was.asker_id { return false }
+  if now.number != was.number or now.asker_id != was.asker_id { return false }
   match (was.progress, now.progress) {
     (:waiting, :handed_over(day)) => later.giver_id == tx.user_id and day == calendar.today(tx.now)
     (:handed_over(day), :received) => now.asker_id == tx.user_id

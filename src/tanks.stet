@@ -87,6 +87,13 @@ export mutation remove_arrival(edit db: State, edit tx: Tx, species_id: Text, mi
       == (has_entry(old db, species_id, tx.user_id, entry) and (fails or entry != mistake))
   }
 
+  claim identical(db, State { ..old db, tanks: db.tanks, offers: db.offers })
+  claim if succeeds {
+    swap.is_closed_unless_kept(old db, db, (species_id, tx.user_id))
+  } else {
+    identical(db, old db)
+  }
+
   caller = Caller.making(db, tx)
   var tank = own_tank(db, caller.id, species_id)
   tank.arrivals.retain(arrival => arrival != mistake)
