@@ -173,6 +173,19 @@ pub fn offer_to_read(db: State, id: Str) -> Offer {
 }
 
 pub fn offer_refusal(db: State, member_id: Str, saved: Offer, action: OfferAction) -> Str? {
+  // The swap table's rules would all hold if everything were refused, so these say when it isn't.
+  claim if action is :withdraw {
+    (result is none) == (saved.is_open and saved.giver_id == member_id)
+  }
+
+  claim if action is :ask {
+    (result is none)
+      == (saved.is_open
+        and saved.giver_id != member_id
+        and db.profiles.row(member_id)?.has_left == false
+        and every it in saved.requests { it.asker_id != member_id })
+  }
+
   if not saved.is_open { return "That offer has closed." }
   match action {
     :withdraw if saved.giver_id != member_id => "Only its giver can withdraw an offer."
@@ -199,6 +212,16 @@ pub fn request_for(caller: Caller, saved: Offer, number: Int, action: RequestAct
 }
 
 pub fn request_refusal(member_id: Str, saved: Offer, position: Int, action: RequestAction) -> Str? {
+  require 0 <= position < saved.requests.size
+  spec is_asker = saved.requests[position].asker_id == member_id
+  spec progress = saved.requests[position].progress
+  claim (result is none) == match action {
+    :cancel => is_asker and progress is :waiting
+    :turn_down => saved.giver_id == member_id and progress is :waiting
+    :hand_over => saved.giver_id == member_id and progress is :waiting and position < saved.bags
+    :answer => is_asker and progress is :handed_over(_)
+  }
+
   request = saved.requests[position]
   match action {
     :cancel if request.asker_id != member_id => "Only whoever asked can cancel a request."

@@ -92,6 +92,31 @@ pub fn is_down_to_one_tank(db: State, species_id: Text) -> Bool {
   kept_by(db, species_id, moves_of(db, species_id)).size == 1
 }
 
+// The swap table asks who keeps a species in its own, quicker way, and gets the same answer.
+pub proof fn swaps_agree_on_who_keeps(db: State, species_id: Text, member_id: Text) {
+  claim db.shows_keeping((species_id, member_id)) == keeps(db, species_id, member_id)
+
+  if db.tanks.row((species_id, member_id)) is some(tank) and tank.arrivals.first() is some(entry) {
+    prove is_entry(db, species_id, Move {
+      from_id: entry.supplier_id,
+      to_id: member_id,
+      day: entry.day,
+      evidence: :entry,
+    })
+  }
+
+  prove every id: Text {
+    if db.broods.row(id) is some(saved) and saved.tank() == (species_id, member_id) {
+      is_brood(db, species_id, Move {
+        from_id: saved.spawning.supplier_id,
+        to_id: member_id,
+        day: saved.spawning.hatched_on,
+        evidence: :brood,
+      })
+    }
+  }
+}
+
 // ## What those claims mean
 
 spec fn stops_of(tanks: [TankOnLine]) -> List<Stop> {

@@ -46,6 +46,11 @@ pub data SwapTable {
 }
 
 export query all(user: User, db: State) -> SwapTable {
+  claim succeeds and every card in result.offers { is_shown_fairly(card, db) }
+  claim succeeds and every id: Text {
+    (any card in result.offers { card.id == id }) == (db.offers.row(id)?.is_open == true)
+  }
+
   SwapTable {
     offers: cards_of(db, user.id, db.offers.all_by(it => it.open).to_list()),
     errands: errands_for(db, user.id),
@@ -58,6 +63,8 @@ export query all(user: User, db: State) -> SwapTable {
 pub data SpeciesOffers { offers: List<OfferCard>, may_offer: Bool }
 
 export query of_species(user: User, db: State, species_id: Text) -> SpeciesOffers {
+  claim succeeds and every card in result.offers { is_shown_fairly(card, db) }
+
   SpeciesOffers {
     offers: cards_of(db, user.id, db.offers.all_by(it => it.open).under(species_id).to_list()),
     may_offer: access.offering_refusal(db, user.id, species_id) is none,
@@ -67,9 +74,36 @@ export query of_species(user: User, db: State, species_id: Text) -> SpeciesOffer
 // Swap's count in the navigation.
 export query errand_count(user: User, db: State) -> Int { errands_for(db, user.id).size }
 
+// The card has the offer's own requests, and its bags add up. Nobody queues while a bag is free, or
+// is behind someone who asked later.
+spec fn is_shown_fairly(card: OfferCard, db: State) -> Bool {
+  saved = db.offers.row(card.id) else return false
+  card.bags == saved.bags
+    and card.requests.size == saved.requests.size
+    and card.free_bags >= 0
+    and card.free_bags + card.requests.count(it => it.turn is not :queued(_)) == card.bags
+    and every at, it in card.requests {
+      (it.number, it.asker.id) == (saved.requests[at].number, saved.requests[at].asker_id)
+        and (it.turn is not :queued(_) or card.free_bags == 0)
+        and every other in card.requests {
+          if it.number < other.number { is_not_behind(it.turn, other.turn) }
+        }
+    }
+}
+
+spec fn is_not_behind(earlier: Turn, later: Turn) -> Bool {
+  if earlier is :queued(place) { later is :queued(other) and place < other }
+}
+
 // The offers of species that are down to one tank come first, and otherwise the newest does. A
 // later offer's id sorts after an earlier one's, even if the clock has been set back.
 fn cards_of(db: State, reader_id: Str, rows: [(Text, Offer)]) -> List<OfferCard> {
+  proved require every row in rows { db.offers.row(row.0) == row.1 }
+  claim every it in result { is_shown_fairly(it, db) }
+  claim every id: Text {
+    (any it in result { it.id == id }) == (any row in rows { row.0 == id })
+  }
+
   offered = Set.of(rows.map(row => copy row.1.species_id)).into_list()
   at_risk = offered.filter(species_id => lines.is_down_to_one_tank(db, species_id))
   cards = rows.map(((id, saved)) => card(db, reader_id, id, saved, at_risk.has(saved.species_id)))
@@ -77,6 +111,10 @@ fn cards_of(db: State, reader_id: Str, rows: [(Text, Offer)]) -> List<OfferCard>
 }
 
 fn card(db: State, reader_id: Str, id: Str, saved: Offer, is_last_tank: Bool) -> OfferCard {
+  claim result.id == id and if db.offers.row(id) == saved { is_shown_fairly(result, db) }
+
+  requests = List.filled_by(saved.requests.size, at => request_card(db, reader_id, saved, at))
+  proof the_front_has_the_bags(requests, saved.bags)
   OfferCard {
     id,
     listed: catalog.listed(db, saved.species_id),
@@ -85,11 +123,18 @@ fn card(db: State, reader_id: Str, id: Str, saved: Offer, is_last_tank: Bool) ->
     bags: saved.bags,
     free_bags: max(0, saved.bags - saved.requests.size),
     is_last_tank,
-    requests: List.filled_by(saved.requests.size, at => request_card(db, reader_id, saved, at)),
+    requests,
     allowed: OfferAction.all.filter(
       action => access.offer_refusal(db, reader_id, saved, action) is none
     ),
   }
+}
+
+proof fn the_front_has_the_bags(line: [RequestCard], bags: Int) {
+  require bags >= 0 and every at, it in line { (it.turn is not :queued(_)) == (at < bags) }
+  claim line.count(it => it.turn is not :queued(_)) == min(bags, line.size)
+
+  if line.size > 0 { the_front_has_the_bags(line[..line.size - 1], bags) }
 }
 
 fn request_card(db: State, reader_id: Str, saved: Offer, position: Int) -> RequestCard {

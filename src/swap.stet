@@ -2,7 +2,7 @@
 import server/backend { Tx }
 import ./access { Caller }
 import ./offer { BagCount, Ending, Offer, OfferNote }
-import ./state { State }
+import ./state { Arrival, State }
 import ./tanks
 
 // Returns the new offer's id.
@@ -13,6 +13,16 @@ export mutation make_offer(
   bags: BagCount,
   note: OfferNote,
 ) -> Text {
+  claim identical(db, State { ..old db, offers: db.offers })
+  claim succeeds
+    == ((old db).catalog.has(species_id)
+      and (old db).shows_keeping((species_id, tx.user_id))
+      and not (old db).has_open_offer((species_id, tx.user_id)))
+  claim if succeeds {
+    db.offers.differs_only_at(old db.offers, result)
+      and db.offers.row(result) == Offer(tx.user_id, species_id, bags, note)
+  }
+
   caller = Caller.making(db, tx)
   access.permit_offering(db, caller.id, species_id)
   id = tx.new_id()
@@ -21,6 +31,8 @@ export mutation make_offer(
 }
 
 export mutation withdraw(edit db: State, edit tx: Tx, offer_id: Text) {
+  claim changes_only_the_offer(old db, db, offer_id)
+
   var saved = access.offer_for(db, Caller.making(db, tx), offer_id, :withdraw)
   saved.close(:withdrawn)
   db.offers.put(offer_id, saved)
@@ -29,6 +41,8 @@ export mutation withdraw(edit db: State, edit tx: Tx, offer_id: Text) {
 // Returns the new request's number. Changes are saved one at a time, so of two who ask at once, the
 // second is behind the first.
 export mutation ask(edit db: State, edit tx: Tx, offer_id: Text) -> Int {
+  claim changes_only_the_offer(old db, db, offer_id)
+
   caller = Caller.making(db, tx)
   var saved = access.offer_for(db, caller, offer_id, :ask)
   number = saved.join(caller.id)
@@ -37,18 +51,24 @@ export mutation ask(edit db: State, edit tx: Tx, offer_id: Text) -> Int {
 }
 
 export mutation cancel(edit db: State, edit tx: Tx, offer_id: Text, number: Int) {
+  claim changes_only_the_offer(old db, db, offer_id)
+
   var saved = access.offer_to_read(db, offer_id)
   saved.leave(access.request_for(Caller.making(db, tx), saved, number, :cancel))
   db.offers.put(offer_id, saved)
 }
 
 export mutation turn_down(edit db: State, edit tx: Tx, offer_id: Text, number: Int) {
+  claim changes_only_the_offer(old db, db, offer_id)
+
   var saved = access.offer_to_read(db, offer_id)
   saved.end(access.request_for(Caller.making(db, tx), saved, number, :turn_down), :turned_down)
   db.offers.put(offer_id, saved)
 }
 
 export mutation hand_over(edit db: State, edit tx: Tx, offer_id: Text, number: Int) {
+  claim changes_only_the_offer(old db, db, offer_id)
+
   caller = Caller.making(db, tx)
   var saved = access.offer_to_read(db, offer_id)
   saved.hand_over(access.request_for(caller, saved, number, :hand_over), caller.today)
@@ -57,6 +77,10 @@ export mutation hand_over(edit db: State, edit tx: Tx, offer_id: Text, number: I
 
 // "Got them". If the stock is refused then so is this, and the hand-over stays unanswered.
 export mutation confirm(edit db: State, edit tx: Tx, offer_id: Text, number: Int) {
+  claim identical(db, State { ..old db, offers: db.offers, tanks: db.tanks })
+  claim db.offers.differs_only_at(old db.offers, offer_id)
+  claim if succeeds { adds_the_bag(old db, db, offer_id, number, tx.user_id) }
+
   var saved = access.offer_to_read(db, offer_id)
   position = access.request_for(Caller.making(db, tx), saved, number, :answer)
   :handed_over(day) =
@@ -68,6 +92,8 @@ export mutation confirm(edit db: State, edit tx: Tx, offer_id: Text, number: Int
 
 // "Didn't get them".
 export mutation deny(edit db: State, edit tx: Tx, offer_id: Text, number: Int) {
+  claim changes_only_the_offer(old db, db, offer_id)
+
   var saved = access.offer_to_read(db, offer_id)
   saved.leave(access.request_for(Caller.making(db, tx), saved, number, :answer))
   db.offers.put(offer_id, saved)
@@ -75,6 +101,8 @@ export mutation deny(edit db: State, edit tx: Tx, offer_id: Text, number: Int) {
 
 // Clears the caller's notice of why a request ended.
 export mutation dismiss(edit db: State, edit tx: Tx, offer_id: Text, number: Int) {
+  claim changes_only_the_offer(old db, db, offer_id)
+
   var saved = access.offer_to_read(db, offer_id)
   saved.dismiss(access.notice_for(Caller.making(db, tx), saved, number))
   db.offers.put(offer_id, saved)
@@ -111,6 +139,8 @@ pub fn send_away(edit db: State, member_id: Text) {
     is_sent_away((old db).offers.row(id), db.offers.row(id), member_id)
   }
 
+  claim db.offers.count_by(it => it.giver, member_id) == 0
+
   ids = db.offers.all().keys()
   for done, id in ids {
     invariant every other: Text {
@@ -127,6 +157,35 @@ pub fn send_away(edit db: State, member_id: Text) {
 }
 
 // ## What those claims mean
+
+// No brood changes, so nobody's points do, and no tank changes, so nobody gets stock.
+spec fn changes_only_the_offer(before: State, after: State, offer_id: Text) -> Bool {
+  identical(after, State { ..before, offers: after.offers })
+    and after.offers.differs_only_at(before.offers, offer_id)
+}
+
+// The request is the member's own, and had been handed over. All that the tanks gain is their entry
+// from the giver, with the day of that hand-over.
+spec fn adds_the_bag(
+  before: State,
+  after: State,
+  offer_id: Text,
+  number: Int,
+  member_id: Text,
+) -> Bool {
+  was = before.offers.row(offer_id) else return false
+  after.tanks.differs_only_at(before.tanks, (was.species_id, member_id))
+    and any it in was.requests {
+      it.number == number
+        and it.asker_id == member_id
+        and it.progress is :handed_over(day)
+        and every entry: Arrival {
+          tanks.has_entry(after, was.species_id, member_id, entry)
+            == (tanks.has_entry(before, was.species_id, member_id, entry)
+              or entry == Arrival { supplier_id: was.giver_id, day })
+        }
+    }
+}
 
 // If the tank's owner doesn't keep its species, its open offer has closed. No other has changed.
 pub spec fn is_closed_unless_kept(before: State, after: State, tank: (Text, Text)) -> Bool {

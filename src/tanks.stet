@@ -12,7 +12,7 @@ import ./swap
 // This catches a mistyped year, which would put the stock at the start of its line.
 const earliest_year = 1950
 
-spec fn has_entry(db: State, species_id: Text, member_id: Text, entry: Arrival) -> Bool {
+pub spec fn has_entry(db: State, species_id: Text, member_id: Text, entry: Arrival) -> Bool {
   db.tanks.row((species_id, member_id)) is some(tank) and tank.arrivals.has(entry)
 }
 
@@ -33,6 +33,8 @@ export mutation add_arrival(
   supplier_id: Text?,
   day: Date,
 ) {
+  claim identical(db, State { ..old db, tanks: db.tanks })
+
   // Every earlier entry stays, and the only new one is as it was typed.
   claim db.tanks.differs_only_at(old db.tanks, (species_id, tx.user_id))
   claim every entry: Arrival {
