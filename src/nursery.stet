@@ -65,6 +65,8 @@ fn refile(edit db: State, id: Text, saved: Brood, spawning: Spawning) {
 
   db.broods.put(id, Brood { ..saved, spawning })
   swap.close_unless_kept(edit db, was_of, saved.breeder_id)
+
+  // So neither tank is left with an open offer and no fish.
   prove db.has_fish_in(saved.tank()) or not db.has_open_offer(saved.tank())
   prove now_of == was_of or db.shows_fish_in((now_of, saved.breeder_id))
 }

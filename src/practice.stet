@@ -40,7 +40,7 @@ export mutation start(_keeper: Staff, edit db: State, edit tx: Tx) {
   add_broods(edit db, edit tx, sample_club.broods)
   add_given_up(edit db)
   add_offers(edit db, edit tx, sample_club.offers)
-  prove has_only_fair_new_offers(db, old db)
+  prove has_only_fair_new_offers(db, old db)  // which the rules about offers need
 }
 
 export mutation end(_keeper: Staff, edit db: State) {
