@@ -9,6 +9,11 @@ The breeders' scoreboard of the Willowmere Aquarium Society. A member logs a spa
 
 Every entry of stock is a line in the species' journey and a tank on its map. The board can't know which stock someone passed on, so **the map can be wrong about a supplier who has had more than one.** Passed-on fish hang from the supplier's latest step dated before theirs, or from the supplier's first step if there's none before.
 
+## Swapping fish
+On **Swap**, a member offers 1 to 50 bags of a species that they keep. Anyone else can ask for one, and has it reserved at once or joins the queue. The giver marks it "Handed over", and the asker's "Got them" enters it in their tanks as stock from the giver. Species that are down to one tank come first, and their warning leads to the offer. Nothing is mailed, so watch the count beside Swap.
+
+When you log a spawning, the supplier starts as the source of your latest entry of that species by the hatch date. **That's only a guess,** since the board can't know which of your fish were the parents. The form says which entry it went by, and a supplier whom you pick always stands.
+
 ## Starting it
 It's written in Stet, and needs Node 22.15 or later to develop.
 
@@ -29,10 +34,12 @@ Open http://127.0.0.1:8081 and sign in with those, as the keeper. Press **Start 
 - A member has at most one scoring brood of each species on the list.
 - Only a keeper changes the species list or someone else's profile.
 - No change adds to the number of members who share a name, or of species that share a common or a Latin name. Nobody renames another member. Which spellings are the same name is only tested.
-- Each member and species that a brood or a tank names exists, and no species is taken off the list.
+- Each member and species that a brood or a tank names exists, as do an offer's giver, species and askers, and no species is taken off the list.
 - No entry of stock is saved twice, given that an earlier release saved none twice.
-- Only a keeper starts or ends a practice season. The board has no broods or entries of stock when one starts, or after it ends.
-- Starting or ending one changes no real profile and no species. The breeders, suppliers, vouchers and tanks that it loads are all made up, and its broods earn the usual points. That no account has a made-up member's id is only tested.
+- Only a keeper starts or ends a practice season. The board has no broods, entries of stock, open offers or unanswered hand-overs when one starts, and no broods, tanks or offers after it ends.
+- Starting or ending one changes no real profile and no species. The breeders, suppliers, vouchers, givers and tanks that it loads are all made up, and its broods earn the usual points. That no account has a made-up member's id is only tested.
+- An offer's requests stand in the order of their numbers. Nobody has two, the giver has none, and only as many as it has bags can be handed over or received. A closed offer has no reserved or queued request.
+- No change opens an offer for someone who doesn't keep its species, or who already has one of it. None that changes a giver's tank or broods, or disables them, leaves their offer open without the fish. Keeping means the same here as in the warnings.
 
 **For every change except starting and ending a practice season:**
 
@@ -43,13 +50,19 @@ Open http://127.0.0.1:8081 and sign in with those, as the keeper. Press **Start 
 - Only you change your tanks. A change that takes an entry out of your stock of a species takes out no other, and puts nothing in its place.
 - No new entry of stock is dated before 1950.
 - No change takes a member past the limit on a day's broods, or on their entries of a species. That those are 200 and 500 is only tested.
+- Only you make your offers. An offer's terms never change, and once closed it stays closed. It closes only by its giver's own doing, their being disabled, or the receipt of every bag.
+- Only you make your requests, and each new one has a higher number than any before it, so nobody is overtaken.
+- Only the giver hands a bag over, dated that day. Only its asker then ends the request or marks it received, and if it's received their tank has that entry. A received bag is never freed.
+- A reserved or queued request ends only by its asker, its giver, the offer's closing or its asker's being disabled. If someone else ended it, a notice stays until its asker dismisses it.
 
 **For single actions:**
 
-- Striking out a brood, deleting it or marking it lost does just that, and changes no other brood, tank, profile or species. The exception is that deleting one may change whether its breeder keeps that species.
+- Striking out a brood, deleting it or marking it lost does just that, and changes no other brood, tank, profile or species. The exception is that deleting one may change whether its breeder keeps that species, and closes their offer of it if they don't.
 - The permission check passes any impartial voucher when the fry are counted, old enough and not a repeat, and their breeder hasn't left. It passes a keeper who strikes a confirmed brood, and a breeder who deletes an unconfirmed one or marks a living one lost. That the whole request then succeeds is only tested.
 - Entering stock saves the source and day that it's given, and leaves every other entry as it was. It's refused only for an unlisted species, a supplier who isn't another member, a day before 1950 or in the future, or a full tank. Removing an entry removes that one alone.
-- Disabling someone marks them as having left, and enabling them clears the mark. Neither changes anything else on the board, so nobody's points change.
+- Disabling someone marks them as having left, and enabling them clears the mark. Disabling also closes their offers and ends their reserved and queued requests, and spares every hand-over. Neither changes anything else on the board, so nobody's points change.
+- No step of a swap changes a brood, so none changes anyone's points. Only "Got them" changes a tank. It needs a hand-over to the caller, and adds just their entry from the giver, with that hand-over's day.
+- An offer is saved as it was typed, and is refused only if its giver doesn't keep the species or already has an offer of it. The permission check passes each other step of a swap exactly when it's that member's to take. That the whole request then succeeds, and that the last bag's receipt closes the offer, are only tested.
 - Correcting an address changes nothing on the board, and is never done to an account that has been accepted or is disabled. That only a keeper can do it, that the role stays, and which links then work are only tested.
 
 **For what members are sent:**
@@ -60,6 +73,9 @@ Open http://127.0.0.1:8081 and sign in with those, as the keeper. Press **Start 
 - "Latest broods" has the five confirmed broods with the highest vouch numbers, highest first, or all of them if there are fewer. The order among vouches that were made up, or saved before there were numbers, is only tested.
 - A species' map has each entry of stock exactly once, with its own source and day. Each dated tank on it is a saved entry or brood, and it has no loop.
 - The list of who keeps a species, which the warnings count, has each member who has a brood or an entry of it, and hasn't stopped or left. It has them once, and nobody else, and every species has such a list. When someone counts as having stopped is only tested.
+- Swap lists every open offer, and no other. There and on a species' page, an offer's free, reserved, handed-over and received bags add up to its number. Nobody queues while a bag is free, or stands behind a later asker. The order of the offers, their one-tank marks, the notices that are shown and Swap's count are only tested.
+
+The log form's guess is proved too: of the entries that it's given, it takes the species' latest by the hatch date, and the last of any that tie. Fetching them, and letting a pick stand, are only tested.
 
 ## What's checked at run time
 The proofs need three facts, which are checked on every call that relies on them: that the caller has a profile, that the change which adds an ADMIN_EMAIL is made as a keeper, and that the standard species all have different names.
@@ -68,13 +84,14 @@ The proofs need three facts, which are checked on every call that relies on them
 - **Random seasons, against a paper model.** Members log, correct, count, lose, delete, vouch, strike and leave, while species are regraded and days and years pass. That checks which requests are accepted, the shoals, the club's totals, the list of years, the order of ties, the latest broods, the Vouch list and its count, and that nobody is listed twice.
 - **Random histories of a species.** These check which broods are steps, which of its supplier's tanks a step hangs from, and the undated tanks. They also read the screens: the journey, the map's days and captions, and the warnings on the species' page, the species list and the standings.
 - **Random runs of mistakes and corrections.** These check who counts as keeping a species, and which additions and edits the species list takes.
-- **Every route.** The access test keeps visitors out, and members out of each other's broods and the keeper's work. Another test checks that no reply to a member or a visitor depends on someone's email address. A short search looks for a request that panics, though it gets only some routes to save. Random runs of chores try the others, apart from choosing a password. No table is private, since every member may see the whole board.
-- **Examples** cover the rest: the club's date, a brood's status, invitations and their links, races, lost replies, crashes, restarts and the other screens.
+- **Random afternoons at the swap table, against a clipboard.** Members offer, ask, cancel, turn down, hand over, answer, dismiss, withdraw, stop keeping fish and leave. That checks which steps are accepted, each queue, the order of the offers, the stock that's added, the notices and the count.
+- **Every route.** The access test keeps visitors out, and members out of each other's broods and the keeper's work. Another test checks that no reply to a member or a visitor depends on someone's email address. A short search looks for a request that panics, though it gets only some routes to save. Random runs of chores and of swaps try the others, apart from choosing a password. No table is private, since every member may see the whole board. A notice is only sent to its asker.
+- **Examples** cover the rest: the club's date, a brood's status, invitations and their links, races (including sixty members rushing one offer on the built server), lost replies, crashes, restarts and the other screens.
 
 ## Finding your way
-Start at src/brood.stet, src/state.stet, src/rules.stet and src/references.stet for the data and its rules, and src/access.stet for who may do what. src/lineage.stet traces a species' line. The screens are in site/src/. The club's name, age and points are in share/club.stet, and its time zone is in src/calendar.stet. Before you raise the age, move its rule from `State.invariants` to `State.rules`, or a board whose broods scored younger won't start. NOTES.md has the rules in plain words, and the questions that the owner has settled.
+Start at src/brood.stet, src/state.stet, src/rules.stet and src/references.stet for the data and its rules, and src/access.stet for who may do what. src/lineage.stet traces a species' line. The swap table is in src/offer.stet, src/swap.stet and src/swap_rules.stet. The screens are in site/src/. The club's name, age and points are in share/club.stet, and its time zone is in src/calendar.stet. Before you raise the age, move its rule from `State.invariants` to `State.rules`, or a board whose broods scored younger won't start. NOTES.md has the rules in plain words, and the questions that the owner has settled.
 
-The page uses Stet's look, data_table, zoomable, combobox, dialog, menus, tabs, toasts, tooltips and icons. The standings aren't a data_table, since they're a list of aquariums in one fixed order. A line isn't a tree_view, since it's a picture to take in whole, with nothing to open or select.
+The page uses Stet's look, data_table, zoomable, combobox, dialog, menus, tabs, toasts, tooltips, avatar and icons. The standings aren't a data_table, since they're a list of aquariums in one fixed order. Nor are the offers, which are cards in one fixed order, each with its own queue. A line isn't a tree_view, since it's a picture to take in whole, with nothing to open or select.
 
 ## Putting it online
 Stet's pages are experimental, and `stet doc KNOWN.pages` lists their known bugs.
