@@ -1,7 +1,13 @@
 # Notes
 
 ## Open questions
-The swap ticket was silent on these, so each has the answer that's closest to its words:
+The ticket about forgotten suppliers was silent on these:
+
+- **What if the forgotten supplier is the member who vouched?** They can't be added, since their own vouch would then earn them points, which rule 1 forbids. Their bonus still takes a strike, a new log and someone else's vouch.
+- **May a keeper add themselves, or add a supplier to their own brood?** Yes, since keepers are trusted, and the story says who did it.
+- **May a real member be added to a made-up brood?** Yes, just as one may vouch for it, and the bonus goes when the practice season ends. Rule 10 is about the records as they're loaded, and now says so.
+
+The swap ticket was silent on these, and the owner has settled them:
 
 - **What if a hand-over's asker has left for good?** It stays unanswered, since nobody may answer for them. Its bag stays taken and no practice season can start, until they're enabled and answer. The giver can withdraw the offer and make another.
 - **Should ending a practice season spare a notice from before it began?** It doesn't, since it clears "every offer and request". So a member who hadn't yet read why an older request ended never will.
@@ -25,20 +31,20 @@ Who may see and do what:
 
 - A **visitor** sees only the sign-in page.
 - A **member** sees the whole board, but nobody else's email address. They log and look after their own broods, say which species they keep, vouch for other people's broods, and offer and ask for bags of fish.
-- A **keeper** is a member who also strikes out broods, looks after the species list, invites and disables people, corrects an invitation's address, names other keepers, and runs the practice season. Every rule below binds a keeper too.
+- A **keeper** is a member who also strikes out broods, adds a forgotten supplier, looks after the species list, invites and disables people, corrects an invitation's address, names other keepers, and runs the practice season. Every rule below binds a keeper too.
 
 The rules:
 
-1. Nobody can vouch for a brood that would earn them points, as its breeder or as its supplier.
+1. Nobody can vouch for a brood that would earn them points, as its breeder or as its supplier. So its voucher can't be added as its supplier later.
 2. Nobody can vouch in someone else's name, and vouching changes nothing that the breeder wrote.
 3. Fry that are under 60 days old cannot score.
 4. Each member scores a species once, even if two people vouch at the same moment.
 5. A brood earns what its species is worth on the day that it's confirmed. Nobody is their own supplier.
-6. Only the keeper can strike out a confirmed brood. Nothing else about a confirmed brood ever changes.
+6. Only the keeper can strike out a confirmed brood. Apart from gaining a supplier by rule 24, nothing else about a confirmed brood ever changes.
 7. A strike removes that brood's points and its supplier's bonus, and nothing else.
-8. Only its breeder can log, correct, count or delete a brood, and only you can say what's in your tanks.
+8. Only its breeder can log, correct, count or delete a brood, apart from rule 24, and only you can say what's in your tanks.
 9. Only the keeper changes the species list, and no change gives two species the same common name or the same Latin name. A pair that an earlier release saved stays, and can be scored separately, until the keeper edits one into another species.
-10. A practice season starts only on a board with no broods, no entries of stock and no unanswered hand-over, so clearing it takes away nothing from before it began but closed offers and their finished requests. Loading and clearing its made-up records are the only changes that rules 2, 6, 8, 11, 15, 22 and 23 let through. Neither changes a real profile or the species list, and no made-up record has a real member as its breeder, supplier, voucher, giver, asker or tank's owner.
+10. A practice season starts only on a board with no broods, no entries of stock and no unanswered hand-over, so clearing it takes away nothing from before it began but closed offers and their finished requests. Loading and clearing its made-up records are the only changes that rules 2, 6, 8, 11, 15, 22, 23 and 24 let through. Neither changes a real profile or the species list, and no made-up record is loaded with a real member as its breeder, supplier, voucher, giver, asker or tank's owner.
 11. Entering stock never removes or changes an earlier entry. Removing a mistaken entry removes that one alone.
 12. Every entry of stock appears exactly once on the map and in the journey, with its own source and day. A map never loops.
 13. Nobody takes a name that another member has, since suppliers are chosen by name, and nobody renames anyone else. Namesakes whom an earlier release saved stay until one of them changes their name.
@@ -52,6 +58,8 @@ The rules:
 21. Every open offer's giver keeps that species, and has no other open offer of it.
 22. Only its giver makes or withdraws an offer, hands a bag over or turns a request down. Only its asker makes, cancels, answers or dismisses a request.
 23. An offer that has closed stays closed, and has no reserved or queued requests. A hand-over stays until its asker answers, and a received bag is never freed.
+24. Only a keeper adds a supplier, and only to a confirmed brood that names none. A brood gets one at most, even if two keepers try at the same moment. The supplier, and the record of who added them and when, are never changed or removed.
+25. Adding a supplier changes nobody's points except by that one bonus, which is the one that the species carried at the vouch, in the vouch's year. The rest of the brood, the order of "Latest broods", everyone's stock and every offer stay as they were.
 
 ## Other rules that a user would notice
 - Fry are aged in whole days from when they hatched or were born, by the club's calendar, which is London's.
@@ -61,6 +69,8 @@ The rules:
 - If a brood is corrected while someone is looking at it, their vouch is refused until they've seen the change.
 - A member may log several broods of a species. Once one scores, the rest stay on record as repeats.
 - A strike needs a reason, which every member can read, and it can't be undone.
+- A supplier can be added even if they or the breeder are disabled. Every screen then shows the brood as if it had named them all along, and its story also says which keeper added them, and on which day, even after a strike.
+- If a supplier is added while a keeper is being asked about a strike, the strike is refused until they've seen the change.
 - Points belong to the year in which the brood was confirmed. Members with equal points share a place.
 - Logging a brood or entering stock marks a member as keeping that species, whatever its date, until they say that they've stopped. If they had stopped before, and take back all that they've added since, they count as stopped again.
 - Stock can be dated any day from 1 January 1950 to today. An earlier entry that's already saved stays until its owner removes it.
