@@ -12,7 +12,11 @@ pub type Reason = Text
 // member.
 pub data Spawning { species_id: Text, supplier_id: Text?, hatched_on: Date, note: Note = "" }
 
+// Which keeper added a brood's supplier after its vouch, and on which day.
+pub data Credit { keeper_id: Text, day: Date }
+
 // The points are saved with the brood, so that regrading a species doesn't rewrite the standings.
+// So is the bonus, even if there's no supplier yet to earn it.
 // Vouches are numbered from 1 as they're saved, since a clock can tie or be set back. `number` is 0
 // for a made-up one, and for those that were saved before they had numbers.
 pub data Award {
@@ -22,6 +26,7 @@ pub data Award {
   points: Int,
   bonus: Int,
   number: Int = 0,
+  credit: Credit? = none,
 }
 
 pub data Strike { keeper_id: Text, day: Date, reason: Reason }

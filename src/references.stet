@@ -26,7 +26,7 @@ pub spec fn is_brood_whole(db: State, saved: Brood) -> Bool {
     and db.profiles.has(saved.breeder_id)
     and is_none_or_member(db, saved.spawning.supplier_id)
     and (if saved.stage is :confirmed(award) | :struck(award, _) {
-      db.profiles.has(award.voucher_id)
+      db.profiles.has(award.voucher_id) and is_none_or_member(db, award.credit?.keeper_id)
     })
     and (if saved.stage is :struck(_, strike) { db.profiles.has(strike.keeper_id) })
 }
@@ -51,6 +51,7 @@ pub fn are_new_ones_whole(before: State, after: State) -> Bool {
     and broods.all_new_values(before.broods, supplier_of, id => is_none_or_member(after, id))
     and broods.all_new_values(before.broods, voucher_of, id => is_none_or_member(after, id))
     and broods.all_new_values(before.broods, striker_of, id => is_none_or_member(after, id))
+    and broods.all_new_values(before.broods, crediter_of, id => is_none_or_member(after, id))
     and tanks.all_changes(before.tanks, (key, was, now) => {
       tank = now else return true
       earlier = was?.arrivals else []
@@ -88,6 +89,7 @@ fn brood_names(saved: Brood, id: Str) -> Bool {
     or supplier_of(saved) == id
     or voucher_of(saved) == id
     or striker_of(saved) == id
+    or crediter_of(saved) == id
 }
 
 fn offer_names(saved: Offer, id: Str) -> Bool {
@@ -96,6 +98,7 @@ fn offer_names(saved: Offer, id: Str) -> Bool {
 
 fn supplier_of(saved: Brood) -> Text? { saved.spawning.supplier_id }
 fn voucher_of(saved: Brood) -> Text? { saved.award()?.voucher_id }
+fn crediter_of(saved: Brood) -> Text? { saved.award()?.credit?.keeper_id }
 
 fn striker_of(saved: Brood) -> Text? {
   if saved.stage is :struck(_, strike) { strike.keeper_id } else { none }

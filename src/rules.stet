@@ -3,7 +3,7 @@
 import time
 import server/saved_state { Tx }
 import ../share/club
-import ./brood { Brood }
+import ./brood { Award, Brood, Credit, Spawning }
 import ./calendar
 import ./names
 import ./offer { Offer }
@@ -58,6 +58,7 @@ pub fn is_awarded_by_a_vouch(was: Brood?, now: Brood?, before: State, tx: Tx) ->
     and award.day == calendar.today(tx.now)
     and award.points == listed.grade.points
     and award.bonus == listed.grade.bonus
+    and award.credit is none
 }
 
 pub fn is_confirmed_only_for_a_member(was: Brood?, now: Brood?, after: State) -> Bool {
@@ -72,15 +73,27 @@ pub fn is_numbered_in_turn(was: Brood?, now: Brood?, before: State, after: State
   was?.award() is not none or before.last_vouch_number < award.number <= after.last_vouch_number
 }
 
-pub fn is_kept_unless_struck(was: Brood?, now: Brood?, tx: Tx) -> Bool {
+pub fn is_kept_unless_struck_or_credited(was: Brood?, now: Brood?, tx: Tx) -> Bool {
   previous = was else return true
   award = previous.award() else return true
   brood = now else return false
-  :struck(_, strike) = brood.stage else return false
   previous.stage is :confirmed(_)
-    and brood == Brood { ..previous, stage: :struck(award, strike) }
     and roles.is_keeper(tx.role)
-    and strike.keeper_id == tx.user_id
+    and (is_only_struck(previous, award, brood, tx) or is_only_credited(previous, award, brood, tx))
+}
+
+fn is_only_struck(previous: Brood, award: Award, brood: Brood, tx: Tx) -> Bool {
+  :struck(_, strike) = brood.stage else return false
+  brood == Brood { ..previous, stage: :struck(award, strike) } and strike.keeper_id == tx.user_id
+}
+
+// It has gained a supplier, and says who added them today. Without those, it's just as it was.
+fn is_only_credited(previous: Brood, award: Award, brood: Brood, tx: Tx) -> Bool {
+  credit = Credit { keeper_id: tx.user_id, day: calendar.today(tx.now) }
+  unsupplied = Spawning { ..brood.spawning, supplier_id: none }
+  brood.spawning.supplier_id is not none
+    and brood.stage == :confirmed(Award { ..award, credit })
+    and previous == Brood { ..brood, spawning: unsupplied, stage: :confirmed(award) }
 }
 
 // ## How a member's stock may change

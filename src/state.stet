@@ -404,11 +404,15 @@ pub State is saved_state.Stored {
     kept_by_vouch = tx.keeps_rule("points only come from a vouch for a counted brood", by_vouch)
     proved require kept_by_vouch
 
-    by_strike =
-      broods.all_changes(before.broods, (_, was, now) => rules.is_kept_unless_struck(was, now, tx))
-    kept_by_strike =
-      tx.keeps_rule("a confirmed brood only changes when the keeper strikes it out", by_strike)
-    proved require kept_by_strike
+    by_keeper = broods.all_changes(
+      before.broods,
+      (_, was, now) => rules.is_kept_unless_struck_or_credited(was, now, tx),
+    )
+    kept_by_keeper = tx.keeps_rule(
+      "a confirmed brood only changes when the keeper strikes it out or adds its supplier",
+      by_keeper,
+    )
+    proved require kept_by_keeper
 
     in_turn = before.last_vouch_number <= last_vouch_number
       and broods.all_changes(
