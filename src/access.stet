@@ -31,11 +31,23 @@ pub fn check_supplier(db: State, caller: Caller, supplier_id: Text?) {
   if not db.profiles.has(id) { fail calls.invalid("Choose a supplier from the list.") }
 }
 
+// Returns why this member can't be added as a confirmed brood's supplier, or none if they can. They
+// may have left the club, or be the keeper who is adding them.
+pub fn supplier_refusal(db: State, saved: Brood, member_id: Text) -> Str? {
+  if not db.profiles.has(member_id) { return "Choose a supplier from the list." }
+  if saved.breeder_id == member_id { return "A breeder can't be their own supplier." }
+  if saved.award()?.voucher_id == member_id {
+    return "They vouched for this brood, so they can't earn a bonus from it."
+  }
+
+  none
+}
+
 pub fn species_to_read(db: State, id: Str) -> Species {
   db.catalog.get(id) else fail calls.not_found("That species isn't on the club's list.")
 }
 
-pub type BroodAction = correct | count | mark_lost | delete | vouch | strike
+pub type BroodAction = correct | count | mark_lost | delete | vouch | strike | add_supplier
 
 // Returns the brood if the caller may do `action` to it. Otherwise the page shows why they may not.
 pub fn brood_for(db: State, caller: Caller, id: Str, action: BroodAction) -> Brood {
@@ -84,6 +96,7 @@ pub fn refusal(db: State, caller: Caller, saved: Brood, action: BroodAction) -> 
     :correct | :count | :mark_lost | :delete => breeder_refusal(caller, saved, action)
     :strike => strike_refusal(caller, saved)
     :vouch => vouch_refusal(db, caller, saved)
+    :add_supplier => credit_refusal(caller, saved)
   }
 }
 
@@ -140,6 +153,16 @@ fn strike_refusal(caller: Caller, saved: Brood) -> Str? {
     :confirmed(_) => none
     :struck(_, _) => "This brood has already been struck out."
     else => "Only a confirmed brood can be struck out."
+  }
+}
+
+fn credit_refusal(caller: Caller, saved: Brood) -> Str? {
+  if not caller.is_keeper { return "Only the keeper can add a supplier." }
+  match saved.stage {
+    :confirmed(_) if saved.spawning.supplier_id is none => none
+    :confirmed(_) => "This brood already names a supplier."
+    :struck(_, _) => "This brood has been struck out."
+    else => "A supplier can only be added to a confirmed brood."
   }
 }
 

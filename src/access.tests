@@ -80,7 +80,7 @@ fn set_up_users(name: Str) -> Customer {
     staff: [copy keeper],  // They may see every user's data.
     staff_only: [
       "/_calls/people/*", "/_calls/practice/start", "/_calls/practice/end", "/_calls/catalog/add",
-      "/_calls/catalog/update", "/_calls/awards/strike",
+      "/_calls/catalog/update", "/_calls/awards/strike", "/_calls/awards/add_supplier",
     ],
     refused: [(signed_out, "/_calls/account/me")],
     leavers: [(leaver, keeper.new_call(Server.people.set_disabled(leaver_id, true)))],
@@ -100,8 +100,10 @@ fn use_the_board(member: Actor, keeper: Actor) {
 
   use_the_swap_table(member, keeper)
 
-  // This only works once, so it comes last, and the test has the others try it first.
+  // These only work once, so they come last, and the test has the others try them first.
+  adding = Server.awards.add_supplier(keeper.sees(scored), cast.first_keeper().id)
   keeper.strike(struck)
+  keeper.client.send(adding)
 }
 
 // The member takes each step of a swap once, which the test has the others try first.

@@ -2,7 +2,7 @@
 import calls { Seen }
 import server/backend { Tx, User }
 import ./access { Caller }
-import ./brood { Award, Brood, Reason, Strike }
+import ./brood { Award, Brood, Credit, Reason, Spawning, Strike }
 import ./brood_cards { Facts }
 import ./catalog
 import ./standings { all_bonus_due, all_points_due, bonus_due, points_due }
@@ -27,6 +27,23 @@ pub fn award_for(db: State, voucher: Caller, saved: Brood) -> Award {
     points: grade.points,
     bonus: grade.bonus,
   }
+}
+
+// Names the supplier whom a confirmed brood's breeder forgot. They earn the bonus that its vouch
+// saved. Of two keepers who try at once, the second finds that it has a supplier.
+export mutation add_supplier(edit db: State, edit tx: Tx, seen: Seen<Facts>, supplier_id: Text?) {
+  caller = Caller.making(db, tx)
+  saved = brood_cards.as_seen(db, caller, seen, :add_supplier)
+  :confirmed(award) = saved.stage else panic("only a confirmed brood may be given a supplier")
+  chosen_id = supplier_id else fail calls.invalid("Choose a supplier from the list.")
+  if access.supplier_refusal(db, saved, chosen_id) is some(reason) { fail calls.invalid(reason) }
+
+  credit = Credit { keeper_id: caller.id, day: caller.today }
+  db.broods.put(seen.value.id, Brood {
+    ..saved,
+    spawning: Spawning { ..saved.spawning, supplier_id },
+    stage: :confirmed(Award { ..award, credit }),
+  })
 }
 
 export mutation strike(edit db: State, edit tx: Tx, seen: Seen<Facts>, reason: Reason) {

@@ -18,6 +18,7 @@ pub fn Facts.new(id: Str, saved: Brood) -> Facts {
 }
 
 pub data Vouch { voucher: Member, day: Date, points: Int, bonus: Int }
+pub data Addition { keeper: Member, day: Date }
 pub data Ruling { keeper: Member, day: Date, reason: Text }
 
 pub data BroodCard {
@@ -30,6 +31,7 @@ pub data BroodCard {
   days_old: Int,
   status: Status,
   vouch: Vouch?,
+  supplier_added: Addition?,
   strike: Ruling?,
   allowed: List<BroodAction>,
 }
@@ -47,6 +49,7 @@ pub fn card(db: State, caller: Caller, id: Str, saved: Brood) -> BroodCard {
     days_old: saved.days_old(caller.today),
     status: status_of(db, saved, caller.today),
     vouch: vouch_of(db, saved),
+    supplier_added: addition_of(db, saved),
     strike: ruling_of(db, saved),
     allowed: BroodAction.all.filter(action => access.refusal(db, caller, saved, action) is none),
   }
@@ -65,6 +68,11 @@ pub fn cards_where(db: State, caller: Caller, is_wanted: fn(Brood) -> Bool) -> L
 fn vouch_of(db: State, saved: Brood) -> Vouch? {
   Award { voucher_id, day, points, bonus, .. } = try saved.award()
   Vouch { voucher: account.member(db, voucher_id), day, points, bonus }
+}
+
+fn addition_of(db: State, saved: Brood) -> Addition? {
+  credit = try saved.award()?.credit
+  Addition { keeper: account.member(db, credit.keeper_id), day: credit.day }
 }
 
 fn ruling_of(db: State, saved: Brood) -> Ruling? {

@@ -58,6 +58,10 @@ pub fn Actor.strike(self, id: Str) {
   @client.send(Server.awards.strike(@sees(id), "They're hybrids."))
 }
 
+pub fn Actor.add_supplier(self, id: Str, supplier: Actor?) {
+  @client.send(Server.awards.add_supplier(@sees(id), supplier?.id))
+}
+
 // A member's points and bonus, as this actor is shown them.
 pub fn Actor.total_of(self, member_id: Str) -> Int {
   @client.send(Server.standings.score_sheet(member_id)).standing.total

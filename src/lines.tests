@@ -14,7 +14,7 @@ import ./tanks
 
 with scenarios
 
-fn who_keeps(asker: Actor, species_id: Str) -> List<Text> {
+pub fn who_keeps(asker: Actor, species_id: Str) -> List<Text> {
   asker.client.send(Server.lines.one(species_id)).kept_by.map(member => Text(member.name))
 }
 

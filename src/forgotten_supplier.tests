@@ -1,0 +1,223 @@
+// A keeper adds the supplier whom a confirmed brood's breeder forgot.
+import calls { Edit }
+import tasks
+import server/scenarios { anonymous, kill, start, wait }
+import ./awards
+import ./cast { Actor, actor, date, first_keeper }
+import ./catalog
+import ./lines { who_keeps }
+import ./main { play }
+import ./people
+import ./practice
+import ./species { Species }
+import ./standings
+import ./tanks
+import ./brood_cards
+
+with scenarios
+
+data Club { keeper: Actor, ann: Actor, bo: Actor, cy: Actor, di: Actor, discus: Text }
+
+// Bo has discus. Ann has logged hers as her own, and Cy has just vouched for them.
+fn Club.new() -> Club {
+  (ann, bo, cy, di) = (actor("ann"), actor("bo"), actor("cy"), actor("di"))
+  bo.enter_stock("discus", "2025-01-10")
+  discus = ann.raise("discus", days_old: 90)
+  cy.vouch(discus)
+  Club { keeper: first_keeper(), ann, bo, cy, di, discus }
+}
+
+// Everyone who has points in the standings for a year, or for all time.
+fn scores(asker: Actor, year: Int? = none) -> Text {
+  listed = asker.client.send(Server.standings.board(year)).standings
+  listed.filter(it => it.total != 0).map(it => "{it.member.name} {it.total}").join(", ")
+}
+
+test "the bonus is what the species carried at the vouch, and counts in the vouch's year" {
+  play(() => {
+    Club { bo, discus, .. } = Club()
+    var keeper = first_keeper()
+    was = keeper.client.send(Server.lines.one("discus")).listed.species
+    _ = keeper.client.send(Server.catalog.update("discus", Edit.of(was, Species {
+      ..was,
+      grade: :easy,
+    })))
+
+    kill()
+    wait(24h * 315)
+    start([])
+
+    keeper = first_keeper()  // whose session has expired
+    keeper.add_supplier(discus, bo)
+    expect keeper.card(discus).supplier_added?.day == date("2028-01-10")
+    expect scores(keeper) == "ann 50, bo 25" and scores(keeper, 2027) == "ann 50, bo 25"
+    expect scores(keeper, 2028) == ""
+  })
+}
+
+test "only a keeper adds a supplier, who is a member but not the breeder, and only once" {
+  play(() => {
+    Club { keeper, ann, bo, di, discus, .. } = Club()
+    before = keeper.card(discus)
+    for member in [ann, bo] {
+      expect member.add_supplier(discus, bo) fails e
+        and e.message == "Only the keeper can add a supplier."
+    }
+
+    expect anonymous().send(Server.awards.add_supplier(ann.sees(discus), bo.id)) fails e
+      and e.kind is :signed_out
+    expect keeper.add_supplier(discus, ann) fails e
+      and e.message == "A breeder can't be their own supplier."
+    for nobody in [none, some(Actor { ..bo, id: "nobody" })] {
+      expect keeper.add_supplier(discus, nobody) fails e
+        and e.message == "Choose a supplier from the list."
+    }
+
+    expect keeper.card(discus) == before and scores(keeper) == "ann 50"
+
+    keeper.add_supplier(discus, bo)
+    expect keeper.add_supplier(discus, di) fails e
+      and e.message == "This brood already names a supplier."
+    expect scores(keeper) == "ann 50, bo 25"
+  })
+}
+
+test "the voucher can't be added, since their own vouch would then earn them points" {
+  play(() => {
+    Club { keeper, ann, cy, discus, .. } = Club()
+    guppies = ann.raise("guppy")
+    keeper.vouch(guppies)
+    for (id, voucher) in [(discus, cy), (guppies, keeper)] {
+      expect keeper.add_supplier(id, voucher) fails e
+        and e.message == "They vouched for this brood, so they can't earn a bonus from it."
+    }
+
+    expect scores(keeper) == "ann 60"
+  })
+}
+
+test "a keeper may add themselves, or the supplier of their own brood" {
+  play(() => {
+    Club { keeper, bo, cy, discus, .. } = Club()
+    guppies = keeper.raise("guppy")
+    cy.vouch(guppies)
+    keeper.add_supplier(discus, keeper)
+    keeper.add_supplier(guppies, bo)
+    expect scores(keeper) == "ann 50, Awards Keeper 35, bo 5"
+  })
+}
+
+test "no supplier is added to an unconfirmed or a struck brood" {
+  play(() => {
+    Club { keeper, bo, di, discus, .. } = Club()
+    expect keeper.add_supplier(di.raise("guppy"), bo) fails e
+      and e.message == "A supplier can only be added to a confirmed brood."
+    keeper.strike(discus)
+    expect keeper.add_supplier(discus, bo) fails e
+      and e.message == "This brood has been struck out."
+    expect scores(keeper) == ""
+  })
+}
+
+test "two keepers add a supplier at once, and just one is saved" {
+  play(() => {
+    Club { keeper, bo, di, discus, .. } = Club()
+    seen = keeper.sees(discus)
+    racers = [
+      keeper.client.new_call(Server.awards.add_supplier(seen, bo.id)),
+      actor("kim", :keeper).client.new_call(Server.awards.add_supplier(seen, di.id)),
+    ]
+    simulate(only: [], () => {
+      replies = tasks.map_index(2, i => racers[i].send().status())
+      added_by = keeper.card(discus).supplier_added?.keeper.name else "nobody"
+      expect "{replies[0]} {replies[1]}: {scores(keeper)}, by {added_by}" is "200 403: ann 50, bo 25, by Awards Keeper"
+        | "403 200: ann 50, di 25, by kim"
+    })
+  })
+}
+
+// A keeper is told what a strike takes back, so it mustn't take a bonus that they weren't shown.
+test "of a strike and a supplier that race, the slower is refused" {
+  play(() => {
+    Club { keeper, bo, discus, .. } = Club()
+    seen = keeper.sees(discus)
+    racers = [
+      keeper.client.new_call(Server.awards.add_supplier(seen, bo.id)),
+      actor("kim", :keeper).client.new_call(Server.awards.strike(seen, "They're hybrids.")),
+    ]
+    simulate(only: [], () => {
+      replies = tasks.map_index(2, i => racers[i].send().status())
+      expect "{replies[0]} {replies[1]}: {scores(keeper)}" is "200 400: ann 50, bo 25" | "403 200: "
+    })
+  })
+}
+
+test "a supplier that's sent again after a crash or a disk failure is saved once" {
+  play(() => {
+    Club { keeper, bo, discus, .. } = Club()
+    same_call = keeper.client.with_header("idempotency-key", "k")
+    adding = Server.awards.add_supplier(keeper.sees(discus), bo.id)
+    _ = simulate(() => same_call.post_call(adding))
+    same_call.send(adding)
+    expect scores(keeper) == "ann 50, bo 25"
+  })
+}
+
+test "a supplier is added though they and the breeder are disabled" {
+  play(() => {
+    Club { keeper, ann, bo, discus, .. } = Club()
+    ann.leave()
+    bo.leave()
+    keeper.add_supplier(discus, bo)
+    expect scores(keeper) == "ann 50, bo 25" and who_keeps(keeper, "discus").is_empty()
+  })
+}
+
+test "a keeper who has been demoted or disabled can no longer add a supplier" {
+  play(() => {
+    Club { keeper, bo, discus, .. } = Club()
+    kim = actor("kim", :keeper)
+    adding = Server.awards.add_supplier(kim.sees(discus), bo.id)
+    keeper.client.send(Server.people.set_role(kim.id, :member))
+    expect kim.client.send(adding) fails e and e.kind is :forbidden
+    keeper.client.send(Server.people.set_role(kim.id, :keeper))
+    kim.leave()
+    expect kim.client.send(adding) fails e and e.kind is :signed_out
+  })
+}
+
+test "adding a supplier leaves stock, offers and who has stopped keeping the fish alone" {
+  play(() => {
+    Club { keeper, ann, bo, di, discus, .. } = Club()
+    _ = di.ask(bo.offer("discus", 2))
+    ann.client.send(Server.tanks.set_stopped("discus", true))
+    before = [ann, bo, di].map(it => (it.stock_of("discus"), it.swaps()))
+    keeper.add_supplier(discus, bo)
+    expect [ann, bo, di].map(it => (it.stock_of("discus"), it.swaps())) == before
+    expect who_keeps(keeper, "discus") == ["bo"]
+  })
+}
+
+test "an invitee can be added, and their invitation then can't be withdrawn" {
+  play(() => {
+    Club { keeper, discus, .. } = Club()
+    keeper.client.send(Server.people.invite("zoe", "zoe@example.com", :member))
+    zoe = Actor { ..keeper, id: people.id_of(keeper.client, "zoe") }
+    keeper.add_supplier(discus, zoe)
+    expect scores(keeper) == "ann 50, zoe 25"
+    expect keeper.client.send(Server.people.withdraw(zoe.id)) fails e
+      and e.message.contains("Disable their account")
+  })
+}
+
+test "a bonus from a made-up brood goes when the practice season ends" {
+  play(() => {
+    (keeper, bo) = (first_keeper(), actor("bo"))
+    keeper.client.send(Server.practice.start())
+    cards = keeper.client.send(Server.brood_cards.all())
+    keeper.add_supplier((cards.first_where(it => it.listed.id == "discus") else never).id, bo)
+    expect keeper.total_of(bo.id) == 25
+    keeper.client.send(Server.practice.end())
+    expect scores(keeper) == ""
+  })
+}
