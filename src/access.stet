@@ -24,17 +24,20 @@ pub fn Caller.making(db: State, tx: Tx) -> Caller {
   Caller { id: tx.user_id, is_keeper: roles.is_keeper(tx.role), today: calendar.today(tx.now) }
 }
 
+const not_listed = "Choose a supplier from the list."
+
 // A supplier is any member but the caller, who would otherwise collect their own bonus.
 pub fn check_supplier(db: State, caller: Caller, supplier_id: Text?) {
   id = supplier_id else return
   if id == caller.id { fail calls.invalid("You can't be your own supplier.") }
-  if not db.profiles.has(id) { fail calls.invalid("Choose a supplier from the list.") }
+  if not db.profiles.has(id) { fail calls.invalid(not_listed) }
 }
 
 // Returns why this member can't be added as a confirmed brood's supplier, or none if they can. They
 // may have left the club, or be the keeper who is adding them.
-pub fn supplier_refusal(db: State, saved: Brood, member_id: Text) -> Str? {
-  if not db.profiles.has(member_id) { return "Choose a supplier from the list." }
+pub fn supplier_refusal(db: State, saved: Brood, chosen_id: Text?) -> Str? {
+  member_id = chosen_id else return not_listed
+  if not db.profiles.has(member_id) { return not_listed }
   if saved.breeder_id == member_id { return "A breeder can't be their own supplier." }
   if saved.award()?.voucher_id == member_id {
     return "They vouched for this brood, so they can't earn a bonus from it."

@@ -81,6 +81,7 @@ fn set_up_users(name: Str) -> Customer {
     staff_only: [
       "/_calls/people/*", "/_calls/practice/start", "/_calls/practice/end", "/_calls/catalog/add",
       "/_calls/catalog/update", "/_calls/awards/strike", "/_calls/awards/add_supplier",
+      "/_calls/awards/possible_suppliers",
     ],
     refused: [(signed_out, "/_calls/account/me")],
     leavers: [(leaver, keeper.new_call(Server.people.set_disabled(leaver_id, true)))],

@@ -1,10 +1,12 @@
 // Giving a brood its points, and taking them away.
 import calls { Seen }
-import server/backend { Tx, User }
+import server/backend { Staff, Tx, User }
 import ./access { Caller }
+import ./account { Member }
 import ./brood { Award, Brood, Credit, Reason, Spawning, Strike }
 import ./brood_cards { Facts }
 import ./catalog
+import ./names
 import ./standings { all_bonus_due, all_points_due, bonus_due, points_due }
 import ./state { State }
 
@@ -29,14 +31,22 @@ pub fn award_for(db: State, voucher: Caller, saved: Brood) -> Award {
   }
 }
 
+// Everyone whom the keeper could add as this brood's supplier.
+export query possible_suppliers(_keeper: Staff, db: State, id: Text) -> List<Member> {
+  saved = access.brood_to_read(db, id)
+  ids = db.profiles.all().keys().filter(it => access.supplier_refusal(db, saved, it) is none)
+  ids.map(it => account.member(db, it)).sorted_by(it => names.key_of(it.name))
+}
+
 // Names the supplier whom a confirmed brood's breeder forgot. They earn the bonus that its vouch
 // saved. Of two keepers who try at once, the second finds that it has a supplier.
 export mutation add_supplier(edit db: State, edit tx: Tx, seen: Seen<Facts>, supplier_id: Text?) {
   caller = Caller.making(db, tx)
   saved = brood_cards.as_seen(db, caller, seen, :add_supplier)
   :confirmed(award) = saved.stage else panic("only a confirmed brood may be given a supplier")
-  chosen_id = supplier_id else fail calls.invalid("Choose a supplier from the list.")
-  if access.supplier_refusal(db, saved, chosen_id) is some(reason) { fail calls.invalid(reason) }
+  if access.supplier_refusal(db, saved, supplier_id) is some(reason) {
+    fail calls.invalid(reason, field: "supplier_id")
+  }
 
   credit = Credit { keeper_id: caller.id, day: caller.today }
   db.broods.put(seen.value.id, Brood {

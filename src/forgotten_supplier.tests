@@ -1,16 +1,17 @@
 // A keeper adds the supplier whom a confirmed brood's breeder forgot.
 import calls { Edit }
 import tasks
-import server/scenarios { anonymous, kill, start, wait }
+import test_tabs { BrowserTab, css }
+import server/scenarios { anonymous, becomes_true, kill, start, wait }
 import ./awards
 import ./cast { Actor, actor, date, first_keeper }
 import ./catalog
-import ./lines { who_keeps }
+import ./lines { map_of, who_keeps }
 import ./main { play }
 import ./people
 import ./practice
 import ./species { Species }
-import ./standings
+import ./standings { lanes }
 import ./tanks
 import ./brood_cards
 
@@ -33,22 +34,22 @@ fn scores(asker: Actor, year: Int? = none) -> Text {
   listed.filter(it => it.total != 0).map(it => "{it.member.name} {it.total}").join(", ")
 }
 
+// Makes discus Easy, and skips to 2028-01-10. Everyone's session has expired by then.
+fn Club.regrade_and_wait(self) {
+  was = @keeper.client.send(Server.lines.one("discus")).listed.species
+  easy = Species { ..was, grade: :easy }
+  _ = @keeper.client.send(Server.catalog.update("discus", Edit.of(was, easy)))
+  kill()
+  wait(24h * 315)
+  start([])
+}
+
 test "the bonus is what the species carried at the vouch, and counts in the vouch's year" {
   play(() => {
-    Club { bo, discus, .. } = Club()
-    var keeper = first_keeper()
-    was = keeper.client.send(Server.lines.one("discus")).listed.species
-    _ = keeper.client.send(Server.catalog.update("discus", Edit.of(was, Species {
-      ..was,
-      grade: :easy,
-    })))
-
-    kill()
-    wait(24h * 315)
-    start([])
-
-    keeper = first_keeper()  // whose session has expired
-    keeper.add_supplier(discus, bo)
+    club = Club()
+    club.regrade_and_wait()
+    (keeper, discus) = (first_keeper(), club.discus)
+    keeper.add_supplier(discus, club.bo)
     expect keeper.card(discus).supplier_added?.day == date("2028-01-10")
     expect scores(keeper) == "ann 50, bo 25" and scores(keeper, 2027) == "ann 50, bo 25"
     expect scores(keeper, 2028) == ""
@@ -219,5 +220,147 @@ test "a bonus from a made-up brood goes when the practice season ends" {
     expect keeper.total_of(bo.id) == 25
     keeper.client.send(Server.practice.end())
     expect scores(keeper) == ""
+  })
+}
+
+// ## The screens
+
+fn Club.open_brood(self, reader: Actor) -> BrowserTab {
+  reader.client.open_tab("/broods/{@discus}")
+}
+
+fn choose(tab: BrowserTab, name: Str) {
+  tab.click("Add the supplier")
+  tab.type("Whose stock were the parents?", name)
+}
+
+test "a keeper adds Bo, and every screen shows that, even after a restart" with test_tabs {
+  play(() => {
+    club = Club()
+    wait(48h)
+    tab = club.open_brood(club.keeper)
+    choose(tab, "bo")
+    expect tab.texts(css("dialog p")) == [
+      "A bonus of 25 for bo, in the standings for 2027. A supplier can't be changed or removed afterward.",
+    ]
+    tab.click("Save")
+    expect tab.count(css("dialog")) == 0 and not tab.is_visible("Add the supplier")
+    if each(false, true) {
+      kill()
+      start([])
+      tab.reload()
+    }
+
+    expect tab.texts(css(".story li")) == [
+      "Hatched from bo's stock Dec 1, 2026",
+      "Logged by ann Mar 1, 2027",
+      "12 fry counted",
+      "Vouched for by cy 50 points to ann, and a bonus of 25 to bo Mar 1, 2027",
+      "Awards Keeper added bo as the supplier Mar 3, 2027",
+    ]
+    tab.click("Standings")
+    expect lanes(tab) == ["1 | ann | 50 | 50 bred | 0 bonus", "2 | bo | 25 | 0 bred | 25 bonus"]
+    expect tab.texts(css(".figures > div")).last() == "From club stock 1"
+    tab.click("Records")
+    expect tab.texts(css("tbody tr")) == ["Discus ann bo Dec 1, 2026 Confirmed cy 50"]
+    tab.visit("/species/discus")
+    expect tab.texts(css(".story li"))
+      == ["bo brought it in By Jan 10, 2025", "bo → ann By Dec 1, 2026"]
+    expect map_of(club.di, "discus") == ["bo 2025", "bo 2025 > ann 2026"]
+  })
+}
+
+test "the dialog shows the bonus and the year of the vouch, and not today's" with test_tabs {
+  play(() => {
+    club = Club()
+    club.regrade_and_wait()
+    tab = club.open_brood(first_keeper())
+    choose(tab, "bo")
+    expect tab.has_text(css("dialog"), "A bonus of 25 for bo, in the standings for 2027.")
+  })
+}
+
+test "the brood becomes a step of its own, and isn't stock or a later brood" with test_tabs {
+  play(() => {
+    Club { keeper, ann, bo, cy, di, discus } = Club()
+    ann.enter_stock("discus", "2026-06-01")
+    expect map_of(ann, "discus") == ["bo 2025", "ann 2026"]
+    cy.vouch(di.raise("guppy"))
+
+    keeper.add_supplier(discus, bo)
+    expect map_of(ann, "discus") == ["bo 2025", "bo 2025 > ann 2026", "ann 2026"]
+    tab = ann.client.open_tab("/species/discus")
+    expect tab.texts(css(".tank .day")) == ["Jan 10, 2025", "Dec 1, 2026", "Jun 1, 2026"]
+    expect tab.texts(css(".arrival small")) == ["From outside the club, Jun 1, 2026"]
+    tab.click("Standings")
+    expect tab.texts(css(".latest a")) == ["Guppy", "Discus"]
+  })
+}
+
+test "only a keeper is offered the button, on a confirmed brood with no supplier" with test_tabs {
+  play(() => {
+    Club { keeper, ann, bo, cy, di, discus } = Club()
+    for member in [ann, bo] {
+      expect not member.client.open_tab("/broods/{discus}").is_visible("Add the supplier")
+    }
+
+    (supplied, struck) = (di.raise("ram", from: bo), di.raise("betta"))
+    cy.vouch(supplied)
+    cy.vouch(struck)
+    keeper.strike(struck)
+    for id in [copy discus, supplied, struck, di.raise("guppy")] {
+      expect keeper.client.open_tab("/broods/{id}").is_visible("Add the supplier") == (id == discus)
+    }
+  })
+}
+
+test "the dialog lists all but the breeder and the voucher, and needs one chosen" with test_tabs {
+  play(() => {
+    club = Club()
+    club.bo.leave()
+    tab = club.open_brood(club.keeper)
+    tab.click("Add the supplier")
+    expect tab.texts(css("dialog option")) == ["Choose a member", "Awards Keeper", "bo", "di"]
+    expect tab.is_visible("It can't be ann, who bred them, or cy, who vouched.")
+    tab.click("Save")
+    expect tab.has_text(css("dialog"), "Choose a supplier from the list.")
+
+    tab.type("Whose stock were the parents?", "di")
+    expect not tab.has_text(css("dialog"), "Choose a supplier from the list.")
+    tab.click("Cancel")
+    expect tab.count(css("dialog")) == 0 and scores(club.keeper) == "ann 50"
+  })
+}
+
+test "the slower of two keepers is told that the brood has a supplier" with test_tabs {
+  play(() => {
+    (club, kim) = (Club(), actor("kim", :keeper))
+    tab = club.open_brood(club.keeper)
+    choose(tab, "bo")
+    tab.set_network(:late_request(2s))
+    tab.click("Save")
+    kim.add_supplier(club.discus, club.di)
+    expect becomes_true(10s, () => tab.is_visible("This brood already names a supplier."))
+    expect becomes_true(15s, () => tab.is_visible("kim added di as the supplier"))
+    expect scores(kim) == "ann 50, di 25"
+  })
+}
+
+test "a strike takes the added bonus, and the story still says who added it" with test_tabs {
+  play(() => {
+    club = Club()
+    tab = club.open_brood(club.keeper)
+    choose(tab, "bo")
+    tab.click("Save")
+    wait(24h)
+    tab.click("Strike out")
+    expect tab.has_text(css("dialog"), "It gave 50 points to ann, and a bonus of 25 to bo.")
+    tab.type("Reason, which every member can read", "They're hybrids.")
+    tab.click("Strike it out")
+    expect scores(club.keeper) == ""
+    expect tab.texts(css(".story li"))[4..] == [
+      "Awards Keeper added bo as the supplier Mar 1, 2027",
+      "Struck out by Awards Keeper They're hybrids. Mar 2, 2027",
+    ]
   })
 }

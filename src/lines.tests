@@ -181,7 +181,7 @@ test "deleting a mistaken brood brings back the warning that it hid" with test_t
 // ## Restocking
 
 // Each tank on the map, written after those that it hangs from.
-fn map_of(asker: Actor, species_id: Str) -> List<Text> {
+pub fn map_of(asker: Actor, species_id: Str) -> List<Text> {
   var paths = List<Text>()
   for tank in asker.client.send(Server.lines.one(species_id)).tanks {
     above = tank.parent.map(parent => "{paths[parent]} > ") else ""

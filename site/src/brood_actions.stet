@@ -5,7 +5,7 @@ import router
 import widgets/dialog
 import widgets/toasts
 import ../../src/awards
-import ../../src/brood_cards { BroodCard }
+import ../../src/brood_cards { BroodCard, Vouch }
 import ../../src/nursery
 import ./brood_parts
 import ./layout { Field }
@@ -100,6 +100,48 @@ pub view VouchButton(card: BroodCard) {
   >
     <Icon name={icons.badge_check}/>"Vouch"
   </button>
+}
+
+pub view AddSupplierButton(card: BroodCard) {
+  var is_asking = false
+
+  <button on.click={@is_asking = true}><Icon name={icons.user_plus}/>"Add the supplier"</button>
+  if @is_asking and card.vouch is some(vouch) {
+    <SupplierDialog card={card} vouch={vouch} on.close={@is_asking = false}/>
+  }
+}
+
+view SupplierDialog(card: BroodCard, vouch: Vouch, on.close) {
+  live decision = calls.deciding_on(card.facts)
+  live choices = Server.awards.possible_suppliers(card.id)
+  var supplier_id: Text? = none
+  live chosen = @choices?.first_where(member => member.id == @supplier_id)
+
+  <dialog.AlertDialog aria-label="Add the supplier" on.close={on.close()}>
+    <form on.submit={await Server.awards.add_supplier(@decision.seen, @supplier_id)}>
+      <h2>"Add the supplier"</h2>
+      <div>
+        <label>
+          "Whose stock were the parents?"
+          <select name="supplier_id" value={edit @supplier_id} aria-describedby="barred" autofocus>
+            <option value="">"Choose a member"</option>
+            for member in @choices else [] { <option value={member.id}>{member.name}</option> }
+          </select>
+        </label>
+        <small id="barred" class="muted">
+          "It can't be {card.breeder.name}, who bred them, or {vouch.voucher.name}, who vouched."
+        </small>
+      </div>
+      <p aria-live="polite">
+        <strong>"A bonus of {vouch.bonus} for {@chosen?.name else "the supplier"}"</strong>
+        ", in the standings for {vouch.day.year}. A supplier can't be changed or removed afterward."
+      </p>
+      <footer>
+        <button type="button" on.click={on.close()}>"Cancel"</button>
+        <button class="primary">"Save"</button>
+      </footer>
+    </form>
+  </dialog.AlertDialog>
 }
 
 pub view StrikeButton(card: BroodCard) {

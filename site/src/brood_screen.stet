@@ -2,7 +2,7 @@
 import locale
 import time { Date }
 import ../../src/brood_cards { BroodCard }
-import ./brood_actions { BreederActions, StrikeButton, VouchButton }
+import ./brood_actions { AddSupplierButton, BreederActions, StrikeButton, VouchButton }
 import ./brood_parts { Fry, Growth, StatusBadge }
 import ./layout { Shell }
 
@@ -32,7 +32,10 @@ view BroodScreen(id: Text) at "/broods/{id}" in Shell {
         else => {}
       }
       if @card.allowed.has(:vouch) { <div><VouchButton card={@card}/></div> }
-      if @card.allowed.has(:strike) { <div><StrikeButton card={@card}/></div> }
+      <div class="row">
+        if @card.allowed.has(:add_supplier) { <AddSupplierButton card={@card}/> }
+        if @card.allowed.has(:strike) { <StrikeButton card={@card}/> }
+      </div>
       <BreederActions card={@card}/>
     </div>
   </div>
@@ -54,6 +57,11 @@ view Story(card: BroodCard) {
       <Chapter day={vouch.day}>
         <p>"Vouched for by {vouch.voucher.name}"</p>
         <strong class.crossed-out={card.status is :struck}>{brood_parts.earnings_of(card)}</strong>
+      </Chapter>
+    }
+    if card.supplier_added is some(added) and card.supplier is some(supplier) {
+      <Chapter day={added.day}>
+        <p>"{added.keeper.name} added {supplier.name} as the supplier"</p>
       </Chapter>
     }
     if card.strike is some(strike) {
