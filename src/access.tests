@@ -130,7 +130,9 @@ fn use_the_swap_table(member: Actor, other: Actor) {
 
 type Chore =
   | raise
+  | raise_own
   | vouch
+  | add_supplier
   | strike
   | lose
   | delete
@@ -171,7 +173,9 @@ fn do_chore(ann: Actor, kim: Actor, chore: Chore, pick: u8) {
   seen = cards.get(pick % max(1, cards.size)).map(card => Seen.of(card.facts))
   match chore {
     :raise => _ = ann.raise("guppy", from: other)
+    :raise_own => _ = ann.raise("platy")
     :vouch => kim.client.send(Server.awards.vouch(seen else return))
+    :add_supplier => kim.client.send(Server.awards.add_supplier(seen else return, other.id))
     :strike => kim.client.send(Server.awards.strike(seen else return, "Hybrids"))
     :lose => ann.client.send(Server.nursery.mark_lost(seen else return))
     :delete => ann.client.send(Server.nursery.delete(seen else return))

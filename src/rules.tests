@@ -35,7 +35,7 @@ table Wait | days: Int {
 }
 
 data Slip { breeder: Person, supplier: Person?, kind: Kind, age: Age }
-type Deed = correct(Person?, Kind, Age) | count | lose | delete | vouch | strike
+type Deed = correct(Person?, Kind, Age) | count | lose | delete | vouch | strike | credit(Person?)
 
 // A number picks one of the slips that have been handed in. Most deeds by just anyone are refused,
 // so `properly` has one done by whoever's job it is.
@@ -44,12 +44,21 @@ type Step =
   | attempt(Person, Deed, u8)
   | properly(Deed, u8)
   | vouch_for_all(Person)
+  | credit_all(Person)
   | regrade(Kind, Price)
   | wait(Wait)
   | leave_or_return(Person)
 
 type Mark = uncounted | counted | lost | ticked(Price, year: Int) | crossed_out
-data Filed { id: Text, slip: Slip, filed_on: Int, mark: Mark = :uncounted }
+
+data Filed {
+  id: Text,
+  slip: Slip,
+  filed_on: Int,
+  mark: Mark = :uncounted,
+  voucher: Person? = none,
+  credited_on: Int? = none,
+}
 
 // Days are counted from here, so that the year soon ends. Noon is the same day in London and UTC.
 const opening = Date { year: 2027, month: 12, day: 30 }.start_of_day() + 12h
@@ -82,6 +91,8 @@ fn play_season(steps: [Step]) {
     season.compare_score_sheet(person)
     season.compare_vouch_list(person)
   }
+
+  for filed in season.paper.pile { season.compare_story(filed) }
 }
 
 // ## The paper record
@@ -115,6 +126,12 @@ fn Paper.allows(self, person: Person, deed: Deed, filed: Filed) -> Bool {
     :delete => is_theirs or (person == breeder and filed.mark is :lost)
     :strike => person is :kim and filed.mark is :ticked(_, _)
     :vouch => @needs_a_vouch(filed) and person != breeder and supplier != person
+    :credit(chosen) => person is :kim
+      and filed.mark is :ticked(_, _)
+      and supplier is none
+      and chosen is not none
+      and chosen != breeder
+      and chosen != filed.voucher
   }
 }
 
@@ -125,7 +142,7 @@ fn Paper.needs_a_vouch(self, filed: Filed) -> Bool {
     and not @ticked(none).any(it => it.slip.breeder == breeder and it.slip.kind == kind)
 }
 
-fn Paper.record(edit self, deed: Deed, at: Int) {
+fn Paper.record(edit self, person: Person, deed: Deed, at: Int) {
   Filed { id, slip, .. } = copy @pile[at]
   match deed {
     :correct(supplier, kind, age) => {
@@ -137,7 +154,12 @@ fn Paper.record(edit self, deed: Deed, at: Int) {
     :delete => _ = @pile.remove(at)
     :vouch => {
       @pile[at].mark = :ticked(@prices[Int(slip.kind)], @year())
+      @pile[at].voucher = person
       @spike.insert(0, id)
+    }
+    :credit(supplier) => {
+      @pile[at].slip.supplier = supplier
+      @pile[at].credited_on = @day
     }
     :strike => {
       @pile[at].mark = :crossed_out
@@ -185,10 +207,15 @@ fn Season.take_step(edit self, step: Step) {
   match step {
     :raise(slip) => @raise(slip)
     :vouch_for_all(person) => for at in 0..slips { @attempt(person, :vouch, at) }
+    :credit_all(supplier) => for at in 0..slips { @attempt(:kim, :credit(supplier), at) }
     :attempt(person, deed, pick) => if slips > 0 { @attempt(person, deed, pick % slips) }
     :properly(deed, pick) => if slips > 0 {
       breeder = @paper.pile[pick % slips].slip.breeder
-      @attempt(if deed is :vouch | :strike { :kim } else { breeder }, deed, pick % slips)
+      @attempt(
+        if deed is :vouch | :strike | :credit(_) { :kim } else { breeder },
+        deed,
+        pick % slips,
+      )
     }
     :wait(wait) => @paper.day += wait.days
 
@@ -235,10 +262,12 @@ fn Season.attempt(edit self, person: Person, deed: Deed, at: Int) {
     :delete => nursery.delete(edit db, edit tx, seen)
     :vouch => awards.vouch(edit db, edit tx, seen)
     :strike => awards.strike(edit db, edit tx, seen, "Hybrids")
+    :credit(supplier) =>
+      awards.add_supplier(edit db, edit tx, seen, supplier.map(it => Text(it.name)))
   })
 
   expect is_saved == @paper.allows(person, deed, filed)
-  if is_saved { @paper.record(deed, at) }
+  if is_saved { @paper.record(person, deed, at) }
   expect @db.broods.size() == @paper.pile.size
 }
 
@@ -306,6 +335,13 @@ fn Season.compare_vouch_list(self, person: Person) {
     == waiting.map(it => it.id)
   expect brood_cards.chores(user, @now(), @db).to_vouch_for
     == waiting.count(it => @paper.allows(person, :vouch, it))
+}
+
+fn Season.compare_story(self, filed: Filed) {
+  card = brood_cards.one(backend.fake_user("ann"), @now(), @db, filed.id)
+  expect card.supplier?.id == filed.slip.supplier.map(it => Text(it.name))
+  expect card.supplier_added.map(it => "{it.keeper.id} on {it.day}")
+    == filed.credited_on.map(day => "kim on {time.date(opening + 24h * day)}")
 }
 
 fn row_of(standing: Standing) -> Row {
