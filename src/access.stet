@@ -36,6 +36,14 @@ pub fn check_supplier(db: State, caller: Caller, supplier_id: Text?) {
 // Returns why this member can't be added as a confirmed brood's supplier, or none if they can. They
 // may have left the club, or be the keeper who is adding them.
 pub fn supplier_refusal(db: State, saved: Brood, chosen_id: Text?) -> Str? {
+  claim if saved.stage is :confirmed(award) {
+    (result is none)
+      == (chosen_id is some(id)
+        and db.profiles.has(id)
+        and id != saved.breeder_id
+        and id != award.voucher_id)
+  }
+
   member_id = chosen_id else return not_listed
   if not db.profiles.has(member_id) { return not_listed }
   if saved.breeder_id == member_id { return "A breeder can't be their own supplier." }
@@ -85,6 +93,11 @@ pub fn refusal(db: State, caller: Caller, saved: Brood, action: BroodAction) -> 
 
   claim if action is :strike {
     (result is none) == (caller.is_keeper and saved.stage is :confirmed(_))
+  }
+
+  claim if action is :add_supplier {
+    (result is none)
+      == (caller.is_keeper and saved.stage is :confirmed(_) and saved.spawning.supplier_id is none)
   }
 
   claim if action is :delete {

@@ -5,6 +5,7 @@ import ./access { Caller }
 import ./account { Member }
 import ./brood { Award, Brood, Credit, Reason, Spawning, Strike }
 import ./brood_cards { Facts }
+import ./calendar
 import ./catalog
 import ./names
 import ./standings { all_bonus_due, all_points_due, bonus_due, points_due }
@@ -41,6 +42,39 @@ export query possible_suppliers(_keeper: Staff, db: State, id: Text) -> List<Mem
 // Names the supplier whom a confirmed brood's breeder forgot. They earn the bonus that its vouch
 // saved. Of two keepers who try at once, the second finds that it has a supplier.
 export mutation add_supplier(edit db: State, edit tx: Tx, seen: Seen<Facts>, supplier_id: Text?) {
+  spec id = seen.value.id
+
+  // Nothing changes but this one brood, and not even that if it's refused.
+  claim identical(db, State { ..old db, broods: db.broods })
+  claim db.broods.differs_only_at(old db.broods, id)
+  claim if fails { identical(db, old db) }
+
+  // The brood gains the chosen supplier and a record of that, and the rest of it stays.
+  claim if succeeds {
+    (old db).broods.row(id) is some(was)
+      and was.stage is :confirmed(given)
+      and db.broods.row(id) is some(now)
+      and now.spawning == Spawning { ..was.spawning, supplier_id }
+      and now.breeder_id == was.breeder_id
+      and now.logged_on == was.logged_on
+      and now.stage == :confirmed(Award {
+        ..given,
+        credit: Credit { keeper_id: tx.user_id, day: calendar.today(tx.now) },
+      })
+  }
+
+  // The supplier gains one bonus, and nobody else gains or loses anything.
+  claim if succeeds {
+    (old db).broods.row(id) is some(was) and every member_id: Text {
+      every year: Int? {
+        all_points_due(db, member_id, year) == all_points_due(old db, member_id, year)
+          and all_bonus_due(db, member_id, year)
+            == all_bonus_due(old db, member_id, year)
+              + bonus_owed(was, supplier_id, member_id, year)
+      }
+    }
+  }
+
   caller = Caller.making(db, tx)
   saved = brood_cards.as_seen(db, caller, seen, :add_supplier)
   :confirmed(award) = saved.stage else panic("only a confirmed brood may be given a supplier")
@@ -54,6 +88,13 @@ export mutation add_supplier(edit db: State, edit tx: Tx, seen: Seen<Facts>, sup
     spawning: Spawning { ..saved.spawning, supplier_id },
     stage: :confirmed(Award { ..award, credit }),
   })
+}
+
+// What a member should gain, in a year or for all time, when this brood is given that supplier.
+spec fn bonus_owed(was: Brood, supplier_id: Text?, member_id: Text, year: Int?) -> Int {
+  :confirmed(award) = was.stage else return 0
+  is_in_year = if year is some(wanted) { award.day.year == wanted }
+  if supplier_id == member_id and is_in_year { award.bonus } else { 0 }
 }
 
 export mutation strike(edit db: State, edit tx: Tx, seen: Seen<Facts>, reason: Reason) {
@@ -111,6 +152,33 @@ pub fn strike_takes_only_its_own_points(
         if later.member.id == earlier.member.id {
           later.points == earlier.points - points_due(was, later.member.id, year)
             and later.bonus == earlier.bonus - bonus_due(was, later.member.id, year)
+        }
+      }
+    }
+  )
+}
+
+// Nothing calls this either. It proves the same of adding a supplier.
+pub fn supplier_gains_only_that_bonus(
+  edit db: State,
+  edit tx: Tx,
+  seen: Seen<Facts>,
+  supplier_id: Text?,
+  reader: User,
+  year: Int?,
+) -> ProofOnly<Bool> {
+  claim succeeds and result
+
+  was = db.broods.get(seen.value.id) else return proof_only(true)
+  before = standings.board(reader, db, year).standings
+  add_supplier(edit db, edit tx, seen, supplier_id) catch _ { return proof_only(true) }
+  after = standings.board(reader, db, year).standings
+  proof_only(
+    every earlier in before {
+      every later in after {
+        if later.member.id == earlier.member.id {
+          later.points == earlier.points
+            and later.bonus == earlier.bonus + bonus_owed(was, supplier_id, later.member.id, year)
         }
       }
     }

@@ -46,18 +46,35 @@ pub spec fn is_offer_whole(db: State, saved: Offer) -> Bool {
 // Tests just the references that a change adds.
 pub fn are_new_ones_whole(before: State, after: State) -> Bool {
   State { profiles, catalog, broods, tanks, .. } = after
-  broods.all_new_values(before.broods, it => it.spawning.species_id, id => catalog.has(id))
-    and broods.all_new_values(before.broods, it => it.breeder_id, id => profiles.has(id))
-    and broods.all_new_values(before.broods, supplier_of, id => is_none_or_member(after, id))
-    and broods.all_new_values(before.broods, voucher_of, id => is_none_or_member(after, id))
-    and broods.all_new_values(before.broods, striker_of, id => is_none_or_member(after, id))
-    and broods.all_new_values(before.broods, crediter_of, id => is_none_or_member(after, id))
+  broods.all_changes(
+    before.broods,
+    (_, was, now) => are_new_names_whole(after, was, now else return true),
+  )
     and tanks.all_changes(before.tanks, (key, was, now) => {
       tank = now else return true
       earlier = was?.arrivals else []
       (was is not none or (catalog.has(key.0) and profiles.has(key.1)))
         and tank.arrivals.all(it => is_none_or_member(after, it.supplier_id) or earlier.has(it))
     })
+}
+
+fn are_new_names_whole(db: State, was: Brood?, saved: Brood) -> Bool {
+  claim if is_brood_whole(db, saved) { result }
+  claim if result and (if was is some(earlier) { is_brood_whole(db, earlier) }) {
+    is_brood_whole(db, saved)
+  }
+
+  (was?.spawning.species_id == saved.spawning.species_id
+      or db.catalog.has(saved.spawning.species_id))
+    and (was?.breeder_id == saved.breeder_id or db.profiles.has(saved.breeder_id))
+    and is_same_or_member(db, was, saved, supplier_of)
+    and is_same_or_member(db, was, saved, voucher_of)
+    and is_same_or_member(db, was, saved, striker_of)
+    and is_same_or_member(db, was, saved, crediter_of)
+}
+
+fn is_same_or_member(db: State, was: Brood?, saved: Brood, named: fn(Brood) -> Text?) -> Bool {
+  (was is some(earlier) and named(earlier) == named(saved)) or is_none_or_member(db, named(saved))
 }
 
 pub fn are_new_offers_whole(before: State, after: State) -> Bool {

@@ -12,6 +12,14 @@ import ./state { Profile, State, Tank }
 
 // ## What's true of every brood
 
+// No brood comes to break the rule. A release tests every saved brood as new when it starts, so
+// none ever does. A proof can't assume that of a confirmed brood that's gaining a supplier.
+pub fn is_kept_by_each_brood(before: State, after: State, rule: fn(Brood) -> Bool) -> Bool {
+  after.broods.all_changes(before.broods, (_, was, now) => {
+    rule(now else return true) or (was is some(previous) and not rule(previous))
+  })
+}
+
 pub fn is_vouched_impartially(brood: Brood) -> Bool {
   // However points are shared out, none of them go to whoever vouched.
   claim if result and brood.award() is some(given) {

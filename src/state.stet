@@ -446,14 +446,14 @@ pub State is saved_state.Stored {
 
   // These hold for every saved row, and a release also tests them on the rows that it starts with.
   fn invariants(before: State, after: State, edit checks: saved_state.Checks) {
-    State { profiles, catalog, broods, .. } = after
+    State { profiles, catalog, .. } = after
 
-    impartial = broods.all_new_values(before.broods, saved => saved, rules.is_vouched_impartially)
+    impartial = rules.is_kept_by_each_brood(before, after, rules.is_vouched_impartially)
     kept_impartial =
       checks.keeps_rule("nobody vouches for a brood that earns them points", impartial)
     proved require kept_impartial
 
-    old_enough = broods.all_new_values(before.broods, saved => saved, rules.was_old_enough)
+    old_enough = rules.is_kept_by_each_brood(before, after, rules.was_old_enough)
     kept_old_enough = checks.keeps_rule("fry that are too young don't score", old_enough)
     proved require kept_old_enough
 
