@@ -209,6 +209,17 @@ test "fry that are a day too young don't score" {
   expect broken_by_saving("cy", "young", vouched).contains("too young")
 }
 
+// A release starts with a change from nothing to its saved rows.
+test "a brood that's new to the board is tested for its voucher and its age" {
+  var saved = blank_board()
+  saved.broods.put(
+    "unfair",
+    anns("guppy", :confirmed(Award { ..by_cy, voucher_id: "bo" }), days_old: 59),
+  )
+  expect not rules.is_kept_by_each_brood(State {}, saved, rules.is_vouched_impartially)
+  expect not rules.is_kept_by_each_brood(State {}, saved, rules.was_old_enough)
+}
+
 test "a member scores a species once" {
   expect broken_by_saving("cy", "repeat", anns("platy", :confirmed(by_cy))).contains("once")
 }
