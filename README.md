@@ -14,6 +14,9 @@ On **Swap**, a member offers 1 to 50 bags of a species that they keep. Anyone el
 
 When you log a spawning, the supplier starts as the source of your latest entry of that species by the hatch date. **That's only a guess,** since the board can't know which of your fish were the parents. The form says which entry it went by, and a supplier whom you pick always stands.
 
+## A forgotten supplier
+If a confirmed brood names no supplier, a keeper can press **Add the supplier** on its page. The supplier gets the bonus that the species carried at the vouch, in that year, and the brood's story says who added them and when. It can't be the breeder, or whoever vouched, and it can't be changed afterward.
+
 ## Starting it
 It's written in Stet, and needs Node 22.15 or later to develop.
 
@@ -21,7 +24,7 @@ It's written in Stet, and needs Node 22.15 or later to develop.
 
 Open http://127.0.0.1:8081 and sign in with those, as the keeper. Press **Start a practice season** to fill the board with a made-up club, which you can clear again. Invite members from **People**, in the menu under your name. If you mistype an address, choose **Correct the address** in that person's menu there. `stet run` prints each invitation instead of mailing it. Keepers can name other keepers, and can demote or disable each other.
 
-**Keepers are trusted not to cheat.** One could invite a second address of their own and vouch from it, redirect an invitation to themselves and take its bonuses, or edit a species into another and add the first again to be scored twice.
+**Keepers are trusted not to cheat.** One could invite a second address of their own and vouch from it, redirect an invitation to themselves and take its bonuses, add themselves as a forgotten supplier, or edit a species into another and add the first again to be scored twice.
 
 ## What's proved
 `stet prove` takes Stet's store and its accounts on trust. Its proofs are about calls that don't panic, and they stop at what the server sends, so what the screens draw is only tested.
@@ -46,7 +49,8 @@ Open http://127.0.0.1:8081 and sign in with those, as the keeper. Press **Start 
 - Only its breeder logs, changes or deletes a brood that nobody has vouched for.
 - A vouch is in the caller's own name, is for a counted brood as its breeder wrote it, and awards what the species is worth.
 - Each new vouch is given a higher number than the last.
-- A confirmed brood changes only when a keeper strikes it out, and a struck one never changes.
+- A confirmed brood changes only when a keeper strikes it out or adds its supplier, and a struck one never changes.
+- A supplier is only added to a confirmed brood if it names none, and is then never changed or removed. The brood records that keeper and that day, and the rest of it stays as it was.
 - Only you change your tanks. A change that takes an entry out of your stock of a species takes out no other, and puts nothing in its place.
 - No new entry of stock is dated before 1950.
 - No change takes a member past the limit on a day's broods, or on their entries of a species. That those are 200 and 500 is only tested.
@@ -58,7 +62,8 @@ Open http://127.0.0.1:8081 and sign in with those, as the keeper. Press **Start 
 **For single actions:**
 
 - Striking out a brood, deleting it or marking it lost does just that, and changes no other brood, tank, profile or species. The exception is that deleting one may change whether its breeder keeps that species, and closes their offer of it if they don't.
-- The permission check passes any impartial voucher when the fry are counted, old enough and not a repeat, and their breeder hasn't left. It passes a keeper who strikes a confirmed brood, and a breeder who deletes an unconfirmed one or marks a living one lost. That the whole request then succeeds is only tested.
+- Adding a supplier saves the member who was chosen, and changes no other brood, and no tank, offer, profile or species. They gain the bonus that was saved with the vouch, in the vouch's year, and nobody's points change otherwise. The vouch keeps its number and its day, which "Latest broods" goes by. A refusal changes nothing.
+- The permission check passes any impartial voucher when the fry are counted, old enough and not a repeat, and their breeder hasn't left. It passes a keeper who strikes a confirmed brood, or who gives one that has no supplier any member but its breeder and its voucher. It passes a breeder who deletes an unconfirmed one or marks a living one lost. That the whole request then succeeds is only tested.
 - Entering stock saves the source and day that it's given, and leaves every other entry as it was. It's refused only for an unlisted species, a supplier who isn't another member, a day before 1950 or in the future, or a full tank. Removing an entry removes that one alone.
 - Disabling someone marks them as having left, and enabling them clears the mark. Disabling also closes their offers and ends their reserved and queued requests, and spares every hand-over. Neither changes anything else on the board, so nobody's points change.
 - No step of a swap changes a brood, so none changes anyone's points. Only "Got them" changes a tank. It needs a hand-over to the caller, and adds just their entry from the giver, with that hand-over's day.
@@ -69,7 +74,7 @@ Open http://127.0.0.1:8081 and sign in with those, as the keeper. Press **Start 
 
 - In the standings, for a year or for all time, a member's points and bonus add up exactly the confirmed broods that they bred and supplied. So do those on their own page.
 - The standings list everyone who is still in the club or has points, and nobody else. The highest total comes first, and a member's place is one more than the number of lines with a higher total.
-- After a strike, each member who is still listed has lost just the points and the bonus that the brood gave them.
+- After a strike, each member who is still listed has lost just the points and the bonus that the brood gave them. After a supplier is added, each who was already listed has the same points, and only the supplier has gained that bonus.
 - "Latest broods" has the five confirmed broods with the highest vouch numbers, highest first, or all of them if there are fewer. The order among vouches that were made up, or saved before there were numbers, is only tested.
 - A species' map has each entry of stock exactly once, with its own source and day. Each dated tank on it is a saved entry or brood, and it has no loop.
 - The list of who keeps a species, which the warnings count, has each member who has a brood or an entry of it, and hasn't stopped or left. It has them once, and nobody else, and every species has such a list. When someone counts as having stopped is only tested.
@@ -81,12 +86,12 @@ The log form's guess is proved too: of the entries that it's given, it takes the
 The proofs need three facts, which are checked on every call that relies on them: that the caller has a profile, that the change which adds an ADMIN_EMAIL is made as a keeper, and that the standard species all have different names.
 
 ## What's only tested
-- **Random seasons, against a paper model.** Members log, correct, count, lose, delete, vouch, strike and leave, while species are regraded and days and years pass. That checks which requests are accepted, the shoals, the club's totals, the list of years, the order of ties, the latest broods, the Vouch list and its count, and that nobody is listed twice.
+- **Random seasons, against a paper model.** Members log, correct, count, lose, delete, vouch, add suppliers, strike and leave, while species are regraded and days and years pass. That checks which requests are accepted, the shoals, the club's totals, the list of years, the order of ties, the latest broods, the Vouch list and its count, who added each supplier and when, and that nobody is listed twice.
 - **Random histories of a species.** These check which broods are steps, which of its supplier's tanks a step hangs from, and the undated tanks. They also read the screens: the journey, the map's days and captions, and the warnings on the species' page, the species list and the standings.
 - **Random runs of mistakes and corrections.** These check who counts as keeping a species, and which additions and edits the species list takes.
 - **Random afternoons at the swap table, against a clipboard.** Members offer, ask, cancel, turn down, hand over, answer, dismiss, withdraw, stop keeping fish and leave. That checks which steps are accepted, each queue, the order of the offers, the stock that's added, the notices and the count.
 - **Every route.** The access test keeps visitors out, and members out of each other's broods and the keeper's work. Another test checks that no reply to a member or a visitor depends on someone's email address. A short search looks for a request that panics, though it gets only some routes to save. Random runs of chores and of swaps try the others, apart from choosing a password. No table is private, since every member may see the whole board. A notice is only sent to its asker.
-- **Examples** cover the rest: the club's date, a brood's status, invitations and their links, races (including sixty members rushing one offer on the built server), lost replies, crashes, restarts and the other screens.
+- **Examples** cover the rest: the club's date, a brood's status, the members whom a keeper can choose as a supplier, invitations and their links, races (including sixty members rushing one offer on the built server), lost replies, crashes, restarts and the other screens.
 
 ## Finding your way
 Start at src/brood.stet, src/state.stet, src/rules.stet and src/references.stet for the data and its rules, and src/access.stet for who may do what. src/lineage.stet traces a species' line. The swap table is in src/offer.stet, src/swap.stet and src/swap_rules.stet. The screens are in site/src/. The club's name, age and points are in share/club.stet, and its time zone is in src/calendar.stet. Before you raise the age, move its rule from `State.invariants` to `State.rules`, or a board whose broods scored younger won't start. NOTES.md has the rules in plain words, and the questions that the owner has settled.
