@@ -27,31 +27,35 @@ Open http://127.0.0.1:8081 and sign in with those, as the keeper. Press **Start 
 **Keepers are trusted not to cheat.** One could invite a second address of their own and vouch from it, redirect an invitation to themselves and take its bonuses, add themselves as a forgotten supplier, or edit a species into another and add the first again to be scored twice.
 
 ## What's proved
-`stet prove` takes Stet's store and its accounts on trust. Its proofs are about calls that don't panic, and they stop at what the server sends, so what the screens draw is only tested.
+The proofs take Stet's store and its accounts on trust, and are about calls that don't panic. Wherever the rules below touch on these, that part is only tested:
+
+- Who counts as a keeper, and which day it is at the club.
+- That a brood's details, its count, a strike's reason and an offer's terms are saved as they were typed.
+- What the screens show, including each brood's details in its story, the record book and the other lists.
 
 **For every change that the server can make:**
 
 - No account has vouched for a brood that earns it points or a bonus.
-- No brood scores unless it was vouched for at least 60 days after the hatch date that its breeder gave.
+- No brood scores unless it was vouched for at least 60 days after its saved hatch date.
 - No brood is confirmed while its breeder is marked as having left. That the mark always agrees with whether their account is disabled is only tested.
 - A member has at most one scoring brood of each species on the list.
 - Only a keeper changes the species list or someone else's profile.
-- No change adds to the number of members who share a name, or of species that share a common or a Latin name. Nobody renames another member. Which spellings are the same name is only tested.
+- Nobody takes another member's name, and no species takes another's common or Latin name. Nobody renames another member. Which spellings are the same name is only tested.
 - Each member and species that a brood or a tank names exists, as do an offer's giver, species and askers, and no species is taken off the list.
-- No entry of stock is saved twice, given that an earlier release saved none twice.
+- No entry of stock is saved twice, as long as no earlier release did that.
 - Only a keeper starts or ends a practice season. The board has no broods, entries of stock, open offers or unanswered hand-overs when one starts, and no broods, tanks or offers after it ends.
 - Starting or ending one changes no real profile and no species. The breeders, suppliers, vouchers, givers and tanks that it loads are all made up, and its broods earn the usual points. That no account has a made-up member's id is only tested.
 - An offer's requests stand in the order of their numbers. Nobody has two, the giver has none, and only as many as it has bags can be handed over or received. A closed offer has no reserved or queued request.
-- No change opens an offer for someone who doesn't keep its species, or who already has one of it. None that changes a giver's tank or broods, or disables them, leaves their offer open without the fish. Keeping means the same here as in the warnings.
+- A member can only offer a species that they keep, and have one open offer of it. The offer closes if they stop keeping it or are disabled. Keeping means the same here as in the warnings.
 
 **For every change except starting and ending a practice season:**
 
 - Only its breeder logs, changes or deletes a brood that nobody has vouched for.
-- A vouch is in the caller's own name, is for a counted brood as its breeder wrote it, and awards what the species is worth.
+- A vouch is in the voucher's own name, is for a counted brood, and awards what the species is worth. It changes nothing that the breeder wrote.
 - Each new vouch is given a higher number than the last.
 - A confirmed brood changes only when a keeper strikes it out or adds its supplier, and a struck one never changes.
 - A supplier is only added to a confirmed brood if it names none, and is then never changed or removed. The brood records that keeper and that day, and the rest of it stays as it was.
-- Only you change your tanks. A change that takes an entry out of your stock of a species takes out no other, and puts nothing in its place.
+- Only you change your tanks. Your entries of a species are never rewritten, and are only removed one at a time.
 - No new entry of stock is dated before 1950.
 - No change takes a member past the limit on a day's broods, or on their entries of a species. That those are 200 and 500 is only tested.
 - Only you make your offers. An offer's terms never change, and once closed it stays closed. It closes only by its giver's own doing, their being disabled, or the receipt of every bag.
@@ -63,21 +67,29 @@ Open http://127.0.0.1:8081 and sign in with those, as the keeper. Press **Start 
 
 - Striking out a brood, deleting it or marking it lost does just that, and changes no other brood, tank, profile or species. The exception is that deleting one may change whether its breeder keeps that species, and closes their offer of it if they don't.
 - Adding a supplier saves the member who was chosen, and changes no other brood, and no tank, offer, profile or species. They gain the bonus that was saved with the vouch, in the vouch's year, and nobody's points change otherwise. The vouch keeps its number and its day, which "Latest broods" goes by. A refusal changes nothing.
-- The permission check passes any impartial voucher when the fry are counted, old enough and not a repeat, and their breeder hasn't left. It passes a keeper who strikes a confirmed brood, or who gives one that has no supplier any member but its breeder and its voucher. It passes a breeder who deletes an unconfirmed one or marks a living one lost. That the whole request then succeeds is only tested.
 - Entering stock saves the source and day that it's given, and leaves every other entry as it was. It's refused only for an unlisted species, a supplier who isn't another member, a day before 1950 or in the future, or a full tank. Removing an entry removes that one alone.
 - Disabling someone marks them as having left, and enabling them clears the mark. Disabling also closes their offers and ends their reserved and queued requests, and spares every hand-over. Neither changes anything else on the board, so nobody's points change.
 - No step of a swap changes a brood, so none changes anyone's points. Only "Got them" changes a tank. It needs a hand-over to the caller, and adds just their entry from the giver, with that hand-over's day.
-- An offer is saved as it was typed, and is refused only if its giver doesn't keep the species or already has an offer of it. The permission check passes each other step of a swap exactly when it's that member's to take. That the whole request then succeeds, and that the last bag's receipt closes the offer, are only tested.
+- An offer of a listed species is refused only if its giver doesn't keep it, or already has an open offer of it.
 - Correcting an address changes nothing on the board, and is never done to an account that has been accepted or is disabled. That only a keeper can do it, that the role stays, and which links then work are only tested.
+
+**For who is given permission:**
+
+- Anyone but its breeder and its supplier may vouch for a brood that's counted, old enough and not a repeat, unless its breeder has left.
+- A keeper may strike out any confirmed brood. If it names no supplier, they may add any member but its breeder and its voucher.
+- A breeder may delete their unconfirmed brood, or mark a living one as lost.
+- Each step of a swap is allowed exactly when it's that member's to take.
+
+It's only tested that these steps then succeed, that a vouch or a step of a swap acts on the brood or the request that was chosen, and that receiving the last bag closes an offer.
 
 **For what members are sent:**
 
-- In the standings, for a year or for all time, a member's points and bonus add up exactly the confirmed broods that they bred and supplied. So do those on their own page.
+- In the standings, for a year or for all time, a member's points and bonus add up exactly the confirmed broods that they bred and supplied. So do the totals on their own page.
 - The standings list everyone who is still in the club or has points, and nobody else. The highest total comes first, and a member's place is one more than the number of lines with a higher total.
 - After a strike, each member who is still listed has lost just the points and the bonus that the brood gave them. After a supplier is added, each who was already listed has the same points, and only the supplier has gained that bonus.
 - "Latest broods" has the five confirmed broods with the highest vouch numbers, highest first, or all of them if there are fewer. The order among vouches that were made up, or saved before there were numbers, is only tested.
-- A species' map has each entry of stock exactly once, with its own source and day. Each dated tank on it is a saved entry or brood, and it has no loop.
-- The list of who keeps a species, which the warnings count, has each member who has a brood or an entry of it, and hasn't stopped or left. It has them once, and nobody else, and every species has such a list. When someone counts as having stopped is only tested.
+- A species' map has each entry of stock exactly once, with its own source and day. Each dated tank on it is a saved entry or brood, and it has no loop. Which broods are drawn, and which of a supplier's tanks a step hangs from, are only tested.
+- For every species, the warnings go by a list of exactly those members who have a brood or an entry of it, and haven't stopped or left. When someone counts as having stopped is only tested.
 - Swap lists every open offer, and no other. There and on a species' page, an offer's free, reserved, handed-over and received bags add up to its number. Nobody queues while a bag is free, or stands behind a later asker. The order of the offers, their one-tank marks, the notices that are shown and Swap's count are only tested.
 
 The log form's guess is proved too: of the entries that it's given, it takes the species' latest by the hatch date, and the last of any that tie. Fetching them, and letting a pick stand, are only tested.

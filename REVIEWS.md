@@ -29,4 +29,4 @@ I saw each of these. They follow README.md and NOTES.md, but could hurt someone.
 - **The map cuts names by bytes.** "Александра Иванова" and "Александра Петрова" are both labeled "Александр…", though a plain English name of that length is shown whole.
 
 ### What's called proved
-In a scratch copy I planted six slips together, and `stet prove` still passed all 218 claims. Every member counted as a keeper, a logged hatch date moved back 60 days, an offer lost its note, turning someone down ended the next request, a brood's card swapped its points and its bonus, and maps left out every brood. None of those is in the program. README.md's words on what's proved need to allow for them.
+In a scratch copy I planted six slips together, and `stet prove` still passed all 218 claims. Every member counted as a keeper, a logged hatch date moved back 60 days, an offer lost its note, turning someone down ended the next request, a brood's card swapped its points and its bonus, and maps left out every brood. None of those is in the program. README.md now says that those jobs are only tested.
