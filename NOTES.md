@@ -1,9 +1,9 @@
 # Notes
 
 ## Open questions
-The ticket about forgotten suppliers was silent on these:
+The ticket about forgotten suppliers was silent on these, and the owner has settled them:
 
-- **What if the forgotten supplier is the member who vouched?** They can't be added, since their own vouch would then earn them points, which rule 1 forbids. Their bonus still takes a strike, a new log and someone else's vouch.
+- **What if the forgotten supplier is the member who vouched?** They can't be added, since their own vouch would then earn them points, which rule 1 forbids. Their bonus still takes a strike, a new log within 365 days of hatching, and someone else's vouch.
 - **May a keeper add themselves, or add a supplier to their own brood?** Yes, since keepers are trusted, and the story says who did it.
 - **May a real member be added to a made-up brood?** Yes, just as one may vouch for it, and the bonus goes when the practice season ends. Rule 10 is about the records as they're loaded, and now says so.
 

@@ -15,7 +15,7 @@ On **Swap**, a member offers 1 to 50 bags of a species that they keep. Anyone el
 When you log a spawning, the supplier starts as the source of your latest entry of that species by the hatch date. **That's only a guess,** since the board can't know which of your fish were the parents. The form says which entry it went by, and a supplier whom you pick always stands.
 
 ## A forgotten supplier
-If a confirmed brood names no supplier, a keeper can press **Add the supplier** on its page. The supplier gets the bonus that the species carried at the vouch, in that year, and the brood's story says who added them and when. It can't be the breeder, or whoever vouched, and it can't be changed afterward.
+If a confirmed brood names no supplier, a keeper can press **Add the supplier** on its page. The supplier gets the bonus that the species carried at the vouch, in that year, and the brood's story says who added them and when. It can't be the breeder, or whoever vouched, and it can't be changed afterward. The only other way to name a supplier is to strike the brood and log it again, but **a struck brood can't be logged again more than 365 days after hatching,** so its points would be lost.
 
 ## Starting it
 It's written in Stet, and needs Node 22.15 or later to develop.
