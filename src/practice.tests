@@ -47,6 +47,18 @@ test "a member is told about a practice season, but can't start or end one" with
   })
 }
 
+test "the banner warns a member that their own stock goes too" with test_tabs {
+  play(() => {
+    (ann, bo) = (actor("ann"), actor("bo"))
+    bo.enter_stock("discus", "2025-01-10")
+    bo.client.send(Server.tanks.remove_arrival("discus", bo.stock_of("discus")[0]))
+    signed_in("keeper").send(Server.practice.start())
+    expect ann.client.open_tab("/").texts(css(".practice p")) == [
+      "Practice season. Try anything: every brood, entry of stock, offer and request is cleared when it ends, including your own.",
+    ]
+  })
+}
+
 test "a practice season can't be used to clear real broods" {
   play(() => {
     (_, keeper) = (actor("ann").log("guppy"), signed_in("keeper"))
