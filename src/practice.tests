@@ -2,7 +2,7 @@ import test_tabs { css }
 import server/scenarios
 import ./account { signed_in }
 import ./brood_cards
-import ./cast { actor }
+import ./cast { Actor, actor }
 import ./main { play }
 import ./people
 import ./standings { lanes }
@@ -26,7 +26,7 @@ test "the keeper loads the made-up club, and later clears all of it" with test_t
       == ["Kribensis", "Blue ram", "Panda cory", "Betta", "Celestial pearl danio"]
 
     ann.vouch(ann.client.send(Server.brood_cards.waiting())[0].id)
-    _ = ann.log("guppy", from: cast.Actor { ..ann, id: Breeder.walter.id() })
+    _ = ann.log("guppy", from: Actor { ..ann, id: Breeder.walter.id() })
     tab.click("End practice")
     tab.click("Clear the board")
     expect tab.texts(css(".unscored a")) == ["ann", "Awards Keeper"]
@@ -56,6 +56,31 @@ test "the banner warns a member that their own stock goes too" with test_tabs {
     expect ann.client.open_tab("/").texts(css(".practice p")) == [
       "Practice season. Try anything: every brood, entry of stock, offer and request is cleared when it ends, including your own.",
     ]
+  })
+}
+
+// How many a member has of each thing that they can add to the board.
+fn belongings(member: Actor) -> List<(Text, Int)> {
+  offers = member.swaps().offers
+  [
+    ("brood", member.client.send(Server.brood_cards.mine()).size),
+    ("entry of stock", member.client.send(Server.tanks.mine()).size),
+    ("offer", offers.count(it => it.giver.id == member.id)),
+    ("request", offers.count(it => it.requests.any(request => request.asker.id == member.id))),
+  ]
+}
+
+test "the banner names just the kinds of thing that a member goes on to lose" with test_tabs {
+  play(() => {
+    (ann, keeper) = (actor("ann"), signed_in("keeper"))
+    keeper.send(Server.practice.start())
+    _ = (ann.ask(ann.swaps().offers[0].id), ann.log("guppy"), ann.offer("guppy", 1))
+    ann.enter_stock("guppy", "2025-01-10")
+    expect belongings(ann).all(((_, count)) => count == 1)
+
+    banner = ann.client.open_tab("/").texts(css(".practice")).join("")
+    keeper.send(Server.practice.end())
+    for (kind, count) in belongings(ann) { expect banner.contains(kind) == (count == 0) }
   })
 }
 
