@@ -89,7 +89,7 @@ The rules:
 - Correcting an invitation's address mails a new link there, ends every earlier link at once, and frees the old address. Giving the present address just sends a new link.
 - A correction is refused, and nothing is changed or mailed, if the address isn't valid or is someone else's, or while the invitee is disabled.
 - A brood that's marked as lost can only be deleted.
-- Ending a practice season clears every brood, tank, offer and request, including real members'. Accounts and the species list stay.
+- Ending a practice season clears every brood, entry of stock, offer and request, including real members', and its banner tells everyone so. Accounts and the species list stay.
 - An offer is of 1 to 50 bags, with a note of up to 300 characters, and can't be edited. Swap lists first the offers of species that only one member keeps, and within each group the newest first.
 - Asking reserves a free bag at once, or else joins the queue. A freed bag goes to whoever has waited longest. Asking again starts at the back, and is refused while the earlier request stands.
 - Until a bag is handed over, its asker can cancel and its giver can turn them down, whether they're queued or have it reserved.

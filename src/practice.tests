@@ -41,7 +41,7 @@ test "a member is told about a practice season, but can't start or end one" with
     expect ann.client.send(Server.practice.start()) fails e and e.kind is :forbidden
     signed_in("keeper").send(Server.practice.start())
     tab = ann.client.open_tab("/nursery/new")
-    expect tab.has_text(css(".practice"), "every brood is cleared")
+    expect tab.has_text(css(".practice"), "is cleared when it ends")
       and not tab.is_visible("End practice")
     expect ann.client.send(Server.practice.end()) fails e and e.kind is :forbidden
   })

@@ -7,7 +7,8 @@ pub view PracticeBanner(season: Season, is_keeper: Bool) {
   if season is :practice {
     <div class="practice row">
       <p>
-        <strong>"Practice season. "</strong>"Try anything: every brood is cleared when it ends."
+        <strong>"Practice season. "</strong>
+        "Try anything: every brood, entry of stock, offer and request is cleared when it ends, including your own."
       </p>
       if is_keeper {
         <button class="small end" on.click={await end_practice()}>"End practice"</button>
