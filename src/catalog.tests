@@ -24,6 +24,63 @@ test "a member finds species by either name, under their grades" with test_tabs 
   })
 }
 
+test "spaces, punctuation and capitals don't hide a species" with test_tabs {
+  play(() => {
+    ann = actor("ann")
+    address: Text = each("/species", "/nursery/new", "/nursery/{ann.log("platy")}/correct")
+    (field, results) = if address == "/species" {
+      ("Search species", ".tile strong")
+    } else {
+      ("Species", "[role=option]")
+    }
+
+    tab = ann.client.open_tab(address)
+    searches: List<(Text, List<Text>)> = [
+      ("Poecilia reticulata ", ["Guppy"]),
+      ("POECILIA  RETICULATA", ["Guppy"]),
+      ("Endlers", ["Endler's livebearer"]),
+      ("Endler’s", ["Endler's livebearer"]),
+      ("boesemans rainbow fish", ["Boeseman's rainbowfish"]),
+      ("poecilia ", ["Endler's livebearer", "Guppy"]),
+      ("Guppy (Poecilia reticulata) ", ["Guppy"]),
+      ("zzz", []),
+    ]
+
+    for (typed, found) in searches {
+      tab.type(field, typed)
+      expect tab.texts(css(results)) == found
+    }
+
+    tab.type(field, " ")
+    expect tab.count(css(results)) == 22
+  })
+}
+
+test "the record book finds a species in the same way, and still finds a member" with test_tabs {
+  play(() => {
+    (ann, cy) = (actor("ann"), actor("cy"))
+    _ = (ann.log("endler", days_old: 1), cy.log("guppy", days_old: 2), ann.log("guppy"))
+    tab = ann.client.open_tab("/broods")
+    (endler, cys, anns) = ("Endler's livebearer ann", "Guppy cy", "Guppy ann")
+    searches: List<(Text, List<Text>)> = [
+      ("cy", [cys]),
+      ("ann guppy", [anns]),
+      ("Endlers", [endler]),
+      ("Endler’s", [endler]),
+      ("Poecilia reticulata ", [cys, anns]),
+      ("zzz", []),
+      (" ", [endler, cys, anns]),
+    ]
+
+    for (typed, found) in searches {
+      tab.type("Search", typed)
+      test_tabs.wait(1s)
+      cells = tab.texts(css("tr:has(.row-link) > :nth-child(-n + 2)"))
+      expect cells.join(" ") == found.join(" ")
+    }
+  })
+}
+
 test "a visitor can't see the list" {
   play(() => {
     expect anonymous().send(Server.catalog.list()) fails e and e.kind is :signed_out
