@@ -83,6 +83,7 @@ The rules:
 - Someone whose account is disabled keeps their points and their place in each line, but no longer counts as keeping anything. They still earn a supplier's bonus.
 - A disabled breeder's broods leave the Vouch list and its count until they're enabled, but stay in the record book and on the line. Any that would say "Growing", "Ready to count" or "Needs a vouch" says "Breeder has left".
 - Names of members and of species are compared by their letters, digits and accents alone, whatever their capitals.
+- A search finds a species if, without spaces, punctuation, capitals and accents, it's part of the common or the Latin name. If nothing is left of it, it finds them all. Its words may also run from the common name on to the Latin one. That goes for Species, the log and correction forms, and the record book, which searches its other columns too.
 - A keeper from ADMIN_EMAIL, or a made-up member, gets a number if their name is taken, as in "Awards Keeper 2".
 - An invitation can't be withdrawn while someone names its invitee as a supplier.
 - An address can be invited again until its invitation is accepted, but only under the same name.

@@ -29,9 +29,9 @@ test "spaces, punctuation and capitals don't hide a species" with test_tabs {
     ann = actor("ann")
     address: Text = each("/species", "/nursery/new", "/nursery/{ann.log("platy")}/correct")
     (field, results) = if address == "/species" {
-      ("Search species", ".tile strong")
+      (css("[type=search]"), ".tile strong")
     } else {
-      ("Species", "[role=option]")
+      (css("[role=combobox]"), "[role=option]")
     }
 
     tab = ann.client.open_tab(address)

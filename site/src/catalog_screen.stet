@@ -1,21 +1,20 @@
 // Every species on the club's list, grade by grade.
 import icons { Icon }
-import text_search
 import ../../share/club { Grade }
 import ../../src/account
-import ../../src/catalog { ListedSpecies }
 import ../../src/lines { Holding }
 import ../../src/nursery
 import ./fish { Fish }
 import ./layout { Shell }
 import ./species_form { AddSpeciesDialog }
+import ./species_search
 
 view CatalogScreen(edit search: Text = "", edit at_risk: Bool = false) at "/species" in Shell {
   live me = await Server.account.me()
   live holdings = await Server.lines.holdings()
   live scored = await Server.nursery.scored_species()
   live found = @holdings.filter(holding => {
-    matches(holding.listed, @search) and (not @at_risk or holding.kept_by.size == 1)
+    species_search.matches(holding.listed, @search) and (not @at_risk or holding.kept_by.size == 1)
   })
 
   var is_adding = false
@@ -73,8 +72,4 @@ view SpeciesTile(holding: Holding, is_scored: Bool) {
       </span>
     </div>
   </li>
-}
-
-pub fn matches(listed: ListedSpecies, search: Str) -> Bool {
-  text_search.contains("{listed.species.name} {listed.species.latin_name}", search)
 }

@@ -2,15 +2,19 @@
 import fields
 import locale
 import time { Date }
-import extra/data_table { FilterOption }
+import extra/data_table { FilterOption, Query }
 import ../../share/statuses { Status }
 import ../../src/brood_cards { BroodCard }
 import ./brood_parts { StatusBadge }
 import ./layout { Shell }
+import ./species_search
 
+// The table has its own way to search, which would miss a species' Latin name or another spelling.
+// So if the search finds a row's species, `found_as` repeats it, where the table can't miss it.
 data Record {
   id: Text,
   species: Text,
+  found_as: Text,
   breeder: Text,
   supplier: Text,
   hatched: Date,
@@ -21,10 +25,11 @@ data Record {
 
 Record is fields.Fields
 
-fn Record.new(card: BroodCard) -> Record {
+fn Record.new(card: BroodCard, found_as: Str) -> Record {
   Record {
     id: card.id,
     species: card.listed.species.name,
+    found_as,
     breeder: card.breeder.name,
     supplier: card.supplier?.name else "",
     hatched: card.facts.spawning.hatched_on,
@@ -38,7 +43,7 @@ view RecordsScreen() at "/broods" in Shell {
   live cards = await Server.brood_cards.all()
   live statuses = Status.all.map(status => FilterOption { value: status.name, label: status.label })
   live columns = [
-    data_table.column("species", "Species"),
+    data_table.column("species", "Species", also_shows: ["found_as"]),
     data_table.column("breeder", "Breeder", filter: true),
     data_table.column("supplier", "Supplier"),
     data_table.column("hatched", "Hatched"),
@@ -46,8 +51,19 @@ view RecordsScreen() at "/broods" in Shell {
     data_table.column("voucher", "Vouched for by"),
     data_table.column("points", "Points"),
   ]
-  live records = @cards.map(card => Record(card))
-  live table = data_table.table(@records, record => record.id, @columns, default_sort: "-hatched")
+  var query = Query {}
+  live all_species = Map.of(@cards, card => (card.listed.id, card.listed)).values()
+  live found = @all_species.filter(it => species_search.matches(it, @query.search)).map(it => it.id)
+  live records =
+    @cards.map(card => Record(card, if @found.has(card.listed.id) { @query.search } else { "" }))
+  live table = data_table.table(
+    @records,
+    record => record.id,
+    @columns,
+    @query,
+    default_sort: "-hatched",
+    on.query: @query = value,
+  )
 
   <title>"Record book"</title>
   <header>

@@ -11,9 +11,9 @@ import ../../src/catalog { ListedSpecies }
 import ../../src/nursery { Entry }
 import ../../src/tanks
 import ./brood_parts
-import ./catalog_screen
 import ./fish { Fish }
 import ./layout { Field, Shell }
+import ./species_search
 
 // A new brood's draft has this in place of a supplier's id, until the breeder picks one.
 const unpicked = "unpicked"
@@ -137,7 +137,7 @@ view SpawningFields(
 
 view SpeciesField(edit id: Draft<Text?>, all_species: [ListedSpecies]) {
   var typed = ""
-  live found = all_species.filter(listed => catalog_screen.matches(listed, @typed))
+  live found = all_species.filter(listed => species_search.matches(listed, @typed))
   live saved = all_species.first_where(listed => listed.id == @id.value())
 
   <div>
