@@ -1,5 +1,5 @@
 // The members who appear in the scenes, and the steps that they take by calling the server.
-import calls { Seen }
+import calls { Edit, Seen }
 import time { Date }
 import server/scenarios { TestClient }
 import ./account { signed_in }
@@ -50,6 +50,11 @@ pub fn Actor.raise(self, species_id: Str, from: Actor? = none, days_old: Int = 6
   id = @log(species_id, from, days_old)
   @client.send(Server.nursery.count(@sees(id), 12))
   id
+}
+
+pub fn Actor.correct(self, id: Str, species_id: Str) {
+  was = @client.send(Server.nursery.entry_to_correct(id))
+  _ = @client.send(Server.nursery.correct(id, Edit.of(was, Entry { ..was, species_id })))
 }
 
 pub fn Actor.vouch(self, id: Str) { @client.send(Server.awards.vouch(@sees(id))) }

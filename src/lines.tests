@@ -178,6 +178,42 @@ test "deleting a mistaken brood brings back the warning that it hid" with test_t
   })
 }
 
+test "undoing a correction brings back the warning, even after a restart" with test_tabs {
+  play(() => {
+    (ann, bo) = (actor("ann"), actor("bo"))
+    bo.enter_stock("guppy", "2025-01-10")
+    id = ann.log("guppy")
+    ann.client.send(Server.tanks.set_stopped("guppy", true))
+    ann.correct(id, "platy")
+    expect who_keeps(bo, "platy") == ["ann"]
+
+    scenarios.kill()
+    scenarios.start([])
+    ann.correct(id, "guppy")
+    expect who_keeps(bo, "guppy") == ["bo"] and who_keeps(bo, "platy").is_empty()
+    tab = bo.client.open_tab("/species/guppy")
+    expect tab.has_text(css(".alert.warning"), "Only bo still keeps this species.")
+    expect tab.texts(css(".dry :is(.owner, .caption)")) == ["ann", "no longer keeps it"]
+  })
+}
+
+test "a brood that's logged after a stop overrides it, whichever species it was logged as" {
+  play(() => {
+    (ann, bo) = (actor("ann"), actor("bo"))
+    for member in [ann, bo] { member.enter_stock("guppy", "2025-01-10") }
+    ann.client.send(Server.tanks.set_stopped("guppy", true))
+    id = ann.log("platy")
+    ann.correct(id, "guppy")
+    expect who_keeps(bo, "guppy") == ["ann", "bo"]
+    ann.correct(id, "platy")
+    expect who_keeps(bo, "guppy") == ["bo"]
+    ann.correct(id, "guppy")
+    expect who_keeps(bo, "guppy") == ["ann", "bo"]
+    ann.client.send(Server.nursery.delete(ann.sees(id)))
+    expect who_keeps(bo, "guppy") == ["bo"]
+  })
+}
+
 // ## Restocking
 
 // Each tank on the map, written after those that it hangs from.
