@@ -127,19 +127,35 @@ type Deed =
 type Said = bred(id: Text) | got(Arrival) | stopped | still_keeps
 
 // What Ann has told the board. Whatever she takes back is rubbed out, as if she'd never said it.
-type Diary { db: State = State {}, said: List<(Kind, Said)> = [] }
+// A correction changes its line where that stands.
+type Diary { db: State = state.blank_board(), said: List<(Kind, Said)> = [] }
 
 test "keeping goes by a member's last word that they haven't taken back" (deeds: [Deed; 30]) {
-  var diary = Diary {}
-  standard_species.add_all(edit diary.db)
-  diary.db.profiles.put("ann", Profile { name: "Ann" })
-  for number, deed in deeds {
-    var tx = saved_state.fake_tx("ann", Moment.epoch() + 240h + 1s * number)
+  var diary = Diary {}, tx = anns_tx()
+  for deed in deeds {
     diary.act_out(edit tx, deed)
-    for kind in Kind.all {
-      expect lines.one(backend.fake_user("ann"), diary.db, kind.name).my_keeping
-        == diary.keeping(kind)
-    }
+    expect diary.shown() == Kind.all.map(kind => diary.keeping(kind))
+  }
+}
+
+test "correcting any brood and straight back leaves what's kept as it was" (deeds: [Deed; 30]) {
+  var diary = Diary {}, tx = anns_tx()
+  for deed in deeds { diary.act_out(edit tx, deed) }
+  diary.correct_each_and_back(edit tx)
+}
+
+// The clock stands still, so nothing can go by it.
+fn anns_tx() -> Tx { saved_state.fake_tx("ann", Moment.epoch() + 240h) }
+
+fn Diary.shown(self) -> List<Keeping> {
+  Kind.all.map(kind => lines.one(backend.fake_user("ann"), @db, kind.name).my_keeping)
+}
+
+fn Diary.correct_each_and_back(edit self, edit tx: Tx) {
+  before = @shown()
+  for at in 0..@said.size {
+    for _ in 0..2 { @correct(edit tx, at) }
+    expect @shown() == before
   }
 }
 
@@ -182,8 +198,7 @@ fn Diary.correct(edit self, edit tx: Tx, at: Int) {
   (kind, :bred(id)) = copy @said[at] else return
   meant: Kind = if kind is :guppy { :ram } else { :guppy }
   _ = nursery.correct(edit @db, edit tx, id, Edit.of(kind.spawning(), meant.spawning()))
-  _ = @said.remove(at)
-  @said.push((meant, :bred(id)))
+  @said[at].0 = meant
 }
 
 fn Kind.spawning(self) -> nursery.Entry {
