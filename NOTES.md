@@ -52,7 +52,7 @@ The rules:
 15. A member can't log more than 200 broods in a day, or add to 500 entries of one species. Those that they've deleted don't count.
 16. Only a keeper can correct an invitation's address, and never once it has been accepted. Doing so changes nobody's points.
 17. No brood is confirmed while its breeder is disabled. Disabling or enabling someone changes nobody's points.
-18. A board that the last release saved still opens, with the same standings and maps.
+18. A board that the last release saved still opens, with the same standings and maps, and with everyone keeping what they kept.
 19. An offer's reserved, handed-over and received bags never exceed its number, even if people ask at the same moment. Nobody queues while a bag is free, or is overtaken by a later asker. Nobody gets two bags of one offer, or a bag of their own.
 20. A swap adds stock only once its giver has handed over and its asker has confirmed. No step of it changes anyone's points.
 21. Every open offer's giver keeps that species, and has no other open offer of it.
@@ -60,6 +60,7 @@ The rules:
 23. An offer that has closed stays closed, and has no reserved or queued requests. A hand-over stays until its asker answers, and a received bag is never freed.
 24. Only a keeper adds a supplier, and only to a confirmed brood that names none. A brood gets one at most, even if two keepers try at the same moment. The supplier, and the record of who added them and when, are never changed or removed.
 25. Adding a supplier changes nobody's points except by that one bonus, which is the one that the species carried at the vouch, in the vouch's year. The rest of the brood, the order of "Latest broods", everyone's stock and every offer stay as they were.
+26. Correcting a brood to another species and straight back leaves everyone keeping just what they kept before, and changes nobody's points.
 
 ## Other rules that a user would notice
 - Fry are aged in whole days from when they hatched or were born, by the club's calendar, which is London's.
@@ -73,6 +74,7 @@ The rules:
 - If a supplier is added while a keeper is being asked about a strike, the strike is refused until they've seen the change.
 - Points belong to the year in which the brood was confirmed. Members with equal points share a place.
 - Logging a brood or entering stock marks a member as keeping that species, whatever its date, until they say that they've stopped. If they had stopped before, and take back all that they've added since, they count as stopped again.
+- A corrected brood counts as if it had been logged as that species in the first place. So it overrides "I no longer keep it" only if it was logged after that was said, even on the same day. README.md has the rule for older boards.
 - Stock can be dated any day from 1 January 1950 to today. An earlier entry that's already saved stays until its owner removes it.
 - "Latest broods" has the five confirmed broods that were vouched for most recently, latest first. Made-up vouches, and those that an earlier release saved without their order, count as earlier than the rest. They go by their day, and then by which brood was logged last.
 - Entering stock with the same source and day again adds no entry.

@@ -9,6 +9,8 @@ The breeders' scoreboard of the Willowmere Aquarium Society. A member logs a spa
 
 Every entry of stock is a line in the species' journey and a tank on its map. The board can't know which stock someone passed on, so **the map can be wrong about a supplier who has had more than one.** Passed-on fish hang from the supplier's latest step dated before theirs, or from the supplier's first step if there's none before.
 
+A member keeps a species from when they enter or breed it until they press **I no longer keep it**. A brood overrides that only if it was logged afterward, whichever species it was first logged as. Older boards didn't record which came first. **If both are from before the upgrade, "I no longer keep it" counts as the later,** unless that brood was already overriding it.
+
 ## Swapping fish
 On **Swap**, a member offers 1 to 50 bags of a species that they keep. Anyone else can ask for one, and has it reserved at once or joins the queue. The giver marks it "Handed over", and the asker's "Got them" enters it in their tanks as stock from the giver. Species that are down to one tank come first, and their warning leads to the offer. Nothing is mailed, so watch the count beside Swap.
 

@@ -33,8 +33,14 @@ pub data Strike { keeper_id: Text, day: Date, reason: Reason }
 
 pub type Stage = growing | lost | counted(FryCount) | confirmed(Award) | struck(Award, Strike)
 
-pub data Brood { breeder_id: Text, spawning: Spawning, logged_on: Date, stage: Stage = :growing }
-  where spawning.supplier_id != breeder_id
+// Broods are numbered as they're logged, just as vouches are, and `number` is 0 in the same cases.
+pub data Brood {
+  breeder_id: Text,
+  spawning: Spawning,
+  logged_on: Date,
+  stage: Stage = :growing,
+  number: Int = 0,
+} where spawning.supplier_id != breeder_id
 
 // The award that the brood was given, even if that has since been struck out.
 pub fn Brood.award(self) -> Award? {

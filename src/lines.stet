@@ -27,6 +27,11 @@ pub data Holding { listed: ListedSpecies, kept_by: List<Member>, was_ever_kept: 
 export query one(user: User, db: State, species_id: Text) -> Line {
   claim succeeds == db.catalog.has(species_id)
   claim if succeeds { lists_its_keepers(result.kept_by, db, species_id) }
+  claim if succeeds {
+    (result.my_keeping is :keeps) == keeps(db, species_id, user.id) and every tank in result.tanks {
+      (tank.keeping is :keeps) == keeps(db, species_id, tank.member.id)
+    }
+  }
 
   // Each entry of stock is a tank on the map, with its own source and day.
   claim if succeeds {
@@ -52,12 +57,13 @@ export query one(user: User, db: State, species_id: Text) -> Line {
 
   listed = ListedSpecies { id: species_id, species: access.species_to_read(db, species_id) }
   moves = moves_of(db, species_id)
+  keepers = kept_by(db, species_id, moves)
   stops = lineage.trace_line(moves)
   tanks = stops.map(stop => TankOnLine {
     member: account.member(db, stop.member_id),
     parent: stop.parent,
     day: stop.day,
-    keeping: keeping_of(db, species_id, moves, stop.member_id),
+    keeping: keeping_of(db, moves, keepers, stop.member_id),
     has_scored: db.has_scored(stop.member_id, species_id),
   })
 
@@ -65,8 +71,8 @@ export query one(user: User, db: State, species_id: Text) -> Line {
   Line {
     listed,
     tanks,
-    kept_by: kept_by(db, species_id, moves),
-    my_keeping: keeping_of(db, species_id, moves, user.id),
+    kept_by: keepers,
+    my_keeping: keeping_of(db, moves, keepers, user.id),
     my_arrivals: db.tanks.get((species_id, user.id))?.arrivals else [],
   }
 }
@@ -92,7 +98,7 @@ pub fn is_down_to_one_tank(db: State, species_id: Text) -> Bool {
   kept_by(db, species_id, moves_of(db, species_id)).size == 1
 }
 
-// The swap table asks who keeps a species in its own, quicker way, and gets the same answer.
+// `State.keeps`, which the swap table asks too, says who keeps a species without tracing its line.
 pub proof fn swaps_agree_on_who_keeps(db: State, species_id: Text, member_id: Text) {
   claim db.shows_keeping((species_id, member_id)) == keeps(db, species_id, member_id)
 
@@ -146,7 +152,7 @@ spec fn is_brood(db: State, species_id: Text, move: Move) -> Bool {
 // A member keeps what they've bred or entered, until they say that they've stopped, or they leave.
 spec fn keeps(db: State, species_id: Text, member_id: Text) -> Bool {
   db.profiles.row(member_id)?.has_left == false
-    and db.tanks.row((species_id, member_id))?.has_stopped != true
+    and not db.shows_a_stop((species_id, member_id))
     and any move: Move {
       move.to_id == member_id and is_recorded(db, species_id, move)
     }
@@ -229,13 +235,11 @@ fn entry_moves(db: State, species_id: Text) -> List<Move> {
   moves
 }
 
-fn keeping_of(db: State, species_id: Text, moves: [Move], member_id: Text) -> Keeping {
-  proved require are_its_moves(moves, db, species_id)
-  claim (result is :keeps) == keeps(db, species_id, member_id)
-
+// `keepers` has the answer for most members already, and a map asks this for every tank.
+fn keeping_of(db: State, moves: [Move], keepers: [Member], member_id: Text) -> Keeping {
+  if keepers.any(it => it.id == member_id) { return :keeps }
   if not db.is_active(member_id) { return :left_club }
-  if not moves.any(move => move.to_id == member_id) { return :unknown }
-  if db.tanks.get((species_id, member_id))?.has_stopped == true { :stopped } else { :keeps }
+  if moves.any(move => move.to_id == member_id) { :stopped } else { :unknown }
 }
 
 fn kept_by(db: State, species_id: Text, moves: [Move]) -> List<Member> {
@@ -250,7 +254,8 @@ fn kept_by(db: State, species_id: Text, moves: [Move]) -> List<Member> {
         == if seen.has(id) and keeps(db, species_id, id) { 1 } else { 0 }
     }
 
-    if seen.add(move.to_id) and keeping_of(db, species_id, moves, move.to_id) is :keeps {
+    proof swaps_agree_on_who_keeps(db, species_id, move.to_id)
+    if seen.add(move.to_id) and db.keeps(species_id, move.to_id) {
       members.push(account.member(db, move.to_id))
     }
   }

@@ -8,7 +8,6 @@ import ./brood_cards { Facts }
 import ./quotas
 import ./state { State }
 import ./swap
-import ./tanks
 
 // This catches a mistyped year, which would make new fry look old enough.
 const most_days_back = 365
@@ -39,8 +38,14 @@ export mutation log(edit db: State, edit tx: Tx, entry: Entry) -> Text {
   }
 
   id = tx.new_id()
-  db.broods.insert(id, Brood { breeder_id: caller.id, spawning, logged_on: caller.today })
-  tanks.add_brood(edit db, caller.id, spawning.species_id, id)
+  db.last_brood_number += 1
+  db.broods.insert(id, Brood {
+    breeder_id: caller.id,
+    spawning,
+    logged_on: caller.today,
+    number: db.last_brood_number,
+  })
+
   id
 }
 
@@ -51,24 +56,9 @@ export mutation correct(edit db: State, edit tx: Tx, id: Text, change: Edit<Entr
 
   // The fry may have been too young when they were counted.
   if spawning.hatched_on != saved.spawning.hatched_on { saved.stage = :growing }
-  refile(edit db, id, saved, spawning)
-  Entry(spawning)
-}
-
-// A brood that turns out to be of another species moves to that tank.
-fn refile(edit db: State, id: Text, saved: Brood, spawning: Spawning) {
-  (was_of, now_of) = (saved.spawning.species_id, spawning.species_id)
-  if now_of != was_of {
-    tanks.take_back_brood(edit db, saved.breeder_id, was_of, id)
-    tanks.add_brood(edit db, saved.breeder_id, now_of, id)
-  }
-
   db.broods.put(id, Brood { ..saved, spawning })
-  swap.close_unless_kept(edit db, was_of, saved.breeder_id)
-
-  // So neither tank is left with an open offer and no fish.
-  prove db.has_fish_in(saved.tank()) or not db.has_open_offer(saved.tank())
-  prove now_of == was_of or db.shows_fish_in((now_of, saved.breeder_id))
+  swap.close_unless_kept(edit db, saved.spawning.species_id, saved.breeder_id)
+  Entry(spawning)
 }
 
 // Counting the fry is what asks the club for a vouch.
@@ -90,18 +80,9 @@ export mutation mark_lost(edit db: State, edit tx: Tx, seen: Seen<Facts>) {
 }
 
 export mutation delete(edit db: State, edit tx: Tx, seen: Seen<Facts>) {
-  claim identical(db, State { ..old db, broods: db.broods, tanks: db.tanks, offers: db.offers })
+  claim identical(db, State { ..old db, broods: db.broods, offers: db.offers })
   claim db.broods.differs_only_at(old db.broods, seen.value.id)
   claim if succeeds { db.broods.row(seen.value.id) is none }
-
-  // All that can change in the tanks is whether its breeder keeps its species.
-  claim if (old db).broods.row(seen.value.id) is some(was) and succeeds {
-    key = (was.spawning.species_id, was.breeder_id)
-    db.tanks.differs_only_at(old db.tanks, key)
-      and db.tanks.row(key)?.arrivals == (old db).tanks.row(key)?.arrivals
-  } else {
-    identical(db.tanks, old db.tanks)
-  }
 
   // The only offer that can change is the breeder's, which closes if they no longer keep it.
   claim if (old db).broods.row(seen.value.id) is some(was) and succeeds {
@@ -113,7 +94,6 @@ export mutation delete(edit db: State, edit tx: Tx, seen: Seen<Facts>) {
 
   saved = brood_cards.as_seen(db, Caller.making(db, tx), seen, :delete)
   db.broods.remove(seen.value.id)
-  tanks.take_back_brood(edit db, saved.breeder_id, saved.spawning.species_id, seen.value.id)
   swap.close_unless_kept(edit db, saved.spawning.species_id, saved.breeder_id)
 }
 

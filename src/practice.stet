@@ -12,7 +12,7 @@ import ./offer { Offer }
 import ./references
 import ./rules
 import ./sample_club { Breeder, Sample, SampleOffer }
-import ./state { Profile, State, Tank }
+import ./state { Profile, State, Stopping, Tank }
 
 pub type Season = not_begun | practice | real
 
@@ -108,7 +108,7 @@ fn add_given_up(edit db: State) {
   claim identical(db, State { ..old db, tanks: db.tanks })
   claim every key: (Text, Text) {
     db.tanks.row(key) == (old db).tanks.row(key)
-      or (db.tanks.row(key) == Tank { has_stopped: true }
+      or (db.tanks.row(key) == Tank { stopping: Stopping {} }
         and db.catalog.has(key.0)
         and db.profiles.has(key.1)
         and rules.is_made_up(key.1))
@@ -116,7 +116,7 @@ fn add_given_up(edit db: State) {
 
   for (breeder, species) in sample_club.given_up {
     _ = access.species_to_read(db, species.name)
-    db.tanks.put((species.name, breeder.id()), Tank { has_stopped: true })
+    db.tanks.put((species.name, breeder.id()), Tank { stopping: Stopping {} })
   }
 }
 

@@ -27,24 +27,43 @@ pub data Arrival { supplier_id: Text?, day: Date }
 // Something that shows that a member has a species.
 pub type Report = entry(Arrival) | brood(id: Text)
 
-// What a member has said about keeping one species. If they said that they'd stopped, `resumed_by`
-// has what has overruled that since, so that taking it all back can stop them again.
-pub data Tank {
+// A member's latest "I no longer keep it", and what tells the reports since from the earlier ones.
+// A brood goes by its number, so it doesn't matter which species it was logged as. `since` has the
+// entries, and any broods that overrode the stop before there were numbers.
+pub data Stopping { last_brood_number: Int = 0, since: List<Report> = [] }
+
+// What a member has said about keeping one species.
+pub data Tank { arrivals: List<Arrival> = [], stopping: Stopping? = none }
+
+pub Tank is store.Row {
+  version = 2
+
+  fn upgrade(take old: TankV1) -> Tank {
+    had_stopped = old.has_stopped or not old.resumed_by.is_empty()
+    Tank {
+      arrivals: old.arrivals,
+      stopping: if had_stopped { Stopping { since: old.resumed_by } } else { none },
+    }
+  }
+}
+
+// `has_stopped` was false while anything was in `resumed_by`.
+data TankV1 {
   arrivals: List<Arrival> = [],
   has_stopped: Bool = false,
   resumed_by: List<Report> = [],
 }
 
-pub fn Tank.resume(edit self, report: Report) {
-  had_stopped = @has_stopped or not @resumed_by.is_empty()
-  if had_stopped and not @resumed_by.has(report) { @resumed_by.push(report) }
-  @has_stopped = false
+pub TankV1 is store.Row
+
+fn Tank.counts_entry(self, arrival: Arrival) -> Bool {
+  stopping = @stopping else return true
+  stopping.since.has(:entry(arrival))
 }
 
-pub fn Tank.take_back(edit self, mistake: Report) {
-  if not @resumed_by.has(mistake) { return }
-  @resumed_by.retain(report => report != mistake)
-  @has_stopped = @resumed_by.is_empty()
+fn Tank.counts_brood(self, id: Text, saved: Brood) -> Bool {
+  stopping = @stopping else return true
+  saved.number > stopping.last_brood_number or stopping.since.has(:brood(id))
 }
 
 // Every member may see all of these rows. Email addresses are kept with the accounts, and not here.
@@ -56,6 +75,7 @@ pub type State {
   pub offers: store.Table<Text, Offer, store.InMemory, OfferIndexes> = store.Table(),
   pub is_practice: Bool = false,
   pub last_vouch_number: Int = 0,
+  pub last_brood_number: Int = 0,
 }
 
 pub State is store.Tables
@@ -178,24 +198,36 @@ pub spec fn State.shows_keeping(self, tank: (Text, Text)) -> Bool {
   @profiles.row(tank.1)?.has_left == false and @shows_fish_in(tank)
 }
 
-// A tank has fish if its owner has entered or bred some, and hasn't said that they've stopped.
+// A tank has fish if its owner has entered or bred some since they last said that they'd stopped.
 pub fn State.has_fish_in(self, key: (Text, Text)) -> Bool {
   claim result == @shows_fish_in(key)
 
-  if @tanks.get(key) is some(tank) {
-    if tank.has_stopped { return false }
-    if not tank.arrivals.is_empty() { return true }
+  tank = @tanks.get(key) else Tank {}
+  if tank.arrivals.any(it => tank.counts_entry(it)) { return true }
+  for row in @broods.all_with_key(it => it.tank, key) {
+    if tank.counts_brood(row.key(), row.value()) { return true }
   }
 
-  @broods.count_by(it => it.tank, key) > 0
+  false
 }
 
 // This goes by the rows, so that it would notice a slip in the index.
 pub spec fn State.shows_fish_in(self, key: (Text, Text)) -> Bool {
-  @tanks.row(key)?.has_stopped != true
+  not @shows_a_stop(key)
     and ((@tanks.row(key) is some(tank) and tank.arrivals.size > 0) or any id: Text {
       @broods.row(id) is some(saved) and (saved.spawning.species_id, saved.breeder_id) == key
     })
+}
+
+// Its owner has said that they've stopped, and all that's in the tank is from before then.
+pub spec fn State.shows_a_stop(self, key: (Text, Text)) -> Bool {
+  tank = @tanks.row(key) else return false
+  stopping = tank.stopping else return false
+  (every it in tank.arrivals { not stopping.since.has(:entry(it)) }) and every id: Text {
+    if @broods.row(id) is some(saved) and saved.tank() == key {
+      saved.number <= stopping.last_brood_number and not stopping.since.has(:brood(id))
+    }
+  }
 }
 
 pub fn State.has_open_offer(self, tank: (Text, Text)) -> Bool {
@@ -281,7 +313,17 @@ pub State is saved_state.Stored {
   // This runs after every change, whichever mutation, job or sign-up made it. If a rule is broken,
   // nothing is saved.
   fn rules(before: State, after: State, edit tx: saved_state.Tx) {
-    State { profiles, catalog, broods, tanks, offers, is_practice, last_vouch_number } = after
+    State {
+      profiles,
+      catalog,
+      broods,
+      tanks,
+      offers,
+      is_practice,
+      last_vouch_number,
+      last_brood_number: _,
+    } = after
+
     is_keeper = roles.is_keeper(tx.role)
 
     only_own_profile = profiles.all_changes(before.profiles, (id, _, _) => id == tx.user_id)

@@ -23,6 +23,11 @@ pub fn blank_board() -> State {
   db
 }
 
+// A tank as the releases before broods had numbers saved it, and as this one reads it.
+pub fn old_tank(arrivals: [Arrival], has_stopped: Bool, resumed_by: [Report]) -> Tank {
+  Tank.upgrade(TankV1 { arrivals, has_stopped, resumed_by })
+}
+
 fn board() -> State {
   var db = blank_board()
   db.broods.put("growing", anns("guppy", :growing))
@@ -129,7 +134,7 @@ test "the store opens on any species and profiles, however alike" (
 }
 
 test "only you say what's in your tanks" {
-  stopped = Tank { has_stopped: true }
+  stopped = Tank { stopping: Stopping {} }
   expect broken_by("ann", db => db.tanks.put(("guppy", "ann"), stopped)) == ""
   expect broken_by("keeper", db => db.tanks.put(("guppy", "ann"), stopped)).contains("your tanks")
 }
@@ -394,7 +399,7 @@ fn broken_by_loading(sample: Brood, tank_owner_id: Str = "sample-a") -> Text {
     db.is_practice = true
     for id in ["sample-a", "sample-b"] { db.profiles.put(id, Profile { name: id }) }
     db.broods.put("sample", sample)
-    db.tanks.put(("guppy", tank_owner_id), Tank { has_stopped: true })
+    db.tanks.put(("guppy", tank_owner_id), Tank { stopping: Stopping {} })
   })
 }
 

@@ -31,8 +31,9 @@ pub fn is_each_giver_keeping(before: State, after: State) -> Bool {
   )
     and tanks.all_changes(before.tanks, (key, _, _) => offers_only_what_it_has(after, key))
     and broods.all_changes(before.broods, (_, was, now) => {
-      tank = was?.tank() else return true
-      now?.tank() == tank or offers_only_what_it_has(after, tank)
+      earlier = was else return true
+      (now?.tank() == earlier.tank() and now?.number == earlier.number)
+        or offers_only_what_it_has(after, earlier.tank())
     })
     and profiles.all_changes(before.profiles, (id, was, _) => {
       was?.has_left != false or after.is_active(id) or offers.count_by(it => it.giver, id) == 0

@@ -1,6 +1,6 @@
 // Like state.tests, these break each rule on purpose.
 import ./brood { Brood, Spawning }
-import ./state { Arrival, Profile, Tank, blank_board, broken_by, march_1 }
+import ./state { Arrival, Profile, Stopping, Tank, blank_board, broken_by, march_1 }
 
 const bos = Offer("bo", "discus", 2)
 
@@ -106,13 +106,17 @@ test "every open offer's giver keeps that species" {
   var bred = board(bos)
   bred.tanks.clear()
   bred.broods.put("brood", discus)
-  stopped = Tank { has_stopped: true }
+  stopped = Tank { stopping: Stopping {} }
+  var resumed = copy bred
+  resumed.tanks.put(("discus", "bo"), stopped)
+  resumed.broods.put("brood", Brood { ..discus, number: 1 })
   for broken in [
     broken_by_saving("bo", none, Offer("bo", "ram", 2)),
     broken_by("bo", board(bos), db => db.tanks.put(("discus", "bo"), Tank {})),
     broken_by("bo", bred, db => db.tanks.put(("discus", "bo"), stopped)),
     broken_by("bo", bred, db => db.broods.remove("brood")),
     broken_by("bo", bred, db => db.broods.put("brood", rams)),
+    broken_by("bo", resumed, db => db.broods.put("brood", discus)),
     broken_by("keeper", bred, db => db.profiles.put("bo", Profile { name: "bo", has_left: true })),
   ] {
     expect broken.contains("giver keeps")

@@ -6,7 +6,7 @@ import ../share/parents { Stock }
 import ./access { Caller }
 import ./calendar
 import ./quotas
-import ./state { Arrival, State, Tank }
+import ./state { Arrival, State, Stopping, Tank }
 import ./swap
 
 // This catches a mistyped year, which would put the stock at the start of its line.
@@ -76,7 +76,10 @@ export mutation add_arrival(
     tank.arrivals.push(arrival)
   }
 
-  tank.resume(:entry(arrival))
+  if edit tank.stopping is some(stopping) and not stopping.since.has(:entry(arrival)) {
+    stopping.since.push(:entry(arrival))
+  }
+
   db.tanks.put((species_id, caller.id), tank)
 }
 
@@ -99,7 +102,7 @@ export mutation remove_arrival(edit db: State, edit tx: Tx, species_id: Text, mi
   caller = Caller.making(db, tx)
   var tank = own_tank(db, caller.id, species_id)
   tank.arrivals.retain(arrival => arrival != mistake)
-  tank.take_back(:entry(mistake))
+  if edit tank.stopping is some(stopping) { stopping.since.retain(it => it != :entry(mistake)) }
   db.tanks.put((species_id, caller.id), tank)
   swap.close_unless_kept(edit db, species_id, caller.id)
 }
@@ -107,17 +110,14 @@ export mutation remove_arrival(edit db: State, edit tx: Tx, species_id: Text, mi
 export mutation set_stopped(edit db: State, edit tx: Tx, species_id: Text, has_stopped: Bool) {
   caller = Caller.making(db, tx)
   tank = own_tank(db, caller.id, species_id)
-  db.tanks.put((species_id, caller.id), Tank { ..tank, has_stopped, resumed_by: [] })
+  stopping: Stopping? = if has_stopped {
+    Stopping { last_brood_number: db.last_brood_number }
+  } else {
+    none
+  }
+
+  db.tanks.put((species_id, caller.id), Tank { ..tank, stopping })
   swap.close_unless_kept(edit db, species_id, caller.id)
-}
-
-// A new brood shows that its breeder has the species, even if they had once stopped keeping it.
-pub fn add_brood(edit db: State, member_id: Text, species_id: Text, id: Text) {
-  _ = db.tanks.update((species_id, member_id), tank => tank.resume(:brood(id)))
-}
-
-pub fn take_back_brood(edit db: State, member_id: Text, species_id: Text, id: Text) {
-  _ = db.tanks.update((species_id, member_id), tank => tank.take_back(:brood(id)))
 }
 
 fn own_tank(db: State, member_id: Text, species_id: Text) -> Tank {

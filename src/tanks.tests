@@ -3,6 +3,7 @@ import tasks
 import test_tabs { css }
 import server/saved_state
 import server/scenarios
+import ./brood { Brood, Spawning }
 import ./brood_cards { Facts }
 import ./cast { actor }
 import ./lines { Keeping }
@@ -203,4 +204,70 @@ fn Diary.correct(edit self, edit tx: Tx, at: Int) {
 
 fn Kind.spawning(self) -> nursery.Entry {
   nursery.Entry { species_id: @name, supplier_id: none, hatched_on: Date.from_day_number(0) }
+}
+
+// ## Older boards
+
+// An older board only knew whether a report had reached its tank before the stop or after.
+data OldReport { kind: Kind, is_brood: Bool, came_after: Bool }
+
+test "an older board opens with the same keeping, which no correction and back changes" (
+  reports: [OldReport; 4],
+  stopped: Set<Kind>,
+  deeds: [Deed; 6],
+) {
+  var diary = Diary {}, tx = anns_tx()
+  for kind in Kind.all {
+    diary.load(kind, reports.filter(it => it.kind == kind), stopped.has(kind))
+  }
+
+  // The diary goes by the order of its lines, so it knows nothing of the upgrade.
+  expect diary.shown() == Kind.all.map(kind => diary.keeping(kind))
+  diary.correct_each_and_back(edit tx)
+  for deed in deeds { diary.act_out(edit tx, deed) }
+  diary.correct_each_and_back(edit tx)
+}
+
+fn Diary.load(edit self, kind: Kind, reports: [OldReport], had_stopped: Bool) {
+  var arrivals = List<Arrival>(), resumed_by = List<state.Report>()
+  if had_stopped { @said.push((kind, :stopped)) }
+  for number, report in reports {
+    (id, day) = ("{kind.name}{number}", Date.from_day_number(number))
+    entry = Arrival { supplier_id: none, day }
+    if report.is_brood {
+      spawning = Spawning {
+        species_id: kind.name,
+        supplier_id: none,
+        hatched_on: Date.from_day_number(0),
+      }
+
+      @db.broods.put(id, Brood { breeder_id: "ann", spawning, logged_on: day })
+    } else {
+      arrivals.push(entry)
+    }
+
+    is_later = had_stopped and report.came_after
+    if is_later {
+      resumed_by.push(if report.is_brood { :brood(id) } else { :entry(entry) })
+    }
+
+    said: Said = if report.is_brood { :bred(id) } else { :got(entry) }
+    @said.insert(if is_later { @said.size } else { 0 }, (kind, said))
+  }
+
+  @db.tanks.put(
+    (kind.name, "ann"),
+    state.old_tank(arrivals, had_stopped and resumed_by.is_empty(), resumed_by),
+  )
+}
+
+test "an older board's stop is overridden by a new brood that's corrected, and not by an old one" {
+  var diary = Diary {}, tx = anns_tx()
+  diary.load(:guppy, [], true)
+  diary.load(:ram, [OldReport { kind: :ram, is_brood: true, came_after: true }], each(false, true))
+  diary.correct(edit tx, diary.said.find_where(line => line.1 is :bred(_)) else never)
+  expect diary.shown() == [:stopped, :unknown]
+  diary.act_out(edit tx, :log(:ram))
+  diary.correct(edit tx, diary.said.size - 1)
+  expect diary.shown() == [:keeps, :unknown]
 }
