@@ -14,7 +14,7 @@ import ./standings
 with scenarios
 
 // Bo has one entry of discus, from outside the club.
-fn club() -> (Actor, Actor, Actor, Actor) {
+pub fn club() -> (Actor, Actor, Actor, Actor) {
   (ann, bo, cy, di) = (actor("ann"), actor("bo"), actor("cy"), actor("di"))
   bo.enter_stock("discus", "2025-01-10")
   (ann, bo, cy, di)
@@ -23,9 +23,9 @@ fn club() -> (Actor, Actor, Actor, Actor) {
 fn headings(tab: BrowserTab) -> List<Text> { tab.texts(css(".offer > .water")) }
 
 // Who has asked, as a newly opened Swap screen lists them.
-fn askers(reader: Actor) -> Text { shown(reader, ".asker") }
+pub fn askers(reader: Actor) -> Text { shown(reader, ".asker") }
 
-fn notices(reader: Actor) -> Text { shown(reader, ".notice p") }
+pub fn notices(reader: Actor) -> Text { shown(reader, ".notice p") }
 
 fn count(reader: Actor) -> Text { shown(reader, "[href='/swap'] .tally") }
 
