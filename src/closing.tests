@@ -1,10 +1,12 @@
 // A member is asked before a step of their own closes their offer.
 import test_tabs { BrowserTab, css }
 import server/scenarios
+import ./brood_cards { BroodCard }
 import ./cast { Actor, actor }
 import ./lines
 import ./main { play }
 import ./swap { askers, club, notices }
+import ./tanks
 
 with scenarios, test_tabs
 
@@ -86,4 +88,90 @@ test "deleting a last brood or correcting its species asks first, but correcting
     tab.click("Save")
     expect question(tab) == "" and tab.is_visible("Java moss") and askers(cy) == "cy Reserved"
   })
+}
+
+// ## Any tank, and any step
+
+type Stocking = enter | log | log_as_platy | stop
+
+// A number picks the entry or the brood.
+type Move = remove_entry(u8) | stop | delete(u8) | correct_species(u8) | correct_note(u8)
+type Queue = Int where 0 <= it <= 3
+
+test "the page warns just when an offer then closes, and counts the requests that then end" (
+  history: [Stocking; 3],
+  moves: [Move; 3],
+  asking: Queue,
+  is_one_handed_over: Bool,
+) {
+  set_time_limit(5m)
+  play(() => {
+    (ann, others) = (actor("ann"), [actor("bo"), actor("cy"), actor("di")])
+    for number, stocking in history {
+      match stocking {
+        :enter => ann.enter_stock("guppy", "2025-01-1{number}")
+        :log => _ = ann.log("guppy")
+        :log_as_platy => ann.correct(ann.log("platy"), "guppy")
+        :stop => ann.client.send(Server.tanks.set_stopped("guppy", true))
+      }
+    }
+
+    if lines.who_keeps(ann, "guppy").is_empty() { _ = ann.log("guppy") }
+    id = ann.offer("guppy", 2)
+    slips = others[..asking].map(other => other.ask(id))
+    if is_one_handed_over and slips is [first, ..] { ann.hand_over(first) }
+
+    tab = ann.client.open_tab("/")
+    for move in moves {
+      before = (ann.swaps(), ann.stock_of("guppy"), broods_of(ann))
+      move.begin(ann, tab)
+      asked = question(tab)
+      if asked != "" {
+        cancel(tab)
+        expect (ann.swaps(), ann.stock_of("guppy"), broods_of(ann)) == before
+        move.begin(ann, tab)
+        go_on(tab)
+        expect question(tab) == ""
+      }
+
+      if before.0.offers.size > ann.swaps().offers.size {
+        ended = others.sum(other => other.swaps().notices.size)
+        expect asked.contains(
+          "Guppy would close for good, and {ended.with_noun("request", "requests")} would"
+        )
+      } else {
+        expect asked == "" or (move is :delete(_) and not asked.contains("offer"))
+      }
+    }
+  })
+}
+
+fn broods_of(member: Actor) -> List<BroodCard> { member.client.send(Server.brood_cards.mine()) }
+
+// Presses the button for this move, if there is one.
+fn Move.begin(self, ann: Actor, tab: BrowserTab) {
+  (entries, broods) = (ann.stock_of("guppy"), broods_of(ann).filter(it => it.listed.id == "guppy"))
+  match self {
+    :remove_entry(pick) if not entries.is_empty() => {
+      tab.visit("/species/guppy")
+      tab.click(
+        "Remove the stock from outside the club, Jan {entries[pick % entries.size].day.day}, 2025"
+      )
+    }
+    :stop if lines.who_keeps(ann, "guppy") == ["ann"] => {
+      tab.visit("/species/guppy")
+      tab.click("I no longer keep it")
+    }
+    :delete(pick) if not broods.is_empty() => {
+      tab.visit("/broods/{broods[pick % broods.size].id}")
+      tab.click("Delete")
+    }
+    :correct_species(pick) | :correct_note(pick) if not broods.is_empty() => {
+      tab.visit("/nursery/{broods[pick % broods.size].id}/correct")
+      tab.type(css("[role=combobox]"), if self is :correct_species(_) { "Platy" } else { "Guppy" })
+      tab.type("Notes", "Note {pick}")
+      tab.click("Save")
+    }
+    else => {}
+  }
 }
