@@ -61,6 +61,7 @@ The rules:
 24. Only a keeper adds a supplier, and only to a confirmed brood that names none. A brood gets one at most, even if two keepers try at the same moment. The supplier, and the record of who added them and when, are never changed or removed.
 25. Adding a supplier changes nobody's points except by that one bonus, which is the one that the species carried at the vouch, in the vouch's year. The rest of the brood, the order of "Latest broods", everyone's stock and every offer stay as they were.
 26. Correcting a brood to another species and straight back leaves everyone keeping just what they kept before, and changes nobody's points.
+27. Members are asked before a step of their own closes their offer.
 
 ## Other rules that a user would notice
 - Fry are aged in whole days from when they hatched or were born, by the club's calendar, which is London's.
@@ -98,6 +99,8 @@ The rules:
 - Until a bag is handed over, its asker can cancel and its giver can turn them down, whether they're queued or have it reserved.
 - "Got them" enters stock from the giver, dated the club's day of the hand-over, as if the asker had typed it. If that's refused, the hand-over stays unanswered. "Didn't get them" ends the request and frees the bag. A second answer is refused.
 - An offer closes when it's withdrawn, when every bag has been received, or when its giver stops counting as keeping the species. That includes removing their last entry, deleting or correcting their last brood, and being disabled.
+- Removing an entry, "I no longer keep it", deleting a brood and correcting its species each ask first if they'd close the member's offer. The question names the species, says that the offer closes for good, and counts the reserved and queued requests. For an entry, it says that entering the right one first keeps the offer. Deleting a brood asks just once.
+- If what such a step would end has changed since the question, or there was no question, it's refused until they've seen the change.
 - Disabling a member ends their reserved and queued requests, and enabling them brings none back.
 - When a request ends without fish, and not by its asker's choice, Swap tells them why until they dismiss it, even if they've asked again. Nobody else is shown that, and it isn't in the count.
 - Swap's count is the reserved bags that you have to hand over, plus the hand-overs that you have to answer. Nothing about a swap is mailed.

@@ -15,6 +15,7 @@ import ./people { invited }
 import ./practice
 import ./standings
 import ./swap
+import ./tanks
 
 // This finds each export by itself, and fails if a member can see or change what's another's, or
 // use what's only for the keeper. The board is meant to be shared, so its parts are listed here.
@@ -178,7 +179,7 @@ fn do_chore(ann: Actor, kim: Actor, chore: Chore, pick: u8) {
     :add_supplier => kim.client.send(Server.awards.add_supplier(seen else return, other.id))
     :strike => kim.client.send(Server.awards.strike(seen else return, "Hybrids"))
     :lose => ann.client.send(Server.nursery.mark_lost(seen else return))
-    :delete => ann.client.send(Server.nursery.delete(seen else return))
+    :delete => ann.delete(seen?.value.id else return)
     :regrade => {
       was = kim.client.send(Server.lines.one("guppy")).listed.species
       now = Species { ..was, grade: club.Grade.all[pick % club.Grade.all.size] }

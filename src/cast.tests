@@ -5,6 +5,7 @@ import server/scenarios { TestClient }
 import ./account { signed_in }
 import ./awards
 import ./brood_cards { BroodCard, Facts }
+import ./closing { Closing, Retreat }
 import ./lines
 import ./nursery { Entry }
 import ./offer { BagCount }
@@ -50,11 +51,6 @@ pub fn Actor.raise(self, species_id: Str, from: Actor? = none, days_old: Int = 6
   id = @log(species_id, from, days_old)
   @client.send(Server.nursery.count(@sees(id), 12))
   id
-}
-
-pub fn Actor.correct(self, id: Str, species_id: Str) {
-  was = @client.send(Server.nursery.entry_to_correct(id))
-  _ = @client.send(Server.nursery.correct(id, Edit.of(was, Entry { ..was, species_id })))
 }
 
 pub fn Actor.vouch(self, id: Str) { @client.send(Server.awards.vouch(@sees(id))) }
@@ -120,4 +116,31 @@ pub fn Actor.stock_of(self, species_id: Str) -> List<Arrival> {
 pub fn first_keeper() -> Actor {
   client = signed_in("keeper")
   Actor { id: client.send(Server.account.me()).id, client }
+}
+
+// ## Steps that can close an offer
+// The actor agrees to whatever they're asked.
+
+pub fn Actor.preview(self, species_id: Str, retreat: Retreat) -> Closing? {
+  @client.send(Server.closing.preview(species_id, retreat))
+}
+
+pub fn Actor.stop_keeping(self, species_id: Str) {
+  @client.send(Server.tanks.set_stopped(species_id, true, @preview(species_id, :stop)))
+}
+
+pub fn Actor.remove_entry(self, species_id: Str, entry: Arrival) {
+  agreed = @preview(species_id, :take_back(:entry(entry)))
+  @client.send(Server.tanks.remove_arrival(species_id, entry, agreed))
+}
+
+pub fn Actor.delete(self, id: Str) {
+  agreed = @preview(@card(id).listed.id, :take_back(:brood(id)))
+  @client.send(Server.nursery.delete(@sees(id), agreed))
+}
+
+pub fn Actor.correct(self, id: Str, species_id: Str) {
+  was = @client.send(Server.nursery.entry_to_correct(id))
+  agreed = @preview(@card(id).listed.id, :take_back(:brood(id)))
+  _ = @client.send(Server.nursery.correct(id, Edit.of(was, Entry { ..was, species_id }), agreed))
 }

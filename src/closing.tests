@@ -1,10 +1,13 @@
 // A member is asked before a step of their own closes their offer.
+import calls { Edit }
+import tasks
 import test_tabs { BrowserTab, css }
 import server/scenarios
 import ./brood_cards { BroodCard }
 import ./cast { Actor, actor }
 import ./lines
 import ./main { play }
+import ./nursery { Entry }
 import ./swap { askers, club, notices }
 import ./tanks
 
@@ -87,6 +90,69 @@ test "deleting a last brood or correcting its species asks first, but correcting
     tab.type("Notes", "Java moss")
     tab.click("Save")
     expect question(tab) == "" and tab.is_visible("Java moss") and askers(cy) == "cy Reserved"
+  })
+}
+
+// ## A page that's behind
+
+test "the server refuses each step unless its giver agreed to what it would end now" {
+  play(() => {
+    (ann, bo, cy, _) = club()
+    brood_id = bo.log("guppy")
+    offers = [bo.offer("discus", 1), bo.offer("guppy", 1)]
+    (discus, guppies) = if each(false, true) {
+      (bo.preview("discus", :stop), bo.preview("guppy", :stop))
+    } else {
+      (none, none)
+    }
+
+    for id in offers { _ = ann.ask(id) }
+
+    before = (cy.swaps(), bo.stock_of("discus"), broods_of(bo))
+    was = bo.client.send(Server.nursery.entry_to_correct(brood_id))
+    to_platy = Edit.of(was, Entry { ..was, species_id: "platy" })
+    for reply in [
+      bo.client.post_call(Server.tanks.set_stopped("discus", true, discus)),
+      bo.client.post_call(Server.tanks.remove_arrival("discus", bo.stock_of("discus")[0], discus)),
+      bo.client.post_call(Server.nursery.delete(bo.sees(brood_id), guppies)),
+      bo.client.post_call(Server.nursery.correct(brood_id, to_platy, guppies)),
+    ] {
+      expect reply.status() == 400
+    }
+
+    expect (cy.swaps(), bo.stock_of("discus"), broods_of(bo)) == before
+  })
+}
+
+test "a request that comes while the question is open is in the next one" {
+  play(() => {
+    (ann, bo, _, _) = club()
+    id = bo.offer("discus", 1)
+    tab = bo.client.open_tab("/species/discus")
+    tab.click("I no longer keep it")
+    expect question(tab).contains("0 requests would end")
+    _ = ann.ask(id)
+    scenarios.wait(2s)
+    go_on(tab)
+    expect tab.screen().contains("Your offer of Discus has just changed, so nothing was done.")
+    tab.click("I no longer keep it")
+    expect question(tab).contains("1 request would end")
+    go_on(tab)
+    expect bo.swaps().offers.is_empty()
+  })
+}
+
+test "of two last entries that are removed at the same moment, one stays with the offer" {
+  play(() => {
+    (_, bo, _, _) = club()
+    bo.enter_stock("discus", "2025-02-10")
+    _ = bo.offer("discus", 1)
+    racers = bo.stock_of("discus")
+      .map(it => bo.client.new_call(Server.tanks.remove_arrival("discus", it, none)))
+    simulate(only: [], () => {
+      expect tasks.map_index(2, i => racers[i].send().status()).sorted() == [200, 400]
+      expect bo.stock_of("discus").size == 1 and bo.swaps().offers.size == 1
+    })
   })
 }
 

@@ -5,6 +5,7 @@ import server/backend { Now, Tx, User }
 import ./access { Caller }
 import ./brood { Brood, FryCount, Note, Spawning }
 import ./brood_cards { Facts }
+import ./closing { Closing }
 import ./quotas
 import ./state { State }
 import ./swap
@@ -49,10 +50,19 @@ export mutation log(edit db: State, edit tx: Tx, entry: Entry) -> Text {
   id
 }
 
-export mutation correct(edit db: State, edit tx: Tx, id: Text, change: Edit<Entry>) -> Entry {
+export mutation correct(
+  edit db: State,
+  edit tx: Tx,
+  id: Text,
+  change: Edit<Entry>,
+  agreed: Closing? = none,
+) -> Entry {
   caller = Caller.making(db, tx)
   var saved = access.brood_for(db, caller, id, :correct)
   spawning = checked(db, caller, change.over(Entry(saved.spawning)), saved.logged_on)
+  if spawning.species_id != saved.spawning.species_id {
+    closing.check_agreed(db, saved.tank(), :take_back(:brood(id)), agreed)
+  }
 
   // The fry may have been too young when they were counted.
   if spawning.hatched_on != saved.spawning.hatched_on { saved.stage = :growing }
@@ -79,7 +89,7 @@ export mutation mark_lost(edit db: State, edit tx: Tx, seen: Seen<Facts>) {
   db.broods.put(seen.value.id, Brood { ..saved, stage: :lost })
 }
 
-export mutation delete(edit db: State, edit tx: Tx, seen: Seen<Facts>) {
+export mutation delete(edit db: State, edit tx: Tx, seen: Seen<Facts>, agreed: Closing? = none) {
   claim identical(db, State { ..old db, broods: db.broods, offers: db.offers })
   claim db.broods.differs_only_at(old db.broods, seen.value.id)
   claim if succeeds { db.broods.row(seen.value.id) is none }
@@ -93,6 +103,7 @@ export mutation delete(edit db: State, edit tx: Tx, seen: Seen<Facts>) {
   }
 
   saved = brood_cards.as_seen(db, Caller.making(db, tx), seen, :delete)
+  closing.check_agreed(db, saved.tank(), :take_back(:brood(seen.value.id)), agreed)
   db.broods.remove(seen.value.id)
   swap.close_unless_kept(edit db, saved.spawning.species_id, saved.breeder_id)
 }

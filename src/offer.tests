@@ -2,6 +2,7 @@
 // The clipboard counts its free bags and calls the next in the queue, which an Offer never does.
 import server/backend
 import server/saved_state { Tx }
+import ./closing
 import ./lines
 import ./offer_cards { OfferCard }
 import ./standard_species
@@ -279,10 +280,18 @@ fn Club.attempt(edit self, person: Person, deed: Deed, at: Int) {
 fn Club.say(edit self, person: Person, kind: Kind, word: Word) {
   (today, latest) =
     (time.date(@now), line_of(@db, person, kind).my_arrivals.last().map(it => copy it))
+  user = backend.fake_user(person.name)
   expect @call(person, (edit db, edit tx) => match word {
     :enter => tanks.add_arrival(edit db, edit tx, kind.name, none, today)
-    :remove_entry => tanks.remove_arrival(edit db, edit tx, kind.name, latest else return)
-    :stop | :still_keep => tanks.set_stopped(edit db, edit tx, kind.name, word is :stop)
+    :remove_entry => {
+      entry = latest else return
+      agreed = closing.preview(user, db, kind.name, :take_back(:entry(entry)))
+      tanks.remove_arrival(edit db, edit tx, kind.name, entry, agreed)
+    }
+    :stop | :still_keep => {
+      agreed = closing.preview(user, db, kind.name, :stop)
+      tanks.set_stopped(edit db, edit tx, kind.name, word is :stop, agreed)
+    }
   })
 }
 

@@ -167,7 +167,7 @@ test "a practice season can't start while a hand-over is unanswered" with test_t
     bo.enter_stock("discus", "2025-01-10")
     slip = ann.ask(bo.offer("discus", 1))
     bo.hand_over(slip)
-    bo.client.send(Server.tanks.remove_arrival("discus", bo.stock_of("discus")[0]))
+    bo.remove_entry("discus", bo.stock_of("discus")[0])
     expect keeper.send(Server.practice.start()) fails e and e.message.contains("A hand-over")
     tab = keeper.open_tab("/")
     expect not tab.is_visible("Start a practice season")

@@ -6,6 +6,7 @@ import ./account_mail
 import ./awards
 import ./brood_cards
 import ./catalog
+import ./closing
 import ./lines
 import ./nursery
 import ./offer_cards
@@ -30,6 +31,7 @@ pub fn add(edit router: backend.Router) {
   awards.add_routes(edit router)
   brood_cards.add_routes(edit router)
   catalog.add_routes(edit router)
+  closing.add_routes(edit router)
   lines.add_routes(edit router)
   nursery.add_routes(edit router)
   offer_cards.add_routes(edit router)

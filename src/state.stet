@@ -199,13 +199,14 @@ pub spec fn State.shows_keeping(self, tank: (Text, Text)) -> Bool {
 }
 
 // A tank has fish if its owner has entered or bred some since they last said that they'd stopped.
-pub fn State.has_fish_in(self, key: (Text, Text)) -> Bool {
-  claim result == @shows_fish_in(key)
+// `without` leaves out one entry or brood, as if they had taken it back.
+pub fn State.has_fish_in(self, key: (Text, Text), without: Report? = none) -> Bool {
+  claim if without is none { result == @shows_fish_in(key) }
 
   tank = @tanks.get(key) else Tank {}
-  if tank.arrivals.any(it => tank.counts_entry(it)) { return true }
+  if tank.arrivals.any(it => without != :entry(it) and tank.counts_entry(it)) { return true }
   for row in @broods.all_with_key(it => it.tank, key) {
-    if tank.counts_brood(row.key(), row.value()) { return true }
+    if without != :brood(row.key()) and tank.counts_brood(row.key(), row.value()) { return true }
   }
 
   false

@@ -1,4 +1,3 @@
-import calls { Edit }
 import tasks
 import test_tabs { BrowserTab, css }
 import server/scenarios { kill, start, wait }
@@ -7,7 +6,6 @@ import ./cast { Actor, actor }
 import ./main { play }
 import ./state { Arrival }
 import ./tanks
-import ./nursery
 import ./lines
 import ./standings
 
@@ -336,8 +334,8 @@ type Parting = says_so | removes_the_entry | is_disabled
 fn Parting.befall(self, bo: Actor) {
   entry = Arrival { supplier_id: none, day: cast.date("2025-01-10") }
   match self {
-    :says_so => bo.client.send(Server.tanks.set_stopped("discus", true))
-    :removes_the_entry => bo.client.send(Server.tanks.remove_arrival("discus", entry))
+    :says_so => bo.stop_keeping("discus")
+    :removes_the_entry => bo.remove_entry("discus", entry)
     :is_disabled => bo.leave()
   }
 }
@@ -400,13 +398,7 @@ test "deleting or correcting a brood closes an offer only if it was the last wor
     is_deleted = each(false, true)
     for id in broods {
       expect ann.swaps().offers.size == 1
-      if is_deleted {
-        ann.client.send(Server.nursery.delete(ann.sees(id)))
-      } else {
-        was = ann.client.send(Server.nursery.entry_to_correct(id))
-        change = Edit.of(was, nursery.Entry { ..was, species_id: "platy" })
-        _ = ann.client.send(Server.nursery.correct(id, change))
-      }
+      if is_deleted { ann.delete(id) } else { ann.correct(id, "platy") }
     }
 
     expect ann.swaps().offers.is_empty()

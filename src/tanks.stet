@@ -5,6 +5,7 @@ import server/backend { Tx, User }
 import ../share/parents { Stock }
 import ./access { Caller }
 import ./calendar
+import ./closing { Closing }
 import ./quotas
 import ./state { Arrival, State, Stopping, Tank }
 import ./swap
@@ -84,7 +85,13 @@ export mutation add_arrival(
 }
 
 // For an entry that was made by mistake.
-export mutation remove_arrival(edit db: State, edit tx: Tx, species_id: Text, mistake: Arrival) {
+export mutation remove_arrival(
+  edit db: State,
+  edit tx: Tx,
+  species_id: Text,
+  mistake: Arrival,
+  agreed: Closing? = none,
+) {
   // That entry goes, and no other.
   claim db.tanks.differs_only_at(old db.tanks, (species_id, tx.user_id))
   claim every entry: Arrival {
@@ -101,15 +108,26 @@ export mutation remove_arrival(edit db: State, edit tx: Tx, species_id: Text, mi
 
   caller = Caller.making(db, tx)
   var tank = own_tank(db, caller.id, species_id)
+  closing.check_agreed(db, (species_id, caller.id), :take_back(:entry(mistake)), agreed)
   tank.arrivals.retain(arrival => arrival != mistake)
   if edit tank.stopping is some(stopping) { stopping.since.retain(it => it != :entry(mistake)) }
   db.tanks.put((species_id, caller.id), tank)
   swap.close_unless_kept(edit db, species_id, caller.id)
 }
 
-export mutation set_stopped(edit db: State, edit tx: Tx, species_id: Text, has_stopped: Bool) {
+export mutation set_stopped(
+  edit db: State,
+  edit tx: Tx,
+  species_id: Text,
+  has_stopped: Bool,
+  agreed: Closing? = none,
+) {
   caller = Caller.making(db, tx)
   tank = own_tank(db, caller.id, species_id)
+  if has_stopped {
+    closing.check_agreed(db, (species_id, caller.id), :stop, agreed)
+  }
+
   stopping: Stopping? = if has_stopped {
     Stopping { last_brood_number: db.last_brood_number }
   } else {

@@ -6,8 +6,10 @@ import widgets/dialog
 import widgets/toasts
 import ../../src/awards
 import ../../src/brood_cards { BroodCard, Vouch }
+import ../../src/closing
 import ../../src/nursery
 import ./brood_parts
+import ./closing_question
 import ./layout { Field }
 
 pub view BreederActions(card: BroodCard) {
@@ -37,13 +39,15 @@ pub view BreederActions(card: BroodCard) {
       <button
         class="ghost"
         on.click={
+          cost = await Server.closing.preview(card.listed.id, :take_back(:brood(card.id)))
+          warning = cost.map(it => " {closing_question.warning(it)}") else ""
           if await dialog.confirm(
             "Delete this brood?",
-            detail: "It will be as if you had never logged it.",
+            detail: "It will be as if you had never logged it.{warning}",
             accept: "Delete it",
             is_destructive: true,
           ) {
-            await Server.nursery.delete(@decision.seen)
+            await Server.nursery.delete(@decision.seen, cost)
             router.replace("/nursery")
           }
         }

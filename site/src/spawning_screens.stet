@@ -1,6 +1,7 @@
 // The forms that log a spawning and correct one.
-import calls
+import calls { Edit }
 import editing { Draft }
+import form_state
 import locale
 import router
 import time { Date }
@@ -8,9 +9,11 @@ import widgets/combobox { Option }
 import ../../share/parents { Stock }
 import ../../src/account { Me, Member }
 import ../../src/catalog { ListedSpecies }
+import ../../src/closing { Closing }
 import ../../src/nursery { Entry }
 import ../../src/tanks
 import ./brood_parts
+import ./closing_question
 import ./fish { Fish }
 import ./layout { Field, Shell }
 import ./species_search
@@ -62,17 +65,21 @@ view CorrectionScreen(id: Text) at "/nursery/{id}/correct" in Shell {
   live all_species = await Server.catalog.list()
   var draft = Draft.of(@entry)
 
-  <title>"Correct a brood"</title>
-  <h1>"Correct a brood"</h1>
-  <form
-    class="spawning"
-    edits={edit @draft}
-    key={id}
-    on.submit={
-      await Server.nursery.correct(id, form)
+  fn save(change: Edit<Entry>) {
+    var cost: Closing? = none
+    if @entry.species_id is some(was_of) and form_state.typed(change).species_id != was_of {
+      cost = await Server.closing.preview(was_of, :take_back(:brood(id)))
+    }
+
+    if await closing_question.agrees(cost, "Change this brood's species?", "Change it") {
+      _ = await Server.nursery.correct(id, change, cost)
       router.push("/broods/{id}")
     }
-  >
+  }
+
+  <title>"Correct a brood"</title>
+  <h1>"Correct a brood"</h1>
+  <form class="spawning" edits={edit @draft} key={id} on.submit={await save(form)}>
     <SpawningFields draft={edit @draft} all_species={@all_species} others={@others}/>
     <footer>
       <button class="primary">"Save"</button>

@@ -4,8 +4,11 @@ import locale
 import time { Date }
 import widgets/dialog
 import ../../src/account { Member }
+import ../../src/closing
 import ../../src/lines { Line }
+import ../../src/state { Arrival }
 import ../../src/tanks
+import ./closing_question
 import ./layout { Field }
 
 pub view TankPanel(line: Line, others: [Member], today: Date) {
@@ -17,7 +20,7 @@ pub view TankPanel(line: Line, others: [Member], today: Date) {
     match line.my_keeping {
       :keeps => {
         <p>"You keep this species."</p>
-        <button on.click={await Server.tanks.set_stopped(@id, true)}>"I no longer keep it"</button>
+        <button on.click={await stop_keeping(@id)}>"I no longer keep it"</button>
       }
       :stopped => {
         <p>"You used to keep this species."</p>
@@ -36,7 +39,7 @@ pub view TankPanel(line: Line, others: [Member], today: Date) {
           class="ghost icon small end"
           aria-label="Remove the stock from {source}, {locale.date(arrival.day)}"
           data-tip="Entered by mistake"
-          on.click={await Server.tanks.remove_arrival(@id, arrival)}
+          on.click={await remove_entry(@id, arrival)}
         >
           <Icon name={icons.x}/>
         </button>
@@ -45,6 +48,21 @@ pub view TankPanel(line: Line, others: [Member], today: Date) {
   </div>
   if @is_adding {
     <ArrivalDialog species_id={@id} others={others} today={today} on.close={@is_adding = false}/>
+  }
+}
+
+fn stop_keeping(species_id: Text) {
+  cost = await Server.closing.preview(species_id, :stop)
+  if await closing_question.agrees(cost, "Stop keeping this species?", "Close my offer") {
+    await Server.tanks.set_stopped(species_id, true, cost)
+  }
+}
+
+fn remove_entry(species_id: Text, mistake: Arrival) {
+  cost = await Server.closing.preview(species_id, :take_back(:entry(mistake)))
+  advice = "Entering the right stock first keeps the offer."
+  if await closing_question.agrees(cost, "Remove this entry?", "Remove it", advice) {
+    await Server.tanks.remove_arrival(species_id, mistake, cost)
   }
 }
 

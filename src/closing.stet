@@ -1,0 +1,35 @@
+// A step that leaves a member without a species closes their offer of it, so they're asked first.
+// The page fetches what the step would close, and passes that back with the step once they agree.
+import calls
+import server/backend { User }
+import ./catalog
+import ./state { Report, State }
+
+// Correcting a brood to another species takes it back from this one.
+pub type Retreat = stop | take_back(Report)
+
+// `requests` counts those that would end, which are the reserved and the queued ones.
+pub data Closing { species_name: Text, requests: Int }
+
+export query preview(user: User, db: State, species_id: Text, retreat: Retreat) -> Closing? {
+  caused_by(db, (species_id, user.id), retreat)
+}
+
+// Refuses a step that would close an offer, unless its giver has agreed to just that. Their page
+// may not have heard of the offer yet, or of its latest request.
+pub fn check_agreed(db: State, tank: (Text, Text), retreat: Retreat, agreed: Closing?) {
+  if caused_by(db, tank, retreat) is some(closing) and agreed != closing {
+    fail calls.invalid(
+      "Your offer of {closing.species_name} has just changed, so nothing was done. Try again to see what this would end."
+    )
+  }
+}
+
+pub fn caused_by(db: State, tank: (Text, Text), retreat: Retreat) -> Closing? {
+  if retreat is :take_back(report) and db.has_fish_in(tank, without: report) { return none }
+  [saved, ..] = db.offers.all_with_key(it => it.open, tank).values() else return none
+  Closing {
+    species_name: catalog.listed(db, saved.species_id).species.name,
+    requests: saved.requests.count(it => it.progress is :waiting),
+  }
+}
