@@ -93,3 +93,37 @@ test "the map of a popular line can be read, on a phone or a laptop" {
     }
   })
 }
+
+// ## Any line, in any window
+
+type Person = ann | bo | cy
+type Count = Int where 1 <= it <= 9
+type WindowSize = Int where 360 <= it <= 1600
+
+// Each entry is a day after the last, so it hangs from its supplier's latest tank.
+data Batch { from: Person?, to: Person, entries: Count } where from != to
+
+test "any line opens readably at its first tank, and any tank can be reached" (
+  batches: [Batch; 7],
+  used: Count,
+  width: WindowSize,
+  height: WindowSize,
+  pick: u8,
+) {
+  set_time_limit(5m)
+  play(() => {
+    members = Person.all.map(person => actor(person.name))
+    var day = cast.date("2025-01-01")
+    for Batch { from, to, entries } in batches[..min(used, batches.size)] {
+      for _ in 0..entries {
+        day = day.plus_days(1) else never
+        members[Int(to)].enter_stock("discus", "{day}", from.map(it => members[Int(it)]))
+      }
+    }
+
+    tab = open_map(members[0], width, height)
+    check_opening(tab)
+    check_reach(tab, pick % tanks(tab).size)
+    check_whole(tab)
+  })
+}
