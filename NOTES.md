@@ -80,6 +80,7 @@ The rules:
 - "Latest broods" has the five confirmed broods that were vouched for most recently, latest first. Made-up vouches, and those that an earlier release saved without their order, count as earlier than the rest. They go by their day, and then by which brood was logged last.
 - Entering stock with the same source and day again adds no entry.
 - A step is a line in a species' journey and a tank on its map. Every entry of stock is one. So is a brood, even a lost or a struck one, unless its breeder had a step from that supplier by its hatch date, or had any step by then and names no supplier.
+- A map opens with its first tank in view and its names at least 10 pixels high, in any window from 360 pixels wide. One that would be smaller opens zoomed in, in a frame that has room for two rows if the line has two. It's panned by touch, mouse or keyboard, can be shown whole, and never makes the page scroll sideways.
 - If members name each other as their source, so that README.md's rule for passed-on fish would make a loop, the loop's earliest step hangs from an undated tank of its supplier's.
 - Being named as a supplier puts someone on the line, but doesn't count them as keeping it.
 - Keeping goes by member and species, so all of a member's tanks on a map say the same, even one whose stock was lost.

@@ -15,7 +15,6 @@ import ./people { invited }
 import ./practice
 import ./standings
 import ./swap
-import ./tanks
 
 // This finds each export by itself, and fails if a member can see or change what's another's, or
 // use what's only for the keeper. The board is meant to be shared, so its parts are listed here.

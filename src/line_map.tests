@@ -6,7 +6,9 @@ import ./main { play }
 
 with scenarios, test_tabs
 
-fn frame(tab: BrowserTab) -> BoundingBox { tab.bounding_box(css(".zoomable-frame")) }
+const map = css(".zoomable-frame")
+
+fn frame(tab: BrowserTab) -> BoundingBox { tab.bounding_box(map) }
 
 fn is_inside(inner: BoundingBox, outer: BoundingBox) -> Bool {
   outer.x <= inner.x
@@ -40,37 +42,61 @@ fn check_opening(tab: BrowserTab) {
   }
 }
 
-// Presses the arrow keys until the tank is in view, without zooming.
-fn check_reach(tab: BrowserTab, position: Int) {
-  size = name_pixels(tab)
-  for _ in 0..200 {
-    (tank, view) = (tanks(tab)[position], frame(tab))
-    if is_inside(tank, view) { break }
-    key = if tank.x < view.x {
-      "left"
-    } else if tank.x + tank.width > view.x + view.width {
-      "right"
-    } else if tank.y < view.y {
-      "up"
-    } else {
-      "down"
+type Means = mouse | finger | keyboard
+
+// Pans until the tank is in view, without zooming.
+fn check_reach(tab: BrowserTab, position: Int, means: Means) {
+  (tank, view, size) = (tanks(tab)[position], frame(tab), name_pixels(tab))
+  if is_inside(tank, view) { return }
+  across = view.x + view.width / 2.0 - (tank.x + tank.width / 2.0)
+  down = view.y + view.height / 2.0 - (tank.y + tank.height / 2.0)
+  if means is :keyboard {
+    // An arrow key pans by a tenth of the frame.
+    for _ in 0..count_of(across, view.width / 10.0) {
+      tab.press_in(map, if across > 0.0 { "left" } else { "right" })
     }
 
-    tab.press_in(css(".zoomable-frame"), key)
+    for _ in 0..count_of(down, view.height / 10.0) {
+      tab.press_in(map, if down > 0.0 { "up" } else { "down" })
+    }
+  } else {
+    strokes = max(count_of(across, view.width - 20.0), count_of(down, 60.0))
+    for _ in 0..strokes {
+      drag(tab, means, view, across / F64(strokes), down / F64(strokes))
+    }
   }
 
   expect is_in_view(tab, position) and (name_pixels(tab) - size).abs() < 0.1
 }
 
+fn count_of(distance: F64, step: F64) -> Int { (distance.abs() / step).ceil().to_int() else never }
+
+// Drags through the middle of the frame, and rests before letting go so that it isn't a flick.
+fn drag(tab: BrowserTab, means: Means, view: BoundingBox, across: F64, down: F64) {
+  (x, y) = ((view.width - across) / 2.0, (view.height - down) / 2.0)
+  if means is :finger {
+    tab.finger_down(map, x, y)
+    tab.finger_move(map, x + across, y + down)
+    test_tabs.wait(200ms)
+    tab.finger_up()
+  } else {
+    tab.point_at(map, x, y)
+    tab.pointer_down()
+    tab.point_at(map, x + across, y + down)
+    test_tabs.wait(200ms)
+    tab.pointer_up()
+  }
+}
+
 fn check_whole(tab: BrowserTab) {
-  tab.press_in(css(".zoomable-frame"), "0")
+  tab.press_in(map, "0")
   view = frame(tab)
   expect tanks(tab).all(it => is_inside(it, view))
   expect not tab.overflows_horizontally(css("html"))
 }
 
 test "the map of a popular line can be read, on a phone or a laptop" {
-  set_time_limit(5m)
+  set_time_limit(15m)
   play(() => {
     bo = actor("bo")
     bo.enter_stock("discus", "2025-01-10")
@@ -85,12 +111,44 @@ test "the map of a popular line can be read, on a phone or a laptop" {
         tab = open_map(bo, width)
         expect tanks(tab).size == count + 1
         check_opening(tab)
-        check_reach(tab, 1)
-        check_reach(tab, count)
+        check_reach(tab, 1, if count == 12 { :keyboard } else { :finger })
+        check_reach(tab, count, :mouse)
         check_whole(tab)
         tab.close()
       }
     }
+  })
+}
+
+test "a line of hundreds is dragged to its end, and shown whole" {
+  set_time_limit(10m)
+  play(() => {
+    (ann, bo) = (actor("ann"), actor("bo"))
+    for days in 0..240 { ann.enter_stock("discus", "{ann.days_ago(days)}", from: bo) }
+    tab = open_map(bo, 360)
+    check_opening(tab)
+    check_reach(tab, 240, :finger)
+    check_whole(tab)
+  })
+}
+
+test "the map follows the window and the line, but stays where its reader has put it" {
+  set_time_limit(5m)
+  play(() => {
+    (ann, bo) = (actor("ann"), actor("bo"))
+    for days in 0..4 { ann.enter_stock("discus", "{ann.days_ago(days)}", from: bo) }
+    tab = open_map(bo, 1280)
+    expect tanks(tab).all(it => is_inside(it, frame(tab)))
+    tab.resize(360, 800)
+    check_opening(tab)
+    ann.enter_stock("discus", "2025-01-10", from: bo)
+    expect test_tabs.becomes_true(5s, () => tanks(tab).size == 6)
+    check_opening(tab)
+
+    check_whole(tab)
+    ann.enter_stock("discus", "2025-01-11", from: bo)
+    expect test_tabs.becomes_true(5s, () => tanks(tab).size == 7)
+    expect tanks(tab).all(it => is_inside(it, frame(tab)))
   })
 }
 
@@ -109,6 +167,7 @@ test "any line opens readably at its first tank, and any tank can be reached" (
   width: WindowSize,
   height: WindowSize,
   pick: u8,
+  means: Means,
 ) {
   set_time_limit(5m)
   play(() => {
@@ -123,7 +182,7 @@ test "any line opens readably at its first tank, and any tank can be reached" (
 
     tab = open_map(members[0], width, height)
     check_opening(tab)
-    check_reach(tab, pick % tanks(tab).size)
+    check_reach(tab, pick % tanks(tab).size, means)
     check_whole(tab)
   })
 }

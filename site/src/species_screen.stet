@@ -57,7 +57,7 @@ view SpeciesScreen(id: Text) at "/species/{id}" in Shell {
       } else {
         <LineMap tanks={@line.tanks} look={@species.look}/>
         <small class="muted">
-          "Arrows follow the fish, which had reached each tank by its date. A star marks a member who has scored them."
+          "Arrows follow the fish, which had reached each tank by its date. A star marks a member who has scored them. Drag a wide map to see the rest."
         </small>
       }
     </div>
