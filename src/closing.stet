@@ -25,11 +25,23 @@ pub fn check_agreed(db: State, tank: (Text, Text), retreat: Retreat, agreed: Clo
   }
 }
 
-pub fn caused_by(db: State, tank: (Text, Text), retreat: Retreat) -> Closing? {
-  if retreat is :take_back(report) and db.has_fish_in(tank, without: report) { return none }
+fn caused_by(db: State, tank: (Text, Text), retreat: Retreat) -> Closing? {
+  if retreat is :take_back(report) and db.has_fish_besides(tank, report) { return none }
   [saved, ..] = db.offers.all_with_key(it => it.open, tank).values() else return none
   Closing {
     species_name: catalog.listed(db, saved.species_id).species.name,
     requests: saved.requests.count(it => it.progress is :waiting),
+  }
+}
+
+// A member who didn't keep the species had no open offer of it, as `State.invariants` says.
+pub spec fn closes_nothing_unasked(
+  before: State,
+  after: State,
+  tank: (Text, Text),
+  agreed: Closing?,
+) -> Bool {
+  if agreed is none and before.shows_keeping(tank) {
+    every id: Text { after.offers.row(id) == before.offers.row(id) }
   }
 }

@@ -57,6 +57,22 @@ export mutation correct(
   change: Edit<Entry>,
   agreed: Closing? = none,
 ) -> Entry {
+  claim identical(db, State { ..old db, broods: db.broods, offers: db.offers })
+  claim db.broods.differs_only_at(old db.broods, id)
+
+  // It's still the same brood, so it keeps its place among its breeder's stops. It has no points.
+  claim if succeeds {
+    (old db).broods.row(id) is some(was)
+      and db.broods.row(id) is some(now)
+      and (now.breeder_id, now.number) == (was.breeder_id, was.number)
+      and was.award() is none
+      and now.award() is none
+  }
+
+  claim if (old db).broods.row(id) is some(was) {
+    closing.closes_nothing_unasked(old db, db, was.tank(), agreed)
+  }
+
   caller = Caller.making(db, tx)
   var saved = access.brood_for(db, caller, id, :correct)
   spawning = checked(db, caller, change.over(Entry(saved.spawning)), saved.logged_on)
@@ -69,6 +85,18 @@ export mutation correct(
   db.broods.put(id, Brood { ..saved, spawning })
   swap.close_unless_kept(edit db, saved.spawning.species_id, saved.breeder_id)
   Entry(spawning)
+}
+
+// `correct` changes no tank or profile, and no brood's breeder or number. So this covers any run of
+// corrections that ends with each brood back at its species.
+pub proof fn corrections_leave_no_trace(before: State, after: State, tank: (Text, Text)) {
+  require identical(after, State { ..before, broods: after.broods, offers: after.offers })
+  require every id: Text {
+    after.broods.row(id)?.tank() == before.broods.row(id)?.tank()
+      and after.broods.row(id)?.number == before.broods.row(id)?.number
+  }
+
+  claim after.shows_keeping(tank) == before.shows_keeping(tank)
 }
 
 // Counting the fry is what asks the club for a vouch.
@@ -100,6 +128,10 @@ export mutation delete(edit db: State, edit tx: Tx, seen: Seen<Facts>, agreed: C
       and (db.has_fish_in(was.tank()) or not db.has_open_offer(was.tank()))
   } else {
     identical(db.offers, old db.offers)
+  }
+
+  claim if (old db).broods.row(seen.value.id) is some(was) {
+    closing.closes_nothing_unasked(old db, db, was.tank(), agreed)
   }
 
   saved = brood_cards.as_seen(db, Caller.making(db, tx), seen, :delete)

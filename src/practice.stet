@@ -27,6 +27,27 @@ export query season(_user: User, db: State) -> Season {
 }
 
 export mutation start(_keeper: Staff, edit db: State, edit tx: Tx) {
+  // The proof of the board's invariants is too long to find in one piece, so these are its parts.
+  claim if succeeds { is_each_scored_once(db) }
+  claim if succeeds {
+    every id: Text {
+      if db.offers.row(id)?.open_tank() is some(tank) {
+        db.shows_keeping(tank)
+          and db.shows_fish_in(tank)
+          and db.offers.rows_with(it => it.open, tank).size() <= 1
+      }
+    }
+  }
+
+  claim if succeeds {
+    every id: Text {
+      if db.broods.row(id) is some(made) { references.is_brood_whole(db, made) }
+    }
+  }
+
+  claim if succeeds and references.are_whole(old db) { references.are_whole(db) }
+  claim if succeeds and references.are_offers_whole(old db) { references.are_offers_whole(db) }
+
   if db.is_practice or not db.is_blank() {
     fail calls.invalid("The board is already in use, so a practice season can't start.")
   }

@@ -199,9 +199,15 @@ pub spec fn State.shows_keeping(self, tank: (Text, Text)) -> Bool {
 }
 
 // A tank has fish if its owner has entered or bred some since they last said that they'd stopped.
-// `without` leaves out one entry or brood, as if they had taken it back.
-pub fn State.has_fish_in(self, key: (Text, Text), without: Report? = none) -> Bool {
-  claim if without is none { result == @shows_fish_in(key) }
+pub fn State.has_fish_in(self, key: (Text, Text)) -> Bool {
+  claim result == @shows_fish_in(key)
+
+  @has_fish_besides(key, none)
+}
+
+// The same, as if they had taken back one entry or brood.
+pub fn State.has_fish_besides(self, key: (Text, Text), without: Report?) -> Bool {
+  claim result == @shows_fish_besides(key, without)
 
   tank = @tanks.get(key) else Tank {}
   if tank.arrivals.any(it => without != :entry(it) and tank.counts_entry(it)) { return true }
@@ -218,6 +224,16 @@ pub spec fn State.shows_fish_in(self, key: (Text, Text)) -> Bool {
     and ((@tanks.row(key) is some(tank) and tank.arrivals.size > 0) or any id: Text {
       @broods.row(id) is some(saved) and (saved.spawning.species_id, saved.breeder_id) == key
     })
+}
+
+spec fn State.shows_fish_besides(self, key: (Text, Text), without: Report?) -> Bool {
+  tank = @tanks.row(key) else Tank {}
+  (any it in tank.arrivals { without != :entry(it) and tank.counts_entry(it) }) or any id: Text {
+    @broods.row(id) is some(saved)
+      and saved.tank() == key
+      and without != :brood(id)
+      and tank.counts_brood(id, saved)
+  }
 }
 
 // Its owner has said that they've stopped, and all that's in the tank is from before then.

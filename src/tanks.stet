@@ -106,6 +106,8 @@ export mutation remove_arrival(
     identical(db, old db)
   }
 
+  claim closing.closes_nothing_unasked(old db, db, (species_id, tx.user_id), agreed)
+
   caller = Caller.making(db, tx)
   var tank = own_tank(db, caller.id, species_id)
   closing.check_agreed(db, (species_id, caller.id), :take_back(:entry(mistake)), agreed)
@@ -122,6 +124,8 @@ export mutation set_stopped(
   has_stopped: Bool,
   agreed: Closing? = none,
 ) {
+  claim closing.closes_nothing_unasked(old db, db, (species_id, tx.user_id), agreed)
+
   caller = Caller.making(db, tx)
   tank = own_tank(db, caller.id, species_id)
   if has_stopped {
