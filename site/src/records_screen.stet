@@ -1,6 +1,7 @@
 // The record book, which has every brood that's been logged.
 import fields
 import locale
+import text_search
 import time { Date }
 import extra/data_table { FilterOption, Query }
 import ../../share/statuses { Status }
@@ -10,7 +11,7 @@ import ./layout { Shell }
 import ./species_search
 
 // The table has its own way to search, which would miss a species' Latin name or another spelling.
-// So if the search finds a row's species, `found_as` repeats it, where the table can't miss it.
+// If it would miss a row's species, `found_as` repeats the search, where the table can't miss it.
 data Record {
   id: Text,
   species: Text,
@@ -53,9 +54,15 @@ view RecordsScreen() at "/broods" in Shell {
   ]
   var query = Query {}
   live all_species = Map.of(@cards, card => (card.listed.id, card.listed)).values()
-  live found = @all_species.filter(it => species_search.matches(it, @query.search)).map(it => it.id)
-  live records =
-    @cards.map(card => Record(card, if @found.has(card.listed.id) { @query.search } else { "" }))
+
+  // Most searches miss none, and then the rows needn't be made again.
+  live missed = @all_species.filter(it => {
+    species_search.matches(it, @query.search)
+      and not text_search.contains(it.species.name, @query.search)
+  })
+
+  live found_as = Map.of(@missed, it => (it.id, @query.search))
+  live records = @cards.map(card => Record(card, @found_as.get(card.listed.id) else ""))
   live table = data_table.table(
     @records,
     record => record.id,
