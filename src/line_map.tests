@@ -136,8 +136,10 @@ test "the map follows the window and the line, but stays where its reader has pu
   set_time_limit(5m)
   play(() => {
     (ann, bo) = (actor("ann"), actor("bo"))
-    for days in 0..4 { ann.enter_stock("discus", "{ann.days_ago(days)}", from: bo) }
+    ann.enter_stock("discus", "2026-01-10", from: bo)
     tab = open_map(bo, 1280)
+    for days in 0..3 { ann.enter_stock("discus", "{ann.days_ago(days)}", from: bo) }
+    expect test_tabs.becomes_true(5s, () => tanks(tab).size == 5)
     expect tanks(tab).all(it => is_inside(it, frame(tab)))
     tab.resize(360, 800)
     check_opening(tab)
