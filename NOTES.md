@@ -1,6 +1,11 @@
 # Notes
 
 ## Open questions
+The ticket about the map and closing offers was silent on these:
+
+- **Does the record book's search count as searching for a species?** Yes, so it now finds a brood by its Latin name too. A short search such as "di" can therefore show a row in which those letters can't be seen.
+- **What if someone asks for a bag while the giver is being asked about closing?** The step is refused, and the giver is asked again with the new number when they repeat it.
+
 The ticket about forgotten suppliers was silent on these, and the owner has settled them:
 
 - **What if the forgotten supplier is the member who vouched?** They can't be added, since their own vouch would then earn them points, which rule 1 forbids. Their bonus still takes a strike, a new log within 365 days of hatching, and someone else's vouch.
@@ -101,7 +106,7 @@ The rules:
 - "Got them" enters stock from the giver, dated the club's day of the hand-over, as if the asker had typed it. If that's refused, the hand-over stays unanswered. "Didn't get them" ends the request and frees the bag. A second answer is refused.
 - An offer closes when it's withdrawn, when every bag has been received, or when its giver stops counting as keeping the species. That includes removing their last entry, deleting or correcting their last brood, and being disabled.
 - Removing an entry, "I no longer keep it", deleting a brood and correcting its species each ask first if they'd close the member's offer. The question names the species, says that the offer closes for good, and counts the reserved and queued requests. For an entry, it says that entering the right one first keeps the offer. Deleting a brood asks just once.
-- If what such a step would end has changed since the question, or there was no question, it's refused until they've seen the change.
+- Such a step is refused if it would end something other than what the member was told, as when the offer was made in another tab.
 - Disabling a member ends their reserved and queued requests, and enabling them brings none back.
 - When a request ends without fish, and not by its asker's choice, Swap tells them why until they dismiss it, even if they've asked again. Nobody else is shown that, and it isn't in the count.
 - Swap's count is the reserved bags that you have to hand over, plus the hand-overs that you have to answer. Nothing about a swap is mailed.

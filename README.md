@@ -7,12 +7,12 @@ The breeders' scoreboard of the Willowmere Aquarium Society. A member logs a spa
 | Breeder's points | 10 | 20 | 30 | 50 |
 | Supplier's bonus | 5 | 10 | 15 | 25 |
 
-Every entry of stock is a line in the species' journey and a tank on its map. The board can't know which stock someone passed on, so **the map can be wrong about a supplier who has had more than one.** Passed-on fish hang from the supplier's latest step dated before theirs, or from the supplier's first step if there's none before.
+Every entry of stock is a line in the species' journey and a tank on its map. The board can't know which stock someone passed on, so **the map can be wrong about a supplier who has had more than one.** Passed-on fish hang from the supplier's latest step dated before theirs, or from the supplier's first step if there's none before. A map that's too wide to read opens zoomed in on its first tank. Drag it or use the arrow keys, and its last button shows the whole line.
 
 A member keeps a species from when they enter or breed it until they press **I no longer keep it**. A brood overrides that only if it was logged afterward, whichever species it was first logged as. Older boards didn't record which came first. **If both are from before the upgrade, "I no longer keep it" counts as the later,** unless that brood was already overriding it.
 
 ## Swapping fish
-On **Swap**, a member offers 1 to 50 bags of a species that they keep. Anyone else can ask for one, and has it reserved at once or joins the queue. The giver marks it "Handed over", and the asker's "Got them" enters it in their tanks as stock from the giver. Species that are down to one tank come first, and their warning leads to the offer. Nothing is mailed, so watch the count beside Swap.
+On **Swap**, a member offers 1 to 50 bags of a species that they keep. Anyone else can ask for one, and has it reserved at once or joins the queue. The giver marks it "Handed over", and the asker's "Got them" enters it in their tanks as stock from the giver. Species that are down to one tank come first, and their warning leads to the offer. Nothing is mailed, so watch the count beside Swap. An offer closes for good when its giver stops keeping the species, so they're asked before any step of theirs would do that.
 
 When you log a spawning, the supplier starts as the source of your latest entry of that species by the hatch date. **That's only a guess,** since the board can't know which of your fish were the parents. The form says which entry it went by, and a supplier whom you pick always stands.
 
@@ -20,7 +20,7 @@ When you log a spawning, the supplier starts as the source of your latest entry 
 If a confirmed brood names no supplier, a keeper can press **Add the supplier** on its page. The supplier gets the bonus that the species carried at the vouch, in that year, and the brood's story says who added them and when. It can't be the breeder, or whoever vouched, and it can't be changed afterward. The only other way to name a supplier is to strike the brood and log it again, but **a struck brood can't be logged again more than 365 days after hatching,** so its points would be lost.
 
 ## Starting it
-It's written in Stet, and needs Node 22.15 or later to develop.
+It's written in Stet, and needs Node 22.15 or later to develop, and Chromium to test.
 
     ADMIN_EMAIL=you@example.com ADMIN_PASSWORD=… stet run --watch
 
@@ -68,6 +68,8 @@ The proofs take Stet's store and its accounts on trust, and are about calls that
 **For single actions:**
 
 - Striking out a brood, deleting it or marking it lost does just that, and changes no other brood, tank, profile or species. The exception is that deleting one may change whether its breeder keeps that species, and closes their offer of it if they don't.
+- Correcting a brood changes no other brood, no tank and nobody's points. Correcting it to another species and back leaves everyone keeping just what they kept before. That it's saved as the species that was chosen is only tested.
+- Removing an entry, saying that you've stopped, and deleting or correcting a brood change no offer unless the call says that you agreed. That the page asks you first, that it asks only when an offer would close, and the number of requests that it gives are only tested.
 - Adding a supplier saves the member who was chosen, and changes no other brood, and no tank, offer, profile or species. They gain the bonus that was saved with the vouch, in the vouch's year, and nobody's points change otherwise. The vouch keeps its number and its day, which "Latest broods" goes by. A refusal changes nothing.
 - Entering stock saves the source and day that it's given, and leaves every other entry as it was. It's refused only for an unlisted species, a supplier who isn't another member, a day before 1950 or in the future, or a full tank. Removing an entry removes that one alone.
 - Disabling someone marks them as having left, and enabling them clears the mark. Disabling also closes their offers and ends their reserved and queued requests, and spares every hand-over. Neither changes anything else on the board, so nobody's points change.
@@ -91,7 +93,7 @@ It's only tested that these steps then succeed, that a vouch or a step of a swap
 - After a strike, each member who is still listed has lost just the points and the bonus that the brood gave them. After a supplier is added, each who was already listed has the same points, and only the supplier has gained that bonus.
 - "Latest broods" has the five confirmed broods with the highest vouch numbers, highest first, or all of them if there are fewer. The order among vouches that were made up, or saved before there were numbers, is only tested.
 - A species' map has each entry of stock exactly once, with its own source and day. Each dated tank on it is a saved entry or brood, and it has no loop. Which broods are drawn, and which of a supplier's tanks a step hangs from, are only tested.
-- For every species, the warnings go by a list of exactly those members who have a brood or an entry of it, and haven't stopped or left. When someone counts as having stopped is only tested.
+- For every species, the warnings go by a list of exactly those members who have a brood or an entry of it, and haven't stopped or left. A map's "keeps it" agrees with that list. Recording which entries and broods came after "I no longer keep it", and reading that from an older board, are only tested.
 - Swap lists every open offer, and no other. There and on a species' page, an offer's free, reserved, handed-over and received bags add up to its number. Nobody queues while a bag is free, or stands behind a later asker. The order of the offers, their one-tank marks, the notices that are shown and Swap's count are only tested.
 
 The log form's guess is proved too: of the entries that it's given, it takes the species' latest by the hatch date, and the last of any that tie. Fetching them, and letting a pick stand, are only tested.
@@ -102,13 +104,16 @@ The proofs need three facts, which are checked on every call that relies on them
 ## What's only tested
 - **Random seasons, against a paper model.** Members log, correct, count, lose, delete, vouch, add suppliers, strike and leave, while species are regraded and days and years pass. That checks which requests are accepted, the shoals, the club's totals, the list of years, the order of ties, the latest broods, the Vouch list and its count, who added each supplier and when, and that nobody is listed twice.
 - **Random histories of a species.** These check which broods are steps, which of its supplier's tanks a step hangs from, and the undated tanks. They also read the screens: the journey, the map's days and captions, and the warnings on the species' page, the species list and the standings.
-- **Random runs of mistakes and corrections.** These check who counts as keeping a species, and which additions and edits the species list takes.
+- **Random runs of mistakes and corrections.** These check who counts as keeping a species, on new boards and on upgraded ones, and which additions and edits the species list takes.
 - **Random afternoons at the swap table, against a clipboard.** Members offer, ask, cancel, turn down, hand over, answer, dismiss, withdraw, stop keeping fish and leave. That checks which steps are accepted, each queue, the order of the offers, the stock that's added, the notices and the count.
+- **Random steps that might close an offer,** taken on the page. These check that it warns just when the offer then closes, counts the requests that end, and changes nothing on Cancel.
+- **Random lines and windows, in Chromium.** These measure the names and the frame, reach a tank by mouse, finger or keys, and show the whole line.
+- **Random names and searches.** These check which species a search finds.
 - **Every route.** The access test keeps visitors out, and members out of each other's broods and the keeper's work. Another test checks that no reply to a member or a visitor depends on someone's email address. A short search looks for a request that panics, though it gets only some routes to save. Random runs of chores and of swaps try the others, apart from choosing a password. No table is private, since every member may see the whole board. A notice is only sent to its asker.
 - **Examples** cover the rest: the club's date, a brood's status, the members whom a keeper can choose as a supplier, invitations and their links, races (including sixty members rushing one offer on the built server), lost replies, crashes, restarts and the other screens.
 
 ## Finding your way
-Start at src/brood.stet, src/state.stet, src/rules.stet and src/references.stet for the data and its rules, and src/access.stet for who may do what. src/lineage.stet traces a species' line. The swap table is in src/offer.stet, src/swap.stet and src/swap_rules.stet. The screens are in site/src/. The club's name, age and points are in share/club.stet, and its time zone is in src/calendar.stet. Before you raise the age, move its rule from `State.invariants` to `State.rules`, or a board whose broods scored younger won't start. NOTES.md has the rules in plain words, and the questions that the owner has settled.
+Start at src/brood.stet, src/state.stet, src/rules.stet and src/references.stet for the data and its rules, and src/access.stet for who may do what. src/lineage.stet traces a species' line. The swap table is in src/offer.stet, src/swap.stet and src/swap_rules.stet, and src/closing.stet says what a step would close. The screens are in site/src/. The club's name, age and points are in share/club.stet, and its time zone is in src/calendar.stet. Before you raise the age, move its rule from `State.invariants` to `State.rules`, or a board whose broods scored younger won't start. NOTES.md has the rules in plain words, and the questions that the owner has settled.
 
 The page uses Stet's look, data_table, zoomable, combobox, dialog, menus, tabs, toasts, tooltips, avatar and icons. The standings aren't a data_table, since they're a list of aquariums in one fixed order. Nor are the offers, which are cards in one fixed order, each with its own queue. A line isn't a tree_view, since it's a picture to take in whole, with nothing to open or select.
 
