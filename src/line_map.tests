@@ -154,6 +154,17 @@ test "the map follows the window and the line, but stays where its reader has pu
   })
 }
 
+test "the longest name doesn't make a species' page scroll sideways" {
+  set_time_limit(5m)
+  play(() => {
+    (long, bo) = (actor("w".repeat(40)), actor("bo"))
+    long.enter_stock("discus", "2025-01-10")
+    _ = bo.ask(long.offer("discus", 1))
+    if each(false, true) { bo.enter_stock("discus", "2026-01-10", from: long) }
+    check_opening(open_map(bo, 360))
+  })
+}
+
 // ## Any line, in any window
 
 type Person = ann | bo | cy
