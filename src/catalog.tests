@@ -4,6 +4,7 @@ import ./account { joined, signed_in }
 import ./cast { actor }
 import ./main { play }
 import ./standard_species { Standard }
+import ./swap { club }
 
 with scenarios
 
@@ -77,6 +78,27 @@ test "the record book finds a species in the same way, and still finds a member"
       test_tabs.wait(1s)
       cells = tab.texts(css("tr:has(.row-link) > :nth-child(-n + 2)"))
       expect cells.join(" ") == found.join(" ")
+    }
+  })
+}
+
+test "the record book keeps its order through a search by Latin name, species or member"
+    with test_tabs {
+  play(() => {
+    (ann, bo, cy, di) = club()
+    _ = (ann.log("endler", days_old: 1), cy.log("guppy", days_old: 2))
+    _ = (bo.log("discus", days_old: 3), di.log("zebra_danio", days_old: 4))
+    tab = ann.client.open_tab("/broods")
+    for (typed, breeders) in [
+      ("poecilia", "ann cy"),
+      ("WINGEI ", "ann"),
+      ("zebra-danio", "di"),
+      ("cy", "cy"),
+      ("", "ann cy bo di"),
+    ] {
+      tab.type("Search", typed)
+      test_tabs.wait(1s)
+      expect tab.texts(css("tr:has(.row-link) > :nth-child(2)")).join(" ") == breeders
     }
   })
 }

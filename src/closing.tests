@@ -93,6 +93,117 @@ test "deleting a last brood or correcting its species asks first, but correcting
   })
 }
 
+test "stock that's entered again after a stop is one entry, and removing it leaves no trace" {
+  play(() => {
+    (_, bo, _, _) = club()
+    bo.stop_keeping("discus")
+    bo.enter_stock("discus", "2025-01-10")
+    expect bo.stock_of("discus").size == 1 and lines.who_keeps(bo, "discus") == ["bo"]
+
+    tab = bo.client.open_tab("/species/discus")
+    tab.click(remove_bos)
+    expect question(tab) == "" and tab.count(css(".alert")) == 0
+    expect tab.has_text(css(".empty"), "Nobody in the club has had this species yet.")
+  })
+}
+
+test "removing the only entry since a stop asks first, though an earlier entry stays" {
+  play(() => {
+    (ann, bo, cy, _) = club()
+    bo.stop_keeping("discus")
+    bo.enter_stock("discus", "2024-06-01", from: cy)
+    _ = ann.ask(bo.offer("discus", 1))
+    tab = bo.client.open_tab("/species/discus")
+    tab.click("Remove the stock from cy, Jun 1, 2024")
+    expect question(tab)
+      == [
+        "Remove this entry?",
+        "Your offer of Discus would close for good, and 1 request would end.",
+        "Entering the right stock first keeps the offer.",
+        "Cancel Remove it",
+      ].join(" ")
+
+    go_on(tab)
+    expect tab.texts(css(".arrival small")) == ["From outside the club, Jan 10, 2025"]
+    expect tab.is_visible("You used to keep this species.")
+    expect tab.texts(css(".alert")) == ["Nobody in the club keeps this species any more."]
+    expect notices(ann).ends_with("The offer closed when bo stopped keeping the species.")
+  })
+}
+
+test "giving up one species leaves the offer of another alone" {
+  play(() => {
+    (ann, bo, cy, _) = club()
+    bo.enter_stock("guppy", "2025-01-10")
+    (discus, guppies) = (bo.offer("discus", 1), bo.offer("guppy", 1))
+    _ = (ann.ask(discus), cy.ask(discus), ann.ask(guppies))
+    tab = bo.client.open_tab("/species/guppy")
+    tab.click("I no longer keep it")
+    expect question(tab)
+      == [
+        "Stop keeping this species?",
+        "Your offer of Guppy would close for good, and 1 request would end.",
+        "Cancel Close my offer",
+      ].join(" ")
+
+    go_on(tab)
+    expect notices(ann)
+      == "Your request for Guppy from bo has ended. The offer closed when bo stopped keeping the species."
+    expect notices(cy) == "" and askers(cy) == "ann Reserved, cy No. 1 in the queue"
+  })
+}
+
+test "losing a last brood keeps the offer, and deleting it asks once and closes it" {
+  play(() => {
+    (ann, _, cy, _) = club()
+    id = ann.log("guppy")
+    _ = cy.ask(ann.offer("guppy", 1))
+    tab = ann.client.open_tab("/broods/{id}")
+    tab.click("The fry didn't make it")
+    expect question(tab).contains("Did none of the fry") and not question(tab).contains("offer")
+    tab.click("Mark as lost")
+    expect lines.who_keeps(cy, "guppy") == ["ann"] and askers(cy) == "cy Reserved"
+
+    tab.click("Delete")
+    expect question(tab)
+      == [
+        "Delete this brood?",
+        "It will be as if you had never logged it.",
+        "Your offer of Guppy would close for good, and 1 request would end.",
+        "Cancel Delete it",
+      ].join(" ")
+
+    go_on(tab)
+    expect question(tab) == "" and tab.address() == "/nursery"
+    expect notices(cy).ends_with("The offer closed when ann stopped keeping the species.")
+  })
+}
+
+test "a correction that's agreed to and then refused keeps the offer" {
+  play(() => {
+    (ann, _, cy, _) = club()
+    id = ann.log("guppy")
+    _ = cy.ask(ann.offer("guppy", 1))
+    tab = ann.client.open_tab("/nursery/{id}/correct")
+    tab.type(css("[role=combobox]"), "Platy")
+    tab.type("Day the fry hatched or were born", "2027-03-02")
+    tab.click("Save")
+    expect question(tab)
+      == [
+        "Change this brood's species?",
+        "Your offer of Guppy would close for good, and 1 request would end.",
+        "Cancel Change it",
+      ].join(" ")
+
+    go_on(tab)
+    expect tab.has_text(
+      css("form.spawning"),
+      "That day hasn't come yet. Log the brood once the fry have hatched.",
+    )
+    expect ann.card(id).listed.id == "guppy" and askers(cy) == "cy Reserved"
+  })
+}
+
 // ## A page that's behind
 
 test "the server refuses each step unless its giver agreed to what it would end now" {

@@ -11,6 +11,7 @@ import ./main { play }
 import ./people
 import ./standard_species
 import ./state { Profile }
+import ./swap { club }
 
 with scenarios
 
@@ -155,5 +156,21 @@ test "a member's page accounts for each of their points" with test_tabs {
     tab.click("Your menu")
     tab.click("Your shoal")
     expect tab.texts(css(".figures dd")) == ["–", "0", "0", "0"]
+  })
+}
+
+test "the standings name six species that are down to one tank, and link to the rest"
+    with test_tabs {
+  play(() => {
+    (ann, _, _, _) = club()
+    for id in ["guppy", "platy", "betta", "ram", "swordtail", "angelfish", "kribensis"] {
+      ann.enter_stock(id, "2026-01-10")
+    }
+
+    named: List<Text> = ["Angelfish", "Betta", "Blue ram", "Discus", "Guppy", "Kribensis"]
+    tab = ann.client.open_tab("/")
+    expect tab.texts(css(".at-risk a")) == named + ["And 2 more"]
+    tab.click("And 2 more")
+    expect tab.texts(css(".tile strong")).sorted() == named + ["Platy", "Swordtail"]
   })
 }
