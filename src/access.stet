@@ -9,6 +9,7 @@ import ./offer { Notice, Offer }
 import ./roles
 import ./species { Species }
 import ./state { State }
+import ./tank { TankKey, species_of }
 
 // Who is asking, and on which of the club's days.
 pub data Caller { id: Text, is_keeper: Bool, today: Date }
@@ -185,16 +186,14 @@ fn credit_refusal(caller: Caller, saved: Brood) -> Str? {
 // ## The swap table
 // A keeper has no more say here than any other member.
 
-pub fn permit_offering(db: State, member_id: Text, species_id: Text) {
-  _ = species_to_read(db, species_id)
-  if offering_refusal(db, member_id, species_id) is some(reason) { fail calls.forbidden(reason) }
+pub fn permit_offering(db: State, tank: TankKey) {
+  _ = species_to_read(db, species_of(tank))
+  if offering_refusal(db, tank) is some(reason) { fail calls.forbidden(reason) }
 }
 
-pub fn offering_refusal(db: State, member_id: Text, species_id: Text) -> Str? {
-  if not db.keeps(species_id, member_id) { return "You can only offer a species that you keep." }
-  if db.has_open_offer((species_id, member_id)) {
-    return "You already have an open offer of this species."
-  }
+pub fn offering_refusal(db: State, tank: TankKey) -> Str? {
+  if not db.keeps(tank) { return "You can only offer a species that you keep." }
+  if db.has_open_offer(tank) { return "You already have an open offer of this species." }
 
   none
 }

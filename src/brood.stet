@@ -1,6 +1,7 @@
 // A brood as it's saved, from its spawning to its points.
 import time { Date }
 import ../share/club
+import ./tank { MemberId, SpeciesId, TankKey }
 
 pub type Note = Text where it.char_count() <= 500, "Keep the note to 500 characters."
 pub type FryCount = Int where 1 <= it <= 99_999, "Enter a number of fry from 1 to 99,999."
@@ -57,20 +58,26 @@ pub fn Brood.award(self) -> Award? {
   }
 }
 
-// The member and the species that this brood scores for, or none while it doesn't score.
-pub fn Brood.scores_for(self) -> (Text, Text)? {
+// A member's one score for a species.
+pub data Score { breeder_id: Text, species_id: Text }
+
+pub Score is Ordered
+
+// The score that this brood uses up, or none while it doesn't score.
+pub fn Brood.scores_for(self) -> Score? {
   // No brood earns anything without using up its breeder's one score for the species.
   claim every id: Text {
     if @points_for(id) != 0 or @bonus_for(id) != 0 {
-      result == some((@breeder_id, @spawning.species_id))
+      result == Score { breeder_id: @breeder_id, species_id: @spawning.species_id }
     }
   }
 
-  if @stage is :confirmed(_) { (@breeder_id, @spawning.species_id) } else { none }
+  if @stage is not :confirmed(_) { return none }
+  Score { breeder_id: @breeder_id, species_id: @spawning.species_id }
 }
 
-// The species and the member whose tank the brood is in.
-pub fn Brood.tank(self) -> (Text, Text) { (@spawning.species_id, @breeder_id) }
+// The tank that the brood is in.
+pub fn Brood.tank(self) -> TankKey { (SpeciesId(@spawning.species_id), MemberId(@breeder_id)) }
 
 // How many fry the breeder counted, or none if they haven't.
 pub fn Brood.fry(self) -> FryCount? {

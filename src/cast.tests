@@ -13,8 +13,8 @@ import ./offer_cards { SwapTable }
 import ./people { invited }
 import ./roles { Role }
 import ./standings
-import ./state { Arrival }
 import ./swap
+import ./tank { Arrival }
 import ./tanks
 
 pub data Actor { client: TestClient, id: Text }

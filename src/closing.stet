@@ -3,7 +3,8 @@
 import calls
 import server/backend { User }
 import ./catalog
-import ./state { Report, State }
+import ./state { State }
+import ./tank { MemberId, Report, SpeciesId, TankKey }
 
 // Correcting a brood to another species takes it back from this one.
 pub type Retreat = stop | take_back(Report)
@@ -12,12 +13,12 @@ pub type Retreat = stop | take_back(Report)
 pub data Closing { species_name: Text, requests: Int }
 
 export query preview(user: User, db: State, species_id: Text, retreat: Retreat) -> Closing? {
-  caused_by(db, (species_id, user.id), retreat)
+  caused_by(db, (SpeciesId(species_id), MemberId(user.id)), retreat)
 }
 
 // Refuses a step that would close an offer, unless its giver has agreed to just that. Their page
 // may not have heard of the offer yet, or of its latest request.
-pub fn check_agreed(db: State, tank: (Text, Text), retreat: Retreat, agreed: Closing?) {
+pub fn check_agreed(db: State, tank: TankKey, retreat: Retreat, agreed: Closing?) {
   if caused_by(db, tank, retreat) is some(closing) and agreed != closing {
     fail calls.invalid(
       "Your offer of {closing.species_name} has just changed, so nothing was done. Try again to see what this would end."
@@ -25,7 +26,7 @@ pub fn check_agreed(db: State, tank: (Text, Text), retreat: Retreat, agreed: Clo
   }
 }
 
-fn caused_by(db: State, tank: (Text, Text), retreat: Retreat) -> Closing? {
+fn caused_by(db: State, tank: TankKey, retreat: Retreat) -> Closing? {
   if retreat is :take_back(report) and db.has_fish_besides(tank, report) { return none }
   [saved, ..] = db.offers.all_with_key(it => it.open, tank).values() else return none
   Closing {
@@ -38,7 +39,7 @@ fn caused_by(db: State, tank: (Text, Text), retreat: Retreat) -> Closing? {
 pub spec fn closes_nothing_unasked(
   before: State,
   after: State,
-  tank: (Text, Text),
+  tank: TankKey,
   agreed: Closing?,
 ) -> Bool {
   if agreed is none and before.shows_keeping(tank) {

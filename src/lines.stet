@@ -6,7 +6,8 @@ import ./account { Member }
 import ./catalog { ListedSpecies }
 import ./lineage { Move, Stop }
 import ./names
-import ./state { Arrival, State }
+import ./state { State }
+import ./tank { Arrival, MemberId, SpeciesId, owner_of, species_of }
 
 // It's unknown for someone who has neither bred the species nor said that they keep it.
 pub type Keeping = keeps | stopped | left_club | unknown
@@ -73,7 +74,7 @@ export query one(user: User, db: State, species_id: Text) -> Line {
     tanks,
     kept_by: keepers,
     my_keeping: keeping_of(db, moves, keepers, user.id),
-    my_arrivals: db.tanks.get((species_id, user.id))?.arrivals else [],
+    my_arrivals: db.tanks.get((SpeciesId(species_id), MemberId(user.id)))?.arrivals else [],
   }
 }
 
@@ -100,9 +101,11 @@ pub fn is_down_to_one_tank(db: State, species_id: Text) -> Bool {
 
 // `State.keeps`, which the swap table asks too, says who keeps a species without tracing its line.
 pub proof fn swaps_agree_on_who_keeps(db: State, species_id: Text, member_id: Text) {
-  claim db.shows_keeping((species_id, member_id)) == keeps(db, species_id, member_id)
+  claim db.shows_keeping((SpeciesId(species_id), MemberId(member_id)))
+    == keeps(db, species_id, member_id)
 
-  if db.tanks.row((species_id, member_id)) is some(tank) and tank.arrivals.first() is some(entry) {
+  if db.tanks.row((SpeciesId(species_id), MemberId(member_id))) is some(tank)
+      and tank.arrivals.first() is some(entry) {
     prove is_entry(db, species_id, Move {
       from_id: entry.supplier_id,
       to_id: member_id,
@@ -112,7 +115,8 @@ pub proof fn swaps_agree_on_who_keeps(db: State, species_id: Text, member_id: Te
   }
 
   prove every id: Text {
-    if db.broods.row(id) is some(saved) and saved.tank() == (species_id, member_id) {
+    if db.broods.row(id) is some(saved)
+        and saved.tank() == (SpeciesId(species_id), MemberId(member_id)) {
       is_brood(db, species_id, Move {
         from_id: saved.spawning.supplier_id,
         to_id: member_id,
@@ -135,7 +139,7 @@ spec fn is_recorded(db: State, species_id: Text, move: Move) -> Bool {
 
 spec fn is_entry(db: State, species_id: Text, move: Move) -> Bool {
   move.evidence is :entry
-    and db.tanks.row((species_id, move.to_id)) is some(tank)
+    and db.tanks.row((SpeciesId(species_id), MemberId(move.to_id))) is some(tank)
     and tank.arrivals.has(Arrival { supplier_id: move.from_id, day: move.day })
 }
 
@@ -152,7 +156,7 @@ spec fn is_brood(db: State, species_id: Text, move: Move) -> Bool {
 // A member keeps what they've bred or entered, until they say that they've stopped, or they leave.
 spec fn keeps(db: State, species_id: Text, member_id: Text) -> Bool {
   db.profiles.row(member_id)?.has_left == false
-    and not db.shows_a_stop((species_id, member_id))
+    and not db.shows_a_stop((SpeciesId(species_id), MemberId(member_id)))
     and any move: Move {
       move.to_id == member_id and is_recorded(db, species_id, move)
     }
@@ -201,8 +205,11 @@ fn entry_moves(db: State, species_id: Text) -> List<Move> {
 
   claim if db.has_no_entry_twice() { lineage.has_no_entry_twice(result) }
 
-  rows = db.tanks.all().under(species_id).to_list()
-  prove every row in rows { row.0.0 == species_id and db.tanks.row(row.0) == row.1 }
+  rows = db.tanks.all().under(SpeciesId(species_id)).to_list()
+  prove every row in rows {
+    species_of(row.0) == species_id and db.tanks.row(row.0) == row.1
+  }
+
   prove every later in 0..rows.size {
     every earlier in 0..later { rows[earlier].0 != rows[later].0 }
   }
@@ -210,20 +217,23 @@ fn entry_moves(db: State, species_id: Text) -> List<Move> {
   var moves = List<Move>()
   for at, (key, tank) in rows {
     invariant every move in moves {
-      is_entry(db, species_id, move)
-        and any done in 0..at { rows[done].0 == (species_id, move.to_id) }
+      is_entry(db, species_id, move) and any done in 0..at {
+        rows[done].0 == (SpeciesId(species_id), MemberId(move.to_id))
+      }
     }
 
     invariant every move: Move {
       if is_entry(db, species_id, move)
-          and (any done in 0..at { rows[done].0 == (species_id, move.to_id) }) {
+          and (any done in 0..at {
+            rows[done].0 == (SpeciesId(species_id), MemberId(move.to_id))
+          }) {
         moves.has(move)
       }
     }
 
     invariant if db.has_no_entry_twice() { lineage.has_no_entry_twice(moves) }
 
-    (_, member_id) = key
+    member_id = owner_of(key)
     moves.append(tank.arrivals.map(arrival => Move {
       from_id: arrival.supplier_id,
       to_id: member_id,
@@ -255,7 +265,7 @@ fn kept_by(db: State, species_id: Text, moves: [Move]) -> List<Member> {
     }
 
     proof swaps_agree_on_who_keeps(db, species_id, move.to_id)
-    if seen.add(move.to_id) and db.keeps(species_id, move.to_id) {
+    if seen.add(move.to_id) and db.keeps((SpeciesId(species_id), MemberId(move.to_id))) {
       members.push(account.member(db, move.to_id))
     }
   }

@@ -9,6 +9,7 @@ import ./closing { Closing }
 import ./quotas
 import ./state { State }
 import ./swap
+import ./tank { TankKey }
 
 // This catches a mistyped year, which would make new fry look old enough.
 const most_days_back = 365
@@ -83,13 +84,13 @@ export mutation correct(
   // The fry may have been too young when they were counted.
   if spawning.hatched_on != saved.spawning.hatched_on { saved.stage = :growing }
   db.broods.put(id, Brood { ..saved, spawning })
-  swap.close_unless_kept(edit db, saved.spawning.species_id, saved.breeder_id)
+  swap.close_unless_kept(edit db, saved.tank())
   Entry(spawning)
 }
 
 // `correct` changes no tank or profile, and no brood's breeder or number. So this covers any run of
 // corrections that ends with each brood back at its species.
-pub proof fn corrections_leave_no_trace(before: State, after: State, tank: (Text, Text)) {
+pub proof fn corrections_leave_no_trace(before: State, after: State, tank: TankKey) {
   require identical(after, State { ..before, broods: after.broods, offers: after.offers })
   require every id: Text {
     after.broods.row(id)?.tank() == before.broods.row(id)?.tank()
@@ -137,7 +138,7 @@ export mutation delete(edit db: State, edit tx: Tx, seen: Seen<Facts>, agreed: C
   saved = brood_cards.as_seen(db, Caller.making(db, tx), seen, :delete)
   closing.check_agreed(db, saved.tank(), :take_back(:brood(seen.value.id)), agreed)
   db.broods.remove(seen.value.id)
-  swap.close_unless_kept(edit db, saved.spawning.species_id, saved.breeder_id)
+  swap.close_unless_kept(edit db, saved.tank())
 }
 
 fn checked(db: State, caller: Caller, entry: Entry, logged_on: Date) -> Spawning {

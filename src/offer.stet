@@ -1,6 +1,7 @@
 // An offer of fish as it's saved, with everyone who has asked for a bag of it.
 import time { Date }
 import server/store
+import ./tank { MemberId, SpeciesId, TankKey }
 
 pub type BagCount = Int where 1 <= it <= 50, "Offer from 1 to 50 bags."
 pub type OfferNote = Text where it.char_count() <= 300, "Keep the note to 300 characters."
@@ -48,9 +49,12 @@ pub fn Offer.new(giver_id: Text, species_id: Text, bags: BagCount, note: OfferNo
   Offer { giver_id, species_id, bags, note }
 }
 
-// The species and the member whose fish are on offer, or none once it has closed.
-pub fn Offer.open_tank(self) -> (Text, Text)? {
-  if @is_open { (@species_id, @giver_id) } else { none }
+// The tank whose fish are offered.
+pub fn Offer.tank(self) -> TankKey { (SpeciesId(@species_id), MemberId(@giver_id)) }
+
+// The same, or none once the offer has closed.
+pub fn Offer.open_tank(self) -> TankKey? {
+  if @is_open { @tank() } else { none }
 }
 
 pub fn Offer.has_bag_at(self, position: Int) -> Bool { position < @bags }

@@ -6,8 +6,9 @@ import ./closing
 import ./lines
 import ./offer_cards { OfferCard }
 import ./standard_species
-import ./state { Arrival, Profile, State }
+import ./state { Profile, State }
 import ./swap
+import ./tank { Arrival }
 import ./tanks
 
 type Person = ann | bo | cy | di

@@ -7,6 +7,7 @@ import ./catalog { ListedSpecies }
 import ./lines
 import ./offer { Ending, Offer }
 import ./state { State }
+import ./tank { MemberId, SpeciesId }
 
 // The first place in the queue is 1.
 pub type Turn = queued(place: Int) | reserved | handed_over(Date) | received
@@ -55,8 +56,7 @@ export query all(user: User, db: State) -> SwapTable {
     offers: cards_of(db, user.id, db.offers.all_by(it => it.open).to_list()),
     errands: errands_for(db, user.id),
     notices: notices_for(db, user.id),
-    to_offer: catalog.list(user, db)
-      .filter(it => { access.offering_refusal(db, user.id, it.id) is none }),
+    to_offer: catalog.list(user, db).filter(it => may_offer(db, user, it.id)),
   }
 }
 
@@ -66,9 +66,17 @@ export query of_species(user: User, db: State, species_id: Text) -> SpeciesOffer
   claim succeeds and every card in result.offers { is_shown_fairly(card, db) }
 
   SpeciesOffers {
-    offers: cards_of(db, user.id, db.offers.all_by(it => it.open).under(species_id).to_list()),
-    may_offer: access.offering_refusal(db, user.id, species_id) is none,
+    offers: cards_of(
+      db,
+      user.id,
+      db.offers.all_by(it => it.open).under(SpeciesId(species_id)).to_list(),
+    ),
+    may_offer: may_offer(db, user, species_id),
   }
+}
+
+fn may_offer(db: State, user: User, species_id: Text) -> Bool {
+  access.offering_refusal(db, (SpeciesId(species_id), MemberId(user.id))) is none
 }
 
 // Swap's count in the navigation.

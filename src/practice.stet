@@ -7,12 +7,13 @@ import ../share/club
 import ./access { Caller }
 import ./account
 import ./awards
-import ./brood { Award, Brood, FryCount, Spawning, Stage, Strike }
+import ./brood { Award, Brood, FryCount, Score, Spawning, Stage, Strike }
 import ./offer { Offer }
 import ./references
 import ./rules
 import ./sample_club { Breeder, Sample, SampleOffer }
-import ./state { Profile, State, Stopping, Tank }
+import ./state { Profile, State }
+import ./tank { MemberId, SpeciesId, Stopping, Tank, TankKey, owner_of, species_of }
 
 pub type Season = not_begun | practice | real
 
@@ -93,7 +94,7 @@ fn add_members(edit db: State) {
 }
 
 spec fn is_each_scored_once(db: State) -> Bool {
-  every score: (Text, Text) { db.broods.rows_with(it => it.score, score).size() <= 1 }
+  every score: Score { db.broods.rows_with(it => it.score, score).size() <= 1 }
 }
 
 spec fn is_sound(made: Brood, db: State) -> Bool {
@@ -127,17 +128,17 @@ fn add_broods(edit db: State, edit tx: Tx, samples: [Sample]) {
 fn add_given_up(edit db: State) {
   proved require has_made_up_members(db)
   claim identical(db, State { ..old db, tanks: db.tanks })
-  claim every key: (Text, Text) {
+  claim every key: TankKey {
     db.tanks.row(key) == (old db).tanks.row(key)
       or (db.tanks.row(key) == Tank { stopping: Stopping {} }
-        and db.catalog.has(key.0)
-        and db.profiles.has(key.1)
-        and rules.is_made_up(key.1))
+        and db.catalog.has(species_of(key))
+        and db.profiles.has(owner_of(key))
+        and rules.is_made_up(owner_of(key)))
   }
 
   for (breeder, species) in sample_club.given_up {
     _ = access.species_to_read(db, species.name)
-    db.tanks.put((species.name, breeder.id()), Tank { stopping: Stopping {} })
+    db.tanks.put((SpeciesId(species.name), MemberId(breeder.id())), Tank { stopping: Stopping {} })
   }
 }
 
@@ -150,8 +151,8 @@ spec fn has_only_fair_new_offers(db: State, before: State) -> Bool {
         and db.offers.row(id) is some(made)
         and rules.is_a_made_up_offer(made)
         and references.is_offer_whole(db, made)
-        and db.shows_keeping((made.species_id, made.giver_id))
-        and db.offers.rows_with(it => it.open, (made.species_id, made.giver_id)).size() <= 1)
+        and db.shows_keeping(made.tank())
+        and db.offers.rows_with(it => it.open, made.tank()).size() <= 1)
   }
 }
 
@@ -163,16 +164,17 @@ fn add_offers(edit db: State, edit tx: Tx, samples: [SampleOffer]) {
   for (giver, species, bags, note) in samples {
     invariant has_only_fair_new_offers(db, old db)
 
-    access.permit_offering(db, giver.id(), species.name)
-    db.offers.insert(tx.new_id(), Offer(giver.id(), species.name, bags, note))
+    made = Offer(giver.id(), species.name, bags, note)
+    access.permit_offering(db, made.tank())
+    db.offers.insert(tx.new_id(), made)
   }
 }
 
 fn made_up(db: State, keeper: Caller, sample: Sample) -> Brood {
   proved require has_made_up_members(db) and db.profiles.has(keeper.id)
   claim if succeeds { is_sound(result, db) }
-  claim if succeeds and result.scores_for() is some((breeder_id, species_id)) {
-    not db.has_scored(breeder_id, species_id)
+  claim if succeeds and result.scores_for() is some(score) {
+    not db.has_scored(score.breeder_id, score.species_id)
   }
 
   _ = access.species_to_read(db, sample.species.name)

@@ -2,13 +2,14 @@
 // look them up.
 import ./brood { Brood }
 import ./offer { Offer }
-import ./state { State, Tank }
+import ./state { State }
+import ./tank { Tank, TankKey, owner_of, species_of }
 
 pub spec fn are_whole(db: State) -> Bool {
   (every id: Text {
     if db.broods.row(id) is some(saved) { is_brood_whole(db, saved) }
   })
-    and every key: (Text, Text) {
+    and every key: TankKey {
       if db.tanks.row(key) is some(tank) { is_tank_whole(db, key, tank) }
     }
 }
@@ -31,9 +32,9 @@ pub spec fn is_brood_whole(db: State, saved: Brood) -> Bool {
     and (if saved.stage is :struck(_, strike) { db.profiles.has(strike.keeper_id) })
 }
 
-spec fn is_tank_whole(db: State, key: (Text, Text), tank: Tank) -> Bool {
-  db.catalog.has(key.0)
-    and db.profiles.has(key.1)
+spec fn is_tank_whole(db: State, key: TankKey, tank: Tank) -> Bool {
+  db.catalog.has(species_of(key))
+    and db.profiles.has(owner_of(key))
     and every arrival in tank.arrivals { is_none_or_member(db, arrival.supplier_id) }
 }
 
@@ -53,7 +54,7 @@ pub fn are_new_ones_whole(before: State, after: State) -> Bool {
     and tanks.all_changes(before.tanks, (key, was, now) => {
       tank = now else return true
       earlier = was?.arrivals else []
-      (was is not none or (catalog.has(key.0) and profiles.has(key.1)))
+      (was is not none or (catalog.has(species_of(key)) and profiles.has(owner_of(key))))
         and tank.arrivals.all(it => is_none_or_member(after, it.supplier_id) or earlier.has(it))
     })
 }
@@ -98,7 +99,10 @@ pub fn is_named(db: State, id: Str) -> Bool {
     or db.offers.all().values().any(saved => offer_names(saved, id))
     or db.tanks.all()
       .to_list()
-      .any(((key, tank)) => key.1 == id or tank.arrivals.any(arrival => arrival.supplier_id == id))
+      .any(
+        ((key, tank)) => owner_of(key) == id
+          or tank.arrivals.any(arrival => arrival.supplier_id == id)
+      )
 }
 
 fn brood_names(saved: Brood, id: Str) -> Bool {

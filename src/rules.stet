@@ -8,7 +8,8 @@ import ./calendar
 import ./names
 import ./offer { Offer }
 import ./roles
-import ./state { Profile, State, Tank }
+import ./state { Profile, State }
+import ./tank { Tank }
 
 // ## What's true of every brood
 

@@ -4,7 +4,7 @@ import time { Date }
 import server/members
 import server/saved_state
 import server/store
-import ./brood { Brood }
+import ./brood { Brood, Score }
 import ./calendar
 import ./names
 import ./offer { Offer }
@@ -14,6 +14,7 @@ import ./roles { Role }
 import ./rules
 import ./species { Species }
 import ./swap_rules
+import ./tank { Arrival, Report, Tank, TankKey, owner_of }
 
 // A form shows the message that follows each `where`.
 pub type UserName = Text
@@ -22,56 +23,12 @@ pub type UserName = Text
 // This is saved under its account's id. `has_left` is true while that account is disabled.
 pub data Profile { name: UserName, has_left: Bool = false }
 
-pub data Arrival { supplier_id: Text?, day: Date }
-
-// Something that shows that a member has a species.
-pub type Report = entry(Arrival) | brood(id: Text)
-
-// A member's latest "I no longer keep it", and what tells the reports since from the earlier ones.
-// A brood goes by its number, so it doesn't matter which species it was logged as. `since` has the
-// entries, and any broods that overrode the stop before there were numbers.
-pub data Stopping { last_brood_number: Int = 0, since: List<Report> = [] }
-
-// What a member has said about keeping one species.
-pub data Tank { arrivals: List<Arrival> = [], stopping: Stopping? = none }
-
-pub Tank is store.Row {
-  version = 2
-
-  fn upgrade(take old: TankV1) -> Tank {
-    had_stopped = old.has_stopped or not old.resumed_by.is_empty()
-    Tank {
-      arrivals: old.arrivals,
-      stopping: if had_stopped { Stopping { since: old.resumed_by } } else { none },
-    }
-  }
-}
-
-// `has_stopped` was false while anything was in `resumed_by`.
-data TankV1 {
-  arrivals: List<Arrival> = [],
-  has_stopped: Bool = false,
-  resumed_by: List<Report> = [],
-}
-
-pub TankV1 is store.Row
-
-fn Tank.counts_entry(self, arrival: Arrival) -> Bool {
-  stopping = @stopping else return true
-  stopping.since.has(:entry(arrival))
-}
-
-fn Tank.counts_brood(self, id: Text, saved: Brood) -> Bool {
-  stopping = @stopping else return true
-  saved.number > stopping.last_brood_number or stopping.since.has(:brood(id))
-}
-
 // Every member may see all of these rows. Email addresses are kept with the accounts, and not here.
 pub type State {
   pub profiles: store.Table<Text, Profile, store.InMemory, ProfileIndexes> = store.Table(),
   pub catalog: store.Table<Text, Species, store.InMemory, SpeciesIndexes> = store.Table(),
   pub broods: store.Table<Text, Brood, store.InMemory, BroodIndexes> = store.Table(),
-  pub tanks: store.Table<(Text, Text), Tank> = store.Table(),  // by species and then member
+  pub tanks: store.Table<TankKey, Tank> = store.Table(),
   pub offers: store.Table<Text, Offer, store.InMemory, OfferIndexes> = store.Table(),
   pub is_practice: Bool = false,
   pub last_vouch_number: Int = 0,
@@ -109,9 +66,9 @@ pub SpeciesIndexes is store.Indexes<Text, Species> {
 pub data BroodIndexes {
   breeder: store.Index<Text>,
   species: store.Index<Text>,
-  score: store.Index<(Text, Text)>,
+  score: store.Index<Score>,
   logged: store.Index<(Text, Date)>,  // by breeder and day
-  tank: store.Index<(Text, Text)>,    // by species and breeder
+  tank: store.Index<TankKey>,
 }
 
 pub BroodIndexes is store.Indexes<Text, Brood> {
@@ -130,20 +87,18 @@ pub BroodIndexes is store.Indexes<Text, Brood> {
 
 // An offer that's over and done with is in none of these, so no screen has to read it.
 pub data OfferIndexes {
-  open: store.Index<(Text, Text)>,  // by species and giver
-  giver: store.Index<Text>,         // of each open offer
-  awaiting: store.Index<Text>,      // by id, if it awaits an asker
+  open: store.Index<TankKey>,
+  giver: store.Index<Text>,     // of each open offer
+  awaiting: store.Index<Text>,  // by id, if it awaits an asker
 }
 
 pub OfferIndexes is store.Indexes<Text, Offer> {
   fn add_keys(edit self, id: Text, saved: Offer) {
     // The rules about open offers go by these indexes, so they mustn't miss one.
-    claim if saved.is_open {
-      @open.has((saved.species_id, saved.giver_id)) and @giver.has(saved.giver_id)
-    }
+    claim if saved.is_open { @open.has(saved.tank()) and @giver.has(saved.giver_id) }
 
     if saved.is_open {
-      @open.add((saved.species_id, saved.giver_id))
+      @open.add(saved.tank())
       @giver.add(saved.giver_id)
     }
 
@@ -163,7 +118,7 @@ pub fn State.is_blank(self) -> Bool {
 
 pub spec fn State.shows_nothing(self) -> Bool {
   (every id: Text { @broods.row(id) is none and @offers.row(id)?.is_open != true })
-    and every key: (Text, Text) {
+    and every key: TankKey {
       if @tanks.row(key) is some(tank) { tank.arrivals.is_empty() }
     }
 }
@@ -186,27 +141,27 @@ pub spec fn State.shows_a_hand_over(self) -> Bool {
 pub fn State.is_active(self, member_id: Str) -> Bool { @profiles.get(member_id)?.has_left == false }
 
 // Whether a member counts as keeping a species, as they do on its page.
-pub fn State.keeps(self, species_id: Text, member_id: Text) -> Bool {
-  claim result == @shows_keeping((species_id, member_id))
+pub fn State.keeps(self, key: TankKey) -> Bool {
+  claim result == @shows_keeping(key)
 
-  @is_active(member_id) and @has_fish_in((species_id, member_id))
+  @is_active(owner_of(key)) and @has_fish_in(key)
 }
 
-pub spec fn State.shows_keeping(self, tank: (Text, Text)) -> Bool {
+pub spec fn State.shows_keeping(self, tank: TankKey) -> Bool {
   opaque
 
-  @profiles.row(tank.1)?.has_left == false and @shows_fish_in(tank)
+  @profiles.row(owner_of(tank))?.has_left == false and @shows_fish_in(tank)
 }
 
 // A tank has fish if its owner has entered or bred some since they last said that they'd stopped.
-pub fn State.has_fish_in(self, key: (Text, Text)) -> Bool {
+pub fn State.has_fish_in(self, key: TankKey) -> Bool {
   claim result == @shows_fish_in(key)
 
   @has_fish_besides(key, none)
 }
 
 // The same, as if they had taken back one entry or brood.
-pub fn State.has_fish_besides(self, key: (Text, Text), without: Report?) -> Bool {
+pub fn State.has_fish_besides(self, key: TankKey, without: Report?) -> Bool {
   claim result == @shows_fish_besides(key, without)
 
   tank = @tanks.get(key) else Tank {}
@@ -219,14 +174,13 @@ pub fn State.has_fish_besides(self, key: (Text, Text), without: Report?) -> Bool
 }
 
 // This goes by the rows, so that it would notice a slip in the index.
-pub spec fn State.shows_fish_in(self, key: (Text, Text)) -> Bool {
+pub spec fn State.shows_fish_in(self, key: TankKey) -> Bool {
   not @shows_a_stop(key)
-    and ((@tanks.row(key) is some(tank) and tank.arrivals.size > 0) or any id: Text {
-      @broods.row(id) is some(saved) and (saved.spawning.species_id, saved.breeder_id) == key
-    })
+    and ((@tanks.row(key) is some(tank) and tank.arrivals.size > 0)
+      or any id: Text { @broods.row(id) is some(saved) and saved.tank() == key })
 }
 
-spec fn State.shows_fish_besides(self, key: (Text, Text), without: Report?) -> Bool {
+spec fn State.shows_fish_besides(self, key: TankKey, without: Report?) -> Bool {
   tank = @tanks.row(key) else Tank {}
   (any it in tank.arrivals { without != :entry(it) and tank.counts_entry(it) }) or any id: Text {
     @broods.row(id) is some(saved)
@@ -237,7 +191,7 @@ spec fn State.shows_fish_besides(self, key: (Text, Text), without: Report?) -> B
 }
 
 // Its owner has said that they've stopped, and all that's in the tank is from before then.
-pub spec fn State.shows_a_stop(self, key: (Text, Text)) -> Bool {
+pub spec fn State.shows_a_stop(self, key: TankKey) -> Bool {
   tank = @tanks.row(key) else return false
   stopping = tank.stopping else return false
   (every it in tank.arrivals { not stopping.since.has(:entry(it)) }) and every id: Text {
@@ -247,9 +201,9 @@ pub spec fn State.shows_a_stop(self, key: (Text, Text)) -> Bool {
   }
 }
 
-pub fn State.has_open_offer(self, tank: (Text, Text)) -> Bool {
+pub fn State.has_open_offer(self, tank: TankKey) -> Bool {
   claim result == any id: Text {
-    @offers.row(id) is some(saved) and saved.is_open and (saved.species_id, saved.giver_id) == tank
+    @offers.row(id) is some(saved) and saved.is_open and saved.tank() == tank
   }
 
   @offers.count_by(it => it.open, tank) > 0
@@ -296,7 +250,7 @@ pub spec fn State.has_no_new_twins(self, before: State) -> Bool {
 }
 
 pub spec fn State.has_no_entry_twice(self) -> Bool {
-  every key: (Text, Text) {
+  every key: TankKey {
     if @tanks.row(key) is some(tank) {
       every later in 0..tank.arrivals.size {
         every earlier in 0..later { tank.arrivals[earlier] != tank.arrivals[later] }
@@ -308,7 +262,7 @@ pub spec fn State.has_no_entry_twice(self) -> Bool {
 pub proof fn begins_with_no_entry_twice() { claim State {}.has_no_entry_twice() }
 
 pub fn State.has_scored(self, member_id: Text, species_id: Text) -> Bool {
-  @broods.count_by(it => it.score, (member_id, species_id)) > 0
+  @broods.count_by(it => it.score, Score { breeder_id: member_id, species_id }) > 0
 }
 
 pub const database = saved_state.Database<State>.new()
@@ -408,7 +362,7 @@ pub State is saved_state.Stored {
 
       made_up = tanks.all_changes(
         before.tanks,
-        (key, _, now) => now is none or rules.is_made_up(key.1),
+        (key, _, now) => now is none or rules.is_made_up(owner_of(key)),
       )
         and broods.all_new_values(
           before.broods,
@@ -422,7 +376,7 @@ pub State is saved_state.Stored {
       return
     }
 
-    only_own_tanks = tanks.all_changes(before.tanks, (key, _, _) => key.1 == tx.user_id)
+    only_own_tanks = tanks.all_changes(before.tanks, (key, _, _) => owner_of(key) == tx.user_id)
     kept_own_tanks = tx.keeps_rule("only you say what's in your tanks", only_own_tanks)
     proved require kept_own_tanks
 

@@ -3,6 +3,7 @@
 import time { Date }
 import ./brood { Award, Credit, Spawning, Stage, Strike }
 import ./standard_species { Standard }
+import ./tank { MemberId, SpeciesId, Stopping }
 
 pub const march_1 = Date { year: 2027, month: 3, day: 1 }
 const by_cy = Award { voucher_id: "cy", day: march_1, fry: 12, points: 10, bonus: 5, number: 1 }
@@ -23,9 +24,8 @@ pub fn blank_board() -> State {
   db
 }
 
-// A tank as the releases before broods had numbers saved it, and as this one reads it.
-pub fn old_tank(arrivals: [Arrival], has_stopped: Bool, resumed_by: [Report]) -> Tank {
-  Tank.upgrade(TankV1 { arrivals, has_stopped, resumed_by })
+pub fn tank_of(member_id: Str, species_id: Str) -> TankKey {
+  (SpeciesId(species_id), MemberId(member_id))
 }
 
 fn board() -> State {
@@ -135,28 +135,29 @@ test "the store opens on any species and profiles, however alike" (
 
 test "only you say what's in your tanks" {
   stopped = Tank { stopping: Stopping {} }
-  expect broken_by("ann", db => db.tanks.put(("guppy", "ann"), stopped)) == ""
-  expect broken_by("keeper", db => db.tanks.put(("guppy", "ann"), stopped)).contains("your tanks")
+  expect broken_by("ann", db => db.tanks.put(tank_of("ann", "guppy"), stopped)) == ""
+  expect broken_by("keeper", db => db.tanks.put(tank_of("ann", "guppy"), stopped))
+    .contains("your tanks")
 }
 
 test "an entry of stock stays until it alone is removed" {
   [first, second, third] =
     [1, 2, 3].map(day => Arrival { supplier_id: "bo", day: march_1.with_day(day) }) else never
   var stocked = board()
-  stocked.tanks.put(("guppy", "ann"), Tank { arrivals: [first, second] })
+  stocked.tanks.put(tank_of("ann", "guppy"), Tank { arrivals: [first, second] })
   expect broken_by_listing(stocked, [first, second, third]) == ""
   expect broken_by_listing(stocked, [second]) == ""
   for broken in [
     broken_by_listing(stocked, [second, third]),
     broken_by_listing(stocked, []),
-    broken_by("ann", stocked, db => db.tanks.remove(("guppy", "ann"))),
+    broken_by("ann", stocked, db => db.tanks.remove(tank_of("ann", "guppy"))),
   ] {
     expect broken.contains("entry of stock")
   }
 }
 
 fn broken_by_listing(before: State, arrivals: [Arrival]) -> Text {
-  broken_by("ann", before, db => db.tanks.put(("guppy", "ann"), Tank { arrivals }))
+  broken_by("ann", before, db => db.tanks.put(tank_of("ann", "guppy"), Tank { arrivals }))
 }
 
 test "no new stock is dated before 1950, though a saved entry may be" {
@@ -166,7 +167,7 @@ test "no new stock is dated before 1950, though a saved entry may be" {
   }) else never
 
   var stocked = board()
-  stocked.tanks.put(("guppy", "ann"), Tank { arrivals: [ancient] })
+  stocked.tanks.put(tank_of("ann", "guppy"), Tank { arrivals: [ancient] })
   expect broken_by_listing(stocked, [ancient, earliest]) == ""
   expect broken_by_listing(stocked, [ancient, too_early]).contains("before 1950")
 }
@@ -175,7 +176,7 @@ test "a full tank can't grow, but one that's already overfull can shrink" {
   arrivals =
     List.filled_by(502, day => Arrival { supplier_id: none, day: Date.from_day_number(day) })
   var overfull = board()
-  overfull.tanks.put(("guppy", "ann"), Tank { arrivals })
+  overfull.tanks.put(tank_of("ann", "guppy"), Tank { arrivals })
   expect broken_by_listing(board(), arrivals[..500]) == ""
   expect broken_by_listing(board(), arrivals[..501]).contains("floods")
   expect broken_by_listing(overfull, arrivals[..501]) == ""
@@ -368,7 +369,7 @@ test "the keeper keeps practice apart from real broods" {
   expect broken_by("keeper", practice, db => { db = blank_board() }) == ""
 
   var stocked = blank_board()
-  stocked.tanks.put(("guppy", "ann"), Tank {
+  stocked.tanks.put(tank_of("ann", "guppy"), Tank {
     arrivals: [Arrival { supplier_id: none, day: march_1 }],
   })
 
@@ -399,7 +400,7 @@ fn broken_by_loading(sample: Brood, tank_owner_id: Str = "sample-a") -> Text {
     db.is_practice = true
     for id in ["sample-a", "sample-b"] { db.profiles.put(id, Profile { name: id }) }
     db.broods.put("sample", sample)
-    db.tanks.put(("guppy", tank_owner_id), Tank { stopping: Stopping {} })
+    db.tanks.put(tank_of(tank_owner_id, "guppy"), Tank { stopping: Stopping {} })
   })
 }
 
@@ -440,8 +441,8 @@ test "each member and species that a brood or a tank names exists" {
       no_keeper,
       db => db.broods.put("confirmed", anns("platy", :struck(by_cy, by_keeper))),
     ),
-    broken_by("ann", db => db.tanks.put(("shark", "ann"), Tank {})),
-    broken_by("nobody", db => db.tanks.put(("guppy", "nobody"), Tank {})),
+    broken_by("ann", db => db.tanks.put(tank_of("ann", "shark"), Tank {})),
+    broken_by("nobody", db => db.tanks.put(tank_of("nobody", "guppy"), Tank {})),
     broken_by_listing(board(), [Arrival { supplier_id: "nobody", day: march_1 }]),
   ] {
     expect broken.contains("names exists")
@@ -451,7 +452,10 @@ test "each member and species that a brood or a tank names exists" {
 test "a member whom a brood or a tank names isn't removed" {
   var before = board()
   for id in ["ed", "flo"] { before.profiles.put(id, Profile { name: id }) }
-  before.tanks.put(("ram", "di"), Tank { arrivals: [Arrival { supplier_id: "ed", day: march_1 }] })
+  before.tanks.put(tank_of("di", "ram"), Tank {
+    arrivals: [Arrival { supplier_id: "ed", day: march_1 }],
+  })
+
   expect broken_by("keeper", before, db => db.profiles.remove("flo")) == ""
 
   // Each of these is named in just one way.

@@ -2,7 +2,8 @@
 import server/backend { Tx }
 import ./access { Caller }
 import ./offer { BagCount, Ending, Offer, OfferNote }
-import ./state { Arrival, State }
+import ./state { State }
+import ./tank { Arrival, MemberId, SpeciesId, TankKey }
 import ./tanks
 
 // Returns the new offer's id.
@@ -13,18 +14,19 @@ export mutation make_offer(
   bags: BagCount,
   note: OfferNote,
 ) -> Text {
+  spec tank = (SpeciesId(species_id), MemberId(old tx.user_id))
   claim identical(db, State { ..old db, offers: db.offers })
   claim succeeds
     == ((old db).catalog.has(species_id)
-      and (old db).shows_keeping((species_id, tx.user_id))
-      and not (old db).has_open_offer((species_id, tx.user_id)))
+      and (old db).shows_keeping(tank)
+      and not (old db).has_open_offer(tank))
   claim if succeeds {
     db.offers.differs_only_at(old db.offers, result)
       and db.offers.row(result) == Offer(tx.user_id, species_id, bags, note)
   }
 
   caller = Caller.making(db, tx)
-  access.permit_offering(db, caller.id, species_id)
+  access.permit_offering(db, (SpeciesId(species_id), MemberId(caller.id)))
   id = tx.new_id()
   db.offers.insert(id, Offer(caller.id, species_id, bags, note))
   id
@@ -111,13 +113,13 @@ export mutation dismiss(edit db: State, edit tx: Tx, offer_id: Text, number: Int
 // ## What other changes do to the table
 
 // Each change that can leave a member without a species calls this afterward.
-pub fn close_unless_kept(edit db: State, species_id: Text, member_id: Text) {
+pub fn close_unless_kept(edit db: State, tank: TankKey) {
   claim identical(db, State { ..old db, offers: db.offers })
-  claim is_closed_unless_kept(old db, db, (species_id, member_id))
-  claim db.keeps(species_id, member_id) or not db.has_open_offer((species_id, member_id))
+  claim is_closed_unless_kept(old db, db, tank)
+  claim db.keeps(tank) or not db.has_open_offer(tank)
 
-  if db.keeps(species_id, member_id) { return }
-  ids = db.offers.all_with_key(it => it.open, (species_id, member_id)).keys()
+  if db.keeps(tank) { return }
+  ids = db.offers.all_with_key(it => it.open, tank).keys()
   for done, id in ids {
     invariant every other: Text {
       if ids[..done].has(other) {
@@ -174,21 +176,21 @@ spec fn adds_the_bag(
   member_id: Text,
 ) -> Bool {
   was = before.offers.row(offer_id) else return false
-  after.tanks.differs_only_at(before.tanks, (was.species_id, member_id))
-    and any it in was.requests {
-      it.number == number
-        and it.asker_id == member_id
-        and it.progress is :handed_over(day)
-        and every entry: Arrival {
-          tanks.has_entry(after, was.species_id, member_id, entry)
-            == (tanks.has_entry(before, was.species_id, member_id, entry)
-              or entry == Arrival { supplier_id: was.giver_id, day })
-        }
-    }
+  tank = (SpeciesId(was.species_id), MemberId(member_id))
+  after.tanks.differs_only_at(before.tanks, tank) and any it in was.requests {
+    it.number == number
+      and it.asker_id == member_id
+      and it.progress is :handed_over(day)
+      and every entry: Arrival {
+        tanks.has_entry(after, tank, entry)
+          == (tanks.has_entry(before, tank, entry)
+            or entry == Arrival { supplier_id: was.giver_id, day })
+      }
+  }
 }
 
 // If the tank's owner doesn't keep its species, its open offer has closed. No other has changed.
-pub spec fn is_closed_unless_kept(before: State, after: State, tank: (Text, Text)) -> Bool {
+pub spec fn is_closed_unless_kept(before: State, after: State, tank: TankKey) -> Bool {
   every id: Text {
     if before.offers.row(id) is some(was)
         and was.open_tank() == tank

@@ -4,7 +4,7 @@ import server/scenarios { kill, start, wait }
 import ./account { signed_in }
 import ./cast { Actor, actor }
 import ./main { play }
-import ./state { Arrival }
+import ./tank { Arrival }
 import ./tanks
 import ./lines
 import ./standings

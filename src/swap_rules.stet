@@ -3,7 +3,8 @@
 import server/saved_state { Tx }
 import ./calendar
 import ./offer { Offer, Request }
-import ./state { Arrival, State }
+import ./state { State }
+import ./tank { Arrival, MemberId, SpeciesId, TankKey }
 
 // ## What's true of every offer
 
@@ -23,11 +24,7 @@ pub fn is_each_giver_keeping(before: State, after: State) -> Bool {
   offers.all_new_values(
     before.offers,
     saved => saved.open_tank(),
-    tank => if tank is some((species_id, giver_id)) {
-      after.keeps(species_id, giver_id)
-    } else {
-      true
-    },
+    tank => after.keeps(tank else return true),
   )
     and tanks.all_changes(before.tanks, (key, _, _) => offers_only_what_it_has(after, key))
     and broods.all_changes(before.broods, (_, was, now) => {
@@ -40,7 +37,7 @@ pub fn is_each_giver_keeping(before: State, after: State) -> Bool {
     })
 }
 
-fn offers_only_what_it_has(db: State, tank: (Text, Text)) -> Bool {
+fn offers_only_what_it_has(db: State, tank: TankKey) -> Bool {
   db.has_fish_in(tank) or not db.has_open_offer(tank)
 }
 
@@ -87,7 +84,7 @@ fn may_advance(was: Request, now: Request, later: Offer, after: State, tx: Tx) -
   match (was.progress, now.progress) {
     (:waiting, :handed_over(day)) => later.giver_id == tx.user_id and day == calendar.today(tx.now)
     (:handed_over(day), :received) => now.asker_id == tx.user_id
-      and after.tanks.get((later.species_id, now.asker_id)) is some(tank)
+      and after.tanks.get((SpeciesId(later.species_id), MemberId(now.asker_id))) is some(tank)
       and tank.arrivals.has(Arrival { supplier_id: later.giver_id, day })
     else => false
   }

@@ -1,13 +1,17 @@
 // Like state.tests, these break each rule on purpose.
 import ./brood { Brood, Spawning }
-import ./state { Arrival, Profile, Stopping, Tank, blank_board, broken_by, march_1 }
+import ./state { Profile, blank_board, broken_by, march_1, tank_of }
+import ./tank { Arrival, Stopping, Tank }
 
 const bos = Offer("bo", "discus", 2)
 
 // Bo keeps discus, and may have an offer of them.
 fn board(saved: Offer? = none) -> State {
   var db = blank_board()
-  db.tanks.put(("discus", "bo"), Tank { arrivals: [Arrival { supplier_id: none, day: march_1 }] })
+  db.tanks.put(tank_of("bo", "discus"), Tank {
+    arrivals: [Arrival { supplier_id: none, day: march_1 }],
+  })
+
   if saved is some(row) { db.offers.put("offer", row) }
   db
 }
@@ -77,7 +81,10 @@ test "a bag is only received by its asker, once it's handed over, and with its s
   (user_id, was, day) = (each("ann", "bo"), each(asked(), handed()), march_1.with_day(each(1, 2)))
   before = board(was)
   var stocked = copy before
-  stocked.tanks.put(("discus", "ann"), Tank { arrivals: [Arrival { supplier_id: "bo", day }] })
+  stocked.tanks.put(tank_of("ann", "discus"), Tank {
+    arrivals: [Arrival { supplier_id: "bo", day }],
+  })
+
   received = after(was, it => it.receive(0))
   is_fair = user_id == "ann" and was == handed() and day == march_1
   expect (broken_by(user_id, stocked, db => db.offers.put("offer", received)) == "") == is_fair
@@ -108,12 +115,12 @@ test "every open offer's giver keeps that species" {
   bred.broods.put("brood", discus)
   stopped = Tank { stopping: Stopping {} }
   var resumed = copy bred
-  resumed.tanks.put(("discus", "bo"), stopped)
+  resumed.tanks.put(tank_of("bo", "discus"), stopped)
   resumed.broods.put("brood", Brood { ..discus, number: 1 })
   for broken in [
     broken_by_saving("bo", none, Offer("bo", "ram", 2)),
-    broken_by("bo", board(bos), db => db.tanks.put(("discus", "bo"), Tank {})),
-    broken_by("bo", bred, db => db.tanks.put(("discus", "bo"), stopped)),
+    broken_by("bo", board(bos), db => db.tanks.put(tank_of("bo", "discus"), Tank {})),
+    broken_by("bo", bred, db => db.tanks.put(tank_of("bo", "discus"), stopped)),
     broken_by("bo", bred, db => db.broods.remove("brood")),
     broken_by("bo", bred, db => db.broods.put("brood", rams)),
     broken_by("bo", resumed, db => db.broods.put("brood", discus)),

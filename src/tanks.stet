@@ -7,20 +7,21 @@ import ./access { Caller }
 import ./calendar
 import ./closing { Closing }
 import ./quotas
-import ./state { Arrival, State, Stopping, Tank }
+import ./state { State }
 import ./swap
+import ./tank { Arrival, MemberId, SpeciesId, Stopping, Tank, TankKey }
 
 // This catches a mistyped year, which would put the stock at the start of its line.
 const earliest_year = 1950
 
-pub spec fn has_entry(db: State, species_id: Text, member_id: Text, entry: Arrival) -> Bool {
-  db.tanks.row((species_id, member_id)) is some(tank) and tank.arrivals.has(entry)
+pub spec fn has_entry(db: State, key: TankKey, entry: Arrival) -> Bool {
+  db.tanks.row(key) is some(tank) and tank.arrivals.has(entry)
 }
 
 // All of the user's entries of stock, with each species' in the order that they were made.
 export query mine(user: User, db: State) -> List<Stock> {
   db.catalog.all().keys().flat_map(species_id => {
-    arrivals = db.tanks.get((species_id, user.id))?.arrivals else []
+    arrivals = db.tanks.get((SpeciesId(species_id), MemberId(user.id)))?.arrivals else []
     arrivals.map(it => Stock { species_id, supplier_id: it.supplier_id, day: it.day })
   })
 }
@@ -34,14 +35,14 @@ export mutation add_arrival(
   supplier_id: Text?,
   day: Date,
 ) {
+  spec own = (SpeciesId(species_id), MemberId(old tx.user_id))
   claim identical(db, State { ..old db, tanks: db.tanks })
 
   // Every earlier entry stays, and the only new one is as it was typed.
-  claim db.tanks.differs_only_at(old db.tanks, (species_id, tx.user_id))
+  claim db.tanks.differs_only_at(old db.tanks, own)
   claim every entry: Arrival {
-    has_entry(db, species_id, tx.user_id, entry)
-      == (has_entry(old db, species_id, tx.user_id, entry)
-        or (succeeds and entry == Arrival { supplier_id, day }))
+    has_entry(db, own, entry)
+      == (has_entry(old db, own, entry) or (succeeds and entry == Arrival { supplier_id, day }))
   }
 
   // That would hold if every entry were refused, so this says when one is taken.
@@ -50,13 +51,14 @@ export mutation add_arrival(
       and (if supplier_id is some(id) { id != tx.user_id and (old db).profiles.has(id) })
       and day.year >= 1950
       and day <= calendar.today(tx.now)
-      and (if (old db).tanks.row((species_id, tx.user_id)) is some(was) {
+      and (if (old db).tanks.row(own) is some(was) {
         was.arrivals.size < quotas.entries_in_a_tank
           or was.arrivals.has(Arrival { supplier_id, day })
       }))
 
   caller = Caller.making(db, tx)
-  var tank = own_tank(db, caller.id, species_id)
+  key = own_key(db, caller, species_id)
+  var tank = db.tanks.get(key) else Tank {}
   access.check_supplier(db, caller, supplier_id)
   if day > caller.today {
     fail calls.invalid("That day hasn't come yet.", field: "day")
@@ -81,7 +83,7 @@ export mutation add_arrival(
     stopping.since.push(:entry(arrival))
   }
 
-  db.tanks.put((species_id, caller.id), tank)
+  db.tanks.put(key, tank)
 }
 
 // For an entry that was made by mistake.
@@ -92,29 +94,27 @@ export mutation remove_arrival(
   mistake: Arrival,
   agreed: Closing? = none,
 ) {
+  spec own = (SpeciesId(species_id), MemberId(old tx.user_id))
+
   // That entry goes, and no other.
-  claim db.tanks.differs_only_at(old db.tanks, (species_id, tx.user_id))
+  claim db.tanks.differs_only_at(old db.tanks, own)
   claim every entry: Arrival {
-    has_entry(db, species_id, tx.user_id, entry)
-      == (has_entry(old db, species_id, tx.user_id, entry) and (fails or entry != mistake))
+    has_entry(db, own, entry) == (has_entry(old db, own, entry) and (fails or entry != mistake))
   }
 
   claim identical(db, State { ..old db, tanks: db.tanks, offers: db.offers })
-  claim if succeeds {
-    swap.is_closed_unless_kept(old db, db, (species_id, tx.user_id))
-  } else {
-    identical(db, old db)
-  }
+  claim if succeeds { swap.is_closed_unless_kept(old db, db, own) } else { identical(db, old db) }
 
-  claim closing.closes_nothing_unasked(old db, db, (species_id, tx.user_id), agreed)
+  claim closing.closes_nothing_unasked(old db, db, own, agreed)
 
   caller = Caller.making(db, tx)
-  var tank = own_tank(db, caller.id, species_id)
-  closing.check_agreed(db, (species_id, caller.id), :take_back(:entry(mistake)), agreed)
+  key = own_key(db, caller, species_id)
+  var tank = db.tanks.get(key) else Tank {}
+  closing.check_agreed(db, key, :take_back(:entry(mistake)), agreed)
   tank.arrivals.retain(arrival => arrival != mistake)
   if edit tank.stopping is some(stopping) { stopping.since.retain(it => it != :entry(mistake)) }
-  db.tanks.put((species_id, caller.id), tank)
-  swap.close_unless_kept(edit db, species_id, caller.id)
+  db.tanks.put(key, tank)
+  swap.close_unless_kept(edit db, key)
 }
 
 export mutation set_stopped(
@@ -124,13 +124,13 @@ export mutation set_stopped(
   has_stopped: Bool,
   agreed: Closing? = none,
 ) {
-  claim closing.closes_nothing_unasked(old db, db, (species_id, tx.user_id), agreed)
+  spec own = (SpeciesId(species_id), MemberId(old tx.user_id))
+  claim closing.closes_nothing_unasked(old db, db, own, agreed)
 
   caller = Caller.making(db, tx)
-  tank = own_tank(db, caller.id, species_id)
-  if has_stopped {
-    closing.check_agreed(db, (species_id, caller.id), :stop, agreed)
-  }
+  key = own_key(db, caller, species_id)
+  tank = db.tanks.get(key) else Tank {}
+  if has_stopped { closing.check_agreed(db, key, :stop, agreed) }
 
   stopping: Stopping? = if has_stopped {
     Stopping { last_brood_number: db.last_brood_number }
@@ -138,11 +138,11 @@ export mutation set_stopped(
     none
   }
 
-  db.tanks.put((species_id, caller.id), Tank { ..tank, stopping })
-  swap.close_unless_kept(edit db, species_id, caller.id)
+  db.tanks.put(key, Tank { ..tank, stopping })
+  swap.close_unless_kept(edit db, key)
 }
 
-fn own_tank(db: State, member_id: Text, species_id: Text) -> Tank {
+fn own_key(db: State, caller: Caller, species_id: Text) -> TankKey {
   _ = access.species_to_read(db, species_id)
-  db.tanks.get((species_id, member_id)) else Tank {}
+  (SpeciesId(species_id), MemberId(caller.id))
 }

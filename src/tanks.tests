@@ -10,7 +10,7 @@ import ./lines { Keeping }
 import ./main { play }
 import ./nursery
 import ./standard_species
-import ./state { Profile }
+import ./state { Profile, tank_of }
 
 with scenarios
 
@@ -71,7 +71,7 @@ test "an entry from before 1950 that's already saved stays until it's removed" {
   var db = State {}, tx = saved_state.fake_tx("ann", recent.day.start_of_day())
   standard_species.add_all(edit db)
   db.profiles.put("ann", Profile { name: "Ann" })
-  db.tanks.put(("guppy", "ann"), Tank { arrivals: [ancient] })
+  db.tanks.put(tank_of("ann", "guppy"), Tank { arrivals: [ancient] })
 
   add_arrival(edit db, edit tx, "guppy", none, recent.day)
   expect lines.one(backend.fake_user("ann"), db, "guppy").my_arrivals == [ancient, recent]
@@ -229,7 +229,7 @@ test "an older board opens with the same keeping, which no correction and back c
 }
 
 fn Diary.load(edit self, kind: Kind, reports: [OldReport], had_stopped: Bool) {
-  var arrivals = List<Arrival>(), resumed_by = List<state.Report>()
+  var arrivals = List<Arrival>(), resumed_by = List<tank.Report>()
   if had_stopped { @said.push((kind, :stopped)) }
   for number, report in reports {
     (id, day) = ("{kind.name}{number}", Date.from_day_number(number))
@@ -256,8 +256,8 @@ fn Diary.load(edit self, kind: Kind, reports: [OldReport], had_stopped: Bool) {
   }
 
   @db.tanks.put(
-    (kind.name, "ann"),
-    state.old_tank(arrivals, had_stopped and resumed_by.is_empty(), resumed_by),
+    tank_of("ann", kind.name),
+    tank.old_tank(arrivals, had_stopped and resumed_by.is_empty(), resumed_by),
   )
 }
 

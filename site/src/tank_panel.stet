@@ -6,7 +6,7 @@ import widgets/dialog
 import ../../src/account { Member }
 import ../../src/closing
 import ../../src/lines { Line }
-import ../../src/state { Arrival }
+import ../../src/tank { Arrival }
 import ../../src/tanks
 import ./closing_question
 import ./layout { Field }
