@@ -5,6 +5,7 @@ import server/backend { Tx, User }
 import ../share/club
 import ./brood { Brood }
 import ./calendar
+import ./keeping
 import ./offer { Notice, Offer }
 import ./roles
 import ./species { Species }
@@ -192,7 +193,7 @@ pub fn permit_offering(db: State, tank: TankKey) {
 }
 
 pub fn offering_refusal(db: State, tank: TankKey) -> Str? {
-  if not db.keeps(tank) { return "You can only offer a species that you keep." }
+  if not keeping.keeps(db, tank) { return "You can only offer a species that you keep." }
   if db.has_open_offer(tank) { return "You already have an open offer of this species." }
 
   none

@@ -3,6 +3,7 @@
 import calls
 import server/backend { User }
 import ./catalog
+import ./keeping
 import ./state { State }
 import ./tank { MemberId, Report, SpeciesId, TankKey }
 
@@ -27,7 +28,7 @@ pub fn check_agreed(db: State, tank: TankKey, retreat: Retreat, agreed: Closing?
 }
 
 fn caused_by(db: State, tank: TankKey, retreat: Retreat) -> Closing? {
-  if retreat is :take_back(report) and db.has_fish_besides(tank, report) { return none }
+  if retreat is :take_back(report) and keeping.has_fish(db, tank, without: report) { return none }
   [saved, ..] = db.offers.all_with_key(it => it.open, tank).values() else return none
   Closing {
     species_name: catalog.listed(db, saved.species_id).species.name,
@@ -42,7 +43,7 @@ pub spec fn closes_nothing_unasked(
   tank: TankKey,
   agreed: Closing?,
 ) -> Bool {
-  if agreed is none and before.shows_keeping(tank) {
+  if agreed is none and keeping.shows_keeping(before, tank) {
     every id: Text { after.offers.row(id) == before.offers.row(id) }
   }
 }

@@ -4,13 +4,10 @@ import server/backend { User }
 import ./access
 import ./account { Member }
 import ./catalog { ListedSpecies }
+import ./keeping { Keeping, Owners }
 import ./lineage { Move, Stop }
-import ./names
 import ./state { State }
 import ./tank { Arrival, MemberId, SpeciesId, owner_of, species_of }
-
-// It's unknown for someone who has neither bred the species nor said that they keep it.
-pub type Keeping = keeps | stopped | left_club | unknown
 
 // `parent` is the position of the tank that supplied this one.
 pub data TankOnLine { member: Member, parent: Int?, day: Date?, keeping: Keeping, has_scored: Bool }
@@ -27,10 +24,10 @@ pub data Holding { listed: ListedSpecies, kept_by: List<Member>, was_ever_kept: 
 
 export query one(user: User, db: State, species_id: Text) -> Line {
   claim succeeds == db.catalog.has(species_id)
-  claim if succeeds { lists_its_keepers(result.kept_by, db, species_id) }
+  claim if succeeds { keeping.lists_who_keeps(result.kept_by, db, species_id) }
   claim if succeeds {
-    (result.my_keeping is :keeps) == keeps(db, species_id, user.id) and every tank in result.tanks {
-      (tank.keeping is :keeps) == keeps(db, species_id, tank.member.id)
+    is_told_truly(result.my_keeping, db, species_id, user.id) and every tank in result.tanks {
+      is_told_truly(tank.keeping, db, species_id, tank.member.id)
     }
   }
 
@@ -57,14 +54,13 @@ export query one(user: User, db: State, species_id: Text) -> Line {
   claim if succeeds { lineage.has_no_loop(stops_of(result.tanks)) }
 
   listed = ListedSpecies { id: species_id, species: access.species_to_read(db, species_id) }
-  moves = moves_of(db, species_id)
-  keepers = kept_by(db, species_id, moves)
-  stops = lineage.trace_line(moves)
+  owners = keeping.owners_of_species(db, species_id)
+  stops = lineage.trace_line(moves_of(db, species_id))
   tanks = stops.map(stop => TankOnLine {
     member: account.member(db, stop.member_id),
     parent: stop.parent,
     day: stop.day,
-    keeping: keeping_of(db, moves, keepers, stop.member_id),
+    keeping: owners.keeping_of(db, stop.member_id),
     has_scored: db.has_scored(stop.member_id, species_id),
   })
 
@@ -72,15 +68,15 @@ export query one(user: User, db: State, species_id: Text) -> Line {
   Line {
     listed,
     tanks,
-    kept_by: keepers,
-    my_keeping: keeping_of(db, moves, keepers, user.id),
+    kept_by: owners.kept_by,
+    my_keeping: owners.keeping_of(db, user.id),
     my_arrivals: db.tanks.get((SpeciesId(species_id), MemberId(user.id)))?.arrivals else [],
   }
 }
 
 // Every species, with who keeps it.
 export query holdings(user: User, db: State) -> List<Holding> {
-  claim succeeds and every it in result { lists_its_keepers(it.kept_by, db, it.listed.id) }
+  claim succeeds and every it in result { keeping.lists_who_keeps(it.kept_by, db, it.listed.id) }
 
   // A species that was left out would never get a warning.
   claim succeeds and every id: Text {
@@ -90,44 +86,16 @@ export query holdings(user: User, db: State) -> List<Holding> {
   }
 
   catalog.list(user, db).map(listed => {
-    moves = moves_of(db, listed.id)
-    Holding { listed, kept_by: kept_by(db, listed.id, moves), was_ever_kept: not moves.is_empty() }
+    Owners { kept_by, ever } = keeping.owners_of_species(db, listed.id)
+    Holding { listed, kept_by, was_ever_kept: not ever.is_empty() }
   })
 }
 
-pub fn is_down_to_one_tank(db: State, species_id: Text) -> Bool {
-  kept_by(db, species_id, moves_of(db, species_id)).size == 1
-}
-
-// `State.keeps`, which the swap table asks too, says who keeps a species without tracing its line.
-pub proof fn swaps_agree_on_who_keeps(db: State, species_id: Text, member_id: Text) {
-  claim db.shows_keeping((SpeciesId(species_id), MemberId(member_id)))
-    == keeps(db, species_id, member_id)
-
-  if db.tanks.row((SpeciesId(species_id), MemberId(member_id))) is some(tank)
-      and tank.arrivals.first() is some(entry) {
-    prove is_entry(db, species_id, Move {
-      from_id: entry.supplier_id,
-      to_id: member_id,
-      day: entry.day,
-      evidence: :entry,
-    })
-  }
-
-  prove every id: Text {
-    if db.broods.row(id) is some(saved)
-        and saved.tank() == (SpeciesId(species_id), MemberId(member_id)) {
-      is_brood(db, species_id, Move {
-        from_id: saved.spawning.supplier_id,
-        to_id: member_id,
-        day: saved.spawning.hatched_on,
-        evidence: :brood,
-      })
-    }
-  }
-}
-
 // ## What those claims mean
+
+spec fn is_told_truly(told: Keeping, db: State, species_id: Text, member_id: Text) -> Bool {
+  (told is :keeps) == keeping.shows_keeping(db, (SpeciesId(species_id), MemberId(member_id)))
+}
 
 spec fn stops_of(tanks: [TankOnLine]) -> List<Stop> {
   tanks.map(tank => Stop { member_id: tank.member.id, parent: tank.parent, day: tank.day })
@@ -150,22 +118,6 @@ spec fn is_brood(db: State, species_id: Text, move: Move) -> Bool {
       and saved.spawning.supplier_id == move.from_id
       and saved.breeder_id == move.to_id
       and saved.spawning.hatched_on == move.day
-  }
-}
-
-// A member keeps what they've bred or entered, until they say that they've stopped, or they leave.
-spec fn keeps(db: State, species_id: Text, member_id: Text) -> Bool {
-  db.profiles.row(member_id)?.has_left == false
-    and not db.shows_a_stop((SpeciesId(species_id), MemberId(member_id)))
-    and any move: Move {
-      move.to_id == member_id and is_recorded(db, species_id, move)
-    }
-}
-
-// The warnings count this list, so it has to have each of them just once.
-spec fn lists_its_keepers(members: [Member], db: State, species_id: Text) -> Bool {
-  every id: Text {
-    members.count(it => it.id == id) == if keeps(db, species_id, id) { 1 } else { 0 }
   }
 }
 
@@ -245,31 +197,3 @@ fn entry_moves(db: State, species_id: Text) -> List<Move> {
   moves
 }
 
-// `keepers` has the answer for most members already, and a map asks this for every tank.
-fn keeping_of(db: State, moves: [Move], keepers: [Member], member_id: Text) -> Keeping {
-  if keepers.any(it => it.id == member_id) { return :keeps }
-  if not db.is_active(member_id) { return :left_club }
-  if moves.any(move => move.to_id == member_id) { :stopped } else { :unknown }
-}
-
-fn kept_by(db: State, species_id: Text, moves: [Move]) -> List<Member> {
-  proved require are_its_moves(moves, db, species_id)
-  claim lists_its_keepers(result, db, species_id)
-
-  var members = List<Member>(), seen = Set<Text>()
-  for at, move in moves {
-    invariant every done in 0..at { seen.has(moves[done].to_id) }
-    invariant every id: Text {
-      members.count(it => it.id == id)
-        == if seen.has(id) and keeps(db, species_id, id) { 1 } else { 0 }
-    }
-
-    proof swaps_agree_on_who_keeps(db, species_id, move.to_id)
-    if seen.add(move.to_id) and db.keeps((SpeciesId(species_id), MemberId(move.to_id))) {
-      members.push(account.member(db, move.to_id))
-    }
-  }
-
-  members.sort_by(member => names.key_of(member.name))
-  members
-}

@@ -6,6 +6,7 @@ import ./access { Caller }
 import ./brood { Brood, FryCount, Note, Spawning }
 import ./brood_cards { Facts }
 import ./closing { Closing }
+import ./keeping
 import ./quotas
 import ./state { State }
 import ./swap
@@ -97,7 +98,7 @@ pub proof fn corrections_leave_no_trace(before: State, after: State, tank: TankK
       and after.broods.row(id)?.number == before.broods.row(id)?.number
   }
 
-  claim after.shows_keeping(tank) == before.shows_keeping(tank)
+  claim keeping.shows_keeping(after, tank) == keeping.shows_keeping(before, tank)
 }
 
 // Counting the fry is what asks the club for a vouch.
@@ -126,7 +127,7 @@ export mutation delete(edit db: State, edit tx: Tx, seen: Seen<Facts>, agreed: C
   // The only offer that can change is the breeder's, which closes if they no longer keep it.
   claim if (old db).broods.row(seen.value.id) is some(was) and succeeds {
     swap.is_closed_unless_kept(old db, db, was.tank())
-      and (db.has_fish_in(was.tank()) or not db.has_open_offer(was.tank()))
+      and (keeping.has_fish(db, was.tank()) or not db.has_open_offer(was.tank()))
   } else {
     identical(db.offers, old db.offers)
   }

@@ -8,6 +8,7 @@ import ./access { Caller }
 import ./account
 import ./awards
 import ./brood { Award, Brood, FryCount, Score, Spawning, Stage, Strike }
+import ./keeping
 import ./offer { Offer }
 import ./references
 import ./rules
@@ -33,8 +34,8 @@ export mutation start(_keeper: Staff, edit db: State, edit tx: Tx) {
   claim if succeeds {
     every id: Text {
       if db.offers.row(id)?.open_tank() is some(tank) {
-        db.shows_keeping(tank)
-          and db.shows_fish_in(tank)
+        keeping.shows_keeping(db, tank)
+          and keeping.shows_fish(db, tank, none)
           and db.offers.rows_with(it => it.open, tank).size() <= 1
       }
     }
@@ -151,7 +152,7 @@ spec fn has_only_fair_new_offers(db: State, before: State) -> Bool {
         and db.offers.row(id) is some(made)
         and rules.is_a_made_up_offer(made)
         and references.is_offer_whole(db, made)
-        and db.shows_keeping(made.tank())
+        and keeping.shows_keeping(db, made.tank())
         and db.offers.rows_with(it => it.open, made.tank()).size() <= 1)
   }
 }

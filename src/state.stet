@@ -14,7 +14,7 @@ import ./roles { Role }
 import ./rules
 import ./species { Species }
 import ./swap_rules
-import ./tank { Arrival, Report, Tank, TankKey, owner_of }
+import ./tank { Tank, TankKey, owner_of }
 
 // A form shows the message that follows each `where`.
 pub type UserName = Text
@@ -139,67 +139,6 @@ pub spec fn State.shows_a_hand_over(self) -> Bool {
 }
 
 pub fn State.is_active(self, member_id: Str) -> Bool { @profiles.get(member_id)?.has_left == false }
-
-// Whether a member counts as keeping a species, as they do on its page.
-pub fn State.keeps(self, key: TankKey) -> Bool {
-  claim result == @shows_keeping(key)
-
-  @is_active(owner_of(key)) and @has_fish_in(key)
-}
-
-pub spec fn State.shows_keeping(self, tank: TankKey) -> Bool {
-  opaque
-
-  @profiles.row(owner_of(tank))?.has_left == false and @shows_fish_in(tank)
-}
-
-// A tank has fish if its owner has entered or bred some since they last said that they'd stopped.
-pub fn State.has_fish_in(self, key: TankKey) -> Bool {
-  claim result == @shows_fish_in(key)
-
-  @has_fish_besides(key, none)
-}
-
-// The same, as if they had taken back one entry or brood.
-pub fn State.has_fish_besides(self, key: TankKey, without: Report?) -> Bool {
-  claim result == @shows_fish_besides(key, without)
-
-  tank = @tanks.get(key) else Tank {}
-  if tank.arrivals.any(it => without != :entry(it) and tank.counts_entry(it)) { return true }
-  for row in @broods.all_with_key(it => it.tank, key) {
-    if without != :brood(row.key()) and tank.counts_brood(row.key(), row.value()) { return true }
-  }
-
-  false
-}
-
-// This goes by the rows, so that it would notice a slip in the index.
-pub spec fn State.shows_fish_in(self, key: TankKey) -> Bool {
-  not @shows_a_stop(key)
-    and ((@tanks.row(key) is some(tank) and tank.arrivals.size > 0)
-      or any id: Text { @broods.row(id) is some(saved) and saved.tank() == key })
-}
-
-spec fn State.shows_fish_besides(self, key: TankKey, without: Report?) -> Bool {
-  tank = @tanks.row(key) else Tank {}
-  (any it in tank.arrivals { without != :entry(it) and tank.counts_entry(it) }) or any id: Text {
-    @broods.row(id) is some(saved)
-      and saved.tank() == key
-      and without != :brood(id)
-      and tank.counts_brood(id, saved)
-  }
-}
-
-// Its owner has said that they've stopped, and all that's in the tank is from before then.
-pub spec fn State.shows_a_stop(self, key: TankKey) -> Bool {
-  tank = @tanks.row(key) else return false
-  stopping = tank.stopping else return false
-  (every it in tank.arrivals { not stopping.since.has(:entry(it)) }) and every id: Text {
-    if @broods.row(id) is some(saved) and saved.tank() == key {
-      saved.number <= stopping.last_brood_number and not stopping.since.has(:brood(id))
-    }
-  }
-}
 
 pub fn State.has_open_offer(self, tank: TankKey) -> Bool {
   claim result == any id: Text {

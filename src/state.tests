@@ -3,7 +3,7 @@
 import time { Date }
 import ./brood { Award, Credit, Spawning, Stage, Strike }
 import ./standard_species { Standard }
-import ./tank { MemberId, SpeciesId, Stopping }
+import ./tank { Arrival, MemberId, SpeciesId, Stopping }
 
 pub const march_1 = Date { year: 2027, month: 3, day: 1 }
 const by_cy = Award { voucher_id: "cy", day: march_1, fry: 12, points: 10, bonus: 5, number: 1 }

@@ -1,6 +1,7 @@
 // What members do at the swap table.
 import server/backend { Tx }
 import ./access { Caller }
+import ./keeping
 import ./offer { BagCount, Ending, Offer, OfferNote }
 import ./state { State }
 import ./tank { Arrival, MemberId, SpeciesId, TankKey }
@@ -18,7 +19,7 @@ export mutation make_offer(
   claim identical(db, State { ..old db, offers: db.offers })
   claim succeeds
     == ((old db).catalog.has(species_id)
-      and (old db).shows_keeping(tank)
+      and keeping.shows_keeping(old db, tank)
       and not (old db).has_open_offer(tank))
   claim if succeeds {
     db.offers.differs_only_at(old db.offers, result)
@@ -116,9 +117,9 @@ export mutation dismiss(edit db: State, edit tx: Tx, offer_id: Text, number: Int
 pub fn close_unless_kept(edit db: State, tank: TankKey) {
   claim identical(db, State { ..old db, offers: db.offers })
   claim is_closed_unless_kept(old db, db, tank)
-  claim db.keeps(tank) or not db.has_open_offer(tank)
+  claim keeping.keeps(db, tank) or not db.has_open_offer(tank)
 
-  if db.keeps(tank) { return }
+  if keeping.keeps(db, tank) { return }
   ids = db.offers.all_with_key(it => it.open, tank).keys()
   for done, id in ids {
     invariant every other: Text {
@@ -194,7 +195,7 @@ pub spec fn is_closed_unless_kept(before: State, after: State, tank: TankKey) ->
   every id: Text {
     if before.offers.row(id) is some(was)
         and was.open_tank() == tank
-        and not after.shows_keeping(tank) {
+        and not keeping.shows_keeping(after, tank) {
       is_closed(was, after.offers.row(id), :no_longer_kept)
     } else {
       after.offers.row(id) == before.offers.row(id)

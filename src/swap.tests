@@ -4,7 +4,6 @@ import server/scenarios { kill, start, wait }
 import ./account { signed_in }
 import ./cast { Actor, actor }
 import ./main { play }
-import ./tank { Arrival }
 import ./tanks
 import ./lines
 import ./standings

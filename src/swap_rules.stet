@@ -2,6 +2,7 @@
 // they're written apart from the mutations' checks.
 import server/saved_state { Tx }
 import ./calendar
+import ./keeping
 import ./offer { Offer, Request }
 import ./state { State }
 import ./tank { Arrival, MemberId, SpeciesId, TankKey }
@@ -24,7 +25,7 @@ pub fn is_each_giver_keeping(before: State, after: State) -> Bool {
   offers.all_new_values(
     before.offers,
     saved => saved.open_tank(),
-    tank => after.keeps(tank else return true),
+    tank => keeping.keeps(after, tank else return true),
   )
     and tanks.all_changes(before.tanks, (key, _, _) => offers_only_what_it_has(after, key))
     and broods.all_changes(before.broods, (_, was, now) => {
@@ -38,7 +39,7 @@ pub fn is_each_giver_keeping(before: State, after: State) -> Bool {
 }
 
 fn offers_only_what_it_has(db: State, tank: TankKey) -> Bool {
-  db.has_fish_in(tank) or not db.has_open_offer(tank)
+  keeping.has_fish(db, tank) or not db.has_open_offer(tank)
 }
 
 // ## How an offer may change

@@ -2,7 +2,6 @@
 // it.
 import time { Date }
 import server/store
-import ./brood { Brood }
 
 // A key's two ids have types of their own, so that a swapped pair doesn't compile. It's a tuple,
 // and not a record, so that the store can walk one species' tanks.
@@ -47,12 +46,3 @@ data TankV1 {
 
 pub TankV1 is store.Row
 
-pub fn Tank.counts_entry(self, arrival: Arrival) -> Bool {
-  stopping = @stopping else return true
-  stopping.since.has(:entry(arrival))
-}
-
-pub fn Tank.counts_brood(self, id: Text, saved: Brood) -> Bool {
-  stopping = @stopping else return true
-  saved.number > stopping.last_brood_number or stopping.since.has(:brood(id))
-}

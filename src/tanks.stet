@@ -6,10 +6,11 @@ import ../share/parents { Stock }
 import ./access { Caller }
 import ./calendar
 import ./closing { Closing }
+import ./keeping
 import ./quotas
 import ./state { State }
 import ./swap
-import ./tank { Arrival, MemberId, SpeciesId, Stopping, Tank, TankKey }
+import ./tank { Arrival, MemberId, SpeciesId, Tank, TankKey }
 
 // This catches a mistyped year, which would put the stock at the start of its line.
 const earliest_year = 1950
@@ -69,20 +70,13 @@ export mutation add_arrival(
   }
 
   arrival = Arrival { supplier_id, day }
-  if not tank.arrivals.has(arrival) {
-    if tank.arrivals.size >= quotas.entries_in_a_tank {
-      fail calls.invalid(
-        "You can have {quotas.entries_in_a_tank} entries of a species. Remove an old one first."
-      )
-    }
-
-    tank.arrivals.push(arrival)
+  if tank.arrivals.size >= quotas.entries_in_a_tank and not tank.arrivals.has(arrival) {
+    fail calls.invalid(
+      "You can have {quotas.entries_in_a_tank} entries of a species. Remove an old one first."
+    )
   }
 
-  if edit tank.stopping is some(stopping) and not stopping.since.has(:entry(arrival)) {
-    stopping.since.push(:entry(arrival))
-  }
-
+  keeping.add_entry(edit tank, arrival)
   db.tanks.put(key, tank)
 }
 
@@ -111,8 +105,7 @@ export mutation remove_arrival(
   key = own_key(db, caller, species_id)
   var tank = db.tanks.get(key) else Tank {}
   closing.check_agreed(db, key, :take_back(:entry(mistake)), agreed)
-  tank.arrivals.retain(arrival => arrival != mistake)
-  if edit tank.stopping is some(stopping) { stopping.since.retain(it => it != :entry(mistake)) }
+  keeping.remove_entry(edit tank, mistake)
   db.tanks.put(key, tank)
   swap.close_unless_kept(edit db, key)
 }
@@ -129,16 +122,11 @@ export mutation set_stopped(
 
   caller = Caller.making(db, tx)
   key = own_key(db, caller, species_id)
-  tank = db.tanks.get(key) else Tank {}
+  var tank = db.tanks.get(key) else Tank {}
   if has_stopped { closing.check_agreed(db, key, :stop, agreed) }
 
-  stopping: Stopping? = if has_stopped {
-    Stopping { last_brood_number: db.last_brood_number }
-  } else {
-    none
-  }
-
-  db.tanks.put(key, Tank { ..tank, stopping })
+  keeping.set_stopped(edit tank, has_stopped, db.last_brood_number)
+  db.tanks.put(key, tank)
   swap.close_unless_kept(edit db, key)
 }
 

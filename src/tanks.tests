@@ -6,7 +6,8 @@ import server/scenarios
 import ./brood { Brood, Spawning }
 import ./brood_cards { Facts }
 import ./cast { actor }
-import ./lines { Keeping }
+import ./keeping { Keeping }
+import ./lines
 import ./main { play }
 import ./nursery
 import ./standard_species

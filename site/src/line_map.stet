@@ -3,7 +3,8 @@ import browser
 import locale
 import extra/zoomable { Zoom, Zoomable }
 import ../../share/looks { Look }
-import ../../src/lines { Keeping, TankOnLine }
+import ../../src/keeping { Keeping }
+import ../../src/lines { TankOnLine }
 import ./fish { FishShapes }
 
 const column_width = 140
