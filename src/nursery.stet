@@ -5,11 +5,10 @@ import server/backend { Now, Tx, User }
 import ./access { Caller }
 import ./brood { Brood, FryCount, Note, Spawning }
 import ./brood_cards { Facts }
-import ./closing { Closing }
+import ./closing { Closing, Retreat }
 import ./keeping
 import ./quotas
 import ./state { State }
-import ./swap
 import ./tank { TankKey }
 
 // This catches a mistyped year, which would make new fry look old enough.
@@ -78,14 +77,14 @@ export mutation correct(
   caller = Caller.making(db, tx)
   var saved = access.brood_for(db, caller, id, :correct)
   spawning = checked(db, caller, change.over(Entry(saved.spawning)), saved.logged_on)
-  if spawning.species_id != saved.spawning.species_id {
-    closing.check_agreed(db, saved.tank(), :take_back(:brood(id)), agreed)
-  }
+  is_moved = spawning.species_id != saved.spawning.species_id
+  retreat: Retreat? = if is_moved { :take_back(:brood(id)) } else { none }
 
   // The fry may have been too young when they were counted.
   if spawning.hatched_on != saved.spawning.hatched_on { saved.stage = :growing }
-  db.broods.put(id, Brood { ..saved, spawning })
-  swap.close_unless_kept(edit db, saved.tank())
+  closing.change_tank(edit db, saved.tank(), retreat, agreed, board => {
+    board.broods.put(id, Brood { ..saved, spawning })
+  })
   Entry(spawning)
 }
 
@@ -126,7 +125,7 @@ export mutation delete(edit db: State, edit tx: Tx, seen: Seen<Facts>, agreed: C
 
   // The only offer that can change is the breeder's, which closes if they no longer keep it.
   claim if (old db).broods.row(seen.value.id) is some(was) and succeeds {
-    swap.is_closed_unless_kept(old db, db, was.tank())
+    closing.is_closed_unless_kept(old db, db, was.tank())
       and (keeping.has_fish(db, was.tank()) or not db.has_open_offer(was.tank()))
   } else {
     identical(db.offers, old db.offers)
@@ -137,9 +136,9 @@ export mutation delete(edit db: State, edit tx: Tx, seen: Seen<Facts>, agreed: C
   }
 
   saved = brood_cards.as_seen(db, Caller.making(db, tx), seen, :delete)
-  closing.check_agreed(db, saved.tank(), :take_back(:brood(seen.value.id)), agreed)
-  db.broods.remove(seen.value.id)
-  swap.close_unless_kept(edit db, saved.tank())
+  closing.change_tank(edit db, saved.tank(), :take_back(:brood(seen.value.id)), agreed, board => {
+    board.broods.remove(seen.value.id)
+  })
 }
 
 fn checked(db: State, caller: Caller, entry: Entry, logged_on: Date) -> Spawning {

@@ -2,7 +2,7 @@
 import server/backend { Tx }
 import ./access { Caller }
 import ./keeping
-import ./offer { BagCount, Ending, Offer, OfferNote }
+import ./offer { BagCount, Offer, OfferNote }
 import ./state { State }
 import ./tank { Arrival, MemberId, SpeciesId, TankKey }
 import ./tanks
@@ -111,30 +111,6 @@ export mutation dismiss(edit db: State, edit tx: Tx, offer_id: Text, number: Int
   db.offers.put(offer_id, saved)
 }
 
-// ## What other changes do to the table
-
-// Each change that can leave a member without a species calls this afterward.
-pub fn close_unless_kept(edit db: State, tank: TankKey) {
-  claim identical(db, State { ..old db, offers: db.offers })
-  claim is_closed_unless_kept(old db, db, tank)
-  claim keeping.keeps(db, tank) or not db.has_open_offer(tank)
-
-  if keeping.keeps(db, tank) { return }
-  ids = db.offers.all_with_key(it => it.open, tank).keys()
-  for done, id in ids {
-    invariant every other: Text {
-      if ids[..done].has(other) {
-        (old db).offers.row(other) is some(was)
-          and is_closed(was, db.offers.row(other), :no_longer_kept)
-      } else {
-        db.offers.row(other) == (old db).offers.row(other)
-      }
-    }
-
-    _ = db.offers.update(id, saved => saved.close(:no_longer_kept))
-  }
-}
-
 // Closes a disabled member's offers, and ends their reserved and queued requests.
 pub fn send_away(edit db: State, member_id: Text) {
   claim identical(db, State { ..old db, offers: db.offers })
@@ -188,23 +164,6 @@ spec fn adds_the_bag(
             or entry == Arrival { supplier_id: was.giver_id, day })
       }
   }
-}
-
-// If the tank's owner doesn't keep its species, its open offer has closed. No other has changed.
-pub spec fn is_closed_unless_kept(before: State, after: State, tank: TankKey) -> Bool {
-  every id: Text {
-    if before.offers.row(id) is some(was)
-        and was.open_tank() == tank
-        and not keeping.shows_keeping(after, tank) {
-      is_closed(was, after.offers.row(id), :no_longer_kept)
-    } else {
-      after.offers.row(id) == before.offers.row(id)
-    }
-  }
-}
-
-spec fn is_closed(was: Offer, now: Offer?, ending: Ending) -> Bool {
-  now is some(later) and not later.is_open and later.has_ended(was, none, ending)
 }
 
 pub spec fn is_sent_away(was: Offer?, now: Offer?, member_id: Text) -> Bool {

@@ -5,11 +5,10 @@ import server/backend { Tx, User }
 import ../share/parents { Stock }
 import ./access { Caller }
 import ./calendar
-import ./closing { Closing }
+import ./closing { Closing, Retreat }
 import ./keeping
 import ./quotas
 import ./state { State }
-import ./swap
 import ./tank { Arrival, MemberId, SpeciesId, Tank, TankKey }
 
 // This catches a mistyped year, which would put the stock at the start of its line.
@@ -97,17 +96,25 @@ export mutation remove_arrival(
   }
 
   claim identical(db, State { ..old db, tanks: db.tanks, offers: db.offers })
-  claim if succeeds { swap.is_closed_unless_kept(old db, db, own) } else { identical(db, old db) }
+  claim if succeeds {
+    closing.is_closed_unless_kept(old db, db, own)
+  } else {
+    identical(db, old db)
+  }
 
   claim closing.closes_nothing_unasked(old db, db, own, agreed)
 
   caller = Caller.making(db, tx)
   key = own_key(db, caller, species_id)
   var tank = db.tanks.get(key) else Tank {}
-  closing.check_agreed(db, key, :take_back(:entry(mistake)), agreed)
   keeping.remove_entry(edit tank, mistake)
-  db.tanks.put(key, tank)
-  swap.close_unless_kept(edit db, key)
+  closing.change_tank(
+    edit db,
+    key,
+    :take_back(:entry(mistake)),
+    agreed,
+    board => board.tanks.put(key, tank),
+  )
 }
 
 export mutation set_stopped(
@@ -123,11 +130,9 @@ export mutation set_stopped(
   caller = Caller.making(db, tx)
   key = own_key(db, caller, species_id)
   var tank = db.tanks.get(key) else Tank {}
-  if has_stopped { closing.check_agreed(db, key, :stop, agreed) }
-
   keeping.set_stopped(edit tank, has_stopped, db.last_brood_number)
-  db.tanks.put(key, tank)
-  swap.close_unless_kept(edit db, key)
+  retreat: Retreat? = if has_stopped { :stop } else { none }
+  closing.change_tank(edit db, key, retreat, agreed, board => board.tanks.put(key, tank))
 }
 
 fn own_key(db: State, caller: Caller, species_id: Text) -> TankKey {
