@@ -5,9 +5,8 @@ import time { Date }
 import server/backend { Now, Password, Session, User }
 import ./access { Caller }
 import ./names
-import ./state { database, Profile, State }
-
-pub type UserName = state.UserName
+import ./profile { Profile, UserName }
+import ./state { State, database }
 
 pub data Me { id: Text, name: UserName, is_keeper: Bool, today: Date }
 pub data Member { key id: Text, name: Text }
@@ -22,7 +21,7 @@ pub fn name_of(db: State, id: Str) -> UserName {
 pub fn check_name_is_free(db: State, id: Str, name: Str) {
   wanted = names.key_of(name)
   is_own = db.profiles.get(id) is some(own) and names.key_of(own.name) == wanted
-  if db.count_named(wanted) > if is_own { 1 } else { 0 } {
+  if count_named(db, wanted) > if is_own { 1 } else { 0 } {
     fail calls.invalid("Another member has that name. Add an initial.", field: "name")
   }
 }
@@ -31,10 +30,10 @@ pub fn check_name_is_free(db: State, id: Str, name: Str) {
 pub fn add_profile(edit db: State, id: Text, wanted: UserName) {
   claim identical(db, State { ..old db, profiles: db.profiles })
   claim db.profiles.differs_only_at(old db.profiles, id) and db.profiles.row(id) is not none
-  claim db.has_no_new_namesakes(old db)
+  claim has_no_new_namesakes(db, old db)
 
   var name = copy wanted, number = 1
-  while db.count_named(names.key_of(name)) > 0 {
+  while count_named(db, names.key_of(name)) > 0 {
     number += 1
     name = "{wanted} {number}"
   }
@@ -73,4 +72,15 @@ export mutation change_password(
   new_password: Password,
 ) {
   backend.change_password(edit session, user, old_password, new_password, database, (_, _) => {})
+}
+
+// ## Namesakes
+
+fn count_named(db: State, name_key: Text) -> Int { db.profiles.count_by(it => it.name, name_key) }
+
+pub spec fn has_no_new_namesakes(db: State, before: State) -> Bool {
+  every name_key: Text {
+    db.profiles.rows_with(it => it.name, name_key).size()
+      <= max(1, before.profiles.rows_with(it => it.name, name_key).size())
+  }
 }

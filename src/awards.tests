@@ -4,12 +4,12 @@ import test_tabs { css }
 import server/scenarios { anonymous, becomes_true, wait }
 import ./account { signed_in }
 import ./cast { actor }
+import ./lines
 import ./main { play }
 import ./nursery { Entry }
 import ./people
 import ./roles
 import ./standings { lanes }
-import ./lines
 
 with scenarios
 

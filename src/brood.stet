@@ -1,5 +1,6 @@
 // A brood as it's saved, from its spawning to its points.
 import time { Date }
+import server/store
 import ../share/club
 import ./tank { MemberId, SpeciesId, TankKey }
 
@@ -94,4 +95,26 @@ pub fn Brood.points_for(self, member_id: Str) -> Int {
 
 pub fn Brood.bonus_for(self, member_id: Str) -> Int {
   if @stage is :confirmed(award) and @spawning.supplier_id == member_id { award.bonus } else { 0 }
+}
+
+pub data BroodIndexes {
+  breeder: store.Index<Text>,
+  species: store.Index<Text>,
+  score: store.Index<Score>,
+  logged: store.Index<(Text, Date)>,  // by breeder and day
+  tank: store.Index<TankKey>,
+}
+
+pub BroodIndexes is store.Indexes<Text, Brood> {
+  fn add_keys(edit self, _id: Text, saved: Brood) {
+    // "A member scores a species once" goes by this index, so it mustn't miss a brood.
+    claim if saved.scores_for() is some(scored) { @score.has(scored) }
+    claim @logged.has((saved.breeder_id, saved.logged_on)) and @tank.has(saved.tank())
+
+    @breeder.add(saved.breeder_id)
+    @species.add(saved.spawning.species_id)
+    @logged.add((saved.breeder_id, saved.logged_on))
+    @tank.add(saved.tank())
+    if saved.scores_for() is some(score) { @score.add(score) }
+  }
 }

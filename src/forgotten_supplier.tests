@@ -4,6 +4,7 @@ import tasks
 import test_tabs { BrowserTab, css }
 import server/scenarios { anonymous, becomes_true, kill, start, wait }
 import ./awards
+import ./brood_cards
 import ./cast { Actor, actor, date, first_keeper }
 import ./catalog
 import ./lines { map_of, who_keeps }
@@ -13,7 +14,6 @@ import ./practice
 import ./species { Species }
 import ./standings { lanes }
 import ./tanks
-import ./brood_cards
 
 with scenarios
 

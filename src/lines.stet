@@ -6,6 +6,7 @@ import ./account { Member }
 import ./catalog { ListedSpecies }
 import ./keeping { Keeping, Owners }
 import ./lineage { Move, Stop }
+import ./rules
 import ./state { State }
 import ./tank { Arrival, MemberId, SpeciesId, owner_of, species_of }
 
@@ -26,9 +27,8 @@ export query one(user: User, db: State, species_id: Text) -> Line {
   claim succeeds == db.catalog.has(species_id)
   claim if succeeds { keeping.lists_who_keeps(result.kept_by, db, species_id) }
   claim if succeeds {
-    is_told_truly(result.my_keeping, db, species_id, user.id) and every tank in result.tanks {
-      is_told_truly(tank.keeping, db, species_id, tank.member.id)
-    }
+    is_told_truly(result.my_keeping, db, species_id, user.id)
+      and every tank in result.tanks { is_told_truly(tank.keeping, db, species_id, tank.member.id) }
   }
 
   // Each entry of stock is a tank on the map, with its own source and day.
@@ -47,7 +47,7 @@ export query one(user: User, db: State, species_id: Text) -> Line {
     }
   }
 
-  claim if succeeds and db.has_no_entry_twice() {
+  claim if succeeds and rules.has_no_entry_twice(db) {
     lineage.has_no_step_twice(stops_of(result.tanks))
   }
 
@@ -129,7 +129,7 @@ spec fn are_its_moves(moves: [Move], db: State, species_id: Text) -> Bool {
 
 fn moves_of(db: State, species_id: Text) -> List<Move> {
   claim are_its_moves(result, db, species_id)
-  claim if db.has_no_entry_twice() { lineage.has_no_entry_twice(result) }
+  claim if rules.has_no_entry_twice(db) { lineage.has_no_entry_twice(result) }
 
   brood_moves(db, species_id) + entry_moves(db, species_id)
 }
@@ -155,7 +155,7 @@ fn entry_moves(db: State, species_id: Text) -> List<Move> {
     if is_entry(db, species_id, move) { result.has(move) }
   }
 
-  claim if db.has_no_entry_twice() { lineage.has_no_entry_twice(result) }
+  claim if rules.has_no_entry_twice(db) { lineage.has_no_entry_twice(result) }
 
   rows = db.tanks.all().under(SpeciesId(species_id)).to_list()
   prove every row in rows {
@@ -183,7 +183,7 @@ fn entry_moves(db: State, species_id: Text) -> List<Move> {
       }
     }
 
-    invariant if db.has_no_entry_twice() { lineage.has_no_entry_twice(moves) }
+    invariant if rules.has_no_entry_twice(db) { lineage.has_no_entry_twice(moves) }
 
     member_id = owner_of(key)
     moves.append(tank.arrivals.map(arrival => Move {
@@ -196,4 +196,3 @@ fn entry_moves(db: State, species_id: Text) -> List<Move> {
 
   moves
 }
-

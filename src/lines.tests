@@ -8,8 +8,9 @@ import ./lineage { Stop }
 import ./main { play }
 import ./nursery
 import ./people
+import ./profile { Profile }
 import ./standard_species
-import ./state { Profile }
+import ./state
 import ./tanks
 
 with scenarios

@@ -85,6 +85,7 @@ export mutation correct(
   closing.change_tank(edit db, saved.tank(), retreat, agreed, board => {
     board.broods.put(id, Brood { ..saved, spawning })
   })
+
   Entry(spawning)
 }
 

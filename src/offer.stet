@@ -154,3 +154,24 @@ pub fn Offer.awaits_an_answer(self) -> Bool { @requests.any(it => it.progress is
 
 // Whether any asker has something to answer or to read here.
 pub fn Offer.awaits_an_asker(self) -> Bool { @awaits_an_answer() or not @notices.is_empty() }
+
+// An offer that's over and done with is in none of these, so no screen has to read it.
+pub data OfferIndexes {
+  open: store.Index<TankKey>,
+  giver: store.Index<Text>,     // of each open offer
+  awaiting: store.Index<Text>,  // by id, if it awaits an asker
+}
+
+pub OfferIndexes is store.Indexes<Text, Offer> {
+  fn add_keys(edit self, id: Text, saved: Offer) {
+    // The rules about open offers go by these indexes, so they mustn't miss one.
+    claim if saved.is_open { @open.has(saved.tank()) and @giver.has(saved.giver_id) }
+
+    if saved.is_open {
+      @open.add(saved.tank())
+      @giver.add(saved.giver_id)
+    }
+
+    if saved.awaits_an_asker() { @awaiting.add(id) }
+  }
+}

@@ -5,8 +5,9 @@ import server/saved_state { Tx }
 import ./closing
 import ./lines
 import ./offer_cards { OfferCard }
+import ./profile { Profile }
 import ./standard_species
-import ./state { Profile, State }
+import ./state { State }
 import ./swap
 import ./tank { Arrival }
 import ./tanks

@@ -113,7 +113,8 @@ fn cards_of(db: State, reader_id: Str, rows: [(Text, Offer)]) -> List<OfferCard>
   }
 
   offered = Set.of(rows.map(row => copy row.1.species_id)).into_list()
-  at_risk = offered.filter(species_id => keeping.owners_of_species(db, species_id).kept_by.size == 1)
+  at_risk =
+    offered.filter(species_id => keeping.owners_of_species(db, species_id).kept_by.size == 1)
   cards = rows.map(((id, saved)) => card(db, reader_id, id, saved, at_risk.has(saved.species_id)))
   cards.sorted_by(it => (it.is_last_tank, it.id[..])).reversed()
 }

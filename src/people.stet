@@ -9,14 +9,13 @@ import server/backend { After, Staff, Tx }
 import server/members
 import server/password_reset
 import ./account
-import ./account { UserName }
 import ./account_mail
 import ./names
+import ./profile { Profile, UserName }
 import ./references
-import ./roles
 import ./roles { Role }
 import ./standard_species
-import ./state { database, Profile, State }
+import ./state { database, State }
 import ./swap
 
 // If the role went to whoever joined first, a stranger could take over a new server. If no keeper

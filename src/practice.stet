@@ -10,10 +10,11 @@ import ./awards
 import ./brood { Award, Brood, FryCount, Score, Spawning, Stage, Strike }
 import ./keeping
 import ./offer { Offer }
+import ./practice_rules
 import ./references
 import ./rules
 import ./sample_club { Breeder, Sample, SampleOffer }
-import ./state { Profile, State }
+import ./state { State }
 import ./tank { MemberId, SpeciesId, Stopping, Tank, TankKey, owner_of, species_of }
 
 pub type Season = not_begun | practice | real
@@ -22,10 +23,16 @@ export query season(_user: User, db: State) -> Season {
   // Only something that members can see, and take back or answer, puts a board in use.
   claim succeeds
     and (result is :not_begun)
-      == (not db.is_practice and db.shows_nothing() and not db.awaits_an_answer())
+      == (not db.is_practice
+        and practice_rules.shows_nothing(db)
+        and not practice_rules.awaits_an_answer(db))
 
   if db.is_practice { return :practice }
-  if db.is_blank() and not db.awaits_an_answer() { :not_begun } else { :real }
+  if practice_rules.is_blank(db) and not practice_rules.awaits_an_answer(db) {
+    :not_begun
+  } else {
+    :real
+  }
 }
 
 export mutation start(_keeper: Staff, edit db: State, edit tx: Tx) {
@@ -50,11 +57,11 @@ export mutation start(_keeper: Staff, edit db: State, edit tx: Tx) {
   claim if succeeds and references.are_whole(old db) { references.are_whole(db) }
   claim if succeeds and references.are_offers_whole(old db) { references.are_offers_whole(db) }
 
-  if db.is_practice or not db.is_blank() {
+  if db.is_practice or not practice_rules.is_blank(db) {
     fail calls.invalid("The board is already in use, so a practice season can't start.")
   }
 
-  if db.awaits_an_answer() {
+  if practice_rules.awaits_an_answer(db) {
     fail calls.invalid("A hand-over hasn't been answered yet, so a practice season can't start.")
   }
 
@@ -81,14 +88,14 @@ spec fn has_made_up_members(db: State) -> Bool {
 
 fn add_members(edit db: State) {
   claim identical(db, State { ..old db, profiles: db.profiles })
-  claim has_made_up_members(db) and db.has_no_new_namesakes(old db)
+  claim has_made_up_members(db) and account.has_no_new_namesakes(db, old db)
   claim every id: Text {
     db.profiles.row(id) == (old db).profiles.row(id)
-      or (rules.is_made_up(id) and db.profiles.has(id))
+      or (practice_rules.is_made_up(id) and db.profiles.has(id))
   }
 
   for breeder in Breeder.all {
-    invariant db.has_no_new_namesakes(old db)
+    invariant account.has_no_new_namesakes(db, old db)
 
     account.add_profile(edit db, breeder.id(), breeder.full_name)
   }
@@ -99,7 +106,7 @@ spec fn is_each_scored_once(db: State) -> Bool {
 }
 
 spec fn is_sound(made: Brood, db: State) -> Bool {
-  rules.is_a_fair_sample(made, db)
+  practice_rules.is_a_fair_sample(made, db)
     and references.is_brood_whole(db, made)
     and rules.is_vouched_impartially(made)
     and rules.was_old_enough(made)
@@ -134,7 +141,7 @@ fn add_given_up(edit db: State) {
       or (db.tanks.row(key) == Tank { stopping: Stopping {} }
         and db.catalog.has(species_of(key))
         and db.profiles.has(owner_of(key))
-        and rules.is_made_up(owner_of(key)))
+        and practice_rules.is_made_up(owner_of(key)))
   }
 
   for (breeder, species) in sample_club.given_up {
@@ -150,7 +157,7 @@ spec fn has_only_fair_new_offers(db: State, before: State) -> Bool {
     identical(db.offers.row(id), before.offers.row(id))
       or (before.offers.row(id) is none
         and db.offers.row(id) is some(made)
-        and rules.is_a_made_up_offer(made)
+        and practice_rules.is_a_made_up_offer(made)
         and references.is_offer_whole(db, made)
         and keeping.shows_keeping(db, made.tank())
         and db.offers.rows_with(it => it.open, made.tank()).size() <= 1)

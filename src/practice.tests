@@ -121,8 +121,8 @@ test "a made-up member doesn't take a real member's name" {
 // The rules tell real members by their ids, which come from Stet's library.
 test "no account is taken for a made-up member" {
   play(() => {
-    expect not rules.is_made_up(actor("ann").id)
-    expect not rules.is_made_up(signed_in("keeper").send(Server.account.me()).id)
+    expect not practice_rules.is_made_up(actor("ann").id)
+    expect not practice_rules.is_made_up(signed_in("keeper").send(Server.account.me()).id)
   })
 }
 

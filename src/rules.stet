@@ -6,10 +6,10 @@ import ../share/club
 import ./brood { Award, Brood, Credit, Spawning }
 import ./calendar
 import ./names
-import ./offer { Offer }
+import ./profile { Profile }
 import ./roles
-import ./state { Profile, State }
-import ./tank { Tank }
+import ./state { State }
+import ./tank { Tank, TankKey }
 
 // ## What's true of every brood
 
@@ -122,6 +122,18 @@ pub fn is_new_stock_since_1950(was: Tank?, now: Tank?) -> Bool {
   later.all(entry => entry.day.year >= 1950 or earlier.has(entry))
 }
 
+pub spec fn has_no_entry_twice(db: State) -> Bool {
+  every key: TankKey {
+    if db.tanks.row(key) is some(tank) {
+      every later in 0..tank.arrivals.size {
+        every earlier in 0..later { tank.arrivals[earlier] != tank.arrivals[later] }
+      }
+    }
+  }
+}
+
+pub proof fn begins_with_no_entry_twice() { claim has_no_entry_twice(State {}) }
+
 // ## How names may change
 
 pub fn keeps_its_name(was: Profile?, now: Profile?) -> Bool {
@@ -146,23 +158,4 @@ pub fn is_each_listed_once(before: State, after: State) -> Bool {
       key => now.count_by(it => it.latin_name, key)
         <= max(1, was.count_by(it => it.latin_name, key)),
     )
-}
-
-// ## What a practice season may load
-
-// No account's id begins like this.
-pub fn is_made_up(member_id: Str) -> Bool { member_id.starts_with("sample-") }
-
-pub fn is_a_fair_sample(brood: Brood, before: State) -> Bool {
-  if not is_made_up(brood.breeder_id) { return false }
-  if brood.spawning.supplier_id is some(id) and not is_made_up(id) { return false }
-  award = brood.award() else return true
-  listed = before.catalog.get(brood.spawning.species_id) else return false
-  is_made_up(award.voucher_id)
-    and award.points == listed.grade.points
-    and award.bonus == listed.grade.bonus
-}
-
-pub fn is_a_made_up_offer(saved: Offer) -> Bool {
-  is_made_up(saved.giver_id) and saved.requests.is_empty()
 }

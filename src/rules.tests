@@ -9,7 +9,6 @@ import ./brood_cards { Facts }
 import ./nursery { Entry }
 import ./standard_species
 import ./standings { ClubTotals, Standing }
-import ./state { Profile }
 
 // Kim is the keeper. They're in the order of their names.
 type Person = ann | bo | cy | kim

@@ -1,8 +1,9 @@
 // The made-up members, broods and offers that a practice season begins with.
 import ./brood { FryCount, Note, Reason }
 import ./offer { BagCount, OfferNote }
+import ./profile { UserName }
 import ./standard_species { Standard }
-import ./state { UserName }
+import ./state
 
 pub table Breeder | full_name: UserName {
   marisol         | "Marisol Vega"

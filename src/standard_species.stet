@@ -1,6 +1,7 @@
 // The species that a new board starts with. The keeper can change them, and add more.
 import ../share/club { Grade }
 import ../share/looks { Color, Look, Marking, Shape }
+import ./catalog
 import ./species { Species, SpeciesName }
 import ./state { State }
 
@@ -65,16 +66,20 @@ pub fn Standard.species(self) -> Species {
 
 pub fn add_all(edit db: State) {
   for standard in Standard.all {
-    invariant db.has_no_new_twins(old db)
+    invariant catalog.has_no_new_twins(db, old db)
 
     add(edit db, standard.name, standard.species())
   }
 }
 
 fn add(edit db: State, id: Text, listed: Species) {
-  claim identical(db, State { ..old db, catalog: db.catalog }) and db.has_no_new_twins(old db)
+  claim identical(db, State { ..old db, catalog: db.catalog })
+    and catalog.has_no_new_twins(db, old db)
   claim db.catalog.differs_only_at(old db.catalog, id) and db.catalog.has(id)
 
-  if db.twin_of(id, listed) is not none { panic("the standard list has each species once") }
+  if catalog.twin_of(db, id, listed) is not none {
+    panic("the standard list has each species once")
+  }
+
   db.catalog.put(id, listed)
 }

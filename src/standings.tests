@@ -9,8 +9,9 @@ import ./brood_cards { Facts }
 import ./cast { Actor, actor, date }
 import ./main { play }
 import ./people
+import ./profile { Profile }
 import ./standard_species
-import ./state { Profile }
+import ./state
 import ./swap { club }
 
 with scenarios

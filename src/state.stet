@@ -1,27 +1,21 @@
 // What the server saves, and the rules that it follows. Rows are held in memory, and each change is
 // synced to a log on disk before the reply is sent.
-import time { Date }
 import server/members
 import server/saved_state
 import server/store
-import ./brood { Brood, Score }
+import ./brood { Brood, BroodIndexes, Score }
 import ./calendar
 import ./names
-import ./offer { Offer }
+import ./offer { Offer, OfferIndexes }
+import ./practice_rules
+import ./profile { Profile, ProfileIndexes }
 import ./quotas
 import ./references
 import ./roles { Role }
 import ./rules
-import ./species { Species }
+import ./species { Species, SpeciesIndexes }
 import ./swap_rules
 import ./tank { Tank, TankKey, owner_of }
-
-// A form shows the message that follows each `where`.
-pub type UserName = Text
-  where not it.is_blank() and it.char_count() <= 40, "Enter a name of up to 40 characters."
-
-// This is saved under its account's id. `has_left` is true while that account is disabled.
-pub data Profile { name: UserName, has_left: Bool = false }
 
 // Every member may see all of these rows. Email addresses are kept with the accounts, and not here.
 pub type State {
@@ -37,107 +31,6 @@ pub type State {
 
 pub State is store.Tables
 
-// No index of names is unique, since earlier releases could save namesakes, and a board that has
-// some must still start. `State.rules` stops any new one.
-pub data ProfileIndexes { name: store.Index<Text> }
-
-pub ProfileIndexes is store.Indexes<Text, Profile> {
-  fn add_keys(edit self, _id: Text, profile: Profile) {
-    // The rule about names goes by this index, so it mustn't miss a profile.
-    claim @name.has(names.key_of(profile.name))
-
-    @name.add(names.key_of(profile.name))
-  }
-}
-
-// A species that was listed twice could be scored twice.
-pub data SpeciesIndexes { name: store.Index<Text>, latin_name: store.Index<Text> }
-
-pub SpeciesIndexes is store.Indexes<Text, Species> {
-  fn add_keys(edit self, _id: Text, listed: Species) {
-    // The rule about that goes by these indexes, so they mustn't miss a species.
-    claim @name.has(names.key_of(listed.name)) and @latin_name.has(names.key_of(listed.latin_name))
-
-    @name.add(names.key_of(listed.name))
-    @latin_name.add(names.key_of(listed.latin_name))
-  }
-}
-
-pub data BroodIndexes {
-  breeder: store.Index<Text>,
-  species: store.Index<Text>,
-  score: store.Index<Score>,
-  logged: store.Index<(Text, Date)>,  // by breeder and day
-  tank: store.Index<TankKey>,
-}
-
-pub BroodIndexes is store.Indexes<Text, Brood> {
-  fn add_keys(edit self, _id: Text, saved: Brood) {
-    // "A member scores a species once" goes by this index, so it mustn't miss a brood.
-    claim if saved.scores_for() is some(scored) { @score.has(scored) }
-    claim @logged.has((saved.breeder_id, saved.logged_on)) and @tank.has(saved.tank())
-
-    @breeder.add(saved.breeder_id)
-    @species.add(saved.spawning.species_id)
-    @logged.add((saved.breeder_id, saved.logged_on))
-    @tank.add(saved.tank())
-    if saved.scores_for() is some(score) { @score.add(score) }
-  }
-}
-
-// An offer that's over and done with is in none of these, so no screen has to read it.
-pub data OfferIndexes {
-  open: store.Index<TankKey>,
-  giver: store.Index<Text>,     // of each open offer
-  awaiting: store.Index<Text>,  // by id, if it awaits an asker
-}
-
-pub OfferIndexes is store.Indexes<Text, Offer> {
-  fn add_keys(edit self, id: Text, saved: Offer) {
-    // The rules about open offers go by these indexes, so they mustn't miss one.
-    claim if saved.is_open { @open.has(saved.tank()) and @giver.has(saved.giver_id) }
-
-    if saved.is_open {
-      @open.add(saved.tank())
-      @giver.add(saved.giver_id)
-    }
-
-    if saved.awaits_an_asker() { @awaiting.add(id) }
-  }
-}
-
-// A tank's row outlasts its last entry of stock, but then shows nowhere unless there's a brood.
-pub fn State.is_blank(self) -> Bool {
-  // The rule about practice and its mutation both call this, so a slip here would fool them both.
-  claim result == @shows_nothing()
-
-  @broods.size() == 0
-    and @tanks.all().values().all(tank => tank.arrivals.is_empty())
-    and not @offers.all().values().any(saved => saved.is_open)
-}
-
-pub spec fn State.shows_nothing(self) -> Bool {
-  (every id: Text { @broods.row(id) is none and @offers.row(id)?.is_open != true })
-    and every key: TankKey {
-      if @tanks.row(key) is some(tank) { tank.arrivals.is_empty() }
-    }
-}
-
-pub fn State.awaits_an_answer(self) -> Bool {
-  // The rule about practice and its mutation both call this too.
-  claim result == @shows_a_hand_over()
-
-  @offers.all().values().any(saved => saved.awaits_an_answer())
-}
-
-pub spec fn State.shows_a_hand_over(self) -> Bool {
-  opaque
-
-  any id: Text {
-    @offers.row(id) is some(saved) and any it in saved.requests { it.progress is :handed_over(_) }
-  }
-}
-
 pub fn State.is_active(self, member_id: Str) -> Bool { @profiles.get(member_id)?.has_left == false }
 
 pub fn State.has_open_offer(self, tank: TankKey) -> Bool {
@@ -147,58 +40,6 @@ pub fn State.has_open_offer(self, tank: TankKey) -> Bool {
 
   @offers.count_by(it => it.open, tank) > 0
 }
-
-pub fn State.count_named(self, name_key: Text) -> Int {
-  @profiles.count_by(it => it.name, name_key)
-}
-
-pub spec fn State.has_no_new_namesakes(self, before: State) -> Bool {
-  every name_key: Text {
-    @profiles.rows_with(it => it.name, name_key).size()
-      <= max(1, before.profiles.rows_with(it => it.name, name_key).size())
-  }
-}
-
-pub type Twin = by_name(Species) | by_latin_name(Species)
-
-// The species that `wanted` would repeat if it were saved under `id`. It may keep a name that it
-// already shares, as it can if an earlier release saved it.
-pub fn State.twin_of(self, id: Str, wanted: Species) -> Twin? {
-  (name, latin_name) = (names.key_of(wanted.name), names.key_of(wanted.latin_name))
-  saved = @catalog.get(id)
-  if saved.map(it => names.key_of(it.latin_name)) != latin_name
-      and @catalog.all_with_key(it => it.latin_name, latin_name).values() is [other, ..] {
-    return :by_latin_name(other)
-  }
-
-  if saved.map(it => names.key_of(it.name)) != name
-      and @catalog.all_with_key(it => it.name, name).values() is [other, ..] {
-    return :by_name(other)
-  }
-
-  none
-}
-
-pub spec fn State.has_no_new_twins(self, before: State) -> Bool {
-  every key: Text {
-    @catalog.rows_with(it => it.name, key).size()
-        <= max(1, before.catalog.rows_with(it => it.name, key).size())
-      and @catalog.rows_with(it => it.latin_name, key).size()
-        <= max(1, before.catalog.rows_with(it => it.latin_name, key).size())
-  }
-}
-
-pub spec fn State.has_no_entry_twice(self) -> Bool {
-  every key: TankKey {
-    if @tanks.row(key) is some(tank) {
-      every later in 0..tank.arrivals.size {
-        every earlier in 0..later { tank.arrivals[earlier] != tank.arrivals[later] }
-      }
-    }
-  }
-}
-
-pub proof fn begins_with_no_entry_twice() { claim State {}.has_no_entry_twice() }
 
 pub fn State.has_scored(self, member_id: Text, species_id: Text) -> Bool {
   @broods.count_by(it => it.score, Score { breeder_id: member_id, species_id }) > 0
@@ -251,7 +92,8 @@ pub State is saved_state.Stored {
     own_names = profiles.all_new_values(
       before.profiles,
       profile => names.key_of(profile.name),
-      name => after.count_named(name) <= max(1, before.count_named(name)),
+      name => profiles.count_by(it => it.name, name)
+        <= max(1, before.profiles.count_by(it => it.name, name)),
     )
     kept_own_names = tx.keeps_rule("nobody takes a name that another member has", own_names)
     proved require kept_own_names
@@ -275,7 +117,7 @@ pub State is saved_state.Stored {
 
     // The proof that a map has no step twice rests on this. Only tests skip proofs.
     if not tx.skips_proof {
-      proved require if before.has_no_entry_twice() { after.has_no_entry_twice() }
+      proved require if rules.has_no_entry_twice(before) { rules.has_no_entry_twice(after) }
     }
 
     // The real board is blank when a practice season starts, and again when it ends. So these two
@@ -283,7 +125,7 @@ pub State is saved_state.Stored {
     if is_practice != before.is_practice {
       rows = broods.size() + tanks.size() + offers.size()
       is_blank = if is_practice {
-        before.is_blank() and not before.awaits_an_answer()
+        practice_rules.is_blank(before) and not practice_rules.awaits_an_answer(before)
       } else {
         rows == 0
       }
@@ -292,7 +134,8 @@ pub State is saved_state.Stored {
         tx.keeps_rule("the keeper keeps practice apart from real broods", is_keeper and is_blank)
       proved require kept_apart
 
-      same_members = profiles.all_changes(before.profiles, (id, _, _) => rules.is_made_up(id))
+      same_members =
+        profiles.all_changes(before.profiles, (id, _, _) => practice_rules.is_made_up(id))
       kept_club = tx.keeps_rule(
         "practice leaves real profiles and the species list alone",
         same_members and same_species,
@@ -301,14 +144,14 @@ pub State is saved_state.Stored {
 
       made_up = tanks.all_changes(
         before.tanks,
-        (key, _, now) => now is none or rules.is_made_up(owner_of(key)),
+        (key, _, now) => now is none or practice_rules.is_made_up(owner_of(key)),
       )
         and broods.all_new_values(
           before.broods,
           saved => saved,
-          saved => rules.is_a_fair_sample(saved, before),
+          saved => practice_rules.is_a_fair_sample(saved, before),
         )
-        and offers.all_new_values(before.offers, saved => saved, rules.is_a_made_up_offer)
+        and offers.all_new_values(before.offers, saved => saved, practice_rules.is_a_made_up_offer)
       kept_made_up =
         tx.keeps_rule("made-up records name no real member, and earn the usual points", made_up)
       proved require kept_made_up

@@ -2,6 +2,7 @@
 // rule were weakened or removed.
 import time { Date }
 import ./brood { Award, Credit, Spawning, Stage, Strike }
+import ./catalog
 import ./standard_species { Standard }
 import ./tank { Arrival, MemberId, SpeciesId, Stopping }
 
@@ -112,7 +113,7 @@ test "a species that an earlier release listed twice doesn't stop the board" {
     Species { ..twin, grade: :expert },
     Species { ..twin, name: "Molly", latin_name: "Poecilia sphenops" },
   )
-  expect listed.twin_of("twin", changed) is none
+  expect catalog.twin_of(listed, "twin", changed) is none
   expect broken_by("keeper", listed, db => db.catalog.put("twin", changed)) == ""
 }
 

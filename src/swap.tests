@@ -3,10 +3,10 @@ import test_tabs { BrowserTab, css }
 import server/scenarios { kill, start, wait }
 import ./account { signed_in }
 import ./cast { Actor, actor }
-import ./main { play }
-import ./tanks
 import ./lines
+import ./main { play }
 import ./standings
+import ./tanks
 
 with scenarios
 

@@ -1,6 +1,7 @@
 // Like state.tests, these break each rule on purpose.
 import ./brood { Brood, Spawning }
-import ./state { Profile, blank_board, broken_by, march_1, tank_of }
+import ./profile { Profile }
+import ./state { blank_board, broken_by, march_1, tank_of }
 import ./tank { Stopping, Tank }
 
 const bos = Offer("bo", "discus", 2)

@@ -45,4 +45,3 @@ data TankV1 {
 }
 
 pub TankV1 is store.Row
-

@@ -10,8 +10,9 @@ import ./keeping { Keeping }
 import ./lines
 import ./main { play }
 import ./nursery
+import ./profile { Profile }
 import ./standard_species
-import ./state { Profile, tank_of }
+import ./state { tank_of }
 
 with scenarios
 
