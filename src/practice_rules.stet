@@ -1,10 +1,37 @@
-// The rules for starting and ending a practice season.
+// The rules for starting and ending a practice season, which rulebook.stet applies.
+import server/saved_state { Tx }
 import ./brood { Brood }
 import ./offer { Offer }
+import ./roles
 import ./state { State }
-import ./tank { TankKey }
+import ./tank { TankKey, owner_of }
+
+pub fn is_kept_apart(before: State, after: State, tx: Tx) -> Bool {
+  roles.is_keeper(tx.role)
+    and if after.is_practice {
+      is_blank(before) and not awaits_an_answer(before)
+    } else {
+      after.broods.size() + after.tanks.size() + after.offers.size() == 0
+    }
+}
+
+pub fn leaves_the_club_alone(before: State, after: State) -> Bool {
+  after.profiles.all_changes(before.profiles, (id, _, _) => is_made_up(id))
+    and after.catalog.all_changes(before.catalog, (_, _, _) => false)
+}
 
 // ## What a practice season may load
+
+pub fn loads_only_fair_samples(before: State, after: State) -> Bool {
+  State { broods, tanks, offers, .. } = after
+  tanks.all_changes(before.tanks, (key, _, now) => now is none or is_made_up(owner_of(key)))
+    and broods.all_new_values(
+      before.broods,
+      saved => saved,
+      saved => is_a_fair_sample(saved, before),
+    )
+    and offers.all_new_values(before.offers, saved => saved, is_a_made_up_offer)
+}
 
 // No account's id begins like this.
 pub fn is_made_up(member_id: Str) -> Bool { member_id.starts_with("sample-") }

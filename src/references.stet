@@ -93,6 +93,17 @@ pub fn are_new_offers_whole(before: State, after: State) -> Bool {
 
 fn is_none_or_member(db: State, id: Text?) -> Bool { db.profiles.has(id else return true) }
 
+pub fn does_each_named_member_stay(before: State, after: State) -> Bool {
+  after.profiles.all_changes(
+    before.profiles,
+    (id, _, now) => now is not none or not is_named(after, id),
+  )
+}
+
+pub fn does_each_species_stay(before: State, after: State) -> Bool {
+  after.catalog.all_changes(before.catalog, (_, _, now) => now is not none)
+}
+
 // This reads every row, so it's only for when a member is being removed.
 pub fn is_named(db: State, id: Str) -> Bool {
   db.broods.all().values().any(saved => brood_names(saved, id))

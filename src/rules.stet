@@ -1,4 +1,4 @@
-// The club's rules about broods, stock and names, which state.stet applies to every change.
+// The club's rules about broods, stock and names, which rulebook.stet applies.
 // They're written apart from the mutations' checks, so that a slip in one is caught by the other.
 import time
 import server/saved_state { Tx }
@@ -7,9 +7,10 @@ import ./brood { Award, Brood, Credit, Spawning }
 import ./calendar
 import ./names
 import ./profile { Profile }
+import ./quotas
 import ./roles
 import ./state { State }
-import ./tank { Tank, TankKey }
+import ./tank { TankKey, owner_of }
 
 // ## What's true of every brood
 
@@ -49,25 +50,37 @@ pub fn is_each_scored_once(before: State, after: State) -> Bool {
 // ## How a brood may change
 // `was` is none for a brood that's being added, and `now` for one that's being removed.
 
-pub fn is_changed_by_its_breeder(was: Brood?, now: Brood?, tx: Tx) -> Bool {
-  if was?.award() is not none or now?.award() is not none { return true }
-  (was is none or was?.breeder_id == tx.user_id) and (now is none or now?.breeder_id == tx.user_id)
+pub fn is_each_changed_by_its_breeder(before: State, after: State, tx: Tx) -> Bool {
+  after.broods.all_changes(before.broods, (_, was, now) => {
+    if was?.award() is not none or now?.award() is not none { return true }
+    (was is none or was?.breeder_id == tx.user_id)
+      and (now is none or now?.breeder_id == tx.user_id)
+  })
 }
 
-pub fn is_awarded_by_a_vouch(was: Brood?, now: Brood?, before: State, tx: Tx) -> Bool {
-  brood = now else return true
-  award = brood.award() else return true
-  previous = was else return false
-  if previous.award() is not none { return true }
+pub fn is_each_awarded_by_a_vouch(before: State, after: State, tx: Tx) -> Bool {
+  after.broods.all_changes(before.broods, (_, was, now) => {
+    brood = now else return true
+    award = brood.award() else return true
+    previous = was else return false
+    if previous.award() is not none { return true }
 
-  listed = before.catalog.get(brood.spawning.species_id) else return false
-  previous.stage == :counted(award.fry)
-    and brood == Brood { ..previous, stage: :confirmed(award) }
-    and award.voucher_id == tx.user_id
-    and award.day == calendar.today(tx.now)
-    and award.points == listed.grade.points
-    and award.bonus == listed.grade.bonus
-    and award.credit is none
+    listed = before.catalog.get(brood.spawning.species_id) else return false
+    previous.stage == :counted(award.fry)
+      and brood == Brood { ..previous, stage: :confirmed(award) }
+      and award.voucher_id == tx.user_id
+      and award.day == calendar.today(tx.now)
+      and award.points == listed.grade.points
+      and award.bonus == listed.grade.bonus
+      and award.credit is none
+  })
+}
+
+pub fn is_each_confirmed_for_a_member(before: State, after: State) -> Bool {
+  after.broods.all_changes(
+    before.broods,
+    (_, was, now) => is_confirmed_only_for_a_member(was, now, after),
+  )
 }
 
 pub fn is_confirmed_only_for_a_member(was: Brood?, now: Brood?, after: State) -> Bool {
@@ -77,18 +90,24 @@ pub fn is_confirmed_only_for_a_member(was: Brood?, now: Brood?, after: State) ->
     or after.profiles.get(brood.breeder_id)?.has_left != true
 }
 
-pub fn is_numbered_in_turn(was: Brood?, now: Brood?, before: State, after: State) -> Bool {
-  award = now?.award() else return true
-  was?.award() is not none or before.last_vouch_number < award.number <= after.last_vouch_number
+pub fn is_each_numbered_in_turn(before: State, after: State) -> Bool {
+  if after.last_vouch_number < before.last_vouch_number { return false }
+  after.broods.all_changes(before.broods, (_, was, now) => {
+    award = now?.award() else return true
+    was?.award() is not none or before.last_vouch_number < award.number <= after.last_vouch_number
+  })
 }
 
-pub fn is_kept_unless_struck_or_credited(was: Brood?, now: Brood?, tx: Tx) -> Bool {
-  previous = was else return true
-  award = previous.award() else return true
-  brood = now else return false
-  previous.stage is :confirmed(_)
-    and roles.is_keeper(tx.role)
-    and (is_only_struck(previous, award, brood, tx) or is_only_credited(previous, award, brood, tx))
+pub fn is_each_award_left_to_a_keeper(before: State, after: State, tx: Tx) -> Bool {
+  after.broods.all_changes(before.broods, (_, was, now) => {
+    previous = was else return true
+    award = previous.award() else return true
+    brood = now else return false
+    previous.stage is :confirmed(_)
+      and roles.is_keeper(tx.role)
+      and (is_only_struck(previous, award, brood, tx)
+        or is_only_credited(previous, award, brood, tx))
+  })
 }
 
 fn is_only_struck(previous: Brood, award: Award, brood: Brood, tx: Tx) -> Bool {
@@ -107,19 +126,28 @@ fn is_only_credited(previous: Brood, award: Award, brood: Brood, tx: Tx) -> Bool
 
 // ## How a member's stock may change
 
+pub fn is_each_tank_changed_by_its_owner(before: State, after: State, tx: Tx) -> Bool {
+  after.tanks.all_changes(before.tanks, (key, _, _) => owner_of(key) == tx.user_id)
+}
+
 // A change that loses an entry loses no other, and puts nothing in its place.
-pub fn is_stock_kept_unless_removed(was: Tank?, now: Tank?) -> Bool {
-  earlier = was?.arrivals else []
-  later = now?.arrivals else []
-  lost = earlier.first_where(entry => not later.has(entry)) else return true
-  earlier.all(entry => entry == lost or later.has(entry)) and later.all(entry => earlier.has(entry))
+pub fn is_stock_kept_unless_removed(before: State, after: State) -> Bool {
+  after.tanks.all_changes(before.tanks, (_, was, now) => {
+    earlier = was?.arrivals else []
+    later = now?.arrivals else []
+    lost = earlier.first_where(entry => not later.has(entry)) else return true
+    earlier.all(entry => entry == lost or later.has(entry))
+      and later.all(entry => earlier.has(entry))
+  })
 }
 
 // An entry that's already saved may have any day.
-pub fn is_new_stock_since_1950(was: Tank?, now: Tank?) -> Bool {
-  earlier = was?.arrivals else []
-  later = now?.arrivals else []
-  later.all(entry => entry.day.year >= 1950 or earlier.has(entry))
+pub fn is_new_stock_since_1950(before: State, after: State) -> Bool {
+  after.tanks.all_changes(before.tanks, (_, was, now) => {
+    earlier = was?.arrivals else []
+    later = now?.arrivals else []
+    later.all(entry => entry.day.year >= 1950 or earlier.has(entry))
+  })
 }
 
 pub spec fn has_no_entry_twice(db: State) -> Bool {
@@ -134,12 +162,51 @@ pub spec fn has_no_entry_twice(db: State) -> Bool {
 
 pub proof fn begins_with_no_entry_twice() { claim has_no_entry_twice(State {}) }
 
-// ## How names may change
+// ## How much one member may add
 
-pub fn keeps_its_name(was: Profile?, now: Profile?) -> Bool {
-  earlier = was else return true
-  later = now else return true
-  names.key_of(earlier.name) == names.key_of(later.name)
+// A tank that's already overfull may stay so. A new brood counts against today.
+pub fn is_within_the_quotas(before: State, after: State, tx: Tx) -> Bool {
+  few_entries = after.tanks.all_changes(before.tanks, (_, was, now) => {
+    (now?.arrivals.size else 0) <= max(quotas.entries_in_a_tank, was?.arrivals.size else 0)
+  })
+
+  few_broods = after.broods.all_new_values(
+    before.broods,
+    saved => (saved.breeder_id, saved.logged_on),
+    key => key.1 == calendar.today(tx.now)
+      and after.broods.count_by(it => it.logged, key) <= quotas.broods_a_day,
+  )
+
+  few_entries and few_broods
+}
+
+// ## How profiles and the species list may change
+
+pub fn are_profiles_changed_by_right(before: State, after: State, tx: Tx) -> Bool {
+  after.profiles.all_changes(before.profiles, (id, _, _) => id == tx.user_id)
+    or roles.is_keeper(tx.role)
+}
+
+pub fn is_nobody_else_renamed(before: State, after: State, tx: Tx) -> Bool {
+  after.profiles.all_changes(before.profiles, (id, was, now) => {
+    earlier = was else return true
+    later = now else return true
+    id == tx.user_id or names.key_of(earlier.name) == names.key_of(later.name)
+  })
+}
+
+pub fn is_each_new_name_free(before: State, after: State) -> Bool {
+  was = before.profiles
+  now = after.profiles
+  now.all_new_values(
+    was,
+    profile => names.key_of(profile.name),
+    key => now.count_by(it => it.name, key) <= max(1, was.count_by(it => it.name, key)),
+  )
+}
+
+pub fn is_the_list_changed_by_a_keeper(before: State, after: State, tx: Tx) -> Bool {
+  after.catalog.all_changes(before.catalog, (_, _, _) => false) or roles.is_keeper(tx.role)
 }
 
 pub fn is_each_listed_once(before: State, after: State) -> Bool {

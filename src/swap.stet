@@ -4,7 +4,7 @@ import ./access { Caller }
 import ./keeping
 import ./offer { BagCount, Offer, OfferNote }
 import ./state { State }
-import ./tank { Arrival, MemberId, SpeciesId, TankKey }
+import ./tank { Arrival, MemberId, SpeciesId }
 import ./tanks
 
 // Returns the new offer's id.

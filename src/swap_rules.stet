@@ -1,4 +1,4 @@
-// The rules of the swap table, which state.stet applies to every change. Like those in rules.stet,
+// The rules of the swap table, which rulebook.stet applies. Like those in rules.stet,
 // they're written apart from the mutations' checks.
 import server/saved_state { Tx }
 import ./calendar
@@ -45,32 +45,36 @@ fn offers_only_what_it_has(db: State, tank: TankKey) -> Bool {
 // ## How an offer may change
 // `was` is none for an offer that's being added, and `now` for one that's being removed.
 
-pub fn is_made_and_closed_fairly(was: Offer?, now: Offer?, after: State, tx: Tx) -> Bool {
-  later = now else return false
-  earlier = was else return later.giver_id == tx.user_id
-  has_same_terms = later.giver_id == earlier.giver_id
-    and later.species_id == earlier.species_id
-    and later.bags == earlier.bags
-    and later.note == earlier.note
+pub fn is_each_made_and_closed_fairly(before: State, after: State, tx: Tx) -> Bool {
+  after.offers.all_changes(before.offers, (_, was, now) => {
+    later = now else return false
+    earlier = was else return later.giver_id == tx.user_id
+    has_same_terms = later.giver_id == earlier.giver_id
+      and later.species_id == earlier.species_id
+      and later.bags == earlier.bags
+      and later.note == earlier.note
 
-  may_close = later.giver_id == tx.user_id
-    or not after.is_active(later.giver_id)
-    or later.requests.count(it => it.progress is :received) == later.bags
-  has_same_terms and (later.is_open == earlier.is_open or (earlier.is_open and may_close))
+    may_close = later.giver_id == tx.user_id
+      or not after.is_active(later.giver_id)
+      or later.requests.count(it => it.progress is :received) == later.bags
+    has_same_terms and (later.is_open == earlier.is_open or (earlier.is_open and may_close))
+  })
 }
 
-pub fn is_each_step_taken_in_person(was: Offer?, now: Offer?, after: State, tx: Tx) -> Bool {
-  later = now else return true
-  earlier = was else return later.requests.is_empty()
+pub fn is_each_step_taken_in_person(before: State, after: State, tx: Tx) -> Bool {
+  after.offers.all_changes(before.offers, (_, was, now) => {
+    later = now else return true
+    earlier = was else return later.requests.is_empty()
 
-  later.requests.all(request => {
-    earlier.requests.has(request)
-      or is_new_and_own(request, earlier, tx)
-      or earlier.requests.any(previous => may_advance(previous, request, later, after, tx))
-  })
-    and earlier.requests.all(request => {
-      later.requests.any(it => it.number == request.number) or may_end(request, later, after, tx)
+    later.requests.all(request => {
+      earlier.requests.has(request)
+        or is_new_and_own(request, earlier, tx)
+        or earlier.requests.any(previous => may_advance(previous, request, later, after, tx))
     })
+      and earlier.requests.all(request => {
+        later.requests.any(it => it.number == request.number) or may_end(request, later, after, tx)
+      })
+  })
 }
 
 // The line is in the order of its numbers, so a higher one than any yet is at the back.
@@ -103,13 +107,17 @@ fn may_end(request: Request, later: Offer, after: State, tx: Tx) -> Bool {
 }
 
 // A request that someone else ends leaves a notice, which only its asker can clear.
-pub fn is_each_asker_told_why(was: Offer?, now: Offer?, tx: Tx) -> Bool {
-  earlier = was else return true
-  later = now else return true
-  earlier.notices.all(notice => notice.asker_id == tx.user_id or later.notices.has(notice))
-    and earlier.requests.all(request => {
-      request.asker_id == tx.user_id
-        or later.requests.any(it => it.number == request.number)
-        or later.notices.any(it => it.number == request.number and it.asker_id == request.asker_id)
-    })
+pub fn is_each_asker_told_why(before: State, after: State, tx: Tx) -> Bool {
+  after.offers.all_changes(before.offers, (_, was, now) => {
+    earlier = was else return true
+    later = now else return true
+    earlier.notices.all(notice => notice.asker_id == tx.user_id or later.notices.has(notice))
+      and earlier.requests.all(request => {
+        request.asker_id == tx.user_id
+          or later.requests.any(it => it.number == request.number)
+          or later.notices.any(
+            it => it.number == request.number and it.asker_id == request.asker_id
+          )
+      })
+  })
 }

@@ -1,7 +1,7 @@
-// Like state.tests, these break each rule on purpose.
+// Like rulebook.tests, these break each rule on purpose.
 import ./brood { Brood, Spawning }
 import ./profile { Profile }
-import ./state { blank_board, broken_by, march_1, tank_of }
+import ./rulebook { blank_board, broken_by, march_1, tank_of }
 import ./tank { Stopping, Tank }
 
 const bos = Offer("bo", "discus", 2)

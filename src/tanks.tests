@@ -11,8 +11,8 @@ import ./lines
 import ./main { play }
 import ./nursery
 import ./profile { Profile }
+import ./rulebook { tank_of }
 import ./standard_species
-import ./state { tank_of }
 
 with scenarios
 
@@ -131,7 +131,7 @@ type Said = bred(id: Text) | got(Arrival) | stopped | still_keeps
 
 // What Ann has told the board. Whatever she takes back is rubbed out, as if she'd never said it.
 // A correction changes its line where that stands.
-type Diary { db: State = state.blank_board(), said: List<(Kind, Said)> = [] }
+type Diary { db: State = rulebook.blank_board(), said: List<(Kind, Said)> = [] }
 
 test "keeping goes by a member's last word that they haven't taken back" (deeds: [Deed; 30]) {
   var diary = Diary {}, tx = anns_tx()

@@ -1,10 +1,14 @@
 // These tests break each rule on purpose. The mutations never do, so nothing else would notice if a
 // rule were weakened or removed.
 import time { Date }
-import ./brood { Award, Credit, Spawning, Stage, Strike }
+import server/saved_state
+import ./brood { Award, Brood, Credit, Spawning, Stage, Strike }
 import ./catalog
+import ./profile { Profile }
+import ./roles { Role }
+import ./species { Species }
 import ./standard_species { Standard }
-import ./tank { Arrival, MemberId, SpeciesId, Stopping }
+import ./tank { Arrival, MemberId, SpeciesId, Stopping, Tank, TankKey }
 
 pub const march_1 = Date { year: 2027, month: 3, day: 1 }
 const by_cy = Award { voucher_id: "cy", day: march_1, fry: 12, points: 10, bonus: 5, number: 1 }
