@@ -5,7 +5,7 @@
 
 .flow > section { border-top-color: var(--border); border-top-width: 1px }
 .flow > .alert { max-width: none; margin-block: 1rem }
-.flow > .alert, .arrival, .banner hgroup { overflow-wrap: anywhere }
+.flow > .alert, .entry, .banner hgroup { overflow-wrap: anywhere }
 .filters input[type=search] { width: 18rem; flex: 0 1 auto }
 .columns > form { align-self: start }
 .story p, .tile p, .prospects p { margin: 0 }

@@ -6,7 +6,7 @@ import ./account { signed_in }
 import ./cast { actor }
 import ./lines
 import ./main { play }
-import ./nursery { Entry }
+import ./nursery { SpawningForm }
 import ./people
 import ./roles
 import ./standings { lanes }
@@ -104,9 +104,9 @@ test "a vouch is refused if the brood has been corrected since it was seen" {
   play(() => {
     (ann, cy) = (actor("ann"), actor("cy"))
     id = ann.raise("guppy")
-    (seen, entry) = (cy.sees(id), ann.client.send(Server.nursery.entry_to_correct(id)))
-    _ = ann.client.send(Server.nursery.correct(id, Edit.of(entry, Entry {
-      ..entry,
+    (seen, was) = (cy.sees(id), ann.client.send(Server.nursery.entry_to_correct(id)))
+    _ = ann.client.send(Server.nursery.correct(id, Edit.of(was, SpawningForm {
+      ..was,
       species_id: "discus",
     })))
 

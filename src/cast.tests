@@ -7,14 +7,14 @@ import ./awards
 import ./brood_cards { BroodCard, Facts }
 import ./closing { Closing, Retreat }
 import ./lines
-import ./nursery { Entry }
+import ./nursery { SpawningForm }
 import ./offer { BagCount }
 import ./offer_cards { SwapTable }
 import ./people { invited }
 import ./roles { Role }
 import ./standings
 import ./swap
-import ./tank { Arrival }
+import ./tank { Entry }
 import ./tanks
 
 pub data Actor { client: TestClient, id: Text }
@@ -39,8 +39,8 @@ pub fn Actor.days_ago(self, days: Int) -> Date {
 
 // Returns the new brood's id.
 pub fn Actor.log(self, species_id: Str, from: Actor? = none, days_old: Int = 60) -> Text {
-  entry = Entry { species_id, supplier_id: from?.id, hatched_on: @days_ago(days_old) }
-  @client.send(Server.nursery.log(entry))
+  typed = SpawningForm { species_id, supplier_id: from?.id, hatched_on: @days_ago(days_old) }
+  @client.send(Server.nursery.log(typed))
 }
 
 pub fn Actor.card(self, id: Str) -> BroodCard { @client.send(Server.brood_cards.one(id)) }
@@ -108,7 +108,7 @@ pub fn Actor.confirm(self, slip: Slip) {
 
 pub fn Actor.deny(self, slip: Slip) { @client.send(Server.swap.deny(slip.offer_id, slip.number)) }
 
-pub fn Actor.stock_of(self, species_id: Str) -> List<Arrival> {
+pub fn Actor.stock_of(self, species_id: Str) -> List<Entry> {
   @client.send(Server.lines.one(species_id)).my_arrivals
 }
 
@@ -129,7 +129,7 @@ pub fn Actor.stop_keeping(self, species_id: Str) {
   @client.send(Server.tanks.set_stopped(species_id, true, @preview(species_id, :stop)))
 }
 
-pub fn Actor.remove_entry(self, species_id: Str, entry: Arrival) {
+pub fn Actor.remove_entry(self, species_id: Str, entry: Entry) {
   agreed = @preview(species_id, :take_back(:entry(entry)))
   @client.send(Server.tanks.remove_arrival(species_id, entry, agreed))
 }
@@ -142,5 +142,7 @@ pub fn Actor.delete(self, id: Str) {
 pub fn Actor.correct(self, id: Str, species_id: Str) {
   was = @client.send(Server.nursery.entry_to_correct(id))
   agreed = @preview(@card(id).listed.id, :take_back(:brood(id)))
-  _ = @client.send(Server.nursery.correct(id, Edit.of(was, Entry { ..was, species_id }), agreed))
+  _ = @client.send(
+    Server.nursery.correct(id, Edit.of(was, SpawningForm { ..was, species_id }), agreed)
+  )
 }

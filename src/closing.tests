@@ -7,7 +7,7 @@ import ./brood_cards { BroodCard }
 import ./cast { Actor, actor }
 import ./lines
 import ./main { play }
-import ./nursery { Entry }
+import ./nursery { SpawningForm }
 import ./swap { askers, club, notices }
 import ./tanks
 
@@ -38,7 +38,7 @@ test "removing a last entry asks first, and entering the right one first keeps t
     tab.reload()
     tab.click(remove_bos)
     expect question(tab) == ""
-    expect tab.texts(css(".arrival small")) == ["From outside the club, Feb 10, 2025"]
+    expect tab.texts(css(".entry small")) == ["From outside the club, Feb 10, 2025"]
     expect askers(bo) == "ann Reserved, cy No. 1 in the queue"
   })
 }
@@ -124,7 +124,7 @@ test "removing the only entry since a stop asks first, though an earlier entry s
       ].join(" ")
 
     go_on(tab)
-    expect tab.texts(css(".arrival small")) == ["From outside the club, Jan 10, 2025"]
+    expect tab.texts(css(".entry small")) == ["From outside the club, Jan 10, 2025"]
     expect tab.is_visible("You used to keep this species.")
     expect tab.texts(css(".alert")) == ["Nobody in the club keeps this species any more."]
     expect notices(ann).ends_with("The offer closed when bo stopped keeping the species.")
@@ -221,7 +221,7 @@ test "the server refuses each step unless its giver agreed to what it would end 
 
     before = (cy.swaps(), bo.stock_of("discus"), broods_of(bo))
     was = bo.client.send(Server.nursery.entry_to_correct(brood_id))
-    to_platy = Edit.of(was, Entry { ..was, species_id: "platy" })
+    to_platy = Edit.of(was, SpawningForm { ..was, species_id: "platy" })
     for reply in [
       bo.client.post_call(Server.tanks.set_stopped("discus", true, discus)),
       bo.client.post_call(Server.tanks.remove_arrival("discus", bo.stock_of("discus")[0], discus)),

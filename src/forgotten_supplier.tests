@@ -291,7 +291,7 @@ test "the brood becomes a step of its own, and isn't stock or a later brood" wit
     expect map_of(ann, "discus") == ["bo 2025", "bo 2025 > ann 2026", "ann 2026"]
     tab = ann.client.open_tab("/species/discus")
     expect tab.texts(css(".tank .day")) == ["Jan 10, 2025", "Dec 1, 2026", "Jun 1, 2026"]
-    expect tab.texts(css(".arrival small")) == ["From outside the club, Jun 1, 2026"]
+    expect tab.texts(css(".entry small")) == ["From outside the club, Jun 1, 2026"]
     tab.click("Standings")
     expect tab.texts(css(".latest a")) == ["Guppy", "Discus"]
   })

@@ -9,7 +9,7 @@ import ./account { Member }
 import ./brood { Brood }
 import ./names
 import ./state { State }
-import ./tank { Arrival, MemberId, Report, SpeciesId, Stopping, Tank, TankKey, owner_of }
+import ./tank { Entry, MemberId, Report, SpeciesId, Stopping, Tank, TankKey, owner_of }
 
 // ## One member
 
@@ -24,7 +24,7 @@ pub fn has_fish(db: State, key: TankKey, without: Report? = none) -> Bool {
   claim result == shows_fish(db, key, without)
 
   tank = db.tanks.get(key) else Tank {}
-  if tank.arrivals.any(it => without != :entry(it) and counts_entry(tank, it)) { return true }
+  if tank.entries.any(it => without != :entry(it) and counts_entry(tank, it)) { return true }
   for row in db.broods.all_with_key(it => it.tank, key) {
     if without != :brood(row.key()) and counts_brood(tank, row.key(), row.value()) { return true }
   }
@@ -32,9 +32,9 @@ pub fn has_fish(db: State, key: TankKey, without: Report? = none) -> Bool {
   false
 }
 
-fn counts_entry(tank: Tank, arrival: Arrival) -> Bool {
+fn counts_entry(tank: Tank, entry: Entry) -> Bool {
   stopping = tank.stopping else return true
-  stopping.since.has(:entry(arrival))
+  stopping.since.has(:entry(entry))
 }
 
 fn counts_brood(tank: Tank, id: Text, saved: Brood) -> Bool {
@@ -83,7 +83,7 @@ fn reporters_of(db: State, species_id: Text) -> List<Text> {
 
   broods = db.broods.all_with_key(it => it.species, species_id).values()
   tanks = db.tanks.all().under(SpeciesId(species_id)).to_list()
-  stocked = tanks.filter(row => not row.1.arrivals.is_empty())
+  stocked = tanks.filter(row => not row.1.entries.is_empty())
   broods.map(saved => copy saved.breeder_id) + stocked.map(row => Text(owner_of(row.0)))
 }
 
@@ -98,15 +98,15 @@ pub fn Owners.keeping_of(self, db: State, member_id: Text) -> Keeping {
 // A brood needs nothing here, since its number tells whether it came after a stop.
 
 // An entry that the tank already has isn't added twice, but still overrides a stop.
-pub fn add_entry(edit tank: Tank, arrival: Arrival) {
-  if not tank.arrivals.has(arrival) { tank.arrivals.push(arrival) }
-  if edit tank.stopping is some(stopping) and not stopping.since.has(:entry(arrival)) {
-    stopping.since.push(:entry(arrival))
+pub fn add_entry(edit tank: Tank, entry: Entry) {
+  if not tank.entries.has(entry) { tank.entries.push(entry) }
+  if edit tank.stopping is some(stopping) and not stopping.since.has(:entry(entry)) {
+    stopping.since.push(:entry(entry))
   }
 }
 
-pub fn remove_entry(edit tank: Tank, mistake: Arrival) {
-  tank.arrivals.retain(it => it != mistake)
+pub fn remove_entry(edit tank: Tank, mistake: Entry) {
+  tank.entries.retain(it => it != mistake)
   if edit tank.stopping is some(stopping) { stopping.since.retain(it => it != :entry(mistake)) }
 }
 
@@ -126,7 +126,7 @@ pub spec fn shows_keeping(db: State, key: TankKey) -> Bool {
 
 pub spec fn shows_fish(db: State, key: TankKey, without: Report?) -> Bool {
   tank = db.tanks.row(key) else Tank {}
-  (any it in tank.arrivals {
+  (any it in tank.entries {
     without != :entry(it) and if tank.stopping is some(stop) { stop.since.has(:entry(it)) }
   })
     or any id: Text {

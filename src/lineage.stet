@@ -202,7 +202,7 @@ fn draw(moves: [Move], sources: [Int?]) -> List<Stop> {
 
     if sources[at] is not none { continue }
     match move.from_id {
-      none => tracer.add_arrival(at, none)
+      none => tracer.add_branch(at, none)
       some(id) => tracer.add_origin(id)
     }
   }
@@ -249,13 +249,13 @@ fn Tracer.add_origin(edit self, member_id: Str) {
       }
     }
 
-    if @sources[at] is none and @moves[at].from_id == member_id { @add_arrival(at, parent) }
+    if @sources[at] is none and @moves[at].from_id == member_id { @add_branch(at, parent) }
   }
 }
 
 // Adds the move at `first`, and all that descend from it. A line can be as deep as it has entries,
 // so this doesn't recurse.
-fn Tracer.add_arrival(edit self, first: Int, first_parent: Int?) {
+fn Tracer.add_branch(edit self, first: Int, first_parent: Int?) {
   proved require 0 <= first < @moves.size and @sources[first] is none and @positions[first] is none
   proved require is_supplier(@stops, first_parent, @moves[first])
   claim @moves == old @moves and @sources == old @sources and identical(@origins, old @origins)

@@ -8,7 +8,7 @@ import ./keeping { Keeping, Owners }
 import ./lineage { Move, Stop }
 import ./rules
 import ./state { State }
-import ./tank { Arrival, MemberId, SpeciesId, owner_of, species_of }
+import ./tank { Entry, MemberId, SpeciesId, owner_of, species_of }
 
 // `parent` is the position of the tank that supplied this one.
 pub data TankOnLine { member: Member, parent: Int?, day: Date?, keeping: Keeping, has_scored: Bool }
@@ -18,7 +18,7 @@ pub data Line {
   tanks: List<TankOnLine>,
   kept_by: List<Member>,
   my_keeping: Keeping,
-  my_arrivals: List<Arrival>,
+  my_arrivals: List<Entry>,
 }
 
 pub data Holding { listed: ListedSpecies, kept_by: List<Member>, was_ever_kept: Bool }
@@ -70,7 +70,7 @@ export query one(user: User, db: State, species_id: Text) -> Line {
     tanks,
     kept_by: owners.kept_by,
     my_keeping: owners.keeping_of(db, user.id),
-    my_arrivals: db.tanks.get((SpeciesId(species_id), MemberId(user.id)))?.arrivals else [],
+    my_arrivals: db.tanks.get((SpeciesId(species_id), MemberId(user.id)))?.entries else [],
   }
 }
 
@@ -108,7 +108,7 @@ spec fn is_recorded(db: State, species_id: Text, move: Move) -> Bool {
 spec fn is_entry(db: State, species_id: Text, move: Move) -> Bool {
   move.evidence is :entry
     and db.tanks.row((SpeciesId(species_id), MemberId(move.to_id))) is some(tank)
-    and tank.arrivals.has(Arrival { supplier_id: move.from_id, day: move.day })
+    and tank.entries.has(Entry { supplier_id: move.from_id, day: move.day })
 }
 
 spec fn is_brood(db: State, species_id: Text, move: Move) -> Bool {
@@ -186,10 +186,10 @@ fn entry_moves(db: State, species_id: Text) -> List<Move> {
     invariant if rules.has_no_entry_twice(db) { lineage.has_no_entry_twice(moves) }
 
     member_id = owner_of(key)
-    moves.append(tank.arrivals.map(arrival => Move {
-      from_id: arrival.supplier_id,
+    moves.append(tank.entries.map(entry => Move {
+      from_id: entry.supplier_id,
       to_id: member_id,
-      day: arrival.day,
+      day: entry.day,
       evidence: :entry,
     }))
   }

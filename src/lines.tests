@@ -73,7 +73,7 @@ test "an invitation can't be withdrawn while its invitee is named as a supplier"
     ann.client.send(Server.nursery.delete(ann.sees(id)))
     ann.client.send(Server.tanks.add_arrival("guppy", zoe.id, ann.days_ago(0)))
     expect keeper.send(withdrawing) fails e and e.message.contains("Disable their account")
-    ann.client.send(Server.tanks.remove_arrival("guppy", Arrival {
+    ann.client.send(Server.tanks.remove_arrival("guppy", Entry {
       supplier_id: zoe.id,
       day: ann.days_ago(0),
     }))
@@ -246,7 +246,7 @@ test "new stock doesn't rewrite where passed-on fish came from" with test_tabs {
     ]
 
     tab = ann.client.open_tab("/species/guppy")
-    expect tab.texts(css(".arrival small")) == entries and tab.texts(css(".story li")) == journey
+    expect tab.texts(css(".entry small")) == entries and tab.texts(css(".story li")) == journey
     expect tab.texts(css(".owner")) == ["bo", "ann", "cy", "ann", "di", "ann"]
     expect tab.texts(css(".tank .day"))
       == ["Jan 10, 2025", "Jun 10, 2025", "Jan 5, 2027", "Jan 10, 2026"]
@@ -256,7 +256,7 @@ test "new stock doesn't rewrite where passed-on fish came from" with test_tabs {
     tab.click("Remove the stock from bo, Jan 5, 2027")
     ann.enter_stock("guppy", "2026-01-10", from: di)
     tab.reload()
-    expect tab.texts(css(".arrival small")) == entries[..2]
+    expect tab.texts(css(".entry small")) == entries[..2]
     expect tab.texts(css(".story li")) == journey[..3]
   })
 }
@@ -366,7 +366,7 @@ fn line_after(reports: [Report]) -> List<Stop> {
     if report is :entry(_) {
       tanks.add_arrival(edit db, edit tx, "guppy", supplier_id, day)
     } else {
-      spawning = nursery.Entry { species_id: "guppy", supplier_id, hatched_on: day }
+      spawning = nursery.SpawningForm { species_id: "guppy", supplier_id, hatched_on: day }
       _ = nursery.log(edit db, edit tx, spawning)
     }
   }
@@ -545,7 +545,7 @@ fn History.take_back(edit self, actors: [Actor], at: Int) {
   if report is :brood(_) {
     owner.client.send(Server.nursery.delete(owner.sees(brood_id)))
   } else {
-    mistake = Arrival { supplier_id: step.supplier_id(actors), day: step.date() }
+    mistake = Entry { supplier_id: step.supplier_id(actors), day: step.date() }
     owner.client.send(Server.tanks.remove_arrival("guppy", mistake))
   }
 }
@@ -553,8 +553,8 @@ fn History.take_back(edit self, actors: [Actor], at: Int) {
 fn Step.date(self) -> Date { cast.date("2027-02-0{@day + 1}") }
 fn Step.supplier_id(self, actors: [Actor]) -> Text? { actors[Int(try @from)].id }
 
-fn Step.spawning(self, actors: [Actor], species_id: Str) -> nursery.Entry {
-  nursery.Entry { species_id, supplier_id: @supplier_id(actors), hatched_on: @date() }
+fn Step.spawning(self, actors: [Actor], species_id: Str) -> nursery.SpawningForm {
+  nursery.SpawningForm { species_id, supplier_id: @supplier_id(actors), hatched_on: @date() }
 }
 
 fn History.caption(self, person: Person) -> Text {

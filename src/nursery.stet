@@ -15,15 +15,15 @@ import ./tank { TankKey }
 const most_days_back = 365
 
 // A spawning as it's typed, when a species may not have been picked yet.
-pub data Entry { species_id: Text?, supplier_id: Text?, hatched_on: Date, note: Note = "" }
+pub data SpawningForm { species_id: Text?, supplier_id: Text?, hatched_on: Date, note: Note = "" }
 
-fn Entry.new(spawning: Spawning) -> Entry {
+fn SpawningForm.new(spawning: Spawning) -> SpawningForm {
   Spawning { species_id, supplier_id, hatched_on, note } = spawning
-  Entry { species_id, supplier_id, hatched_on, note }
+  SpawningForm { species_id, supplier_id, hatched_on, note }
 }
 
-export query entry_to_correct(user: User, now: Now, db: State, id: Text) -> Entry {
-  Entry(access.brood_for(db, Caller.viewing(user, now), id, :correct).spawning)
+export query entry_to_correct(user: User, now: Now, db: State, id: Text) -> SpawningForm {
+  SpawningForm(access.brood_for(db, Caller.viewing(user, now), id, :correct).spawning)
 }
 
 // The ids of the species that the user can't score again.
@@ -32,7 +32,7 @@ export query scored_species(user: User, db: State) -> List<Text> {
 }
 
 // Returns the new brood's id.
-export mutation log(edit db: State, edit tx: Tx, entry: Entry) -> Text {
+export mutation log(edit db: State, edit tx: Tx, entry: SpawningForm) -> Text {
   caller = Caller.making(db, tx)
   spawning = checked(db, caller, entry, caller.today)
   if db.broods.count_by(it => it.logged, (caller.id, caller.today)) >= quotas.broods_a_day {
@@ -55,9 +55,9 @@ export mutation correct(
   edit db: State,
   edit tx: Tx,
   id: Text,
-  change: Edit<Entry>,
+  change: Edit<SpawningForm>,
   agreed: Closing? = none,
-) -> Entry {
+) -> SpawningForm {
   claim identical(db, State { ..old db, broods: db.broods, offers: db.offers })
   claim db.broods.differs_only_at(old db.broods, id)
 
@@ -76,7 +76,7 @@ export mutation correct(
 
   caller = Caller.making(db, tx)
   var saved = access.brood_for(db, caller, id, :correct)
-  spawning = checked(db, caller, change.over(Entry(saved.spawning)), saved.logged_on)
+  spawning = checked(db, caller, change.over(SpawningForm(saved.spawning)), saved.logged_on)
   is_moved = spawning.species_id != saved.spawning.species_id
   retreat: Retreat? = if is_moved { :take_back(:brood(id)) } else { none }
 
@@ -86,7 +86,7 @@ export mutation correct(
     board.broods.put(id, Brood { ..saved, spawning })
   })
 
-  Entry(spawning)
+  SpawningForm(spawning)
 }
 
 // `correct` changes no tank or profile, and no brood's breeder or number. So this covers any run of
@@ -142,9 +142,9 @@ export mutation delete(edit db: State, edit tx: Tx, seen: Seen<Facts>, agreed: C
   })
 }
 
-fn checked(db: State, caller: Caller, entry: Entry, logged_on: Date) -> Spawning {
-  Entry { supplier_id, hatched_on, note, .. } = entry
-  species_id = entry.species_id else ""
+fn checked(db: State, caller: Caller, typed: SpawningForm, logged_on: Date) -> Spawning {
+  SpawningForm { supplier_id, hatched_on, note, .. } = typed
+  species_id = typed.species_id else ""
   if not db.catalog.has(species_id) { fail calls.invalid("Choose a species from the list.") }
   access.check_supplier(db, caller, supplier_id)
   if hatched_on > caller.today {

@@ -138,9 +138,9 @@ test "nobody else can change a brood, not even a keeper" {
   play(() => {
     (ann, bo) = (actor("ann"), actor("bo", each(:member, :keeper)))
     id = ann.log("guppy")
-    (seen, entry) = (bo.sees(id), ann.client.send(Server.nursery.entry_to_correct(id)))
+    (seen, was) = (bo.sees(id), ann.client.send(Server.nursery.entry_to_correct(id)))
     expect bo.card(id).allowed.is_empty()
-    expect bo.client.send(Server.nursery.correct(id, Edit.of(entry, entry))) fails e
+    expect bo.client.send(Server.nursery.correct(id, Edit.of(was, was))) fails e
       and e.kind is :forbidden
     for call in [
       Server.nursery.count(seen, 5),

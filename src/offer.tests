@@ -9,7 +9,7 @@ import ./profile { Profile }
 import ./standard_species
 import ./state { State }
 import ./swap
-import ./tank { Arrival }
+import ./tank { Entry }
 import ./tanks
 
 type Person = ann | bo | cy | di
@@ -270,7 +270,7 @@ fn Club.attempt(edit self, person: Person, deed: Deed, at: Int) {
     :hand_over => @paper.slips[at].mark = :handed_over(time.date(@now))
     :confirm => {
       :handed_over(day) = slip.mark else never
-      entry = Arrival { supplier_id: Text(giver.name), day }
+      entry = Entry { supplier_id: Text(giver.name), day }
       if not stock.has(entry) { stock.push(entry) }
       @paper.slips[at].mark = :received
     }

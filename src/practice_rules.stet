@@ -58,7 +58,7 @@ pub fn is_blank(db: State) -> Bool {
   claim result == shows_nothing(db)
 
   db.broods.size() == 0
-    and db.tanks.all().values().all(tank => tank.arrivals.is_empty())
+    and db.tanks.all().values().all(tank => tank.entries.is_empty())
     and not db.offers.all().values().any(saved => saved.is_open)
 }
 
@@ -67,7 +67,7 @@ pub spec fn shows_nothing(db: State) -> Bool {
     db.broods.row(id) is none and db.offers.row(id)?.is_open != true
   })
     and every key: TankKey {
-      if db.tanks.row(key) is some(tank) { tank.arrivals.is_empty() }
+      if db.tanks.row(key) is some(tank) { tank.entries.is_empty() }
     }
 }
 

@@ -35,7 +35,7 @@ pub spec fn is_brood_whole(db: State, saved: Brood) -> Bool {
 spec fn is_tank_whole(db: State, key: TankKey, tank: Tank) -> Bool {
   db.catalog.has(species_of(key))
     and db.profiles.has(owner_of(key))
-    and every arrival in tank.arrivals { is_none_or_member(db, arrival.supplier_id) }
+    and every entry in tank.entries { is_none_or_member(db, entry.supplier_id) }
 }
 
 pub spec fn is_offer_whole(db: State, saved: Offer) -> Bool {
@@ -53,9 +53,9 @@ pub fn are_new_ones_whole(before: State, after: State) -> Bool {
   )
     and tanks.all_changes(before.tanks, (key, was, now) => {
       tank = now else return true
-      earlier = was?.arrivals else []
+      earlier = was?.entries else []
       (was is not none or (catalog.has(species_of(key)) and profiles.has(owner_of(key))))
-        and tank.arrivals.all(it => is_none_or_member(after, it.supplier_id) or earlier.has(it))
+        and tank.entries.all(it => is_none_or_member(after, it.supplier_id) or earlier.has(it))
     })
 }
 
@@ -111,8 +111,7 @@ pub fn is_named(db: State, id: Str) -> Bool {
     or db.tanks.all()
       .to_list()
       .any(
-        ((key, tank)) => owner_of(key) == id
-          or tank.arrivals.any(arrival => arrival.supplier_id == id)
+        ((key, tank)) => owner_of(key) == id or tank.entries.any(entry => entry.supplier_id == id)
       )
 }
 

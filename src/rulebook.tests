@@ -8,7 +8,7 @@ import ./profile { Profile }
 import ./roles { Role }
 import ./species { Species }
 import ./standard_species { Standard }
-import ./tank { Arrival, MemberId, SpeciesId, Stopping, Tank, TankKey }
+import ./tank { Entry, MemberId, SpeciesId, Stopping, Tank, TankKey }
 
 pub const march_1 = Date { year: 2027, month: 3, day: 1 }
 const by_cy = Award { voucher_id: "cy", day: march_1, fry: 12, points: 10, bonus: 5, number: 1 }
@@ -147,9 +147,9 @@ test "only you say what's in your tanks" {
 
 test "an entry of stock stays until it alone is removed" {
   [first, second, third] =
-    [1, 2, 3].map(day => Arrival { supplier_id: "bo", day: march_1.with_day(day) }) else never
+    [1, 2, 3].map(day => Entry { supplier_id: "bo", day: march_1.with_day(day) }) else never
   var stocked = board()
-  stocked.tanks.put(tank_of("ann", "guppy"), Tank { arrivals: [first, second] })
+  stocked.tanks.put(tank_of("ann", "guppy"), Tank { entries: [first, second] })
   expect broken_by_listing(stocked, [first, second, third]) == ""
   expect broken_by_listing(stocked, [second]) == ""
   for broken in [
@@ -161,30 +161,29 @@ test "an entry of stock stays until it alone is removed" {
   }
 }
 
-fn broken_by_listing(before: State, arrivals: [Arrival]) -> Text {
-  broken_by("ann", before, db => db.tanks.put(tank_of("ann", "guppy"), Tank { arrivals }))
+fn broken_by_listing(before: State, entries: [Entry]) -> Text {
+  broken_by("ann", before, db => db.tanks.put(tank_of("ann", "guppy"), Tank { entries }))
 }
 
 test "no new stock is dated before 1950, though a saved entry may be" {
-  [ancient, too_early, earliest] = ["0026-03-01", "1949-12-31", "1950-01-01"].map(day => Arrival {
+  [ancient, too_early, earliest] = ["0026-03-01", "1949-12-31", "1950-01-01"].map(day => Entry {
     supplier_id: none,
     day: Date.parse(day) else never,
   }) else never
 
   var stocked = board()
-  stocked.tanks.put(tank_of("ann", "guppy"), Tank { arrivals: [ancient] })
+  stocked.tanks.put(tank_of("ann", "guppy"), Tank { entries: [ancient] })
   expect broken_by_listing(stocked, [ancient, earliest]) == ""
   expect broken_by_listing(stocked, [ancient, too_early]).contains("before 1950")
 }
 
 test "a full tank can't grow, but one that's already overfull can shrink" {
-  arrivals =
-    List.filled_by(502, day => Arrival { supplier_id: none, day: Date.from_day_number(day) })
+  entries = List.filled_by(502, day => Entry { supplier_id: none, day: Date.from_day_number(day) })
   var overfull = board()
-  overfull.tanks.put(tank_of("ann", "guppy"), Tank { arrivals })
-  expect broken_by_listing(board(), arrivals[..500]) == ""
-  expect broken_by_listing(board(), arrivals[..501]).contains("floods")
-  expect broken_by_listing(overfull, arrivals[..501]) == ""
+  overfull.tanks.put(tank_of("ann", "guppy"), Tank { entries })
+  expect broken_by_listing(board(), entries[..500]) == ""
+  expect broken_by_listing(board(), entries[..501]).contains("floods")
+  expect broken_by_listing(overfull, entries[..501]) == ""
 }
 
 test "a day's broods are limited, and can't be put down to another day" {
@@ -375,7 +374,7 @@ test "the keeper keeps practice apart from real broods" {
 
   var stocked = blank_board()
   stocked.tanks.put(tank_of("ann", "guppy"), Tank {
-    arrivals: [Arrival { supplier_id: none, day: march_1 }],
+    entries: [Entry { supplier_id: none, day: march_1 }],
   })
 
   for broken in [
@@ -448,7 +447,7 @@ test "each member and species that a brood or a tank names exists" {
     ),
     broken_by("ann", db => db.tanks.put(tank_of("ann", "shark"), Tank {})),
     broken_by("nobody", db => db.tanks.put(tank_of("nobody", "guppy"), Tank {})),
-    broken_by_listing(board(), [Arrival { supplier_id: "nobody", day: march_1 }]),
+    broken_by_listing(board(), [Entry { supplier_id: "nobody", day: march_1 }]),
   ] {
     expect broken.contains("names exists")
   }
@@ -458,7 +457,7 @@ test "a member whom a brood or a tank names isn't removed" {
   var before = board()
   for id in ["ed", "flo"] { before.profiles.put(id, Profile { name: id }) }
   before.tanks.put(tank_of("di", "ram"), Tank {
-    arrivals: [Arrival { supplier_id: "ed", day: march_1 }],
+    entries: [Entry { supplier_id: "ed", day: march_1 }],
   })
 
   expect broken_by("keeper", before, db => db.profiles.remove("flo")) == ""

@@ -133,8 +133,8 @@ pub fn is_each_tank_changed_by_its_owner(before: State, after: State, tx: Tx) ->
 // A change that loses an entry loses no other, and puts nothing in its place.
 pub fn is_stock_kept_unless_removed(before: State, after: State) -> Bool {
   after.tanks.all_changes(before.tanks, (_, was, now) => {
-    earlier = was?.arrivals else []
-    later = now?.arrivals else []
+    earlier = was?.entries else []
+    later = now?.entries else []
     lost = earlier.first_where(entry => not later.has(entry)) else return true
     earlier.all(entry => entry == lost or later.has(entry))
       and later.all(entry => earlier.has(entry))
@@ -144,8 +144,8 @@ pub fn is_stock_kept_unless_removed(before: State, after: State) -> Bool {
 // An entry that's already saved may have any day.
 pub fn is_new_stock_since_1950(before: State, after: State) -> Bool {
   after.tanks.all_changes(before.tanks, (_, was, now) => {
-    earlier = was?.arrivals else []
-    later = now?.arrivals else []
+    earlier = was?.entries else []
+    later = now?.entries else []
     later.all(entry => entry.day.year >= 1950 or earlier.has(entry))
   })
 }
@@ -153,8 +153,8 @@ pub fn is_new_stock_since_1950(before: State, after: State) -> Bool {
 pub spec fn has_no_entry_twice(db: State) -> Bool {
   every key: TankKey {
     if db.tanks.row(key) is some(tank) {
-      every later in 0..tank.arrivals.size {
-        every earlier in 0..later { tank.arrivals[earlier] != tank.arrivals[later] }
+      every later in 0..tank.entries.size {
+        every earlier in 0..later { tank.entries[earlier] != tank.entries[later] }
       }
     }
   }
@@ -167,7 +167,7 @@ pub proof fn begins_with_no_entry_twice() { claim has_no_entry_twice(State {}) }
 // A tank that's already overfull may stay so. A new brood counts against today.
 pub fn is_within_the_quotas(before: State, after: State, tx: Tx) -> Bool {
   few_entries = after.tanks.all_changes(before.tanks, (_, was, now) => {
-    (now?.arrivals.size else 0) <= max(quotas.entries_in_a_tank, was?.arrivals.size else 0)
+    (now?.entries.size else 0) <= max(quotas.entries_in_a_tank, was?.entries.size else 0)
   })
 
   few_broods = after.broods.all_new_values(

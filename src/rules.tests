@@ -6,7 +6,7 @@ import server/saved_state
 import ../share/club { Grade }
 import ./awards
 import ./brood_cards { Facts }
-import ./nursery { Entry }
+import ./nursery { SpawningForm }
 import ./standard_species
 import ./standings { ClubTotals, Standing }
 
@@ -235,7 +235,7 @@ fn Season.take_step(edit self, step: Step) {
 fn Season.raise(edit self, slip: Slip) {
   filed_on = @paper.day
   is_saved = @change(slip.breeder, (db, tx) => {
-    _ = nursery.log(edit db, edit tx, entry_for(slip, filed_on))
+    _ = nursery.log(edit db, edit tx, form_for(slip, filed_on))
   })
 
   todays = @paper.pile.count(it => it.slip.breeder == slip.breeder and it.filed_on == filed_on)
@@ -252,8 +252,8 @@ fn Season.attempt(edit self, person: Person, deed: Deed, at: Int) {
   seen = Seen.of(Facts(filed.id, @db.broods.get(filed.id) else never))
   is_saved = @change(person, (db, tx) => match deed {
     :correct(supplier, kind, age) => {
-      corrected = entry_for(Slip { breeder: person, supplier, kind, age }, filed.filed_on)
-      change = Edit.of(entry_for(filed.slip, filed.filed_on), corrected)
+      corrected = form_for(Slip { breeder: person, supplier, kind, age }, filed.filed_on)
+      change = Edit.of(form_for(filed.slip, filed.filed_on), corrected)
       _ = nursery.correct(edit db, edit tx, filed.id, change)
     }
     :count => nursery.count(edit db, edit tx, seen, fry)
@@ -284,8 +284,8 @@ fn Season.change<E>(edit self, person: Person, mutate: fn(edit State, edit Tx) f
 
 fn Season.now(self) -> Moment { opening + 24h * @paper.day + 1ms * @changes }
 
-fn entry_for(slip: Slip, filed_on: Int) -> Entry {
-  Entry {
+fn form_for(slip: Slip, filed_on: Int) -> SpawningForm {
+  SpawningForm {
     species_id: slip.kind.name,
     supplier_id: slip.supplier.map(person => Text(person.name)),
     hatched_on: time.date(opening + 24h * (filed_on - slip.age.days)),

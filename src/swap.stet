@@ -4,7 +4,7 @@ import ./access { Caller }
 import ./keeping
 import ./offer { BagCount, Offer, OfferNote }
 import ./state { State }
-import ./tank { Arrival, MemberId, SpeciesId }
+import ./tank { Entry, MemberId, SpeciesId }
 import ./tanks
 
 // Returns the new offer's id.
@@ -158,10 +158,10 @@ spec fn adds_the_bag(
     it.number == number
       and it.asker_id == member_id
       and it.progress is :handed_over(day)
-      and every entry: Arrival {
+      and every entry: Entry {
         tanks.has_entry(after, tank, entry)
           == (tanks.has_entry(before, tank, entry)
-            or entry == Arrival { supplier_id: was.giver_id, day })
+            or entry == Entry { supplier_id: was.giver_id, day })
       }
   }
 }

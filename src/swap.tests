@@ -230,7 +230,7 @@ test "fish that are received enter the asker's tanks, dated the day of the hand-
     expect test_tabs.becomes_true(30s, () => tab.count(css(".errand, .tally, .offer")) == 0)
     tab.close()
     expect ann.confirm(slip) fails e and e.message.contains("already been received")
-    expect shown(ann, ".arrival small", "/species/discus") == "From bo, Mar 1, 2027"
+    expect shown(ann, ".entry small", "/species/discus") == "From bo, Mar 1, 2027"
     expect di.client.send(Server.lines.one("discus")).tanks
         .map(it => (Text(it.member.name), it.parent))
       == [("bo", none), ("ann", 0)]
@@ -306,7 +306,7 @@ test "a hand-over stays unanswered while the asker's tank is full" {
     expect ann.swaps().errands.size == 1 and ann.swaps().offers.size == 1
     ann.client.send(Server.tanks.remove_arrival("discus", ann.stock_of("discus")[0]))
     ann.confirm(slip)
-    expect ann.stock_of("discus").last() == Arrival { supplier_id: bo.id, day: ann.days_ago(0) }
+    expect ann.stock_of("discus").last() == Entry { supplier_id: bo.id, day: ann.days_ago(0) }
   })
 }
 
@@ -331,7 +331,7 @@ test "a cancel that races a hand-over either ends the request or is refused" {
 type Parting = says_so | removes_the_entry | is_disabled
 
 fn Parting.befall(self, bo: Actor) {
-  entry = Arrival { supplier_id: none, day: cast.date("2025-01-10") }
+  entry = Entry { supplier_id: none, day: cast.date("2025-01-10") }
   match self {
     :says_so => bo.stop_keeping("discus")
     :removes_the_entry => bo.remove_entry("discus", entry)

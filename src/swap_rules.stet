@@ -5,7 +5,7 @@ import ./calendar
 import ./keeping
 import ./offer { Offer, Request }
 import ./state { State }
-import ./tank { Arrival, MemberId, SpeciesId, TankKey }
+import ./tank { Entry, MemberId, SpeciesId, TankKey }
 
 // ## What's true of every offer
 
@@ -90,7 +90,7 @@ fn may_advance(was: Request, now: Request, later: Offer, after: State, tx: Tx) -
     (:waiting, :handed_over(day)) => later.giver_id == tx.user_id and day == calendar.today(tx.now)
     (:handed_over(day), :received) => now.asker_id == tx.user_id
       and after.tanks.get((SpeciesId(later.species_id), MemberId(now.asker_id))) is some(tank)
-      and tank.arrivals.has(Arrival { supplier_id: later.giver_id, day })
+      and tank.entries.has(Entry { supplier_id: later.giver_id, day })
     else => false
   }
 }

@@ -10,7 +10,7 @@ const bos = Offer("bo", "discus", 2)
 fn board(saved: Offer? = none) -> State {
   var db = blank_board()
   db.tanks.put(tank_of("bo", "discus"), Tank {
-    arrivals: [Arrival { supplier_id: none, day: march_1 }],
+    entries: [Entry { supplier_id: none, day: march_1 }],
   })
 
   if saved is some(row) { db.offers.put("offer", row) }
@@ -82,9 +82,7 @@ test "a bag is only received by its asker, once it's handed over, and with its s
   (user_id, was, day) = (each("ann", "bo"), each(asked(), handed()), march_1.with_day(each(1, 2)))
   before = board(was)
   var stocked = copy before
-  stocked.tanks.put(tank_of("ann", "discus"), Tank {
-    arrivals: [Arrival { supplier_id: "bo", day }],
-  })
+  stocked.tanks.put(tank_of("ann", "discus"), Tank { entries: [Entry { supplier_id: "bo", day }] })
 
   received = after(was, it => it.receive(0))
   is_fair = user_id == "ann" and was == handed() and day == march_1

@@ -12,10 +12,11 @@ pub type TankKey = (SpeciesId, MemberId)
 pub fn species_of(key: TankKey) -> Str { Str(key.0) }
 pub fn owner_of(key: TankKey) -> Str { Str(key.1) }
 
-pub data Arrival { supplier_id: Text?, day: Date }
+// An entry of stock. There's no supplier if it came from outside the club.
+pub data Entry { supplier_id: Text?, day: Date }
 
 // Something that shows that a member has a species.
-pub type Report = entry(Arrival) | brood(id: Text)
+pub type Report = entry(Entry) | brood(id: Text)
 
 // A member's latest "I no longer keep it", and what tells the reports since from the earlier ones.
 // A brood goes by its number, so it doesn't matter which species it was logged as. `since` has the
@@ -23,25 +24,22 @@ pub type Report = entry(Arrival) | brood(id: Text)
 pub data Stopping { last_brood_number: Int = 0, since: List<Report> = [] }
 
 // What a member has said about keeping one species.
-pub data Tank { arrivals: List<Arrival> = [], stopping: Stopping? = none }
+pub data Tank { entries: List<Entry> = [], stopping: Stopping? = none }
 
 pub Tank is store.Row {
   version = 2
+  entries as "arrivals"
 
   fn upgrade(take old: TankV1) -> Tank {
     had_stopped = old.has_stopped or not old.resumed_by.is_empty()
     Tank {
-      arrivals: old.arrivals,
+      entries: old.arrivals,
       stopping: if had_stopped { Stopping { since: old.resumed_by } } else { none },
     }
   }
 }
 
 // `has_stopped` was false while anything was in `resumed_by`.
-data TankV1 {
-  arrivals: List<Arrival> = [],
-  has_stopped: Bool = false,
-  resumed_by: List<Report> = [],
-}
+data TankV1 { arrivals: List<Entry> = [], has_stopped: Bool = false, resumed_by: List<Report> = [] }
 
 pub TankV1 is store.Row

@@ -2,27 +2,27 @@
 import calls
 import time { Date }
 import server/backend { Tx, User }
-import ../share/parents { Stock }
+import ../share/parents { SpeciesEntry }
 import ./access { Caller }
 import ./calendar
 import ./closing { Closing, Retreat }
 import ./keeping
 import ./quotas
 import ./state { State }
-import ./tank { Arrival, MemberId, SpeciesId, Tank, TankKey }
+import ./tank { Entry, MemberId, SpeciesId, Tank, TankKey }
 
 // This catches a mistyped year, which would put the stock at the start of its line.
 const earliest_year = 1950
 
-pub spec fn has_entry(db: State, key: TankKey, entry: Arrival) -> Bool {
-  db.tanks.row(key) is some(tank) and tank.arrivals.has(entry)
+pub spec fn has_entry(db: State, key: TankKey, entry: Entry) -> Bool {
+  db.tanks.row(key) is some(tank) and tank.entries.has(entry)
 }
 
 // All of the user's entries of stock, with each species' in the order that they were made.
-export query mine(user: User, db: State) -> List<Stock> {
+export query mine(user: User, db: State) -> List<SpeciesEntry> {
   db.catalog.all().keys().flat_map(species_id => {
-    arrivals = db.tanks.get((SpeciesId(species_id), MemberId(user.id)))?.arrivals else []
-    arrivals.map(it => Stock { species_id, supplier_id: it.supplier_id, day: it.day })
+    entries = db.tanks.get((SpeciesId(species_id), MemberId(user.id)))?.entries else []
+    entries.map(it => SpeciesEntry { species_id, supplier_id: it.supplier_id, day: it.day })
   })
 }
 
@@ -40,9 +40,9 @@ export mutation add_arrival(
 
   // Every earlier entry stays, and the only new one is as it was typed.
   claim db.tanks.differs_only_at(old db.tanks, own)
-  claim every entry: Arrival {
+  claim every entry: Entry {
     has_entry(db, own, entry)
-      == (has_entry(old db, own, entry) or (succeeds and entry == Arrival { supplier_id, day }))
+      == (has_entry(old db, own, entry) or (succeeds and entry == Entry { supplier_id, day }))
   }
 
   // That would hold if every entry were refused, so this says when one is taken.
@@ -52,8 +52,7 @@ export mutation add_arrival(
       and day.year >= 1950
       and day <= calendar.today(tx.now)
       and (if (old db).tanks.row(own) is some(was) {
-        was.arrivals.size < quotas.entries_in_a_tank
-          or was.arrivals.has(Arrival { supplier_id, day })
+        was.entries.size < quotas.entries_in_a_tank or was.entries.has(Entry { supplier_id, day })
       }))
 
   caller = Caller.making(db, tx)
@@ -68,14 +67,14 @@ export mutation add_arrival(
     fail calls.invalid("That's before {earliest_year}. Check the year.", field: "day")
   }
 
-  arrival = Arrival { supplier_id, day }
-  if tank.arrivals.size >= quotas.entries_in_a_tank and not tank.arrivals.has(arrival) {
+  entry = Entry { supplier_id, day }
+  if tank.entries.size >= quotas.entries_in_a_tank and not tank.entries.has(entry) {
     fail calls.invalid(
       "You can have {quotas.entries_in_a_tank} entries of a species. Remove an old one first."
     )
   }
 
-  keeping.add_entry(edit tank, arrival)
+  keeping.add_entry(edit tank, entry)
   db.tanks.put(key, tank)
 }
 
@@ -84,14 +83,14 @@ export mutation remove_arrival(
   edit db: State,
   edit tx: Tx,
   species_id: Text,
-  mistake: Arrival,
+  mistake: Entry,
   agreed: Closing? = none,
 ) {
   spec own = (SpeciesId(species_id), MemberId(old tx.user_id))
 
   // That entry goes, and no other.
   claim db.tanks.differs_only_at(old db.tanks, own)
-  claim every entry: Arrival {
+  claim every entry: Entry {
     has_entry(db, own, entry) == (has_entry(old db, own, entry) and (fails or entry != mistake))
   }
 

@@ -27,7 +27,7 @@ test "more stock from the same supplier leaves the earlier entries alone" with t
     tab.type("Supplier", "bo")
     tab.type("Day you got them", "2027-01-05")
     tab.click("Add me to the line")
-    expect tab.texts(css(".arrival small"))
+    expect tab.texts(css(".entry small"))
       == ["From bo, Jan 10, 2025", "From di, Jan 10, 2026", "From bo, Jan 5, 2027"]
   })
 }
@@ -41,7 +41,7 @@ test "removing an entry spares those that share its source or its day" with test
 
     tab = ann.client.open_tab("/species/guppy")
     tab.click("Remove the stock from bo, Jan 10, 2026")
-    expect tab.texts(css(".arrival small"))
+    expect tab.texts(css(".entry small"))
       == ["From bo, Jan 10, 2025", "From outside the club, Jan 10, 2026"]
   })
 }
@@ -63,17 +63,17 @@ test "stock can be dated from 1950, and an earlier day is explained at its field
 
     tab.type("Day you got them", "1950-01-01")
     tab.click("Add me to the line")
-    expect tab.texts(css(".arrival small")) == ["From outside the club, Jan 1, 1950"]
+    expect tab.texts(css(".entry small")) == ["From outside the club, Jan 1, 1950"]
   })
 }
 
 test "an entry from before 1950 that's already saved stays until it's removed" {
-  ancient = Arrival { supplier_id: none, day: cast.date("0026-03-01") }
-  recent = Arrival { supplier_id: none, day: cast.date("2026-03-01") }
+  ancient = Entry { supplier_id: none, day: cast.date("0026-03-01") }
+  recent = Entry { supplier_id: none, day: cast.date("2026-03-01") }
   var db = State {}, tx = saved_state.fake_tx("ann", recent.day.start_of_day())
   standard_species.add_all(edit db)
   db.profiles.put("ann", Profile { name: "Ann" })
-  db.tanks.put(tank_of("ann", "guppy"), Tank { arrivals: [ancient] })
+  db.tanks.put(tank_of("ann", "guppy"), Tank { entries: [ancient] })
 
   add_arrival(edit db, edit tx, "guppy", none, recent.day)
   expect lines.one(backend.fake_user("ann"), db, "guppy").my_arrivals == [ancient, recent]
@@ -96,7 +96,7 @@ test "forty years of monthly stock fit in a tank, but a flood doesn't" {
     ann.enter_stock("guppy", "{first}")
     ann.enter_stock("platy", "2027-01-01")
     bo.enter_stock("guppy", "2027-01-01", from: ann)
-    ann.client.send(Server.tanks.remove_arrival("guppy", Arrival { supplier_id: none, day: first }))
+    ann.client.send(Server.tanks.remove_arrival("guppy", Entry { supplier_id: none, day: first }))
     ann.enter_stock("guppy", "2027-01-01")
     expect bo.client.send(Server.lines.one("guppy")).tanks.size == 501
   })
@@ -127,7 +127,7 @@ type Deed =
   | take_back(u8)
   | correct(u8)
 
-type Said = bred(id: Text) | got(Arrival) | stopped | still_keeps
+type Said = bred(id: Text) | got(Entry) | stopped | still_keeps
 
 // What Ann has told the board. Whatever she takes back is rubbed out, as if she'd never said it.
 // A correction changes its line where that stands.
@@ -172,9 +172,9 @@ fn Diary.act_out(edit self, edit tx: Tx, deed: Deed) {
   match deed {
     :log(kind) => @said.push((kind, :bred(nursery.log(edit @db, edit tx, kind.spawning()))))
     :enter(kind, day) => {
-      arrival = Arrival { supplier_id: none, day: Date.from_day_number(day) }
-      add_arrival(edit @db, edit tx, kind.name, none, arrival.day)
-      @said.push((kind, :got(arrival)))
+      entry = Entry { supplier_id: none, day: Date.from_day_number(day) }
+      add_arrival(edit @db, edit tx, kind.name, none, entry.day)
+      @said.push((kind, :got(entry)))
     }
     :say(kind, has_stopped) => {
       set_stopped(edit @db, edit tx, kind.name, has_stopped)
@@ -190,7 +190,7 @@ fn Diary.take_back(edit self, edit tx: Tx, at: Int) {
   match said {
     :bred(id) =>
       nursery.delete(edit @db, edit tx, Seen.of(Facts(id, @db.broods.get(id) else never)))
-    :got(arrival) => remove_arrival(edit @db, edit tx, kind.name, arrival)
+    :got(entry) => remove_arrival(edit @db, edit tx, kind.name, entry)
     :stopped | :still_keeps => return
   }
 
@@ -204,8 +204,8 @@ fn Diary.correct(edit self, edit tx: Tx, at: Int) {
   @said[at].0 = meant
 }
 
-fn Kind.spawning(self) -> nursery.Entry {
-  nursery.Entry { species_id: @name, supplier_id: none, hatched_on: Date.from_day_number(0) }
+fn Kind.spawning(self) -> nursery.SpawningForm {
+  nursery.SpawningForm { species_id: @name, supplier_id: none, hatched_on: Date.from_day_number(0) }
 }
 
 // ## Older boards
@@ -231,11 +231,11 @@ test "an older board opens with the same keeping, which no correction and back c
 }
 
 fn Diary.load(edit self, kind: Kind, reports: [OldReport], had_stopped: Bool) {
-  var arrivals = List<Arrival>(), resumed_by = List<tank.Report>()
+  var entries = List<Entry>(), resumed_by = List<tank.Report>()
   if had_stopped { @said.push((kind, :stopped)) }
   for number, report in reports {
     (id, day) = ("{kind.name}{number}", Date.from_day_number(number))
-    entry = Arrival { supplier_id: none, day }
+    entry = Entry { supplier_id: none, day }
     if report.is_brood {
       spawning = Spawning {
         species_id: kind.name,
@@ -245,7 +245,7 @@ fn Diary.load(edit self, kind: Kind, reports: [OldReport], had_stopped: Bool) {
 
       @db.broods.put(id, Brood { breeder_id: "ann", spawning, logged_on: day })
     } else {
-      arrivals.push(entry)
+      entries.push(entry)
     }
 
     is_later = had_stopped and report.came_after
@@ -259,7 +259,7 @@ fn Diary.load(edit self, kind: Kind, reports: [OldReport], had_stopped: Bool) {
 
   @db.tanks.put(
     tank_of("ann", kind.name),
-    tank.old_tank(arrivals, had_stopped and resumed_by.is_empty(), resumed_by),
+    tank.old_tank(entries, had_stopped and resumed_by.is_empty(), resumed_by),
   )
 }
 

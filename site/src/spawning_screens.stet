@@ -6,11 +6,11 @@ import locale
 import router
 import time { Date }
 import widgets/combobox { Option }
-import ../../share/parents { Stock }
+import ../../share/parents { SpeciesEntry }
 import ../../src/account { Me, Member }
 import ../../src/catalog { ListedSpecies }
 import ../../src/closing { Closing }
-import ../../src/nursery { Entry }
+import ../../src/nursery { SpawningForm }
 import ../../src/tanks
 import ./brood_parts
 import ./closing_question
@@ -22,7 +22,7 @@ import ./species_search
 const unpicked = "unpicked"
 
 // The supplier whom the breeder has picked, or else the source of the entry that was guessed.
-fn supplier_in(draft: Draft<Entry>, guess: Stock?) -> Text? {
+fn supplier_in(draft: Draft<SpawningForm>, guess: SpeciesEntry?) -> Text? {
   if draft.supplier_id.text() == unpicked { guess?.supplier_id } else { draft.supplier_id.value() }
 }
 
@@ -30,17 +30,17 @@ view LogScreen(species: Text? = none) at "/nursery/new" in Shell {
   live me = await Server.account.me()
   live others = await Server.account.others()
   live all_species = await Server.catalog.list()
-  live stock = await Server.tanks.mine()
-  var draft = Draft<Entry>.blank().preset((edit new) => {
+  live entries = await Server.tanks.mine()
+  var draft = Draft<SpawningForm>.blank().preset((edit new) => {
     new.species_id.set(species)
     new.supplier_id.set(unpicked)
     new.hatched_on.set(@me.today)
   })
 
-  live guess = guess_for(@draft, @stock)
+  live guess = guess_for(@draft, @entries)
 
-  fn log(entry: Entry) {
-    _ = await Server.nursery.log(Entry { ..entry, supplier_id: supplier_in(@draft, @guess) })
+  fn log(typed: SpawningForm) {
+    _ = await Server.nursery.log(SpawningForm { ..typed, supplier_id: supplier_in(@draft, @guess) })
     router.push("/nursery")
   }
 
@@ -55,19 +55,19 @@ view LogScreen(species: Text? = none) at "/nursery/new" in Shell {
   </form>
 }
 
-fn guess_for(draft: Draft<Entry>, stock: [Stock]) -> Stock? {
-  parents.likeliest(stock, try draft.species_id.value(), try draft.hatched_on.value())
+fn guess_for(draft: Draft<SpawningForm>, entries: [SpeciesEntry]) -> SpeciesEntry? {
+  parents.likeliest(entries, try draft.species_id.value(), try draft.hatched_on.value())
 }
 
 view CorrectionScreen(id: Text) at "/nursery/{id}/correct" in Shell {
-  live entry = await Server.nursery.entry_to_correct(id)
+  live saved = await Server.nursery.entry_to_correct(id)
   live others = await Server.account.others()
   live all_species = await Server.catalog.list()
-  var draft = Draft.of(@entry)
+  var draft = Draft.of(@saved)
 
-  fn save(change: Edit<Entry>) {
+  fn save(change: Edit<SpawningForm>) {
     var cost: Closing? = none
-    if @entry.species_id is some(was_of) and form_state.typed(change).species_id != was_of {
+    if @saved.species_id is some(was_of) and form_state.typed(change).species_id != was_of {
       cost = await Server.closing.preview(was_of, :take_back(:brood(id)))
     }
 
@@ -91,10 +91,10 @@ view CorrectionScreen(id: Text) at "/nursery/{id}/correct" in Shell {
 const own_stock = "My own, or from outside the club"
 
 view SpawningFields(
-  edit draft: Draft<Entry>,
+  edit draft: Draft<SpawningForm>,
   all_species: [ListedSpecies],
   others: [Member],
-  guess: Stock? = none,
+  guess: SpeciesEntry? = none,
 ) {
   live chosen = all_species.first_where(listed => listed.id == @draft.species_id.value())
   live supplier = others.first_where(member => member.id == supplier_in(@draft, guess))

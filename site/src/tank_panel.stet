@@ -6,7 +6,7 @@ import widgets/dialog
 import ../../src/account { Member }
 import ../../src/closing
 import ../../src/lines { Line }
-import ../../src/tank { Arrival }
+import ../../src/tank { Entry }
 import ../../src/tanks
 import ./closing_question
 import ./layout { Field }
@@ -31,15 +31,15 @@ pub view TankPanel(line: Line, others: [Member], today: Date) {
     <button on.click={@is_adding = true}>
       if line.my_keeping is :unknown { "I keep this species" } else { "I've got new stock" }
     </button>
-    for arrival in line.my_arrivals key (arrival.supplier_id else "", arrival.day.day_number()) {
-      source = others.first_where(it => it.id == arrival.supplier_id)?.name else "outside the club"
-      <div class="row arrival">
-        <small>"From {source}, {locale.date(arrival.day)}"</small>
+    for entry in line.my_arrivals key (entry.supplier_id else "", entry.day.day_number()) {
+      source = others.first_where(it => it.id == entry.supplier_id)?.name else "outside the club"
+      <div class="row entry">
+        <small>"From {source}, {locale.date(entry.day)}"</small>
         <button
           class="ghost icon small end"
-          aria-label="Remove the stock from {source}, {locale.date(arrival.day)}"
+          aria-label="Remove the stock from {source}, {locale.date(entry.day)}"
           data-tip="Entered by mistake"
-          on.click={await remove_entry(@id, arrival)}
+          on.click={await remove_entry(@id, entry)}
         >
           <Icon name={icons.x}/>
         </button>
@@ -47,7 +47,7 @@ pub view TankPanel(line: Line, others: [Member], today: Date) {
     }
   </div>
   if @is_adding {
-    <ArrivalDialog species_id={@id} others={others} today={today} on.close={@is_adding = false}/>
+    <EntryDialog species_id={@id} others={others} today={today} on.close={@is_adding = false}/>
   }
 }
 
@@ -58,7 +58,7 @@ fn stop_keeping(species_id: Text) {
   }
 }
 
-fn remove_entry(species_id: Text, mistake: Arrival) {
+fn remove_entry(species_id: Text, mistake: Entry) {
   cost = await Server.closing.preview(species_id, :take_back(:entry(mistake)))
   advice = "Entering the right stock first keeps the offer."
   if await closing_question.agrees(cost, "Remove this entry?", "Remove it", advice) {
@@ -66,7 +66,7 @@ fn remove_entry(species_id: Text, mistake: Arrival) {
   }
 }
 
-view ArrivalDialog(species_id: Str, others: [Member], today: Date, on.close) {
+view EntryDialog(species_id: Str, others: [Member], today: Date, on.close) {
   <dialog.Dialog aria-label="Your stock" on.close={on.close()}>
     <form
       on.submit={
