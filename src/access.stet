@@ -114,7 +114,7 @@ pub fn refusal(db: State, caller: Caller, saved: Brood, action: BroodAction) -> 
     :correct | :count | :mark_lost | :delete => breeder_refusal(caller, saved, action)
     :strike => strike_refusal(caller, saved)
     :vouch => vouch_refusal(db, caller, saved)
-    :add_supplier => credit_refusal(caller, saved)
+    :add_supplier => add_supplier_refusal(caller, saved)
   }
 }
 
@@ -174,7 +174,7 @@ fn strike_refusal(caller: Caller, saved: Brood) -> Str? {
   }
 }
 
-fn credit_refusal(caller: Caller, saved: Brood) -> Str? {
+fn add_supplier_refusal(caller: Caller, saved: Brood) -> Str? {
   if not caller.is_keeper { return "Only the keeper can add a supplier." }
   match saved.stage {
     :confirmed(_) if saved.spawning.supplier_id is none => none

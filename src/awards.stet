@@ -3,7 +3,7 @@ import calls { Seen }
 import server/backend { Staff, Tx, User }
 import ./access { Caller }
 import ./account { Member }
-import ./brood { Award, Brood, Credit, Reason, Spawning, Strike }
+import ./brood { Award, Brood, SupplierAdded, Reason, Spawning, Strike }
 import ./brood_cards { Facts }
 import ./calendar
 import ./catalog
@@ -59,7 +59,7 @@ export mutation add_supplier(edit db: State, edit tx: Tx, seen: Seen<Facts>, sup
       and now.logged_on == was.logged_on
       and now.stage == :confirmed(Award {
         ..given,
-        credit: Credit { keeper_id: tx.user_id, day: calendar.today(tx.now) },
+        supplier_added: SupplierAdded { keeper_id: tx.user_id, day: calendar.today(tx.now) },
       })
   }
 
@@ -82,11 +82,11 @@ export mutation add_supplier(edit db: State, edit tx: Tx, seen: Seen<Facts>, sup
     fail calls.invalid(reason, field: "supplier_id")
   }
 
-  credit = Credit { keeper_id: caller.id, day: caller.today }
+  supplier_added = SupplierAdded { keeper_id: caller.id, day: caller.today }
   db.broods.put(seen.value.id, Brood {
     ..saved,
     spawning: Spawning { ..saved.spawning, supplier_id },
-    stage: :confirmed(Award { ..award, credit }),
+    stage: :confirmed(Award { ..award, supplier_added }),
   })
 }
 
@@ -126,8 +126,8 @@ export mutation strike(edit db: State, edit tx: Tx, seen: Seen<Facts>, reason: R
   caller = Caller.making(db, tx)
   saved = brood_cards.as_seen(db, caller, seen, :strike)
   :confirmed(award) = saved.stage else panic("only a confirmed brood may be struck out")
-  ruling = Strike { keeper_id: caller.id, day: caller.today, reason }
-  db.broods.put(seen.value.id, Brood { ..saved, stage: :struck(award, ruling) })
+  struck_by = Strike { keeper_id: caller.id, day: caller.today, reason }
+  db.broods.put(seen.value.id, Brood { ..saved, stage: :struck(award, struck_by) })
 }
 
 // Nothing calls this. It proves the rule about strikes of the standings that members read, for any

@@ -15,7 +15,7 @@ pub type Reason = Text
 pub data Spawning { species_id: Text, supplier_id: Text?, hatched_on: Date, note: Note = "" }
 
 // Which keeper added a brood's supplier after its vouch, and on which day.
-pub data Credit { keeper_id: Text, day: Date }
+pub data SupplierAdded { keeper_id: Text, day: Date }
 
 // The points are saved with the brood, so that regrading a species doesn't rewrite the standings.
 // So is the bonus, even if there's no supplier yet to earn it.
@@ -28,8 +28,10 @@ pub data Award {
   points: Int,
   bonus: Int,
   number: Int = 0,
-  credit: Credit? = none,
+  supplier_added: SupplierAdded? = none,
 }
+
+pub Award is store.Row { supplier_added as "credit" }
 
 pub data Strike { keeper_id: Text, day: Date, reason: Reason }
 

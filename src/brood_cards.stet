@@ -18,8 +18,8 @@ pub fn Facts.new(id: Str, saved: Brood) -> Facts {
 }
 
 pub data Vouch { voucher: Member, day: Date, points: Int, bonus: Int }
-pub data Addition { keeper: Member, day: Date }
-pub data Ruling { keeper: Member, day: Date, reason: Text }
+pub data SupplierAddedCard { keeper: Member, day: Date }
+pub data StrikeCard { keeper: Member, day: Date, reason: Text }
 
 pub data BroodCard {
   key id: Text,
@@ -31,8 +31,8 @@ pub data BroodCard {
   days_old: Int,
   status: Status,
   vouch: Vouch?,
-  supplier_added: Addition?,
-  strike: Ruling?,
+  supplier_added: SupplierAddedCard?,
+  strike: StrikeCard?,
   allowed: List<BroodAction>,
 }
 
@@ -49,8 +49,8 @@ pub fn card(db: State, caller: Caller, id: Str, saved: Brood) -> BroodCard {
     days_old: saved.days_old(caller.today),
     status: status_of(db, saved, caller.today),
     vouch: vouch_of(db, saved),
-    supplier_added: addition_of(db, saved),
-    strike: ruling_of(db, saved),
+    supplier_added: supplier_added_of(db, saved),
+    strike: strike_of(db, saved),
     allowed: BroodAction.all.filter(action => access.refusal(db, caller, saved, action) is none),
   }
 }
@@ -70,14 +70,18 @@ fn vouch_of(db: State, saved: Brood) -> Vouch? {
   Vouch { voucher: account.member(db, voucher_id), day, points, bonus }
 }
 
-fn addition_of(db: State, saved: Brood) -> Addition? {
-  credit = try saved.award()?.credit
-  Addition { keeper: account.member(db, credit.keeper_id), day: credit.day }
+fn supplier_added_of(db: State, saved: Brood) -> SupplierAddedCard? {
+  added = try saved.award()?.supplier_added
+  SupplierAddedCard { keeper: account.member(db, added.keeper_id), day: added.day }
 }
 
-fn ruling_of(db: State, saved: Brood) -> Ruling? {
+fn strike_of(db: State, saved: Brood) -> StrikeCard? {
   :struck(_, strike) = saved.stage else return none
-  Ruling { keeper: account.member(db, strike.keeper_id), day: strike.day, reason: strike.reason }
+  StrikeCard {
+    keeper: account.member(db, strike.keeper_id),
+    day: strike.day,
+    reason: strike.reason,
+  }
 }
 
 fn status_of(db: State, saved: Brood, today: Date) -> Status {

@@ -130,19 +130,19 @@ pub fn Actor.stop_keeping(self, species_id: Str) {
 }
 
 pub fn Actor.remove_entry(self, species_id: Str, entry: Entry) {
-  agreed = @preview(species_id, :take_back(:entry(entry)))
-  @client.send(Server.tanks.remove_arrival(species_id, entry, agreed))
+  agreed_closing = @preview(species_id, :take_back(:entry(entry)))
+  @client.send(Server.tanks.remove_arrival(species_id, entry, agreed_closing))
 }
 
 pub fn Actor.delete(self, id: Str) {
-  agreed = @preview(@card(id).listed.id, :take_back(:brood(id)))
-  @client.send(Server.nursery.delete(@sees(id), agreed))
+  agreed_closing = @preview(@card(id).listed.id, :take_back(:brood(id)))
+  @client.send(Server.nursery.delete(@sees(id), agreed_closing))
 }
 
 pub fn Actor.correct(self, id: Str, species_id: Str) {
   was = @client.send(Server.nursery.entry_to_correct(id))
-  agreed = @preview(@card(id).listed.id, :take_back(:brood(id)))
+  agreed_closing = @preview(@card(id).listed.id, :take_back(:brood(id)))
   _ = @client.send(
-    Server.nursery.correct(id, Edit.of(was, SpawningForm { ..was, species_id }), agreed)
+    Server.nursery.correct(id, Edit.of(was, SpawningForm { ..was, species_id }), agreed_closing)
   )
 }

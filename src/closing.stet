@@ -24,18 +24,18 @@ pub fn change_tank(
   edit db: State,
   tank: TankKey,
   retreat: Retreat?,
-  agreed: Closing?,
+  agreed_closing: Closing?,
   change: fn(edit State),
 ) {
-  if retreat is some(step) { check_agreed(db, tank, step, agreed) }
+  if retreat is some(step) { check_agreed(db, tank, step, agreed_closing) }
   change(edit db)
   close_unless_kept(edit db, tank)
 }
 
 // Refuses a step that would close an offer, unless its giver has agreed to just that. Their page
 // may not have heard of the offer yet, or of its latest request.
-fn check_agreed(db: State, tank: TankKey, retreat: Retreat, agreed: Closing?) {
-  if caused_by(db, tank, retreat) is some(closing) and agreed != closing {
+fn check_agreed(db: State, tank: TankKey, retreat: Retreat, agreed_closing: Closing?) {
+  if caused_by(db, tank, retreat) is some(closing) and agreed_closing != closing {
     fail calls.invalid(
       "Your offer of {closing.species_name} has just changed, so nothing was done. Try again to see what this would end."
     )
@@ -96,9 +96,9 @@ pub spec fn closes_nothing_unasked(
   before: State,
   after: State,
   tank: TankKey,
-  agreed: Closing?,
+  agreed_closing: Closing?,
 ) -> Bool {
-  if agreed is none and keeping.shows_keeping(before, tank) {
+  if agreed_closing is none and keeping.shows_keeping(before, tank) {
     every id: Text { after.offers.row(id) == before.offers.row(id) }
   }
 }

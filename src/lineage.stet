@@ -10,13 +10,13 @@ pub type Evidence = entry | brood
 // The fish had reached `to_id` by this day. There's no `from_id` if no member supplied them.
 pub data Move { from_id: Text?, to_id: Text, day: Date, evidence: Evidence }
 
-// One tank on the line. `parent` is the position of the stop that supplied it. There's no `day` for
+// One tank on the map. `parent` is the position of the tank that supplied it. There's no `day` for
 // a supplier who hasn't said where their own fish came from.
-pub data Stop { member_id: Text, parent: Int?, day: Date? }
+pub data MapTank { member_id: Text, parent: Int?, day: Date? }
 
-// Gives each stop straight before those that descend from it. A member who got fish twice has two
-// stops.
-pub fn trace_line(recorded: [Move]) -> List<Stop> {
+// Gives each tank straight before those that descend from it. A member who got fish twice has two
+// tanks.
+pub fn trace_line(recorded: [Move]) -> List<MapTank> {
   claim has_no_loop(result)
 
   // Each entry is drawn with its own source and day, and no step is made up.
@@ -33,32 +33,32 @@ pub fn trace_line(recorded: [Move]) -> List<Stop> {
 
 // ## What those claims mean
 
-// Whether the stop at `position` has the move's member and day, and hangs from its supplier.
-pub spec fn shows(stops: [Stop], position: Int, move: Move) -> Bool {
-  stop = stops.get(position) else return false
-  stop.member_id == move.to_id and stop.day == move.day and is_supplier(stops, stop.parent, move)
+// Whether the tank at `position` has the move's member and day, and hangs from its supplier.
+pub spec fn shows(tanks: [MapTank], position: Int, move: Move) -> Bool {
+  tank = tanks.get(position) else return false
+  tank.member_id == move.to_id and tank.day == move.day and is_supplier(tanks, tank.parent, move)
 }
 
-spec fn is_supplier(stops: [Stop], parent: Int?, move: Move) -> Bool {
+spec fn is_supplier(tanks: [MapTank], parent: Int?, move: Move) -> Bool {
   position = parent else return move.from_id is none
-  0 <= position < stops.size and move.from_id == stops[position].member_id
+  0 <= position < tanks.size and move.from_id == tanks[position].member_id
 }
 
-pub spec fn is_drawn(stops: [Stop], move: Move) -> Bool {
-  any position in 0..stops.size { shows(stops, position, move) }
+pub spec fn is_drawn(tanks: [MapTank], move: Move) -> Bool {
+  any position in 0..tanks.size { shows(tanks, position, move) }
 }
 
-spec fn has_only(stops: [Stop], moves: [Move]) -> Bool {
-  every position, stop in stops {
-    stop.day is none or any move in moves { shows(stops, position, move) }
+spec fn has_only(tanks: [MapTank], moves: [Move]) -> Bool {
+  every position, tank in tanks {
+    tank.day is none or any move in moves { shows(tanks, position, move) }
   }
 }
 
-pub spec fn has_no_step_twice(stops: [Stop]) -> Bool {
+pub spec fn has_no_step_twice(tanks: [MapTank]) -> Bool {
   every move: Move {
-    every later in 0..stops.size {
+    every later in 0..tanks.size {
       every earlier in 0..later {
-        not (shows(stops, earlier, move) and shows(stops, later, move))
+        not (shows(tanks, earlier, move) and shows(tanks, later, move))
       }
     }
   }
@@ -72,8 +72,8 @@ pub spec fn has_no_entry_twice(moves: [Move]) -> Bool {
   }
 }
 
-pub spec fn has_no_loop(stops: [Stop]) -> Bool {
-  every position, stop in stops { comes_before(stop.parent, position) }
+pub spec fn has_no_loop(tanks: [MapTank]) -> Bool {
+  every position, tank in tanks { comes_before(tank.parent, position) }
 }
 
 spec fn comes_before(parent: Int?, position: Int) -> Bool {
@@ -183,7 +183,7 @@ fn begins_loop(sources: [Int?], start: Int) -> Bool {
 
 // ## Drawing
 
-fn draw(moves: [Move], sources: [Int?]) -> List<Stop> {
+fn draw(moves: [Move], sources: [Int?]) -> List<MapTank> {
   proved require are_sources(sources, moves) and all_reached(sources, 0)
   claim has_no_loop(result) and has_only(result, moves)
   claim every move in moves { is_drawn(result, move) }
@@ -208,23 +208,23 @@ fn draw(moves: [Move], sources: [Int?]) -> List<Stop> {
   }
 
   prove spreads(tracer.positions, sources)
-  tracer.stops
+  tracer.tanks
 }
 
 type Tracer {
   moves: List<Move>,
   sources: List<Int?>,
-  stops: List<Stop> = [],
+  tanks: List<MapTank> = [],
   origins: Set<Text> = Set(),
-  positions: ProofOnly<List<Int?>>,  // of each move's stop, once it has one
+  positions: ProofOnly<List<Int?>>,  // of each move's tank, once it has one
 }
-  claim has_no_loop(@stops) and are_sources(@sources, @moves)
-  claim are_positions(@positions, @stops, @moves)
+  claim has_no_loop(@tanks) and are_sources(@sources, @moves)
+  claim are_positions(@positions, @tanks, @moves)
   claim every at in 0..@moves.size {
     if @sources[at] is some(source) { (@positions[at] is none) == (@positions[source] is none) }
   }
 
-// Adds an undated stop for a supplier, and below it all that they passed on from no known source.
+// Adds an undated tank for a supplier, and below it all that they passed on from no known source.
 fn Tracer.add_origin(edit self, member_id: Str) {
   proved require @has_whole_origins()
   claim @has_whole_origins() and @origins.has(member_id)
@@ -234,11 +234,11 @@ fn Tracer.add_origin(edit self, member_id: Str) {
   }
 
   if not @origins.add(member_id) { return }
-  parent = @stops.size
-  @stops.push(Stop { member_id, parent: none, day: none })
+  parent = @tanks.size
+  @tanks.push(MapTank { member_id, parent: none, day: none })
   for at in 0..@moves.size {
     invariant @moves == old @moves and @sources == old @sources
-    invariant parent < @stops.size and @stops[parent].member_id == member_id
+    invariant parent < @tanks.size and @tanks[parent].member_id == member_id
     invariant every first in 0..@moves.size {
       if @sources[first] is none {
         if first < at and @moves[first].from_id == member_id {
@@ -257,21 +257,21 @@ fn Tracer.add_origin(edit self, member_id: Str) {
 // so this doesn't recurse.
 fn Tracer.add_branch(edit self, first: Int, first_parent: Int?) {
   proved require 0 <= first < @moves.size and @sources[first] is none and @positions[first] is none
-  proved require is_supplier(@stops, first_parent, @moves[first])
+  proved require is_supplier(@tanks, first_parent, @moves[first])
   claim @moves == old @moves and @sources == old @sources and identical(@origins, old @origins)
-  claim (old @stops).is_prefix_of(@stops) and @positions[first] is not none
+  claim (old @tanks).is_prefix_of(@tanks) and @positions[first] is not none
   claim every at in 0..@moves.size {
     if @sources[at] is none and at != first { @positions[at] == (old @positions)[at] }
   }
 
   var pending: List<(Int, Int?)> = [(first, first_parent)]
   while pending.pop() is some((at, parent)) {
-    invariant has_no_loop(@stops) and are_positions(@positions, @stops, @moves)
-    invariant (old @stops).is_prefix_of(@stops)
+    invariant has_no_loop(@tanks) and are_positions(@positions, @tanks, @moves)
+    invariant (old @tanks).is_prefix_of(@tanks)
     invariant every waiting in pending {
       0 <= waiting.0 < @moves.size
         and @positions[waiting.0] is none
-        and is_supplier(@stops, waiting.1, @moves[waiting.0])
+        and is_supplier(@tanks, waiting.1, @moves[waiting.0])
         and if @sources[waiting.0] is some(source) {
           @positions[source] is not none
         } else {
@@ -296,9 +296,9 @@ fn Tracer.add_branch(edit self, first: Int, first_parent: Int?) {
       }
     }
 
-    add_offspring(edit pending, @sources, at, @stops.size)
-    @positions = proof_only(@positions.with_item_at(at, @stops.size))
-    @stops.push(Stop { member_id: @moves[at].to_id, parent, day: @moves[at].day })
+    add_offspring(edit pending, @sources, at, @tanks.size)
+    @positions = proof_only(@positions.with_item_at(at, @tanks.size))
+    @tanks.push(MapTank { member_id: @moves[at].to_id, parent, day: @moves[at].day })
   }
 }
 

@@ -2,10 +2,10 @@ fn move(from_id: Text?, to_id: Str, day: u8) -> Move {
   Move { from_id, to_id, day: Date.from_day_number(day), evidence: :brood }
 }
 
-// Writes each stop as its member, followed by the position of its parent.
+// Writes each tank as its member, followed by the position of its parent.
 fn sketch(moves: [Move]) -> Text {
   trace_line(moves)
-    .map(stop => if stop.parent is some(at) { "{stop.member_id}<{at}" } else { stop.member_id })
+    .map(tank => if tank.parent is some(at) { "{tank.member_id}<{at}" } else { tank.member_id })
     .join(" ")
 }
 
@@ -31,7 +31,7 @@ test "a line that comes back to its first tank isn't a loop" {
   expect sketch([move("ann", "bo", 2), move("bo", "ann", 3)]) == "ann bo<0 ann<1"
 }
 
-test "only a loop's earliest move hangs from an undated stop" {
+test "only a loop's earliest move hangs from an undated tank" {
   expect sketch([move("ann", "cy", 1), move("ann", "bo", 2), move("bo", "ann", 3)])
     == "ann bo<0 ann<1 cy<2"
 }
@@ -45,16 +45,16 @@ type Someone = ann | bo | cy | di | ed
 
 test "every hand-over is drawn once, and none is made up" (steps: List<(Someone?, Someone, u8)>) {
   moves = steps.map(((from, to, day)) => move(from.map(it => Text(it.name)), to.name, day))
-  stops = trace_line(moves)
+  tanks = trace_line(moves)
   var drawn = List<(Text, Text)>(), recorded = Set<(Text, Text)>()
-  for position, stop in stops {
-    parent = stop.parent else continue
+  for position, tank in tanks {
+    parent = tank.parent else continue
     expect parent < position
-    drawn.push((stops[parent].member_id, stop.member_id))
+    drawn.push((tanks[parent].member_id, tank.member_id))
   }
 
   for it in moves {
-    expect stops.any(stop => stop.member_id == it.to_id)
+    expect tanks.any(tank => tank.member_id == it.to_id)
     if it.from_id is some(from_id) { _ = recorded.add((from_id, it.to_id)) }
   }
 

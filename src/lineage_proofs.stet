@@ -46,18 +46,18 @@ spec fn all_reached(sources: [Int?], start: Int) -> Bool {
 
 // ## What a Tracer keeps true
 
-// Each move that has a position is shown there, and each dated stop is some move's.
-spec fn are_positions(positions: [Int?], stops: [Stop], moves: [Move]) -> Bool {
+// Each move that has a position is shown there, and each dated tank is some move's.
+spec fn are_positions(positions: [Int?], tanks: [MapTank], moves: [Move]) -> Bool {
   positions.size == moves.size
     and (every at in 0..moves.size {
-      if positions[at] is some(position) { shows(stops, position, moves[at]) }
+      if positions[at] is some(position) { shows(tanks, position, moves[at]) }
     })
-    and every position in 0..stops.size {
-      stops[position].day is none or any at in 0..moves.size { positions[at] == position }
+    and every position in 0..tanks.size {
+      tanks[position].day is none or any at in 0..moves.size { positions[at] == position }
     }
 }
 
-// A supplier's moves that have no source are all drawn together, with their undated stop.
+// A supplier's moves that have no source are all drawn together, with their undated tank.
 spec fn Tracer.has_whole_origins(self) -> Bool {
   every at in 0..@moves.size {
     if @sources[at] is none and @moves[at].from_id is some(id) {

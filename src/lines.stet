@@ -5,17 +5,23 @@ import ./access
 import ./account { Member }
 import ./catalog { ListedSpecies }
 import ./keeping { Keeping, Owners }
-import ./lineage { Move, Stop }
+import ./lineage { MapTank, Move }
 import ./rules
 import ./state { State }
 import ./tank { Entry, MemberId, SpeciesId, owner_of, species_of }
 
-// `parent` is the position of the tank that supplied this one.
-pub data TankOnLine { member: Member, parent: Int?, day: Date?, keeping: Keeping, has_scored: Bool }
+// A tank on the map, as the page shows it. `parent` is the position of the tank that supplied it.
+pub data MapTankCard {
+  member: Member,
+  parent: Int?,
+  day: Date?,
+  keeping: Keeping,
+  has_scored: Bool,
+}
 
 pub data Line {
   listed: ListedSpecies,
-  tanks: List<TankOnLine>,
+  tanks: List<MapTankCard>,
   kept_by: List<Member>,
   my_keeping: Keeping,
   my_arrivals: List<Entry>,
@@ -34,7 +40,7 @@ export query one(user: User, db: State, species_id: Text) -> Line {
   // Each entry of stock is a tank on the map, with its own source and day.
   claim if succeeds {
     every move: Move {
-      if is_entry(db, species_id, move) { lineage.is_drawn(stops_of(result.tanks), move) }
+      if is_entry(db, species_id, move) { lineage.is_drawn(as_traced(result.tanks), move) }
     }
   }
 
@@ -42,32 +48,32 @@ export query one(user: User, db: State, species_id: Text) -> Line {
   claim if succeeds {
     every position, tank in result.tanks {
       tank.day is none or any move: Move {
-        is_recorded(db, species_id, move) and lineage.shows(stops_of(result.tanks), position, move)
+        is_recorded(db, species_id, move) and lineage.shows(as_traced(result.tanks), position, move)
       }
     }
   }
 
   claim if succeeds and rules.has_no_entry_twice(db) {
-    lineage.has_no_step_twice(stops_of(result.tanks))
+    lineage.has_no_step_twice(as_traced(result.tanks))
   }
 
-  claim if succeeds { lineage.has_no_loop(stops_of(result.tanks)) }
+  claim if succeeds { lineage.has_no_loop(as_traced(result.tanks)) }
 
   listed = ListedSpecies { id: species_id, species: access.species_to_read(db, species_id) }
   owners = keeping.owners_of_species(db, species_id)
-  stops = lineage.trace_line(moves_of(db, species_id))
-  tanks = stops.map(stop => TankOnLine {
-    member: account.member(db, stop.member_id),
-    parent: stop.parent,
-    day: stop.day,
-    keeping: owners.keeping_of(db, stop.member_id),
-    has_scored: db.has_scored(stop.member_id, species_id),
+  traced = lineage.trace_line(moves_of(db, species_id))
+  cards = traced.map(tank => MapTankCard {
+    member: account.member(db, tank.member_id),
+    parent: tank.parent,
+    day: tank.day,
+    keeping: owners.keeping_of(db, tank.member_id),
+    has_scored: db.has_scored(tank.member_id, species_id),
   })
 
-  prove identical(stops_of(tanks), stops)
+  prove identical(as_traced(cards), traced)
   Line {
     listed,
-    tanks,
+    tanks: cards,
     kept_by: owners.kept_by,
     my_keeping: owners.keeping_of(db, user.id),
     my_arrivals: db.tanks.get((SpeciesId(species_id), MemberId(user.id)))?.entries else [],
@@ -97,8 +103,8 @@ spec fn is_told_truly(told: Keeping, db: State, species_id: Text, member_id: Tex
   (told is :keeps) == keeping.shows_keeping(db, (SpeciesId(species_id), MemberId(member_id)))
 }
 
-spec fn stops_of(tanks: [TankOnLine]) -> List<Stop> {
-  tanks.map(tank => Stop { member_id: tank.member.id, parent: tank.parent, day: tank.day })
+spec fn as_traced(cards: [MapTankCard]) -> List<MapTank> {
+  cards.map(card => MapTank { member_id: card.member.id, parent: card.parent, day: card.day })
 }
 
 spec fn is_recorded(db: State, species_id: Text, move: Move) -> Bool {

@@ -4,7 +4,6 @@ import server/saved_state
 import server/scenarios
 import ./account { signed_in }
 import ./cast { Actor, actor }
-import ./lineage { Stop }
 import ./main { play }
 import ./nursery
 import ./people
@@ -353,7 +352,7 @@ data Step { from: Person?, to: Person, day: Day } where from != to
 type Report = entry(Step) | brood(Step)
 
 // Makes each report through its real mutation, and traces the line that results.
-fn line_after(reports: [Report]) -> List<Stop> {
+fn line_after(reports: [Report]) -> List<MapTank> {
   var db = State {}
   standard_species.add_all(edit db)
   for person in Person.all { db.profiles.put(person.name, Profile { name: "Someone" }) }
@@ -396,54 +395,54 @@ fn steps_in(reports: [Report]) -> List<Step> {
 }
 
 test "every entry is drawn once, and a brood only if it's news" (reports: List<Report>) {
-  stops = line_after(reports)
-  drawn = stops.filter_map(stop => {
-    source = stop.parent.map(parent => copy stops[parent].member_id) else "outside"
-    "{source} to {stop.member_id} on {(try stop.day).day_number()}"
+  line = line_after(reports)
+  drawn = line.filter_map(tank => {
+    source = tank.parent.map(parent => copy line[parent].member_id) else "outside"
+    "{source} to {tank.member_id} on {(try tank.day).day_number()}"
   })
 
   wanted = steps_in(reports).map(it => "{it.from?.name else "outside"} to {it.to.name} on {it.day}")
   expect drawn.sorted() == wanted.sorted()
 }
 
-// Whether the stop at `position` is the one at `top`, or hangs somewhere below it.
-fn is_under(stops: [Stop], position: Int, top: Int) -> Bool {
+// Whether the tank at `position` is the one at `top`, or hangs somewhere below it.
+fn is_under(line: [MapTank], position: Int, top: Int) -> Bool {
   var at = position
-  while at > top { at = stops[at].parent else return false }
+  while at > top { at = line[at].parent else return false }
   at == top
 }
 
 test "a map never loops, and lists each tank straight before those below it" (
   reports: List<Report>,
 ) {
-  stops = line_after(reports)
-  for position, stop in stops {
-    parent = stop.parent else continue
-    expect parent < position and is_under(stops, position - 1, parent)
+  line = line_after(reports)
+  for position, tank in line {
+    parent = tank.parent else continue
+    expect parent < position and is_under(line, position - 1, parent)
   }
 }
 
 test "fish hang from their supplier's latest earlier step, or else the first" (
   reports: List<Report>,
 ) {
-  stops = line_after(reports)
-  for position, stop in stops {
-    day = stop.day else {
-      expect stop.parent is none and stops.any(it => it.parent == position)
-      expect stops.count(it => it == stop) == 1
+  line = line_after(reports)
+  for position, tank in line {
+    day = tank.day else {
+      expect tank.parent is none and line.any(it => it.parent == position)
+      expect line.count(it => it == tank) == 1
       continue
     }
 
-    source = stops[stop.parent else continue]
-    days = stops.filter(it => it.member_id == source.member_id).filter_map(it => it.day)
+    source = line[tank.parent else continue]
+    days = line.filter(it => it.member_id == source.member_id).filter_map(it => it.day)
     if days.filter(it => it < day).max() is some(latest) {
       expect source.day == latest
     } else if source.day != days.min() {
       // The first step is only passed over if it came from this one, which would make a loop.
-      expect source.day is none and any at in 0..stops.size {
-        stops[at].member_id == source.member_id
-          and stops[at].day == days.min()
-          and is_under(stops, at, position)
+      expect source.day is none and any at in 0..line.size {
+        line[at].member_id == source.member_id
+          and line[at].day == days.min()
+          and is_under(line, at, position)
       }
     }
   }
@@ -471,7 +470,7 @@ data Told { report: Report, brood_id: Text = "" }
 // `stopped` has those who said that they'd stopped, with what they've reported since.
 type History { told: List<Told> = [], stopped: Map<Person, List<Told>> = Map(), leaver: Person? }
 
-test "the journey, the keepers and the warnings follow any history" (
+test "the journey, who keeps it and the warnings follow any history" (
   events: [Event; 10],
   leaver: Person?,
 ) with test_tabs {
@@ -481,7 +480,7 @@ test "the journey, the keepers and the warnings follow any history" (
     var history = History { leaver: none }
     for event in events {
       history.act_out(actors, event)
-      expect who_keeps(actors[0], "guppy") == history.keepers()
+      expect who_keeps(actors[0], "guppy") == history.kept_by()
     }
 
     if leaver is some(person) {
@@ -566,7 +565,7 @@ fn History.caption(self, person: Person) -> Text {
   if @stopped.get(person) is some([]) { "no longer keeps it" } else { "keeps it" }
 }
 
-fn History.keepers(self) -> List<Text> {
+fn History.kept_by(self) -> List<Text> {
   Person.all.filter(person => @caption(person) == "keeps it").map(person => Text(person.name))
 }
 
@@ -588,23 +587,23 @@ fn History.check_journey(self, tab: BrowserTab) {
 }
 
 fn History.check_warnings(self, tab: BrowserTab) {
-  keepers = @keepers()
-  (alert, badge): (Text, Text) = match keepers {
+  kept_by = @kept_by()
+  (alert, badge): (Text, Text) = match kept_by {
     [] if @told.is_empty() => ("", "")
     [] => ("Nobody in the club keeps this species any more.", "Lost to the club")
     [last] => ("Only {last} still keeps this species.", "In one tank")
-    else => ("{keepers.size} members keep this species: ", "In {keepers.size} tanks")
+    else => ("{kept_by.size} members keep this species: ", "In {kept_by.size} tanks")
   }
 
   shown = tab.texts(css(".alert")).join("")
   expect shown.starts_with(alert) and shown.is_empty() == alert.is_empty()
-  expect keepers.all(name => shown.contains(name))
+  expect kept_by.all(name => shown.contains(name))
 
   tab.click("Species")
   expect tab.texts(css(".tile:has([href='/species/guppy']) .badge")).join("") == badge
   tab.click("Down to one tank")
-  expect tab.texts(css(".tile strong")).has("Guppy") == (keepers.size == 1)
+  expect tab.texts(css(".tile strong")).has("Guppy") == (kept_by.size == 1)
   tab.click("Standings")
   at_risk = tab.texts(css(".at-risk li")).filter(item => item.starts_with("Guppy")).join("")
-  expect at_risk == if keepers is [last] { "Guppy Only {last}" } else { "" }
+  expect at_risk == if kept_by is [last] { "Guppy Only {last}" } else { "" }
 }

@@ -287,12 +287,12 @@ fn Club.say(edit self, person: Person, kind: Kind, word: Word) {
     :enter => tanks.add_arrival(edit db, edit tx, kind.name, none, today)
     :remove_entry => {
       entry = latest else return
-      agreed = closing.preview(user, db, kind.name, :take_back(:entry(entry)))
-      tanks.remove_arrival(edit db, edit tx, kind.name, entry, agreed)
+      agreed_closing = closing.preview(user, db, kind.name, :take_back(:entry(entry)))
+      tanks.remove_arrival(edit db, edit tx, kind.name, entry, agreed_closing)
     }
     :stop | :still_keep => {
-      agreed = closing.preview(user, db, kind.name, :stop)
-      tanks.set_stopped(edit db, edit tx, kind.name, word is :stop, agreed)
+      agreed_closing = closing.preview(user, db, kind.name, :stop)
+      tanks.set_stopped(edit db, edit tx, kind.name, word is :stop, agreed_closing)
     }
   })
 }

@@ -68,7 +68,7 @@ export mutation start(_keeper: Staff, edit db: State, edit tx: Tx) {
   db.is_practice = true
   add_members(edit db)
   add_broods(edit db, edit tx, sample_club.broods)
-  add_given_up(edit db)
+  add_stops(edit db)
   add_offers(edit db, edit tx, sample_club.offers)
   prove has_only_fair_new_offers(db, old db)  // which the rules about offers need
 }
@@ -133,7 +133,7 @@ fn add_broods(edit db: State, edit tx: Tx, samples: [Sample]) {
   }
 }
 
-fn add_given_up(edit db: State) {
+fn add_stops(edit db: State) {
   proved require has_made_up_members(db)
   claim identical(db, State { ..old db, tanks: db.tanks })
   claim every key: TankKey {
@@ -144,7 +144,7 @@ fn add_given_up(edit db: State) {
         and practice_rules.is_made_up(owner_of(key)))
   }
 
-  for (breeder, species) in sample_club.given_up {
+  for (breeder, species) in sample_club.stops {
     _ = access.species_to_read(db, species.name)
     db.tanks.put((SpeciesId(species.name), MemberId(breeder.id())), Tank { stopping: Stopping {} })
   }

@@ -27,7 +27,7 @@ pub spec fn is_brood_whole(db: State, saved: Brood) -> Bool {
     and db.profiles.has(saved.breeder_id)
     and is_none_or_member(db, saved.spawning.supplier_id)
     and (if saved.stage is :confirmed(award) | :struck(award, _) {
-      db.profiles.has(award.voucher_id) and is_none_or_member(db, award.credit?.keeper_id)
+      db.profiles.has(award.voucher_id) and is_none_or_member(db, award.supplier_added?.keeper_id)
     })
     and (if saved.stage is :struck(_, strike) { db.profiles.has(strike.keeper_id) })
 }
@@ -71,7 +71,7 @@ fn are_new_names_whole(db: State, was: Brood?, saved: Brood) -> Bool {
     and is_same_or_member(db, was, saved, supplier_of)
     and is_same_or_member(db, was, saved, voucher_of)
     and is_same_or_member(db, was, saved, striker_of)
-    and is_same_or_member(db, was, saved, crediter_of)
+    and is_same_or_member(db, was, saved, supplier_adder_of)
 }
 
 fn is_same_or_member(db: State, was: Brood?, saved: Brood, named: fn(Brood) -> Text?) -> Bool {
@@ -120,7 +120,7 @@ fn brood_names(saved: Brood, id: Str) -> Bool {
     or supplier_of(saved) == id
     or voucher_of(saved) == id
     or striker_of(saved) == id
-    or crediter_of(saved) == id
+    or supplier_adder_of(saved) == id
 }
 
 fn offer_names(saved: Offer, id: Str) -> Bool {
@@ -129,7 +129,7 @@ fn offer_names(saved: Offer, id: Str) -> Bool {
 
 fn supplier_of(saved: Brood) -> Text? { saved.spawning.supplier_id }
 fn voucher_of(saved: Brood) -> Text? { saved.award()?.voucher_id }
-fn crediter_of(saved: Brood) -> Text? { saved.award()?.credit?.keeper_id }
+fn supplier_adder_of(saved: Brood) -> Text? { saved.award()?.supplier_added?.keeper_id }
 
 fn striker_of(saved: Brood) -> Text? {
   if saved.stage is :struck(_, strike) { strike.keeper_id } else { none }

@@ -2,7 +2,7 @@
 // rule were weakened or removed.
 import time { Date }
 import server/saved_state
-import ./brood { Award, Brood, Credit, Spawning, Stage, Strike }
+import ./brood { Award, Brood, SupplierAdded, Spawning, Stage, Strike }
 import ./catalog
 import ./profile { Profile }
 import ./roles { Role }
@@ -13,7 +13,11 @@ import ./tank { Entry, MemberId, SpeciesId, Stopping, Tank, TankKey }
 pub const march_1 = Date { year: 2027, month: 3, day: 1 }
 const by_cy = Award { voucher_id: "cy", day: march_1, fry: 12, points: 10, bonus: 5, number: 1 }
 const by_keeper = Strike { keeper_id: "keeper", day: march_1, reason: "They're hybrids." }
-const credited = Award { ..by_cy, credit: Credit { keeper_id: "keeper", day: march_1 } }
+
+const with_supplier_added = Award {
+  ..by_cy,
+  supplier_added: SupplierAdded { keeper_id: "keeper", day: march_1 },
+}
 
 // Ann's brood from Bo's stock.
 fn anns(species_id: Str, stage: Stage, days_old: Int = 60) -> Brood {
@@ -251,7 +255,7 @@ test "a vouch can't be forged, postdated or inflated" {
     Award { ..by_cy, fry: 13 },
     Award { ..by_cy, points: 50 },
     Award { ..by_cy, bonus: 25 },
-    credited,
+    with_supplier_added,
   )
   expect broken_by_saving("cy", "counted", anns("guppy", :confirmed(award))).contains("a vouch")
 }
@@ -302,49 +306,56 @@ fn broken_by_changing(user_id: Str, was: Brood, now: Brood) -> Text {
 
 test "only the keeper adds a supplier, who can't be the voucher" {
   forgetful = discus_from(none, by_cy)
-  expect broken_by_changing("keeper", forgetful, discus_from("bo", credited)) == ""
-  expect broken_by_changing("keeper", forgetful, discus_from("cy", credited))
+  expect broken_by_changing("keeper", forgetful, discus_from("bo", with_supplier_added)) == ""
+  expect broken_by_changing("keeper", forgetful, discus_from("cy", with_supplier_added))
     .contains("earns them points")
 
   user_id = each("ann", "bo")
-  by_member = Award { ..by_cy, credit: Credit { keeper_id: user_id, day: march_1 } }
+  by_member = Award { ..by_cy, supplier_added: SupplierAdded { keeper_id: user_id, day: march_1 } }
   expect broken_by_changing(user_id, forgetful, discus_from("bo", by_member))
     .contains("adds its supplier")
 }
 
 test "adding a supplier is signed and dated, and changes nothing else about the brood" {
-  fair = discus_from("bo", credited)
+  fair = discus_from("bo", with_supplier_added)
   changed = each(
     discus_from("bo", by_cy),
-    discus_from(none, credited),
-    discus_from("bo", Award { ..by_cy, credit: Credit { keeper_id: "di", day: march_1 } }),
+    discus_from(none, with_supplier_added),
     discus_from("bo", Award {
       ..by_cy,
-      credit: Credit { keeper_id: "keeper", day: march_1.with_day(2) },
+      supplier_added: SupplierAdded { keeper_id: "di", day: march_1 },
     }),
-    discus_from("bo", Award { ..credited, bonus: 25 }),
-    discus_from("bo", Award { ..credited, points: 50 }),
-    discus_from("bo", Award { ..credited, day: march_1.with_day(2) }),
-    discus_from("bo", Award { ..credited, number: 2 }),
+    discus_from("bo", Award {
+      ..by_cy,
+      supplier_added: SupplierAdded { keeper_id: "keeper", day: march_1.with_day(2) },
+    }),
+    discus_from("bo", Award { ..with_supplier_added, bonus: 25 }),
+    discus_from("bo", Award { ..with_supplier_added, points: 50 }),
+    discus_from("bo", Award { ..with_supplier_added, day: march_1.with_day(2) }),
+    discus_from("bo", Award { ..with_supplier_added, number: 2 }),
     Brood { ..fair, breeder_id: "di" },
     Brood { ..fair, spawning: Spawning { ..fair.spawning, note: "From Bo" } },
-    Brood { ..fair, stage: :struck(credited, by_keeper) },
+    Brood { ..fair, stage: :struck(with_supplier_added, by_keeper) },
   )
   expect broken_by_changing("keeper", discus_from(none, by_cy), changed)
     .contains("adds its supplier")
 }
 
 test "a supplier is never changed or removed, nor added to a struck or an unconfirmed brood" {
-  (added, forgetful) = (discus_from("bo", credited), discus_from(none, by_cy))
-  expect broken_by_changing("keeper", added, anns("discus", :struck(credited, by_keeper))) == ""
+  (added, forgetful) = (discus_from("bo", with_supplier_added), discus_from(none, by_cy))
+  expect broken_by_changing(
+    "keeper",
+    added,
+    anns("discus", :struck(with_supplier_added, by_keeper)),
+  ) == ""
 
   struck = Brood { ..forgetful, stage: :struck(by_cy, by_keeper) }
   for (was, now) in [
-    (added, discus_from("di", credited)),
-    (discus_from("bo", by_cy), discus_from("di", credited)),
+    (added, discus_from("di", with_supplier_added)),
+    (discus_from("bo", by_cy), discus_from("di", with_supplier_added)),
     (added, forgetful),
     (added, anns("discus", :struck(by_cy, by_keeper))),
-    (struck, anns("discus", :struck(credited, by_keeper))),
+    (struck, anns("discus", :struck(with_supplier_added, by_keeper))),
     (struck, added),
   ] {
     expect broken_by_changing("keeper", was, now).contains("adds its supplier")
@@ -357,7 +368,7 @@ test "a supplier is never changed or removed, nor added to a struck or an unconf
 test "a supplier who is added, and the keeper who added them, exist and aren't removed" {
   var before = blank_board()
   before.broods.put("discus", discus_from(none, by_cy))
-  added = discus_from("bo", credited)
+  added = discus_from("bo", with_supplier_added)
   missing = each("bo", "keeper")
   before.profiles.remove(missing)
   expect broken_by("keeper", before, db => db.broods.put("discus", added)).contains("names exists")

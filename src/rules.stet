@@ -3,7 +3,7 @@
 import time
 import server/saved_state { Tx }
 import ../share/club
-import ./brood { Award, Brood, Credit, Spawning }
+import ./brood { Award, Brood, SupplierAdded, Spawning }
 import ./calendar
 import ./names
 import ./profile { Profile }
@@ -72,7 +72,7 @@ pub fn is_each_awarded_by_a_vouch(before: State, after: State, tx: Tx) -> Bool {
       and award.day == calendar.today(tx.now)
       and award.points == listed.grade.points
       and award.bonus == listed.grade.bonus
-      and award.credit is none
+      and award.supplier_added is none
   })
 }
 
@@ -106,7 +106,7 @@ pub fn is_each_award_left_to_a_keeper(before: State, after: State, tx: Tx) -> Bo
     previous.stage is :confirmed(_)
       and roles.is_keeper(tx.role)
       and (is_only_struck(previous, award, brood, tx)
-        or is_only_credited(previous, award, brood, tx))
+        or has_only_gained_a_supplier(previous, award, brood, tx))
   })
 }
 
@@ -116,11 +116,11 @@ fn is_only_struck(previous: Brood, award: Award, brood: Brood, tx: Tx) -> Bool {
 }
 
 // It has gained a supplier, and says who added them today. Without those, it's just as it was.
-fn is_only_credited(previous: Brood, award: Award, brood: Brood, tx: Tx) -> Bool {
-  credit = Credit { keeper_id: tx.user_id, day: calendar.today(tx.now) }
+fn has_only_gained_a_supplier(previous: Brood, award: Award, brood: Brood, tx: Tx) -> Bool {
+  supplier_added = SupplierAdded { keeper_id: tx.user_id, day: calendar.today(tx.now) }
   unsupplied = Spawning { ..brood.spawning, supplier_id: none }
   brood.spawning.supplier_id is not none
-    and brood.stage == :confirmed(Award { ..award, credit })
+    and brood.stage == :confirmed(Award { ..award, supplier_added })
     and previous == Brood { ..brood, spawning: unsupplied, stage: :confirmed(award) }
 }
 

@@ -34,7 +34,15 @@ table Wait | days: Int {
 }
 
 data Slip { breeder: Person, supplier: Person?, kind: Kind, age: Age }
-type Deed = correct(Person?, Kind, Age) | count | lose | delete | vouch | strike | credit(Person?)
+
+type Deed =
+  | correct(Person?, Kind, Age)
+  | count
+  | lose
+  | delete
+  | vouch
+  | strike
+  | add_supplier(Person?)
 
 // A number picks one of the slips that have been handed in. Most deeds by just anyone are refused,
 // so `properly` has one done by whoever's job it is.
@@ -43,7 +51,7 @@ type Step =
   | attempt(Person, Deed, u8)
   | properly(Deed, u8)
   | vouch_for_all(Person)
-  | credit_all(Person)
+  | add_supplier_to_all(Person)
   | regrade(Kind, Price)
   | wait(Wait)
   | leave_or_return(Person)
@@ -56,7 +64,7 @@ data Filed {
   filed_on: Int,
   mark: Mark = :uncounted,
   voucher: Person? = none,
-  credited_on: Int? = none,
+  supplier_added_on: Int? = none,
 }
 
 // Days are counted from here, so that the year soon ends. Noon is the same day in London and UTC.
@@ -125,7 +133,7 @@ fn Paper.allows(self, person: Person, deed: Deed, filed: Filed) -> Bool {
     :delete => is_theirs or (person == breeder and filed.mark is :lost)
     :strike => person is :kim and filed.mark is :ticked(_, _)
     :vouch => @needs_a_vouch(filed) and person != breeder and supplier != person
-    :credit(chosen) => person is :kim
+    :add_supplier(chosen) => person is :kim
       and filed.mark is :ticked(_, _)
       and supplier is none
       and chosen is not none
@@ -156,9 +164,9 @@ fn Paper.record(edit self, person: Person, deed: Deed, at: Int) {
       @pile[at].voucher = person
       @spike.insert(0, id)
     }
-    :credit(supplier) => {
+    :add_supplier(supplier) => {
       @pile[at].slip.supplier = supplier
-      @pile[at].credited_on = @day
+      @pile[at].supplier_added_on = @day
     }
     :strike => {
       @pile[at].mark = :crossed_out
@@ -206,12 +214,14 @@ fn Season.take_step(edit self, step: Step) {
   match step {
     :raise(slip) => @raise(slip)
     :vouch_for_all(person) => for at in 0..slips { @attempt(person, :vouch, at) }
-    :credit_all(supplier) => for at in 0..slips { @attempt(:kim, :credit(supplier), at) }
+    :add_supplier_to_all(supplier) => for at in 0..slips {
+      @attempt(:kim, :add_supplier(supplier), at)
+    }
     :attempt(person, deed, pick) => if slips > 0 { @attempt(person, deed, pick % slips) }
     :properly(deed, pick) => if slips > 0 {
       breeder = @paper.pile[pick % slips].slip.breeder
       @attempt(
-        if deed is :vouch | :strike | :credit(_) { :kim } else { breeder },
+        if deed is :vouch | :strike | :add_supplier(_) { :kim } else { breeder },
         deed,
         pick % slips,
       )
@@ -261,7 +271,7 @@ fn Season.attempt(edit self, person: Person, deed: Deed, at: Int) {
     :delete => nursery.delete(edit db, edit tx, seen)
     :vouch => awards.vouch(edit db, edit tx, seen)
     :strike => awards.strike(edit db, edit tx, seen, "Hybrids")
-    :credit(supplier) =>
+    :add_supplier(supplier) =>
       awards.add_supplier(edit db, edit tx, seen, supplier.map(it => Text(it.name)))
   })
 
@@ -340,7 +350,7 @@ fn Season.compare_story(self, filed: Filed) {
   card = brood_cards.one(backend.fake_user("ann"), @now(), @db, filed.id)
   expect card.supplier?.id == filed.slip.supplier.map(it => Text(it.name))
   expect card.supplier_added.map(it => "{it.keeper.id} on {it.day}")
-    == filed.credited_on.map(day => "kim on {time.date(opening + 24h * day)}")
+    == filed.supplier_added_on.map(day => "kim on {time.date(opening + 24h * day)}")
 }
 
 fn row_of(standing: Standing) -> Row {

@@ -76,8 +76,8 @@ pub const broods: List<Sample> = [
   bred(:desmond, :zebra_pleco, 12, :growing),
 ]
 
-// The species that their breeders have since given up.
-pub const given_up: List<(Breeder, Standard)> = [
+// Who has since said "I no longer keep it", and of which species.
+pub const stops: List<(Breeder, Standard)> = [
   (:walter, :tequila_splitfin), (:marisol, :endler), (:tom, :swordtail),
 ]
 

@@ -4,7 +4,7 @@ import locale
 import extra/zoomable { Zoom, Zoomable }
 import ../../share/looks { Look }
 import ../../src/keeping { Keeping }
-import ../../src/lines { TankOnLine }
+import ../../src/lines { MapTankCard }
 import ./fish { FishShapes }
 
 const column_width = 140
@@ -84,7 +84,7 @@ test "a line of any size opens at its own size" (columns: u16, rows: u16, frame_
   expect near.whole.width <= frame.width + 0.001 and near.whole.height <= frame.height + 1.0
 }
 
-pub view LineMap(tanks: [TankOnLine], look: Look) {
+pub view LineMap(tanks: [MapTankCard], look: Look) {
   live spots = lay_out(tanks.map(tank => tank.parent))
   live width = (@spots.map(spot => spot.x).max() else 0) + column_width / 2
   live height = (@spots.map(spot => spot.y).max() else 0) + 104 + room_for_buttons
@@ -153,7 +153,7 @@ view Arrow(from: Spot, to: Spot) {
   />
 }
 
-view Tank(tank: TankOnLine, look: Look, spot: Spot) {
+view Tank(tank: MapTankCard, look: Look, spot: Spot) {
   <g class="tank" class.dry={tank.keeping is not :keeps} transform="translate({spot.x} {spot.y})">
     <rect class="glass" x="-44" width="88" height="54" rx="7"/>
     <path class="sand" d="M-43 46H43q0 7 -7 7H-36q-7 0 -7 -7Z"/>

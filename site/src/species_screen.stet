@@ -2,7 +2,7 @@
 import icons { Icon }
 import locale
 import ../../src/account { Member }
-import ../../src/lines { TankOnLine }
+import ../../src/lines { MapTankCard }
 import ../../src/offer_cards { SpeciesOffers }
 import ./fish { Fish }
 import ./layout { Shell }
@@ -106,7 +106,7 @@ view Offers(swaps: SpeciesOffers, on.offer) {
 }
 
 // The same line in words, by date.
-view Journey(tanks: [TankOnLine]) {
+view Journey(tanks: [MapTankCard]) {
   <div class="card stack">
     <h2>"Its journey"</h2>
     <ol class="story">
