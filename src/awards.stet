@@ -1,14 +1,14 @@
 // Giving a brood its points, and taking them away.
 import calls { Seen }
-import server/backend { Staff, Tx, User }
+import server/backend { Staff, Tx }
 import ./access { Caller }
 import ./account { Member }
-import ./brood { Award, Brood, SupplierAdded, Reason, Spawning, Strike }
+import ./brood { Award, Brood, Reason, Spawning, Strike, SupplierAdded }
 import ./brood_cards { Facts }
 import ./calendar
 import ./catalog
 import ./names
-import ./standings { all_bonus_due, all_points_due, bonus_due, points_due }
+import ./standings { bonus_due, points_due }
 import ./state { State }
 
 // Changes are saved one at a time, so of two vouches at once, the second sees what the first did.
@@ -67,10 +67,14 @@ export mutation add_supplier(edit db: State, edit tx: Tx, seen: Seen<Facts>, sup
   claim if succeeds {
     (old db).broods.row(id) is some(was) and every member_id: Text {
       every year: Int? {
-        all_points_due(db, member_id, year) == all_points_due(old db, member_id, year)
-          and all_bonus_due(db, member_id, year)
-            == all_bonus_due(old db, member_id, year)
-              + bonus_owed(was, supplier_id, member_id, year)
+        standings.moves_by(
+          old db,
+          db,
+          member_id,
+          year,
+          0,
+          bonus_owed(was, supplier_id, member_id, year),
+        )
       }
     }
   }
@@ -115,10 +119,14 @@ export mutation strike(edit db: State, edit tx: Tx, seen: Seen<Facts>, reason: R
   claim if succeeds {
     (old db).broods.row(id) is some(was) and every member_id: Text {
       every year: Int? {
-        all_points_due(db, member_id, year)
-            == all_points_due(old db, member_id, year) - points_due(was, member_id, year)
-          and all_bonus_due(db, member_id, year)
-            == all_bonus_due(old db, member_id, year) - bonus_due(was, member_id, year)
+        standings.moves_by(
+          old db,
+          db,
+          member_id,
+          year,
+          -points_due(was, member_id, year),
+          -bonus_due(was, member_id, year),
+        )
       }
     }
   }
@@ -128,59 +136,4 @@ export mutation strike(edit db: State, edit tx: Tx, seen: Seen<Facts>, reason: R
   :confirmed(award) = saved.stage else panic("only a confirmed brood may be struck out")
   struck_by = Strike { keeper_id: caller.id, day: caller.today, reason }
   db.broods.put(seen.value.id, Brood { ..saved, stage: :struck(award, struck_by) })
-}
-
-// Nothing calls this. It proves the rule about strikes of the standings that members read, for any
-// year or for all time.
-pub fn strike_takes_only_its_own_points(
-  edit db: State,
-  edit tx: Tx,
-  seen: Seen<Facts>,
-  reason: Reason,
-  reader: User,
-  year: Int?,
-) -> ProofOnly<Bool> {
-  claim succeeds and result
-
-  was = db.broods.get(seen.value.id) else return proof_only(true)
-  before = standings.board(reader, db, year).standings
-  strike(edit db, edit tx, seen, reason) catch _ { return proof_only(true) }
-  after = standings.board(reader, db, year).standings
-  proof_only(
-    every earlier in before {
-      every later in after {
-        if later.member.id == earlier.member.id {
-          later.points == earlier.points - points_due(was, later.member.id, year)
-            and later.bonus == earlier.bonus - bonus_due(was, later.member.id, year)
-        }
-      }
-    }
-  )
-}
-
-// Nothing calls this either. It proves the same of adding a supplier.
-pub fn supplier_gains_only_that_bonus(
-  edit db: State,
-  edit tx: Tx,
-  seen: Seen<Facts>,
-  supplier_id: Text?,
-  reader: User,
-  year: Int?,
-) -> ProofOnly<Bool> {
-  claim succeeds and result
-
-  was = db.broods.get(seen.value.id) else return proof_only(true)
-  before = standings.board(reader, db, year).standings
-  add_supplier(edit db, edit tx, seen, supplier_id) catch _ { return proof_only(true) }
-  after = standings.board(reader, db, year).standings
-  proof_only(
-    every earlier in before {
-      every later in after {
-        if later.member.id == earlier.member.id {
-          later.points == earlier.points
-            and later.bonus == earlier.bonus + bonus_owed(was, supplier_id, later.member.id, year)
-        }
-      }
-    }
-  )
 }

@@ -15,7 +15,7 @@ import ./profile { Profile, UserName }
 import ./references
 import ./roles { Role }
 import ./standard_species
-import ./state { database, State }
+import ./state { State, database }
 import ./swap
 
 // If the role went to whoever joined first, a stranger could take over a new server. If no keeper
@@ -88,8 +88,8 @@ Invitation is backend.Change {
     }
 
     account.check_name_is_free(db, member.id, @name)
-    db.profiles.put(member.id, Profile { name: @name, has_left: member.disabled })
-    if member.disabled { swap.send_away(edit db, member.id) }  // as whenever that mark is set
+    db.profiles.put(member.id, Profile { name: @name })
+    set_has_left(edit db, member.id, member.disabled)
   }
 }
 
@@ -179,6 +179,11 @@ export mutation set_disabled(
     members.enable(edit tx, id, members.as_staff(staff), database)
   }
 
-  _ = db.profiles.update(id, profile => { profile.has_left = is_disabled })
-  if is_disabled { swap.send_away(edit db, id) }
+  set_has_left(edit db, id, is_disabled)
+}
+
+// A leaver can't have an open offer or a waiting request, so those go when the mark is set.
+fn set_has_left(edit db: State, id: Text, has_left: Bool) {
+  _ = db.profiles.update(id, profile => { profile.has_left = has_left })
+  if has_left { swap.send_away(edit db, id) }
 }

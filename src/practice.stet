@@ -55,7 +55,6 @@ export mutation start(_keeper: Staff, edit db: State, edit tx: Tx) {
   }
 
   claim if succeeds and references.are_whole(old db) { references.are_whole(db) }
-  claim if succeeds and references.are_offers_whole(old db) { references.are_offers_whole(db) }
 
   if db.is_practice or not practice_rules.is_blank(db) {
     fail calls.invalid("The board is already in use, so a practice season can't start.")

@@ -9,18 +9,15 @@ pub spec fn are_whole(db: State) -> Bool {
   (every id: Text {
     if db.broods.row(id) is some(saved) { is_brood_whole(db, saved) }
   })
-    and every key: TankKey {
+    and (every key: TankKey {
       if db.tanks.row(key) is some(tank) { is_tank_whole(db, key, tank) }
+    })
+    and every id: Text {
+      if db.offers.row(id) is some(saved) { is_offer_whole(db, saved) }
     }
 }
 
-pub spec fn are_offers_whole(db: State) -> Bool {
-  every id: Text {
-    if db.offers.row(id) is some(saved) { is_offer_whole(db, saved) }
-  }
-}
-
-pub proof fn begin_whole() { claim are_whole(State {}) and are_offers_whole(State {}) }
+pub proof fn begin_whole() { claim are_whole(State {}) }
 
 pub spec fn is_brood_whole(db: State, saved: Brood) -> Bool {
   db.catalog.has(saved.spawning.species_id)
@@ -46,17 +43,16 @@ pub spec fn is_offer_whole(db: State, saved: Offer) -> Bool {
 
 // Tests just the references that a change adds.
 pub fn are_new_ones_whole(before: State, after: State) -> Bool {
-  State { profiles, catalog, broods, tanks, .. } = after
-  broods.all_changes(
+  are_new_broods_whole(before, after)
+    and are_new_tanks_whole(before, after)
+    and are_new_offers_whole(before, after)
+}
+
+fn are_new_broods_whole(before: State, after: State) -> Bool {
+  after.broods.all_changes(
     before.broods,
     (_, was, now) => are_new_names_whole(after, was, now else return true),
   )
-    and tanks.all_changes(before.tanks, (key, was, now) => {
-      tank = now else return true
-      earlier = was?.entries else []
-      (was is not none or (catalog.has(species_of(key)) and profiles.has(owner_of(key))))
-        and tank.entries.all(it => is_none_or_member(after, it.supplier_id) or earlier.has(it))
-    })
 }
 
 fn are_new_names_whole(db: State, was: Brood?, saved: Brood) -> Bool {
@@ -78,7 +74,17 @@ fn is_same_or_member(db: State, was: Brood?, saved: Brood, named: fn(Brood) -> T
   (was is some(earlier) and named(earlier) == named(saved)) or is_none_or_member(db, named(saved))
 }
 
-pub fn are_new_offers_whole(before: State, after: State) -> Bool {
+fn are_new_tanks_whole(before: State, after: State) -> Bool {
+  State { profiles, catalog, tanks, .. } = after
+  tanks.all_changes(before.tanks, (key, was, now) => {
+    tank = now else return true
+    earlier = was?.entries else []
+    (was is not none or (catalog.has(species_of(key)) and profiles.has(owner_of(key))))
+      and tank.entries.all(it => is_none_or_member(after, it.supplier_id) or earlier.has(it))
+  })
+}
+
+fn are_new_offers_whole(before: State, after: State) -> Bool {
   State { profiles, catalog, offers, .. } = after
   offers.all_changes(before.offers, (_, was, now) => {
     saved = now else return true

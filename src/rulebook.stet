@@ -1,5 +1,6 @@
 // Every rule that the store enforces, grouped by the changes that it binds. Each is tested as a
 // change is saved, and its `proved require` proves that no mutation or job can break it.
+// Those lines are proved for each mutation only because the callers in state.stet have one too.
 import server/saved_state { Checks, Tx }
 import ./practice_rules
 import ./references
@@ -39,11 +40,6 @@ pub fn for_every_change(before: State, after: State, edit tx: Tx) {
     rules.is_each_confirmed_for_a_member(before, after),
   )
   proved require kept_no_leavers
-
-  // The proof that a map has no step twice rests on this. Only tests skip proofs.
-  if not tx.skips_proof {
-    proved require if rules.has_no_entry_twice(before) { rules.has_no_entry_twice(after) }
-  }
 }
 
 // The real board is blank when a practice season starts, and again when it ends. So these two
@@ -164,16 +160,10 @@ pub fn for_every_saved_row(before: State, after: State, edit checks: Checks) {
   proved require kept_in_stock
 
   kept_all_exist = checks.keeps_rule(
-    "each member and species that a brood or a tank names exists",
+    "each member and species that a brood, a tank or an offer names exists",
     references.are_new_ones_whole(before, after),
   )
   proved require kept_all_exist
-
-  kept_offers_whole = checks.keeps_rule(
-    "each member and species that an offer names exists",
-    references.are_new_offers_whole(before, after),
-  )
-  proved require kept_offers_whole
 
   kept_members = checks.keeps_rule(
     "a member whom a row names isn't removed",
@@ -186,13 +176,4 @@ pub fn for_every_saved_row(before: State, after: State, edit checks: Checks) {
     references.does_each_species_stay(before, after),
   )
   proved require kept_species
-
-  // Those four only read the rows that changed, and this shows that they cover all the rest.
-  proved require if references.are_whole(before) and checks.have_passed() {
-    references.are_whole(after)
-  }
-
-  proved require if references.are_offers_whole(before) and checks.have_passed() {
-    references.are_offers_whole(after)
-  }
 }

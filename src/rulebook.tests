@@ -2,7 +2,7 @@
 // rule were weakened or removed.
 import time { Date }
 import server/saved_state
-import ./brood { Award, Brood, SupplierAdded, Spawning, Stage, Strike }
+import ./brood { Award, Brood, Spawning, Stage, Strike, SupplierAdded }
 import ./catalog
 import ./profile { Profile }
 import ./roles { Role }
@@ -274,7 +274,7 @@ test "a vouch is for a counted brood, as its breeder wrote it" {
   expect broken_by_saving("cy", each("new", "growing", "young"), vouched).contains("a vouch")
 }
 
-test "a confirmed brood only changes when the keeper strikes it out" {
+test "only the keeper strikes out a confirmed brood, and nobody rewrites or deletes one" {
   struck = anns("platy", :struck(by_cy, by_keeper))
   expect broken_by_saving("keeper", "confirmed", struck) == ""
 

@@ -3,7 +3,7 @@
 import time
 import server/saved_state { Tx }
 import ../share/club
-import ./brood { Award, Brood, SupplierAdded, Spawning }
+import ./brood { Award, Brood, Spawning, SupplierAdded }
 import ./calendar
 import ./names
 import ./profile { Profile }

@@ -42,12 +42,25 @@ spec fn is_in_year(award: Award, year: Int?) -> Bool {
   if year is some(wanted) { award.day.year == wanted }
 }
 
-pub spec fn all_points_due(db: State, member_id: Text, year: Int?) -> Int {
+spec fn all_points_due(db: State, member_id: Text, year: Int?) -> Int {
   db.broods.entries().sum(row => points_due(row.1, member_id, year))
 }
 
-pub spec fn all_bonus_due(db: State, member_id: Text, year: Int?) -> Int {
+spec fn all_bonus_due(db: State, member_id: Text, year: Int?) -> Int {
   db.broods.entries().sum(row => bonus_due(row.1, member_id, year))
+}
+
+// Whether a change adds just these amounts to a member's points and bonus.
+pub spec fn moves_by(
+  before: State,
+  after: State,
+  member_id: Text,
+  year: Int?,
+  points: Int,
+  bonus: Int,
+) -> Bool {
+  all_points_due(after, member_id, year) == all_points_due(before, member_id, year) + points
+    and all_bonus_due(after, member_id, year) == all_bonus_due(before, member_id, year) + bonus
 }
 
 spec fn adds_up(standing: Standing, db: State, year: Int?) -> Bool {
@@ -101,6 +114,29 @@ export query board(_user: User, db: State, year: Int?) -> Board {
     standings: rank(db, broods),
     totals: add_up(broods),
     years: Set.of(all_time.filter_map(year_of)).into_list().sorted().reversed(),
+  }
+}
+
+// A strike and an added supplier each claim what they move every member by. This carries that over
+// to the standings that anyone reads, for a member who is listed both before and after.
+pub proof fn the_board_moves_with_the_broods(
+  before: State,
+  after: State,
+  reader: User,
+  member_id: Text,
+  year: Int?,
+  points: Int,
+  bonus: Int,
+) {
+  require moves_by(before, after, member_id, year, points, bonus)
+  claim if board(reader, before, year) returns was and board(reader, after, year) returns now {
+    every earlier in was.standings {
+      every later in now.standings {
+        if earlier.member.id == member_id and later.member.id == member_id {
+          later.points == earlier.points + points and later.bonus == earlier.bonus + bonus
+        }
+      }
+    }
   }
 }
 
@@ -188,7 +224,7 @@ fn vouch_order(saved: Brood) -> (Int, Int) {
   (award.number, award.day.day_number())
 }
 
-pub fn confirmed(db: State) -> List<Brood> {
+fn confirmed(db: State) -> List<Brood> {
   claim every id: Text {
     every year: Int? {
       result.sum(saved => points_due(saved, id, year)) == all_points_due(db, id, year)
@@ -225,7 +261,7 @@ spec fn is_tally_of(standing: Standing, broods: [Brood]) -> Bool {
 }
 
 // Someone who has left the club is only listed if they have points.
-pub fn rank(db: State, broods: [Brood]) -> List<Standing> {
+fn rank(db: State, broods: [Brood]) -> List<Standing> {
   claim every standing in result { is_tally_of(standing, broods) }
   claim is_ranked(result)
   claim every id: Text {

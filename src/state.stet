@@ -6,8 +6,10 @@ import server/store
 import ./brood { Brood, BroodIndexes, Score }
 import ./offer { Offer, OfferIndexes }
 import ./profile { Profile, ProfileIndexes }
+import ./references
 import ./roles { Role }
 import ./rulebook
+import ./rules
 import ./species { Species, SpeciesIndexes }
 import ./tank { Tank, TankKey }
 
@@ -76,10 +78,21 @@ pub State is saved_state.Stored {
     } else {
       rulebook.for_any_other_change(before, after, edit tx)
     }
+
+    // The proof that a map has no step twice rests on this. Only tests skip proofs.
+    if not tx.skips_proof {
+      proved require if rules.has_no_entry_twice(before) { rules.has_no_entry_twice(after) }
+    }
   }
 
   // This runs after every change too, and a release also runs it on the rows that it starts with.
   fn invariants(before: State, after: State, edit checks: saved_state.Checks) {
     rulebook.for_every_saved_row(before, after, edit checks)
+
+    // The rules about references only read the rows that changed, and this shows that they cover
+    // all the rest.
+    proved require if references.are_whole(before) and checks.have_passed() {
+      references.are_whole(after)
+    }
   }
 }
