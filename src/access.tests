@@ -3,15 +3,15 @@ import server/access_test { Customer }
 import server/request_search
 import server/scenarios { anonymous }
 import server/two_worlds
-import ./account { joined, signed_in }
+import ./account
 import ./awards
 import ./brood_cards
-import ./cast { Actor, actor }
+import ./cast { Actor, Slip, actor, first_keeper, joined, signed_in }
 import ./catalog
 import ./lines
 import ./main { play }
 import ./nursery
-import ./people { invited }
+import ./people
 import ./practice
 import ./standings
 import ./swap
@@ -73,8 +73,8 @@ test "no request panics or breaks a rule" with scenarios {
 fn set_up_users(name: Str) -> Customer {
   (member, signed_out, keeper) = (actor(name), joined("old-{name}"), signed_in("keeper"))
   expect signed_out.post("/_calls/sign_out", "").status() == 204
-  (leaver, leaver_id) = invited("left-{name}", :keeper)
-  use_the_board(member, Actor { client: leaver, id: leaver_id })
+  leaver = actor("left-{name}", :keeper)
+  use_the_board(member, leaver)
   Customer {
     people: [member.client],
     staff: [copy keeper],  // They may see every user's data.
@@ -84,7 +84,7 @@ fn set_up_users(name: Str) -> Customer {
       "/_calls/awards/possible_suppliers",
     ],
     refused: [(signed_out, "/_calls/account/me")],
-    leavers: [(leaver, keeper.new_call(Server.people.set_disabled(leaver_id, true)))],
+    leavers: [(leaver.client, keeper.new_call(Server.people.set_disabled(leaver.id, true)))],
   }
 }
 
@@ -102,7 +102,7 @@ fn use_the_board(member: Actor, keeper: Actor) {
   use_the_swap_table(member, keeper)
 
   // These only work once, so they come last, and the test has the others try them first.
-  adding = Server.awards.add_supplier(keeper.sees(scored), cast.first_keeper().id)
+  adding = Server.awards.add_supplier(keeper.sees(scored), first_keeper().id)
   keeper.strike(struck)
   keeper.client.send(adding)
 }
@@ -193,7 +193,7 @@ fn do_chore(ann: Actor, kim: Actor, chore: Chore, pick: u8) {
     :ask => for card in kim.swaps().offers { _ = kim.ask(card.id) }
     :swap_step => for member in [ann, kim] {
       errand = member.swaps().errands.first().map(it => copy it) else continue
-      slip = cast.Slip { offer_id: errand.offer_id, number: errand.request.number }
+      slip = Slip { offer_id: errand.offer_id, number: errand.request.number }
       match (errand.request.turn, pick % 2) {
         (:reserved, 0) => member.hand_over(slip)
         (:reserved, _) => member.turn_down(slip)

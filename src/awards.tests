@@ -2,14 +2,12 @@ import calls { Edit }
 import tasks
 import test_tabs { css }
 import server/scenarios { anonymous, becomes_true, wait }
-import ./account { signed_in }
-import ./cast { actor }
+import ./cast { actor, lanes, signed_in }
 import ./lines
 import ./main { play }
 import ./nursery { SpawningForm }
 import ./people
 import ./roles
-import ./standings { lanes }
 
 with scenarios
 

@@ -1,8 +1,13 @@
-// The members who appear in the scenes, and the steps that they take by calling the server.
+// The helpers that the tests share: the members who appear in the scenes, the steps that they take,
+// what they're shown, and boards for tests that need no server.
 import calls { Edit, Seen }
+import test_tabs { BrowserTab, css }
 import time { Date }
-import server/scenarios { TestClient }
-import ./account { signed_in }
+import server/saved_state
+import server/scenarios {
+  Checkpoint, TestClient, anonymous, as_user, becomes_true, checkpoint, last_as_reply,
+}
+import ./account
 import ./awards
 import ./brood_cards { BroodCard, Facts }
 import ./closing { Closing, Retreat }
@@ -10,18 +15,70 @@ import ./lines
 import ./nursery { SpawningForm }
 import ./offer { BagCount }
 import ./offer_cards { SwapTable }
-import ./people { invited }
+import ./people
+import ./profile { Profile }
+import ./reset
 import ./roles { Role }
+import ./standard_species
 import ./standings
+import ./state { State }
 import ./swap
-import ./tank { Entry }
+import ./tank { Entry, MemberId, SpeciesId, TankKey }
 import ./tanks
+
+// ## Members
 
 pub data Actor { client: TestClient, id: Text }
 
+// Someone whom the keeper has invited, and who has accepted.
 pub fn actor(name: Str, role: Role = :member) -> Actor {
-  (client, id) = invited(name, role)
-  Actor { client, id }
+  (keeper, since) = (signed_in("keeper"), checkpoint())
+  keeper.send(Server.people.invite(name, "{name}@example.com", role))
+  anonymous().send(Server.reset.set_password(mailed_code(name, since), "a-password"))
+  Actor { client: signed_in(name), id: id_of(keeper, name) }
+}
+
+// Someone who already has an account, in a new session.
+pub fn returning(name: Str) -> Actor {
+  client = signed_in(name)
+  Actor { id: client.send(Server.account.me()).id, client }
+}
+
+pub fn first_keeper() -> Actor { returning("keeper") }
+
+// Bo has one entry of discus, from outside the club.
+pub fn club() -> (Actor, Actor, Actor, Actor) {
+  (ann, bo, cy, di) = (actor("ann"), actor("bo"), actor("cy"), actor("di"))
+  bo.enter_stock("discus", "2025-01-10")
+  (ann, bo, cy, di)
+}
+
+pub fn joined(name: Str) -> TestClient { actor(name).client }
+
+// Returns the code in the newest mail to them, which starts with that or with a link that ends in
+// it.
+pub fn mailed_code(name: Str, since: Checkpoint) -> Text {
+  to_them: Text = "MAIL {name}@example.com"
+  expect becomes_true(20s, () => not since.outgoing_calls(to_them).is_empty())
+  line = copy last_as_reply(since.outgoing_calls(to_them)).body.lines()[0]
+  Text(line.cut('#').1 else line)
+}
+
+// The settings in `play` add a keeper, who is `signed_in("keeper")`.
+pub fn signed_in(name: Str) -> TestClient {
+  signing_in = Server.account.sign_in("{name}@example.com", "a-password")
+  as_user(name).with_login(anonymous().post_call(signing_in))
+}
+
+pub fn sign_in_by_form(tab: BrowserTab, name: Str, password: Str) {
+  tab.type("Email", "{name}@example.com")
+  tab.type("Password", password)
+  tab.click("Sign in")
+}
+
+pub fn id_of(keeper: TestClient, name: Str) -> Text {
+  everyone = keeper.send(Server.people.list())
+  copy (everyone.first_where(it => it.email == "{name}@example.com") else panic("not listed")).id
 }
 
 // The first keeper disables or enables their account.
@@ -33,9 +90,19 @@ pub fn Actor.rejoin(self) {
   signed_in("keeper").send(Server.people.set_disabled(@id, false))
 }
 
+// ## Days
+
+// The day on which every scene starts.
+pub const march_1 = Date { year: 2027, month: 3, day: 1 }
+
+// Takes a day such as "2025-01-10".
+pub fn date(day: Str) -> Date { Date.parse(day) else panic("that isn't a date") }
+
 pub fn Actor.days_ago(self, days: Int) -> Date {
   @client.send(Server.account.me()).today.plus_days(-days) else never
 }
+
+// ## Broods
 
 // Returns the new brood's id.
 pub fn Actor.log(self, species_id: Str, from: Actor? = none, days_old: Int = 60) -> Text {
@@ -68,12 +135,15 @@ pub fn Actor.total_of(self, member_id: Str) -> Int {
   @client.send(Server.standings.score_sheet(member_id)).standing.total
 }
 
-// Takes a day such as "2025-01-10".
-pub fn date(day: Str) -> Date { Date.parse(day) else panic("that isn't a date") }
+// ## Stock and swaps
 
 // With no `from`, the stock is from outside the club.
 pub fn Actor.enter_stock(self, species_id: Str, day: Str, from: Actor? = none) {
   @client.send(Server.tanks.add_arrival(species_id, from?.id, date(day)))
+}
+
+pub fn Actor.stock_of(self, species_id: Str) -> List<Entry> {
+  @client.send(Server.lines.one(species_id)).my_arrivals
 }
 
 // Returns the new offer's id.
@@ -108,16 +178,6 @@ pub fn Actor.confirm(self, slip: Slip) {
 
 pub fn Actor.deny(self, slip: Slip) { @client.send(Server.swap.deny(slip.offer_id, slip.number)) }
 
-pub fn Actor.stock_of(self, species_id: Str) -> List<Entry> {
-  @client.send(Server.lines.one(species_id)).my_arrivals
-}
-
-// The first keeper.
-pub fn first_keeper() -> Actor {
-  client = signed_in("keeper")
-  Actor { id: client.send(Server.account.me()).id, client }
-}
-
 // ## Steps that can close an offer
 // The actor agrees to whatever they're asked.
 
@@ -145,4 +205,64 @@ pub fn Actor.correct(self, id: Str, species_id: Str) {
   _ = @client.send(
     Server.nursery.correct(id, Edit.of(was, SpawningForm { ..was, species_id }), agreed_closing)
   )
+}
+
+// ## What members are shown
+
+pub fn who_keeps(asker: Actor, species_id: Str) -> List<Text> {
+  asker.client.send(Server.lines.one(species_id)).kept_by.map(member => Text(member.name))
+}
+
+// Each tank on the map, written after those that it hangs from.
+pub fn map_of(asker: Actor, species_id: Str) -> List<Text> {
+  var paths = List<Text>()
+  for tank in asker.client.send(Server.lines.one(species_id)).tanks {
+    above = tank.parent.map(parent => "{paths[parent]} > ") else ""
+    dated = tank.day.map(day => " {day.year}") else ""
+    paths.push("{above}{tank.member.name}{dated}")
+  }
+
+  paths
+}
+
+// Each lane's place, name, total, and its points for breeding and for supplying.
+pub fn lanes(tab: BrowserTab) -> List<Text> {
+  parts = tab.texts(css(".lane .place, .lane .name, .lane .total, .lane .split-points span"))
+  parts.chunks(5).map(lane => lane.join(" | "))
+}
+
+// Who has asked, as a newly opened Swap screen lists them.
+pub fn askers(reader: Actor) -> Text { shown(reader, ".asker") }
+
+pub fn notices(reader: Actor) -> Text { shown(reader, ".notice p") }
+
+// What a newly opened screen has in each place that the selector finds.
+pub fn shown(reader: Actor, selector: Str, address: Str = "/swap") -> Text {
+  tab = reader.client.open_tab(address)
+  texts = tab.texts(css(selector)).join(", ")
+  tab.close()
+  texts
+}
+
+// ## Boards with no server
+
+// It has the standard species, and members whose names are their ids.
+pub fn blank_board(ids: [Str] = ["ann", "bo", "cy", "di", "keeper"]) -> State {
+  var db = State {}
+  standard_species.add_all(edit db)
+  for id in ids { db.profiles.put(id, Profile { name: id }) }
+  db
+}
+
+pub fn tank_of(member_id: Str, species_id: Str) -> TankKey {
+  (SpeciesId(species_id), MemberId(member_id))
+}
+
+// Returns the name of the rule that stops `user_id` from making this edit, or "" if none does.
+pub fn broken_by(user_id: Str, before: State, make_edit: fn(edit State)) -> Text {
+  role: Role = if user_id == "keeper" { :keeper } else { :member }
+  var after = copy before, tx = saved_state.fake_tx(user_id, march_1.start_of_day(), role.rank())
+  make_edit(edit after)
+  saved_state.run_rules(before, after, edit tx)
+  if tx.broken_rule is some(rule) { "{rule.text()}" } else { "" }
 }

@@ -1,10 +1,8 @@
 import test_tabs { css }
 import server/scenarios { anonymous }
-import ./account { joined, signed_in }
-import ./cast { actor }
+import ./cast { actor, club, joined, signed_in }
 import ./main { play }
 import ./standard_species { Standard }
-import ./swap { club }
 
 with scenarios
 

@@ -4,11 +4,9 @@ import tasks
 import test_tabs { BrowserTab, css }
 import server/scenarios
 import ./brood_cards { BroodCard }
-import ./cast { Actor, actor }
-import ./lines
+import ./cast { Actor, actor, askers, club, notices, who_keeps }
 import ./main { play }
 import ./nursery { SpawningForm }
-import ./swap { askers, club, notices }
 import ./tanks
 
 with scenarios, test_tabs
@@ -63,7 +61,7 @@ test "saying that you've stopped asks first, and a hand-over isn't counted or en
     tab.click("I no longer keep it")
     expect question(tab) == "" and tab.is_visible("You used to keep this species.")
     ann.client.open_tab("/swap").click("Got them: Discus from bo")
-    expect lines.who_keeps(bo, "discus") == ["ann"]
+    expect who_keeps(bo, "discus") == ["ann"]
   })
 }
 
@@ -98,7 +96,7 @@ test "stock that's entered again after a stop is one entry, and removing it leav
     (_, bo, _, _) = club()
     bo.stop_keeping("discus")
     bo.enter_stock("discus", "2025-01-10")
-    expect bo.stock_of("discus").size == 1 and lines.who_keeps(bo, "discus") == ["bo"]
+    expect bo.stock_of("discus").size == 1 and who_keeps(bo, "discus") == ["bo"]
 
     tab = bo.client.open_tab("/species/discus")
     tab.click(remove_bos)
@@ -162,7 +160,7 @@ test "losing a last brood keeps the offer, and deleting it asks once and closes 
     tab.click("The fry didn't make it")
     expect question(tab).contains("Did none of the fry") and not question(tab).contains("offer")
     tab.click("Mark as lost")
-    expect lines.who_keeps(cy, "guppy") == ["ann"] and askers(cy) == "cy Reserved"
+    expect who_keeps(cy, "guppy") == ["ann"] and askers(cy) == "cy Reserved"
 
     tab.click("Delete")
     expect question(tab)
@@ -293,7 +291,7 @@ test "the page warns just when an offer then closes, and counts the requests tha
       }
     }
 
-    if lines.who_keeps(ann, "guppy").is_empty() { _ = ann.log("guppy") }
+    if who_keeps(ann, "guppy").is_empty() { _ = ann.log("guppy") }
     id = ann.offer("guppy", 2)
     slips = others[..asking].map(other => other.ask(id))
     if is_one_handed_over and slips is [first, ..] { ann.hand_over(first) }
@@ -335,7 +333,7 @@ fn Move.begin(self, ann: Actor, tab: BrowserTab) {
         "Remove the stock from outside the club, Jan {entries[pick % entries.size].day.day}, 2025"
       )
     }
-    :stop if lines.who_keeps(ann, "guppy") == ["ann"] => {
+    :stop if who_keeps(ann, "guppy") == ["ann"] => {
       tab.visit("/species/guppy")
       tab.click("I no longer keep it")
     }

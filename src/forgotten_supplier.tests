@@ -5,14 +5,14 @@ import test_tabs { BrowserTab, css }
 import server/scenarios { anonymous, becomes_true, kill, start, wait }
 import ./awards
 import ./brood_cards
-import ./cast { Actor, actor, date, first_keeper }
+import ./cast { Actor, actor, date, first_keeper, id_of, lanes, map_of, who_keeps }
 import ./catalog
-import ./lines { map_of, who_keeps }
+import ./lines
 import ./main { play }
 import ./people
 import ./practice
 import ./species { Species }
-import ./standings { lanes }
+import ./standings
 import ./tanks
 
 with scenarios
@@ -203,7 +203,7 @@ test "an invitee can be added, and their invitation then can't be withdrawn" {
   play(() => {
     Club { keeper, discus, .. } = Club()
     keeper.client.send(Server.people.invite("zoe", "zoe@example.com", :member))
-    zoe = Actor { ..keeper, id: people.id_of(keeper.client, "zoe") }
+    zoe = Actor { ..keeper, id: id_of(keeper.client, "zoe") }
     keeper.add_supplier(discus, zoe)
     expect scores(keeper) == "ann 50, zoe 25"
     expect keeper.client.send(Server.people.withdraw(zoe.id)) fails e

@@ -2,11 +2,11 @@
 import tasks
 import test_tabs { BrowserTab, css }
 import server/scenarios { TestClient, anonymous, checkpoint, set_peer, wait }
-import ./account { mailed_code, signed_in }
-import ./cast { Actor, actor }
+import ./account
+import ./cast { Actor, actor, id_of, mailed_code, signed_in }
 import ./lines
 import ./main { play }
-import ./people { id_of }
+import ./people
 import ./reset
 import ./roles { Role }
 

@@ -1,7 +1,7 @@
 // These measure a species' map, so they run in Chromium.
 import test_tabs { BoundingBox, BrowserTab, css }
 import server/scenarios
-import ./cast { Actor, actor }
+import ./cast { Actor, actor, date }
 import ./main { play }
 
 with scenarios, test_tabs
@@ -185,7 +185,7 @@ test "any line opens readably at its first tank, and any tank can be reached" (
   set_time_limit(5m)
   play(() => {
     members = Person.all.map(person => actor(person.name))
-    var day = cast.date("2025-01-01")
+    var day = date("2025-01-01")
     for Batch { from, to, entries } in batches[..min(used, batches.size)] {
       for _ in 0..entries {
         day = day.plus_days(1) else never

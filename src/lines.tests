@@ -2,8 +2,8 @@ import calls { Edit }
 import test_tabs { BrowserTab, css }
 import server/saved_state
 import server/scenarios
-import ./account { signed_in }
-import ./cast { Actor, actor }
+import ./account
+import ./cast { Actor, actor, date, map_of, signed_in, who_keeps }
 import ./main { play }
 import ./nursery
 import ./people
@@ -13,10 +13,6 @@ import ./state
 import ./tanks
 
 with scenarios
-
-pub fn who_keeps(asker: Actor, species_id: Str) -> List<Text> {
-  asker.client.send(Server.lines.one(species_id)).kept_by.map(member => Text(member.name))
-}
 
 test "a member keeps what they've bred or been given, until they stop or leave" {
   play(() => {
@@ -216,18 +212,6 @@ test "a brood that's logged after a stop overrides it, whichever species it was 
 
 // ## Restocking
 
-// Each tank on the map, written after those that it hangs from.
-pub fn map_of(asker: Actor, species_id: Str) -> List<Text> {
-  var paths = List<Text>()
-  for tank in asker.client.send(Server.lines.one(species_id)).tanks {
-    above = tank.parent.map(parent => "{paths[parent]} > ") else ""
-    dated = tank.day.map(day => " {day.year}") else ""
-    paths.push("{above}{tank.member.name}{dated}")
-  }
-
-  paths
-}
-
 test "new stock doesn't rewrite where passed-on fish came from" with test_tabs {
   play(() => {
     (ann, bo, cy, di) = (actor("ann"), actor("bo"), actor("cy"), actor("di"))
@@ -284,7 +268,7 @@ test "broods of stock that's on the line add no step, but more of that stock doe
     (ann, bo) = (actor("ann"), actor("bo"))
     ann.enter_stock("platy", "2026-01-10", from: bo)
     for (day, from) in [("2026-09-01", some(bo)), ("2026-10-01", some(bo)), ("2026-11-01", none)] {
-      _ = ann.log("platy", from, days_old: time.days_between(cast.date(day), ann.days_ago(0)))
+      _ = ann.log("platy", from, days_old: time.days_between(date(day), ann.days_ago(0)))
     }
 
     tab = ann.client.open_tab("/species/platy")
@@ -325,7 +309,7 @@ test "fish that come back and move on make one chain, in whatever order that's t
 test "fish that were passed on before their supplier's first step hang from that step" {
   play(() => {
     (ann, bo) = (actor("ann"), actor("bo"))
-    _ = ann.log("discus", days_old: time.days_between(cast.date("2026-10-01"), ann.days_ago(0)))
+    _ = ann.log("discus", days_old: time.days_between(date("2026-10-01"), ann.days_ago(0)))
     bo.enter_stock("discus", "2026-03-01", from: ann)
     expect map_of(bo, "discus") == ["ann 2026", "ann 2026 > bo 2026"]
   })
@@ -549,7 +533,7 @@ fn History.take_back(edit self, actors: [Actor], at: Int) {
   }
 }
 
-fn Step.date(self) -> Date { cast.date("2027-02-0{@day + 1}") }
+fn Step.date(self) -> Date { date("2027-02-0{@day + 1}") }
 fn Step.supplier_id(self, actors: [Actor]) -> Text? { actors[Int(try @from)].id }
 
 fn Step.spawning(self, actors: [Actor], species_id: Str) -> nursery.SpawningForm {

@@ -1,8 +1,7 @@
 import test_tabs { BrowserTab, css }
 import server/scenarios { wait }
-import ./account { signed_in }
 import ./brood_cards
-import ./cast { Actor, actor }
+import ./cast { Actor, actor, signed_in }
 import ./main { play }
 
 with scenarios

@@ -1,23 +1,10 @@
 import test_tabs { css, open_tab }
 import server/scenarios { TestClient, anonymous, checkpoint, start }
-import ./account { mailed_code, signed_in }
+import ./account
+import ./cast { actor, id_of, joined, mailed_code, signed_in }
 import ./main { play }
 import ./people
 import ./reset
-import ./roles { Role }
-
-// Returns someone whom the keeper has invited, and their account's id.
-pub fn invited(name: Str, role: Role = :member) -> (TestClient, Text) {
-  (keeper, since) = (signed_in("keeper"), checkpoint())
-  keeper.send(Server.people.invite(name, "{name}@example.com", role))
-  anonymous().send(Server.reset.set_password(mailed_code(name, since), "a-password"))
-  (signed_in(name), id_of(keeper, name))
-}
-
-pub fn id_of(keeper: TestClient, name: Str) -> Text {
-  everyone = keeper.send(Server.people.list())
-  copy (everyone.first_where(it => it.email == "{name}@example.com") else panic("not listed")).id
-}
 
 test "the keeper invites another keeper, demotes them, and disables them"
     with scenarios, test_tabs {
@@ -46,28 +33,29 @@ test "the keeper invites another keeper, demotes them, and disables them"
 
 test "a member can't invite anyone, give a role or disable an account" with scenarios {
   play(() => {
-    ((ann, ann_id), (_, bo_id)) = (invited("ann"), invited("bo"))
+    (ann, bo) = (actor("ann"), actor("bo"))
     call = each(
       Server.people.invite("cy", "cy@example.com", :member),
-      Server.people.set_role(ann_id, :keeper),
-      Server.people.set_disabled(bo_id, true),
+      Server.people.set_role(ann.id, :keeper),
+      Server.people.set_disabled(bo.id, true),
     )
-    expect ann.send(call) fails e and e.kind is :forbidden
+    expect ann.client.send(call) fails e and e.kind is :forbidden
   })
 }
 
 test "a keeper can disable another, even the first, but not themselves" with scenarios {
   play(() => {
-    ((ann, ann_id), first) = (invited("ann", :keeper), signed_in("keeper"))
-    ann.send(Server.people.set_disabled(id_of(ann, "keeper"), true))
+    (ann, first) = (actor("ann", :keeper), signed_in("keeper"))
+    ann.client.send(Server.people.set_disabled(id_of(ann.client, "keeper"), true))
     expect first.send(Server.people.list()) fails e and e.kind is :signed_out
-    expect ann.send(Server.people.set_disabled(ann_id, true)) fails e and e.kind is :forbidden
+    expect ann.client.send(Server.people.set_disabled(ann.id, true)) fails e
+      and e.kind is :forbidden
   })
 }
 
 test "a member changes their name, but not to someone else's" with scenarios, test_tabs {
   play(() => {
-    ((ann, _), _) = (invited("ann"), invited("bo"))
+    (ann, _) = (joined("ann"), joined("bo"))
     tab = ann.open_tab("/account")
     tab.type("Name", " BO")
     tab.click("Change name")

@@ -1,11 +1,10 @@
 import test_tabs { css }
 import server/scenarios
-import ./account { signed_in }
+import ./account
 import ./brood_cards
-import ./cast { Actor, actor }
+import ./cast { Actor, actor, lanes, signed_in }
 import ./main { play }
 import ./people
-import ./standings { lanes }
 import ./tanks
 
 with scenarios

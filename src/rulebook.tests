@@ -1,16 +1,14 @@
 // These tests break each rule on purpose. The mutations never do, so nothing else would notice if a
 // rule were weakened or removed.
 import time { Date }
-import server/saved_state
 import ./brood { Award, Brood, Spawning, Stage, Strike, SupplierAdded }
+import ./cast { blank_board, broken_by, march_1, tank_of }
 import ./catalog
 import ./profile { Profile }
-import ./roles { Role }
 import ./species { Species }
 import ./standard_species { Standard }
 import ./tank { Entry, MemberId, SpeciesId, Stopping, Tank, TankKey }
 
-pub const march_1 = Date { year: 2027, month: 3, day: 1 }
 const by_cy = Award { voucher_id: "cy", day: march_1, fry: 12, points: 10, bonus: 5, number: 1 }
 const by_keeper = Strike { keeper_id: "keeper", day: march_1, reason: "They're hybrids." }
 
@@ -26,17 +24,6 @@ fn anns(species_id: Str, stage: Stage, days_old: Int = 60) -> Brood {
   Brood { breeder_id: "ann", spawning, logged_on: march_1, stage }
 }
 
-pub fn blank_board() -> State {
-  var db = State {}
-  standard_species.add_all(edit db)
-  for id in ["ann", "bo", "cy", "di", "keeper"] { db.profiles.put(id, Profile { name: id }) }
-  db
-}
-
-pub fn tank_of(member_id: Str, species_id: Str) -> TankKey {
-  (SpeciesId(species_id), MemberId(member_id))
-}
-
 fn board() -> State {
   var db = blank_board()
   db.broods.put("growing", anns("guppy", :growing))
@@ -48,15 +35,6 @@ fn board() -> State {
   db
 }
 
-// Returns the name of the rule that stops `user_id` from making this edit, or "" if none does.
-pub fn broken_by(user_id: Str, before: State = board(), make_edit: fn(edit State)) -> Text {
-  role: Role = if user_id == "keeper" { :keeper } else { :member }
-  var after = copy before, tx = saved_state.fake_tx(user_id, march_1.start_of_day(), role.rank())
-  make_edit(edit after)
-  saved_state.run_rules(before, after, edit tx)
-  if tx.broken_rule is some(rule) { "{rule.text()}" } else { "" }
-}
-
 fn broken_by_saving(user_id: Str, id: Str, saved: Brood, before: State = board()) -> Text {
   broken_by(user_id, before, db => {
     if saved.stage is :confirmed(_) { db.last_vouch_number += 1 }
@@ -66,15 +44,15 @@ fn broken_by_saving(user_id: Str, id: Str, saved: Brood, before: State = board()
 
 test "only the keeper changes someone else's profile" {
   leaver = Profile { name: "ann", has_left: true }
-  expect broken_by("keeper", db => db.profiles.put("ann", leaver)) == ""
+  expect broken_by("keeper", board(), db => db.profiles.put("ann", leaver)) == ""
   changed = each(leaver, Profile { name: "A" })
-  expect broken_by("bo", db => db.profiles.put("ann", changed)).contains("profile")
+  expect broken_by("bo", board(), db => db.profiles.put("ann", changed)).contains("profile")
 }
 
 test "nobody renames another member" {
   renamed = Profile { name: "A" }
-  expect broken_by("ann", db => db.profiles.put("ann", renamed)) == ""
-  expect broken_by("keeper", db => db.profiles.put("ann", renamed)).contains("renames")
+  expect broken_by("ann", board(), db => db.profiles.put("ann", renamed)) == ""
+  expect broken_by("keeper", board(), db => db.profiles.put("ann", renamed)).contains("renames")
 }
 
 test "nobody takes a name that another member has" {
@@ -97,8 +75,8 @@ test "namesakes whom an earlier release saved can still be disabled or renamed" 
 
 test "only the keeper changes the species list" {
   dearer = Species { ..Standard.guppy.species(), grade: :expert }
-  expect broken_by("keeper", db => db.catalog.put("guppy", dearer)) == ""
-  expect broken_by("ann", db => db.catalog.put("guppy", dearer)).contains("species list")
+  expect broken_by("keeper", board(), db => db.catalog.put("guppy", dearer)) == ""
+  expect broken_by("ann", board(), db => db.catalog.put("guppy", dearer)).contains("species list")
 }
 
 test "no change lists a species twice" {
@@ -107,7 +85,7 @@ test "no change lists a species twice" {
     Species { ..Standard.guppy.species(), latin_name: "Lebistes reticulatus" },
   )
   id = each("new", "platy")
-  expect broken_by("keeper", db => db.catalog.put(id, twin)).contains("a species twice")
+  expect broken_by("keeper", board(), db => db.catalog.put(id, twin)).contains("a species twice")
 }
 
 test "a species that an earlier release listed twice doesn't stop the board" {
@@ -144,8 +122,8 @@ test "the store opens on any species and profiles, however alike" (
 
 test "only you say what's in your tanks" {
   stopped = Tank { stopping: Stopping {} }
-  expect broken_by("ann", db => db.tanks.put(tank_of("ann", "guppy"), stopped)) == ""
-  expect broken_by("keeper", db => db.tanks.put(tank_of("ann", "guppy"), stopped))
+  expect broken_by("ann", board(), db => db.tanks.put(tank_of("ann", "guppy"), stopped)) == ""
+  expect broken_by("keeper", board(), db => db.tanks.put(tank_of("ann", "guppy"), stopped))
     .contains("your tanks")
 }
 
@@ -208,7 +186,7 @@ test "only its breeder logs, changes or deletes an unconfirmed brood" {
   expect broken_by_saving("ann", id, lost) == ""
   expect broken_by_saving(other, id, lost).contains("only its breeder")
   expect broken_by_saving("cy", "growing", Brood { ..lost, breeder_id: "cy" }).contains("only its")
-  expect broken_by(other, db => db.broods.remove("growing")).contains("only its breeder")
+  expect broken_by(other, board(), db => db.broods.remove("growing")).contains("only its breeder")
 }
 
 test "nobody vouches for a brood that earns them points" {
@@ -285,8 +263,8 @@ test "only the keeper strikes out a confirmed brood, and nobody rewrites or dele
     broken_by_saving(user_id, "confirmed", Brood { ..struck, breeder_id: "di" }),
     broken_by_saving(user_id, "confirmed", anns("platy", :growing)),
     broken_by_saving(user_id, "struck", anns("guppy", :confirmed(by_cy))),
-    broken_by(user_id, db => db.broods.remove("confirmed")),
-    broken_by(user_id, db => db.broods.remove("struck")),
+    broken_by(user_id, board(), db => db.broods.remove("confirmed")),
+    broken_by(user_id, board(), db => db.broods.remove("struck")),
   ] {
     expect broken.contains("strikes it out")
   }
@@ -390,7 +368,7 @@ test "the keeper keeps practice apart from real broods" {
 
   for broken in [
     broken_by("ann", State {}, db => { db.is_practice = true }),
-    broken_by("keeper", db => { db.is_practice = true }),
+    broken_by("keeper", board(), db => { db.is_practice = true }),
     broken_by("keeper", stocked, db => { db.is_practice = true }),
     broken_by("keeper", practice, db => { db.is_practice = false }),
   ] {
@@ -456,8 +434,8 @@ test "each member and species that a brood or a tank names exists" {
       no_keeper,
       db => db.broods.put("confirmed", anns("platy", :struck(by_cy, by_keeper))),
     ),
-    broken_by("ann", db => db.tanks.put(tank_of("ann", "shark"), Tank {})),
-    broken_by("nobody", db => db.tanks.put(tank_of("nobody", "guppy"), Tank {})),
+    broken_by("ann", board(), db => db.tanks.put(tank_of("ann", "shark"), Tank {})),
+    broken_by("nobody", board(), db => db.tanks.put(tank_of("nobody", "guppy"), Tank {})),
     broken_by_listing(board(), [Entry { supplier_id: "nobody", day: march_1 }]),
   ] {
     expect broken.contains("names exists")
@@ -479,5 +457,5 @@ test "a member whom a brood or a tank names isn't removed" {
 }
 
 test "a species is never taken off the list" {
-  expect broken_by("keeper", db => db.catalog.remove("ram")).contains("never taken off")
+  expect broken_by("keeper", board(), db => db.catalog.remove("ram")).contains("never taken off")
 }

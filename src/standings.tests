@@ -2,25 +2,17 @@ import calls { Seen }
 import test_tabs { BrowserTab, css }
 import server/saved_state
 import server/scenarios { becomes_true, kill, start, wait }
-import ./account { signed_in }
 import ./awards
 import ./brood { Spawning, Stage }
 import ./brood_cards { Facts }
-import ./cast { Actor, actor, date }
+import ./cast { Actor, actor, club, date, lanes, signed_in }
 import ./main { play }
 import ./people
 import ./profile { Profile }
 import ./standard_species
 import ./state
-import ./swap { club }
 
 with scenarios
-
-// Each lane's place, name, total, and its points for breeding and for supplying.
-pub fn lanes(tab: BrowserTab) -> List<Text> {
-  parts = tab.texts(css(".lane .place, .lane .name, .lane .total, .lane .split-points span"))
-  parts.chunks(5).map(lane => lane.join(" | "))
-}
 
 test "the standings add up points and bonuses, and equal totals share a place" with test_tabs {
   play(() => {

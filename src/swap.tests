@@ -1,8 +1,9 @@
 import tasks
 import test_tabs { BrowserTab, css }
 import server/scenarios { kill, start, wait }
-import ./account { signed_in }
-import ./cast { Actor, actor }
+import ./cast {
+  Actor, Slip, actor, askers, club, date, first_keeper, notices, returning, shown, signed_in,
+}
 import ./lines
 import ./main { play }
 import ./standings
@@ -10,30 +11,11 @@ import ./tanks
 
 with scenarios
 
-// Bo has one entry of discus, from outside the club.
-pub fn club() -> (Actor, Actor, Actor, Actor) {
-  (ann, bo, cy, di) = (actor("ann"), actor("bo"), actor("cy"), actor("di"))
-  bo.enter_stock("discus", "2025-01-10")
-  (ann, bo, cy, di)
-}
-
 fn headings(tab: BrowserTab) -> List<Text> { tab.texts(css(".offer > .water")) }
-
-// Who has asked, as a newly opened Swap screen lists them.
-pub fn askers(reader: Actor) -> Text { shown(reader, ".asker") }
-
-pub fn notices(reader: Actor) -> Text { shown(reader, ".notice p") }
 
 fn count(reader: Actor) -> Text { shown(reader, "[href='/swap'] .tally") }
 
 fn warning(reader: Actor) -> Text { shown(reader, ".alert.warning strong", "/species/discus") }
-
-fn shown(reader: Actor, selector: Str, address: Str = "/swap") -> Text {
-  tab = reader.client.open_tab(address)
-  texts = tab.texts(css(selector)).join(", ")
-  tab.close()
-  texts
-}
 
 // ## Offering
 
@@ -179,7 +161,7 @@ test "of two who ask for the last bag at the same moment, one queues" {
       expect requests.map(it => Text(it.asker.name)).sorted() == ["ann", "cy"]
 
       (first, second) = if requests[0].asker.id == ann.id { (ann, cy) } else { (cy, ann) }
-      slip = cast.Slip { offer_id: id, number: requests[0].number }
+      slip = Slip { offer_id: id, number: requests[0].number }
       bo.hand_over(slip)
       first.deny(slip)
       expect first.stock_of("discus").is_empty()
@@ -198,7 +180,7 @@ test "disabling a member ends their request, and enabling them doesn't bring it 
     ann.leave()
     expect askers(cy) == "cy Reserved"
     ann.rejoin()
-    back = Actor { ..ann, client: signed_in("ann") }
+    back = returning("ann")
     expect askers(back) == "cy Reserved"
     _ = back.ask(id)
     expect askers(back) == "cy Reserved, ann No. 1 in the queue"
@@ -243,7 +225,7 @@ test "fish that are received enter the asker's tanks, dated the day of the hand-
 test "nobody takes a step out of turn, or for someone else" {
   play(() => {
     (ann, bo, cy, _) = club()
-    (keeper, id) = (cast.first_keeper(), bo.offer("discus", 1))
+    (keeper, id) = (first_keeper(), bo.offer("discus", 1))
     (anns, cys) = (ann.ask(id), cy.ask(id))
     var before = [ann, bo, cy].map(it => it.swaps())
     expect bo.offer("discus", 1) fails e and e.kind is :forbidden
@@ -299,7 +281,7 @@ test "a hand-over stays unanswered while the asker's tank is full" {
     slip = ann.ask(bo.offer("discus", 1))
     bo.hand_over(slip)
     for days in 1..=500 {
-      ann.enter_stock("discus", "{cast.date("2000-01-01").plus_days(days) else never}")
+      ann.enter_stock("discus", "{date("2000-01-01").plus_days(days) else never}")
     }
 
     expect ann.confirm(slip) fails e and e.message.contains("500 entries")
@@ -313,7 +295,7 @@ test "a hand-over stays unanswered while the asker's tank is full" {
 test "a cancel that races a hand-over either ends the request or is refused" {
   play(() => {
     (ann, bo, _, _) = club()
-    cast.Slip { offer_id, number } = ann.ask(bo.offer("discus", 1))
+    Slip { offer_id, number } = ann.ask(bo.offer("discus", 1))
     racers = [
       ann.client.new_call(Server.swap.cancel(offer_id, number)),
       bo.client.new_call(Server.swap.hand_over(offer_id, number)),
@@ -331,7 +313,7 @@ test "a cancel that races a hand-over either ends the request or is refused" {
 type Parting = says_so | removes_the_entry | is_disabled
 
 fn Parting.befall(self, bo: Actor) {
-  entry = Entry { supplier_id: none, day: cast.date("2025-01-10") }
+  entry = Entry { supplier_id: none, day: date("2025-01-10") }
   match self {
     :says_so => bo.stop_keeping("discus")
     :removes_the_entry => bo.remove_entry("discus", entry)

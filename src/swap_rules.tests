@@ -1,7 +1,7 @@
 // Like rulebook.tests, these break each rule on purpose.
 import ./brood { Brood, Spawning }
+import ./cast { blank_board, broken_by, march_1, tank_of }
 import ./profile { Profile }
-import ./rulebook { blank_board, broken_by, march_1, tank_of }
 import ./tank { Stopping, Tank }
 
 const bos = Offer("bo", "discus", 2)

@@ -5,13 +5,12 @@ import server/saved_state
 import server/scenarios
 import ./brood { Brood, Spawning }
 import ./brood_cards { Facts }
-import ./cast { actor }
+import ./cast { actor, blank_board, date, shown, tank_of }
 import ./keeping { Keeping }
 import ./lines
 import ./main { play }
 import ./nursery
 import ./profile { Profile }
-import ./rulebook { tank_of }
 import ./standard_species
 
 with scenarios
@@ -68,8 +67,8 @@ test "stock can be dated from 1950, and an earlier day is explained at its field
 }
 
 test "an entry from before 1950 that's already saved stays until it's removed" {
-  ancient = Entry { supplier_id: none, day: cast.date("0026-03-01") }
-  recent = Entry { supplier_id: none, day: cast.date("2026-03-01") }
+  ancient = Entry { supplier_id: none, day: date("0026-03-01") }
+  recent = Entry { supplier_id: none, day: date("2026-03-01") }
   var db = State {}, tx = saved_state.fake_tx("ann", recent.day.start_of_day())
   standard_species.add_all(edit db)
   db.profiles.put("ann", Profile { name: "Ann" })
@@ -85,7 +84,7 @@ test "forty years of monthly stock fit in a tank, but a flood doesn't" {
   set_time_limit(5m)
   play(() => {
     (ann, bo) = (actor("ann"), actor("bo"))
-    first = cast.date("1985-01-01")
+    first = date("1985-01-01")
     for month in 0..500 {
       ann.enter_stock("guppy", "{first.plus_months(month) else never}")
     }
@@ -131,7 +130,7 @@ type Said = bred(id: Text) | got(Entry) | stopped | still_keeps
 
 // What Ann has told the board. Whatever she takes back is rubbed out, as if she'd never said it.
 // A correction changes its line where that stands.
-type Diary { db: State = rulebook.blank_board(), said: List<(Kind, Said)> = [] }
+type Diary { db: State = blank_board(), said: List<(Kind, Said)> = [] }
 
 test "keeping goes by a member's last word that they haven't taken back" (deeds: [Deed; 30]) {
   var diary = Diary {}, tx = anns_tx()
