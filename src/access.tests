@@ -93,11 +93,11 @@ fn use_the_board(member: Actor, keeper: Actor) {
   (scored, struck) = (member.raise("guppy"), member.raise("platy"))
   keeper.vouch(scored)
   keeper.vouch(struck)
-  _ = member.raise("ram", from: keeper)
+  _ = member.raise("ram", from: keeper.id)
 
   // The test copies a brood to lose or delete out of a list, and most lists have everyone's. It
   // finds each member's own if their oldest is counted and still unconfirmed.
-  _ = member.raise("betta", from: keeper, days_old: 90)
+  _ = member.raise("betta", from: keeper.id, days_old: 90)
 
   use_the_swap_table(member, keeper)
 
@@ -168,14 +168,14 @@ test "any run of chores is saved or refused, and leaves the board readable" (
 
 fn do_chore(ann: Actor, kim: Actor, chore: Chore, pick: u8) {
   others = ann.client.send(Server.account.others())
-  other = Actor { ..ann, id: others[pick % others.size].id }
+  other_id = others[pick % others.size].id
   cards = ann.client.send(Server.brood_cards.mine())
   seen = cards.get(pick % max(1, cards.size)).map(card => Seen.of(card.facts))
   match chore {
-    :raise => _ = ann.raise("guppy", from: other)
+    :raise => _ = ann.raise("guppy", from: other_id)
     :raise_own => _ = ann.raise("platy")
     :vouch => kim.client.send(Server.awards.vouch(seen else return))
-    :add_supplier => kim.client.send(Server.awards.add_supplier(seen else return, other.id))
+    :add_supplier => kim.client.send(Server.awards.add_supplier(seen else return, other_id))
     :strike => kim.client.send(Server.awards.strike(seen else return, "Hybrids"))
     :lose => ann.client.send(Server.nursery.mark_lost(seen else return))
     :delete => ann.delete(seen?.value.id else return)
@@ -185,8 +185,8 @@ fn do_chore(ann: Actor, kim: Actor, chore: Chore, pick: u8) {
       _ = kim.client.send(Server.catalog.update("guppy", Edit.of(was, now)))
     }
     :invite => kim.client.send(Server.people.invite("Guest {pick}", "{pick}@example.com", :member))
-    :readdress => kim.client.send(Server.people.correct_address(other.id, "{pick}@example.com"))
-    :withdraw => kim.client.send(Server.people.withdraw(other.id))
+    :readdress => kim.client.send(Server.people.correct_address(other_id, "{pick}@example.com"))
+    :withdraw => kim.client.send(Server.people.withdraw(other_id))
     :start => kim.client.send(Server.practice.start())
     :end => kim.client.send(Server.practice.end())
     :offer => _ = ann.offer("guppy", 1)

@@ -14,7 +14,7 @@ with scenarios
 test "a member vouches for a brood, and its breeder sees it score" with test_tabs {
   play(() => {
     (ann, bo, cy) = (actor("ann"), actor("bo"), actor("cy"))
-    anns = ann.client.open_tab("/broods/{ann.raise("ram", from: bo)}")
+    anns = ann.client.open_tab("/broods/{ann.raise("ram", from: bo.id)}")
     _ = ann.log("guppy")
     tab = cy.client.open_tab("/vouch")
     expect tab.texts(css(".brood p")) == ["ann has 12 fry, 60 days old"]
@@ -33,7 +33,7 @@ test "neither the breeder nor the supplier can vouch, even if they're a keeper" 
   play(() => {
     role = each(roles.Role.all)
     (ann, bo) = (actor("ann", role), actor("bo", role))
-    id = ann.raise("guppy", from: bo)
+    id = ann.raise("guppy", from: bo.id)
     expect ann.vouch(id) fails e and e.message == "You can't vouch for your own brood."
     expect bo.vouch(id) fails e and e.message.contains("You supplied the parents")
     expect anonymous().send(Server.awards.vouch(ann.sees(id))) fails e and e.kind is :signed_out
@@ -50,7 +50,7 @@ test "nobody can vouch for fry that are too young, uncounted or lost" {
     expect cy.vouch(ann.log("guppy", days_old: 59)) fails e and e.message.contains("too young")
     expect cy.vouch(ann.log("guppy")) fails e and e.message.contains("hasn't counted")
     id = ann.raise("guppy")
-    ann.client.send(Server.nursery.mark_lost(ann.sees(id)))
+    ann.mark_lost(id)
     expect cy.vouch(id) fails e and e.message.contains("lost")
   })
 }
@@ -142,7 +142,7 @@ test "a vouch that's sent again after a crash or a disk failure is saved once" {
 test "nobody can vouch for a brood until its disabled breeder is enabled" with test_tabs {
   play(() => {
     (ann, bo, cy) = (actor("ann"), actor("bo"), actor("cy"))
-    id = cy.raise("discus", from: bo, days_old: 70)
+    id = cy.raise("discus", from: bo.id, days_old: 70)
     tab = ann.client.open_tab("/vouch")
     tab.click("Vouch for Discus, bred by cy")
     tab.set_network(:late_request(2s))
@@ -183,7 +183,7 @@ test "a vouch that races its breeder's leaving either scores or is refused" {
 test "a disabled supplier earns the bonus, and a confirmed brood outlasts its breeder" {
   play(() => {
     (ann, bo, cy) = (actor("ann"), actor("bo"), actor("cy"))
-    id = cy.raise("discus", from: bo, days_old: 70)
+    id = cy.raise("discus", from: bo.id, days_old: 70)
     bo.leave()
     ann.vouch(id)
     expect ann.total_of(cy.id) == 50 and ann.total_of(bo.id) == 25
@@ -196,13 +196,13 @@ test "a disabled supplier earns the bonus, and a confirmed brood outlasts its br
 test "a leaver's broods stay on record, and come back just as they were" {
   play(() => {
     (bo, cy, kim) = (actor("bo"), actor("cy"), actor("kim", :keeper))
-    unfinished = [cy.log("platy", days_old: 3), cy.log("betta"), cy.raise("discus", from: bo)]
+    unfinished = [cy.log("platy", days_old: 3), cy.log("betta"), cy.raise("discus", from: bo.id)]
     (scored, _, struck, lost) =
       (cy.raise("guppy"), cy.raise("guppy"), cy.raise("ram"), cy.log("ram"))
     kim.vouch(scored)
     kim.vouch(struck)
     kim.strike(struck)
-    cy.client.send(Server.nursery.mark_lost(cy.sees(lost)))
+    cy.mark_lost(lost)
     records = kim.client.send(Server.brood_cards.all())
 
     cy.leave()
@@ -228,8 +228,8 @@ test "a leaver's broods stay on record, and come back just as they were" {
 test "a strike takes one brood's points and bonus, and spares its descendants'" with test_tabs {
   play(() => {
     (ann, bo, cy, kim) = (actor("ann"), actor("bo"), actor("cy"), actor("kim", :keeper))
-    rams = ann.raise("ram", from: bo)
-    for id in [copy rams, ann.raise("guppy", from: bo), cy.raise("ram", from: ann)] {
+    rams = ann.raise("ram", from: bo.id)
+    for id in [copy rams, ann.raise("guppy", from: bo.id), cy.raise("ram", from: ann.id)] {
       kim.vouch(id)
     }
 
@@ -270,7 +270,7 @@ test "after a strike another brood can score, and the record book shows both" wi
   play(() => {
     (ann, bo, kim) = (actor("ann"), actor("bo"), actor("kim", :keeper))
     (first, second, _) =
-      (ann.raise("ram"), ann.raise("ram", from: bo), bo.log("guppy", days_old: 3))
+      (ann.raise("ram"), ann.raise("ram", from: bo.id), bo.log("guppy", days_old: 3))
     bo.vouch(first)
     kim.strike(first)
     kim.vouch(second)
@@ -291,7 +291,7 @@ test "a keeper who has been demoted or disabled can no longer strike" {
     keeper.send(Server.people.set_role(kim.id, :member))
     expect kim.client.send(striking) fails e and e.kind is :forbidden
     keeper.send(Server.people.set_role(kim.id, :keeper))
-    keeper.send(Server.people.set_disabled(kim.id, true))
+    kim.leave()
     expect kim.client.send(striking) fails e and e.kind is :signed_out
   })
 }

@@ -104,9 +104,9 @@ pub fn Actor.days_ago(self, days: Int) -> Date {
 
 // ## Broods
 
-// Returns the new brood's id.
-pub fn Actor.log(self, species_id: Str, from: Actor? = none, days_old: Int = 60) -> Text {
-  typed = SpawningForm { species_id, supplier_id: from?.id, hatched_on: @days_ago(days_old) }
+// `from` is the supplier's id, here and below. Returns the new brood's id.
+pub fn Actor.log(self, species_id: Str, from: Text? = none, days_old: Int = 60) -> Text {
+  typed = SpawningForm { species_id, supplier_id: from, hatched_on: @days_ago(days_old) }
   @client.send(Server.nursery.log(typed))
 }
 
@@ -114,11 +114,13 @@ pub fn Actor.card(self, id: Str) -> BroodCard { @client.send(Server.brood_cards.
 pub fn Actor.sees(self, id: Str) -> Seen<Facts> { Seen.of(@card(id).facts) }
 
 // Logs a brood that's old enough, and counts twelve fry in it.
-pub fn Actor.raise(self, species_id: Str, from: Actor? = none, days_old: Int = 60) -> Text {
+pub fn Actor.raise(self, species_id: Str, from: Text? = none, days_old: Int = 60) -> Text {
   id = @log(species_id, from, days_old)
   @client.send(Server.nursery.count(@sees(id), 12))
   id
 }
+
+pub fn Actor.mark_lost(self, id: Str) { @client.send(Server.nursery.mark_lost(@sees(id))) }
 
 pub fn Actor.vouch(self, id: Str) { @client.send(Server.awards.vouch(@sees(id))) }
 
@@ -126,8 +128,8 @@ pub fn Actor.strike(self, id: Str) {
   @client.send(Server.awards.strike(@sees(id), "They're hybrids."))
 }
 
-pub fn Actor.add_supplier(self, id: Str, supplier: Actor?) {
-  @client.send(Server.awards.add_supplier(@sees(id), supplier?.id))
+pub fn Actor.add_supplier(self, id: Str, supplier_id: Text?) {
+  @client.send(Server.awards.add_supplier(@sees(id), supplier_id))
 }
 
 // A member's points and bonus, as this actor is shown them.
@@ -138,8 +140,12 @@ pub fn Actor.total_of(self, member_id: Str) -> Int {
 // ## Stock and swaps
 
 // With no `from`, the stock is from outside the club.
-pub fn Actor.enter_stock(self, species_id: Str, day: Str, from: Actor? = none) {
-  @client.send(Server.tanks.add_arrival(species_id, from?.id, date(day)))
+pub fn Actor.enter_stock(self, species_id: Str, day: Str, from: Text? = none) {
+  @client.send(Server.tanks.add_arrival(species_id, from, date(day)))
+}
+
+pub fn Actor.still_keep(self, species_id: Str) {
+  @client.send(Server.tanks.set_stopped(species_id, false))
 }
 
 pub fn Actor.stock_of(self, species_id: Str) -> List<Entry> {

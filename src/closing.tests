@@ -109,7 +109,7 @@ test "removing the only entry since a stop asks first, though an earlier entry s
   play(() => {
     (ann, bo, cy, _) = club()
     bo.stop_keeping("discus")
-    bo.enter_stock("discus", "2024-06-01", from: cy)
+    bo.enter_stock("discus", "2024-06-01", from: cy.id)
     _ = ann.ask(bo.offer("discus", 1))
     tab = bo.client.open_tab("/species/discus")
     tab.click("Remove the stock from cy, Jun 1, 2024")
@@ -287,7 +287,7 @@ test "the page warns just when an offer then closes, and counts the requests tha
         :enter => ann.enter_stock("guppy", "2025-01-1{number}")
         :log => _ = ann.log("guppy")
         :log_as_platy => ann.correct(ann.log("platy"), "guppy")
-        :stop => ann.client.send(Server.tanks.set_stopped("guppy", true))
+        :stop => ann.stop_keeping("guppy")
       }
     }
 

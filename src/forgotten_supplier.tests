@@ -13,7 +13,6 @@ import ./people
 import ./practice
 import ./species { Species }
 import ./standings
-import ./tanks
 
 with scenarios
 
@@ -49,7 +48,7 @@ test "the bonus is what the species carried at the vouch, and counts in the vouc
     club = Club()
     club.regrade_and_wait()
     (keeper, discus) = (first_keeper(), club.discus)
-    keeper.add_supplier(discus, club.bo)
+    keeper.add_supplier(discus, club.bo.id)
     expect keeper.card(discus).supplier_added?.day == date("2028-01-10")
     expect scores(keeper) == "ann 50, bo 25" and scores(keeper, 2027) == "ann 50, bo 25"
     expect scores(keeper, 2028) == ""
@@ -61,23 +60,23 @@ test "only a keeper adds a supplier, who is a member but not the breeder, and on
     Club { keeper, ann, bo, di, discus, .. } = Club()
     before = keeper.card(discus)
     for member in [ann, bo] {
-      expect member.add_supplier(discus, bo) fails e
+      expect member.add_supplier(discus, bo.id) fails e
         and e.message == "Only the keeper can add a supplier."
     }
 
     expect anonymous().send(Server.awards.add_supplier(ann.sees(discus), bo.id)) fails e
       and e.kind is :signed_out
-    expect keeper.add_supplier(discus, ann) fails e
+    expect keeper.add_supplier(discus, ann.id) fails e
       and e.message == "A breeder can't be their own supplier."
-    for nobody in [none, some(Actor { ..bo, id: "nobody" })] {
+    for nobody in [none, some(Text("nobody"))] {
       expect keeper.add_supplier(discus, nobody) fails e
         and e.message == "Choose a supplier from the list."
     }
 
     expect keeper.card(discus) == before and scores(keeper) == "ann 50"
 
-    keeper.add_supplier(discus, bo)
-    expect keeper.add_supplier(discus, di) fails e
+    keeper.add_supplier(discus, bo.id)
+    expect keeper.add_supplier(discus, di.id) fails e
       and e.message == "This brood already names a supplier."
     expect scores(keeper) == "ann 50, bo 25"
   })
@@ -89,7 +88,7 @@ test "the voucher can't be added, since their own vouch would then earn them poi
     guppies = ann.raise("guppy")
     keeper.vouch(guppies)
     for (id, voucher) in [(discus, cy), (guppies, keeper)] {
-      expect keeper.add_supplier(id, voucher) fails e
+      expect keeper.add_supplier(id, voucher.id) fails e
         and e.message == "They vouched for this brood, so they can't earn a bonus from it."
     }
 
@@ -102,8 +101,8 @@ test "a keeper may add themselves, or the supplier of their own brood" {
     Club { keeper, bo, cy, discus, .. } = Club()
     guppies = keeper.raise("guppy")
     cy.vouch(guppies)
-    keeper.add_supplier(discus, keeper)
-    keeper.add_supplier(guppies, bo)
+    keeper.add_supplier(discus, keeper.id)
+    keeper.add_supplier(guppies, bo.id)
     expect scores(keeper) == "ann 50, Awards Keeper 35, bo 5"
   })
 }
@@ -111,10 +110,10 @@ test "a keeper may add themselves, or the supplier of their own brood" {
 test "no supplier is added to an unconfirmed or a struck brood" {
   play(() => {
     Club { keeper, bo, di, discus, .. } = Club()
-    expect keeper.add_supplier(di.raise("guppy"), bo) fails e
+    expect keeper.add_supplier(di.raise("guppy"), bo.id) fails e
       and e.message == "A supplier can only be added to a confirmed brood."
     keeper.strike(discus)
-    expect keeper.add_supplier(discus, bo) fails e
+    expect keeper.add_supplier(discus, bo.id) fails e
       and e.message == "This brood has been struck out."
     expect scores(keeper) == ""
   })
@@ -169,7 +168,7 @@ test "a supplier is added though they and the breeder are disabled" {
     Club { keeper, ann, bo, discus, .. } = Club()
     ann.leave()
     bo.leave()
-    keeper.add_supplier(discus, bo)
+    keeper.add_supplier(discus, bo.id)
     expect scores(keeper) == "ann 50, bo 25" and who_keeps(keeper, "discus").is_empty()
   })
 }
@@ -191,9 +190,9 @@ test "adding a supplier leaves stock, offers and who has stopped keeping the fis
   play(() => {
     Club { keeper, ann, bo, di, discus, .. } = Club()
     _ = di.ask(bo.offer("discus", 2))
-    ann.client.send(Server.tanks.set_stopped("discus", true))
+    ann.stop_keeping("discus")
     before = [ann, bo, di].map(it => (it.stock_of("discus"), it.swaps()))
-    keeper.add_supplier(discus, bo)
+    keeper.add_supplier(discus, bo.id)
     expect [ann, bo, di].map(it => (it.stock_of("discus"), it.swaps())) == before
     expect who_keeps(keeper, "discus") == ["bo"]
   })
@@ -203,10 +202,10 @@ test "an invitee can be added, and their invitation then can't be withdrawn" {
   play(() => {
     Club { keeper, discus, .. } = Club()
     keeper.client.send(Server.people.invite("zoe", "zoe@example.com", :member))
-    zoe = Actor { ..keeper, id: id_of(keeper.client, "zoe") }
-    keeper.add_supplier(discus, zoe)
+    zoe_id = id_of(keeper.client, "zoe")
+    keeper.add_supplier(discus, zoe_id)
     expect scores(keeper) == "ann 50, zoe 25"
-    expect keeper.client.send(Server.people.withdraw(zoe.id)) fails e
+    expect keeper.client.send(Server.people.withdraw(zoe_id)) fails e
       and e.message.contains("Disable their account")
   })
 }
@@ -216,7 +215,7 @@ test "a bonus from a made-up brood goes when the practice season ends" {
     (keeper, bo) = (first_keeper(), actor("bo"))
     keeper.client.send(Server.practice.start())
     cards = keeper.client.send(Server.brood_cards.all())
-    keeper.add_supplier((cards.first_where(it => it.listed.id == "discus") else never).id, bo)
+    keeper.add_supplier((cards.first_where(it => it.listed.id == "discus") else never).id, bo.id)
     expect keeper.total_of(bo.id) == 25
     keeper.client.send(Server.practice.end())
     expect scores(keeper) == ""
@@ -287,7 +286,7 @@ test "the brood becomes a step of its own, and isn't stock or a later brood" wit
     expect map_of(ann, "discus") == ["bo 2025", "ann 2026"]
     cy.vouch(di.raise("guppy"))
 
-    keeper.add_supplier(discus, bo)
+    keeper.add_supplier(discus, bo.id)
     expect map_of(ann, "discus") == ["bo 2025", "bo 2025 > ann 2026", "ann 2026"]
     tab = ann.client.open_tab("/species/discus")
     expect tab.texts(css(".tank .day")) == ["Jan 10, 2025", "Dec 1, 2026", "Jun 1, 2026"]
@@ -304,7 +303,7 @@ test "only a keeper is offered the button, on a confirmed brood with no supplier
       expect not member.client.open_tab("/broods/{discus}").is_visible("Add the supplier")
     }
 
-    (supplied, struck) = (di.raise("ram", from: bo), di.raise("betta"))
+    (supplied, struck) = (di.raise("ram", from: bo.id), di.raise("betta"))
     cy.vouch(supplied)
     cy.vouch(struck)
     keeper.strike(struck)
@@ -339,7 +338,7 @@ test "the slower of two keepers is told that the brood has a supplier" with test
     choose(tab, "bo")
     tab.set_network(:late_request(2s))
     tab.click("Save")
-    kim.add_supplier(club.discus, club.di)
+    kim.add_supplier(club.discus, club.di.id)
     expect becomes_true(10s, () => tab.is_visible("This brood already names a supplier."))
     expect becomes_true(15s, () => tab.is_visible("kim added di as the supplier"))
     expect scores(kim) == "ann 50, di 25"

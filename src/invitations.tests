@@ -3,7 +3,7 @@ import tasks
 import test_tabs { BrowserTab, css }
 import server/scenarios { TestClient, anonymous, checkpoint, set_peer, wait }
 import ./account
-import ./cast { Actor, actor, id_of, mailed_code, signed_in }
+import ./cast { actor, id_of, mailed_code, signed_in }
 import ./lines
 import ./main { play }
 import ./people
@@ -47,7 +47,7 @@ test "an invitee whose address is corrected signs in to their bonus" with test_t
   play(() => {
     (ann, bo, keeper) = (actor("ann"), actor("bo"), signed_in("keeper"))
     (id, first_link) = misinvite(keeper)
-    ann.vouch(bo.raise("ram", from: Actor { ..bo, id }, days_old: 70))
+    ann.vouch(bo.raise("ram", from: id, days_old: 70))
     line = ann.client.send(Server.lines.one("ram"))
 
     (office, since) = (open_correction(keeper), checkpoint())
@@ -81,7 +81,7 @@ test "an invitee keeps their role, and their present address just gets a new lin
 test "a refused correction changes nothing and mails nothing" {
   play(() => {
     (ann, bo, keeper) = (actor("ann"), actor("bo"), signed_in("keeper"))
-    keeper.send(Server.people.set_disabled(bo.id, true))
+    bo.leave()
     keeper.send(Server.people.invite("Sam", "sam@example.com", :member))
     (id, first_link) = misinvite(keeper, each(Role.all))
     (everyone, since) = (keeper.send(Server.people.list()), checkpoint())

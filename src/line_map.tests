@@ -124,7 +124,10 @@ test "a line of hundreds is dragged to its end, and shown whole" {
   set_time_limit(10m)
   play(() => {
     (ann, bo) = (actor("ann"), actor("bo"))
-    for days in 0..240 { ann.enter_stock("discus", "{ann.days_ago(days)}", from: bo) }
+    for days in 0..240 {
+      ann.enter_stock("discus", "{ann.days_ago(days)}", from: bo.id)
+    }
+
     tab = open_map(bo, 360)
     check_opening(tab)
     check_reach(tab, 240, :finger)
@@ -136,19 +139,22 @@ test "the map follows the window and the line, but stays where its reader has pu
   set_time_limit(5m)
   play(() => {
     (ann, bo) = (actor("ann"), actor("bo"))
-    ann.enter_stock("discus", "2026-01-10", from: bo)
+    ann.enter_stock("discus", "2026-01-10", from: bo.id)
     tab = open_map(bo, 1280)
-    for days in 0..3 { ann.enter_stock("discus", "{ann.days_ago(days)}", from: bo) }
+    for days in 0..3 {
+      ann.enter_stock("discus", "{ann.days_ago(days)}", from: bo.id)
+    }
+
     expect test_tabs.becomes_true(5s, () => tanks(tab).size == 5)
     expect tanks(tab).all(it => is_inside(it, frame(tab)))
     tab.resize(360, 800)
     check_opening(tab)
-    ann.enter_stock("discus", "2025-01-10", from: bo)
+    ann.enter_stock("discus", "2025-01-10", from: bo.id)
     expect test_tabs.becomes_true(5s, () => tanks(tab).size == 6)
     check_opening(tab)
 
     check_whole(tab)
-    ann.enter_stock("discus", "2025-01-11", from: bo)
+    ann.enter_stock("discus", "2025-01-11", from: bo.id)
     expect test_tabs.becomes_true(5s, () => tanks(tab).size == 7)
     expect tanks(tab).all(it => is_inside(it, frame(tab)))
   })
@@ -160,7 +166,7 @@ test "the longest name doesn't make a species' page scroll sideways" {
     (long, bo) = (actor("w".repeat(40)), actor("bo"))
     long.enter_stock("discus", "2025-01-10")
     _ = bo.ask(long.offer("discus", 1))
-    if each(false, true) { bo.enter_stock("discus", "2026-01-10", from: long) }
+    if each(false, true) { bo.enter_stock("discus", "2026-01-10", from: long.id) }
     check_opening(open_map(bo, 360))
   })
 }
@@ -189,7 +195,7 @@ test "any line opens readably at its first tank, and any tank can be reached" (
     for Batch { from, to, entries } in batches[..min(used, batches.size)] {
       for _ in 0..entries {
         day = day.plus_days(1) else never
-        members[Int(to)].enter_stock("discus", "{day}", from.map(it => members[Int(it)]))
+        members[Int(to)].enter_stock("discus", "{day}", from.map(it => copy members[Int(it)].id))
       }
     }
 

@@ -2,14 +2,10 @@ import calls { Edit }
 import test_tabs { BrowserTab, css }
 import server/saved_state
 import server/scenarios
-import ./account
-import ./cast { Actor, actor, date, map_of, signed_in, who_keeps }
+import ./cast { Actor, actor, blank_board, date, id_of, map_of, signed_in, who_keeps }
 import ./main { play }
 import ./nursery
 import ./people
-import ./profile { Profile }
-import ./standard_species
-import ./state
 import ./tanks
 
 with scenarios
@@ -17,14 +13,14 @@ with scenarios
 test "a member keeps what they've bred or been given, until they stop or leave" {
   play(() => {
     (ann, bo, cy) = (actor("ann"), actor("bo"), actor("cy"))
-    _ = ann.log("guppy", from: cy)
-    bo.client.send(Server.tanks.add_arrival("guppy", ann.id, bo.days_ago(0)))
+    _ = ann.log("guppy", from: cy.id)
+    bo.enter_stock("guppy", "{bo.days_ago(0)}", from: ann.id)
     expect who_keeps(cy, "guppy") == ["ann", "bo"] and who_keeps(cy, "platy").is_empty()
 
-    ann.client.send(Server.tanks.set_stopped("guppy", true))
+    ann.stop_keeping("guppy")
     expect who_keeps(cy, "guppy") == ["bo"]
     _ = ann.log("guppy")
-    signed_in("keeper").send(Server.people.set_disabled(bo.id, true))
+    bo.leave()
     expect who_keeps(cy, "guppy") == ["ann"]
   })
 }
@@ -32,11 +28,12 @@ test "a member keeps what they've bred or been given, until they stop or leave" 
 test "a deleted brood leaves the line, but a lost or a struck one stays on it" {
   play(() => {
     (ann, bo, kim) = (actor("ann"), actor("bo"), actor("kim", :keeper))
-    (struck, lost, deleted) = (ann.raise("ram"), bo.log("ram", from: ann), kim.log("ram", from: bo))
+    (struck, lost, deleted) =
+      (ann.raise("ram"), bo.log("ram", from: ann.id), kim.log("ram", from: bo.id))
     kim.vouch(struck)
     kim.strike(struck)
-    bo.client.send(Server.nursery.mark_lost(bo.sees(lost)))
-    kim.client.send(Server.nursery.delete(kim.sees(deleted)))
+    bo.mark_lost(lost)
+    kim.delete(deleted)
     expect who_keeps(kim, "ram") == ["ann", "bo"]
     expect kim.client.send(Server.lines.one("ram")).tanks.map(tank => tank.parent)
       == [none, some(0)]
@@ -47,12 +44,11 @@ test "fish can't arrive tomorrow, from their own owner, or as an unlisted specie
   play(() => {
     ann = actor("ann")
     (today, tomorrow) = (ann.days_ago(0), ann.days_ago(-1))
-    expect ann.client.send(Server.tanks.add_arrival("guppy", none, tomorrow)) fails e
+    expect ann.enter_stock("guppy", "{tomorrow}") fails e
       and e.message == "That day hasn't come yet."
-    expect ann.client.send(Server.tanks.add_arrival("guppy", ann.id, today)) fails e
+    expect ann.enter_stock("guppy", "{today}", from: ann.id) fails e
       and e.message == "You can't be your own supplier."
-    expect ann.client.send(Server.tanks.add_arrival("shark", none, today)) fails e
-      and e.kind is :not_found
+    expect ann.enter_stock("shark", "{today}") fails e and e.kind is :not_found
   })
 }
 
@@ -60,19 +56,15 @@ test "an invitation can't be withdrawn while its invitee is named as a supplier"
   play(() => {
     (ann, keeper) = (actor("ann"), signed_in("keeper"))
     keeper.send(Server.people.invite("zoe", "zoe@example.com", :member))
-    zoe = Actor { ..ann, id: ann.client.send(Server.account.others())[1].id }
-    withdrawing = Server.people.withdraw(zoe.id)
+    zoe_id = id_of(keeper, "zoe")
+    withdrawing = Server.people.withdraw(zoe_id)
 
-    id = ann.log("guppy", from: zoe)
+    id = ann.log("guppy", from: zoe_id)
     expect keeper.send(withdrawing) fails e and e.message.contains("Disable their account")
-    ann.client.send(Server.nursery.delete(ann.sees(id)))
-    ann.client.send(Server.tanks.add_arrival("guppy", zoe.id, ann.days_ago(0)))
+    ann.delete(id)
+    ann.enter_stock("guppy", "{ann.days_ago(0)}", from: zoe_id)
     expect keeper.send(withdrawing) fails e and e.message.contains("Disable their account")
-    ann.client.send(Server.tanks.remove_arrival("guppy", Entry {
-      supplier_id: zoe.id,
-      day: ann.days_ago(0),
-    }))
-
+    ann.remove_entry("guppy", ann.stock_of("guppy")[0])
     keeper.send(withdrawing)
   })
 }
@@ -80,10 +72,10 @@ test "an invitation can't be withdrawn while its invitee is named as a supplier"
 test "opening a species shows each tank that it has reached, and from whom" with test_tabs {
   play(() => {
     (ann, bo, cy, di) = (actor("ann"), actor("bo"), actor("cy"), actor("di"))
-    di.vouch(bo.raise("ram", from: ann))
-    _ = cy.log("ram", from: bo, days_old: 1)
-    di.client.send(Server.tanks.add_arrival("ram", bo.id, di.days_ago(5)))
-    di.client.send(Server.tanks.set_stopped("ram", true))
+    di.vouch(bo.raise("ram", from: ann.id))
+    _ = cy.log("ram", from: bo.id, days_old: 1)
+    di.enter_stock("ram", "{di.days_ago(5)}", from: bo.id)
+    di.stop_keeping("ram")
 
     tab = ann.client.open_tab("/species")
     tab.click("Blue ram")
@@ -112,7 +104,7 @@ test "a species warns when one member keeps it, and when nobody does any more" w
     _ = (ann.log("ram"), ann.log("ram"))
     tab.reload()
     expect tab.has_text(css(".alert.warning"), "Only ann still keeps this species.")
-    ann.client.send(Server.tanks.set_stopped("ram", true))
+    ann.stop_keeping("ram")
     tab.reload()
     expect tab.texts(css(".alert")) == ["Nobody in the club keeps this species any more."]
   })
@@ -162,8 +154,8 @@ test "deleting a mistaken brood brings back the warning that it hid" with test_t
   play(() => {
     (ann, bo) = (actor("ann"), actor("bo"))
     ann.enter_stock("ram", "2025-01-10")
-    bo.enter_stock("ram", "2026-01-10", from: ann)
-    ann.client.send(Server.tanks.set_stopped("ram", true))
+    bo.enter_stock("ram", "2026-01-10", from: ann.id)
+    ann.stop_keeping("ram")
 
     tab = ann.client.open_tab("/broods/{ann.log("ram")}")
     tab.click("Delete")
@@ -179,7 +171,7 @@ test "undoing a correction brings back the warning, even after a restart" with t
     (ann, bo) = (actor("ann"), actor("bo"))
     bo.enter_stock("guppy", "2025-01-10")
     id = ann.log("guppy")
-    ann.client.send(Server.tanks.set_stopped("guppy", true))
+    ann.stop_keeping("guppy")
     ann.correct(id, "platy")
     expect who_keeps(bo, "platy") == ["ann"]
 
@@ -197,7 +189,7 @@ test "a brood that's logged after a stop overrides it, whichever species it was 
   play(() => {
     (ann, bo) = (actor("ann"), actor("bo"))
     for member in [ann, bo] { member.enter_stock("guppy", "2025-01-10") }
-    ann.client.send(Server.tanks.set_stopped("guppy", true))
+    ann.stop_keeping("guppy")
     id = ann.log("platy")
     ann.correct(id, "guppy")
     expect who_keeps(bo, "guppy") == ["ann", "bo"]
@@ -205,7 +197,7 @@ test "a brood that's logged after a stop overrides it, whichever species it was 
     expect who_keeps(bo, "guppy") == ["bo"]
     ann.correct(id, "guppy")
     expect who_keeps(bo, "guppy") == ["ann", "bo"]
-    ann.client.send(Server.nursery.delete(ann.sees(id)))
+    ann.delete(id)
     expect who_keeps(bo, "guppy") == ["bo"]
   })
 }
@@ -215,10 +207,10 @@ test "a brood that's logged after a stop overrides it, whichever species it was 
 test "new stock doesn't rewrite where passed-on fish came from" with test_tabs {
   play(() => {
     (ann, bo, cy, di) = (actor("ann"), actor("bo"), actor("cy"), actor("di"))
-    ann.enter_stock("guppy", "2025-01-10", from: bo)
-    ann.enter_stock("guppy", "2026-01-10", from: di)
-    ann.enter_stock("guppy", "2027-01-05", from: bo)
-    cy.enter_stock("guppy", "2025-06-10", from: ann)
+    ann.enter_stock("guppy", "2025-01-10", from: bo.id)
+    ann.enter_stock("guppy", "2026-01-10", from: di.id)
+    ann.enter_stock("guppy", "2027-01-05", from: bo.id)
+    cy.enter_stock("guppy", "2025-06-10", from: ann.id)
 
     entries: List<Text> = ["From bo, Jan 10, 2025", "From di, Jan 10, 2026", "From bo, Jan 5, 2027"]
     journey: List<Text> = [
@@ -237,7 +229,7 @@ test "new stock doesn't rewrite where passed-on fish came from" with test_tabs {
       == ["bo", "bo > ann 2025", "bo > ann 2025 > cy 2025", "bo > ann 2027", "di", "di > ann 2026"]
 
     tab.click("Remove the stock from bo, Jan 5, 2027")
-    ann.enter_stock("guppy", "2026-01-10", from: di)
+    ann.enter_stock("guppy", "2026-01-10", from: di.id)
     tab.reload()
     expect tab.texts(css(".entry small")) == entries[..2]
     expect tab.texts(css(".story li")) == journey[..3]
@@ -247,10 +239,10 @@ test "new stock doesn't rewrite where passed-on fish came from" with test_tabs {
 test "new fish from outside the club are on the line, after the old ones were lost" with test_tabs {
   play(() => {
     (ann, bo, cy) = (actor("ann"), actor("bo"), actor("cy"))
-    ann.enter_stock("ram", "2025-01-10", from: bo)
-    ann.client.send(Server.tanks.set_stopped("ram", true))
+    ann.enter_stock("ram", "2025-01-10", from: bo.id)
+    ann.stop_keeping("ram")
     ann.enter_stock("ram", "2026-01-10")
-    cy.enter_stock("ram", "2026-06-10", from: ann)
+    cy.enter_stock("ram", "2026-06-10", from: ann.id)
 
     tab = ann.client.open_tab("/species/ram")
     expect tab.texts(css(".story li")) == [
@@ -266,8 +258,12 @@ test "new fish from outside the club are on the line, after the old ones were lo
 test "broods of stock that's on the line add no step, but more of that stock does" with test_tabs {
   play(() => {
     (ann, bo) = (actor("ann"), actor("bo"))
-    ann.enter_stock("platy", "2026-01-10", from: bo)
-    for (day, from) in [("2026-09-01", some(bo)), ("2026-10-01", some(bo)), ("2026-11-01", none)] {
+    ann.enter_stock("platy", "2026-01-10", from: bo.id)
+    for (day, from) in [
+      ("2026-09-01", some(bo.id)),
+      ("2026-10-01", some(bo.id)),
+      ("2026-11-01", none),
+    ] {
       _ = ann.log("platy", from, days_old: time.days_between(date(day), ann.days_ago(0)))
     }
 
@@ -275,7 +271,7 @@ test "broods of stock that's on the line add no step, but more of that stock doe
     expect tab.texts(css(".story li")) == ["bo → ann By Jan 10, 2026"]
     expect tab.has_text(css(".alert.warning"), "Only ann still keeps this species.")
 
-    ann.enter_stock("platy", "2026-12-01", from: bo)
+    ann.enter_stock("platy", "2026-12-01", from: bo.id)
     tab.reload()
     expect tab.texts(css(".story li")) == ["bo → ann By Jan 10, 2026", "bo → ann By Dec 1, 2026"]
     expect tab.has_text(css(".alert.warning"), "Only ann still keeps this species.")
@@ -285,11 +281,11 @@ test "broods of stock that's on the line add no step, but more of that stock doe
 test "fish that come back and move on make one chain, in whatever order that's typed" {
   play(() => {
     (ann, bo, cy) = (actor("ann"), actor("bo"), actor("cy"))
-    var untyped: List<(Actor, Str, Actor?)> = [
+    var untyped: List<(Actor, Str, Text?)> = [
       (ann, "2025-01-10", none),
-      (bo, "2025-06-10", ann),
-      (ann, "2026-01-10", bo),
-      (cy, "2026-06-10", ann),
+      (bo, "2025-06-10", ann.id),
+      (ann, "2026-01-10", bo.id),
+      (cy, "2026-06-10", ann.id),
     ]
 
     while not untyped.is_empty() {
@@ -310,7 +306,7 @@ test "fish that were passed on before their supplier's first step hang from that
   play(() => {
     (ann, bo) = (actor("ann"), actor("bo"))
     _ = ann.log("discus", days_old: time.days_between(date("2026-10-01"), ann.days_ago(0)))
-    bo.enter_stock("discus", "2026-03-01", from: ann)
+    bo.enter_stock("discus", "2026-03-01", from: ann.id)
     expect map_of(bo, "discus") == ["ann 2026", "ann 2026 > bo 2026"]
   })
 }
@@ -318,8 +314,8 @@ test "fish that were passed on before their supplier's first step hang from that
 test "a swap on one day is drawn once each way, and isn't a loop" with test_tabs {
   play(() => {
     (ann, bo) = (actor("ann"), actor("bo"))
-    ann.enter_stock("swordtail", "2026-06-10", from: bo)
-    bo.enter_stock("swordtail", "2026-06-10", from: ann)
+    ann.enter_stock("swordtail", "2026-06-10", from: bo.id)
+    bo.enter_stock("swordtail", "2026-06-10", from: ann.id)
     expect map_of(bo, "swordtail") == ["ann", "ann > bo 2026", "ann > bo 2026 > ann 2026"]
     expect ann.client.open_tab("/species/swordtail").texts(css(".story li"))
       == ["ann → bo By Jun 10, 2026", "bo → ann By Jun 10, 2026"]
@@ -337,9 +333,7 @@ type Report = entry(Step) | brood(Step)
 
 // Makes each report through its real mutation, and traces the line that results.
 fn line_after(reports: [Report]) -> List<MapTank> {
-  var db = State {}
-  standard_species.add_all(edit db)
-  for person in Person.all { db.profiles.put(person.name, Profile { name: "Someone" }) }
+  var db = blank_board()
   for number, report in reports {
     :entry(step) | :brood(step) = report
     (supplier_id, day) = (step.from.map(it => Text(it.name)), Date.from_day_number(step.day))
@@ -468,7 +462,7 @@ test "the journey, who keeps it and the warnings follow any history" (
     }
 
     if leaver is some(person) {
-      keeper.send(Server.people.set_disabled(actors[Int(person)].id, true))
+      actors[Int(person)].leave()
       history.leaver = person
     }
 
@@ -481,9 +475,7 @@ test "the journey, who keeps it and the warnings follow any history" (
 fn History.act_out(edit self, actors: [Actor], event: Event) {
   match event {
     :report(:entry(step)) => {
-      actors[Int(step.to)].client.send(
-        Server.tanks.add_arrival("guppy", step.supplier_id(actors), step.date())
-      )
+      actors[Int(step.to)].enter_stock("guppy", "{step.date()}", from: step.supplier_id(actors))
       @add(Told { report: :entry(step) })
     }
     :report(:brood(step)) => {
@@ -500,11 +492,11 @@ fn History.act_out(edit self, actors: [Actor], event: Event) {
     }
     :take_back(pick) => if not @told.is_empty() { @take_back(actors, pick % @told.size) }
     :stop(person) => {
-      actors[Int(person)].client.send(Server.tanks.set_stopped("guppy", true))
+      actors[Int(person)].stop_keeping("guppy")
       @stopped[person] = []
     }
     :resume(person) => {
-      actors[Int(person)].client.send(Server.tanks.set_stopped("guppy", false))
+      actors[Int(person)].still_keep("guppy")
       _ = @stopped.swap_remove(person)
     }
     :keep_platies(person) => {
@@ -526,10 +518,10 @@ fn History.take_back(edit self, actors: [Actor], at: Int) {
   for _, edit since in @stopped { since.retain(it => it != Told { report, brood_id }) }
   owner = actors[Int(step.to)]
   if report is :brood(_) {
-    owner.client.send(Server.nursery.delete(owner.sees(brood_id)))
+    owner.delete(brood_id)
   } else {
     mistake = Entry { supplier_id: step.supplier_id(actors), day: step.date() }
-    owner.client.send(Server.tanks.remove_arrival("guppy", mistake))
+    owner.remove_entry("guppy", mistake)
   }
 }
 

@@ -50,8 +50,8 @@ test "a brood needs a listed species, and a supplier who is another member" {
   play(() => {
     ann = actor("ann")
     expect ann.log("shark") fails e and e.message == "Choose a species from the list."
-    expect ann.log("guppy", from: ann) fails e and e.message.contains("your own supplier")
-    expect ann.log("guppy", from: cast.Actor { ..ann, id: "nobody" }) fails e
+    expect ann.log("guppy", from: ann.id) fails e and e.message.contains("your own supplier")
+    expect ann.log("guppy", from: "nobody") fails e
       and e.message == "Choose a supplier from the list."
   })
 }
@@ -158,7 +158,7 @@ test "every one of a member's broods is on a shelf, and nobody else's is" with t
     kim.vouch(ann.raise("guppy"))
     kim.vouch(struck)
     kim.strike(struck)
-    ann.client.send(Server.nursery.mark_lost(ann.sees(lost)))
+    ann.mark_lost(lost)
     _ = ann.log("guppy", days_old: 1)
     expect ann.client.open_tab("/nursery")
         .texts(css(".shelves h2, .brood strong, .brood .badge"))
@@ -181,9 +181,9 @@ fn suggested(tab: BrowserTab) -> (Text, Text) {
 
 fn with_three_entries() -> Actor {
   (ann, bo, cy, _) = (actor("ann"), actor("bo"), actor("cy"), actor("di"))
-  ann.enter_stock("discus", "2026-12-01", from: cy)
+  ann.enter_stock("discus", "2026-12-01", from: cy.id)
   ann.enter_stock("discus", "2027-02-01")
-  ann.enter_stock("discus", "2026-06-01", from: bo)
+  ann.enter_stock("discus", "2026-06-01", from: bo.id)
   ann
 }
 
@@ -244,9 +244,9 @@ test "picking the supplier who's already showing is a pick too, even across a re
 test "the supplier follows the species, and a tie goes to the entry made last" with test_tabs {
   play(() => {
     (ann, bo, cy) = (actor("ann"), actor("bo"), actor("cy"))
-    for giver in [bo, cy] { ann.enter_stock("guppy", "2026-06-01", from: giver) }
-    for giver in [cy, bo] { ann.enter_stock("platy", "2026-06-01", from: giver) }
-    bo.enter_stock("betta", "2026-06-01", from: cy)
+    for giver in [bo, cy] { ann.enter_stock("guppy", "2026-06-01", from: giver.id) }
+    for giver in [cy, bo] { ann.enter_stock("platy", "2026-06-01", from: giver.id) }
+    bo.enter_stock("betta", "2026-06-01", from: cy.id)
     tab = ann.client.open_tab("/nursery/new")
     expect suggested(tab) == (my_own, "")
     for (species, supplier) in [("Guppy", "cy"), ("Betta", my_own), ("Platy", "bo")] {

@@ -2,11 +2,11 @@
 // The clipboard counts its free bags and calls the next in the queue, which an Offer never does.
 import server/backend
 import server/saved_state { Tx }
+import ./cast { blank_board }
 import ./closing
 import ./lines
 import ./offer_cards { OfferCard }
 import ./profile { Profile }
-import ./standard_species
 import ./state { State }
 import ./swap
 import ./tank { Entry }
@@ -42,12 +42,7 @@ test "the swap table agrees with a clipboard on a long afternoon" (steps: [Step;
 }
 
 fn play_afternoon(steps: [Step]) {
-  var club = Club {}
-  standard_species.add_all(edit club.db)
-  for person in Person.all {
-    club.db.profiles.put(person.name, Profile { name: person.name })
-  }
-
+  var club = Club { db: blank_board(Person.all.map(person => person.name)) }
   opening: List<Step> = [
     :own_tanks(:ann, :guppy, :enter), :own_tanks(:cy, :guppy, :enter),
     :own_tanks(:bo, :discus, :enter), :offer(:bo, :discus, 2),
@@ -157,7 +152,7 @@ fn describe(card: OfferCard) -> Text {
 
 // Noon is the same day in London and UTC.
 type Club {
-  db: State = State {},
+  db: State,
   paper: Clipboard = Clipboard {},
   now: Moment = Date { year: 2027, month: 3, day: 1 }.start_of_day() + 12h,
 }

@@ -25,7 +25,7 @@ test "the keeper loads the made-up club, and later clears all of it" with test_t
       == ["Kribensis", "Blue ram", "Panda cory", "Betta", "Celestial pearl danio"]
 
     ann.vouch(ann.client.send(Server.brood_cards.waiting())[0].id)
-    _ = ann.log("guppy", from: Actor { ..ann, id: Breeder.walter.id() })
+    _ = ann.log("guppy", from: Breeder.walter.id())
     tab.click("End practice")
     tab.click("Clear the board")
     expect tab.texts(css(".unscored a")) == ["ann", "Awards Keeper"]
@@ -50,7 +50,7 @@ test "the banner warns a member that their own stock goes too" with test_tabs {
   play(() => {
     (ann, bo) = (actor("ann"), actor("bo"))
     bo.enter_stock("discus", "2025-01-10")
-    bo.client.send(Server.tanks.remove_arrival("discus", bo.stock_of("discus")[0]))
+    bo.remove_entry("discus", bo.stock_of("discus")[0])
     signed_in("keeper").send(Server.practice.start())
     expect ann.client.open_tab("/").texts(css(".practice p")) == [
       "Practice season. Try anything: every brood, entry of stock, offer and request is cleared when it ends, including your own.",

@@ -6,7 +6,6 @@ import ../share/club
 import ./brood { Award, Brood, Spawning, SupplierAdded }
 import ./calendar
 import ./names
-import ./profile { Profile }
 import ./quotas
 import ./roles
 import ./state { State }

@@ -6,8 +6,8 @@ import server/saved_state
 import ../share/club { Grade }
 import ./awards
 import ./brood_cards { Facts }
+import ./cast { blank_board }
 import ./nursery { SpawningForm }
-import ./standard_species
 import ./standings { ClubTotals, Standing }
 
 // Kim is the keeper. They're in the order of their names.
@@ -81,12 +81,7 @@ test "the standings agree with a paper record of a long season" (steps: [Step; 4
 }
 
 fn play_season(steps: [Step]) {
-  var season = Season {}
-  standard_species.add_all(edit season.db)
-  for person in Person.all {
-    season.db.profiles.put(person.name, Profile { name: person.name })
-  }
-
+  var season = Season { db: blank_board(Person.all.map(person => person.name)) }
   for step in steps {
     season.take_step(step)
     season.compare_board(none)
@@ -207,7 +202,7 @@ fn Paper.rows(self, year: Int?) -> List<Row> {
 
 // ## The real board beside it
 
-type Season { db: State = State {}, paper: Paper = Paper {}, changes: Int = 0 }
+type Season { db: State, paper: Paper = Paper {}, changes: Int = 0 }
 
 fn Season.take_step(edit self, step: Step) {
   slips = @paper.pile.size

@@ -8,7 +8,6 @@ import ./brood { Award, Brood }
 import ./brood_cards { BroodCard }
 import ./catalog { ListedSpecies }
 import ./names
-import ./profile
 import ./state { State }
 
 // `shoal` has each species that the member has scored, in the order that they were logged.

@@ -5,23 +5,19 @@ import server/scenarios { becomes_true, kill, start, wait }
 import ./awards
 import ./brood { Spawning, Stage }
 import ./brood_cards { Facts }
-import ./cast { Actor, actor, club, date, lanes, signed_in }
+import ./cast { Actor, actor, blank_board, club, date, lanes, signed_in }
 import ./main { play }
-import ./people
-import ./profile { Profile }
-import ./standard_species
-import ./state
 
 with scenarios
 
 test "the standings add up points and bonuses, and equal totals share a place" with test_tabs {
   play(() => {
     (ann, bo, cy, di) = (actor("ann"), actor("bo"), actor("cy"), actor("di"))
-    di.vouch(ann.raise("ram", from: bo))
-    di.vouch(ann.raise("guppy", from: bo))
-    di.vouch(cy.raise("betta", from: ann))
+    di.vouch(ann.raise("ram", from: bo.id))
+    di.vouch(ann.raise("guppy", from: bo.id))
+    di.vouch(cy.raise("betta", from: ann.id))
     ann.vouch(di.raise("guppy"))
-    _ = di.raise("discus", from: cy)
+    _ = di.raise("discus", from: cy.id)
     kill()
     start([])
 
@@ -96,9 +92,7 @@ fn latest_seen_by(reader: Actor) -> Text {
 }
 
 test "vouches that were saved without a number keep their order, and come before any new one" {
-  var db = State {}
-  standard_species.add_all(edit db)
-  for id in ["ann", "bo"] { db.profiles.put(id, Profile { name: id }) }
+  var db = blank_board()
   db.broods.put("1", anns("discus", :counted(12)))
   db.broods.put("2", anns("guppy", unnumbered("2027-03-02")))
   db.broods.put("3", anns("platy", unnumbered("2027-03-01")))
@@ -126,7 +120,7 @@ test "someone who has left stays on the board only if they have points" {
   play(() => {
     (ann, bo, keeper) = (actor("ann"), actor("bo"), signed_in("keeper"))
     bo.vouch(ann.raise("guppy"))
-    for leaver in [ann, bo] { keeper.send(Server.people.set_disabled(leaver.id, true)) }
+    for leaver in [ann, bo] { leaver.leave() }
     listed = keeper.send(Server.standings.board(none)).standings
     expect listed.map(it => Text(it.member.name)) == ["ann", "Awards Keeper"]
   })
@@ -136,8 +130,8 @@ test "a member's page accounts for each of their points" with test_tabs {
   play(() => {
     (ann, bo, cy) = (actor("ann"), actor("bo"), actor("cy"))
     cy.vouch(ann.raise("guppy"))
-    cy.vouch(bo.raise("discus", from: ann))
-    _ = (ann.log("ram"), bo.raise("ram", from: ann))
+    cy.vouch(bo.raise("discus", from: ann.id))
+    _ = (ann.log("ram"), bo.raise("ram", from: ann.id))
 
     tab = cy.client.open_tab("/")
     tab.click("ann")

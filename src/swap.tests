@@ -7,7 +7,6 @@ import ./cast {
 import ./lines
 import ./main { play }
 import ./standings
-import ./tanks
 
 with scenarios
 
@@ -262,7 +261,7 @@ test "a bag that never arrived is freed, and one whose entry is removed isn't" w
     bo.hand_over(anns)
     bo.hand_over(cys)
     ann.confirm(anns)
-    ann.client.send(Server.tanks.remove_arrival("discus", ann.stock_of("discus")[0]))
+    ann.remove_entry("discus", ann.stock_of("discus")[0])
     expect ann.ask(id) fails e and e.message.contains("already asked")
     expect ann.confirm(anns) fails e and e.message.contains("already been received")
     expect askers(bo) == "ann Received, cy Handed over, di No. 1 in the queue"
@@ -286,7 +285,7 @@ test "a hand-over stays unanswered while the asker's tank is full" {
 
     expect ann.confirm(slip) fails e and e.message.contains("500 entries")
     expect ann.swaps().errands.size == 1 and ann.swaps().offers.size == 1
-    ann.client.send(Server.tanks.remove_arrival("discus", ann.stock_of("discus")[0]))
+    ann.remove_entry("discus", ann.stock_of("discus")[0])
     ann.confirm(slip)
     expect ann.stock_of("discus").last() == Entry { supplier_id: bo.id, day: ann.days_ago(0) }
   })
@@ -323,7 +322,7 @@ fn Parting.befall(self, bo: Actor) {
 
 fn Parting.undo(self, bo: Actor) {
   match self {
-    :says_so => bo.client.send(Server.tanks.set_stopped("discus", false))
+    :says_so => bo.still_keep("discus")
     :removes_the_entry => bo.enter_stock("discus", "2025-01-10")
     :is_disabled => bo.rejoin()
   }
@@ -371,7 +370,7 @@ test "deleting or correcting a brood closes an offer only if it was the last wor
     had_stopped = each(false, true)
     if had_stopped {
       ann.enter_stock("guppy", "2025-01-10")
-      ann.client.send(Server.tanks.set_stopped("guppy", true))
+      ann.stop_keeping("guppy")
     }
 
     broods = [ann.log("guppy"), ann.log("guppy")]

@@ -5,21 +5,19 @@ import server/saved_state
 import server/scenarios
 import ./brood { Brood, Spawning }
 import ./brood_cards { Facts }
-import ./cast { actor, blank_board, date, shown, tank_of }
+import ./cast { actor, blank_board, date, shown, tank_of, who_keeps }
 import ./keeping { Keeping }
 import ./lines
 import ./main { play }
 import ./nursery
-import ./profile { Profile }
-import ./standard_species
 
 with scenarios
 
 test "more stock from the same supplier leaves the earlier entries alone" with test_tabs {
   play(() => {
     (ann, bo, di) = (actor("ann"), actor("bo"), actor("di"))
-    ann.enter_stock("guppy", "2025-01-10", from: bo)
-    ann.enter_stock("guppy", "2026-01-10", from: di)
+    ann.enter_stock("guppy", "2025-01-10", from: bo.id)
+    ann.enter_stock("guppy", "2026-01-10", from: di.id)
 
     tab = ann.client.open_tab("/species/guppy")
     tab.click("I've got new stock")
@@ -34,8 +32,8 @@ test "more stock from the same supplier leaves the earlier entries alone" with t
 test "removing an entry spares those that share its source or its day" with test_tabs {
   play(() => {
     (ann, bo) = (actor("ann"), actor("bo"))
-    ann.enter_stock("guppy", "2025-01-10", from: bo)
-    ann.enter_stock("guppy", "2026-01-10", from: bo)
+    ann.enter_stock("guppy", "2025-01-10", from: bo.id)
+    ann.enter_stock("guppy", "2026-01-10", from: bo.id)
     ann.enter_stock("guppy", "2026-01-10")
 
     tab = ann.client.open_tab("/species/guppy")
@@ -57,7 +55,7 @@ test "stock can be dated from 1950, and an earlier day is explained at its field
     tab.click("I keep this species")
     tab.type("Day you got them", day)
     tab.click("Add me to the line")
-    expect ann.client.send(Server.lines.one("guppy")).kept_by.is_empty()
+    expect who_keeps(ann, "guppy").is_empty()
     expect tab.has_text(css("div:has(> label > [name=day])"), shown)
 
     tab.type("Day you got them", "1950-01-01")
@@ -69,9 +67,7 @@ test "stock can be dated from 1950, and an earlier day is explained at its field
 test "an entry from before 1950 that's already saved stays until it's removed" {
   ancient = Entry { supplier_id: none, day: date("0026-03-01") }
   recent = Entry { supplier_id: none, day: date("2026-03-01") }
-  var db = State {}, tx = saved_state.fake_tx("ann", recent.day.start_of_day())
-  standard_species.add_all(edit db)
-  db.profiles.put("ann", Profile { name: "Ann" })
+  var db = blank_board(), tx = saved_state.fake_tx("ann", recent.day.start_of_day())
   db.tanks.put(tank_of("ann", "guppy"), Tank { entries: [ancient] })
 
   add_arrival(edit db, edit tx, "guppy", none, recent.day)
@@ -94,8 +90,8 @@ test "forty years of monthly stock fit in a tank, but a flood doesn't" {
     // Only another entry in that one tank is refused.
     ann.enter_stock("guppy", "{first}")
     ann.enter_stock("platy", "2027-01-01")
-    bo.enter_stock("guppy", "2027-01-01", from: ann)
-    ann.client.send(Server.tanks.remove_arrival("guppy", Entry { supplier_id: none, day: first }))
+    bo.enter_stock("guppy", "2027-01-01", from: ann.id)
+    ann.remove_entry("guppy", Entry { supplier_id: none, day: first })
     ann.enter_stock("guppy", "2027-01-01")
     expect bo.client.send(Server.lines.one("guppy")).tanks.size == 501
   })
@@ -107,7 +103,7 @@ test "entries that are sent at the same moment are each kept once" {
     days = ["2025-01-10", "2026-01-10", "2025-01-10"]
     simulate(only: [], () => {
       _ = tasks.map_index(days.size, i => ann.enter_stock("guppy", days[i]))
-      saved = ann.client.send(Server.lines.one("guppy")).my_arrivals
+      saved = ann.stock_of("guppy")
       expect saved.map(entry => "{entry.day}").sorted() == ["2025-01-10", "2026-01-10"]
     })
   })
