@@ -1,6 +1,6 @@
-// Correcting the address of an invitation.
+// Correcting the address of an invitation, and withdrawing one.
 import tasks
-import test_tabs { BrowserTab, css }
+import test_tabs { BrowserTab }
 import server/scenarios { TestClient, anonymous, checkpoint, set_peer, wait }
 import ./account
 import ./cast { actor, id_of, mailed_code, signed_in }
@@ -225,5 +225,24 @@ test "correcting an expired invitation gives it another week" {
     new_link = correct(signed_in("keeper"), id, each("pat", "pta"))
     wait(24h * 6)
     expect accept(new_link)
+  })
+}
+
+// ## Withdrawing
+
+test "an invitation can't be withdrawn while its invitee is named as a supplier" {
+  play(() => {
+    (ann, keeper) = (actor("ann"), signed_in("keeper"))
+    keeper.send(Server.people.invite("zoe", "zoe@example.com", :member))
+    zoe_id = id_of(keeper, "zoe")
+    withdrawing = Server.people.withdraw(zoe_id)
+
+    id = ann.log("guppy", from: zoe_id)
+    expect keeper.send(withdrawing) fails e and e.message.contains("Disable their account")
+    ann.delete(id)
+    ann.enter_stock("guppy", "{ann.days_ago(0)}", from: zoe_id)
+    expect keeper.send(withdrawing) fails e and e.message.contains("Disable their account")
+    ann.remove_entry("guppy", ann.stock_of("guppy")[0])
+    keeper.send(withdrawing)
   })
 }

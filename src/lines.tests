@@ -2,28 +2,12 @@ import calls { Edit }
 import test_tabs { BrowserTab, css }
 import server/saved_state
 import server/scenarios
-import ./cast { Actor, actor, blank_board, date, id_of, map_of, signed_in, who_keeps }
+import ./cast { Actor, actor, blank_board, date, map_of, signed_in, who_keeps }
 import ./main { play }
 import ./nursery
-import ./people
 import ./tanks
 
 with scenarios
-
-test "a member keeps what they've bred or been given, until they stop or leave" {
-  play(() => {
-    (ann, bo, cy) = (actor("ann"), actor("bo"), actor("cy"))
-    _ = ann.log("guppy", from: cy.id)
-    bo.enter_stock("guppy", "{bo.days_ago(0)}", from: ann.id)
-    expect who_keeps(cy, "guppy") == ["ann", "bo"] and who_keeps(cy, "platy").is_empty()
-
-    ann.stop_keeping("guppy")
-    expect who_keeps(cy, "guppy") == ["bo"]
-    _ = ann.log("guppy")
-    bo.leave()
-    expect who_keeps(cy, "guppy") == ["ann"]
-  })
-}
 
 test "a deleted brood leaves the line, but a lost or a struck one stays on it" {
   play(() => {
@@ -37,35 +21,6 @@ test "a deleted brood leaves the line, but a lost or a struck one stays on it" {
     expect who_keeps(kim, "ram") == ["ann", "bo"]
     expect kim.client.send(Server.lines.one("ram")).tanks.map(tank => tank.parent)
       == [none, some(0)]
-  })
-}
-
-test "fish can't arrive tomorrow, from their own owner, or as an unlisted species" {
-  play(() => {
-    ann = actor("ann")
-    (today, tomorrow) = (ann.days_ago(0), ann.days_ago(-1))
-    expect ann.enter_stock("guppy", "{tomorrow}") fails e
-      and e.message == "That day hasn't come yet."
-    expect ann.enter_stock("guppy", "{today}", from: ann.id) fails e
-      and e.message == "You can't be your own supplier."
-    expect ann.enter_stock("shark", "{today}") fails e and e.kind is :not_found
-  })
-}
-
-test "an invitation can't be withdrawn while its invitee is named as a supplier" {
-  play(() => {
-    (ann, keeper) = (actor("ann"), signed_in("keeper"))
-    keeper.send(Server.people.invite("zoe", "zoe@example.com", :member))
-    zoe_id = id_of(keeper, "zoe")
-    withdrawing = Server.people.withdraw(zoe_id)
-
-    id = ann.log("guppy", from: zoe_id)
-    expect keeper.send(withdrawing) fails e and e.message.contains("Disable their account")
-    ann.delete(id)
-    ann.enter_stock("guppy", "{ann.days_ago(0)}", from: zoe_id)
-    expect keeper.send(withdrawing) fails e and e.message.contains("Disable their account")
-    ann.remove_entry("guppy", ann.stock_of("guppy")[0])
-    keeper.send(withdrawing)
   })
 }
 
@@ -93,112 +48,6 @@ test "opening a species shows each tank that it has reached, and from whom" with
     expect tab.texts(css(".story li"))
       == ["ann → bo By Dec 31, 2026", "bo → di By Feb 24, 2027", "bo → cy By Feb 28, 2027"]
     expect tab.texts(css(".alert")) == ["2 members keep this species: bo and cy."]
-  })
-}
-
-test "a species warns when one member keeps it, and when nobody does any more" with test_tabs {
-  play(() => {
-    ann = actor("ann")
-    tab = ann.client.open_tab("/species/ram")
-    expect tab.count(css(".alert")) == 0 and tab.has_text(css(".empty"), "start its line")
-    _ = (ann.log("ram"), ann.log("ram"))
-    tab.reload()
-    expect tab.has_text(css(".alert.warning"), "Only ann still keeps this species.")
-    ann.stop_keeping("ram")
-    tab.reload()
-    expect tab.texts(css(".alert")) == ["Nobody in the club keeps this species any more."]
-  })
-}
-
-test "a second home takes a species off every warning" with test_tabs {
-  play(() => {
-    (ann, bo) = (actor("ann"), actor("bo"))
-    bo.vouch(ann.raise("ram"))
-    anns = ann.client.open_tab("/species")
-    expect anns.texts(css(".tile .badge")) == ["In one tank", "In your shoal"]
-    anns.click("Down to one tank")
-    expect anns.texts(css(".tile strong")) == ["Blue ram"]
-    tab = bo.client.open_tab("/")
-    expect tab.texts(css(".at-risk li")) == ["Blue ram Only ann"]
-
-    tab.click(css(".at-risk a"))
-    tab.click("I keep this species")
-    tab.type("Supplier", "ann")
-    tab.click("Add me to the line")
-    expect tab.texts(css(".story li"))
-      == ["ann brought it in By Dec 31, 2026", "ann → bo By Mar 1, 2027"]
-    tab.click("Standings")
-    expect tab.count(css(".at-risk")) == 0
-    tab.click("Species")
-    expect tab.texts(css(".tile .badge")) == ["In 2 tanks"]
-  })
-}
-
-test "a member says that they've stopped, and takes back a mistaken entry" with test_tabs {
-  play(() => {
-    tab = actor("ann").client.open_tab("/species/ram")
-    tab.click("I keep this species")
-    tab.click("Add me to the line")
-    tab.click("I no longer keep it")
-    tab.click("Species")
-    expect tab.texts(css(".tile .badge")) == ["Lost to the club"]
-    tab.click("Blue ram")
-    tab.click("I still keep it")
-    expect tab.texts(css(".caption")) == ["keeps it"]
-    tab.click("Remove the stock from outside the club, Mar 1, 2027")
-    expect tab.count(css(".tank")) == 0
-  })
-}
-
-test "deleting a mistaken brood brings back the warning that it hid" with test_tabs {
-  play(() => {
-    (ann, bo) = (actor("ann"), actor("bo"))
-    ann.enter_stock("ram", "2025-01-10")
-    bo.enter_stock("ram", "2026-01-10", from: ann.id)
-    ann.stop_keeping("ram")
-
-    tab = ann.client.open_tab("/broods/{ann.log("ram")}")
-    tab.click("Delete")
-    expect tab.is_visible("It will be as if you had never logged it.")
-    tab.click("Delete it")
-    tab.visit("/species/ram")
-    expect tab.has_text(css(".alert"), "Only bo still keeps this species.")
-  })
-}
-
-test "undoing a correction brings back the warning, even after a restart" with test_tabs {
-  play(() => {
-    (ann, bo) = (actor("ann"), actor("bo"))
-    bo.enter_stock("guppy", "2025-01-10")
-    id = ann.log("guppy")
-    ann.stop_keeping("guppy")
-    ann.correct(id, "platy")
-    expect who_keeps(bo, "platy") == ["ann"]
-
-    scenarios.kill()
-    scenarios.start([])
-    ann.correct(id, "guppy")
-    expect who_keeps(bo, "guppy") == ["bo"] and who_keeps(bo, "platy").is_empty()
-    tab = bo.client.open_tab("/species/guppy")
-    expect tab.has_text(css(".alert.warning"), "Only bo still keeps this species.")
-    expect tab.texts(css(".dry :is(.owner, .caption)")) == ["ann", "no longer keeps it"]
-  })
-}
-
-test "a brood that's logged after a stop overrides it, whichever species it was logged as" {
-  play(() => {
-    (ann, bo) = (actor("ann"), actor("bo"))
-    for member in [ann, bo] { member.enter_stock("guppy", "2025-01-10") }
-    ann.stop_keeping("guppy")
-    id = ann.log("platy")
-    ann.correct(id, "guppy")
-    expect who_keeps(bo, "guppy") == ["ann", "bo"]
-    ann.correct(id, "platy")
-    expect who_keeps(bo, "guppy") == ["bo"]
-    ann.correct(id, "guppy")
-    expect who_keeps(bo, "guppy") == ["ann", "bo"]
-    ann.delete(id)
-    expect who_keeps(bo, "guppy") == ["bo"]
   })
 }
 

@@ -1,5 +1,5 @@
-import test_tabs { css, open_tab }
-import server/scenarios { TestClient, anonymous, checkpoint, start }
+import test_tabs { css }
+import server/scenarios { anonymous, checkpoint, start }
 import ./account
 import ./cast { actor, id_of, joined, mailed_code, signed_in }
 import ./main { play }

@@ -7,7 +7,7 @@ import ./catalog
 import ./profile { Profile }
 import ./species { Species }
 import ./standard_species { Standard }
-import ./tank { Entry, MemberId, SpeciesId, Stopping, Tank, TankKey }
+import ./tank { Entry, Stopping, Tank }
 
 const by_cy = Award { voucher_id: "cy", day: march_1, fry: 12, points: 10, bonus: 5, number: 1 }
 const by_keeper = Strike { keeper_id: "keeper", day: march_1, reason: "They're hybrids." }

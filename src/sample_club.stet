@@ -3,7 +3,6 @@ import ./brood { FryCount, Note, Reason }
 import ./offer { BagCount, OfferNote }
 import ./profile { UserName }
 import ./standard_species { Standard }
-import ./state
 
 pub table Breeder | full_name: UserName {
   marisol         | "Marisol Vega"

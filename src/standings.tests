@@ -1,5 +1,5 @@
 import calls { Seen }
-import test_tabs { BrowserTab, css }
+import test_tabs { css }
 import server/saved_state
 import server/scenarios { becomes_true, kill, start, wait }
 import ./awards

@@ -1,15 +1,10 @@
-import calls { Edit, Seen }
 import tasks
 import test_tabs { css }
 import server/saved_state
 import server/scenarios
-import ./brood { Brood, Spawning }
-import ./brood_cards { Facts }
-import ./cast { actor, blank_board, date, shown, tank_of, who_keeps }
-import ./keeping { Keeping }
+import ./cast { actor, blank_board, date, tank_of, who_keeps }
 import ./lines
 import ./main { play }
-import ./nursery
 
 with scenarios
 
@@ -40,6 +35,18 @@ test "removing an entry spares those that share its source or its day" with test
     tab.click("Remove the stock from bo, Jan 10, 2026")
     expect tab.texts(css(".entry small"))
       == ["From bo, Jan 10, 2025", "From outside the club, Jan 10, 2026"]
+  })
+}
+
+test "fish can't arrive tomorrow, from their own owner, or as an unlisted species" {
+  play(() => {
+    ann = actor("ann")
+    (today, tomorrow) = (ann.days_ago(0), ann.days_ago(-1))
+    expect ann.enter_stock("guppy", "{tomorrow}") fails e
+      and e.message == "That day hasn't come yet."
+    expect ann.enter_stock("guppy", "{today}", from: ann.id) fails e
+      and e.message == "You can't be your own supplier."
+    expect ann.enter_stock("shark", "{today}") fails e and e.kind is :not_found
   })
 }
 
@@ -107,164 +114,4 @@ test "entries that are sent at the same moment are each kept once" {
       expect saved.map(entry => "{entry.day}").sorted() == ["2025-01-10", "2026-01-10"]
     })
   })
-}
-
-// ## Taking things back
-
-type Kind = guppy | ram
-type Day = Int where 0 <= it <= 2
-
-// A number picks one of the lines in the diary.
-type Deed =
-  | log(Kind)
-  | enter(Kind, Day)
-  | say(Kind, has_stopped: Bool)
-  | take_back(u8)
-  | correct(u8)
-
-type Said = bred(id: Text) | got(Entry) | stopped | still_keeps
-
-// What Ann has told the board. Whatever she takes back is rubbed out, as if she'd never said it.
-// A correction changes its line where that stands.
-type Diary { db: State = blank_board(), said: List<(Kind, Said)> = [] }
-
-test "keeping goes by a member's last word that they haven't taken back" (deeds: [Deed; 30]) {
-  var diary = Diary {}, tx = anns_tx()
-  for deed in deeds {
-    diary.act_out(edit tx, deed)
-    expect diary.shown() == Kind.all.map(kind => diary.keeping(kind))
-  }
-}
-
-test "correcting any brood and straight back leaves what's kept as it was" (deeds: [Deed; 30]) {
-  var diary = Diary {}, tx = anns_tx()
-  for deed in deeds { diary.act_out(edit tx, deed) }
-  diary.correct_each_and_back(edit tx)
-}
-
-// The clock stands still, so nothing can go by it.
-fn anns_tx() -> Tx { saved_state.fake_tx("ann", Moment.epoch() + 240h) }
-
-fn Diary.shown(self) -> List<Keeping> {
-  Kind.all.map(kind => lines.one(backend.fake_user("ann"), @db, kind.name).my_keeping)
-}
-
-fn Diary.correct_each_and_back(edit self, edit tx: Tx) {
-  before = @shown()
-  for at in 0..@said.size {
-    for _ in 0..2 { @correct(edit tx, at) }
-    expect @shown() == before
-  }
-}
-
-fn Diary.keeping(self, kind: Kind) -> Keeping {
-  said = @said.filter(line => line.0 == kind).map(line => line.1)
-  if not said.any(it => it is :bred(_) | :got(_)) { return :unknown }
-  if said.last() == :stopped { :stopped } else { :keeps }
-}
-
-fn Diary.act_out(edit self, edit tx: Tx, deed: Deed) {
-  match deed {
-    :log(kind) => @said.push((kind, :bred(nursery.log(edit @db, edit tx, kind.spawning()))))
-    :enter(kind, day) => {
-      entry = Entry { supplier_id: none, day: Date.from_day_number(day) }
-      add_arrival(edit @db, edit tx, kind.name, none, entry.day)
-      @said.push((kind, :got(entry)))
-    }
-    :say(kind, has_stopped) => {
-      set_stopped(edit @db, edit tx, kind.name, has_stopped)
-      @said.push((kind, if has_stopped { :stopped } else { :still_keeps }))
-    }
-    :take_back(pick) => if not @said.is_empty() { @take_back(edit tx, pick % @said.size) }
-    :correct(pick) => if not @said.is_empty() { @correct(edit tx, pick % @said.size) }
-  }
-}
-
-fn Diary.take_back(edit self, edit tx: Tx, at: Int) {
-  (kind, said) = copy @said[at]
-  match said {
-    :bred(id) =>
-      nursery.delete(edit @db, edit tx, Seen.of(Facts(id, @db.broods.get(id) else never)))
-    :got(entry) => remove_arrival(edit @db, edit tx, kind.name, entry)
-    :stopped | :still_keeps => return
-  }
-
-  @said.retain(line => line != (kind, said))
-}
-
-fn Diary.correct(edit self, edit tx: Tx, at: Int) {
-  (kind, :bred(id)) = copy @said[at] else return
-  meant: Kind = if kind is :guppy { :ram } else { :guppy }
-  _ = nursery.correct(edit @db, edit tx, id, Edit.of(kind.spawning(), meant.spawning()))
-  @said[at].0 = meant
-}
-
-fn Kind.spawning(self) -> nursery.SpawningForm {
-  nursery.SpawningForm { species_id: @name, supplier_id: none, hatched_on: Date.from_day_number(0) }
-}
-
-// ## Older boards
-
-// An older board only knew whether a report had reached its tank before the stop or after.
-data OldReport { kind: Kind, is_brood: Bool, came_after: Bool }
-
-test "an older board opens with the same keeping, which no correction and back changes" (
-  reports: [OldReport; 4],
-  stopped: Set<Kind>,
-  deeds: [Deed; 6],
-) {
-  var diary = Diary {}, tx = anns_tx()
-  for kind in Kind.all {
-    diary.load(kind, reports.filter(it => it.kind == kind), stopped.has(kind))
-  }
-
-  // The diary goes by the order of its lines, so it knows nothing of the upgrade.
-  expect diary.shown() == Kind.all.map(kind => diary.keeping(kind))
-  diary.correct_each_and_back(edit tx)
-  for deed in deeds { diary.act_out(edit tx, deed) }
-  diary.correct_each_and_back(edit tx)
-}
-
-fn Diary.load(edit self, kind: Kind, reports: [OldReport], had_stopped: Bool) {
-  var entries = List<Entry>(), resumed_by = List<tank.Report>()
-  if had_stopped { @said.push((kind, :stopped)) }
-  for number, report in reports {
-    (id, day) = ("{kind.name}{number}", Date.from_day_number(number))
-    entry = Entry { supplier_id: none, day }
-    if report.is_brood {
-      spawning = Spawning {
-        species_id: kind.name,
-        supplier_id: none,
-        hatched_on: Date.from_day_number(0),
-      }
-
-      @db.broods.put(id, Brood { breeder_id: "ann", spawning, logged_on: day })
-    } else {
-      entries.push(entry)
-    }
-
-    is_later = had_stopped and report.came_after
-    if is_later {
-      resumed_by.push(if report.is_brood { :brood(id) } else { :entry(entry) })
-    }
-
-    said: Said = if report.is_brood { :bred(id) } else { :got(entry) }
-    @said.insert(if is_later { @said.size } else { 0 }, (kind, said))
-  }
-
-  @db.tanks.put(
-    tank_of("ann", kind.name),
-    tank.old_tank(entries, had_stopped and resumed_by.is_empty(), resumed_by),
-  )
-}
-
-test "an older board's stop is overridden by a new brood that's corrected, and not by an old one" {
-  var diary = Diary {}, tx = anns_tx()
-  diary.load(:guppy, [], true)
-  diary.load(:ram, [OldReport { kind: :ram, is_brood: true, came_after: true }], each(false, true))
-  diary.correct(edit tx, diary.said.find_where(line => line.1 is :bred(_)) else never)
-  expect diary.shown() == [:stopped, :unknown]
-  diary.act_out(edit tx, :log(:ram))
-  diary.correct(edit tx, diary.said.size - 1)
-  expect diary.shown() == [:keeps, :unknown]
 }

@@ -7,7 +7,7 @@ import router
 import time { Date }
 import widgets/combobox { Option }
 import ../../share/parents { SpeciesEntry }
-import ../../src/account { Me, Member }
+import ../../src/account { Member }
 import ../../src/catalog { ListedSpecies }
 import ../../src/closing { Closing }
 import ../../src/nursery { SpawningForm }
