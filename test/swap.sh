@@ -1,53 +1,27 @@
 #!/bin/sh
 # Sixty members rush the largest offer on the built server's several cores, and take all of it home.
 cd "$(dirname "$0")/.." || exit
-folder=$(mktemp -d) || exit
+. test/start_server.sh
 
-# With PORT=0 it would serve on just one core.
-port=$(node -e 's = net.createServer().listen(0, "127.0.0.1", () => { console.log(`${s.address().port}`); s.close() })')
-PORT=$port STET_CORES=4 DATA="$folder/data" SMTP=log SITE_URL=https://app.example \
-  ADMIN_EMAIL=keeper@example.com ADMIN_PASSWORD=a-password timeout 120 "$PROGRAM" >"$folder/log" 2>&1 &
-server=$!
-trap 'kill $server; wait $server; rm -r "$folder"' EXIT
-until grep -qs '^ready ' "$folder/log"; do
-  kill -0 $server || { cat "$folder/log"; exit 1; }
-  sleep 0.1
-done
-
-node --input-type=module - "http://127.0.0.1:$port" "$folder/log" <<'END'
+node --input-type=module <<'END'
 import assert from "node:assert/strict"
 import { readFileSync } from "node:fs"
 import { setTimeout as sleep } from "node:timers/promises"
+import { invite, password, signedIn, visitor } from "./test/callers.mjs"
 
-const [origin, log] = process.argv.slice(2)
-const password = "a-password"
+const mailedCodes = () => [...readFileSync(process.env.SERVER_LOG, "utf8").matchAll(/\/reset#([\w.~-]+)/g)].map(found => found[1])
 
-// Returns a function that calls the server with cookies of its own.
-function browser() {
-  const headers = { origin, "content-type": "application/json" }
-  return async (name, input = {}) => {
-    const reply = await fetch(`${origin}/_calls/${name}`, { method: "POST", headers, body: JSON.stringify(input) })
-    assert.equal(reply.status, 200, `${name} gave ${reply.status}`)
-    const cookies = reply.headers.getSetCookie().map(line => line.split(";")[0])
-    if (cookies.length > 0) headers.cookie = cookies.join("; ")
-    return reply.json()
-  }
-}
-
-const mailedCodes = () => [...readFileSync(log, "utf8").matchAll(/\/reset#([\w.~-]+)/g)].map(found => found[1])
-
-const giver = browser()
-await giver("account/sign_in", { email: "keeper@example.com", password })
+const giver = await signedIn("keeper")
 const names = Array.from({ length: 60 }, (_, number) => `member${number}`)
-for (const name of names) await giver("people/invite", { name, email: `${name}@example.com`, role: "member" })
+for (const name of names) await invite(giver, name)
 for (let tries = 0; mailedCodes().length < names.length; tries++) {
   assert.ok(tries < 600, "every invitation is mailed")
   await sleep(100)
 }
 
-for (const code of mailedCodes()) await browser()("reset/set_password", { code, password })
-const members = names.map(browser)
-for (const [at, member] of members.entries()) await member("account/sign_in", { email: `${names[at]}@example.com`, password })
+for (const code of mailedCodes()) await visitor()("reset/set_password", { code, password })
+const members = []
+for (const name of names) members.push(await signedIn(name))
 
 const species_id = "discus"
 await giver("tanks/add_arrival", { species_id, supplier_id: null, day: "2025-01-10" })
