@@ -251,6 +251,19 @@ test "a request that comes while the question is open is in the next one" {
   })
 }
 
+test "a brood isn't deleted if it's corrected while the question is open" {
+  play(() => {
+    ann = actor("ann")
+    id = ann.log("guppy")
+    tab = ann.client.open_tab("/broods/{id}")
+    tab.click("Delete")
+    ann.correct(id, "platy")
+    scenarios.wait(15s)
+    go_on(tab)
+    expect tab.has_text(css("body"), "has changed since") and ann.card(id).listed.id == "platy"
+  })
+}
+
 test "of two last entries that are removed at the same moment, one stays with the offer" {
   play(() => {
     (_, bo, _, _) = club()

@@ -6,14 +6,27 @@ import widgets/dialog
 import widgets/toasts
 import ../../src/awards
 import ../../src/brood_cards { BroodCard, Vouch }
-import ../../src/closing
 import ../../src/nursery
 import ./brood_parts
-import ./closing_question
+import ./closing_question { Question, ask_first }
 import ./layout { Field }
+
+const delete_question = Question {
+  title: "Delete this brood?",
+  accept: "Delete it",
+  lead: "It will be as if you had never logged it.",
+  is_always_asked: true,
+}
 
 pub view BreederActions(card: BroodCard) {
   live decision = calls.deciding_on(card.facts)
+
+  fn delete() {
+    await ask_first(card.listed.id, :take_back(:brood(card.id)), delete_question, closing => {
+      await Server.nursery.delete(@decision.seen, closing)
+      router.replace("/nursery")
+    })
+  }
 
   if card.allowed.has(:count) { <CountForm card={card}/> }
   <div class="row">
@@ -36,24 +49,7 @@ pub view BreederActions(card: BroodCard) {
       </button>
     }
     if card.allowed.has(:delete) {
-      <button
-        class="ghost"
-        on.click={
-          cost = await Server.closing.preview(card.listed.id, :take_back(:brood(card.id)))
-          warning = cost.map(it => " {closing_question.warning(it)}") else ""
-          if await dialog.confirm(
-            "Delete this brood?",
-            detail: "It will be as if you had never logged it.{warning}",
-            accept: "Delete it",
-            is_destructive: true,
-          ) {
-            await Server.nursery.delete(@decision.seen, cost)
-            router.replace("/nursery")
-          }
-        }
-      >
-        "Delete"
-      </button>
+      <button class="ghost" on.click={await delete()}>"Delete"</button>
     }
   </div>
 }

@@ -13,7 +13,7 @@ import ../../src/closing { Closing }
 import ../../src/nursery { SpawningForm }
 import ../../src/tanks
 import ./brood_parts
-import ./closing_question
+import ./closing_question { Question, ask_first }
 import ./fish { Fish }
 import ./layout { Field, Shell }
 import ./species_search
@@ -59,6 +59,8 @@ fn guess_for(draft: Draft<SpawningForm>, entries: [SpeciesEntry]) -> SpeciesEntr
   parents.likeliest(entries, try draft.species_id.value(), try draft.hatched_on.value())
 }
 
+const species_question = Question { title: "Change this brood's species?", accept: "Change it" }
+
 view CorrectionScreen(id: Text) at "/nursery/{id}/correct" in Shell {
   live saved = await Server.nursery.entry_to_correct(id)
   live others = await Server.account.others()
@@ -66,15 +68,21 @@ view CorrectionScreen(id: Text) at "/nursery/{id}/correct" in Shell {
   var draft = Draft.of(@saved)
 
   fn save(change: Edit<SpawningForm>) {
-    var cost: Closing? = none
     if @saved.species_id is some(was_of) and form_state.typed(change).species_id != was_of {
-      cost = await Server.closing.preview(was_of, :take_back(:brood(id)))
+      await ask_first(
+        was_of,
+        :take_back(:brood(id)),
+        species_question,
+        closing => await correct(change, closing),
+      )
+    } else {
+      await correct(change, none)
     }
+  }
 
-    if await closing_question.agrees(cost, "Change this brood's species?", "Change it") {
-      _ = await Server.nursery.correct(id, change, cost)
-      router.push("/broods/{id}")
-    }
+  fn correct(change: Edit<SpawningForm>, closing: Closing?) {
+    _ = await Server.nursery.correct(id, change, closing)
+    router.push("/broods/{id}")
   }
 
   <title>"Correct a brood"</title>

@@ -4,11 +4,10 @@ import locale
 import time { Date }
 import widgets/dialog
 import ../../src/account { Member }
-import ../../src/closing
 import ../../src/lines { Line }
 import ../../src/tank { Entry }
 import ../../src/tanks
-import ./closing_question
+import ./closing_question { Question, ask_first }
 import ./layout { Field }
 
 pub view TankPanel(line: Line, others: [Member], today: Date) {
@@ -51,19 +50,24 @@ pub view TankPanel(line: Line, others: [Member], today: Date) {
   }
 }
 
+const stop_question = Question { title: "Stop keeping this species?", accept: "Close my offer" }
+
 fn stop_keeping(species_id: Text) {
-  cost = await Server.closing.preview(species_id, :stop)
-  if await closing_question.agrees(cost, "Stop keeping this species?", "Close my offer") {
-    await Server.tanks.set_stopped(species_id, true, cost)
-  }
+  await ask_first(species_id, :stop, stop_question, closing => {
+    await Server.tanks.set_stopped(species_id, true, closing)
+  })
+}
+
+const remove_question = Question {
+  title: "Remove this entry?",
+  accept: "Remove it",
+  advice: "Entering the right stock first keeps the offer.",
 }
 
 fn remove_entry(species_id: Text, mistake: Entry) {
-  cost = await Server.closing.preview(species_id, :take_back(:entry(mistake)))
-  advice = "Entering the right stock first keeps the offer."
-  if await closing_question.agrees(cost, "Remove this entry?", "Remove it", advice) {
-    await Server.tanks.remove_arrival(species_id, mistake, cost)
-  }
+  await ask_first(species_id, :take_back(:entry(mistake)), remove_question, closing => {
+    await Server.tanks.remove_arrival(species_id, mistake, closing)
+  })
 }
 
 view EntryDialog(species_id: Str, others: [Member], today: Date, on.close) {
