@@ -131,6 +131,25 @@ pub fn for_any_other_change(before: State, after: State, edit tx: Tx) {
 
 // These bind every change, and the rows that an earlier release saved as well.
 pub fn for_every_saved_row(before: State, after: State, edit checks: Checks) {
+  // The three about references come first, or the proof that they cover every row isn't found.
+  kept_all_exist = checks.keeps_rule(
+    "each member and species that a brood, a tank or an offer names exists",
+    references.are_new_ones_whole(before, after),
+  )
+  proved require kept_all_exist
+
+  kept_members = checks.keeps_rule(
+    "a member whom a row names isn't removed",
+    references.does_each_named_member_stay(before, after),
+  )
+  proved require kept_members
+
+  kept_species = checks.keeps_rule(
+    "a species is never taken off the list",
+    references.does_each_species_stay(before, after),
+  )
+  proved require kept_species
+
   kept_impartial = checks.keeps_rule(
     "nobody vouches for a brood that earns them points",
     rules.is_kept_by_each_brood(before, after, rules.is_vouched_impartially),
@@ -158,22 +177,4 @@ pub fn for_every_saved_row(before: State, after: State, edit checks: Checks) {
     swap_rules.is_each_giver_keeping(before, after),
   )
   proved require kept_in_stock
-
-  kept_all_exist = checks.keeps_rule(
-    "each member and species that a brood, a tank or an offer names exists",
-    references.are_new_ones_whole(before, after),
-  )
-  proved require kept_all_exist
-
-  kept_members = checks.keeps_rule(
-    "a member whom a row names isn't removed",
-    references.does_each_named_member_stay(before, after),
-  )
-  proved require kept_members
-
-  kept_species = checks.keeps_rule(
-    "a species is never taken off the list",
-    references.does_each_species_stay(before, after),
-  )
-  proved require kept_species
 }
