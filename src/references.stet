@@ -6,15 +6,25 @@ import ./state { State }
 import ./tank { Tank, TankKey, owner_of, species_of }
 
 pub spec fn are_whole(db: State) -> Bool {
-  (every id: Text {
+  are_broods_whole(db) and are_tanks_whole(db) and are_offers_whole(db)
+}
+
+pub spec fn are_broods_whole(db: State) -> Bool {
+  every id: Text {
     if db.broods.row(id) is some(saved) { is_brood_whole(db, saved) }
-  })
-    and (every key: TankKey {
-      if db.tanks.row(key) is some(tank) { is_tank_whole(db, key, tank) }
-    })
-    and every id: Text {
-      if db.offers.row(id) is some(saved) { is_offer_whole(db, saved) }
-    }
+  }
+}
+
+pub spec fn are_tanks_whole(db: State) -> Bool {
+  every key: TankKey {
+    if db.tanks.row(key) is some(saved) { is_tank_whole(db, key, saved) }
+  }
+}
+
+pub spec fn are_offers_whole(db: State) -> Bool {
+  every id: Text {
+    if db.offers.row(id) is some(saved) { is_offer_whole(db, saved) }
+  }
 }
 
 pub proof fn begin_whole() { claim are_whole(State {}) }
@@ -41,14 +51,9 @@ pub spec fn is_offer_whole(db: State, saved: Offer) -> Bool {
     and every request in saved.requests { db.profiles.has(request.asker_id) }
 }
 
-// Tests just the references that a change adds.
-pub fn are_new_ones_whole(before: State, after: State) -> Bool {
-  are_new_broods_whole(before, after)
-    and are_new_tanks_whole(before, after)
-    and are_new_offers_whole(before, after)
-}
+// ## Testing just the references that a change adds or breaks
 
-fn are_new_broods_whole(before: State, after: State) -> Bool {
+pub fn are_new_broods_whole(before: State, after: State) -> Bool {
   after.broods.all_changes(
     before.broods,
     (_, was, now) => are_new_names_whole(after, was, now else return true),
@@ -74,7 +79,7 @@ fn is_same_or_member(db: State, was: Brood?, saved: Brood, named: fn(Brood) -> T
   (was is some(earlier) and named(earlier) == named(saved)) or is_none_or_member(db, named(saved))
 }
 
-fn are_new_tanks_whole(before: State, after: State) -> Bool {
+pub fn are_new_tanks_whole(before: State, after: State) -> Bool {
   State { profiles, catalog, tanks, .. } = after
   tanks.all_changes(before.tanks, (key, was, now) => {
     tank = now else return true
@@ -84,7 +89,7 @@ fn are_new_tanks_whole(before: State, after: State) -> Bool {
   })
 }
 
-fn are_new_offers_whole(before: State, after: State) -> Bool {
+pub fn are_new_offers_whole(before: State, after: State) -> Bool {
   State { profiles, catalog, offers, .. } = after
   offers.all_changes(before.offers, (_, was, now) => {
     saved = now else return true

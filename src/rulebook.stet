@@ -131,25 +131,6 @@ pub fn for_any_other_change(before: State, after: State, edit tx: Tx) {
 
 // These bind every change, and the rows that an earlier release saved as well.
 pub fn for_every_saved_row(before: State, after: State, edit checks: Checks) {
-  // The three about references come first, or the proof that they cover every row isn't found.
-  kept_all_exist = checks.keeps_rule(
-    "each member and species that a brood, a tank or an offer names exists",
-    references.are_new_ones_whole(before, after),
-  )
-  proved require kept_all_exist
-
-  kept_members = checks.keeps_rule(
-    "a member whom a row names isn't removed",
-    references.does_each_named_member_stay(before, after),
-  )
-  proved require kept_members
-
-  kept_species = checks.keeps_rule(
-    "a species is never taken off the list",
-    references.does_each_species_stay(before, after),
-  )
-  proved require kept_species
-
   kept_impartial = checks.keeps_rule(
     "nobody vouches for a brood that earns them points",
     rules.is_kept_by_each_brood(before, after, rules.is_vouched_impartially),
@@ -177,4 +158,47 @@ pub fn for_every_saved_row(before: State, after: State, edit checks: Checks) {
     swap_rules.is_each_giver_keeping(before, after),
   )
   proved require kept_in_stock
+
+  kept_broods = checks.keeps_rule(
+    "each member and species that a brood names exists",
+    references.are_new_broods_whole(before, after),
+  )
+  proved require kept_broods
+
+  kept_tanks = checks.keeps_rule(
+    "each member and species that a tank names exists",
+    references.are_new_tanks_whole(before, after),
+  )
+  proved require kept_tanks
+
+  kept_offers = checks.keeps_rule(
+    "each member and species that an offer names exists",
+    references.are_new_offers_whole(before, after),
+  )
+  proved require kept_offers
+
+  kept_members = checks.keeps_rule(
+    "a member whom a row names isn't removed",
+    references.does_each_named_member_stay(before, after),
+  )
+  proved require kept_members
+
+  kept_species = checks.keeps_rule(
+    "a species is never taken off the list",
+    references.does_each_species_stay(before, after),
+  )
+  proved require kept_species
+
+  // The proof of `are_whole`, in state.stet, isn't found in one piece, so these are its parts.
+  proved require if references.are_broods_whole(before) and checks.have_passed() {
+    references.are_broods_whole(after)
+  }
+
+  proved require if references.are_tanks_whole(before) and checks.have_passed() {
+    references.are_tanks_whole(after)
+  }
+
+  proved require if references.are_offers_whole(before) and checks.have_passed() {
+    references.are_offers_whole(after)
+  }
 }
