@@ -1,119 +1,123 @@
 # Small Fry
 
-The breeders' scoreboard of the Willowmere Aquarium Society. A member logs a spawning, says whose stock the parents were, and comes back to count the fry at 60 days. Another member vouches for them, and the species joins the breeder's shoal in the standings. Each species has a map of the tanks that its line has reached, and warns when only one is left.
+Small Fry is the breeders' scoreboard of the Willowmere Aquarium Society. A member logs a spawning, says whose stock the parents were, and counts the fry at 60 days. Once another member vouches for them, the breeder earns points and the supplier earns a bonus.
 
 | Grade | Easy | Moderate | Tricky | Expert |
 |-|-:|-:|-:|-:|
 | Breeder's points | 10 | 20 | 30 | 50 |
 | Supplier's bonus | 5 | 10 | 15 | 25 |
 
-Every entry of stock is a line in the species' journey and a tank on its map. The board can't know which stock someone passed on, so **the map can be wrong about a supplier who has had more than one.** Passed-on fish hang from the supplier's latest step dated before theirs, or from the supplier's first step if there's none before. A map that's too wide to read opens zoomed in on its first tank. Drag it or use the arrow keys, and its last button shows the whole line.
+Each species has a map of the tanks that its line has reached, and warns when only one member still keeps it. On **Swap**, members offer each other 1 to 50 bags of fish. The club's awards keeper invites members, strikes out broods and adds forgotten suppliers.
 
-A member keeps a species from when they enter or breed it until they press **I no longer keep it**. A brood overrides that only if it was logged afterward, whichever species it was first logged as. Older boards didn't record which came first. **If both are from before the upgrade, "I no longer keep it" counts as the later,** unless that brood was already overriding it.
+## Scoring a first brood
+You need Stet, and Node 22.15 or later. Start the server from this folder:
 
-## Swapping fish
-On **Swap**, a member offers 1 to 50 bags of a species that they keep. Anyone else can ask for one, and has it reserved at once or joins the queue. The giver marks it "Handed over", and the asker's "Got them" enters it in their tanks as stock from the giver. Species that are down to one tank come first, and their warning leads to the offer. Nothing is mailed, so watch the count beside Swap. An offer closes for good when its giver stops keeping the species, so they're asked before any step of theirs would do that.
+    ADMIN_EMAIL=keeper@example.com ADMIN_PASSWORD=a-password stet run
 
-When you log a spawning, the supplier starts as the source of your latest entry of that species by the hatch date. **That's only a guess,** since the board can't know which of your fish were the parents. The form says which entry it went by, and a supplier whom you pick always stands.
+1. Open http://127.0.0.1:8080, and sign in with that address and password. You are now "Awards Keeper".
+2. Go to **My broods**, and press **Log a spawning**. Choose Guppy, set the hatch day to about three months ago, and press **Log it**.
+3. The fry are already old enough, so type 12 in **Fry alive**, and press **Save count**.
+4. Someone else has to vouch. Open **People** from the menu under your name, and press **Invite someone**. Enter Ann and ann@example.com, and press **Invite**.
+5. The server prints Ann's invitation in your terminal instead of mailing it. Open its link, type a password, and press **Set password**. Press **Sign in with it**, and sign in as ann@example.com.
+6. Go to **Vouch**, press the brood's **Vouch** button, and then press **I've seen them**.
+7. Go to **Standings**. Awards Keeper is first, with 10 points and a guppy.
 
-## A forgotten supplier
-If a confirmed brood names no supplier, a keeper can press **Add the supplier** on its page. The supplier gets the bonus that the species carried at the vouch, in that year, and the brood's story says who added them and when. It can't be the breeder, or whoever vouched, and it can't be changed afterward. The only other way to name a supplier is to strike the brood and log it again, but **a struck brood can't be logged again more than 365 days after hatching,** so its points would be lost.
+The board is saved in the folder data/. To look around a fuller one, start with no such folder, and press **Start a practice season**. That loads a made-up club, which you can clear again.
 
-## Starting it
-It's written in Stet, and needs Node 22.15 or later to develop, and Chromium to test.
+## Its limits
+- **Keepers are trusted not to cheat.** One could invite a second address of their own and vouch from it, redirect an invitation to themselves and take its bonuses, add themselves as a forgotten supplier, or edit a species into another and add the first again to be scored twice.
+- **The map can be wrong about a supplier who has had more than one stock,** since the board can't know which they passed on. Passed-on fish hang from the supplier's latest step dated before theirs, or else from the supplier's first step.
+- **The supplier that the log form suggests is only a guess,** for the same reason. The form says which entry of stock it went by, and a supplier whom you pick always stands.
+- **A struck brood can't be logged again more than 365 days after hatching.** Striking it and logging it again is the only way to change a confirmed brood's supplier, or to name its voucher as the supplier, so its points can be lost.
+- **Nothing about a swap is mailed,** so members have to watch the count beside Swap.
+- **Older boards didn't record whether a brood or "I no longer keep it" came first.** If both are from such a board, "I no longer keep it" counts as the later, unless that brood was already overriding it.
 
-    ADMIN_EMAIL=you@example.com ADMIN_PASSWORD=… stet run --watch
+## What's proved, and what's only tested
+`stet prove --thorough` runs the proofs, and `stet test --thorough --scripts` runs the tests, which need Chromium. NOTES.md has the rules in full.
 
-Open http://127.0.0.1:8081 and sign in with those, as the keeper. Press **Start a practice season** to fill the board with a made-up club, which you can clear again. Invite members from **People**, in the menu under your name. If you mistype an address, choose **Correct the address** in that person's menu there. `stet run` prints each invitation instead of mailing it. Keepers can name other keepers, and can demote or disable each other.
+The proofs take Stet's store and its accounts on trust, and are about calls that don't panic. Each listed rule is proved, but one marked † doesn't bind the starting or ending of a practice season. Throughout, it's only tested who counts as a keeper, which day it is at the club, what the screens show, and that what's typed about a brood, a strike or an offer is saved as typed. It's also only tested that an allowed step then succeeds, and that a vouch or a swap acts on the brood or request that was chosen.
 
-**Keepers are trusted not to cheat.** One could invite a second address of their own and vouch from it, redirect an invitation to themselves and take its bonuses, add themselves as a forgotten supplier, or edit a species into another and add the first again to be scored twice.
+Three facts are checked on every call that relies on them: the caller has a profile, the change that adds an ADMIN_EMAIL is made as a keeper, and the standard species have different names.
 
-## What's proved
-The proofs take Stet's store and its accounts on trust, and are about calls that don't panic. Wherever the rules below touch on these, that part is only tested:
-
-- Who counts as a keeper, and which day it is at the club.
-- That a brood's details, its count, a strike's reason and an offer's terms are saved as they were typed.
-- What the screens show, including each brood's details in its story, the record book and the other lists.
-
-**For every change that the server can make:**
-
+### Broods and vouches
+- Only its breeder logs, changes or deletes a brood that nobody has vouched for.† They may delete it, or mark a living one as lost, and that changes no other brood, tank, profile or species.
+- Correcting a brood changes no other brood, no tank and nobody's points.
 - No account has vouched for a brood that earns it points or a bonus.
-- No brood scores unless it was vouched for at least 60 days after its saved hatch date.
-- No brood is confirmed while its breeder is marked as having left. That the mark always agrees with whether their account is disabled is only tested.
+- No brood scores unless it was vouched for at least 60 days after its saved hatch date, and none is confirmed while its breeder is marked as having left.
 - A member has at most one scoring brood of each species on the list.
-- Only a keeper changes the species list or someone else's profile.
-- Nobody takes another member's name, and no species takes another's common or Latin name. Nobody renames another member. Which spellings are the same name is only tested.
-- Each member and species that a brood or a tank names exists, as do an offer's giver, species and askers, and no species is taken off the list.
-- No entry of stock is saved twice, as long as no earlier release did that.
-- Only a keeper starts or ends a practice season. The board has no broods, entries of stock, open offers or unanswered hand-overs when one starts, and no broods, tanks or offers after it ends.
-- Starting or ending one changes no real profile and no species. The breeders, suppliers, vouchers, givers and tanks that it loads are all made up, and its broods earn the usual points. That no account has a made-up member's id is only tested.
-- An offer's requests stand in the order of their numbers. Nobody has two, the giver has none, and only as many as it has bags can be handed over or received. A closed offer has no reserved or queued request.
-- A member can only offer a species that they keep, and have one open offer of it. The offer closes if they stop keeping it or are disabled. Keeping means the same here as in the warnings.
-
-**For every change except starting and ending a practice season:**
-
-- Only its breeder logs, changes or deletes a brood that nobody has vouched for.
-- A vouch is in the voucher's own name, is for a counted brood, and awards what the species is worth. It changes nothing that the breeder wrote.
-- Each new vouch is given a higher number than the last.
-- A confirmed brood changes only when a keeper strikes it out or adds its supplier, and a struck one never changes.
-- A supplier is only added to a confirmed brood if it names none, and is then never changed or removed. The brood records that keeper and that day, and the rest of it stays as it was.
-- Only you change your tanks. Your entries of a species are never rewritten, and are only removed one at a time.
-- No new entry of stock is dated before 1950.
-- No change takes a member past the limit on a day's broods, or on their entries of a species. That those are 200 and 500 is only tested.
-- Only you make your offers. An offer's terms never change, and once closed it stays closed. It closes only by its giver's own doing, their being disabled, or the receipt of every bag.
-- Only you make your requests, and each new one has a higher number than any before it, so nobody is overtaken.
-- Only the giver hands a bag over, dated that day. Only its asker then ends the request or marks it received, and if it's received their tank has that entry. A received bag is never freed.
-- A reserved or queued request ends only by its asker, its giver, the offer's closing or its asker's being disabled. If someone else ended it, a notice stays until its asker dismisses it.
-
-**For single actions:**
-
-- Striking out a brood, deleting it or marking it lost does just that, and changes no other brood, tank, profile or species. The exception is that deleting one may change whether its breeder keeps that species, and closes their offer of it if they don't.
-- Correcting a brood changes no other brood, no tank and nobody's points. Correcting it to another species and back leaves everyone keeping just what they kept before. That it's saved as the species that was chosen is only tested.
-- Removing an entry, saying that you've stopped, and deleting or correcting a brood change no offer unless the call says that you agreed. That the page asks you first, that it asks only when an offer would close, and the number of requests that it gives are only tested.
-- Adding a supplier saves the member who was chosen, and changes no other brood, and no tank, offer, profile or species. They gain the bonus that was saved with the vouch, in the vouch's year, and nobody's points change otherwise. The vouch keeps its number and its day, which "Latest broods" goes by. A refusal changes nothing.
-- Entering stock saves the source and day that it's given, and leaves every other entry as it was. It's refused only for an unlisted species, a supplier who isn't another member, a day before 1950 or in the future, or a full tank. Removing an entry removes that one alone.
-- Disabling someone marks them as having left, and enabling them clears the mark. Disabling also closes their offers and ends their reserved and queued requests, and spares every hand-over. Neither changes anything else on the board, so nobody's points change.
-- No step of a swap changes a brood, so none changes anyone's points. Only "Got them" changes a tank. It needs a hand-over to the caller, and adds just their entry from the giver, with that hand-over's day.
-- An offer of a listed species is refused only if its giver doesn't keep it, or already has an open offer of it.
-- Correcting an address changes nothing on the board, and is never done to an account that has been accepted or is disabled. That only a keeper can do it, that the role stays, and which links then work are only tested.
-
-**For who is given permission:**
-
 - Anyone but its breeder and its supplier may vouch for a brood that's counted, old enough and not a repeat, unless its breeder has left.
-- A keeper may strike out any confirmed brood. If it names no supplier, they may add any member but its breeder and its voucher.
-- A breeder may delete their unconfirmed brood, or mark a living one as lost.
-- Each step of a swap is allowed exactly when it's that member's to take.
+- A vouch is in the voucher's own name, is for a counted brood, awards what the species is worth, and changes nothing that the breeder wrote.†
 
-It's only tested that these steps then succeed, that a vouch or a step of a swap acts on the brood or the request that was chosen, and that receiving the last bag closes an offer.
+A brood's status, and that a correction saves the chosen species, are only tested.
 
-**For what members are sent:**
+### Strikes and forgotten suppliers
+- A confirmed brood changes only when a keeper strikes it out or adds its supplier, and a struck one never changes.†
+- A keeper may strike out any confirmed brood. Each member then loses just the points and the bonus that it gave them, and nothing else changes.
+- If a confirmed brood names no supplier, a keeper may add any member but its breeder and its voucher. They gain the bonus that was saved with the vouch, in the vouch's year. The brood records the keeper and the day, and nothing else changes. A supplier is then never changed or removed.†
 
-- In the standings, for a year or for all time, a member's points and bonus add up exactly the confirmed broods that they bred and supplied. So do the totals on their own page.
-- The standings list everyone who is still in the club or has points, and nobody else. The highest total comes first, and a member's place is one more than the number of lines with a higher total.
-- After a strike, each member who is still listed has lost just the points and the bonus that the brood gave them. After a supplier is added, each who was already listed has the same points, and only the supplier has gained that bonus.
-- "Latest broods" has the five confirmed broods with the highest vouch numbers, highest first, or all of them if there are fewer. The order among vouches that were made up, or saved before there were numbers, is only tested.
-- A species' map has each entry of stock exactly once, with its own source and day. Each dated tank on it is a saved entry or brood, and it has no loop. Which broods are drawn, and which of a supplier's tanks a step hangs from, are only tested.
-- For every species, the warnings go by a list of exactly those members who have a brood or an entry of it, and haven't stopped or left. A map's "keeps it" agrees with that list. Recording which entries and broods came after "I no longer keep it", and reading that from an older board, are only tested.
-- Swap lists every open offer, and no other. There and on a species' page, an offer's free, reserved, handed-over and received bags add up to its number. Nobody queues while a bag is free, or stands behind a later asker. The order of the offers, their one-tank marks, the notices that are shown and Swap's count are only tested.
+The list that a keeper chooses from is only tested.
 
-The log form's guess is proved too: of the entries that it's given, it takes the species' latest by the hatch date, and the last of any that tie. Fetching them, and letting a pick stand, are only tested.
+### Standings
+- A member's points and bonus add up exactly the confirmed broods that they bred and supplied, in the standings for a year or for all time, and on their own page.
+- The standings list just those who are still in the club or have points. The highest total comes first, and a member's place is one more than the number with a higher total.
+- Each new vouch gets a higher number than the last,† and "Latest broods" has up to five confirmed broods with the highest numbers, highest first.
 
-## What's checked at run time
-The proofs need three facts, which are checked on every call that relies on them: that the caller has a profile, that the change which adds an ADMIN_EMAIL is made as a keeper, and that the standard species all have different names.
+The shoals, the club's totals, the years, the order of ties and of unnumbered vouches, the Vouch list, and that nobody is listed twice are only tested.
 
-## What's only tested
-- **Random seasons, against a paper model.** Members log, correct, count, lose, delete, vouch, add suppliers, strike and leave, while species are regraded and days and years pass. That checks which requests are accepted, the shoals, the club's totals, the list of years, the order of ties, the latest broods, the Vouch list and its count, who added each supplier and when, and that nobody is listed twice.
-- **Random histories of a species.** These check which broods are steps, which of its supplier's tanks a step hangs from, and the undated tanks. They also read the screens: the journey, the map's days and captions, and the warnings on the species' page, the species list and the standings.
-- **Random runs of mistakes and corrections.** These check who counts as keeping a species, on new boards and on upgraded ones, and which additions and edits the species list takes.
-- **Random afternoons at the swap table, against a clipboard.** Members offer, ask, cancel, turn down, hand over, answer, dismiss, withdraw, stop keeping fish and leave. That checks which steps are accepted, each queue, the order of the offers, the stock that's added, the notices and the count.
-- **Random steps that might close an offer,** taken on the page. These check that it warns just when the offer then closes, counts the requests that end, and changes nothing on Cancel.
-- **Random lines and windows, in Chromium.** These measure the names and the frame, reach a tank by mouse, finger or keys, and show the whole line.
-- **Random names and searches.** These check which species a search finds.
-- **Every route.** The access test keeps visitors out, and members out of each other's broods and the keeper's work. Another test checks that no reply to a member or a visitor depends on someone's email address. A short search looks for a request that panics, though it gets only some routes to save. Random runs of chores and of swaps try the others, apart from choosing a password. No table is private, since every member may see the whole board. A notice is only sent to its asker.
-- **Examples** cover the rest: the club's date, a brood's status, the members whom a keeper can choose as a supplier, invitations and their links, races (including sixty members rushing one offer on the built server), lost replies, crashes, restarts and the other screens.
+### Stock, keeping and maps
+- Only you change your tanks. Your entries of stock are never rewritten, are only removed one at a time, and aren't newly dated before 1950.†
+- Entering stock saves the source and day that it's given, and neither that nor removing an entry changes any other entry. Entering it is refused only for an unlisted species, a supplier who isn't another member, a day before 1950 or in the future, or a full tank. No entry is saved twice, as long as no earlier release did that.
+- The warnings and the map's "keeps it" go by exactly those members who have a brood or an entry of the species, and haven't stopped or left.
+- Correcting a brood to another species and back leaves everyone keeping what they kept before.
+- A map has each entry exactly once, with its own source and day. Each dated tank on it is a saved entry or brood, and it has no loop.
+- Of the entries that it's given, the log form's guess is the species' latest by the hatch date, and the last of any that tie.
+
+It's only tested which entries and broods are recorded as coming after a stop, on new and older boards, which broods are drawn, and which of a supplier's tanks a step hangs from. So are the map's zooming, fetching the entries for the guess, and letting a pick stand.
+
+### Swaps
+- An offer of a listed species is refused just if its giver doesn't keep it, or already has it on offer. Every open offer's giver keeps that species, and has no other open offer of it.
+- Only you make your offers and requests. An offer's terms never change. It closes for good, and only by its giver's doing, their being disabled, or the receipt of every bag.†
+- Each step of a swap is allowed exactly when it's that member's to take, and none changes anyone's points.
+- Nobody has two requests on an offer, or one on their own. No more bags are handed over than it has, and a closed offer has nobody waiting. Each new request goes to the back of the line.†
+- Only the giver hands a bag over, dated that day, and only its asker then answers. A received bag is never freed.† Only "Got them" changes a tank, and it adds just the asker's entry from the giver, with that day.
+- A waiting request ends only by its asker, its giver, the offer's closing or its asker's being disabled. If someone else ended it, a notice stays until its asker dismisses it.†
+- Removing an entry, stopping, and deleting or correcting a brood change no offer unless the call says that you agreed.
+- Swap lists just the open offers. Each one's bags add up, and nobody queues while a bag is free, or stands behind a later asker.
+
+It's only tested that the page asks you just when an offer would close, that it counts the requests rightly, and that receiving the last bag closes an offer. So are the order of the offers, their one-tank marks, the notices that are shown and Swap's count.
+
+### Members and species
+- Only a keeper changes the species list or someone else's profile, and nobody renames another member.
+- Nobody takes another member's name, and no species takes another's common or Latin name.
+- Each member and species that a brood, a tank or an offer names exists, and no species is taken off the list.
+- No change takes a member past the limit on a day's broods, or on their entries of a species.†
+- Disabling someone marks them as having left, closes their offers, ends their waiting requests and spares every hand-over. Enabling them clears the mark. Neither changes anything else on the board.
+- Correcting an address changes nothing on the board, and is never done to an account that has been accepted or is disabled.
+
+It's only tested which spellings are the same name, what a search finds, that the limits are 200 and 500, and that the mark always agrees with the account. So are invitations, their links and who may correct one.
+
+### Practice seasons
+- Only a keeper starts or ends one, and neither changes a real profile or a species.
+- The board has no broods, entries, open offers or unanswered hand-overs when one starts, and no broods, tanks or offers after it ends.
+- The breeders, suppliers, vouchers, givers and tanks that it loads are all made up, and its broods earn the usual points.
+
+That no account has a made-up member's id is only tested.
+
+### How it's tested
+Random seasons, swaps and histories of a species are compared with paper models, and random maps are measured in Chromium. An access test tries the routes as visitors and as other members, and another checks that no reply to them depends on an email address. A short search looks for a request that panics, though it gets only some routes to save. Examples cover the rest, including races, lost replies, crashes and restarts.
 
 ## Finding your way
-Start at src/brood.stet, src/state.stet, src/rules.stet and src/references.stet for the data and its rules, and src/access.stet for who may do what. src/lineage.stet traces a species' line. The swap table is in src/offer.stet, src/swap.stet and src/swap_rules.stet, and src/closing.stet says what a step would close. The screens are in site/src/. The club's name, age and points are in share/club.stet, and its time zone is in src/calendar.stet. Before you raise the age, move its rule from `State.invariants` to `State.rules`, or a board whose broods scored younger won't start. NOTES.md has the rules in plain words, and the questions that the owner has settled.
+| For | Start at |
+|-|-|
+| What's saved | src/state.stet, and its rows in brood, tank, offer, profile and species.stet |
+| Which rules bind which changes | src/rulebook.stet |
+| Who may do what | src/access.stet |
+| Who keeps a species, and its map | src/keeping.stet and src/lines.stet |
+| Swaps, and steps that close an offer | src/swap.stet and src/closing.stet |
+| The screens | site/src/ |
+| The club's name, age, points and time zone | share/club.stet and src/calendar.stet |
+
+Before you raise the qualifying age, move its rule from `for_every_saved_row` to `for_any_other_change` in the rulebook, or a board whose broods scored younger won't start. AGENTS.md has the code's words and habits.
 
 The page uses Stet's look, data_table, zoomable, combobox, dialog, menus, tabs, toasts, tooltips, avatar and icons. The standings aren't a data_table, since they're a list of aquariums in one fixed order. Nor are the offers, which are cards in one fixed order, each with its own queue. A line isn't a tree_view, since it's a picture to take in whole, with nothing to open or select.
 
