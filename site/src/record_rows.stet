@@ -6,7 +6,7 @@
 import fields
 import text_search
 import time { Date }
-import extra/data_table { Column }
+import extra/data_table { Column, Query }
 import ../../share/statuses { Status }
 import ../../src/brood_cards { BroodCard }
 import ../../src/catalog { ListedSpecies }
@@ -44,14 +44,17 @@ pub fn species_column() -> Column {
   data_table.column("species", "Species", also_shows: ["found_as"])
 }
 
-pub helper searchable_rows(cards: [BroodCard], search: Str) {
+// This has the table's query too. As a parameter, each keystroke in it would remake every row.
+pub helper searchable_rows(cards: [BroodCard]) {
+  pub var query = Query {}
   live all_species = Map.of(cards, card => (card.listed.id, card.listed)).values()
 
   // Most searches miss none, so this stays empty, and the rows needn't be made again.
-  live missed =
-    Map.of(@all_species.filter(it => is_missed(it, search)), it => (it.id, Text(search)))
+  live missed = @all_species.filter(it => is_missed(it, @query.search))
+  live found_as = Map.of(@missed, it => (it.id, @query.search))
+  pub live records = cards.map(card => Record(card, @found_as.get(card.listed.id) else ""))
 
-  pub live records = cards.map(card => Record(card, @missed.get(card.listed.id) else ""))
+  pub fn set_query(next: Query) { @query = next }
 }
 
 fn is_missed(listed: ListedSpecies, search: Str) -> Bool {

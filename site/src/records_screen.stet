@@ -1,6 +1,6 @@
 // The record book, which has every brood that's been logged.
 import locale
-import extra/data_table { FilterOption, Query }
+import extra/data_table { FilterOption }
 import ../../share/statuses { Status }
 import ../../src/brood_cards
 import ./brood_parts { StatusBadge }
@@ -19,15 +19,14 @@ view RecordsScreen() at "/broods" in Shell {
     data_table.column("voucher", "Vouched for by"),
     data_table.column("points", "Points"),
   ]
-  var query = Query {}
-  live rows = record_rows.searchable_rows(@cards, @query.search)
+  live rows = record_rows.searchable_rows(@cards)
   live table = data_table.table(
     @rows.records,
     record => record.id,
     @columns,
-    @query,
+    @rows.query,
     default_sort: "-hatched",
-    on.query: @query = value,
+    on.query: @rows.set_query(value),
   )
 
   <title>"Record book"</title>
