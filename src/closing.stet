@@ -91,7 +91,7 @@ spec fn is_closed(was: Offer, now: Offer?, ending: Ending) -> Bool {
   now is some(later) and not later.is_open and later.has_ended(was, none, ending)
 }
 
-// A member who didn't keep the species had no open offer of it, as `State.invariants` says.
+// A member who didn't keep the species had no open offer of it, as the rulebook says.
 pub spec fn closes_nothing_unasked(
   before: State,
   after: State,

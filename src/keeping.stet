@@ -3,8 +3,8 @@
 // their tank has fish and they're still in the club.
 //
 // Ask `keeps` about one member, and `owners_of_species` about the whole club. `has_fish` is for
-// what a change to a tank does, whether or not its owner has left. Claims use the `shows_`
-// function of the same name. Nothing outside this file reads or edits a tank's `stopping`.
+// what a change to a tank does, whether or not its owner has left. For claims, `shows_keeping` is
+// the spec of `keeps`, and `shows_fish` of `has_fish`. Only this file reads a tank's `stopping`.
 import ./account { Member }
 import ./brood { Brood }
 import ./names

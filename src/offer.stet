@@ -1,7 +1,7 @@
 // An offer of fish as it's saved, with everyone who has asked for a bag of it.
 import time { Date }
 import server/store
-import ./tank { MemberId, SpeciesId, TankKey }
+import ./tank { MemberId, SpeciesId, TankKey, owner_of, species_of }
 
 pub type BagCount = Int where 1 <= it <= 50, "Offer from 1 to 50 bags."
 pub type OfferNote = Text where it.char_count() <= 300, "Keep the note to 300 characters."
@@ -50,7 +50,13 @@ pub fn Offer.new(giver_id: Text, species_id: Text, bags: BagCount, note: OfferNo
 }
 
 // The tank whose fish are offered.
-pub fn Offer.tank(self) -> TankKey { (SpeciesId(@species_id), MemberId(@giver_id)) }
+pub fn Offer.tank(self) -> TankKey {
+  // The index, the rules and their claims all call these, so nothing else would notice a slip.
+  claim species_of(result) == @species_id and owner_of(result) == @giver_id
+  claim result == (SpeciesId(@species_id), MemberId(@giver_id))
+
+  (SpeciesId(@species_id), MemberId(@giver_id))
+}
 
 // The same, or none once the offer has closed.
 pub fn Offer.open_tank(self) -> TankKey? {

@@ -157,7 +157,7 @@ type Club {
   now: Moment = Date { year: 2027, month: 3, day: 1 }.start_of_day() + 12h,
 }
 
-// Who keeps what has its own model, in tanks.tests, so the steward reads it off the species' page.
+// Who keeps what has its own model, in keeping.tests, so the steward reads it off the page.
 fn line_of(db: State, person: Person, kind: Kind) -> lines.Line {
   lines.one(backend.fake_user(person.name), db, kind.name)
 }

@@ -1,5 +1,4 @@
-// A tank as it's saved: what one member has said about one species. keeping.stet reads and edits
-// it.
+// A tank as it's saved. keeping.stet has what it means, and how it's edited.
 import time { Date }
 import server/store
 
