@@ -26,10 +26,10 @@ No question about the spec is open.
 13. A corrected brood counts as if it had been logged as that species in the first place. So it overrides "I no longer keep it" only if it was logged after that was said, even on the same day, and correcting it and straight back leaves everyone keeping just what they kept before.
 
 ### Swaps
-14. An offer's reserved, handed-over and received bags never exceed its number, even if people ask at the same moment. Nobody queues while a bag is free, or is overtaken by a later asker. Nobody gets two bags of one offer, or a bag of their own.
+14. An offer's reserved, handed-over and received bags never exceed its number, even if people ask at the same moment. Nobody queues while a bag is free, or is overtaken by a later asker. Nobody gets two bags of one offer, or a bag of their own. A swap adds stock only once its giver has handed over and its asker has confirmed.
 15. Only its giver makes or withdraws an offer, hands a bag over or turns a request down. Only its asker makes, cancels, answers or dismisses a request.
-16. A swap adds stock only once its giver has handed over and its asker has confirmed. A hand-over stays until its asker answers, and a received bag is never freed.
-17. Every open offer's giver keeps that species, and has no other open offer of it. An offer that has closed stays closed, and has no reserved or queued requests.
+16. An offer that has closed stays closed, and has no reserved or queued requests. A hand-over stays until its asker answers, and a received bag is never freed.
+17. Every open offer's giver keeps that species, and has no other open offer of it.
 18. A member is asked first if removing an entry, "I no longer keep it", deleting a brood or correcting its species would close their offer. The step is refused if it would then end something other than what they were told, as when a request has come since, and they're asked afresh when they repeat it.
 
 ### The board as a whole
@@ -38,7 +38,7 @@ No question about the spec is open.
 21. Each member and species that a brood, a tank or an offer names exists. A species is never taken off the list.
 22. A member can't log more than 200 broods in a day, or add to 500 entries of one species. Those that they've deleted don't count.
 23. An invitation's address is never corrected once it has been accepted.
-24. A practice season starts only on a board with no broods, no entries of stock and no unanswered hand-over. So clearing it takes away nothing from before it began but closed offers, with their finished requests and unread notices. Loading and clearing its made-up records are the only changes that rules 3, 5, 9, 11, 15, 16, 17 and 22 let through. Neither changes a real profile or the species list, and no made-up record is loaded with a real member as its breeder, supplier, voucher, giver, asker or tank's owner.
+24. A practice season starts only on a board with no broods, no entries of stock and no unanswered hand-over. So clearing it takes away nothing from before it began but closed offers, with their finished requests and unread notices. Loading and clearing its made-up records are the only changes that rules 3, 5, 9, 11, 15, 16 and 22 let through. Neither changes a real profile or the species list, and no made-up record is loaded with a real member as its breeder, supplier, voucher, giver, asker or tank's owner.
 25. A board that the last release saved still opens, with the same standings and maps, and with everyone keeping what they kept.
 
 ## Other rules that a user would notice
@@ -68,7 +68,7 @@ No question about the spec is open.
 
 ### Swaps
 - An offer has a note of up to 300 characters, and can't be edited. Swap lists first the offers of species that only one member keeps, and within each group the newest first.
-- A freed bag goes to whoever has waited longest. Asking again starts at the back, even after being turned down, and is refused while the earlier request stands.
+- Asking reserves a free bag at once, or else joins the queue. A freed bag goes to whoever has waited longest. Asking again starts at the back, even after being turned down, and is refused while the earlier request stands.
 - Until a bag is handed over, its asker can cancel and its giver can turn them down, whether they're queued or have it reserved.
 - "Got them" enters stock from the giver, dated the club's day of the hand-over, as if the asker had typed it. If that's refused, the hand-over stays unanswered. "Didn't get them" ends the request and frees the bag. A second answer is refused.
 - If a hand-over's asker has left, its bag stays taken until they're enabled and answer. The giver can withdraw the offer and make another.

@@ -117,7 +117,7 @@ Random seasons, swaps and histories of a species are compared with paper models,
 | The screens | site/src/ |
 | The club's name, age, points and time zone | share/club.stet and src/calendar.stet |
 
-Before you raise the qualifying age, move its rule from `for_every_saved_row` to `for_any_other_change` in the rulebook, or a board whose broods scored younger won't start. AGENTS.md has the code's words and habits.
+Before you raise the qualifying age, move its rule from `for_every_saved_row` to `for_every_change` in the rulebook, or a board whose broods scored younger won't start. AGENTS.md has the code's words and habits.
 
 The page uses Stet's look, data_table, zoomable, combobox, dialog, menus, tabs, toasts, tooltips, avatar and icons. The standings aren't a data_table, since they're a list of aquariums in one fixed order. Nor are the offers, which are cards in one fixed order, each with its own queue. A line isn't a tree_view, since it's a picture to take in whole, with nothing to open or select.
 
